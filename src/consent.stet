@@ -1,0 +1,166 @@
+// The rules for one order line: when it may ship, what a delay asks of its customer, and what's
+// refunded. They're pure, so callers pass in today's date. Only this module can change a Line.
+import json { Json }
+import sql { Row }
+import time { Date }
+
+pub type Units = Int where 1 <= it <= 100_000
+pub type Price = Int where 0 <= it <= 10_000_000_000  // in cents
+
+pub data Policy { short_delay_days: Int }
+
+// Why a line may wait until its accepted date.
+pub type Basis = promise | silence | yes
+pub Basis is Json
+pub Basis is Row
+
+pub type Reason = customer_asked | shop_canceled | consent_ran_out
+pub Reason is Json
+pub Reason is Row
+
+pub type Refusal = line_closed | consent_ran_out | too_many_units | notice_replaced
+
+pub type Line {
+  pub readonly number: Int,
+  pub readonly product_id: Int,
+  pub readonly quantity: Units,
+  pub readonly unit_cents: Price,
+  pub readonly promised_on: Date,
+  // The last day on which it may ship.
+  pub readonly accepted_through: Date,
+  pub readonly accepted_by: Basis = :promise,
+  // Its notices are numbered from 1, so this is also the number of the latest.
+  pub readonly notice_count: Int = 0,
+  // The date in the latest notice, for as long as that needs a yes.
+  pub readonly asked_through: Date? = none,
+  pub readonly shipped: Int = 0,
+  pub readonly canceled_for: Reason? = none,
+}
+  claim 0 <= @shipped <= @quantity
+  claim if @canceled_for is not none { @shipped < @quantity }
+  claim if @asked_through is some(asked) { asked > @accepted_through }
+  claim if @asked_through is not none { @canceled_for is none and @shipped < @quantity }
+
+pub Line is Row { keyed_by = ["number"] }
+
+pub fn Line.new(
+  number: Int,
+  product_id: Int,
+  quantity: Units,
+  unit_cents: Price,
+  promised_on: Date,
+) -> Line {
+  claim result.is_open() and result.accepted_through == promised_on
+
+  Line { number, product_id, quantity, unit_cents, promised_on, accepted_through: promised_on }
+}
+
+pub fn Line.is_open(self) -> Bool {
+  claim result == (@canceled_for is none and @shipped < @quantity)
+
+  @canceled_for is none and @shipped != @quantity
+}
+
+pub fn Line.has_run_out(self, today: Date) -> Bool { @is_open() and today > @accepted_through }
+
+fn Line.check_is_live(self, today: Date) {
+  if not @is_open() { fail Refusal.line_closed }
+  if @has_run_out(today) { fail Refusal.consent_ran_out }
+}
+
+// ## Delays
+
+fn Line.silence_accepts(self, expected: Date, policy: Policy) -> Bool {
+  is_first = @notice_count == 0 and @accepted_through == @promised_on
+  is_first and time.days_between(@promised_on, expected) <= policy.short_delay_days
+}
+
+// Returns the line once its product is expected on this date. It has a new notice if that's a delay
+// which its customer has neither accepted nor been asked about.
+pub fn Line.expecting(self, expected: Date, today: Date, policy: Policy) -> Line {
+  // Silence accepts a short first delay, and no other.
+  claim if result.accepted_through != @accepted_through {
+    @notice_count == 0
+      and result.notice_count == 1
+      and result.accepted_through == expected
+      and 0 < expected.day_number() - @promised_on.day_number() <= policy.short_delay_days
+  }
+
+  // No delay goes without a notice, and a question never changes its date without a new one.
+  claim if @is_open() and today <= @accepted_through < expected {
+    (result.accepted_through == expected or result.asked_through == some(expected))
+      and (result.notice_count == @notice_count + 1 or @asked_through == some(expected))
+  }
+
+  claim if result.notice_count == @notice_count {
+    result.asked_through is none or result.asked_through == @asked_through
+  }
+
+  // A notice that comes too late doesn't bring a line back.
+  claim if not @is_open() or today > @accepted_through { result == self }
+
+  if not @is_open() or @has_run_out(today) or @asked_through == some(expected) { return self }
+  if expected <= @accepted_through { return Line { ..self, asked_through: none } }
+
+  notice_count = @notice_count + 1
+  if not @silence_accepts(expected, policy) {
+    return Line { ..self, notice_count, asked_through: expected }
+  }
+
+  Line {
+    ..self,
+    notice_count,
+    accepted_through: expected,
+    accepted_by: :silence,
+    asked_through: none,
+  }
+}
+
+// Returns the line after a yes to the notice with this number. If that's the latest and it asks
+// nothing, as when it's been accepted already, nothing changes.
+pub fn Line.accepting(self, notice: Int, today: Date) -> Line {
+  claim succeeds == (@is_open() and today <= @accepted_through and notice == @notice_count)
+  claim if succeeds {
+    result.accepted_through == (@asked_through else @accepted_through)
+  }
+
+  @check_is_live(today)
+  if notice != @notice_count { fail Refusal.notice_replaced }
+  asked = @asked_through else return self
+  Line { ..self, accepted_through: asked, accepted_by: :yes, asked_through: none }
+}
+
+// ## Shipping and canceling
+
+pub fn Line.shipping(self, units: Units, today: Date) -> Line {
+  claim succeeds == (@is_open() and today <= @accepted_through and @shipped + units <= @quantity)
+  claim if succeeds { result.shipped == @shipped + units }
+
+  @check_is_live(today)
+  if units > @quantity - @shipped { fail Refusal.too_many_units }
+  shipped = @shipped + units
+  Line { ..self, shipped, asked_through: if shipped < @quantity { @asked_through } else { none } }
+}
+
+// A line that's already canceled or has fully shipped is returned as it is.
+pub fn Line.canceled(self, reason: Reason) -> Line {
+  if not @is_open() { return self }
+  Line { ..self, canceled_for: reason, asked_through: none }
+}
+
+pub fn Line.refunded_units(self) -> Int {
+  if @canceled_for is none { 0 } else { @quantity - @shipped }
+}
+
+pub fn Line.refunded_cents(self) -> Int {
+  // Once a line is canceled, its customer has paid for what shipped and for nothing else.
+  claim if @canceled_for is none {
+    result == 0
+  } else {
+    @quantity * @unit_cents - result == @shipped * @unit_cents
+  }
+
+  claim 0 <= result <= @quantity * @unit_cents
+
+  @refunded_units() * @unit_cents
+}

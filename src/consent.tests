@@ -1,0 +1,70 @@
+const policy = Policy { short_delay_days: 30 }
+
+// Days are counted from the one that was promised.
+fn day(n: Int) -> Date {
+  Date { year: 2027, month: 12, day: 10 }.plus_days(n) else panic("that's within the calendar")
+}
+
+fn promised() -> Line {
+  Line.new(1, product_id: 1, quantity: 3, unit_cents: 250, day(0))
+}
+
+fn Line.slips_to(self, n: Int) -> Line { @expecting(day(n), today: day(0), policy) }
+
+test "silence accepts a first delay of up to 30 days" {
+  days = each(1, 30)
+  line = promised().slips_to(days)
+  expect line.accepted_through == day(days) and line.accepted_by == :silence
+  expect line.notice_count == 1 and line.asked_through is none
+}
+
+test "a longer delay needs a yes" {
+  days = each(31, 2_000_000)
+  line = promised().slips_to(days)
+  expect line.accepted_through == day(0) and line.asked_through == some(day(days))
+  expect line.accepting(1, day(0)).accepted_through == day(days)
+}
+
+test "a second delay needs a yes, however short both are" {
+  line = promised().slips_to(1).slips_to(2)
+  expect line.accepted_through == day(1) and line.asked_through == some(day(2))
+}
+
+test "a long delay that's shortened still needs a yes" {
+  line = promised().slips_to(40).slips_to(5)
+  expect line.accepted_through == day(0) and line.asked_through == some(day(5))
+}
+
+test "a date that's already accepted or asked about makes no notice" {
+  expect promised().slips_to(each(-3, 0)) == promised()
+  expect promised().slips_to(40).slips_to(40).notice_count == 1
+  expect promised().slips_to(20).slips_to(5).slips_to(20).notice_count == 1
+}
+
+test "a yes to an old notice is refused, even if its date has come back" {
+  line = promised().slips_to(40).slips_to(50).slips_to(40)
+  expect line.accepting(each(1, 2), day(0)) fails :notice_replaced
+  expect line.accepting(3, day(0)).accepted_through == day(40)
+}
+
+test "a yes to a delay that's been called off accepts nothing" {
+  expect promised().slips_to(40).slips_to(0).accepting(1, day(0)).accepted_through == day(0)
+}
+
+test "after the accepted day, nothing ships and neither a notice nor a yes helps" {
+  expect promised().shipping(3, day(0)).shipped == 3
+  expect promised().shipping(1, day(1)) fails :consent_ran_out
+  expect promised().expecting(day(2), today: day(1), policy) == promised()
+  expect promised().slips_to(40).accepting(1, day(1)) fails :consent_ran_out
+}
+
+test "canceling refunds the units that haven't shipped" {
+  line = promised().shipping(1, day(0))
+  expect line.shipping(3, day(0)) fails :too_many_units
+  expect line.refunded_cents() == 0
+
+  canceled = line.canceled(:customer_asked)
+  expect canceled.refunded_units() == 2 and canceled.refunded_cents() == 500
+  expect canceled.shipping(1, day(0)) fails :line_closed
+  expect promised().shipping(3, day(0)).canceled(:customer_asked).refunded_cents() == 0
+}
