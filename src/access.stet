@@ -4,9 +4,12 @@
 import json { Json }
 import keys
 import sql { Row }
+import time { Date }
 import server/auth
 import server/http { Staff }
+import server/row_ids { Id }
 import server/tables
+import server/verbs
 
 // ## Callers
 
@@ -14,6 +17,10 @@ import server/tables
 pub type Role = customer | buyer | staff
 pub Role is Json
 pub Role is Row
+
+// Staff may also do what a buyer does.
+pub type Buyer = verbs.HasRole<Text, 1>
+claim Int(Role.buyer) == 1
 
 // The first migration adds this account, which is staff.
 const admin_id: Str = "1"
@@ -48,3 +55,19 @@ Accounts is tables.OfMember {
 pub fn accounts_for_staff(staff: Staff<Text>) -> sql.Writable<Accounts, sql.Everyone> {
   Accounts.whole().for_staff(staff)
 }
+
+// ## Products
+
+pub type Products {}
+pub data Product is Json, Row { id: Id<Products>, sku: Text, expected_on: Date }
+
+Products is tables.Shared { name = "product" }
+
+pub Products is row_ids.Table {
+  Key = Int
+  fn column() -> row_ids.Column { Products.whole().ids_in("id") }
+}
+
+pub fn products() -> sql.Rows<Products> { Products.rows().read_only() }
+
+pub fn products_for_buyer(_: Buyer) -> sql.Writable<Products, sql.Everyone> { Products.rows() }

@@ -23,5 +23,14 @@ pub Migrations is db.Schema {
         insert into account (name, role) values ('admin', 'staff')
         """,
     ),
+    db.step(
+      "create_product",
+      """
+        create table product (
+          id bigserial primary key,
+          sku text not null unique,
+          expected_on date not null)
+        """,
+    ),
   ]
 }

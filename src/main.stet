@@ -11,9 +11,12 @@ import server/http
 import ./access { Role }
 import ./accounts
 import ./database
+import ./products
+import ./shop
 
 fn add_routes(edit router: http.Router<Text>) {
   accounts.add_routes(edit router)
+  products.add_routes(edit router)
   router.health("/healthz", () => true)
 }
 
@@ -27,6 +30,7 @@ fn main() {
     fail config.invalid("ADMIN_TOKEN", "it's under 16 bytes, so it could be guessed")
   }
 
+  shop_settings = shop.from_settings()
   http_config = http.Config { max_body: 65_536, staff_role: Int(Role.staff) }
 
   // Check the settings first, since a migration can't be undone.
@@ -38,7 +42,7 @@ fn main() {
   opened.migrate<database.Migrations>()
 
   cores.each(config.core_count(port), _ => {
-    with Db = opened {
+    with Db = opened, settings.Given = settings.give(shop_settings) {
       http.serve(
         host,
         port,

@@ -3,7 +3,7 @@
 import json
 import keys { FakeKeys }
 import server/db { Schema }
-import server/scenarios { TestClient, as_user }
+import server/scenarios { Reply, TestClient, as_user }
 import server/test_db
 import ./database
 import ./main
@@ -29,4 +29,16 @@ pub fn add_person(name: Str, role: Str = "customer") -> Person {
   Person { id, client: with_token(name, staff().post("/accounts/{id}/token", "").text_at("token")) }
 }
 
-pub fn with_server(scene: fn()) { test_db.run(main.main, database.Migrations.steps, scene) }
+pub fn with_server(settings: [Str] = [], scene: fn()) {
+  test_db.run(main.main, database.Migrations.steps, settings: settings, scene)
+}
+
+pub fn new_product(sku: Str, expected_on: Str) -> Int {
+  body = json.object().text("sku", sku).text("expected_on", expected_on).finish()
+  staff().post("/products", body).int_at("id")
+}
+
+pub fn set_expected(product_id: Int, date: Str, by: TestClient? = none) -> Reply {
+  body = json.object().text("expected_on", date).finish()
+  (by else staff()).put("/products/{product_id}/expected-date", body)
+}
