@@ -6,7 +6,7 @@ import keys
 import sql { Row }
 import time { Date }
 import server/auth
-import server/http { Staff }
+import server/http { MaybeStaff, SignedIn, Staff }
 import server/row_ids { Id }
 import server/tables
 import server/verbs
@@ -71,3 +71,56 @@ pub Products is row_ids.Table {
 pub fn products() -> sql.Rows<Products> { Products.rows().read_only() }
 
 pub fn products_for_buyer(_: Buyer) -> sql.Writable<Products, sql.Everyone> { Products.rows() }
+
+// ## Orders
+
+// Whose orders a request may reach. None means everyone's.
+pub type Reach { customer_id: Int? }
+
+pub fn as_staff(_: Staff<Text>) -> Reach { Reach { customer_id: none } }
+
+// Only the caller's own orders, even if they're staff.
+pub fn as_customer(caller: SignedIn<Text>) -> Reach {
+  Reach { customer_id: some(caller.id.to_int() else panic("an account's id is a number")) }
+}
+
+pub fn as_user(user: MaybeStaff<Text>) -> Reach {
+  if user.staff is some(staff) { as_staff(staff) } else { as_customer(user.caller) }
+}
+
+pub type Orders {}
+
+Orders is tables.Shared {
+  name = "orders"
+  fixed = ["customer_id", "reference"]
+}
+
+pub Orders is row_ids.Table {
+  Key = Int
+  fn column() -> row_ids.Column { Orders.whole().ids_in("id") }
+}
+
+pub fn orders(reach: Reach) -> sql.Rows<Orders> { orders_to_write(reach).read_only() }
+
+pub fn orders_to_write(reach: Reach) -> sql.Writable<Orders, sql.Everyone> {
+  id = reach.customer_id else return Orders.rows()
+  Orders.rows().where("customer_id = {id}")
+}
+
+// ## What belongs to an order
+
+fn parents(reach: Reach) -> sql.Parents<Orders> { orders_to_write(reach).as_parents() }
+
+pub type Lines {}
+
+Lines is tables.OfParent {
+  Parent = Orders
+  name = "line"
+  parent_column = "order_id"
+}
+
+pub fn lines(reach: Reach) -> sql.Rows<Lines> { Lines.under(parents(reach)).readable() }
+
+pub fn lines_to_write(reach: Reach, order_id: Int) -> sql.Writable<Lines> {
+  Lines.under(parents(reach)).writable().under_parent(order_id)
+}

@@ -32,5 +32,31 @@ pub Migrations is db.Schema {
           expected_on date not null)
         """,
     ),
+    db.step(
+      "create_orders",
+      """
+        create table orders (
+          id bigserial primary key,
+          customer_id bigint not null references account,
+          reference text not null unique);
+        create index on orders (customer_id, id);
+        create table line (
+          order_id bigint not null references orders,
+          number bigint not null,
+          product_id bigint not null references product,
+          quantity bigint not null,
+          unit_cents bigint not null,
+          promised_on date not null,
+          accepted_through date not null,
+          accepted_by text not null,
+          notice_count bigint not null,
+          asked_through date check (asked_through > accepted_through),
+          shipped bigint not null check (shipped between 0 and quantity),
+          canceled_for text check (canceled_for is null or shipped < quantity),
+          is_open boolean not null
+            generated always as (canceled_for is null and shipped < quantity) stored,
+          primary key (order_id, number))
+        """,
+    ),
   ]
 }

@@ -1,6 +1,6 @@
 // Helpers for tests that run the real server beside an empty database, on a simulated network and
 // clock. A scene begins on 2027-03-01, just after 09:00 UTC.
-import json
+import json { Json }
 import keys { FakeKeys }
 import server/db { Schema }
 import server/scenarios { Reply, TestClient, as_user }
@@ -41,4 +41,22 @@ pub fn new_product(sku: Str, expected_on: Str) -> Int {
 pub fn set_expected(product_id: Int, date: Str, by: TestClient? = none) -> Reply {
   body = json.object().text("expected_on", date).finish()
   (by else staff()).put("/products/{product_id}/expected-date", body)
+}
+
+pub data Item is Json {
+  product_id: Int,
+  quantity: Int = 3,
+  unit_cents: Int = 250,
+  promised_on: Text = "2027-03-10",
+}
+
+pub fn try_to_place(customer_id: Int, reference: Str, items: List<Item>) -> Reply {
+  body = json.object().int("customer_id", customer_id).text("reference", reference)
+  staff().post("/orders", body.put("lines", items).finish())
+}
+
+// Returns the new order's id.
+pub fn place(customer: Person, items: List<Item>) -> Int {
+  earlier = customer.client.get("/orders").int_at("items.size")
+  try_to_place(customer.id, "{customer.id}-{earlier + 1}", items).int_at("id")
 }

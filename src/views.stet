@@ -1,0 +1,69 @@
+// How an order is shown in a reply.
+import error
+import json { Json }
+import sql { Row }
+import time { Date }
+import server/db { Tx }
+import server/row_ids { Id }
+import ./access { Orders, Product, Reach }
+import ./consent { Basis, Line, Reason }
+import ./ledger
+
+pub data OrderSummary is Json, Row { id: Id<Orders>, reference: Text, customer_id: Int }
+
+pub data OrderView is Json {
+  id: Id<Orders>,
+  reference: Text,
+  customer_id: Int,
+  lines: List<LineView>,
+}
+
+pub type Status = open | shipped | canceled
+
+pub data LineView {
+  number: Int,
+  product: Product,
+  quantity: Int,
+  unit_cents: Int,
+  status: Status,
+  promised_on: Date,
+  accepted_through: Date,
+  accepted_by: Basis,
+  asked_through: Date?,
+  shipped: Int,
+  canceled_for: Reason?,
+  refunded_cents: Int,
+}
+
+pub fn order(edit tx: Tx, reach: Reach, id: Int) -> OrderView {
+  summary = error.found(tx.find<OrderSummary>(access.orders(reach), id))
+  lines = ledger.lines_of(edit tx, reach, id)
+  products = ledger.products_of(edit tx, lines)
+  OrderView {
+    id: summary.id,
+    reference: summary.reference,
+    customer_id: summary.customer_id,
+    lines: lines.map((_, line) => line_view(line, products[line.product_id])),
+  }
+}
+
+fn status_of(line: Line) -> Status {
+  if line.is_open() { :open } else if line.canceled_for is none { :shipped } else { :canceled }
+}
+
+fn line_view(line: Line, product: Product) -> LineView {
+  LineView {
+    number: line.number,
+    product,
+    quantity: line.quantity,
+    unit_cents: line.unit_cents,
+    status: status_of(line),
+    promised_on: line.promised_on,
+    accepted_through: line.accepted_through,
+    accepted_by: line.accepted_by,
+    asked_through: line.asked_through,
+    shipped: line.shipped,
+    canceled_for: line.canceled_for,
+    refunded_cents: line.refunded_cents(),
+  }
+}
