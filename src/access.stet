@@ -124,3 +124,16 @@ pub fn lines(reach: Reach) -> sql.Rows<Lines> { Lines.under(parents(reach)).read
 pub fn lines_to_write(reach: Reach, order_id: Int) -> sql.Writable<Lines> {
   Lines.under(parents(reach)).writable().under_parent(order_id)
 }
+
+pub type Shipments {}
+
+Shipments is tables.OfParent {
+  Parent = Orders
+  name = "shipment"
+  parent_column = "order_id"
+  mentions = ["line_number"]
+}
+
+pub fn shipments_to_write(reach: Reach, order_id: Int) -> sql.Writable<Shipments> {
+  Shipments.under(parents(reach)).writable().under_parent(order_id)
+}

@@ -18,7 +18,7 @@ pub type Reason = customer_asked | shop_canceled | consent_ran_out
 pub Reason is Json
 pub Reason is Row
 
-pub type Refusal = line_closed | consent_ran_out | too_many_units | notice_replaced
+pub type Refusal = no_such_line | line_closed | consent_ran_out | too_many_units | notice_replaced
 
 pub type Line {
   pub readonly number: Int,

@@ -1,5 +1,6 @@
 // The tables, and the rules that the database itself keeps about them.
 import server/db
+import server/db_rules
 import server/idempotency_sql
 import server/jobs_sql
 
@@ -58,5 +59,36 @@ pub Migrations is db.Schema {
           primary key (order_id, number))
         """,
     ),
+    db.step(
+      "create_shipment",
+      """
+        create table shipment (
+          id bigserial primary key,
+          order_id bigint not null references orders,
+          line_number bigint not null,
+          units bigint not null check (units > 0),
+          shipped_on date not null,
+          foreign key (order_id, line_number) references line);
+        create index on shipment (order_id, line_number)
+        """,
+    ),
+    db_rules.on_insert(
+      "ships_with_consent",
+      "shipment",
+      """
+        exists (select 1 from line
+          where line.order_id = new.order_id and line.number = new.line_number
+            and line.accepted_through >= new.shipped_on)
+        """,
+    ),
+    db_rules.always(
+      "shipments_add_up",
+      "line",
+      """
+        shipped = (select coalesce(sum(units), 0) from shipment
+          where shipment.order_id = line.order_id and shipment.line_number = line.number)
+        """,
+    ),
+    db_rules.on_update("closed_line_is_final", "line", "old.is_open"),
   ]
 }

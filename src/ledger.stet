@@ -1,15 +1,19 @@
 // Loads and saves an order's lines. No other module writes them.
+import error
+import time { Date }
 import server/db { Tx }
 import ./access { Product, Reach }
-import ./consent { Line }
+import ./backorder { Action, Lines }
+import ./consent { Line, Refusal }
+import ./shop
 
-pub fn lines_of(edit tx: Tx, reach: Reach, order_id: Int) -> Map<Int, Line> {
+pub fn lines_of(edit tx: Tx, reach: Reach, order_id: Int) -> Lines {
   lines =
     tx.all<Line>("select * from {access.lines(reach)} where order_id = {order_id} order by number")
   Map.of(lines, line => (line.number, line))
 }
 
-pub fn products_of(edit tx: Tx, lines: Map<Int, Line>) -> Map<Int, Product> {
+pub fn products_of(edit tx: Tx, lines: Lines) -> Map<Int, Product> {
   ids = lines.map((_, line) => line.product_id)
   products = tx.all<Product>("select * from {access.products()} where id = any({ids})")
   Map.of(products, product => (product.id.value, product))
@@ -17,4 +21,46 @@ pub fn products_of(edit tx: Tx, lines: Map<Int, Line>) -> Map<Int, Product> {
 
 pub fn add_lines(edit tx: Tx, reach: Reach, order_id: Int, lines: [Line]) {
   _ = tx.insert_all(access.lines_to_write(reach, order_id), lines)
+}
+
+// Takes an action on one line. Fails with 404 if the order is out of reach, and 409 if it's
+// refused.
+pub fn act(edit tx: Tx, reach: Reach, order_id: Int, number: Int, action: Action) {
+  _ = error.found(
+    tx.one<Int>(
+      "select id from {access.orders_to_write(reach)} where id = {order_id} for no key update"
+    )
+  )
+  lines = lines_of(edit tx, reach, order_id)
+
+  // This comes after the lock, since the wait for that may run past midnight.
+  today = shop.today()
+  changed = backorder.after(lines, number, action, today) catch refusal { fail error_for(refusal) }
+  save(edit tx, reach, order_id, lines, changed, today)
+}
+
+fn error_for(refusal: Refusal) -> error.Error {
+  match refusal {
+    :no_such_line => error.not_found()
+    :line_closed => error.conflict("the line has shipped or been canceled", code: "line_closed")
+    :consent_ran_out => error.conflict("its accepted date has passed", code: "consent_ran_out")
+    :too_many_units => error.conflict("that's more units than are left", code: "too_many_units")
+    :notice_replaced => error.conflict("the line has a newer notice", code: "notice_replaced")
+  }
+}
+
+// Saves the lines that one step has changed, each with a record of what happened to it.
+fn save(edit tx: Tx, reach: Reach, order_id: Int, before: Lines, after: Lines, today: Date) {
+  for number, now in after {
+    was = before[number]
+    if now == was { continue }
+    tx.save(access.lines_to_write(reach, order_id), was, now)
+
+    if now.shipped != was.shipped {
+      tx.execute("""
+        insert into {access.shipments_to_write(reach, order_id)} (line_number, units, shipped_on)
+        values ({number}, {now.shipped - was.shipped}, {today})
+        """)
+    }
+  }
 }

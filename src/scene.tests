@@ -2,6 +2,7 @@
 // clock. A scene begins on 2027-03-01, just after 09:00 UTC.
 import json { Json }
 import keys { FakeKeys }
+import time { Date }
 import server/db { Schema }
 import server/scenarios { Reply, TestClient, as_user }
 import server/test_db
@@ -59,4 +60,28 @@ pub fn try_to_place(customer_id: Int, reference: Str, items: List<Item>) -> Repl
 pub fn place(customer: Person, items: List<Item>) -> Int {
   earlier = customer.client.get("/orders").int_at("items.size")
   try_to_place(customer.id, "{customer.id}-{earlier + 1}", items).int_at("id")
+}
+
+pub data Sale { id: Int, customer: TestClient, product_id: Int }
+
+// Adds a customer and a product, and an order of 3 at $2.50 each, promised for March 10.
+pub fn new_sale(name: Str = "ann") -> Sale {
+  (person, product_id) = (add_person(name), new_product("{name}'s train", "2027-03-10"))
+  Sale { id: place(person, [Item { product_id }]), customer: person.client, product_id }
+}
+
+pub fn Sale.show(self) -> Reply { @customer.get("/orders/{@id}") }
+
+pub fn send_units(order_id: Int, number: Int, units: Int, key: Str) -> Reply {
+  staff()
+    .with_header("idempotency-key", key)
+    .post("/orders/{order_id}/lines/{number}/shipments", json.object().int("units", units).finish())
+}
+
+// Skips to this long after a day's start in UTC. Time passes quickest while the server is off.
+pub fn begin_day(date: Str, after: Duration = 9h) {
+  start = (Date.parse(date) else panic("that's a date")).start_of_day()
+  scenarios.kill()
+  scenarios.wait(start + after - Clock.now())
+  scenarios.start([])
 }

@@ -1,0 +1,28 @@
+// The rules for a whole order. Every change to a stored line is worked out here.
+import time { Date }
+import ./consent { Line, Refusal, Units }
+
+// An order's lines, by their numbers.
+pub type Lines = Map<Int, Line>
+
+// Something that a person does to one line.
+pub type Action = ship(Units)
+
+// Returns the lines after an action on the one with this number, or fails with a Refusal.
+pub fn after(lines: Lines, number: Int, action: Action, today: Date) -> Lines {
+  // Nothing ships after its accepted date.
+  claim if succeeds {
+    every n, was in lines {
+      result.get(n) is some(now)
+        and (now.shipped == was.shipped or (was.is_open() and today <= was.accepted_through))
+    }
+  }
+
+  line = lines.get(number) else fail Refusal.no_such_line
+  var changed = copy lines
+  changed[number] = match action {
+    :ship(units) => line.shipping(units, today)
+  }
+
+  changed
+}

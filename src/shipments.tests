@@ -1,0 +1,55 @@
+import keys
+import tasks
+import server/scenarios
+import ./scene { begin_day, new_sale, send_units, staff, test_keys, with_server }
+
+with scenarios
+with Keys, keys.KeyChecks = test_keys()
+
+test "a line ships in parts, up to its quantity" {
+  with_server(() => {
+    sale = new_sale()
+    expect send_units(sale.id, 1, units: 2, key: "a").text_at("lines.0.status") == "open"
+    expect send_units(sale.id, 1, units: 2, key: "b").text_at("code") == "too_many_units"
+    expect send_units(sale.id, 1, units: 1, key: "c").text_at("lines.0.status") == "shipped"
+    expect send_units(sale.id, 1, units: 1, key: "d").text_at("code") == "line_closed"
+    expect send_units(sale.id, 2, units: 1, key: "e").status() == 404
+  })
+}
+
+test "only staff ship, and only with a key" {
+  with_server(() => {
+    sale = new_sale()
+    path = "/orders/{sale.id}/lines/1/shipments"
+    expect staff().post(path, `{"units":1}`).status() == 400
+    expect sale.customer.with_header("idempotency-key", "a").post(path, `{"units":1}`).status()
+      == 403
+  })
+}
+
+test "a line ships until midnight on its accepted day, in the shop's time zone" {
+  with_server(settings: ["SHOP_ZONE=America/Chicago"], () => {
+    sale = new_sale()
+    begin_day("2027-03-11", after: 5h + 59m)
+    expect send_units(sale.id, 1, units: 1, key: "a").status() == 201
+    scenarios.wait(1m)
+    expect send_units(sale.id, 1, units: 1, key: "b").status() == 409
+  })
+}
+
+test "packers who ship at once can't send more than was ordered" {
+  with_server(() => {
+    sale = new_sale()
+    statuses = tasks.map_index(5, i => send_units(sale.id, 1, units: 1, key: "k{i}").status())
+    expect statuses.sorted() == [201, 201, 201, 409, 409]
+  })
+}
+
+test "a retry doesn't ship twice, even if a reply is lost" {
+  with_server(() => {
+    sale = new_sale()
+    _ = simulate(only: [:lost_reply], () => send_units(sale.id, 1, units: 1, key: "a"))
+    expect send_units(sale.id, 1, units: 1, key: "a").status() == 201
+    expect sale.show().int_at("lines.0.shipped") == 1
+  })
+}
