@@ -8,4 +8,5 @@ limits src/main.stet
   // One file says which rows a statement can reach.
   only src/access may use server/tables
   only src/ledger may use src/access.lines_to_write, src/access.shipments_to_write
+  only src/ledger may use src/access.refunds_to_write
   nobody may use db.unchecked

@@ -137,3 +137,28 @@ Shipments is tables.OfParent {
 pub fn shipments_to_write(reach: Reach, order_id: Int) -> sql.Writable<Shipments> {
   Shipments.under(parents(reach)).writable().under_parent(order_id)
 }
+
+pub type Refunds {}
+
+Refunds is tables.OfParent {
+  Parent = Orders
+  name = "refund"
+  parent_column = "order_id"
+  mentions = ["line_number"]
+  fixed = ["order_id", "line_number", "units", "cents"]
+}
+
+pub Refunds is row_ids.Table {
+  Key = Int
+  fn column() -> row_ids.Column { Refunds.whole(Orders.whole()).ids_in("id") }
+}
+
+pub fn refunds(reach: Reach) -> sql.Rows<Refunds> { Refunds.under(parents(reach)).readable() }
+
+pub fn refunds_to_write(reach: Reach, order_id: Int) -> sql.Writable<Refunds> {
+  Refunds.under(parents(reach)).writable().under_parent(order_id)
+}
+
+pub fn refunds_for_staff(staff: Staff<Text>) -> sql.Writable<Refunds, sql.Children> {
+  Refunds.under(parents(as_staff(staff))).writable()
+}

@@ -1,12 +1,12 @@
 // The rules for a whole order. Every change to a stored line is worked out here.
 import time { Date }
-import ./consent { Line, Refusal, Units }
+import ./consent { Line, Reason, Refusal, Units }
 
 // An order's lines, by their numbers.
 pub type Lines = Map<Int, Line>
 
 // Something that a person does to one line.
-pub type Action = ship(Units)
+pub type Action = ship(Units) | cancel(Reason)
 
 // Returns the lines after an action on the one with this number, or fails with a Refusal.
 pub fn after(lines: Lines, number: Int, action: Action, today: Date) -> Lines {
@@ -22,6 +22,7 @@ pub fn after(lines: Lines, number: Int, action: Action, today: Date) -> Lines {
   var changed = copy lines
   changed[number] = match action {
     :ship(units) => line.shipping(units, today)
+    :cancel(reason) => if line.is_open() { line.canceled(reason) } else { fail Refusal.line_closed }
   }
 
   changed

@@ -90,5 +90,41 @@ pub Migrations is db.Schema {
         """,
     ),
     db_rules.on_update("closed_line_is_final", "line", "old.is_open"),
+    db.step(
+      "create_refund",
+      """
+        create table refund (
+          id bigserial primary key,
+          order_id bigint not null references orders,
+          line_number bigint not null,
+          units bigint not null check (units > 0),
+          cents bigint not null check (cents >= 0),
+          reason text not null,
+          due_on date not null,
+          payment_reference text,
+          constraint refunded_once unique (order_id, line_number),
+          foreign key (order_id, line_number) references line)
+        """,
+    ),
+    db_rules.always(
+      "refund_is_exact",
+      "line",
+      """
+        (select coalesce(sum(units), 0) from refund
+          where refund.order_id = line.order_id and refund.line_number = line.number
+            and refund.cents = refund.units * line.unit_cents)
+        = case when canceled_for is null then 0 else quantity - shipped end
+        """,
+    ),
+    db_rules.on_insert(
+      "refund_follows_cancel",
+      "refund",
+      """
+        exists (select 1 from line
+          where line.order_id = new.order_id and line.number = new.line_number
+            and line.canceled_for = new.reason)
+        """,
+    ),
+    db_rules.on_update("paid_refund_is_final", "refund", "old.payment_reference is null"),
   ]
 }

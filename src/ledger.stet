@@ -62,5 +62,13 @@ fn save(edit tx: Tx, reach: Reach, order_id: Int, before: Lines, after: Lines, t
         values ({number}, {now.shipped - was.shipped}, {today})
         """)
     }
+
+    if was.canceled_for is none and now.canceled_for is some(reason) {
+      tx.execute("""
+        insert into {access.refunds_to_write(reach, order_id)}
+          (line_number, units, cents, reason, due_on)
+        values ({number}, {now.refunded_units()}, {now.refunded_cents()}, {reason}, {today})
+        """)
+    }
   }
 }

@@ -11,6 +11,7 @@ import server/http
 import ./access { Role }
 import ./accounts
 import ./database
+import ./refunds
 import ./shipments
 import ./orders
 import ./products
@@ -21,6 +22,7 @@ fn add_routes(edit router: http.Router<Text>) {
   products.add_routes(edit router)
   orders.add_routes(edit router)
   shipments.add_routes(edit router)
+  refunds.add_routes(edit router)
   router.health("/healthz", () => true)
 }
 

@@ -72,6 +72,10 @@ pub fn new_sale(name: Str = "ann") -> Sale {
 
 pub fn Sale.show(self) -> Reply { @customer.get("/orders/{@id}") }
 
+pub fn Sale.cancel(self, number: Int) -> Reply {
+  @customer.post("/orders/{@id}/lines/{number}/cancel", "")
+}
+
 pub fn send_units(order_id: Int, number: Int, units: Int, key: Str) -> Reply {
   staff()
     .with_header("idempotency-key", key)

@@ -1,0 +1,65 @@
+import keys
+import tasks
+import server/scenarios
+import ./scene { add_person, new_sale, send_units, staff, test_keys, with_server }
+
+with scenarios
+with Keys, keys.KeyChecks = test_keys()
+
+test "canceling refunds the unshipped units, once" {
+  with_server(() => {
+    sale = new_sale()
+    _ = send_units(sale.id, 1, units: 1, key: "a")
+    expect sale.cancel(1).int_at("lines.0.refunded_cents") == 500
+    expect sale.cancel(1).text_at("code") == "line_closed"
+    expect send_units(sale.id, 1, units: 1, key: "b").text_at("code") == "line_closed"
+
+    refunds = sale.customer.get("/refunds?order_id={sale.id}")
+    expect refunds.int_at("items.size") == 1
+    expect refunds.int_at("items.0.units") == 2 and refunds.int_at("items.0.cents") == 500
+    expect refunds.text_at("items.0.reason") == "customer_asked"
+    expect refunds.text_at("items.0.due_on") == "2027-03-01"
+  })
+}
+
+test "staff may cancel, and another customer may not" {
+  with_server(() => {
+    (sale, bo) = (new_sale(), add_person("bo").client)
+    path = "/orders/{sale.id}/lines/1/cancel"
+    expect bo.post(path, "").status() == 404
+    expect staff().post(path, "").text_at("lines.0.canceled_for") == "shop_canceled"
+    expect bo.get("/refunds").int_at("items.size") == 0
+  })
+}
+
+test "when a cancel races a shipment, each unit is either shipped or refunded" {
+  with_server(() => {
+    sale = new_sale()
+    simulate(only: [], () => {
+      _ = tasks.map_index(3, i => {
+        if i == 1 { send_units(sale.id, 1, units: 2, key: "a") } else { sale.cancel(1) }
+      })
+    })
+
+    refunds = sale.customer.get("/refunds")
+    expect refunds.int_at("items.size") == 1
+    expect refunds.int_at("items.0.units") + sale.show().int_at("lines.0.shipped") == 3
+  })
+}
+
+test "only staff record a payment, and a refund has only one" {
+  with_server(() => {
+    sale = new_sale()
+    _ = sale.cancel(1)
+    path = "/refunds/{sale.customer.get("/refunds").int_at("items.0.id")}/payment"
+    expect sale.customer.put(path, `{"reference":"mine"}`).status() == 403
+
+    bodies = [`{"reference":"re_0"}`, `{"reference":"re_1"}`]
+    statuses = tasks.map_index(2, i => staff().put(path, bodies[i]).status())
+    expect statuses.sorted() == [200, 409]
+
+    winner = if statuses[0] == 200 { 0 } else { 1 }
+    expect staff().put(path, bodies[winner]).status() == 200
+    expect sale.customer.get("/refunds").text_at("items.0.payment_reference") == "re_{winner}"
+  })
+}
