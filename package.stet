@@ -9,4 +9,5 @@ limits src/main.stet
   only src/access may use server/tables
   only src/ledger may use src/access.lines_to_write, src/access.shipments_to_write
   only src/ledger may use src/access.refunds_to_write
+  only src/review may use src/access.as_job, src/access.orders_for_job
   nobody may use db.unchecked

@@ -7,6 +7,7 @@ import sql { Row }
 import time { Date }
 import server/auth
 import server/http { MaybeStaff, SignedIn, Staff }
+import server/owned
 import server/row_ids { Id }
 import server/tables
 import server/verbs
@@ -79,6 +80,9 @@ pub type Reach { customer_id: Int? }
 
 pub fn as_staff(_: Staff<Text>) -> Reach { Reach { customer_id: none } }
 
+// package.stet lets only review.stet call this.
+pub fn as_job() -> Reach { Reach { customer_id: none } }
+
 // Only the caller's own orders, even if they're staff.
 pub fn as_customer(caller: SignedIn<Text>) -> Reach {
   Reach { customer_id: some(caller.id.to_int() else panic("an account's id is a number")) }
@@ -106,6 +110,8 @@ pub fn orders_to_write(reach: Reach) -> sql.Writable<Orders, sql.Everyone> {
   id = reach.customer_id else return Orders.rows()
   Orders.rows().where("customer_id = {id}")
 }
+
+pub fn orders_for_job() -> owned.Whole<Orders, tables.Nobody> { Orders.whole() }
 
 // ## What belongs to an order
 

@@ -5,6 +5,21 @@ import ./consent { Line, Reason, Refusal, Units }
 // An order's lines, by their numbers.
 pub type Lines = Map<Int, Line>
 
+// Returns the lines as they have to be today, when nobody has acted.
+pub fn caught_up(lines: Lines, today: Date) -> Lines {
+  var changed = copy lines
+  for number, line in lines {
+    if line.has_run_out(today) { changed[number] = line.canceled(:consent_ran_out) }
+  }
+
+  changed
+}
+
+// Returns the earliest date that's been accepted for an open line.
+pub fn next_deadline(lines: Lines) -> Date? {
+  lines.values().filter(line => line.is_open()).map(line => line.accepted_through).min()
+}
+
 // Something that a person does to one line.
 pub type Action = ship(Units) | cancel(Reason)
 

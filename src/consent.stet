@@ -64,8 +64,8 @@ pub fn Line.is_open(self) -> Bool {
 pub fn Line.has_run_out(self, today: Date) -> Bool { @is_open() and today > @accepted_through }
 
 fn Line.check_is_live(self, today: Date) {
+  if @has_run_out(today) or @canceled_for is some(:consent_ran_out) { fail Refusal.consent_ran_out }
   if not @is_open() { fail Refusal.line_closed }
-  if @has_run_out(today) { fail Refusal.consent_ran_out }
 }
 
 // ## Delays

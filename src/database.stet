@@ -126,5 +126,12 @@ pub Migrations is db.Schema {
         """,
     ),
     db_rules.on_update("paid_refund_is_final", "refund", "old.payment_reference is null"),
+    db.step(
+      "add_review_time",
+      """
+        alter table orders add column review_at timestamptz default now();
+        create index on orders (review_at, id) where review_at is not null
+        """,
+    ),
   ]
 }

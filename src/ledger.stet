@@ -1,5 +1,6 @@
 // Loads and saves an order's lines. No other module writes them.
 import error
+import sql { Row }
 import time { Date }
 import server/db { Tx }
 import ./access { Product, Reach }
@@ -21,22 +22,42 @@ pub fn products_of(edit tx: Tx, lines: Lines) -> Map<Int, Product> {
 
 pub fn add_lines(edit tx: Tx, reach: Reach, order_id: Int, lines: [Line]) {
   _ = tx.insert_all(access.lines_to_write(reach, order_id), lines)
+  review(edit tx, reach, order_id)
+}
+
+// Brings an order up to date.
+pub fn review(edit tx: Tx, reach: Reach, order_id: Int) {
+  (lines, _) = lock_and_catch_up(edit tx, reach, order_id)
+  set_next_review(edit tx, reach, order_id, lines)
 }
 
 // Takes an action on one line. Fails with 404 if the order is out of reach, and 409 if it's
 // refused.
 pub fn act(edit tx: Tx, reach: Reach, order_id: Int, number: Int, action: Action) {
-  _ = error.found(
-    tx.one<Int>(
-      "select id from {access.orders_to_write(reach)} where id = {order_id} for no key update"
-    )
-  )
-  lines = lines_of(edit tx, reach, order_id)
+  (lines, today) = lock_and_catch_up(edit tx, reach, order_id)
+  changed = backorder.after(lines, number, action, today) catch refusal { fail error_for(refusal) }
+  save(edit tx, reach, order_id, lines, changed, today)
+  set_next_review(edit tx, reach, order_id, changed)
+}
+
+fn lock_and_catch_up(edit tx: Tx, reach: Reach, order_id: Int) -> (Lines, Date) {
+  _ = error.found(tx.find_for_update<OrderKey>(access.orders_to_write(reach), order_id))
+  stored = lines_of(edit tx, reach, order_id)
 
   // This comes after the lock, since the wait for that may run past midnight.
   today = shop.today()
-  changed = backorder.after(lines, number, action, today) catch refusal { fail error_for(refusal) }
-  save(edit tx, reach, order_id, lines, changed, today)
+  lines = backorder.caught_up(stored, today)
+  save(edit tx, reach, order_id, stored, lines, today)
+  (lines, today)
+}
+
+data OrderKey is Row { id: Int }
+
+fn set_next_review(edit tx: Tx, reach: Reach, order_id: Int, lines: Lines) {
+  review_at = if backorder.next_deadline(lines) is some(day) { shop.end_of(day) } else { none }
+  tx.must_change(
+    "update {access.orders_to_write(reach)} set review_at = {review_at} where id = {order_id}"
+  )
 }
 
 fn error_for(refusal: Refusal) -> error.Error {

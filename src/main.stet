@@ -15,6 +15,7 @@ import ./refunds
 import ./shipments
 import ./orders
 import ./products
+import ./review
 import ./shop
 
 fn add_routes(edit router: http.Router<Text>) {
@@ -23,6 +24,7 @@ fn add_routes(edit router: http.Router<Text>) {
   orders.add_routes(edit router)
   shipments.add_routes(edit router)
   refunds.add_routes(edit router)
+  router.background(review.run)
   router.health("/healthz", () => true)
 }
 

@@ -16,3 +16,8 @@ pub fn from_settings() -> Shop {
 }
 
 pub fn today() -> Date { settings.Given<Shop>.get().zone.to_local(Clock.now()).date }
+
+// Returns none for the calendar's last day.
+pub fn end_of(day: Date) -> Moment? {
+  settings.Given<Shop>.get().zone.start_of_day(try day.plus_days(1))
+}

@@ -1,0 +1,46 @@
+import keys
+import server/scenarios { wait }
+import ./scene {
+  Item, add_person, begin_day, new_product, new_sale, place, send_units, test_keys, with_server,
+}
+
+with scenarios
+with Keys, keys.KeyChecks = test_keys()
+
+test "what hasn't shipped is canceled and refunded when the accepted day ends" {
+  with_server(settings: ["SHOP_ZONE=America/Chicago"], () => {
+    sale = new_sale()
+    _ = send_units(sale.id, 1, units: 1, key: "a")
+    begin_day("2027-03-11", after: 5h + 59m)
+    wait(50s)
+    expect sale.show().text_at("lines.0.status") == "open"
+
+    wait(15s)
+    expect sale.show().text_at("lines.0.canceled_for") == "consent_ran_out"
+    refunds = sale.customer.get("/refunds")
+    expect refunds.int_at("items.size") == 1 and refunds.int_at("items.0.cents") == 500
+    expect refunds.text_at("items.0.due_on") == "2027-03-11"
+    expect send_units(sale.id, 1, units: 1, key: "b").text_at("code") == "consent_ran_out"
+  })
+}
+
+test "each line runs out on its own date, even if the server was off then" {
+  with_server(() => {
+    (ann, product_id) = (add_person("ann"), new_product("train", "2027-03-05"))
+    _ = place(ann, ["2027-03-20", "9999-12-31", "2027-03-10"].map(date => Item {
+      product_id,
+      promised_on: date,
+    }))
+
+    for (date, lines) in [
+      ("2027-03-15", 1),
+      ("2027-03-20", 1),
+      ("2027-03-21", 2),
+      ("2027-06-01", 2),
+    ] {
+      begin_day(date)
+      wait(5s)
+      expect ann.client.get("/refunds").int_at("items.size") == lines
+    }
+  })
+}
