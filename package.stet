@@ -9,5 +9,7 @@ limits src/main.stet
   only src/access may use server/tables
   only src/ledger may use src/access.lines_to_write, src/access.shipments_to_write
   only src/ledger may use src/access.refunds_to_write
+  only src/ledger may use src/access.notices_to_write, src/access.consents_to_write
+  only src/products may use src/access.orders_awaiting
   only src/review may use src/access.as_job, src/access.orders_for_job
   nobody may use db.unchecked

@@ -6,6 +6,7 @@ import keys
 import sql { Row }
 import time { Date }
 import server/auth
+import server/db { Tx }
 import server/http { MaybeStaff, SignedIn, Staff }
 import server/owned
 import server/row_ids { Id }
@@ -71,6 +72,11 @@ pub Products is row_ids.Table {
 
 pub fn products() -> sql.Rows<Products> { Products.rows().read_only() }
 
+// Returns those of these products that exist, and keeps their dates from changing until the commit.
+pub fn hold_products(edit tx: Tx, ids: [Int]) -> List<Int> {
+  tx.all<Int>("select id from {Products.rows()} where id = any({ids}) order by id for share")
+}
+
 pub fn products_for_buyer(_: Buyer) -> sql.Writable<Products, sql.Everyone> { Products.rows() }
 
 // ## Orders
@@ -112,6 +118,14 @@ pub fn orders_to_write(reach: Reach) -> sql.Writable<Orders, sql.Everyone> {
 }
 
 pub fn orders_for_job() -> owned.Whole<Orders, tables.Nobody> { Orders.whole() }
+
+// The orders that still wait for a product, so that a buyer can have them reviewed.
+pub fn orders_awaiting(_: Buyer, product_id: Int) -> sql.Writable<Orders, sql.Everyone> {
+  Orders.rows().where("""
+    id in (select line.order_id from {lines(Reach { customer_id: none })}
+      where line.product_id = {product_id} and line.is_open)
+    """)
+}
 
 // ## What belongs to an order
 
@@ -167,4 +181,34 @@ pub fn refunds_to_write(reach: Reach, order_id: Int) -> sql.Writable<Refunds> {
 
 pub fn refunds_for_staff(staff: Staff<Text>) -> sql.Writable<Refunds, sql.Children> {
   Refunds.under(parents(as_staff(staff))).writable()
+}
+
+pub type Notices {}
+
+Notices is tables.OfParent {
+  Parent = Orders
+  name = "notice"
+  parent_column = "order_id"
+  mentions = ["line_number"]
+}
+
+pub fn notices(reach: Reach) -> sql.Rows<Notices> { Notices.under(parents(reach)).readable() }
+
+pub fn notices_to_write(reach: Reach, order_id: Int) -> sql.Writable<Notices> {
+  Notices.under(parents(reach)).writable().under_parent(order_id)
+}
+
+pub type Consents {}
+
+Consents is tables.OfParent {
+  Parent = Orders
+  name = "consent"
+  parent_column = "order_id"
+  mentions = ["line_number"]
+}
+
+pub fn consents(reach: Reach) -> sql.Rows<Consents> { Consents.under(parents(reach)).readable() }
+
+pub fn consents_to_write(reach: Reach, order_id: Int) -> sql.Writable<Consents> {
+  Consents.under(parents(reach)).writable().under_parent(order_id)
 }

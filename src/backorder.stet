@@ -1,15 +1,20 @@
 // The rules for a whole order. Every change to a stored line is worked out here.
 import time { Date }
-import ./consent { Line, Reason, Refusal, Units }
+import ./consent { Line, Policy, Reason, Refusal, Units }
 
 // An order's lines, by their numbers.
 pub type Lines = Map<Int, Line>
 
-// Returns the lines as they have to be today, when nobody has acted.
-pub fn caught_up(lines: Lines, today: Date) -> Lines {
+// Returns the lines as they have to be today, when nobody has acted. `expected` has the date of
+// each line's product, by the product's id.
+pub fn caught_up(lines: Lines, expected: Map<Int, Date>, today: Date, policy: Policy) -> Lines {
   var changed = copy lines
   for number, line in lines {
-    if line.has_run_out(today) { changed[number] = line.canceled(:consent_ran_out) }
+    changed[number] = if line.has_run_out(today) {
+      line.canceled(:consent_ran_out)
+    } else {
+      line.expecting(expected[line.product_id], today, policy)
+    }
   }
 
   changed

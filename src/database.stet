@@ -133,5 +133,49 @@ pub Migrations is db.Schema {
         create index on orders (review_at, id) where review_at is not null
         """,
     ),
+    db.step(
+      "create_notice",
+      """
+        create index on line (product_id) where is_open;
+        create table notice (
+          id bigserial primary key,
+          order_id bigint not null references orders,
+          line_number bigint not null,
+          number bigint not null,
+          expected_on date not null,
+          needs_yes boolean not null check (needs_yes or number = 1),
+          issued_on date not null,
+          unique (order_id, line_number, number),
+          foreign key (order_id, line_number) references line);
+        create table consent (
+          id bigserial primary key,
+          order_id bigint not null references orders,
+          line_number bigint not null,
+          accepted_through date not null,
+          accepted_by text not null,
+          notice_number bigint,
+          given_at timestamptz not null default now(),
+          unique (order_id, line_number, notice_number),
+          foreign key (order_id, line_number) references line)
+        """,
+    ),
+    db_rules.always(
+      "accepted_date_has_consent",
+      "line",
+      """
+        accepted_through = greatest(promised_on, (select max(consent.accepted_through) from consent
+          where consent.order_id = line.order_id and consent.line_number = line.number))
+        """,
+    ),
+    db_rules.on_insert(
+      "consent_matches_notice",
+      "consent",
+      """
+        new.notice_number is null or exists (select 1 from notice
+          where notice.order_id = new.order_id and notice.line_number = new.line_number
+            and notice.number = new.notice_number and notice.expected_on = new.accepted_through
+            and notice.needs_yes = (new.accepted_by = 'yes'))
+        """,
+    ),
   ]
 }

@@ -43,10 +43,12 @@ pub fn act(edit tx: Tx, reach: Reach, order_id: Int, number: Int, action: Action
 fn lock_and_catch_up(edit tx: Tx, reach: Reach, order_id: Int) -> (Lines, Date) {
   _ = error.found(tx.find_for_update<OrderKey>(access.orders_to_write(reach), order_id))
   stored = lines_of(edit tx, reach, order_id)
+  expected =
+    Map.of_pairs(products_of(edit tx, stored).map((id, product) => (id, product.expected_on)))
 
   // This comes after the lock, since the wait for that may run past midnight.
   today = shop.today()
-  lines = backorder.caught_up(stored, today)
+  lines = backorder.caught_up(stored, expected, today, shop.policy())
   save(edit tx, reach, order_id, stored, lines, today)
   (lines, today)
 }
@@ -76,6 +78,23 @@ fn save(edit tx: Tx, reach: Reach, order_id: Int, before: Lines, after: Lines, t
     was = before[number]
     if now == was { continue }
     tx.save(access.lines_to_write(reach, order_id), was, now)
+
+    if now.notice_count != was.notice_count {
+      tx.execute("""
+        insert into {access.notices_to_write(reach, order_id)}
+          (line_number, number, expected_on, needs_yes, issued_on)
+        values ({number}, {now.notice_count}, {now.asked_through else now.accepted_through},
+          {now.asked_through is not none}, {today})
+        """)
+    }
+
+    if now.accepted_through != was.accepted_through {
+      tx.execute("""
+        insert into {access.consents_to_write(reach, order_id)}
+          (line_number, accepted_through, accepted_by, notice_number)
+        values ({number}, {now.accepted_through}, {now.accepted_by}, {now.notice_count})
+        """)
+    }
 
     if now.shipped != was.shipped {
       tx.execute("""

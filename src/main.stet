@@ -11,6 +11,7 @@ import server/http
 import ./access { Role }
 import ./accounts
 import ./database
+import ./notices
 import ./refunds
 import ./shipments
 import ./orders
@@ -24,6 +25,7 @@ fn add_routes(edit router: http.Router<Text>) {
   orders.add_routes(edit router)
   shipments.add_routes(edit router)
   refunds.add_routes(edit router)
+  notices.add_routes(edit router)
   router.background(review.run)
   router.health("/healthz", () => true)
 }

@@ -38,10 +38,19 @@ data NewDate is Json { expected_on: Date }
 
 fn set_expected_date(buyer: Buyer, edit tx: Tx, id: Int, new: NewDate) -> Product {
   check_not_past(new.expected_on)
-  error.found(tx.execute_one<Product>("""
+  product = error.found(tx.execute_one<Product>("""
     update {access.products_for_buyer(buyer)} set expected_on = {new.expected_on}
     where id = {id} returning *
     """))
+
+  // A product may have too many orders for one request, so review.stet issues the notices. The
+  // orders are locked by id, or two buyers could deadlock.
+  orders = access.orders_awaiting(buyer, id)
+  tx.execute("""
+    update {orders} set review_at = least(review_at, now())
+    where id in (select id from {orders} order by id for no key update)
+    """)
+  product
 }
 
 // A slip in the year would otherwise tell customers that their delay was over.

@@ -1,4 +1,5 @@
-// Brings each order up to date when its `review_at` comes, so that nobody has to ask for a refund.
+// Brings each order up to date when its `review_at` comes, which is when a line's consent runs out
+// or a buyer changes a date.
 // Every action does the same first, so a review that's late never lets a line ship.
 import server/db { Tx }
 import server/jobs_sql

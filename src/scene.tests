@@ -72,6 +72,18 @@ pub fn new_sale(name: Str = "ann") -> Sale {
 
 pub fn Sale.show(self) -> Reply { @customer.get("/orders/{@id}") }
 
+// Returns the order as it is once the new date has been reviewed.
+pub fn Sale.slip_to(self, date: Str) -> Reply {
+  expect set_expected(@product_id, date).status() == 200
+  scenarios.wait(2s)
+  @show()
+}
+
+pub fn Sale.notice_statuses(self) -> List<Text> {
+  notices = @customer.get("/notices?order_id={@id}")
+  List.filled_by(notices.int_at("items.size"), i => notices.text_at("items.{i}.status"))
+}
+
 pub fn Sale.cancel(self, number: Int) -> Reply {
   @customer.post("/orders/{@id}/lines/{number}/cancel", "")
 }

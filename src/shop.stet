@@ -21,3 +21,5 @@ pub fn today() -> Date { settings.Given<Shop>.get().zone.to_local(Clock.now()).d
 pub fn end_of(day: Date) -> Moment? {
   settings.Given<Shop>.get().zone.start_of_day(try day.plus_days(1))
 }
+
+pub fn policy() -> Policy { settings.Given<Shop>.get().policy }

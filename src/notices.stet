@@ -1,0 +1,55 @@
+// A notice tells a customer of one line's delay. ledger.stet issues them.
+import json { Json }
+import sql { Row }
+import time { Date }
+import server/db { Page }
+import server/http { MaybeStaff }
+import server/owned
+import server/verbs { Verbs }
+import ./access { Reach }
+
+pub fn add_routes(edit router: http.Router<Text>) { router.read("GET /notices", list_notices) }
+
+// A notice is closed if it was never accepted, and no longer asks anything.
+type Status = needs_answer | accepted | closed
+Status is Json
+Status is Row
+
+data Notice is Json, Row {
+  id: Int,
+  order_id: Int,
+  line_number: Int,
+  number: Int,
+  expected_on: Date,
+  needs_yes: Bool,
+  issued_on: Date,
+  status: Status,
+  answer_by: Date?,
+}
+
+fn notices(reach: Reach) -> sql.Rows<Notice> {
+  """
+    select notice.*,
+      case
+        when consent.id is not null then 'accepted'
+        when line.number is not null then 'needs_answer'
+        else 'closed'
+      end as status,
+      line.accepted_through as answer_by
+    from {access.notices(reach)}
+    left join {access.consents(reach)}
+      on consent.order_id = notice.order_id and consent.line_number = notice.line_number
+      and consent.notice_number = notice.number
+    left join {access.lines(reach)}
+      on line.order_id = notice.order_id and line.number = notice.line_number
+      and line.notice_count = notice.number and line.asked_through is not null
+    """
+}
+
+data Filter is http.Query { order_id: Int? = none }
+
+fn list_notices(user: MaybeStaff<Text>, filter: Filter, paging: owned.Wanted<100>) -> Page<Notice> {
+  var rows = notices(access.as_user(user))
+  if filter.order_id is some(order_id) { rows = rows.where("order_id = {order_id}") }
+  db.page<Notice>(rows, "id", paging.page())
+}

@@ -1,0 +1,70 @@
+import keys
+import tasks
+import server/scenarios { wait }
+import ./scene {
+  Item, add_person, begin_day, new_product, new_sale, place, send_units, set_expected, test_keys,
+  with_server,
+}
+
+with scenarios
+with Keys, keys.KeyChecks = test_keys()
+
+test "silence accepts a short first delay, and a second one runs out without a yes" {
+  with_server(() => {
+    sale = new_sale()
+    expect sale.slip_to("2027-04-09").text_at("lines.0.accepted_by") == "silence"
+    expect sale.slip_to("2027-04-10").text_at("lines.0.asked_through") == "2027-04-10"
+    expect sale.notice_statuses() == ["accepted", "needs_answer"]
+    expect sale.customer.get("/notices").text_at("items.1.answer_by") == "2027-04-09"
+
+    begin_day("2027-04-09")
+    expect send_units(sale.id, 1, units: 1, key: "a").status() == 201
+    begin_day("2027-04-10")
+    expect send_units(sale.id, 1, units: 1, key: "b").text_at("code") == "consent_ran_out"
+    wait(2s)
+    expect sale.notice_statuses() == ["accepted", "closed"]
+    expect sale.show().int_at("lines.0.refunded_cents") == 500
+  })
+}
+
+test "the shop says how long a short delay is" {
+  with_server(settings: ["SHORT_DELAY_DAYS=7"], () => {
+    (ann, bo) = (new_sale("ann"), new_sale("bo"))
+    expect ann.slip_to("2027-03-17").text_at("lines.0.accepted_through") == "2027-03-17"
+    expect bo.slip_to("2027-03-18").text_at("lines.0.accepted_through") == "2027-03-10"
+  })
+}
+
+test "only the open lines that a date would make late get a notice, and only one" {
+  with_server(() => {
+    (ann, train) = (add_person("ann"), Item { product_id: new_product("train", "2027-03-10") })
+    ball = Item { product_id: new_product("ball", "2027-03-10") }
+    id = place(ann, [train, ball, Item { ..train, promised_on: "2027-05-01" }, train])
+    _ = send_units(id, 1, units: 3, key: "a")
+
+    for _ in 0..2 {
+      _ = set_expected(train.product_id, "2027-05-01")
+      wait(2s)
+      issued = ann.client.get("/notices?order_id={id}")
+      expect issued.int_at("items.size") == 1 and issued.int_at("items.0.line_number") == 4
+    }
+  })
+}
+
+test "an order that's entered while its product slips gets its notice" {
+  with_server(() => {
+    (ann, product_id) = (add_person("ann"), new_product("train", "2027-03-10"))
+    simulate(only: [], () => {
+      _ = tasks.map_index(2, i => {
+        if i == 0 {
+          _ = place(ann, [Item { product_id }])
+        } else {
+          _ = set_expected(product_id, "2027-05-01")
+        }
+      })
+    })
+
+    wait(2s)
+    expect ann.client.get("/notices").int_at("items.size") == 1
+  })
+}
