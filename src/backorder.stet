@@ -26,7 +26,7 @@ pub fn next_deadline(lines: Lines) -> Date? {
 }
 
 // Something that a person does to one line.
-pub type Action = ship(Units) | cancel(Reason)
+pub type Action = ship(Units) | cancel(Reason) | accept(notice: Int)
 
 // Returns the lines after an action on the one with this number, or fails with a Refusal.
 pub fn after(lines: Lines, number: Int, action: Action, today: Date) -> Lines {
@@ -42,6 +42,7 @@ pub fn after(lines: Lines, number: Int, action: Action, today: Date) -> Lines {
   var changed = copy lines
   changed[number] = match action {
     :ship(units) => line.shipping(units, today)
+    :accept(notice) => line.accepting(notice, today)
     :cancel(reason) => if line.is_open() { line.canceled(reason) } else { fail Refusal.line_closed }
   }
 

@@ -1,14 +1,20 @@
 // A notice tells a customer of one line's delay. ledger.stet issues them.
+import error
 import json { Json }
 import sql { Row }
 import time { Date }
-import server/db { Page }
-import server/http { MaybeStaff }
+import server/db { Page, Tx }
+import server/http { MaybeStaff, SignedIn }
 import server/owned
 import server/verbs { Verbs }
 import ./access { Reach }
+import ./ledger
+import ./views { OrderView }
 
-pub fn add_routes(edit router: http.Router<Text>) { router.read("GET /notices", list_notices) }
+pub fn add_routes(edit router: http.Router<Text>) {
+  router.read("GET /notices", list_notices)
+  router.change("POST /notices/:id/accept", accept)
+}
 
 // A notice is closed if it was never accepted, and no longer asks anything.
 type Status = needs_answer | accepted | closed
@@ -52,4 +58,13 @@ fn list_notices(user: MaybeStaff<Text>, filter: Filter, paging: owned.Wanted<100
   var rows = notices(access.as_user(user))
   if filter.order_id is some(order_id) { rows = rows.where("order_id = {order_id}") }
   db.page<Notice>(rows, "id", paging.page())
+}
+
+// A yes names a notice and not a line, so it can't be taken for a delay that its customer hasn't
+// seen. Not even staff can say it for them.
+fn accept(caller: SignedIn<Text>, edit tx: Tx, id: Int) -> OrderView {
+  reach = access.as_customer(caller)
+  notice = error.found(tx.find<Notice>(notices(reach), id))
+  ledger.act(edit tx, reach, notice.order_id, notice.line_number, :accept(notice.number))
+  views.order(edit tx, reach, notice.order_id)
 }

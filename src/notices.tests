@@ -2,8 +2,8 @@ import keys
 import tasks
 import server/scenarios { wait }
 import ./scene {
-  Item, add_person, begin_day, new_product, new_sale, place, send_units, set_expected, test_keys,
-  with_server,
+  Item, add_person, begin_day, new_product, new_sale, place, send_units, set_expected, staff,
+  test_keys, with_server,
 }
 
 with scenarios
@@ -66,5 +66,68 @@ test "an order that's entered while its product slips gets its notice" {
 
     wait(2s)
     expect ann.client.get("/notices").int_at("items.size") == 1
+  })
+}
+
+test "a yes lets a line ship until the notice's date, and no longer" {
+  with_server(() => {
+    sale = new_sale()
+    _ = sale.slip_to("2027-05-01")
+    for _ in 0..2 {
+      expect sale.accept(0).text_at("lines.0.accepted_by") == "yes"
+    }
+
+    expect sale.notice_statuses() == ["accepted"]
+
+    begin_day("2027-05-01")
+    expect send_units(sale.id, 1, units: 1, key: "a").status() == 201
+    begin_day("2027-05-02")
+    expect send_units(sale.id, 1, units: 1, key: "b").text_at("code") == "consent_ran_out"
+  })
+}
+
+test "a yes to an old notice is refused, even before the newer one has been issued" {
+  with_server(() => {
+    sale = new_sale()
+    _ = sale.slip_to("2027-05-01")
+    _ = set_expected(sale.product_id, "2027-06-01")
+    expect sale.accept(0).text_at("code") == "notice_replaced"
+    wait(2s)
+    expect sale.accept(0).text_at("code") == "notice_replaced"
+    expect sale.show().text_at("lines.0.accepted_through") == "2027-03-10"
+    expect sale.notice_statuses() == ["closed", "needs_answer"]
+  })
+}
+
+test "a yes that races a newer delay never approves it" {
+  with_server(() => {
+    sale = new_sale()
+    _ = sale.slip_to("2027-05-01")
+    path = sale.accept_path(0)
+    replies = simulate(only: [], () => tasks.map_index(2, i => {
+      if i == 0 {
+        sale.customer.post(path, "")
+      } else {
+        set_expected(sale.product_id, "2027-06-01")
+      }
+    }))
+
+    wait(2s)
+    accepted = if replies[0].status() == 200 { "2027-05-01" } else { "2027-03-10" }
+    expect sale.show().text_at("lines.0.accepted_through") == accepted
+    expect sale.show().text_at("lines.0.asked_through") == "2027-06-01"
+  })
+}
+
+test "a yes counts only from the line's own customer, and only in time" {
+  with_server(() => {
+    sale = new_sale()
+    _ = sale.slip_to("2027-05-01")
+    for other in [staff(), add_person("bo").client] {
+      expect other.post(sale.accept_path(0), "").status() == 404
+    }
+
+    begin_day("2027-03-11", after: 0s)
+    expect sale.accept(0).text_at("code") == "consent_ran_out"
   })
 }

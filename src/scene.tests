@@ -84,6 +84,13 @@ pub fn Sale.notice_statuses(self) -> List<Text> {
   List.filled_by(notices.int_at("items.size"), i => notices.text_at("items.{i}.status"))
 }
 
+// The order's notices are counted from 0, in the order that they were issued.
+pub fn Sale.accept_path(self, at: Int) -> Text {
+  "/notices/{@customer.get("/notices?order_id={@id}").int_at("items.{at}.id")}/accept"
+}
+
+pub fn Sale.accept(self, at: Int) -> Reply { @customer.post(@accept_path(at), "") }
+
 pub fn Sale.cancel(self, number: Int) -> Reply {
   @customer.post("/orders/{@id}/lines/{number}/cancel", "")
 }
