@@ -137,6 +137,7 @@ Lines is tables.OfParent {
   Parent = Orders
   name = "line"
   parent_column = "order_id"
+  mentions = ["gift"]
 }
 
 pub fn lines(reach: Reach) -> sql.Rows<Lines> { Lines.under(parents(reach)).readable() }

@@ -10,15 +10,23 @@ pub type Price = Int where 0 <= it <= 10_000_000_000  // in cents
 pub data Policy { short_delay_days: Int }
 
 // Why a line may wait until its accepted date.
-pub type Basis = promise | silence | yes
+pub type Basis = promise | silence | yes | tie
 pub Basis is Json
 pub Basis is Row
 
-pub type Reason = customer_asked | shop_canceled | consent_ran_out
+pub type Reason = customer_asked | shop_canceled | consent_ran_out | gift_canceled
 pub Reason is Json
 pub Reason is Row
 
-pub type Refusal = no_such_line | line_closed | consent_ran_out | too_many_units | notice_replaced
+pub type Refusal =
+  | no_such_line
+  | line_closed
+  | consent_ran_out
+  | too_many_units
+  | notice_replaced
+  | waits_for_gift
+  | gift_not_delayed
+  | chained_tie
 
 pub type Line {
   pub readonly number: Int,
@@ -35,6 +43,8 @@ pub type Line {
   pub readonly asked_through: Date? = none,
   pub readonly shipped: Int = 0,
   pub readonly canceled_for: Reason? = none,
+  // The number of the line that this one is tied to, as its accessory.
+  pub readonly gift: Int? = none,
 }
   claim 0 <= @shipped <= @quantity
   claim if @canceled_for is not none { @shipped < @quantity }
@@ -63,7 +73,7 @@ pub fn Line.is_open(self) -> Bool {
 
 pub fn Line.has_run_out(self, today: Date) -> Bool { @is_open() and today > @accepted_through }
 
-fn Line.check_is_live(self, today: Date) {
+pub fn Line.check_is_live(self, today: Date) {
   if @has_run_out(today) or @canceled_for is some(:consent_ran_out) { fail Refusal.consent_ran_out }
   if not @is_open() { fail Refusal.line_closed }
 }
@@ -128,6 +138,17 @@ pub fn Line.accepting(self, notice: Int, today: Date) -> Line {
   if notice != @notice_count { fail Refusal.notice_replaced }
   asked = @asked_through else return self
   Line { ..self, accepted_through: asked, accepted_by: :yes, asked_through: none }
+}
+
+// ## Accessories
+
+pub fn Line.tied_to(self, gift: Int?) -> Line { Line { ..self, gift } }
+
+// Returns an accessory that may wait at least until its gift's accepted date.
+pub fn Line.waiting_through(self, date: Date) -> Line {
+  if not @is_open() or date <= @accepted_through { return self }
+  asked_through = if @asked_through is some(asked) and asked > date { some(asked) } else { none }
+  Line { ..self, accepted_through: date, accepted_by: :tie, asked_through }
 }
 
 // ## Shipping and canceling

@@ -177,5 +177,23 @@ pub Migrations is db.Schema {
             and notice.needs_yes = (new.accepted_by = 'yes'))
         """,
     ),
+    db.step(
+      "add_gift",
+      """
+        alter table line
+          add column gift bigint check (gift <> number),
+          add foreign key (order_id, gift) references line;
+        alter table consent add check ((accepted_by = 'tie') = (notice_number is null))
+        """,
+    ),
+    db_rules.always(
+      "accessory_goes_with_gift",
+      "line",
+      """
+        not is_open or not exists (select 1 from line present
+          where present.order_id = line.order_id and present.number = line.gift
+            and present.canceled_for is not null)
+        """,
+    ),
   ]
 }

@@ -69,6 +69,9 @@ fn error_for(refusal: Refusal) -> error.Error {
     :consent_ran_out => error.conflict("its accepted date has passed", code: "consent_ran_out")
     :too_many_units => error.conflict("that's more units than are left", code: "too_many_units")
     :notice_replaced => error.conflict("the line has a newer notice", code: "notice_replaced")
+    :waits_for_gift => error.conflict("its gift has to ship first", code: "waits_for_gift")
+    :gift_not_delayed => error.conflict("the gift hasn't been delayed", code: "gift_not_delayed")
+    :chained_tie => error.conflict("a line can't be a gift and an accessory", code: "chained_tie")
   }
 }
 
@@ -89,10 +92,11 @@ fn save(edit tx: Tx, reach: Reach, order_id: Int, before: Lines, after: Lines, t
     }
 
     if now.accepted_through != was.accepted_through {
+      notice_number = if now.accepted_by is :tie { none } else { some(now.notice_count) }
       tx.execute("""
         insert into {access.consents_to_write(reach, order_id)}
           (line_number, accepted_through, accepted_by, notice_number)
-        values ({number}, {now.accepted_through}, {now.accepted_by}, {now.notice_count})
+        values ({number}, {now.accepted_through}, {now.accepted_by}, {notice_number})
         """)
     }
 

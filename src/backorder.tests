@@ -1,0 +1,78 @@
+const policy = Policy { short_delay_days: 30 }
+
+// The order's lines. Each has a product of its own, with the same number.
+const gift = 1
+const strap = 2
+const card = 3
+
+fn day(n: Int) -> Date {
+  Date { year: 2027, month: 12, day: 10 }.plus_days(n) else panic("that's within the calendar")
+}
+
+// Returns the lines on a day when each product is expected on the day that's given for it.
+fn on_day(lines: Lines, today: Int, days: [Int]) -> Lines {
+  caught_up(lines, Map.of([gift, strap, card], n => (n, day(days[n - 1]))), day(today), policy)
+}
+
+fn act(lines: Lines, number: Int, action: Action) -> Lines { after(lines, number, action, day(0)) }
+
+// Everything was promised for day 0, and the gift has slipped to this day.
+fn slipped_to(n: Int) -> Lines {
+  lines = Map.of([gift, strap, card], each => (each, Line.new(each, each, 2, 100, day(0))))
+  on_day(lines, 0, [n, 0, 0])
+}
+
+fn with_strap(lines: Lines) -> Lines { act(lines, strap, :tie(gift)) }
+
+fn refunded(lines: Lines) -> List<Int> { lines.map((_, line) => line.refunded_units()) }
+
+test "an accessory waits as long as its gift may, and ships once the gift has begun to" {
+  lines = with_strap(slipped_to(20))
+  expect lines[strap].accepted_through == day(20) and lines[strap].accepted_by == :tie
+  expect act(lines, strap, :ship(1)) fails :waits_for_gift
+  expect act(act(lines, gift, :ship(1)), strap, :ship(2))[strap].shipped == 2
+}
+
+test "a tie isn't a yes to the gift's notice, but that yes covers the accessory" {
+  lines = with_strap(slipped_to(40))
+  expect lines.all((_, line) => line.accepted_through == day(0))
+  expect act(lines, gift, :accept(1)).map((_, line) => line.accepted_through)
+    == [day(40), day(40), day(0)]
+}
+
+test "an accessory's own longer delay needs its own yes" {
+  lines = on_day(with_strap(slipped_to(10)), 0, [10, 15, 0])
+  expect lines[strap].accepted_through == day(10) and lines[strap].asked_through == some(day(15))
+
+  accepted = act(on_day(lines, 0, [12, 15, 0]), gift, :accept(2))[strap]
+  expect accepted.accepted_through == day(12) and accepted.asked_through == some(day(15))
+}
+
+test "canceling a gift refunds its accessory's unshipped units, and not the other way around" {
+  lines = with_strap(act(slipped_to(20), strap, :ship(1)))
+  expect refunded(act(lines, gift, :cancel(:customer_asked))) == [2, 1, 0]
+  expect refunded(act(act(lines, gift, :ship(1)), gift, :cancel(:customer_asked))) == [1, 1, 0]
+  expect refunded(act(lines, strap, :cancel(:customer_asked))) == [0, 1, 0]
+  expect act(act(lines, gift, :ship(2)), gift, :cancel(:customer_asked)) fails :line_closed
+}
+
+test "a gift that runs out takes its accessory along, even one that could have waited" {
+  lines = on_day(with_strap(on_day(slipped_to(40), 0, [40, 20, 20])), 1, [40, 20, 20])
+  expect refunded(lines) == [2, 2, 0] and lines[strap].canceled_for == some(:gift_canceled)
+}
+
+test "an accessory that's untied ships and is canceled by itself" {
+  lines = act(with_strap(slipped_to(20)), strap, :untie)
+  expect act(lines, strap, :ship(1))[strap].accepted_through == day(20)
+  expect refunded(act(lines, gift, :cancel(:customer_asked))) == [2, 0, 0]
+}
+
+test "a gift has to be open and delayed, and ties don't chain" {
+  expect with_strap(slipped_to(0)) fails :gift_not_delayed
+  expect with_strap(act(slipped_to(20), gift, :ship(2))) fails :line_closed
+
+  lines = with_strap(on_day(slipped_to(20), 0, [20, 20, 20]))
+  expect act(lines, card, :tie(9)) fails :no_such_line
+  expect act(lines, card, :tie(each(card, strap))) fails :chained_tie
+  expect act(lines, gift, :tie(each(card, strap))) fails :chained_tie
+}
