@@ -11,6 +11,7 @@ import server/http
 import ./access { Role }
 import ./accounts
 import ./database
+import ./ties
 import ./notices
 import ./refunds
 import ./shipments
@@ -26,6 +27,7 @@ fn add_routes(edit router: http.Router<Text>) {
   shipments.add_routes(edit router)
   refunds.add_routes(edit router)
   notices.add_routes(edit router)
+  ties.add_routes(edit router)
   router.background(review.run)
   router.health("/healthz", () => true)
 }

@@ -70,6 +70,17 @@ pub fn new_sale(name: Str = "ann") -> Sale {
   Sale { id: place(person, [Item { product_id }]), customer: person.client, product_id }
 }
 
+// Like `new_sale`, with a second line of 3 at $1 each, which was promised for March 15.
+pub fn new_gift_sale(name: Str = "ann") -> Sale {
+  (person, product_id) = (add_person(name), new_product("{name}'s train", "2027-03-10"))
+  track = new_product("{name}'s track", "2027-03-01")
+  items: List<Item> = [
+    Item { product_id },
+    Item { product_id: track, unit_cents: 100, promised_on: "2027-03-15" },
+  ]
+  Sale { id: place(person, items), customer: person.client, product_id }
+}
+
 pub fn Sale.show(self) -> Reply { @customer.get("/orders/{@id}") }
 
 // Returns the order as it is once the new date has been reviewed.
@@ -90,6 +101,10 @@ pub fn Sale.accept_path(self, at: Int) -> Text {
 }
 
 pub fn Sale.accept(self, at: Int) -> Reply { @customer.post(@accept_path(at), "") }
+
+pub fn Sale.tie(self, number: Int, to: Int) -> Reply {
+  @customer.put("/orders/{@id}/lines/{number}/gift", json.object().int("line", to).finish())
+}
 
 pub fn Sale.cancel(self, number: Int) -> Reply {
   @customer.post("/orders/{@id}/lines/{number}/cancel", "")

@@ -30,6 +30,7 @@ pub data LineView {
   accepted_through: Date,
   accepted_by: Basis,
   asked_through: Date?,
+  gift: Int?,
   shipped: Int,
   canceled_for: Reason?,
   refunded_cents: Int,
@@ -62,6 +63,7 @@ fn line_view(line: Line, product: Product) -> LineView {
     accepted_through: line.accepted_through,
     accepted_by: line.accepted_by,
     asked_through: line.asked_through,
+    gift: line.gift,
     shipped: line.shipped,
     canceled_for: line.canceled_for,
     refunded_cents: line.refunded_cents(),
