@@ -195,5 +195,13 @@ pub Migrations is db.Schema {
             and present.canceled_for is not null)
         """,
     ),
+    db.step(
+      "index_worklists",
+      """
+        create index on line (accepted_through, order_id, number) where is_open;
+        create index on line (accepted_through, order_id, number) where asked_through is not null;
+        create index on refund (id) where payment_reference is null
+        """,
+    ),
   ]
 }

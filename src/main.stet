@@ -11,6 +11,7 @@ import server/http
 import ./access { Role }
 import ./accounts
 import ./database
+import ./worklists
 import ./ties
 import ./notices
 import ./refunds
@@ -28,6 +29,7 @@ fn add_routes(edit router: http.Router<Text>) {
   refunds.add_routes(edit router)
   notices.add_routes(edit router)
   ties.add_routes(edit router)
+  worklists.add_routes(edit router)
   router.background(review.run)
   router.health("/healthz", () => true)
 }

@@ -2,6 +2,7 @@
 // clock. A scene begins on 2027-03-01, just after 09:00 UTC.
 import json { Json }
 import keys { FakeKeys }
+import sql
 import time { Date }
 import server/db { Schema }
 import server/scenarios { Reply, TestClient, as_user }
@@ -122,4 +123,21 @@ pub fn begin_day(date: Str, after: Duration = 9h) {
   scenarios.kill()
   scenarios.wait(start + after - Clock.now())
   scenarios.start([])
+}
+
+// Returns each listed line's order and number.
+pub fn worklist(name: Str) -> List<(Int, Int)> {
+  page = staff().get("/worklists/{name}")
+  List.filled_by(page.int_at("items.size"), i => {
+    (page.int_at("items.{i}.order_id"), page.int_at("items.{i}.number"))
+  })
+}
+
+// Sends a statement as another program would, and returns whether the database took it.
+pub fn write_directly(statement: sql.Statement) -> Bool {
+  with db.Pool = db.new_pool(), db.Db = test_db.of_scene() {
+    db.transaction(tx => tx.execute(statement)) catch _ { return false }
+  }
+
+  true
 }

@@ -1,0 +1,68 @@
+// What staff have to do today. Each list begins with what's most urgent.
+import json { Json }
+import sql { Row }
+import time { Date }
+import server/db { Page }
+import server/http { Staff }
+import server/owned
+import server/verbs { Verbs }
+import ./access { Lines }
+import ./refunds { Refund }
+import ./shop
+
+pub fn add_routes(edit router: http.Router<Text>) {
+  router.read("GET /worklists/may-ship", may_ship)
+  router.read("GET /worklists/needs-answer", needs_answer)
+  router.read("GET /worklists/refund-today", refund_today)
+}
+
+type Paging = owned.Wanted<100>
+
+data Filter is http.Query { product_id: Int? = none }
+
+data OpenLine is Json, Row {
+  order_id: Int,
+  number: Int,
+  product_id: Int,
+  quantity: Int,
+  shipped: Int,
+  accepted_through: Date,
+  asked_through: Date?,
+  gift: Int?,
+}
+
+// A line that needs an answer may ship too, until its accepted date.
+fn may_ship(staff: Staff<Text>, filter: Filter, paging: Paging) -> Page<OpenLine> {
+  not_held = live_lines(staff, filter).where("""
+    not exists (select 1 from {access.lines(access.as_staff(staff))} present
+      where present.order_id = line.order_id and present.number = line.gift and present.shipped = 0)
+    """)
+  by_deadline(not_held, paging)
+}
+
+fn needs_answer(staff: Staff<Text>, filter: Filter, paging: Paging) -> Page<OpenLine> {
+  by_deadline(live_lines(staff, filter).where("asked_through is not null"), paging)
+}
+
+// A refund is due on the day that it's made, and stays here until it's paid.
+fn refund_today(staff: Staff<Text>, paging: Paging) -> Page<Refund> {
+  unpaid = access.refunds(access.as_staff(staff)).where("payment_reference is null")
+  db.page<Refund>(unpaid, "id", paging.page())
+}
+
+// The open lines, apart from those that have run out and haven't been reviewed yet.
+fn live_lines(staff: Staff<Text>, filter: Filter) -> sql.Rows<Lines> {
+  today = shop.today()
+  var rows = access.lines(access.as_staff(staff)).where("""
+    is_open and accepted_through >= {today}
+    and not exists (select 1 from {access.lines(access.as_staff(staff))} present
+      where present.order_id = line.order_id and present.number = line.gift
+        and present.is_open and present.accepted_through < {today})
+    """)
+  if filter.product_id is some(id) { rows = rows.where("product_id = {id}") }
+  rows
+}
+
+fn by_deadline(rows: sql.Rows<Lines>, paging: Paging) -> Page<OpenLine> {
+  db.page<OpenLine>(rows, "accepted_through, order_id, number", paging.page())
+}
