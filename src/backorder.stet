@@ -6,19 +6,117 @@ import ./consent { Line, Policy, Reason, Refusal, Units }
 // An order's lines, by their numbers.
 pub type Lines = Map<Int, Line>
 
+// ## Terms for the claims
+
+spec fn has_units_left(line: Line) -> Bool {
+  line.canceled_for is none and line.shipped < line.quantity
+}
+
+spec fn is_live(line: Line, today: Date) -> Bool {
+  has_units_left(line) and today <= line.accepted_through
+}
+
+spec fn is_overdue(line: Line, today: Date) -> Bool {
+  has_units_left(line) and today > line.accepted_through
+}
+
+spec fn gift_is_overdue(lines: Lines, line: Line, today: Date) -> Bool {
+  line.gift is some(number) and lines.get(number) is some(gift) and is_overdue(gift, today)
+}
+
+// No line is lost, what was bought stays the same, and a line that's shipped or canceled is final.
+spec fn keeps_terms(before: Lines, after: Lines) -> Bool {
+  every n, was in before {
+    after.get(n) is some(now)
+      and (now.quantity, now.unit_cents, now.promised_on)
+        == (was.quantity, was.unit_cents, was.promised_on)
+      and now.accepted_through >= was.accepted_through
+      and (has_units_left(was) or now == was)
+  }
+}
+
+// No accessory is left waiting for a gift that's canceled, or that's itself waiting for another
+// line. Nor does one run out while it waits.
+spec fn ties_hold(lines: Lines) -> Bool {
+  every _, line in lines {
+    if has_units_left(line) and line.gift is some(number) {
+      lines.get(number) is some(gift)
+        and gift.canceled_for is none
+        and gift.gift is none
+        and gift.notice_count > 0
+        and gift.accepted_through <= line.accepted_through
+    }
+  }
+}
+
 // ## What happens by itself
 
 // Returns the lines as they have to be today, when nobody has acted. `expected` has the date of
 // each line's product, by the product's id.
 pub fn caught_up(lines: Lines, expected: Map<Int, Date>, today: Date, policy: Policy) -> Lines {
-  var changed = copy lines
-  for number, line in lines {
-    changed[number] = if line.has_run_out(today) {
+  claim keeps_terms(lines, result)
+  claim if ties_hold(lines) { ties_hold(result) }
+
+  // Nothing ships, and exactly the lines that have run out are canceled, with their accessories.
+  claim every n, was in lines {
+    result[n].shipped == was.shipped
+      and (result[n].canceled_for != was.canceled_for)
+        == (is_overdue(was, today) or (has_units_left(was) and gift_is_overdue(lines, was, today)))
+  }
+
+  // Silence accepts a short first delay, and no other.
+  claim every n, was in lines {
+    if result[n].accepted_through != was.accepted_through {
+      is_live(was, today)
+        and was.notice_count == 0
+        and result[n].notice_count == 1
+        and result[n].accepted_through.day_number() - was.promised_on.day_number()
+          <= policy.short_delay_days
+    }
+  }
+
+  // A line that's left open and late is asked about its product's date.
+  claim every n, was in lines {
+    if has_units_left(result[n]) and expected.get(was.product_id) is some(date) {
+      date <= result[n].accepted_through or result[n].asked_through == some(date)
+    }
+  }
+
+  // A question never changes its date without a new notice, whose number has never been used.
+  claim every n, was in lines {
+    result[n].notice_count > was.notice_count
+      or (result[n].notice_count == was.notice_count
+        and (result[n].asked_through is none or result[n].asked_through == was.asked_through))
+  }
+
+  changed = map_lines(lines, (_, line) => {
+    if line.has_run_out(today) {
       line.canceled(:consent_ran_out)
     } else if line.gift is some(gift) and lines[gift].has_run_out(today) {
       line.canceled(:gift_canceled)
     } else {
       line.expecting(expected[line.product_id], today, policy)
+    }
+  })
+
+  prove every n, was in lines {
+    changed.get(n) is some(now)
+      and now.gift == was.gift
+      and now.accepted_through >= was.accepted_through
+      and if has_units_left(now) {
+        has_units_left(was) and not gift_is_overdue(lines, was, today)
+      } else {
+        true
+      }
+  }
+
+  // A gift has had a notice, so silence can't move its date past its accessories'.
+  prove every n, was in lines {
+    if was.gift is none and was.notice_count > 0 and not is_overdue(was, today) {
+      changed.get(n) is some(now)
+        and now.canceled_for == was.canceled_for
+        and now.notice_count > 0
+        and now.accepted_through == was.accepted_through
     }
   }
 
@@ -27,6 +125,12 @@ pub fn caught_up(lines: Lines, expected: Map<Int, Date>, today: Date, policy: Po
 
 // Returns the earliest date that's been accepted for an open line.
 pub fn next_deadline(lines: Lines) -> Date? {
+  claim every _, line in lines {
+    if has_units_left(line) {
+      result is some(deadline) and deadline <= line.accepted_through
+    }
+  }
+
   lines.values().filter(line => line.is_open()).map(line => line.accepted_through).min()
 }
 
@@ -36,58 +140,129 @@ pub type Action = ship(Units) | cancel(Reason) | accept(notice: Int) | tie(gift:
 
 // Returns the lines after an action on the one with this number, or fails with a Refusal.
 pub fn after(lines: Lines, number: Int, action: Action, today: Date) -> Lines {
-  // Nothing ships after its accepted date.
+  claim if succeeds { keeps_terms(lines, result) }
+  claim if succeeds and ties_hold(lines) { ties_hold(result) }
+
+  // No action asks a question, so an old notice can't become the latest again.
   claim if succeeds {
     every n, was in lines {
-      result.get(n) is some(now)
-        and (now.shipped == was.shipped or (was.is_open() and today <= was.accepted_through))
+      result[n].notice_count == was.notice_count
+        and (result[n].asked_through is none or result[n].asked_through == was.asked_through)
     }
   }
 
-  acted_on = line_after(lines, number, action, today)
-  var changed = copy lines
-  for other, line in lines {
-    if line.gift == some(number) { changed[other] = accessory_after(line, acted_on, action) }
+  // Whatever the action, nothing ships after its accepted date, only a yes or a tie moves that
+  // date, and only a cancel refunds anything.
+  claim if succeeds {
+    every n, was in lines {
+      (result[n].shipped == was.shipped or (action is :ship(_) and is_live(was, today)))
+        and (result[n].accepted_through == was.accepted_through or action is :accept(_) | :tie(_))
+        and (result[n].canceled_for == was.canceled_for or action is :cancel(_))
+    }
   }
 
-  changed[number] = acted_on
+  if not lines.has(number) { fail Refusal.no_such_line }
+  lines[number].check_is_live(today)
+  match action {
+    :ship(units) => after_shipment(lines, number, units, today)
+    :cancel(reason) => after_cancel(lines, number, reason)
+    :accept(notice) => after_yes(lines, number, notice, today)
+    :tie(gift) => after_tie(lines, number, gift, today)
+    :untie => replacing(lines, number, lines[number].tied_to(none))
+  }
+}
+
+fn after_shipment(lines: Lines, number: Int, units: Units, today: Date) -> Lines {
+  require lines.has(number)
+
+  // An accessory doesn't ship before its gift.
+  claim if succeeds and lines[number].gift is some(gift) {
+    lines.get(gift) is some(line) and line.shipped > 0
+  }
+
+  line = lines[number]
+  if line.gift is some(gift) and lines[gift].shipped == 0 { fail Refusal.waits_for_gift }
+  replacing(lines, number, line.shipping(units, today))
+}
+
+fn after_cancel(lines: Lines, number: Int, reason: Reason) -> Lines {
+  // It refunds exactly the unshipped units of the line and its accessories.
+  claim every n, was in lines {
+    if n == number or was.gift == some(number) {
+      result[n].refunded_cents() == (was.quantity - was.shipped) * was.unit_cents
+    } else {
+      result[n] == was
+    }
+  }
+
+  map_lines(lines, (n, line) => {
+    if n == number { return line.canceled(reason) }
+    if line.gift == some(number) { line.canceled(:gift_canceled) } else { line }
+  })
+}
+
+fn after_yes(lines: Lines, number: Int, notice: Int, today: Date) -> Lines {
+  require lines.has(number)
+
+  // A yes has to be to the latest notice. It moves no date but those of the line and its
+  // accessories, and none of them beyond that notice's.
+  claim if succeeds { notice == lines[number].notice_count }
+  claim if succeeds {
+    every n, was in lines {
+      if result[n].accepted_through != was.accepted_through {
+        (n == number or was.gift == some(number))
+          and result[n].accepted_through
+            == (lines[number].asked_through else lines[number].accepted_through)
+      }
+    }
+  }
+
+  accepted = lines[number].accepting(notice, today)
+  map_lines(lines, (n, line) => {
+    if n == number { return accepted }
+    if line.gift == some(number) { line.waiting_through(accepted.accepted_through) } else { line }
+  })
+}
+
+fn after_tie(lines: Lines, number: Int, gift_number: Int, today: Date) -> Lines {
+  require lines.has(number)
+
+  // A tie accepts only what's already been accepted for the gift, and only for the accessory.
+  claim if succeeds {
+    every n, was in lines {
+      if result[n].accepted_through != was.accepted_through {
+        n == number and result[n].accepted_through == lines[gift_number].accepted_through
+      }
+    }
+  }
+
+  gift = lines.get(gift_number) else fail Refusal.no_such_line
+  gift.check_is_live(today)
+
+  // Ties don't chain, so they can't form a circle in which each line waits for another.
+  has_accessories = lines.any((_, line) => line.is_open() and line.gift == some(number))
+  if gift_number == number or gift.gift is not none or has_accessories { fail Refusal.chained_tie }
+
+  // Once it's had its first notice, only a yes can make its accessories wait longer.
+  if gift.notice_count == 0 { fail Refusal.gift_not_delayed }
+  replacing(
+    lines,
+    number,
+    lines[number].tied_to(gift_number).waiting_through(gift.accepted_through),
+  )
+}
+
+fn replacing(lines: Lines, number: Int, line: Line) -> Lines {
+  var changed = copy lines
+  changed[number] = line
   changed
 }
 
-fn line_after(lines: Lines, number: Int, action: Action, today: Date) -> Line {
-  line = lines.get(number) else fail Refusal.no_such_line
-  line.check_is_live(today)
-  match action {
-    :ship(units) => {
-      if line.gift is some(gift) and lines[gift].shipped == 0 { fail Refusal.waits_for_gift }
-      line.shipping(units, today)
-    }
-    :cancel(reason) => line.canceled(reason)
-    :accept(notice) => line.accepting(notice, today)
-    :tie(gift) =>
-      line.tied_to(gift).waiting_through(gift_for(lines, number, gift, today).accepted_through)
-    :untie => line.tied_to(none)
-  }
-}
+fn map_lines(lines: Lines, change: pure fn(Int, Line) -> Line uses nothing) -> Lines {
+  claim every n, was in lines { result.get(n) == some(change(n, was)) }
+  claim every n, _ in result { lines.has(n) }
 
-// Returns the gift that an accessory may be tied to. Ties don't chain, so they can't form a circle
-// in which each line waits for another.
-fn gift_for(lines: Lines, accessory: Int, number: Int, today: Date) -> Line {
-  gift = lines.get(number) else fail Refusal.no_such_line
-  gift.check_is_live(today)
-
-  has_accessories = lines.any((_, line) => line.is_open() and line.gift == some(accessory))
-  if number == accessory or gift.gift is not none or has_accessories { fail Refusal.chained_tie }
-
-  // It's had its first notice, so from now on only a yes can make its accessories wait longer.
-  if gift.notice_count == 0 { fail Refusal.gift_not_delayed }
-  gift
-}
-
-fn accessory_after(accessory: Line, gift: Line, action: Action) -> Line {
-  match action {
-    :cancel(_) => accessory.canceled(:gift_canceled)
-    :accept(_) => accessory.waiting_through(gift.accepted_through)
-    :ship(_) | :tie(_) | :untie => accessory
-  }
+  var changed = Map<Int, Line>()
+  for n, line in lines { changed[n] = change(n, line) }
+  changed
 }

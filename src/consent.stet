@@ -46,6 +46,7 @@ pub type Line {
   // The number of the line that this one is tied to, as its accessory.
   pub readonly gift: Int? = none,
 }
+  claim @notice_count >= 0
   claim 0 <= @shipped <= @quantity
   claim if @canceled_for is not none { @shipped < @quantity }
   claim if @asked_through is some(asked) { asked > @accepted_through }
