@@ -1,0 +1,97 @@
+// Tests of the whole service. Each feature's own are beside its module.
+import time { Date }
+import server/scenarios { Reply, wait }
+import ./model { Model, Step }
+import ./scene {
+  Item, Sale, add_person, begin_day, new_product, place, send_units, set_expected, test_keys,
+  with_server, worklist,
+}
+
+with scenarios
+with Keys, keys.KeyChecks = test_keys()
+
+fn date_of(day: Int) -> Text {
+  "{Date { year: 2027, month: 3, day: 1 }.plus_days(day) else panic("that's within the calendar")}"
+}
+
+// Each line has a product of its own, whose id is the line's number.
+fn model_sale() -> Sale {
+  ann = add_person("ann")
+  items = model.promised_days.map(day => Item {
+    product_id: new_product("for day {day}", date_of(0)),
+    quantity: model.quantity,
+    promised_on: date_of(day),
+  })
+
+  Sale { id: place(ann, items), customer: ann.client, product_id: 1 }
+}
+
+// Returns the ids or the amounts that a list has for one line.
+fn for_line(list: Reply, at: Int, field: Str) -> List<Int> {
+  List
+    .filled_by(list.int_at("items.size"), i => i)
+    .filter(i => list.int_at("items.{i}.line_number") == at + 1)
+    .map(i => list.int_at("items.{i}.{field}"))
+}
+
+// Returns whether the server allowed the step, or none if there's no such notice to answer.
+fn send_step(sale: Sale, today: Int, step: Step, key: Str) -> Bool? {
+  reply = match step {
+    :expect_in(at, days) => set_expected(at + 1, date_of(today + days))
+    :pass(days) => {
+      begin_day(date_of(today + days))
+      return true
+    }
+    :ship(at, units) => send_units(sale.id, at + 1, units, key)
+    :cancel(at) => sale.cancel(at + 1)
+    :accept(at, is_stale) => {
+      ids = for_line(sale.customer.get("/notices"), at, "id")
+      sale.customer.post(
+        "/notices/{try ids.get(ids.size - if is_stale { 2 } else { 1 })}/accept",
+        "",
+      )
+    }
+    :tie(at, gift) => sale.tie(at + 1, to: gift + 1)
+    :untie(at) => sale.customer.delete("/orders/{sale.id}/lines/{at + 1}/gift")
+  }
+
+  expect reply.status() is 200 | 201 | 409
+  reply.status() != 409
+}
+
+fn compare(sale: Sale, expected: Model) {
+  (order, issued, owed) =
+    (sale.show(), sale.customer.get("/notices"), sale.customer.get("/refunds"))
+  (may_ship, needs_answer) = (worklist("may-ship"), worklist("needs-answer"))
+  for at, line in expected.lines {
+    expect order.text_at("lines.{at}.accepted_through") == date_of(line.last_day())
+    expect order.int_at("lines.{at}.shipped") == line.shipped
+    expect for_line(issued, at, "id").size == line.notices.size
+    expect for_line(owed, at, "cents").sum() == line.refunded * 250
+    expect may_ship.has((sale.id, at + 1)) == expected.may_ship(at)
+    expect needs_answer.has((sale.id, at + 1)) == line.needs_answer()
+  }
+}
+
+type Steps = List<Step> where it.size <= 14
+
+// Few generated runs would get as far as a tie, so some begin with one.
+test "the server agrees with a plain model" (steps: Steps, begins_tied: Bool) {
+  set_time_limit(5m)
+  with_server(settings: ["SHORT_DELAY_DAYS={model.short_delay}"], () => {
+    sale = model_sale()
+    var expected = model.new_model()
+    opening: List<Step> = if begins_tied {
+      [:expect_in(0, 5), :tie(1, 0), :expect_in(0, 9)]
+    } else {
+      []
+    }
+
+    for i, step in opening + steps {
+      was_allowed = send_step(sale, expected.today, step, "step {i}") else continue
+      expect was_allowed == expected.take_step(step)
+      wait(2s)
+      compare(sale, expected)
+    }
+  })
+}
