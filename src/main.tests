@@ -1,10 +1,11 @@
 // Tests of the whole service. Each feature's own are beside its module.
 import time { Date }
-import server/scenarios { Reply, wait }
+import server/access_test { Customer }
+import server/scenarios { Reply, becomes_true, wait }
 import ./model { Model, Step }
 import ./scene {
-  Item, Sale, add_person, begin_day, new_product, place, send_units, set_expected, test_keys,
-  with_server, worklist,
+  Item, Sale, add_person, begin_day, new_gift_sale, new_product, new_sale, place, staff,
+  try_to_place, send_units, set_expected, test_keys, with_server, worklist,
 }
 
 with scenarios
@@ -94,4 +95,67 @@ test "the server agrees with a plain model" (steps: Steps, begins_tied: Bool) {
       compare(sale, expected)
     }
   })
+}
+
+test "whatever fails, a delay gets one notice, and a cancel one refund for each line" {
+  set_time_limit(5m)
+  with_server(() => {
+    sale = new_gift_sale()
+    _ = sale.slip_to("2027-03-20")
+    _ = sale.tie(2, to: 1)
+    simulate(() => {
+      _ = set_expected(sale.product_id, "2027-05-01")
+      wait(1s)
+    })
+
+    _ = sale.slip_to("2027-05-01")
+    expect becomes_true(2m, () => sale.notice_statuses() == ["accepted", "needs_answer"])
+
+    _ = simulate(() => sale.cancel(1))
+    _ = sale.cancel(1)
+    owed = sale.customer.get("/refunds")
+    expect for_line(owed, 0, "cents") == [750] and for_line(owed, 1, "cents") == [300]
+  })
+}
+
+test "whatever fails at midnight, a line that runs out gets one refund" {
+  set_time_limit(5m)
+  with_server(() => {
+    sale = new_sale()
+    begin_day("2027-03-10", after: 24h - 1s)
+    simulate(() => wait(2s))
+    expect becomes_true(2m, () => for_line(sale.customer.get("/refunds"), 0, "cents") == [750])
+  })
+}
+
+// One order is left waiting for an answer, and the other has a refund.
+fn set_up_customer(name: Str) -> Customer {
+  sale = new_gift_sale(name)
+  _ = sale.slip_to("2027-05-01")
+  _ = sale.tie(2, to: 1)
+  _ = sale.accept(0)
+  _ = sale.slip_to("2027-06-01")
+
+  customer_id = sale.show().int_at("customer_id")
+  items: List<Item> = [Item { product_id: sale.product_id }, Item { product_id: sale.product_id }]
+  other = try_to_place(customer_id, "{name}'s other order", items).int_at("id")
+  _ = sale.customer.post("/orders/{other}/lines/1/cancel", "")
+  Customer {
+    people: [sale.customer],
+    staff: [staff()],
+    staff_only: [
+      "/accounts/*",
+      "/products/*",
+      "/worklists/*",
+      "POST /orders",
+      "POST /orders/:id/lines/:number/shipments",
+      "PUT /refunds/:id/payment",
+    ],
+  }
+}
+
+// This finds each route by itself, and fails if one customer can see or change another's data.
+test "each route keeps customers apart" {
+  set_time_limit(5m)
+  access_test.run(body => with_server(body), set_up_customer)
 }
