@@ -1,0 +1,154 @@
+#!/usr/bin/env python3
+# Runs two copies of the built program on one database. It sends the largest order through each
+# route, and then has buyers, packers and customers all act at once.
+import json
+import os
+import subprocess
+import time
+import urllib.error
+import urllib.request
+import uuid
+from concurrent.futures import ThreadPoolExecutor
+from datetime import date, timedelta
+
+ADMIN = uuid.uuid4().hex
+PORTS = [int(os.environ["PORT"]), int(os.environ["PORT"]) + 1]
+TODAY = date.today()
+
+
+def day(n):
+    return str(TODAY + timedelta(days=n))
+
+
+def call(method, path, body=None, token=ADMIN, copy=0, allowed=(200, 201)):
+    request = urllib.request.Request(
+        f"http://127.0.0.1:{PORTS[copy]}{path}",
+        method=method,
+        data=None if body is None else json.dumps(body).encode(),
+        headers={
+            "authorization": f"Bearer {token}",
+            "content-type": "application/json",
+            "idempotency-key": uuid.uuid4().hex,
+        },
+    )
+    try:
+        reply = urllib.request.urlopen(request, timeout=60)
+    except urllib.error.HTTPError as refusal:
+        reply = refusal
+    text = reply.read()
+    assert reply.status in allowed, (method, path, reply.status, text)
+    return json.loads(text)
+
+
+def every_item(path):
+    items, after = [], ""
+    while after is not None:
+        page = call("GET", f"{path}{'&' if '?' in path else '?'}after={after}")
+        items += page["items"]
+        after = page.get("next")
+    return items
+
+
+def wait_until(is_done):
+    deadline = time.monotonic() + 60
+    while not is_done():
+        assert time.monotonic() < deadline, "it didn't happen within a minute"
+        time.sleep(0.2)
+
+
+def is_up(port):
+    try:
+        return urllib.request.urlopen(f"http://127.0.0.1:{port}/healthz").status == 200
+    except OSError:
+        return False
+
+
+def add_customer(name):
+    account = call("POST", "/accounts", {"name": name, "role": "customer"})["id"]
+    return account, call("POST", f"/accounts/{account}/token")["token"]
+
+
+def add_product(sku):
+    return call("POST", "/products", {"sku": sku, "expected_on": day(5)})["id"]
+
+
+def slip(product, days, copy=0):
+    call("PUT", f"/products/{product}/expected-date", {"expected_on": day(days)}, copy=copy)
+
+
+def place(customer, reference, products, quantity, unit_cents, copy=0):
+    line = {"quantity": quantity, "unit_cents": unit_cents, "promised_on": day(5)}
+    lines = [{"product_id": product, **line} for product in products]
+    body = {"customer_id": customer, "reference": reference, "lines": lines}
+    return call("POST", "/orders", body, copy=copy)["id"]
+
+
+def largest_order():
+    customer, token = add_customer("ann")
+    product, units, cents = add_product("🚂" * 100), 100_000, 10_000_000_000
+    order = place(customer, "🎁" * 100, [product] * 200, units, cents)
+    slip(product, 60)
+    wait_until(lambda: len(every_item(f"/notices?order_id={order}")) == 200)
+
+    for number in range(2, 201):
+        call("PUT", f"/orders/{order}/lines/{number}/gift", {"line": 1}, token)
+    notice = every_item(f"/notices?order_id={order}")[0]["id"]
+    lines = call("POST", f"/notices/{notice}/accept", token=token)["lines"]
+    assert {line["accepted_through"] for line in lines} == {day(60)}
+    assert every_item("/worklists/needs-answer") == []
+
+    call("POST", f"/orders/{order}/lines/1/shipments", {"units": units - 1})
+    assert len(every_item("/worklists/may-ship")) == 200
+    call("POST", f"/orders/{order}/lines/1/cancel", token=token)
+    refunded = sum(refund["cents"] for refund in every_item("/worklists/refund-today"))
+    assert refunded == (199 * units + 1) * cents
+
+
+def rush():
+    customer, token = add_customer("bo")
+    products = [add_product("train"), add_product("track")]
+
+    def shop(n):
+        order = place(customer, f"rush {n}", products, 3, 100, copy=n % 2)
+        if n % 10 == 0:
+            slip(products[n // 10 % 2], 40 + n, copy=n // 10 % 2)
+        return order
+
+    def act(n):
+        order, copy = orders[n // 4], n % 2
+        if n % 4 == 2:
+            call("POST", f"/orders/{order}/lines/1/cancel", None, token, copy, (200, 409))
+        else:
+            path = f"/orders/{order}/lines/1/shipments"
+            call("POST", path, {"units": 1}, copy=copy, allowed=(201, 409))
+
+    def all_are_asked():
+        latest = {product["id"]: product["expected_on"] for product in every_item("/products")}
+        asked = every_item("/worklists/needs-answer")
+        return sum(line["asked_through"] == latest[line["product_id"]] for line in asked) == 400
+
+    with ThreadPoolExecutor(12) as pool:
+        orders = list(pool.map(shop, range(200)))
+        wait_until(all_are_asked)
+        list(pool.map(act, range(4 * len(orders))))
+
+    for order in orders:
+        shipped = call("GET", f"/orders/{order}")["lines"][0]["shipped"]
+        refunded = sum(refund["units"] for refund in every_item(f"/refunds?order_id={order}"))
+        assert shipped + refunded == 3, order
+
+
+servers = [
+    subprocess.Popen(
+        [os.environ["PROGRAM"]], env={**os.environ, "PORT": str(port), "ADMIN_TOKEN": ADMIN}
+    )
+    for port in PORTS
+]
+try:
+    wait_until(lambda: all(is_up(port) for port in PORTS))
+    largest_order()
+    rush()
+finally:
+    for server in servers:
+        server.terminate()
+        server.wait()
