@@ -161,6 +161,11 @@ pub fn after(lines: Lines, number: Int, action: Action, today: Date) -> Lines {
     }
   }
 
+  // A cancel is never refused while the line may ship.
+  claim if action is :cancel(_) and lines.get(number) is some(line) and is_live(line, today) {
+    succeeds and result[number].canceled_for is not none
+  }
+
   if not lines.has(number) { fail Refusal.no_such_line }
   lines[number].check_is_live(today)
   match action {
