@@ -21,3 +21,29 @@ SPEC.md is a brief, so each of these is a decision that the owner may want to ch
 5. When my consent runs out, the line is canceled and refunded without my asking, and nothing
    brings it back.
 6. No other customer sees or changes my orders, and nobody else says yes for me.
+
+## Other rules
+- A line that hasn't shipped by its accepted date runs out, even if it never had a notice. A notice
+  or a yes after that is too late.
+- Silence accepts a short first delay as soon as its notice is issued. The customer can still cancel.
+- Every notice after a line's first needs a yes, even if it shortens a delay that wasn't accepted. So
+  does a first one, if a tie has already moved the line's date.
+- A date that's within what the customer has accepted makes no notice, and closes any open one. An
+  accepted date never moves back, even when an accessory is untied.
+- A yes to a line's latest notice succeeds and changes nothing if that notice no longer asks anything.
+- A line that needs an answer may still ship until its accepted date, so it can be on both lists.
+- Notices and the refunds of lines that run out are made in the background, within about a second
+  unless there's a backlog. If a date moves twice before then, only the later one gets a notice. A
+  line that runs out before its notice is issued is refunded.
+- An order that's promised for before its product's expected date gets its notice as it's entered.
+- An expected or a promised date can't be entered once it has passed.
+- A gift has to be an open line of the same order that has had a notice. It can't be an accessory too.
+- A tie isn't a yes to the gift's notice. A yes to that notice covers the gift's accessories up to its
+  date, and closes their own notices for no later than that.
+- Canceling an accessory leaves its gift alone. A gift that has fully shipped can't be canceled.
+- A refund is the unshipped units times their price. There's one currency, and no tax or postage.
+- A refund is due on the day that its line is canceled. Its payment can't be changed once recorded.
+- Staff can't say yes or tie with their own token, but they're trusted to hand out customers' tokens.
+- An order has up to 200 lines, each of up to 100,000 units at up to 10,000,000,000 cents.
+- A change to `SHORT_DELAY_DAYS` only affects later notices. After a change to `SHOP_ZONE`, shipping
+  follows the new zone at once, but an existing order's next refund may come at the old midnight.

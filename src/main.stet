@@ -1,5 +1,6 @@
 // A backorder service that tracks each customer's consent to shipping delays. Any number of copies
-// can share the database. NOTES.md lists the rules that must always hold.
+// can share the database. NOTES.md lists the rules that must always hold. consent.stet and
+// backorder.stet work out each change, ledger.stet saves it, and access.stet says who may ask.
 
 import cores
 import keys
