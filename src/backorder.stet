@@ -161,9 +161,49 @@ pub fn after(lines: Lines, number: Int, action: Action, today: Date) -> Lines {
     }
   }
 
-  // A cancel is never refused while the line may ship.
+  // An accessory doesn't ship before its gift.
+  claim if succeeds {
+    every n, was in lines {
+      if result[n].shipped != was.shipped and was.gift is some(gift) {
+        lines.get(gift) is some(line) and line.shipped > 0
+      }
+    }
+  }
+
+  // A yes has to be to the latest notice. It moves no date but those of the line and its
+  // accessories, and only to the one that the notice asks about.
+  claim if succeeds and action is :accept(notice) {
+    notice == lines[number].notice_count and every n, was in lines {
+      if result[n].accepted_through != was.accepted_through {
+        (n == number or was.gift == some(number))
+          and lines[number].asked_through == some(result[n].accepted_through)
+      }
+    }
+  }
+
+  // A tie accepts only what's already been accepted for the gift, and only for the accessory.
+  claim if succeeds and action is :tie(gift) {
+    every n, was in lines {
+      if result[n].accepted_through != was.accepted_through {
+        n == number and result[n].accepted_through == lines[gift].accepted_through
+      }
+    }
+  }
+
+  // A cancel is never refused while the line may ship. It refunds exactly the unshipped units of
+  // the line and its accessories.
   claim if action is :cancel(_) and lines.get(number) is some(line) and is_live(line, today) {
     succeeds and result[number].canceled_for is not none
+  }
+
+  claim if succeeds and action is :cancel(_) {
+    every n, was in lines {
+      if n == number or was.gift == some(number) {
+        result[n].refunded_cents() == (was.quantity - was.shipped) * was.unit_cents
+      } else {
+        result[n] == was
+      }
+    }
   }
 
   if not lines.has(number) { fail Refusal.no_such_line }
@@ -180,26 +220,12 @@ pub fn after(lines: Lines, number: Int, action: Action, today: Date) -> Lines {
 fn after_shipment(lines: Lines, number: Int, units: Units, today: Date) -> Lines {
   require lines.has(number)
 
-  // An accessory doesn't ship before its gift.
-  claim if succeeds and lines[number].gift is some(gift) {
-    lines.get(gift) is some(line) and line.shipped > 0
-  }
-
   line = lines[number]
   if line.gift is some(gift) and lines[gift].shipped == 0 { fail Refusal.waits_for_gift }
   replacing(lines, number, line.shipping(units, today))
 }
 
 fn after_cancel(lines: Lines, number: Int, reason: Reason) -> Lines {
-  // It refunds exactly the unshipped units of the line and its accessories.
-  claim every n, was in lines {
-    if n == number or was.gift == some(number) {
-      result[n].refunded_cents() == (was.quantity - was.shipped) * was.unit_cents
-    } else {
-      result[n] == was
-    }
-  }
-
   map_lines(lines, (n, line) => {
     if n == number { return line.canceled(reason) }
     if line.gift == some(number) { line.canceled(:gift_canceled) } else { line }
@@ -209,20 +235,8 @@ fn after_cancel(lines: Lines, number: Int, reason: Reason) -> Lines {
 fn after_yes(lines: Lines, number: Int, notice: Int, today: Date) -> Lines {
   require lines.has(number)
 
-  // A yes has to be to the latest notice. It moves no date but those of the line and its
-  // accessories, and none of them beyond that notice's.
-  claim if succeeds { notice == lines[number].notice_count }
-  claim if succeeds {
-    every n, was in lines {
-      if result[n].accepted_through != was.accepted_through {
-        (n == number or was.gift == some(number))
-          and result[n].accepted_through
-            == (lines[number].asked_through else lines[number].accepted_through)
-      }
-    }
-  }
-
   accepted = lines[number].accepting(notice, today)
+  if lines[number].asked_through is none { return lines }
   map_lines(lines, (n, line) => {
     if n == number { return accepted }
     if line.gift == some(number) { line.waiting_through(accepted.accepted_through) } else { line }
@@ -231,15 +245,6 @@ fn after_yes(lines: Lines, number: Int, notice: Int, today: Date) -> Lines {
 
 fn after_tie(lines: Lines, number: Int, gift_number: Int, today: Date) -> Lines {
   require lines.has(number)
-
-  // A tie accepts only what's already been accepted for the gift, and only for the accessory.
-  claim if succeeds {
-    every n, was in lines {
-      if result[n].accepted_through != was.accepted_through {
-        n == number and result[n].accepted_through == lines[gift_number].accepted_through
-      }
-    }
-  }
 
   gift = lines.get(gift_number) else fail Refusal.no_such_line
   gift.check_is_live(today)
