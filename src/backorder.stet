@@ -16,6 +16,10 @@ spec fn is_live(line: Line, today: Date) -> Bool {
   has_units_left(line) and today <= line.accepted_through
 }
 
+spec fn is_live_at(lines: Lines, number: Int, today: Date) -> Bool {
+  lines.get(number) is some(line) and is_live(line, today)
+}
+
 spec fn is_overdue(line: Line, today: Date) -> Bool {
   has_units_left(line) and today > line.accepted_through
 }
@@ -24,12 +28,13 @@ spec fn gift_is_overdue(lines: Lines, line: Line, today: Date) -> Bool {
   line.gift is some(number) and lines.get(number) is some(gift) and is_overdue(gift, today)
 }
 
-// No line is lost, what was bought stays the same, and a line that's shipped or canceled is final.
+// No line is lost or added, what was bought stays the same, and a line that's shipped or canceled
+// is final.
 spec fn keeps_terms(before: Lines, after: Lines) -> Bool {
-  every n, was in before {
+  (every n, _ in after { before.has(n) }) and every n, was in before {
     after.get(n) is some(now)
-      and (now.quantity, now.unit_cents, now.promised_on)
-        == (was.quantity, was.unit_cents, was.promised_on)
+      and (now.number, now.product_id, now.quantity, now.unit_cents, now.promised_on)
+        == (was.number, was.product_id, was.quantity, was.unit_cents, was.promised_on)
       and now.accepted_through >= was.accepted_through
       and (has_units_left(was) or now == was)
   }
@@ -49,6 +54,16 @@ spec fn ties_hold(lines: Lines) -> Bool {
   }
 }
 
+// A gift is another line that may still ship and has been delayed, and ties don't chain.
+spec fn may_tie(lines: Lines, number: Int, gift_number: Int, today: Date) -> Bool {
+  gift_number != number
+    and lines.get(gift_number) is some(gift)
+    and is_live(gift, today)
+    and gift.notice_count > 0
+    and gift.gift is none
+    and every _, other in lines { not (has_units_left(other) and other.gift == some(number)) }
+}
+
 // ## What happens by itself
 
 // Returns the lines as they have to be today, when nobody has acted. `expected` has the date of
@@ -56,6 +71,9 @@ spec fn ties_hold(lines: Lines) -> Bool {
 pub fn caught_up(lines: Lines, expected: Map<Int, Date>, today: Date, policy: Policy) -> Lines {
   claim keeps_terms(lines, result)
   claim if ties_hold(lines) { ties_hold(result) }
+
+  // No tie is made or ended without the customer.
+  claim every n, was in lines { result[n].gift == was.gift }
 
   // Nothing ships, and exactly the lines that have run out are canceled, with their accessories.
   claim every n, was in lines {
@@ -181,6 +199,28 @@ pub fn after(lines: Lines, number: Int, action: Action, today: Date) -> Lines {
     }
   }
 
+  // A line that may still ship can be tied to any line that can be its gift, and can be untied.
+  claim if action is :tie(gift) {
+    succeeds == (is_live_at(lines, number, today) and may_tie(lines, number, gift, today))
+  }
+
+  claim if action is :untie { succeeds == is_live_at(lines, number, today) }
+
+  // A tie is made as it was asked for, and lasts until that line is untied or tied again.
+  claim if succeeds {
+    every n, was in lines {
+      result[n].gift == match action {
+        :tie(gift) if n == number => some(gift)
+        :untie if n == number => none
+        else => was.gift
+      }
+    }
+  }
+
+  claim if succeeds and action is :tie(_) | :untie {
+    every n, was in lines { n == number or result[n] == was }
+  }
+
   // A tie accepts only what's already been accepted for the gift, and only for the accessory.
   claim if succeeds and action is :tie(gift) {
     every n, was in lines {
@@ -188,6 +228,10 @@ pub fn after(lines: Lines, number: Int, action: Action, today: Date) -> Lines {
         n == number and result[n].accepted_through == lines[gift].accepted_through
       }
     }
+  }
+
+  claim if succeeds and action is :tie(gift) {
+    result[number].accepted_through >= lines[gift].accepted_through
   }
 
   // A cancel is never refused while the line may ship. It refunds exactly the unshipped units of
@@ -275,4 +319,30 @@ fn map_lines(lines: Lines, change: pure fn(Int, Line) -> Line uses nothing) -> L
   var changed = Map<Int, Line>()
   for n, line in lines { changed[n] = change(n, line) }
   changed
+}
+
+// ## What must never happen to a customer
+// Each of these follows an order through several steps, in the way that ledger.stet takes them.
+
+// I'm never left paying for an accessory whose gift was canceled, whatever the dates did meanwhile.
+pub proof fn accessory_is_refunded_with_gift(
+  lines: Lines,
+  accessory: Int,
+  gift: Int,
+  tied_on: Date,
+  expected: Map<Int, Date>,
+  today: Date,
+  policy: Policy,
+  reason: Reason,
+) {
+  claim if after(lines, accessory, :tie(gift), tied_on) returns tied
+      and after(
+        caught_up(tied, expected, today, policy),
+        gift,
+        :cancel(reason),
+        today,
+      ) returns now {
+    now[accessory].refunded_cents()
+      == (lines[accessory].quantity - lines[accessory].shipped) * lines[accessory].unit_cents
+  }
 }

@@ -67,6 +67,13 @@ test "an accessory that's untied ships and is canceled by itself" {
   expect refunded(act(lines, gift, :cancel(:customer_asked))) == [2, 0, 0]
 }
 
+test "an accessory that's tied again goes with its new gift, and not its old one" {
+  lines = act(with_strap(on_day(slipped_to(20), 0, [20, 0, 10])), strap, :tie(card))
+  expect lines[strap].accepted_through == day(20)
+  expect refunded(act(lines, gift, :cancel(:customer_asked))) == [2, 0, 0]
+  expect refunded(act(lines, card, :cancel(:customer_asked))) == [0, 2, 2]
+}
+
 test "a gift has to be open and delayed, and ties don't chain" {
   expect with_strap(slipped_to(0)) fails :gift_not_delayed
   expect with_strap(act(slipped_to(20), gift, :ship(2))) fails :line_closed
