@@ -54,6 +54,10 @@ spec fn ties_hold(lines: Lines) -> Bool {
   }
 }
 
+spec fn waits_for_gift(lines: Lines, line: Line) -> Bool {
+  line.gift is some(number) and not (lines.get(number) is some(gift) and gift.shipped > 0)
+}
+
 // A gift is another line that may still ship and has been delayed, and ties don't chain.
 spec fn may_tie(lines: Lines, number: Int, gift_number: Int, today: Date) -> Bool {
   gift_number != number
@@ -169,6 +173,15 @@ pub fn after(lines: Lines, number: Int, action: Action, today: Date) -> Lines {
     }
   }
 
+  // A question stays open until its date is accepted, or its line is closed.
+  claim if succeeds {
+    every n, was in lines {
+      if was.asked_through is some(asked) and has_units_left(result[n]) {
+        asked <= result[n].accepted_through or result[n].asked_through == some(asked)
+      }
+    }
+  }
+
   // Whatever the action, nothing ships after its accepted date, only a yes or a tie moves that
   // date, and only a cancel refunds anything.
   claim if succeeds {
@@ -177,6 +190,33 @@ pub fn after(lines: Lines, number: Int, action: Action, today: Date) -> Lines {
         and (result[n].accepted_through == was.accepted_through or action is :accept(_) | :tie(_))
         and (result[n].canceled_for == was.canceled_for or action is :cancel(_))
     }
+  }
+
+  // A date that moves is put down to a yes or a tie, whichever it was, and never to silence.
+  claim if succeeds {
+    every n, was in lines {
+      if result[n].accepted_through == was.accepted_through {
+        result[n].accepted_by == was.accepted_by
+      } else if n == number and action is :accept(_) {
+        result[n].accepted_by is :yes
+      } else {
+        result[n].accepted_by is :tie
+      }
+    }
+  }
+
+  // A line that may still ship can send any of its units that are left, unless it waits for a gift.
+  claim if action is :ship(units) {
+    succeeds
+      == (is_live_at(lines, number, today)
+        and lines[number].shipped + units <= lines[number].quantity
+        and not waits_for_gift(lines, lines[number]))
+  }
+
+  // Exactly those units are counted, on that line alone.
+  claim if succeeds and action is :ship(units) {
+    result[number].shipped == lines[number].shipped + units
+      and every n, was in lines { n == number or result[n] == was }
   }
 
   // An accessory doesn't ship before its gift.
@@ -195,6 +235,24 @@ pub fn after(lines: Lines, number: Int, action: Action, today: Date) -> Lines {
       if result[n].accepted_through != was.accepted_through {
         (n == number or was.gift == some(number))
           and lines[number].asked_through == some(result[n].accepted_through)
+      }
+    }
+  }
+
+  // A yes to the latest notice is never refused while the line may ship. If that notice asks about
+  // a date, the line and its open accessories may then wait until it, and no other line changes.
+  claim if action is :accept(notice) {
+    succeeds == (is_live_at(lines, number, today) and notice == lines[number].notice_count)
+  }
+
+  claim if succeeds and action is :accept(_) {
+    every n, was in lines {
+      if lines[number].asked_through is some(asked)
+          and has_units_left(was)
+          and (n == number or was.gift == some(number)) {
+        result[n].accepted_through >= asked
+      } else {
+        result[n] == was
       }
     }
   }
@@ -236,14 +294,21 @@ pub fn after(lines: Lines, number: Int, action: Action, today: Date) -> Lines {
 
   // A cancel is never refused while the line may ship. It refunds exactly the unshipped units of
   // the line and its accessories.
-  claim if action is :cancel(_) and lines.get(number) is some(line) and is_live(line, today) {
-    succeeds and result[number].canceled_for is not none
+  claim if action is :cancel(_) { succeeds == is_live_at(lines, number, today) }
+
+  claim if succeeds and action is :cancel(reason) {
+    result[number].canceled_for == some(reason) and every n, was in lines {
+      if n != number and has_units_left(was) and was.gift == some(number) {
+        result[n].canceled_for is some(:gift_canceled)
+      }
+    }
   }
 
   claim if succeeds and action is :cancel(_) {
     every n, was in lines {
       if n == number or was.gift == some(number) {
-        result[n].refunded_cents() == (was.quantity - was.shipped) * was.unit_cents
+        result[n].refunded_units() == was.quantity - was.shipped
+          and result[n].refunded_cents() == (was.quantity - was.shipped) * was.unit_cents
       } else {
         result[n] == was
       }
@@ -344,5 +409,26 @@ pub proof fn accessory_is_refunded_with_gift(
       ) returns now {
     now[accessory].refunded_cents()
       == (lines[accessory].quantity - lines[accessory].shipped) * lines[accessory].unit_cents
+  }
+}
+
+// My yes never makes me wait past the date that its notice showed, whatever the dates did since.
+pub proof fn yes_is_to_the_date_shown(
+  lines: Lines,
+  number: Int,
+  expected: Map<Int, Date>,
+  today: Date,
+  policy: Policy,
+) {
+  claim if lines.get(number) is some(seen)
+      and seen.notice_count > 0
+      and seen.asked_through is some(shown)
+      and after(
+        caught_up(lines, expected, today, policy),
+        number,
+        :accept(seen.notice_count),
+        today,
+      ) returns now {
+    now[number].accepted_through <= shown
   }
 }
