@@ -54,6 +54,13 @@ spec fn ties_hold(lines: Lines) -> Bool {
   }
 }
 
+// It has had no notice, no tie has moved its date, and this date is only a little later.
+spec fn is_short_first_delay(line: Line, date: Date, policy: Policy) -> Bool {
+  line.notice_count == 0
+    and line.accepted_through == line.promised_on
+    and 0 < date.day_number() - line.promised_on.day_number() <= policy.short_delay_days
+}
+
 spec fn waits_for_gift(lines: Lines, line: Line) -> Bool {
   line.gift is some(number) and not (lines.get(number) is some(gift) and gift.shipped > 0)
 }
@@ -86,6 +93,13 @@ pub fn caught_up(lines: Lines, expected: Map<Int, Date>, today: Date, policy: Po
         == (is_overdue(was, today) or (has_units_left(was) and gift_is_overdue(lines, was, today)))
   }
 
+  claim every n, was in lines {
+    if result[n].canceled_for != was.canceled_for {
+      result[n].canceled_for
+        == if is_overdue(was, today) { some(:consent_ran_out) } else { some(:gift_canceled) }
+    }
+  }
+
   // Silence accepts a short first delay, and no other.
   claim every n, was in lines {
     if result[n].accepted_through != was.accepted_through {
@@ -95,6 +109,35 @@ pub fn caught_up(lines: Lines, expected: Map<Int, Date>, today: Date, policy: Po
         and result[n].accepted_through.day_number() - was.promised_on.day_number()
           <= policy.short_delay_days
     }
+  }
+
+  // It accepts every such delay, as far as the product's date and no further.
+  claim every n, was in lines {
+    if has_units_left(result[n])
+        and expected.get(was.product_id) is some(date)
+        and is_short_first_delay(was, date, policy) {
+      result[n].accepted_through == date and result[n].accepted_by is :silence
+    } else {
+      result[n].accepted_through == was.accepted_through
+        and result[n].accepted_by == was.accepted_by
+    }
+  }
+
+  // A line gets one notice for each delay that it hasn't accepted or been asked about, and no more.
+  claim every n, was in lines {
+    if has_units_left(result[n])
+        and expected.get(was.product_id) is some(date)
+        and date > was.accepted_through
+        and was.asked_through != some(date) {
+      result[n].notice_count == was.notice_count + 1
+    } else {
+      result[n].notice_count == was.notice_count
+    }
+  }
+
+  // Nobody is asked about any date but their product's.
+  claim every n, was in lines {
+    result[n].asked_through is none or result[n].asked_through == expected.get(was.product_id)
   }
 
   // A line that's left open and late is asked about its product's date.
@@ -151,6 +194,11 @@ pub fn next_deadline(lines: Lines) -> Date? {
     if has_units_left(line) {
       result is some(deadline) and deadline <= line.accepted_through
     }
+  }
+
+  // An earlier date would have the order reviewed again and again, with nothing to do.
+  claim if result is some(deadline) {
+    any _, line in lines { has_units_left(line) and line.accepted_through == deadline }
   }
 
   lines.values().filter(line => line.is_open()).map(line => line.accepted_through).min()
@@ -421,7 +469,6 @@ pub proof fn yes_is_to_the_date_shown(
   policy: Policy,
 ) {
   claim if lines.get(number) is some(seen)
-      and seen.notice_count > 0
       and seen.asked_through is some(shown)
       and after(
         caught_up(lines, expected, today, policy),

@@ -47,6 +47,7 @@ pub type Line {
   pub readonly gift: Int? = none,
 }
   claim @notice_count >= 0
+  claim if @asked_through is not none { @notice_count > 0 }
   claim 0 <= @shipped <= @quantity
   claim if @canceled_for is not none { @shipped < @quantity }
   claim if @asked_through is some(asked) { asked > @accepted_through }
