@@ -80,6 +80,7 @@ spec fn may_tie(lines: Lines, number: Int, gift_number: Int, today: Date) -> Boo
 // Returns the lines as they have to be today, when nobody has acted. `expected` has the date of
 // each line's product, by the product's id.
 pub fn caught_up(lines: Lines, expected: Map<Int, Date>, today: Date, policy: Policy) -> Lines {
+  claim never panics except [no_such_row, consent.too_many_notices]
   claim keeps_terms(lines, result)
   claim if ties_hold(lines) { ties_hold(result) }
 
@@ -157,16 +158,16 @@ pub fn caught_up(lines: Lines, expected: Map<Int, Date>, today: Date, policy: Po
   changed = map_lines(lines, (_, line) => {
     if line.has_run_out(today) {
       line.canceled(:consent_ran_out)
-    } else if line.gift is some(gift) and lines[gift].has_run_out(today) {
+    } else if line.gift is some(gift) and gift_line(lines, gift).has_run_out(today) {
       line.canceled(:gift_canceled)
     } else {
-      line.expecting(expected[line.product_id], today, policy)
+      line.expecting(expected.get(line.product_id) else no_such_row(), today, policy)
     }
   })
 
+  prove every n, was in lines { changed[n].gift == was.gift }
   prove every n, was in lines {
     changed.get(n) is some(now)
-      and now.gift == was.gift
       and now.accepted_through >= was.accepted_through
       and if has_units_left(now) {
         has_units_left(was) and not gift_is_overdue(lines, was, today)
@@ -210,6 +211,7 @@ pub type Action = ship(Units) | cancel(Reason) | accept(notice: Int) | tie(gift:
 
 // Returns the lines after an action on the one with this number, or fails with a Refusal.
 pub fn after(lines: Lines, number: Int, action: Action, today: Date) -> Lines {
+  claim never panics except [no_such_row]
   claim if succeeds { keeps_terms(lines, result) }
   claim if succeeds and ties_hold(lines) { ties_hold(result) }
 
@@ -378,7 +380,7 @@ fn after_shipment(lines: Lines, number: Int, units: Units, today: Date) -> Lines
   require lines.has(number)
 
   line = lines[number]
-  if line.gift is some(gift) and lines[gift].shipped == 0 { fail Refusal.waits_for_gift }
+  if line.gift is some(gift) and gift_line(lines, gift).shipped == 0 { fail Refusal.waits_for_gift }
   replacing(lines, number, line.shipping(units, today))
 }
 
@@ -418,6 +420,10 @@ fn after_tie(lines: Lines, number: Int, gift_number: Int, today: Date) -> Lines 
     lines[number].tied_to(gift_number).waiting_through(gift.accepted_through),
   )
 }
+
+fn gift_line(lines: Lines, number: Int) -> Line { lines.get(number) else no_such_row() }
+
+fn no_such_row() -> never { panic("foreign keys keep each line's gift and product") }
 
 fn replacing(lines: Lines, number: Int, line: Line) -> Lines {
   var changed = copy lines

@@ -114,7 +114,7 @@ pub fn Line.expecting(self, expected: Date, today: Date, policy: Policy) -> Line
   if not @is_open() or @has_run_out(today) or @asked_through == some(expected) { return self }
   if expected <= @accepted_through { return Line { ..self, asked_through: none } }
 
-  notice_count = @notice_count + 1
+  notice_count = @notice_count.checked_add(1) else too_many_notices()
   if not @silence_accepts(expected, policy) {
     return Line { ..self, notice_count, asked_through: expected }
   }
@@ -127,6 +127,8 @@ pub fn Line.expecting(self, expected: Date, today: Date, policy: Policy) -> Line
     asked_through: none,
   }
 }
+
+pub fn too_many_notices() -> never { panic("a line has fewer than 2^63 notices") }
 
 // Returns the line after a yes to the notice with this number. If that's the latest and it asks
 // nothing, as when it's been accepted already, nothing changes.
