@@ -84,6 +84,8 @@ pub fn products_for_buyer(_: Buyer) -> sql.Writable<Products, sql.Everyone> { Pr
 // Whose orders a request may reach. None means everyone's.
 pub type Reach { customer_id: Int? }
 
+pub fn Reach.is_one_customer(self) -> Bool { @customer_id is not none }
+
 pub fn as_staff(_: Staff<Text>) -> Reach { Reach { customer_id: none } }
 
 // package.stet lets only review.stet call this.

@@ -34,6 +34,25 @@ pub fn review(edit tx: Tx, reach: Reach, order_id: Int) {
 // Takes an action on one line. Fails with 404 if the order is out of reach, and 409 if it's
 // refused.
 pub fn act(edit tx: Tx, reach: Reach, order_id: Int, number: Int, action: Action) {
+  // Only a customer gives consent, and only on their own orders.
+  proved require if action is :accept(_) | :tie(_) | :untie { reach.is_one_customer() }
+
+  // The action is judged on the order as it has to be today, so a late review lets nothing through.
+  claim before backorder.after(judged, n, asked, day) {
+    n == number and asked == action and any lock_and_catch_up(_, _, id) returned current {
+      id == order_id and identical(judged, current.0) and day == current.1
+    }
+  }
+
+  // What the rules gave is what's saved.
+  claim if succeeds {
+    any backorder.after(judged, _, _, day) returned changed {
+      any save(_, _, id, was, now, on) returned _ {
+        id == order_id and identical(was, judged) and identical(now, changed) and on == day
+      }
+    }
+  }
+
   (lines, today) = lock_and_catch_up(edit tx, reach, order_id)
   changed = backorder.after(lines, number, action, today) catch refusal { fail error_for(refusal) }
   save(edit tx, reach, order_id, lines, changed, today)
@@ -41,12 +60,29 @@ pub fn act(edit tx: Tx, reach: Reach, order_id: Int, number: Int, action: Action
 }
 
 fn lock_and_catch_up(edit tx: Tx, reach: Reach, order_id: Int) -> (Lines, Date) {
-  _ = error.found(tx.find_for_update<OrderKey>(access.orders_to_write(reach), order_id))
+  // The lines and the date are read after the lock, since the wait for that may run past midnight.
+  claim before lines_of(_, _, id) { id == order_id and lock_order(_, _, order_id) returned _ }
+  claim before shop.today() { lock_order(_, _, order_id) returned _ }
+  claim before backorder.caught_up(stored, _, day, _) {
+    shop.today() returned day
+      and any lines_of(_, _, _) returned loaded { identical(loaded, stored) }
+  }
+
+  // What the rules gave is what's saved and returned.
+  claim if succeeds {
+    any backorder.caught_up(stored, _, day, _) returned changed {
+      identical(result.0, changed)
+        and result.1 == day
+        and any save(_, _, id, was, now, on) returned _ {
+          id == order_id and identical(was, stored) and identical(now, changed) and on == day
+        }
+    }
+  }
+
+  lock_order(edit tx, reach, order_id)
   stored = lines_of(edit tx, reach, order_id)
   expected =
     Map.of_pairs(products_of(edit tx, stored).map((id, product) => (id, product.expected_on)))
-
-  // This comes after the lock, since the wait for that may run past midnight.
   today = shop.today()
   lines = backorder.caught_up(stored, expected, today, shop.policy())
   save(edit tx, reach, order_id, stored, lines, today)
@@ -54,6 +90,10 @@ fn lock_and_catch_up(edit tx: Tx, reach: Reach, order_id: Int) -> (Lines, Date) 
 }
 
 data OrderKey is Row { id: Int }
+
+fn lock_order(edit tx: Tx, reach: Reach, order_id: Int) {
+  _ = error.found(tx.find_for_update<OrderKey>(access.orders_to_write(reach), order_id))
+}
 
 fn set_next_review(edit tx: Tx, reach: Reach, order_id: Int, lines: Lines) {
   review_at = if backorder.next_deadline(lines) is some(day) { shop.end_of(day) } else { none }
