@@ -1,12 +1,11 @@
 import keys
 import server/scenarios
-import ./scene { new_gift_sale, send_units, test_keys, with_server, write_directly }
+import ./scene { Outcome, new_gift_sale, send_units, test_keys, with_server, write_directly }
 
 with scenarios
 with Keys, keys.KeyChecks = test_keys()
 
-// No route should be able to send any of these, so they go straight to the database. Each breaks
-// just one rule.
+// No route should be able to send any of these, so they go straight to the database.
 test "the database refuses a write that breaks a rule" {
   with_server(() => {
     sale = new_gift_sale()
@@ -14,30 +13,35 @@ test "the database refuses a write that breaks a rule" {
     _ = send_units(sale.id, 1, units: 1, key: "a")
     _ = sale.tie(2, to: 1)
 
-    expect not ship_directly("2027-03-11")
-    expect ship_directly("2027-03-10")
-    expect not write_directly("update line set shipped = 1 where number = 2")
-    expect not write_directly("update line set accepted_through = '2027-04-01' where number = 1")
-    expect not accept_directly("2027-06-01", "yes")
-    expect not accept_directly("2027-05-01", "silence")
-    expect accept_directly("2027-05-01", "yes")
+    expect ship_directly("2027-03-11") == :broke("ships_with_consent")
+    expect ship_directly("2027-03-10") is :saved
+    expect write_directly("update line set shipped = 1 where number = 2")
+      == :broke("shipments_add_up")
+    expect write_directly("update line set accepted_through = '2027-04-01' where number = 1")
+      == :broke("accepted_date_has_consent")
+    expect accept_directly("2027-06-01", "yes") == :broke("consent_matches_notice")
+    expect accept_directly("2027-05-01", "silence") == :broke("consent_matches_notice")
+    expect accept_directly("2027-05-01", "yes") is :saved
 
-    expect not write_directly("""
+    expect write_directly("""
       insert into refund (order_id, line_number, units, cents, reason, due_on)
       values (1, 2, 3, 1, 'shop_canceled', '2027-03-01')
       """)
-    expect not cancel_directly(number: 1, units: 1, cents: 250)  // Its accessory is still open.
-    expect not cancel_directly(number: 2, units: 2, cents: 200)
-    expect not cancel_directly(number: 2, units: 3, cents: 301)
-    expect cancel_directly(number: 2, units: 3, cents: 300)
-    expect not write_directly("update line set gift = null where number = 2")
+      == :broke("refund_follows_cancel")
+    expect cancel_directly(number: 1, units: 1, cents: 250) == :broke("accessory_goes_with_gift")
+    expect cancel_directly(number: 2, units: 2, cents: 200) == :broke("refund_is_exact")
+    expect cancel_directly(number: 2, units: 3, cents: 301) == :broke("refund_is_exact")
+    expect cancel_directly(number: 2, units: 3, cents: 300) is :saved
+    expect write_directly("update line set gift = null where number = 2")
+      == :broke("closed_line_is_final")
 
-    expect write_directly("update refund set payment_reference = 're_1'")
-    expect not write_directly("update refund set payment_reference = null")
+    expect write_directly("update refund set payment_reference = 're_1'") is :saved
+    expect write_directly("update refund set payment_reference = null")
+      == :broke("paid_refund_is_final")
   })
 }
 
-fn ship_directly(date: Str) -> Bool {
+fn ship_directly(date: Str) -> Outcome {
   write_directly("""
     with counted as (update line set shipped = shipped + 1 where number = 1)
     insert into shipment (order_id, line_number, units, shipped_on)
@@ -45,7 +49,7 @@ fn ship_directly(date: Str) -> Bool {
     """)
 }
 
-fn accept_directly(date: Str, basis: Str) -> Bool {
+fn accept_directly(date: Str, basis: Str) -> Outcome {
   write_directly("""
     with moved as (
       update line set accepted_through = {date}::text::date, asked_through = null where number = 1)
@@ -54,7 +58,7 @@ fn accept_directly(date: Str, basis: Str) -> Bool {
     """)
 }
 
-fn cancel_directly(number: Int, units: Int, cents: Int) -> Bool {
+fn cancel_directly(number: Int, units: Int, cents: Int) -> Outcome {
   write_directly("""
     with canceled as (update line set canceled_for = 'shop_canceled' where number = {number})
     insert into refund (order_id, line_number, units, cents, reason, due_on)

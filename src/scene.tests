@@ -133,11 +133,15 @@ pub fn worklist(name: Str) -> List<(Int, Int)> {
   })
 }
 
-// Sends a statement as another program would, and returns whether the database took it.
-pub fn write_directly(statement: sql.Statement) -> Bool {
+pub type Outcome = saved | broke(rule: Text)
+
+// Sends a statement as another program would. Any error but a broken rule fails the test.
+pub fn write_directly(statement: sql.Statement) -> Outcome {
   with db.Pool = db.new_pool(), db.Db = test_db.of_scene() {
-    db.transaction(tx => tx.execute(statement)) catch _ { return false }
+    db.transaction(tx => tx.execute(statement)) catch e {
+      return :broke("{e.reason}".strip_prefix("it broke the rule ") else fail e)
+    }
   }
 
-  true
+  :saved
 }

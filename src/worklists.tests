@@ -48,7 +48,7 @@ test "a line that has run out is off the lists and can't ship, even if its revie
     _ = sale.slip_to("2027-05-01")
     _ = send_units(sale.id, 1, units: 1, key: "a")
     _ = sale.tie(2, to: 1)
-    expect scene.write_directly("update orders set review_at = null")
+    expect scene.write_directly("update orders set review_at = null") is :saved
 
     begin_day("2027-03-11")
     expect sale.show().text_at("lines.0.status") == "open"
