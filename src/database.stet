@@ -203,5 +203,35 @@ pub Migrations is db.Schema {
         create index on refund (id) where payment_reference is null
         """,
     ),
+    db_rules.on_insert(
+      "consent_matches_latest_notice",
+      "consent",
+      """
+        new.notice_number is null or (
+          select notice.number = new.notice_number and notice.expected_on = new.accepted_through
+            and notice.needs_yes = (new.accepted_by = 'yes')
+          from notice where notice.order_id = new.order_id and notice.line_number = new.line_number
+          order by notice.number desc limit 1)
+        """,
+    ),
+    db_rules.drop("consent_matches_notice"),
+    db_rules.on_update(
+      "yes_answers_open_question",
+      "line",
+      """
+        new.accepted_by <> 'yes' or new.accepted_through in (old.accepted_through, old.asked_through)
+        """,
+    ),
+    // A gift isn't an accessory, so its own date can't rest on this one.
+    db_rules.on_insert(
+      "tie_follows_gift",
+      "consent",
+      """
+        new.accepted_by <> 'tie' or exists (select 1 from line
+          join line present on present.order_id = line.order_id and present.number = line.gift
+          where line.order_id = new.order_id and line.number = new.line_number
+            and present.gift is null and present.accepted_through = new.accepted_through)
+        """,
+    ),
   ]
 }

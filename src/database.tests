@@ -1,6 +1,8 @@
 import keys
 import server/scenarios
-import ./scene { Outcome, new_gift_sale, send_units, test_keys, with_server, write_directly }
+import ./scene {
+  Outcome, new_gift_sale, send_units, set_expected, test_keys, with_server, write_directly,
+}
 
 with scenarios
 with Keys, keys.KeyChecks = test_keys()
@@ -19,8 +21,10 @@ test "the database refuses a write that breaks a rule" {
       == :broke("shipments_add_up")
     expect write_directly("update line set accepted_through = '2027-04-01' where number = 1")
       == :broke("accepted_date_has_consent")
-    expect accept_directly("2027-06-01", "yes") == :broke("consent_matches_notice")
-    expect accept_directly("2027-05-01", "silence") == :broke("consent_matches_notice")
+    expect accept_directly("2027-06-01", "yes") == :broke("consent_matches_latest_notice")
+    expect accept_directly("2027-05-01", "yes", notice: 2)
+      == :broke("consent_matches_latest_notice")
+    expect accept_directly("2027-05-01", "silence") == :broke("consent_matches_latest_notice")
     expect accept_directly("2027-05-01", "yes") is :saved
 
     expect write_directly("""
@@ -41,6 +45,53 @@ test "the database refuses a write that breaks a rule" {
   })
 }
 
+test "the database only takes a yes to a line's latest notice, while that's still asking" {
+  with_server(() => {
+    sale = new_gift_sale()
+    _ = sale.slip_to("2027-05-01")
+    _ = sale.slip_to("2027-06-01")
+    expect accept_directly("2027-05-01", "yes", notice: 1)
+      == :broke("consent_matches_latest_notice")
+    expect accept_directly("2027-06-01", "yes", notice: 1)
+      == :broke("consent_matches_latest_notice")
+
+    // The first notice's date comes back.
+    _ = sale.slip_to("2027-05-01")
+    expect accept_directly("2027-05-01", "yes", notice: 1)
+      == :broke("consent_matches_latest_notice")
+
+    // The delay is called off.
+    _ = sale.slip_to("2027-03-10")
+    expect accept_directly("2027-05-01", "yes", notice: 3) == :broke("yes_answers_open_question")
+
+    _ = sale.slip_to("2027-05-01")
+    expect accept_directly("2027-05-01", "yes", notice: 4) is :saved
+  })
+}
+
+test "the database only takes a tie's consent for the date that's accepted for its gift" {
+  with_server(() => {
+    sale = new_gift_sale()
+    _ = sale.slip_to("2027-03-20")
+    _ = sale.slip_to("2027-05-01")
+    expect tie_directly("2027-03-20", gift: none) == :broke("tie_follows_gift")
+    for date in ["2027-03-19", "2027-03-21", "2027-05-01"] {
+      expect tie_directly(date, gift: 1) == :broke("tie_follows_gift")
+    }
+
+    // Two lines can't vouch for each other.
+    _ = set_expected(sale.product_id + 1, "2027-05-01")
+    scenarios.wait(2s)
+    expect write_directly("""
+      with moved as (update line set gift = 3 - number, accepted_through = '2027-04-01')
+      insert into consent (order_id, line_number, accepted_through, accepted_by)
+      values (1, 1, '2027-04-01', 'tie'), (1, 2, '2027-04-01', 'tie')
+      """)
+      == :broke("tie_follows_gift")
+    expect tie_directly("2027-03-20", gift: 1) is :saved
+  })
+}
+
 fn ship_directly(date: Str) -> Outcome {
   write_directly("""
     with counted as (update line set shipped = shipped + 1 where number = 1)
@@ -49,12 +100,23 @@ fn ship_directly(date: Str) -> Outcome {
     """)
 }
 
-fn accept_directly(date: Str, basis: Str) -> Outcome {
+fn accept_directly(date: Str, basis: Str, notice: Int = 1) -> Outcome {
   write_directly("""
     with moved as (
-      update line set accepted_through = {date}::text::date, asked_through = null where number = 1)
+      update line set accepted_through = {date}::text::date, accepted_by = {basis},
+        asked_through = null
+      where number = 1)
     insert into consent (order_id, line_number, accepted_through, accepted_by, notice_number)
-    values (1, 1, {date}::text::date, {basis}, 1)
+    values (1, 1, {date}::text::date, {basis}, {notice})
+    """)
+}
+
+fn tie_directly(date: Str, gift: Int?) -> Outcome {
+  write_directly("""
+    with moved as (
+      update line set accepted_through = {date}::text::date, gift = {gift} where number = 2)
+    insert into consent (order_id, line_number, accepted_through, accepted_by)
+    values (1, 2, {date}::text::date, 'tie')
     """)
 }
 
