@@ -233,5 +233,18 @@ pub Migrations is db.Schema {
             and present.gift is null and present.accepted_through = new.accepted_through)
         """,
     ),
+    // The rules above could otherwise be met by rewriting what they compare with.
+    db_rules.on_update(
+      "line_keeps_terms",
+      "line",
+      """
+        new.product_id = old.product_id and new.quantity = old.quantity
+        and new.unit_cents = old.unit_cents and new.promised_on = old.promised_on
+        and new.accepted_through >= old.accepted_through and new.shipped >= old.shipped
+        """,
+    ),
+    db_rules.on_update("notice_is_final", "notice", "false"),
+    db_rules.on_update("consent_is_final", "consent", "false"),
+    db_rules.on_update("shipment_is_final", "shipment", "false"),
   ]
 }

@@ -1,5 +1,7 @@
 import keys
+import sql
 import server/scenarios
+import ./access { Lines }
 import ./scene {
   Outcome, new_gift_sale, send_units, set_expected, test_keys, with_server, write_directly,
 }
@@ -89,6 +91,44 @@ test "the database only takes a tie's consent for the date that's accepted for i
       """)
       == :broke("tie_follows_gift")
     expect tie_directly("2027-03-20", gift: 1) is :saved
+  })
+}
+
+test "the database keeps what was promised, accepted and shipped" {
+  with_server(() => {
+    sale = new_gift_sale()
+    _ = sale.slip_to("2027-03-20")
+    _ = send_units(sale.id, 1, units: 1, key: "a")
+
+    terms: List<sql.Fragment<Lines>> = [
+      "promised_on = '2027-06-01', accepted_through = '2027-06-01'",
+      "quantity = 2",
+      "unit_cents = 1",
+      "product_id = 2",
+    ]
+    for change in terms {
+      expect write_directly("update line set {change} where number = 1")
+        == :broke("line_keeps_terms")
+    }
+
+    expect write_directly("""
+      with gone as (delete from consent)
+      update line set accepted_through = promised_on where number = 1
+      """)
+      == :broke("line_keeps_terms")
+    expect write_directly("""
+      with gone as (delete from shipment) update line set shipped = 0 where number = 1
+      """)
+      == :broke("line_keeps_terms")
+    expect write_directly("""
+      with moved as (update line set accepted_through = '2027-06-01' where number = 1)
+      update consent set accepted_through = '2027-06-01'
+      """)
+      == :broke("consent_is_final")
+    expect write_directly("update notice set expected_on = '2027-06-01'")
+      == :broke("notice_is_final")
+    expect write_directly("update shipment set shipped_on = '2027-06-01'")
+      == :broke("shipment_is_final")
   })
 }
 
