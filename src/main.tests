@@ -1,8 +1,8 @@
 // Tests of the whole service. Each feature's own are beside its module.
-import time { Date }
+import json { Json }
 import server/access_test { Customer }
 import server/scenarios { Reply, becomes_true, wait }
-import ./model { Model, Step }
+import ./model { Model, ShownLine, ShownNotice, ShownRefund, Step, date_of }
 import ./scene {
   Item, Sale, add_person, begin_day, new_gift_sale, new_product, new_sale, place, staff,
   try_to_place, send_units, set_expected, test_keys, with_server, worklist,
@@ -11,16 +11,13 @@ import ./scene {
 with scenarios
 with Keys, keys.KeyChecks = test_keys()
 
-fn date_of(day: Int) -> Text {
-  "{Date { year: 2027, month: 3, day: 1 }.plus_days(day) else panic("that's within the calendar")}"
-}
-
 // Each line has a product of its own, whose id is the line's number.
 fn model_sale() -> Sale {
   ann = add_person("ann")
   items = model.promised_days.map(day => Item {
     product_id: new_product("for day {day}", date_of(0)),
     quantity: model.quantity,
+    unit_cents: 100 + day,
     promised_on: date_of(day),
   })
 
@@ -35,13 +32,13 @@ fn for_line(list: Reply, at: Int, field: Str) -> List<Int> {
     .map(i => list.int_at("items.{i}.{field}"))
 }
 
-// Returns whether the server allowed the step, or none if there's no such notice to answer.
-fn send_step(sale: Sale, today: Int, step: Step, key: Str) -> Bool? {
+// Returns the server's reasons for refusing the step, or none if there's no such notice to answer.
+fn send_step(sale: Sale, today: Int, step: Step, key: Str) -> List<Text>? {
   reply = match step {
     :expect_in(at, days) => set_expected(at + 1, date_of(today + days))
     :pass(days) => {
       begin_day(date_of(today + days))
-      return true
+      return some([])
     }
     :ship(at, units) => send_units(sale.id, at + 1, units, key)
     :cancel(at) => sale.cancel(at + 1)
@@ -57,20 +54,24 @@ fn send_step(sale: Sale, today: Int, step: Step, key: Str) -> Bool? {
   }
 
   expect reply.status() is 200 | 201 | 409
-  reply.status() != 409
+  some(if reply.status() == 409 { [reply.text_at("code")] } else { [] })
 }
 
+fn items_of<T: Json + Owned>(page: Reply) -> List<T> { json.decode<List<T>>(page.json_at("items")) }
+
 fn compare(sale: Sale, expected: Model) {
-  (order, issued, owed) =
-    (sale.show(), sale.customer.get("/notices"), sale.customer.get("/refunds"))
+  expect json.decode<List<ShownLine>>(sale.show().json_at("lines")) == expected.shown_lines()
+  expect items_of<ShownNotice>(sale.customer.get("/notices"))
+      .sorted_by(notice => notice.line_number)
+    == expected.shown_notices()
+  expect items_of<ShownRefund>(sale.customer.get("/refunds"))
+      .sorted_by(refund => refund.line_number)
+    == expected.shown_refunds()
+
   (may_ship, needs_answer) = (worklist("may-ship"), worklist("needs-answer"))
-  for at, line in expected.lines {
-    expect order.text_at("lines.{at}.accepted_through") == date_of(line.last_day())
-    expect order.int_at("lines.{at}.shipped") == line.shipped
-    expect for_line(issued, at, "id").size == line.notices.size
-    expect for_line(owed, at, "cents").sum() == line.refunded * 250
+  for at in 0..3 {
     expect may_ship.has((sale.id, at + 1)) == expected.may_ship(at)
-    expect needs_answer.has((sale.id, at + 1)) == line.needs_answer()
+    expect needs_answer.has((sale.id, at + 1)) == expected.needs_answer(at)
   }
 }
 
@@ -89,8 +90,10 @@ test "the server agrees with a plain model" (steps: Steps, begins_tied: Bool) {
     }
 
     for i, step in opening + steps {
-      was_allowed = send_step(sale, expected.today, step, "step {i}") else continue
-      expect was_allowed == expected.take_step(step)
+      given = send_step(sale, expected.today, step, "step {i}") else continue
+      refusals = expected.refusals(step)
+      expect given.is_empty() == refusals.is_empty() and given.all(code => refusals.has(code))
+      if refusals.is_empty() { expected.take_step(step) }
       wait(2s)
       compare(sale, expected)
     }
