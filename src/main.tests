@@ -2,27 +2,14 @@
 import json { Json }
 import server/access_test { Customer }
 import server/scenarios { Reply, becomes_true, wait }
-import ./model { Model, ShownLine, ShownNotice, ShownRefund, Step, date_of }
+import ./model { Model, ShownLine, ShownNotice, ShownRefund, Shopper, Action, Step, date_of }
 import ./scene {
-  Item, Sale, add_person, begin_day, new_gift_sale, new_product, new_sale, place, staff,
+  Item, Person, Sale, add_person, begin_day, new_gift_sale, new_product, new_sale, place, staff,
   try_to_place, send_units, set_expected, test_keys, with_server, worklist,
 }
 
 with scenarios
 with Keys, keys.KeyChecks = test_keys()
-
-// Each line has a product of its own, whose id is the line's number.
-fn model_sale() -> Sale {
-  ann = add_person("ann")
-  items = model.promised_days.map(day => Item {
-    product_id: new_product("for day {day}", date_of(0)),
-    quantity: model.quantity,
-    unit_cents: 100 + day,
-    promised_on: date_of(day),
-  })
-
-  Sale { id: place(ann, items), customer: ann.client, product_id: 1 }
-}
 
 // Returns the ids or the amounts that a list has for one line.
 fn for_line(list: Reply, at: Int, field: Str) -> List<Int> {
@@ -32,73 +19,173 @@ fn for_line(list: Reply, at: Int, field: Str) -> List<Int> {
     .map(i => list.int_at("items.{i}.{field}"))
 }
 
-// Returns the server's reasons for refusing the step, or none if there's no such notice to answer.
-fn send_step(sale: Sale, today: Int, step: Step, key: Str) -> List<Text>? {
-  reply = match step {
-    :expect_in(at, days) => set_expected(at + 1, date_of(today + days))
-    :pass(days) => {
-      begin_day(date_of(today + days))
-      return some([])
-    }
-    :ship(at, units) => send_units(sale.id, at + 1, units, key)
-    :cancel(at) => sale.cancel(at + 1)
-    :accept(at, is_stale) => {
-      ids = for_line(sale.customer.get("/notices"), at, "id")
-      sale.customer.post(
-        "/notices/{try ids.get(ids.size - if is_stale { 2 } else { 1 })}/accept",
-        "",
-      )
-    }
-    :tie(at, gift) => sale.tie(at + 1, to: gift + 1)
-    :untie(at) => sale.customer.delete("/orders/{sale.id}/lines/{at + 1}/gift")
-  }
-
-  expect reply.status() is 200 | 201 | 409
-  some(if reply.status() == 409 { [reply.text_at("code")] } else { [] })
-}
+// ## The server against a plain model
 
 fn items_of<T: Json + Owned>(page: Reply) -> List<T> { json.decode<List<T>>(page.json_at("items")) }
 
-fn compare(sale: Sale, expected: Model) {
-  expect json.decode<List<ShownLine>>(sale.show().json_at("lines")) == expected.shown_lines()
-  expect items_of<ShownNotice>(sale.customer.get("/notices"))
-      .sorted_by(notice => notice.line_number)
-    == expected.shown_notices()
-  expect items_of<ShownRefund>(sale.customer.get("/refunds"))
-      .sorted_by(refund => refund.line_number)
-    == expected.shown_refunds()
-
-  (may_ship, needs_answer) = (worklist("may-ship"), worklist("needs-answer"))
-  for at in 0..3 {
-    expect may_ship.has((sale.id, at + 1)) == expected.may_ship(at)
-    expect needs_answer.has((sale.id, at + 1)) == expected.needs_answer(at)
+// Returns none if there's no such notice to answer.
+fn send_action(customer: Person, id: Int, at: Int, action: Action, key: Str) -> Reply? {
+  (client, line) = (customer.client, "/orders/{id}/lines/{at + 1}")
+  match action {
+    :ship(units) => send_units(id, at + 1, units, key)
+    :cancel(by_staff) => (if by_staff { staff() } else { client }).post("{line}/cancel", "")
+    :accept(is_stale) => {
+      ids = for_line(client.get("/notices?order_id={id}"), at, "id")
+      client.post("/notices/{try ids.get(ids.size - if is_stale { 2 } else { 1 })}/accept", "")
+    }
+    :tie(gift) => client.put("{line}/gift", json.object().int("line", gift + 1).finish())
+    :untie => client.delete("{line}/gift")
   }
 }
 
-type Steps = List<Step> where it.size <= 14
+// Returns false if the step names an order or a notice that isn't there, and so can't be sent.
+fn send_step(people: [Person], plain: Model, step: Step, key: Str) -> Bool {
+  match step {
+    :expect_in(product, days) =>
+      expect set_expected(product + 1, date_of(plain.today + days)).status() == 200
+    :pass(days) => begin_day(date_of(plain.today + days))
+    :order(shopper) => {
+      var items = List<Item>()
+      for at, (product, days) in model.basket(shopper) {
+        items.push(Item {
+          product_id: product + 1,
+          quantity: model.quantity,
+          unit_cents: model.price_of(plain.orders.size, at),
+          promised_on: date_of(plain.today + days),
+        })
+      }
 
-// Few generated runs would get as far as a tie, so some begin with one.
-test "the server agrees with a plain model" (steps: Steps, begins_tied: Bool) {
-  set_time_limit(5m)
+      expect place(people[Int(shopper)], items) == plain.orders.size + 1
+    }
+    :act(i, at, action) => {
+      order = plain.orders.get(i) else return false
+      reply = send_action(people[Int(order.shopper)], i + 1, at, action, key) else return false
+      refusals = order.refusals(at, action)
+      if refusals.is_empty() {
+        expect reply.status() == if action is :ship(_) { 201 } else { 200 }
+      } else {
+        expect reply.status() == 409 and refusals.has(reply.text_at("code"))
+      }
+    }
+  }
+
+  true
+}
+
+// The background review may take the orders in any order, so these lists are sorted.
+fn notices_in(page: Reply) -> List<ShownNotice> {
+  items_of<ShownNotice>(page).sorted_by(notice => (notice.order_id, notice.line_number))
+}
+
+fn refunds_in(page: Reply) -> List<ShownRefund> {
+  items_of<ShownRefund>(page).sorted_by(refund => (refund.order_id, refund.line_number))
+}
+
+fn compare(people: [Person], plain: Model) {
+  var notices = List<ShownNotice>(), refunds = List<ShownRefund>()
+  for i, order in plain.orders {
+    shown = people[Int(order.shopper)].client.get("/orders/{i + 1}")
+    expect json.decode<List<ShownLine>>(shown.json_at("lines")) == order.shown_lines()
+    notices.append(order.shown_notices(i + 1))
+    refunds.append(order.shown_refunds(i + 1))
+  }
+
+  for shopper in Shopper.all {
+    client = people[Int(shopper)].client
+    expect notices_in(client.get("/notices"))
+      == notices.filter(notice => plain.orders[notice.order_id - 1].shopper == shopper)
+    expect refunds_in(client.get("/refunds"))
+      == refunds.filter(refund => plain.orders[refund.order_id - 1].shopper == shopper)
+  }
+
+  expect notices_in(staff().get("/notices")) == notices
+  expect refunds_in(staff().get("/worklists/refund-today")) == refunds
+  expect worklist("may-ship") == plain.may_ship(none)
+  expect worklist("needs-answer") == plain.needs_answer(none)
+}
+
+fn compare_filters(plain: Model) {
+  for i, order in plain.orders {
+    expect notices_in(staff().get("/notices?order_id={i + 1}")) == order.shown_notices(i + 1)
+    expect refunds_in(staff().get("/refunds?order_id={i + 1}")) == order.shown_refunds(i + 1)
+  }
+
+  for product in 0..model.product_count {
+    expect worklist("may-ship?product_id={product + 1}") == plain.may_ship(product)
+    expect worklist("needs-answer?product_id={product + 1}") == plain.needs_answer(product)
+  }
+}
+
+// Each shopper places an order, and then the server and the model both take the steps.
+fn play(steps: List<Step>) {
   with_server(settings: ["SHORT_DELAY_DAYS={model.short_delay}"], () => {
-    sale = model_sale()
-    var expected = model.new_model()
-    opening: List<Step> = if begins_tied {
-      [:expect_in(0, 5), :tie(1, 0), :expect_in(0, 9)]
-    } else {
-      []
+    people = Shopper.all.map(shopper => add_person(shopper.name))
+    for product in 0..model.product_count { _ = new_product("product {product}", date_of(0)) }
+
+    var plain = model.new_model()
+    for i, step in Shopper.all.map(shopper => Step.order(shopper)) + steps {
+      if not send_step(people, plain, step, "step {i}") { continue }
+      plain.take_step(step)
+      wait(2s)
+      compare(people, plain)
     }
 
-    for i, step in opening + steps {
-      given = send_step(sale, expected.today, step, "step {i}") else continue
-      refusals = expected.refusals(step)
-      expect given.is_empty() == refusals.is_empty() and given.all(code => refusals.has(code))
-      if refusals.is_empty() { expected.take_step(step) }
-      wait(2s)
-      compare(sale, expected)
-    }
+    compare_filters(plain)
   })
 }
+
+// Each round is a step of any kind and then an action, since actions have the most cases.
+type Rounds = List<(Step, model.OrderIndex, model.LineIndex, Action)> where it.size <= 14
+
+// Few generated runs would get as far as a tie, so some begin with one in each order.
+test "the server agrees with a plain model" (rounds: Rounds, begins_tied: Bool) {
+  set_time_limit(5m)
+  var steps: List<Step> = if begins_tied {
+    [:expect_in(0, 5), :act(0, 1, :tie(0)), :act(1, 0, :tie(1)), :expect_in(0, 9)]
+  } else {
+    []
+  }
+
+  for (step, order, at, action) in rounds { steps.extend([step, :act(order, at, action)]) }
+  play(steps)
+}
+
+test "the server agrees with the model through a rush that generated steps seldom reach" {
+  play([
+    // One slip is short for Ann's line, long for one of Bo's, and no delay for his other.
+    :expect_in(0, 6),
+    :act(1, 0, :tie(1)),
+    :act(0, 1, :tie(0)),
+    :pass(1),
+    :expect_in(0, 9),
+    :order(:ann),  // It's late as it's entered.
+    :act(1, 1, :accept(is_stale: true)),
+    :act(1, 1, :accept(is_stale: false)),
+    :act(1, 1, :accept(is_stale: false)),
+
+    // The accessories have delays of their own, and the gift's yes closes Ann's.
+    :expect_in(1, 8),
+    :act(0, 0, :accept(is_stale: false)),
+    :expect_in(1, 12),
+    :act(1, 0, :accept(is_stale: false)),
+    :act(1, 0, :ship(1)),
+    :act(1, 1, :ship(1)),
+    :act(1, 0, :ship(1)),
+
+    // A delay is called off and comes back, and then consent runs out line by line.
+    :expect_in(0, 0),
+    :act(2, 0, :accept(is_stale: false)),
+    :expect_in(0, 12),
+    :act(0, 0, :cancel(by_staff: true)),
+    :pass(3),
+    :pass(3),
+    :act(2, 0, :accept(is_stale: false)),
+    :pass(3),
+    :pass(1),
+  ])
+}
+
+// ## Failures
 
 test "whatever fails, a delay gets one notice, and a cancel one refund for each line" {
   set_time_limit(5m)
@@ -130,6 +217,8 @@ test "whatever fails at midnight, a line that runs out gets one refund" {
     expect becomes_true(2m, () => for_line(sale.customer.get("/refunds"), 0, "cents") == [750])
   })
 }
+
+// ## Privacy
 
 // One order is left waiting for an answer, and the other has a refund.
 fn set_up_customer(name: Str) -> Customer {

@@ -1,29 +1,47 @@
-// A plain model of one order, written from SPEC.md and NOTES.md. It shares no code with the server.
-// Days are counted from March 1, and the lines are numbered from 0.
+// A plain model of the shop, written from SPEC.md and NOTES.md. It shares no code with the server.
+// Days are counted from March 1, and products, orders and lines are numbered from 0.
 import json { Json }
 import time { Date }
 
 pub const short_delay = 3
 pub const quantity = 2
-pub const promised_days = [3, 4, 8]
+pub const product_count = 3
+
+pub type Shopper = ann | bo
+
+// The product of each line that they order, and in how many days it's promised.
+pub fn basket(shopper: Shopper) -> List<(Int, Int)> {
+  match shopper {
+    :ann => [(0, 3), (1, 4), (2, 8)]
+    :bo => [(1, 5), (0, 2), (0, 6)]
+  }
+}
+
+pub fn price_of(order: Int, at: Int) -> Int { 100 + 10 * order + at }
 
 pub fn date_of(day: Int) -> Text {
   "{Date { year: 2027, month: 3, day: 1 }.plus_days(day) else panic("that's within the calendar")}"
 }
 
+pub type OrderIndex = Int where 0 <= it <= 2
 pub type LineIndex = Int where 0 <= it <= 2
+type Product = Int where 0 <= it < product_count
 type Days = Int where 0 <= it <= 12
 type ShipUnits = Int where 1 <= it <= 2
 type FewDays = Int where 1 <= it <= 3
 
+pub type Action =
+  | ship(ShipUnits)
+  | cancel(by_staff: Bool)
+  | accept(is_stale: Bool)
+  | tie(gift: LineIndex)
+  | untie
+
 pub type Step =
-  | expect_in(LineIndex, Days)
+  | expect_in(Product, Days)
   | pass(FewDays)
-  | ship(LineIndex, ShipUnits)
-  | cancel(LineIndex)
-  | accept(LineIndex, is_stale: Bool)
-  | tie(accessory: LineIndex, gift: LineIndex)
-  | untie(LineIndex)
+  | order(Shopper)
+  | act(OrderIndex, LineIndex, Action)
 
 // ## A line
 
@@ -31,6 +49,7 @@ data Notice { day: Int, issued: Int, needs_yes: Bool, is_accepted: Bool }
 data Refund { units: Int, reason: Text, due: Int }
 
 pub data ModelLine {
+  product: Int,
   price: Int,
   promised: Int,
   last_day: Int,
@@ -83,74 +102,91 @@ fn refused_if(is_refused: Bool, code: Str) -> List<Text> {
 
 // ## An order
 
-pub data Model { today: Int, lines: List<ModelLine> }
+pub data Order { shopper: Shopper, lines: List<ModelLine> }
 
-pub fn new_model() -> Model {
-  lines = promised_days.map(day => ModelLine { price: 100 + day, promised: day, last_day: day })
-  Model { today: 0, lines }
-}
-
-fn Model.is_held(self, at: Int) -> Bool {
+fn Order.is_held(self, at: Int) -> Bool {
   @lines[at].gift is some(gift) and @lines[gift].shipped == 0
 }
 
-pub fn Model.may_ship(self, at: Int) -> Bool { @lines[at].left() > 0 and not @is_held(at) }
-pub fn Model.needs_answer(self, at: Int) -> Bool { @lines[at].asked() is not none }
-
-// Returns the code of each reason to refuse the step. The server may give any of them.
-pub fn Model.refusals(self, step: Step) -> List<Text> {
-  match step {
-    :expect_in(_, _) | :pass(_) => []
-    :cancel(at) | :untie(at) => @lines[at].why_closed()
-    :accept(at, is_stale) => @lines[at].why_closed() + refused_if(is_stale, "notice_replaced")
-    :ship(at, units) => @lines[at].why_closed()
-      + refused_if(@is_held(at), "waits_for_gift")
+// Returns the code of each reason to refuse the action. The server may give any of them.
+pub fn Order.refusals(self, at: Int, action: Action) -> List<Text> {
+  @lines[at].why_closed() + match action {
+    :cancel(_) | :untie => List<Text>()
+    :accept(is_stale) => refused_if(is_stale, "notice_replaced")
+    :ship(units) => refused_if(@is_held(at), "waits_for_gift")
       + refused_if(@lines[at].shipped + units > quantity, "too_many_units")
-    :tie(at, gift) => {
+    :tie(gift) => {
       is_a_gift = @lines.any(line => line.left() > 0 and line.gift == some(at))
-      @lines[at].why_closed()
-        + @lines[gift].why_closed()
+      @lines[gift].why_closed()
         + refused_if(@lines[gift].notices.is_empty(), "gift_not_delayed")
         + refused_if(at == gift or is_a_gift or @lines[gift].gift is not none, "chained_tie")
     }
   }
 }
 
-// The step has to be one that isn't refused.
-pub fn Model.take_step(edit self, step: Step) {
-  match step {
-    :expect_in(at, days) => @lines[at].hear(@today + days, @today)
-    :pass(days) => {
-      @today += days
-      for edit line in @lines {
-        if line.last_day < @today { line.cancel("consent_ran_out", @today) }
-      }
-    }
-    :ship(at, units) => @lines[at].shipped += units
-    :cancel(at) => @lines[at].cancel("customer_asked", @today)
-    :accept(at, _) => @accept(at)
-    :tie(at, gift) => {
+fn Order.act(edit self, at: Int, action: Action, today: Int) {
+  if not @refusals(at, action).is_empty() { return }
+  match action {
+    :ship(units) => @lines[at].shipped += units
+    :cancel(by_staff) =>
+      @lines[at].cancel(if by_staff { "shop_canceled" } else { "customer_asked" }, today)
+    :accept(_) => @accept(at)
+    :tie(gift) => {
       day = @lines[gift].last_day
       @lines[at].gift = gift
       @lines[at].agree(day, "tie")
     }
-    :untie(at) => @lines[at].gift = none
-  }
-
-  for at in 0..3 {
-    if @lines[at].gift is some(gift) and @lines[gift].refund is not none {
-      @lines[at].cancel("gift_canceled", @today)
-    }
+    :untie => @lines[at].gift = none
   }
 }
 
-fn Model.accept(edit self, at: Int) {
+fn Order.accept(edit self, at: Int) {
   day = @lines[at].asked() else return
   @lines[at].notices[@lines[at].notices.size - 1].is_accepted = true
   @lines[at].agree(day, "yes")
   for edit line in @lines {
     if line.gift == some(at) { line.agree(day, "tie") }
   }
+}
+
+// What happens with nobody asking.
+fn Order.settle(edit self, expected: [Int], today: Int) {
+  for edit line in @lines {
+    if line.last_day < today { line.cancel("consent_ran_out", today) }
+  }
+
+  for at in 0..@lines.size {
+    if @lines[at].gift is some(gift) and @lines[gift].refund is not none {
+      @lines[at].cancel("gift_canceled", today)
+    }
+  }
+
+  for edit line in @lines { line.hear(expected[line.product], today) }
+}
+
+// ## The shop
+
+pub data Model { today: Int = 0, expected: List<Int>, orders: List<Order> = [] }
+
+pub fn new_model() -> Model { Model { expected: List.filled(product_count, 0) } }
+
+pub fn Model.take_step(edit self, step: Step) {
+  match step {
+    :expect_in(product, days) => @expected[product] = @today + days
+    :pass(days) => @today += days
+    :order(shopper) => {
+      var lines = List<ModelLine>()
+      for at, (product, days) in basket(shopper) {
+        (price, promised) = (price_of(@orders.size, at), @today + days)
+        lines.push(ModelLine { product, price, promised, last_day: promised })
+      }
+
+      @orders.push(Order { shopper, lines })
+    }
+    :act(order, at, action) => @orders[order].act(at, action, @today)
+  }
+
+  for edit order in @orders { order.settle(@expected, @today) }
 }
 
 // ## What the server should show
@@ -167,6 +203,7 @@ pub data ShownLine is Json {
 }
 
 pub data ShownNotice is Json {
+  order_id: Int,
   line_number: Int,
   number: Int,
   expected_on: Text,
@@ -177,6 +214,7 @@ pub data ShownNotice is Json {
 }
 
 pub data ShownRefund is Json {
+  order_id: Int,
   line_number: Int,
   units: Int,
   cents: Int,
@@ -184,7 +222,7 @@ pub data ShownRefund is Json {
   due_on: Text,
 }
 
-pub fn Model.shown_lines(self) -> List<ShownLine> {
+pub fn Order.shown_lines(self) -> List<ShownLine> {
   @lines.map(line => ShownLine {
     status: if line.left() > 0 {
       "open"
@@ -203,12 +241,13 @@ pub fn Model.shown_lines(self) -> List<ShownLine> {
   })
 }
 
-pub fn Model.shown_notices(self) -> List<ShownNotice> {
+pub fn Order.shown_notices(self, order_id: Int) -> List<ShownNotice> {
   var shown = List<ShownNotice>()
   for at, line in @lines {
     for i, notice in line.notices {
       is_open = i == line.notices.size - 1 and line.asked() is not none
       shown.push(ShownNotice {
+        order_id,
         line_number: at + 1,
         number: i + 1,
         expected_on: date_of(notice.day),
@@ -229,13 +268,42 @@ pub fn Model.shown_notices(self) -> List<ShownNotice> {
   shown
 }
 
-pub fn Model.shown_refunds(self) -> List<ShownRefund> {
+pub fn Order.shown_refunds(self, order_id: Int) -> List<ShownRefund> {
   var shown = List<ShownRefund>()
   for at, line in @lines {
     Refund { units, reason, due } = line.refund else continue
     cents = units * line.price
-    shown.push(ShownRefund { line_number: at + 1, units, cents, reason, due_on: date_of(due) })
+    shown.push(ShownRefund {
+      order_id,
+      line_number: at + 1,
+      units,
+      cents,
+      reason,
+      due_on: date_of(due),
+    })
   }
 
   shown
+}
+
+pub fn Model.may_ship(self, product: Int?) -> List<(Int, Int)> {
+  @by_deadline(product, (order, at) => order.lines[at].left() > 0 and not order.is_held(at))
+}
+
+pub fn Model.needs_answer(self, product: Int?) -> List<(Int, Int)> {
+  @by_deadline(product, (order, at) => order.lines[at].asked() is not none)
+}
+
+// Returns each listed line's order and number, as the server numbers them.
+fn Model.by_deadline(self, product: Int?, is_listed: fn(Order, Int) -> Bool) -> List<(Int, Int)> {
+  var listed = List<(Int, Int, Int)>()
+  for i, order in @orders {
+    for at, line in order.lines {
+      if is_listed(order, at) and (product is none or product == some(line.product)) {
+        listed.push((line.last_day, i + 1, at + 1))
+      }
+    }
+  }
+
+  listed.sorted().map(((_, order_id, number)) => (order_id, number))
 }
