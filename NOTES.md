@@ -11,6 +11,8 @@ SPEC.md is a brief, so each of these is a decision that the owner may want to ch
 - **What does a tie do, besides canceling together?** It holds the accessory until the gift's first
   unit ships. So it's also the customer's consent for the accessory to wait as long as the gift may.
 - **May a buyer say that the date is unknown?** No. A customer can only accept a date.
+- **May a customer learn how busy the shop is?** Yes. Orders, notices and refunds are numbered across
+  the shop, so the gaps in a customer's own ids count other people's. They don't say whose, or what.
 
 ## Rules that must always hold
 1. Nothing ships after the last date that I accepted.

@@ -1,7 +1,8 @@
 // Tests of the whole service. Each feature's own are beside its module.
 import json { Json }
 import server/access_test { Customer }
-import server/scenarios { Reply, becomes_true, wait }
+import server/scenarios { Reply, anonymous, becomes_true, wait }
+import server/two_worlds
 import ./model { Model, ShownLine, ShownNotice, ShownRefund, Shopper, Action, Step, date_of }
 import ./scene {
   Item, Person, Sale, add_person, begin_day, new_gift_sale, new_product, new_sale, place, staff,
@@ -250,4 +251,47 @@ fn set_up_customer(name: Str) -> Customer {
 test "each route keeps customers apart" {
   set_time_limit(5m)
   access_test.run(body => with_server(body), set_up_customer)
+}
+
+// The access test would miss a refusal or a count that only gives away that an order is there.
+test "no other customer or buyer can tell that Ann has an order" {
+  set_time_limit(5m)
+  two_worlds.run(
+    body => with_server(body),
+    worlds => {
+      (ann, bo, buyer) = (add_person("ann"), new_gift_sale("bo"), add_person("bea", "buyer").client)
+      _ = bo.slip_to("2027-05-01")
+      train = Item { product_id: bo.product_id }
+      order = worlds.secretly(
+        owner: ann.client,
+        outsiders: [bo.customer, buyer, anonymous()],
+        () => {
+          placed = try_to_place(ann.id, "for Sam's birthday", [train, train, train])
+          sale = Sale { id: placed.int_at("id"), customer: ann.client, product_id: bo.product_id }
+          expect sale.tie(2, to: 1).status() == 200 and sale.cancel(3).status() == 200
+          placed
+        },
+      )
+
+      // Ids are counted across the shop, so they do tell how busy it is (NOTES.md). This gives Bo's
+      // next refund the same id in both worlds, so that all the rest can be compared exactly.
+      expect scene.write_directly("select setval('refund_id_seq', 100)") is :saved
+
+      // These need several inputs to agree, so the test might not make them up. Bo's notice is 1.
+      hidden = Sale { ..copy bo, id: order.int_at("id") }
+      for number in 1..=4 {
+        expect hidden.cancel(number).status() == 404 and hidden.tie(number, to: 1).status() == 404
+        expect bo.customer.post("/notices/{number + 1}/accept", "").status() == 404
+      }
+    },
+  )
+}
+
+test "a customer who repeats another's request and key isn't sent their reply" {
+  with_server(() => {
+    (sale, bo) = (new_sale(), add_person("bo").client)
+    path = "/orders/{sale.id}/lines/1/cancel"
+    expect sale.customer.with_header("idempotency-key", "a").post(path, "").status() == 200
+    expect bo.with_header("idempotency-key", "a").post(path, "").status() == 404
+  })
 }
