@@ -1,6 +1,7 @@
 // Tests of the whole service. Each feature's own are beside its module.
 import json { Json }
 import server/access_test { Customer }
+import server/request_search
 import server/scenarios { Reply, anonymous, becomes_true, wait }
 import server/two_worlds
 import ./model { Model, ShownLine, ShownNotice, ShownRefund, Shopper, Action, Step, date_of }
@@ -219,7 +220,7 @@ test "whatever fails at midnight, a line that runs out gets one refund" {
   })
 }
 
-// ## Privacy
+// ## Any route, from any caller
 
 // One order is left waiting for an answer, and the other has a refund.
 fn set_up_customer(name: Str) -> Customer {
@@ -294,4 +295,11 @@ test "a customer who repeats another's request and key isn't sent their reply" {
     expect sale.customer.with_header("idempotency-key", "a").post(path, "").status() == 200
     expect bo.with_header("idempotency-key", "a").post(path, "").status() == 404
   })
+}
+
+// A rule of the database's that was too strict would show here as a 500.
+test "no request panics or breaks one of the database's rules" {
+  set_time_limit(5m)
+  seed = each(0..8)  // All 128 would add three minutes to the gate.
+  request_search.run(body => with_server(body), u8(seed), set_up_customer)
 }
