@@ -155,17 +155,8 @@ pub fn caught_up(lines: Lines, expected: Map<Int, Date>, today: Date, policy: Po
         and (result[n].asked_through is none or result[n].asked_through == was.asked_through))
   }
 
-  changed = map_lines(lines, (_, line) => {
-    if line.has_run_out(today) {
-      line.canceled(:consent_ran_out)
-    } else if line.gift is some(gift) and gift_line(lines, gift).has_run_out(today) {
-      line.canceled(:gift_canceled)
-    } else {
-      line.expecting(expected.get(line.product_id) else no_such_row(), today, policy)
-    }
-  })
+  changed = map_lines(lines, (_, line) => line_caught_up(line, lines, expected, today, policy))
 
-  prove every n, was in lines { changed[n].gift == was.gift }
   prove every n, was in lines {
     changed.get(n) is some(now)
       and now.accepted_through >= was.accepted_through
@@ -187,6 +178,24 @@ pub fn caught_up(lines: Lines, expected: Map<Int, Date>, today: Date, policy: Po
   }
 
   changed
+}
+
+fn line_caught_up(
+  line: Line,
+  lines: Lines,
+  expected: Map<Int, Date>,
+  today: Date,
+  policy: Policy,
+) -> Line {
+  claim result.gift == line.gift
+
+  if line.has_run_out(today) {
+    line.canceled(:consent_ran_out)
+  } else if line.gift is some(gift) and gift_line(lines, gift).has_run_out(today) {
+    line.canceled(:gift_canceled)
+  } else {
+    line.expecting(expected.get(line.product_id) else no_such_row(), today, policy)
+  }
 }
 
 // Returns the earliest date that's been accepted for an open line.
