@@ -180,6 +180,8 @@ test "the server agrees with the model through a rush that generated steps seldo
     :expect_in(0, 12),
     :act(0, 0, :cancel(by_staff: true)),
     :pass(3),
+    :act(1, 0, :cancel(by_staff: false)),
+    :expect_in(0, 11),  // Bo's order is still reviewed, for its other lines.
     :pass(3),
     :act(2, 0, :accept(is_stale: false)),
     :pass(3),
