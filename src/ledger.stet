@@ -27,6 +27,8 @@ pub fn add_lines(edit tx: Tx, reach: Reach, order_id: Int, lines: [Line]) {
 
 // Brings an order up to date.
 pub fn review(edit tx: Tx, reach: Reach, order_id: Int) {
+  claim if succeeds { lock_and_catch_up(_, _, order_id) returned _ }
+
   (lines, _) = lock_and_catch_up(edit tx, reach, order_id)
   set_next_review(edit tx, reach, order_id, lines)
 }
