@@ -69,22 +69,45 @@ and an action on a line gets 409 with one of these as its `code`: `line_closed`,
 
 ## What's proved, and what's tested
 **Proved,** of the functions that work out each change to an order (src/consent.stet and
-src/backorder.stet), given its lines and today's date:
-- Nothing ships after its accepted date, beyond its quantity, or before its gift.
-- Silence moves that date only at a line's first notice, and only by a short delay.
-- A yes counts only for the line's latest notice, and moves no date beyond that notice's. A question
-  never changes its date without a new notice. A tie only gives an accessory its gift's accepted date.
+src/backorder.stet), given its lines, its products' dates and today's date:
+- Nothing ships after its accepted date, beyond its quantity, or before its gift. Any other shipment
+  of an open line is taken, and counted on that line alone.
+- Silence accepts every short first delay, up to the product's date and no later, and no other delay.
+  Any other is asked about. A line gets one notice for each new delay, and none without one.
+- A yes is taken exactly when it's in time and to the line's latest notice. If that asks about a
+  date, the line and its open accessories may then wait until it, and no date moves past it. A
+  question never changes its date without a new notice.
+- A tie is made exactly when NOTES.md allows it, and lasts until that line is untied or tied again.
+  It lets the accessory wait until its gift's accepted date, and moves no date past that.
 - A line that may still ship can be canceled. That refunds the price of exactly its unshipped units
   and those of its accessories, and changes no other line.
 - Bringing an order up to date cancels exactly the lines that have run out, and their accessories.
-- A line that's canceled or fully shipped never changes again.
+- What was bought never changes, and nor does a line that's canceled or fully shipped.
+- They only panic where a line's gift or product isn't found, which foreign keys rule out, or a line
+  has 2^63 notices. The claims above are about the calls that don't.
 
-**Checked by the database at each commit:** no shipment is dated after its line's accepted date, each
-later accepted date has a record of consent, a line's shipments add up, a canceled line has one exact
-refund, and no accessory stays open once its gift is canceled.
+**Proved,** of the order of calls in src/ledger.stet: an action or a review asks for the order's lock
+before it reads the lines and today's date. An action is judged on the order once that's up to date,
+and what the rules give is passed on to be saved. No route can pass on a yes, a tie or an untie with
+staff's reach over every order. These proofs stop at the SQL, so they don't say what a statement does.
 
-**Only tested:** loading, locking and saving an order, finding today's date and the notice that a yes
-names, running the background review on time, who may see and do what, the worklists, and recording
-payments. The tests compare the server with a plain model, and try races, crashes and two real copies.
-On four cores, a slip that touched 100,000 orders was answered in a second, and had all its notices
-within 40.
+**Checked by the database at each commit,** and not proved:
+- No shipment is dated after its line's accepted date, and a line's shipments add up.
+- Each later accepted date has a record of consent. A yes or silence has to match the line's latest
+  notice, a yes has to answer an open question, and a tie has to match the gift's accepted date.
+- A canceled line has one exact refund, and no accessory stays open once its gift is canceled.
+- No update changes a line's terms, a closed line, a notice, a consent, a shipment or a paid refund.
+
+The database doesn't know the shop's settings, so it takes the server's word for today's date and for
+which delays are short. Nor does it stop another program from deleting a record and adding a new one.
+
+**Only tested:** the SQL that loads, locks and saves an order, finding today's date, the products'
+dates and the notice that a yes names, running the background review on time, who may see and do what,
+what the replies and worklists show, and recording payments. The tests compare the server with a plain
+model of several orders that share products, down to each notice's dates and status. They check that
+outsiders get the same replies with and without a customer's order, apart from the gaps in ids
+(NOTES.md). They also try generated requests, races, crashes and two real copies.
+
+On four idle cores, a slip that touched 100,000 orders was answered in a second, and had all its
+notices within 40. The database's later rules on consent add up to about a fifth to that. On a machine
+that was short of CPU, it took about 200 seconds with or without them.
