@@ -111,9 +111,14 @@ pub fn Sale.cancel(self, number: Int) -> Reply {
   @customer.post("/orders/{@id}/lines/{number}/cancel", "")
 }
 
-pub fn send_units(order_id: Int, number: Int, units: Int, key: Str) -> Reply {
-  staff()
-    .with_header("idempotency-key", key)
+pub fn send_units(
+  order_id: Int,
+  number: Int,
+  units: Int,
+  key: Str,
+  by: TestClient? = none,
+) -> Reply {
+  (by else staff()).with_header("idempotency-key", key)
     .post("/orders/{order_id}/lines/{number}/shipments", json.object().int("units", units).finish())
 }
 

@@ -1,7 +1,7 @@
 import keys
 import tasks
 import server/scenarios
-import ./scene { begin_day, new_sale, send_units, staff, test_keys, with_server }
+import ./scene { add_person, begin_day, new_sale, send_units, staff, test_keys, with_server }
 
 with scenarios
 with Keys, keys.KeyChecks = test_keys()
@@ -51,5 +51,18 @@ test "a retry doesn't ship twice, even if a reply is lost" {
     _ = simulate(only: [:lost_reply], () => send_units(sale.id, 1, units: 1, key: "a"))
     expect send_units(sale.id, 1, units: 1, key: "a").status() == 201
     expect sale.show().int_at("lines.0.shipped") == 1
+  })
+}
+
+test "a shipment that's sent again days later, or by another packer, isn't counted twice" {
+  is_later = each(true, false)
+  with_server(() => {
+    (sale, sam) = (new_sale(), add_person("sam", "staff").client)
+    expect send_units(sale.id, 1, units: 1, key: "box-1").status() == 201
+    if is_later { begin_day("2027-03-03") }
+
+    again = send_units(sale.id, 1, units: 1, key: "box-1", by: if is_later { staff() } else { sam })
+    expect sale.cancel(1).int_at("lines.0.refunded_cents") == 500
+    expect again.status() == 409 and again.text_at("code") == "already_done"
   })
 }
