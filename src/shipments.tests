@@ -1,7 +1,11 @@
 import keys
 import tasks
 import server/scenarios
-import ./scene { add_person, begin_day, new_sale, send_units, staff, test_keys, with_server }
+import ./model
+import ./scene {
+  Item, Sale, add_person, begin_day, new_product, new_sale, place, send_units, staff, test_keys,
+  with_server,
+}
 
 with scenarios
 with Keys, keys.KeyChecks = test_keys()
@@ -64,5 +68,45 @@ test "a shipment that's sent again days later, or by another packer, isn't count
     again = send_units(sale.id, 1, units: 1, key: "box-1", by: if is_later { staff() } else { sam })
     expect sale.cancel(1).int_at("lines.0.refunded_cents") == 500
     expect again.status() == 409 and again.text_at("code") == "already_done"
+  })
+}
+
+type Packer = admin | sam
+type LineNumber = Int where 1 <= it <= 2
+type BoxNumber = Int where 1 <= it <= 4
+type BoxUnits = Int where 1 <= it <= 2
+type Days = Int where 0 <= it <= 40
+
+data Send { days_later: Days, packer: Packer, line: LineNumber, box: BoxNumber, units: BoxUnits }
+type Sends = List<Send> where it.size <= 8
+
+test "each parcel is counted once, whoever sends it, and however often or late" (sends: Sends) {
+  set_time_limit(5m)
+  with_server(() => {
+    (ann, sam) = (add_person("ann"), add_person("sam", "staff").client)
+    product_id = new_product("train", "2027-03-10")
+    item = Item { product_id, quantity: 100, promised_on: "2028-12-31" }
+    sale = Sale { id: place(ann, [item, item]), customer: ann.client, product_id }
+
+    var today = 0, parcels = Map<(Int, Int), Int>()
+    for Send { days_later, packer, line, box, units } in sends {
+      today += days_later
+      if days_later > 0 { begin_day(model.date_of(today)) }
+
+      by = if packer is :sam { sam } else { staff() }
+      status = send_units(sale.id, line, units, key: "box {line}-{box}", by).status()
+      if parcels.get((line, box)) is some(first) {
+        // A 201 mustn't have anyone send units that weren't counted.
+        expect status == 409 or (status == 201 and units == first)
+      } else {
+        expect status == 201
+        parcels[(line, box)] = units
+      }
+    }
+
+    for line in 1..=2 {
+      sent = parcels.map((parcel, units) => if parcel.0 == line { units } else { 0 }).sum()
+      expect sale.cancel(line).int_at("lines.{line - 1}.refunded_cents") == (100 - sent) * 250
+    }
   })
 }
