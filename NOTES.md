@@ -25,6 +25,7 @@ SPEC.md is a brief, so each of these is a decision that the owner may want to ch
 6. No other customer sees or changes my orders, and nobody else says yes for me.
 7. While my line may still ship, I can cancel it, and my yes to its latest notice counts.
 8. A tie that I made lasts until I untie that accessory, or tie it to another gift.
+9. A parcel is counted once, whoever sends its key again and however late.
 
 ## Other rules
 - A line that hasn't shipped by its accepted date runs out, even if it never had a notice. A notice

@@ -62,10 +62,15 @@ Staff may do all that a buyer does. A customer only reaches their own orders, no
 | `GET /worklists/refund-today` | staff | Every unpaid refund, oldest first |
 | `GET /healthz` | anyone | |
 
-A list has up to 100 `items`. Pass its `next` as `?after=` for more. A write that's repeated with the
-same `Idempotency-Key` header is done once, and a shipment has to have one. A refusal has an `error`,
-and an action on a line gets 409 with one of these as its `code`: `line_closed`, `consent_ran_out`,
-`notice_replaced`, `too_many_units`, `waits_for_gift`, `gift_not_delayed` or `chained_tie`.
+A list has up to 100 `items`. Pass its `next` as `?after=` for more.
+
+A write that its caller repeats within a day, with the same `Idempotency-Key` header, is done once and
+gets the first reply. A shipment has to have a key, and a line never takes the same one twice. If it's
+sent again later, or by other staff, it gets `already_done`, so give each parcel a key of its own.
+
+A refusal has an `error`, and an action on a line gets 409 with one of these as its `code`:
+`line_closed`, `consent_ran_out`, `notice_replaced`, `too_many_units`, `waits_for_gift`,
+`gift_not_delayed`, `chained_tie` or `already_done`.
 
 ## What's proved, and what's tested
 **Proved,** of the functions that work out each change to an order (src/consent.stet and
@@ -92,7 +97,8 @@ and what the rules give is passed on to be saved. No route can pass on a yes, a 
 staff's reach over every order. These proofs stop at the SQL, so they don't say what a statement does.
 
 **Checked by the database at each commit,** and not proved:
-- No shipment is dated after its line's accepted date, and a line's shipments add up.
+- No shipment is dated after its line's accepted date, and a line's shipments add up. No two of them
+  have the same key.
 - Each later accepted date has a record of consent. A yes or silence has to match the line's latest
   notice, a yes has to answer an open question, and a tie has to match the gift's accepted date.
 - A canceled line has one exact refund, and no accessory stays open once its gift is canceled.

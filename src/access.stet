@@ -157,6 +157,8 @@ Shipments is tables.OfParent {
   mentions = ["line_number"]
 }
 
+pub fn shipments(reach: Reach) -> sql.Rows<Shipments> { Shipments.under(parents(reach)).readable() }
+
 pub fn shipments_to_write(reach: Reach, order_id: Int) -> sql.Writable<Shipments> {
   Shipments.under(parents(reach)).writable().under_parent(order_id)
 }

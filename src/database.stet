@@ -246,5 +246,14 @@ pub Migrations is db.Schema {
     db_rules.on_update("notice_is_final", "notice", "false"),
     db_rules.on_update("consent_is_final", "consent", "false"),
     db_rules.on_update("shipment_is_final", "shipment", "false"),
+    // Earlier shipments have no key. It's hashed because a long one wouldn't fit in the index.
+    db.step("add_shipment_key", "alter table shipment add column key_hash bytea"),
+    db.step(
+      "index_shipment_key",
+      """
+        create unique index concurrently if not exists shipped_once
+          on shipment (order_id, line_number, key_hash)
+        """,
+    ),
   ]
 }

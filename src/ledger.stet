@@ -34,8 +34,17 @@ pub fn review(edit tx: Tx, reach: Reach, order_id: Int) {
 }
 
 // Takes an action on one line. Fails with 404 if the order is out of reach, and 409 if it's
-// refused.
-pub fn act(edit tx: Tx, reach: Reach, order_id: Int, number: Int, action: Action) {
+// refused. A shipment's key tells it from the line's others.
+pub fn act(
+  edit tx: Tx,
+  reach: Reach,
+  order_id: Int,
+  number: Int,
+  action: Action,
+  shipment_key: Str? = none,
+) {
+  proved require (action is :ship(_)) == (shipment_key is not none)
+
   // Only a customer gives consent, and only on their own orders.
   proved require if action is :accept(_) | :tie(_) | :untie { reach.is_one_customer() }
 
@@ -49,15 +58,16 @@ pub fn act(edit tx: Tx, reach: Reach, order_id: Int, number: Int, action: Action
   // What the rules gave is what's saved.
   claim if succeeds {
     any backorder.after(judged, _, _, day) returned changed {
-      any save(_, _, id, was, now, on) returned _ {
+      any save(_, _, id, was, now, on, _) returned _ {
         id == order_id and identical(was, judged) and identical(now, changed) and on == day
       }
     }
   }
 
   (lines, today) = lock_and_catch_up(edit tx, reach, order_id)
+  if shipment_key is some(key) { check_is_new_shipment(edit tx, reach, order_id, number, key) }
   changed = backorder.after(lines, number, action, today) catch refusal { fail error_for(refusal) }
-  save(edit tx, reach, order_id, lines, changed, today)
+  save(edit tx, reach, order_id, lines, changed, today, shipment_key)
   set_next_review(edit tx, reach, order_id, changed)
 }
 
@@ -75,7 +85,7 @@ fn lock_and_catch_up(edit tx: Tx, reach: Reach, order_id: Int) -> (Lines, Date) 
     any backorder.caught_up(stored, _, day, _) returned changed {
       identical(result.0, changed)
         and result.1 == day
-        and any save(_, _, id, was, now, on) returned _ {
+        and any save(_, _, id, was, now, on, _) returned _ {
           id == order_id and identical(was, stored) and identical(now, changed) and on == day
         }
     }
@@ -95,6 +105,18 @@ data OrderKey is Row { id: Int }
 
 fn lock_order(edit tx: Tx, reach: Reach, order_id: Int) {
   _ = error.found(tx.find_for_update<OrderKey>(access.orders_to_write(reach), order_id))
+}
+
+// This comes before the rules, since their refusal would suggest that it had never been recorded.
+fn check_is_new_shipment(edit tx: Tx, reach: Reach, order_id: Int, number: Int, key: Str) {
+  earlier = tx.one<Int>("""
+    select id from {access.shipments(reach)}
+    where order_id = {order_id} and line_number = {number}
+      and key_hash = sha256(convert_to({key}, 'UTF8'))
+    """)
+  if earlier is not none {
+    fail error.conflict("that shipment has been recorded", code: "already_done")
+  }
 }
 
 fn set_next_review(edit tx: Tx, reach: Reach, order_id: Int, lines: Lines) {
@@ -118,7 +140,15 @@ fn error_for(refusal: Refusal) -> error.Error {
 }
 
 // Saves the lines that one step has changed, each with a record of what happened to it.
-fn save(edit tx: Tx, reach: Reach, order_id: Int, before: Lines, after: Lines, today: Date) {
+fn save(
+  edit tx: Tx,
+  reach: Reach,
+  order_id: Int,
+  before: Lines,
+  after: Lines,
+  today: Date,
+  shipment_key: Str? = none,
+) {
   for number, now in after {
     was = before[number]
     if now == was { continue }
@@ -144,8 +174,10 @@ fn save(edit tx: Tx, reach: Reach, order_id: Int, before: Lines, after: Lines, t
 
     if now.shipped != was.shipped {
       tx.execute("""
-        insert into {access.shipments_to_write(reach, order_id)} (line_number, units, shipped_on)
-        values ({number}, {now.shipped - was.shipped}, {today})
+        insert into {access.shipments_to_write(reach, order_id)}
+          (line_number, units, shipped_on, key_hash)
+        values ({number}, {now.shipped - was.shipped}, {today},
+          sha256(convert_to({shipment_key}, 'UTF8')))
         """)
     }
 

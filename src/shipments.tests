@@ -71,6 +71,26 @@ test "a shipment that's sent again days later, or by another packer, isn't count
   })
 }
 
+test "a repeat is told that it was recorded, even with a long key and once its line has closed" {
+  with_server(() => {
+    (sale, sam) = (new_sale(), add_person("sam", "staff").client)
+    key = List.filled_by(2000, i => "{i}").join("-")
+    expect send_units(sale.id, 1, units: 3, key).status() == 201
+    expect send_units(sale.id, 1, units: 3, key, by: sam).text_at("code") == "already_done"
+  })
+}
+
+test "two packers who send one parcel at once record it once" {
+  with_server(() => {
+    (sale, packers) = (new_sale(), [staff(), add_person("sam", "staff").client])
+    statuses = simulate(only: [], () => {
+      tasks.map_index(2, i => send_units(sale.id, 1, units: 1, key: "a", by: packers[i]).status())
+    })
+
+    expect statuses.sorted() == [201, 409] and sale.show().int_at("lines.0.shipped") == 1
+  })
+}
+
 type Packer = admin | sam
 type LineNumber = Int where 1 <= it <= 2
 type BoxNumber = Int where 1 <= it <= 4
