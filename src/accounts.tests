@@ -17,3 +17,11 @@ test "only staff hand out tokens, and a new token ends the last one" {
     expect staff().post("/accounts/99/token", "").status() == 404
   })
 }
+
+test "the first account's only token is ADMIN_TOKEN, so it can't be given another" {
+  with_server(() => {
+    reply = add_person("sam", "staff").client.post("/accounts/1/token", "")
+    expect reply.status() == 409 and reply.text_at("code") == "token_is_setting"
+    expect staff().get("/orders").status() == 200
+  })
+}
