@@ -16,7 +16,7 @@ can share one database.
 | Setting | Meaning |
 |-|-|
 | `DATABASE_URL` | The Postgres database |
-| `ADMIN_TOKEN` | The first staff account's token, of at least 16 bytes |
+| `ADMIN_TOKEN` | The first staff account's token, of at least 16 bytes. To replace it, change this and restart |
 | `SHOP_ZONE` | The time zone in which days end, such as America/Chicago. The default is UTC |
 | `SHORT_DELAY_DAYS` | The longest first delay that silence accepts. The default is 30 |
 | `HOST`, `PORT`, `HOSTS` | Where it listens (127.0.0.1:8080), and the names that it answers to |
@@ -45,7 +45,7 @@ Staff may do all that a buyer does. A customer only reaches their own orders, no
 | Route | Who | What it takes or does |
 |-|-|-|
 | `POST /accounts` | staff | `name`, and a `role` of `customer`, `buyer` or `staff` |
-| `POST /accounts/:id/token` | staff | Returns a new token, and ends the last |
+| `POST /accounts/:id/token` | staff | Returns a new token, and ends the last. Account 1 gets 409, since its token is `ADMIN_TOKEN` |
 | `GET /products`, `POST /products` | buyer | `sku`, `expected_on` |
 | `PUT /products/:id/expected-date` | buyer | `expected_on`. The notices follow in the background |
 | `POST /orders` | staff | `customer_id`, a unique `reference`, and `lines` as above |

@@ -255,5 +255,13 @@ pub Migrations is db.Schema {
           on shipment (order_id, line_number, key_hash)
         """,
     ),
+    // A stored token would outlast a change to ADMIN_TOKEN.
+    db.step(
+      "admin_has_no_stored_token",
+      """
+        update account set token_hash = null where id = 1;
+        alter table account add check (id <> 1 or token_hash is null)
+        """,
+    ),
   ]
 }
