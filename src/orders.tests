@@ -1,6 +1,12 @@
 import keys
-import server/scenarios
-import ./scene { Item, add_person, new_product, place, staff, test_keys, try_to_place, with_server }
+import tasks
+import server/db
+import server/scenarios { Reply, wait }
+import server/test_db
+import ./scene {
+  Item, Sale, add_person, new_product, new_sale, place, set_expected, staff, test_keys,
+  try_to_place, with_server,
+}
 
 with scenarios
 with Keys, keys.KeyChecks = test_keys()
@@ -42,5 +48,53 @@ test "a bad order is refused whole, and no order is entered twice" {
     expect try_to_place(add_person("bea", "buyer").id, "A-1", [good]).status() == 400
     expect try_to_place(ann.id, "A-1", [good]).status() == 201
     expect try_to_place(ann.id, "A-1", [good]).status() == 409
+  })
+}
+
+// ## A rush
+
+const rush_size = 8
+
+// Statements take no time in a scene, so this makes an order wait for another that has its
+// reference and isn't committed yet. It's refused in the end.
+fn enter_slowly(customer_id: Int, reference: Str, item: Item) {
+  _ = tasks.all(
+    () => with db.Pool = db.new_pool(), db.Db = test_db.of_scene() {
+      db.transaction_no_retry(tx => {
+        tx.execute("insert into orders (customer_id, reference) values (1, {reference})")
+        wait(2s)
+      })
+    },
+    () => {
+      wait(200ms)
+      expect try_to_place(customer_id, reference, [item]).status() == 409
+    },
+  )
+}
+
+// An order like this sale comes each second and takes two, so there's always one being entered.
+// Returns how long the write takes, if it's sent just after the first of them.
+fn time_in_rush(sale: Sale, write: fn() -> Reply) -> Duration {
+  customer_id = sale.show().int_at("customer_id")
+  (took, _) = tasks.all(
+    () => {
+      wait(500ms)
+      start = Clock.now()
+      expect write().status() is 200 | 201
+      Clock.now() - start
+    },
+    () => tasks.map_index(rush_size, i => {
+      wait(1s * i)
+      enter_slowly(customer_id, "rush {i}", Item { product_id: sale.product_id })
+    }),
+  )
+
+  took
+}
+
+test "a buyer's new date doesn't wait for a rush of orders to end" {
+  with_server(() => {
+    sale = new_sale()
+    expect time_in_rush(sale, () => set_expected(sale.product_id, "2027-05-01")) < 2s
   })
 }
