@@ -4,8 +4,8 @@ import server/db
 import server/scenarios { Reply, wait }
 import server/test_db
 import ./scene {
-  Item, Sale, add_person, new_product, new_sale, place, set_expected, staff, test_keys,
-  try_to_place, with_server,
+  Item, Sale, add_person, new_gift_sale, new_product, new_sale, place, send_units, set_expected,
+  staff, test_keys, try_to_place, with_server, write_directly,
 }
 
 with scenarios
@@ -55,19 +55,32 @@ test "a bad order is refused whole, and no order is entered twice" {
 
 const rush_size = 8
 
-// Statements take no time in a scene, so this makes an order wait for another that has its
-// reference and isn't committed yet. It's refused in the end.
+// Statements take no time in a scene, so this has each new order wait as it commits, for as long as
+// the test locks its reference.
+fn add_pause_at_commit() {
+  expect write_directly("""
+    create function pause() returns trigger language plpgsql as
+      'begin perform pg_advisory_xact_lock(hashtext(new.reference)); return null; end'
+    """)
+    is :saved
+  expect write_directly("""
+    create constraint trigger pause after insert on orders initially deferred
+      for each row execute function pause()
+    """)
+    is :saved
+}
+
 fn enter_slowly(customer_id: Int, reference: Str, item: Item) {
   _ = tasks.all(
     () => with db.Pool = db.new_pool(), db.Db = test_db.of_scene() {
       db.transaction_no_retry(tx => {
-        tx.execute("insert into orders (customer_id, reference) values (1, {reference})")
+        tx.execute("select pg_advisory_xact_lock(hashtext({reference}))")
         wait(2s)
       })
     },
     () => {
       wait(200ms)
-      expect try_to_place(customer_id, reference, [item]).status() == 409
+      expect try_to_place(customer_id, reference, [item]).status() == 201
     },
   )
 }
@@ -75,6 +88,7 @@ fn enter_slowly(customer_id: Int, reference: Str, item: Item) {
 // An order like this sale comes each second and takes two, so there's always one being entered.
 // Returns how long the write takes, if it's sent just after the first of them.
 fn time_in_rush(sale: Sale, write: fn() -> Reply) -> Duration {
+  add_pause_at_commit()
   customer_id = sale.show().int_at("customer_id")
   (took, _) = tasks.all(
     () => {
@@ -96,5 +110,29 @@ test "a buyer's new date doesn't wait for a rush of orders to end" {
   with_server(() => {
     sale = new_sale()
     expect time_in_rush(sale, () => set_expected(sale.product_id, "2027-05-01")) < 2s
+  })
+}
+
+type Write = new_date | new_token | new_product | new_order | shipment | yes | tie | cancel
+
+fn send(sale: Sale, write: Write) -> Reply {
+  match write {
+    :new_date => set_expected(sale.product_id, "2027-06-01")
+    :new_token => staff().post("/accounts/2/token", "")
+    :new_product => staff().post("/products", `{"sku":"ball","expected_on":"2027-03-10"}`)
+    :new_order => try_to_place(2, "another", [Item { product_id: sale.product_id }])
+    :shipment => send_units(sale.id, 1, units: 1, key: "a")
+    :yes => sale.accept(0)
+    :tie => sale.tie(2, to: 1)
+    :cancel => sale.cancel(1)
+  }
+}
+
+test "no write to a rush's product or customer waits for orders that came after it" {
+  write = each(Write.all)
+  with_server(() => {
+    sale = new_gift_sale()
+    _ = sale.slip_to("2027-05-01")
+    expect time_in_rush(sale, () => send(sale, write)) < 2s
   })
 }
