@@ -41,6 +41,8 @@ SPEC.md is a brief, so each of these is a decision that the owner may want to ch
 - Notices and the refunds of lines that run out are made in the background, within about a second
   unless there's a backlog. If a date moves twice before then, only the later one gets a notice. A
   line that runs out before its notice is issued is refunded.
+- Orders for the same product, or from the same customer, are entered in turn. A new date or a new
+  token takes its turn among them, and orders for that product wait while its date is being changed.
 - An order that's promised for before its product's expected date gets its notice as it's entered.
 - An expected or a promised date can't be entered once it has passed.
 - A gift has to be an open line of the same order that has had a notice. It can't be an accessory too.

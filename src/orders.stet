@@ -44,9 +44,11 @@ fn add_order(staff: Staff<Text>, edit tx: Tx, new: NewOrder) -> Created<OrderVie
 }
 
 fn check_order(edit tx: Tx, staff: Staff<Text>, new: NewOrder) {
+  // The order's foreign key would only share this lock, and a stream of those keeps out a new
+  // token.
   customer = tx.one<Int>("""
     select id from {access.accounts_for_staff(staff)}
-    where id = {new.customer_id} and role = 'customer'
+    where id = {new.customer_id} and role = 'customer' for no key update
     """)
   error.check(customer is not none, "there's no such customer", code: "unknown_customer")
 
