@@ -1,3 +1,4 @@
+import json
 import keys
 import tasks
 import server/scenarios { wait }
@@ -129,5 +130,42 @@ test "a yes counts only from the line's own customer, and only in time" {
 
     begin_day("2027-03-11", after: 0s)
     expect sale.accept(0).text_at("code") == "consent_ran_out"
+  })
+}
+
+// ## Reading on while notices are issued
+
+// The shop's mailer, which keeps its place in the list and skips what it has sent.
+type Mailer { page_size: Int, after: Text = "", sent: List<Int> = [] }
+
+fn Mailer.read_on(edit self) {
+  loop {
+    page = staff().get("/notices?limit={@page_size}&after={@after}")
+    for i in 0..page.int_at("items.size") { @sent.push_unique(page.int_at("items.{i}.id")) }
+    @after = json.parse(page.body).at("next").opt_text() else return
+  }
+}
+
+test "paging through the notices doesn't skip one that was still being saved" {
+  with_server(() => {
+    (ann, bo) = (new_sale("ann"), add_person("bo"))
+    late = Item { product_id: new_product("ball", "2027-05-01") }
+    scene.allow_pauses()
+    reference = ann.show().text_at("reference")
+
+    var mailer = Mailer { page_size: 1 }
+    _ = tasks.all(
+      () => {
+        _ = set_expected(ann.product_id, "2027-03-20")
+        wait(1s)
+        _ = place(bo, [late, late])
+        mailer.read_on()
+      },
+      () => scene.pause_order(reference, 2s),
+    )
+
+    wait(1s)
+    mailer.read_on()
+    expect mailer.sent == [1, 2, 3]
   })
 }

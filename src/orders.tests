@@ -1,11 +1,9 @@
 import keys
 import tasks
-import server/db
 import server/scenarios { Reply, wait }
-import server/test_db
 import ./scene {
   Item, Sale, add_person, new_gift_sale, new_product, new_sale, place, send_units, set_expected,
-  staff, test_keys, try_to_place, with_server, write_directly,
+  staff, test_keys, try_to_place, with_server,
 }
 
 with scenarios
@@ -55,29 +53,9 @@ test "a bad order is refused whole, and no order is entered twice" {
 
 const rush_size = 8
 
-// Statements take no time in a scene, so this has each new order wait as it commits, for as long as
-// the test locks its reference.
-fn add_pause_at_commit() {
-  expect write_directly("""
-    create function pause() returns trigger language plpgsql as
-      'begin perform pg_advisory_xact_lock(hashtext(new.reference)); return null; end'
-    """)
-    is :saved
-  expect write_directly("""
-    create constraint trigger pause after insert on orders initially deferred
-      for each row execute function pause()
-    """)
-    is :saved
-}
-
 fn enter_slowly(customer_id: Int, reference: Str, item: Item) {
   _ = tasks.all(
-    () => with db.Pool = db.new_pool(), db.Db = test_db.of_scene() {
-      db.transaction_no_retry(tx => {
-        tx.execute("select pg_advisory_xact_lock(hashtext({reference}))")
-        wait(2s)
-      })
-    },
+    () => scene.pause_order(reference, 2s),
     () => {
       wait(200ms)
       expect try_to_place(customer_id, reference, [item]).status() == 201
@@ -88,7 +66,7 @@ fn enter_slowly(customer_id: Int, reference: Str, item: Item) {
 // An order like this sale comes each second and takes two, so there's always one being entered.
 // Returns how long the write takes, if it's sent just after the first of them.
 fn time_in_rush(sale: Sale, write: fn() -> Reply) -> Duration {
-  add_pause_at_commit()
+  scene.allow_pauses()
   customer_id = sale.show().int_at("customer_id")
   (took, _) = tasks.all(
     () => {

@@ -150,3 +150,29 @@ pub fn write_directly(statement: sql.Statement) -> Outcome {
 
   :saved
 }
+
+// Statements take no time in a scene, so a test that needs a slow one calls this, and then
+// `pause_order`.
+pub fn allow_pauses() {
+  expect write_directly("""
+    create function pause() returns trigger language plpgsql as
+      'begin perform pg_advisory_xact_lock(hashtext(new.reference)); return null; end'
+    """)
+    is :saved
+  expect write_directly("""
+    create constraint trigger pause after update on orders initially deferred
+      for each row when (new.review_at > now()) execute function pause()
+    """)
+    is :saved
+}
+
+// Until this returns, entering or reviewing that order stops just short of its commit. The time has
+// to be under 3 s, or the pause is ended for being idle.
+pub fn pause_order(reference: Str, time: Duration) {
+  with db.Pool = db.new_pool(), db.Db = test_db.of_scene() {
+    db.transaction_no_retry(tx => {
+      tx.execute("select pg_advisory_xact_lock(hashtext({reference}))")
+      scenarios.wait(time)
+    })
+  }
+}
