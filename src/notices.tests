@@ -169,3 +169,46 @@ test "paging through the notices doesn't skip one that was still being saved" {
     expect mailer.sent == [1, 2, 3]
   })
 }
+
+type Tenths = Int where 0 <= it <= 12
+type OneToThree = Int where 1 <= it <= 3
+
+// An order that's late as it's entered, or whose product slips. Its notices take a while to save.
+data Delay { starts_in: Tenths, takes: Tenths, lines: OneToThree, is_slip: Bool }
+type Delays = List<Delay> where 2 <= it.size <= 4
+
+fn cause(delay: Delay, name: Str) {
+  (customer, product_id) = (add_person(name), new_product(name, "2027-03-10"))
+  items = List.filled_by(delay.lines, _ => Item { product_id })
+  if delay.is_slip { _ = scene.try_to_place(customer.id, name, items) }
+
+  wait(100ms * delay.starts_in)
+  _ = tasks.all(
+    () => scene.pause_order(name, 200ms * delay.takes),
+    () => {
+      wait(50ms)
+      _ = set_expected(product_id, "2027-05-01")
+      if not delay.is_slip { _ = scene.try_to_place(customer.id, name, items) }
+    },
+  )
+}
+
+test "a reader who keeps their place gets every notice, in order, however the saves overlap" (
+  delays: Delays,
+  page_size: OneToThree,
+) {
+  set_time_limit(5m)
+  with_server(() => {
+    scene.allow_pauses()
+    var mailer = Mailer { page_size }
+    _ = tasks.all(
+      () => for _ in 0..12 {
+        wait(400ms)
+        mailer.read_on()
+      },
+      () => tasks.map_index(delays.size, i => cause(delays[i], "delay {i}")),
+    )
+
+    expect mailer.sent == List.filled_by(delays.sum(delay => delay.lines), i => i + 1)
+  })
+}
