@@ -27,6 +27,7 @@ SPEC.md is a brief, so each of these is a decision that the owner may want to ch
 8. A tie that I made lasts until I untie that accessory, or tie it to another gift.
 9. A parcel is counted once, whoever sends its key again and however late.
 10. An account has one token at most. Once that's replaced, it no longer works.
+11. Staff who page through the notices never pass over one, even while they're being issued.
 
 ## Other rules
 - A line that hasn't shipped by its accepted date runs out, even if it never had a notice. A notice

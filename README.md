@@ -62,7 +62,9 @@ Staff may do all that a buyer does. A customer only reaches their own orders, no
 | `GET /worklists/refund-today` | staff | Every unpaid refund, oldest first |
 | `GET /healthz` | anyone | |
 
-A list has up to 100 `items`. Pass its `next` as `?after=` for more.
+A list has up to 100 `items`. Pass its `next` as `?after=` for more. To send each new notice,
+have staff read on from the last `next` that they got, and skip the ids that they've sent. That misses
+none. Other lists can gain an item behind a `next`, so start those from the top each time.
 
 A write that its caller repeats within a day, with the same `Idempotency-Key` header, is done once and
 gets the first reply. A shipment has to have a key, and a line never takes the same one twice. If it's

@@ -203,8 +203,21 @@ Notices is tables.OfParent {
 
 pub fn notices(reach: Reach) -> sql.Rows<Notices> { Notices.under(parents(reach)).readable() }
 
-pub fn notices_to_write(reach: Reach, order_id: Int) -> sql.Writable<Notices> {
+// Ids aren't committed in order. So a transaction shares this lock from before its notices get
+// theirs, and a reader who's granted it outright knows that the earlier ones have all ended.
+const notices_lock: Sql = "hashtext(current_schema() || '.notice')"
+
+pub fn notices_to_write(edit tx: Tx, reach: Reach, order_id: Int) -> sql.Writable<Notices> {
+  tx.execute("select pg_advisory_xact_lock_shared({notices_lock})")
   Notices.under(parents(reach)).writable().under_parent(order_id)
+}
+
+// Returns the latest notice's id, once no notice can turn up with a lower one. New notices wait
+// meanwhile, so it's only for staff.
+pub fn last_settled_notice(staff: Staff<Text>) -> Int {
+  last = db.one<Int>("select id from {notices(as_staff(staff))} order by id desc limit 1") else 0
+  _ = db.one<Int>("select 1 from pg_advisory_xact_lock({notices_lock})")
+  last
 }
 
 pub type Consents {}

@@ -155,9 +155,9 @@ fn save(
     tx.save(access.lines_to_write(reach, order_id), was, now)
 
     if now.notice_count != was.notice_count {
+      notices = access.notices_to_write(edit tx, reach, order_id)
       tx.execute("""
-        insert into {access.notices_to_write(reach, order_id)}
-          (line_number, number, expected_on, needs_yes, issued_on)
+        insert into {notices} (line_number, number, expected_on, needs_yes, issued_on)
         values ({number}, {now.notice_count}, {now.asked_through else now.accepted_through},
           {now.asked_through is not none}, {today})
         """)

@@ -57,6 +57,12 @@ data Filter is http.Query { order_id: Int? = none }
 fn list_notices(user: MaybeStaff<Text>, filter: Filter, paging: owned.Wanted<100>) -> Page<Notice> {
   var rows = notices(access.as_user(user))
   if filter.order_id is some(order_id) { rows = rows.where("order_id = {order_id}") }
+
+  // The shop pages through these to send them, so none may turn up behind a page that it has read.
+  if user.staff is some(staff) {
+    rows = rows.where("id <= {access.last_settled_notice(staff)}")
+  }
+
   db.page<Notice>(rows, "id", paging.page())
 }
 
