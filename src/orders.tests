@@ -63,11 +63,25 @@ fn enter_slowly(customer_id: Int, reference: Str, item: Item) {
   )
 }
 
-// An order like this sale comes each second and takes two, so there's always one being entered.
+// What a rush's orders have in common with the sale.
+type Common = product | customer | both
+
+// An order comes each second and takes two, so there's always one being entered.
 // Returns how long the write takes, if it's sent just after the first of them.
-fn time_in_rush(sale: Sale, write: fn() -> Reply) -> Duration {
+fn time_in_rush(sale: Sale, common: Common, write: fn() -> Reply) -> Duration {
   scene.allow_pauses()
-  customer_id = sale.show().int_at("customer_id")
+  orders = List.filled_by(
+    rush_size,
+    i => (
+      if common is :product {
+        add_person("rush {i}").id
+      } else {
+        sale.show().int_at("customer_id")
+      },
+      if common is :customer { new_product("rush {i}", "2027-03-10") } else { sale.product_id },
+    ),
+  )
+
   (took, _) = tasks.all(
     () => {
       wait(500ms)
@@ -77,7 +91,8 @@ fn time_in_rush(sale: Sale, write: fn() -> Reply) -> Duration {
     },
     () => tasks.map_index(rush_size, i => {
       wait(1s * i)
-      enter_slowly(customer_id, "rush {i}", Item { product_id: sale.product_id })
+      (customer_id, product_id) = orders[i]
+      enter_slowly(customer_id, "rush {i}", Item { product_id })
     }),
   )
 
@@ -87,7 +102,7 @@ fn time_in_rush(sale: Sale, write: fn() -> Reply) -> Duration {
 test "a buyer's new date doesn't wait for a rush of orders to end" {
   with_server(() => {
     sale = new_sale()
-    expect time_in_rush(sale, () => set_expected(sale.product_id, "2027-05-01")) < 2s
+    expect time_in_rush(sale, :product, () => set_expected(sale.product_id, "2027-05-01")) < 2s
   })
 }
 
@@ -107,10 +122,10 @@ fn send(sale: Sale, write: Write) -> Reply {
 }
 
 test "no write to a rush's product or customer waits for orders that came after it" {
-  write = each(Write.all)
+  (write, common) = (each(Write.all), each(Common.all))
   with_server(() => {
     sale = new_gift_sale()
     _ = sale.slip_to("2027-05-01")
-    expect time_in_rush(sale, () => send(sale, write)) < 2s
+    expect time_in_rush(sale, common, () => send(sale, write)) < 2s
   })
 }
