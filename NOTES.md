@@ -5,11 +5,27 @@ SPEC.md is a brief, so each of these is a decision that the owner may want to ch
 - **How short is a short delay?** Up to 30 days after the promised date, unless the shop sets
   another number.
 - **How long does a customer have to say yes?** Until the end of the last date that they accepted,
-  even if the notice comes on that day. There's no grace period, since the line couldn't ship in it.
+  even if the notice comes seconds before. There's no grace period, since the line couldn't ship in
+  it. It could be held for a few days instead of being refunded.
 - **Who sends the notices and moves the money?** The spec names no mail or payment service, so none
   is called. Notices and refunds are records that the shop reads, and staff mark a refund as paid.
+  So silence counts even if the shop never sends the notice, and two staff could both pay a refund
+  before either records it. Staff could be made to mark a notice as sent, and to take a refund first.
+- **Should a short delay count if its notice is late?** It doesn't. If a buyer enters one on a line's
+  last day, and an outage or a backlog keeps its notice past midnight, the line is refunded. It could
+  count from when the buyer entered it.
 - **What does a tie do, besides canceling together?** It holds the accessory until the gift's first
   unit ships. So it's also the customer's consent for the accessory to wait as long as the gift may.
+- **Should untying take that consent back?** It doesn't. An accessory that was promised for March, and
+  tied for a moment to a gift that may wait until September, can then be that late with no notice. Its
+  customer can still cancel. Untying could go back to the accessory's own date, or ask for a yes.
+- **Which deadline should an accessory show?** Its own, in `answer_by` and on the worklists. But it's
+  canceled sooner if its gift runs out first. It could show the earlier of the two.
+- **How far are staff trusted?** Fully. They can't say yes or tie with their own token, but they can
+  make themselves a customer's, and the record then reads as the customer's yes. They can also add
+  staff accounts, which no route lists or closes. Tokens could come from the shop's own sign-in.
+- **Should a customer's requests be limited?** They aren't. Each write that has a key keeps its reply
+  for a day, which for the largest order is about 140 KB, so a customer's script could fill the disk.
 - **May a buyer say that the date is unknown?** No. A customer can only accept a date.
 - **May a customer learn how busy the shop is?** Yes. Orders, notices and refunds are numbered across
   the shop, so the gaps in a customer's own ids count other people's. They don't say whose, or what.
@@ -40,8 +56,7 @@ SPEC.md is a brief, so each of these is a decision that the owner may want to ch
 - A yes to a line's latest notice succeeds and changes nothing if that notice no longer asks anything.
 - A line that needs an answer may still ship until its accepted date, so it can be on both lists.
 - Notices and the refunds of lines that run out are made in the background, within about a second
-  unless there's a backlog. If a date moves twice before then, only the later one gets a notice. A
-  line that runs out before its notice is issued is refunded.
+  unless there's a backlog. If a date moves twice before then, only the later one gets a notice.
 - Orders for the same product, or from the same customer, are entered in turn. A new date or a new
   token takes its turn among them, and orders for that product wait while its date is being changed.
 - An order that's promised for before its product's expected date gets its notice as it's entered.
@@ -52,7 +67,8 @@ SPEC.md is a brief, so each of these is a decision that the owner may want to ch
 - Canceling an accessory leaves its gift alone. A gift that has fully shipped can't be canceled.
 - A refund is the unshipped units times their price. There's one currency, and no tax or postage.
 - A refund is due on the day that its line is canceled. Its payment can't be changed once recorded.
-- Staff can't say yes or tie with their own token, but they're trusted to hand out customers' tokens.
+- A shipment is dated when it's first recorded. A retry can get that 201 after its accepted date.
 - An order has up to 200 lines, each of up to 100,000 units at up to 10,000,000,000 cents.
 - A change to `SHORT_DELAY_DAYS` only affects later notices. After a change to `SHOP_ZONE`, shipping
   follows the new zone at once, but an existing order's next refund may come at the old midnight.
+  Until then, a line that has run out is on no worklist, and can't be canceled.
