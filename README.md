@@ -76,14 +76,15 @@ A refusal has an `error`, and an action on a line gets 409 with one of these as 
 
 ## What's proved, and what's tested
 **Proved,** of the functions that work out each change to an order (src/consent.stet and
-src/backorder.stet), given its lines, its products' dates and today's date:
+src/backorder.stet), given its lines, its products' dates, today's date and the shop's limit on a short
+delay:
 - Nothing ships after its accepted date, beyond its quantity, or before its gift. Any other shipment
   of an open line is taken, and counted on that line alone.
 - Silence accepts every short first delay, up to the product's date and no later, and no other delay.
   Any other is asked about. A line gets one notice for each new delay, and none without one.
 - A yes is taken exactly when it's in time and to the line's latest notice. If that asks about a
-  date, the line and its open accessories may then wait until it, and no date moves past it. A
-  question never changes its date without a new notice.
+  date, the line and its open accessories may then wait until it, and no date moves past it. It takes
+  a new notice to ask about another date.
 - A tie is made exactly when NOTES.md allows it, and lasts until that line is untied or tied again.
   It lets the accessory wait until its gift's accepted date, and moves no date past that.
 - A line that may still ship can be canceled. That refunds the price of exactly its unshipped units
@@ -96,7 +97,8 @@ src/backorder.stet), given its lines, its products' dates and today's date:
 **Proved,** of the order of calls in src/ledger.stet: an action or a review asks for the order's lock
 before it reads the lines and today's date. An action is judged on the order once that's up to date,
 and what the rules give is passed on to be saved. No route can pass on a yes, a tie or an untie with
-staff's reach over every order. These proofs stop at the SQL, so they don't say what a statement does.
+staff's access to every order, or a shipment without a key. These proofs stop where saving begins, so
+they don't cover the notices, consents, shipments and refunds that are written for a change.
 
 **Checked by the database at each commit,** and not proved:
 - No shipment is dated after its line's accepted date, and a line's shipments add up. No two of them
@@ -109,13 +111,18 @@ staff's reach over every order. These proofs stop at the SQL, so they don't say 
 The database doesn't know the shop's settings, so it takes the server's word for today's date and for
 which delays are short. Nor does it stop another program from deleting a record and adding a new one.
 
-**Only tested:** the SQL that loads, locks and saves an order, finding today's date, the products'
-dates and the notice that a yes names, running the background review on time, who may see and do what,
-what the replies and worklists show, and recording payments. The tests compare the server with a plain
-model of several orders that share products, down to each notice's dates and status. They check that
-outsiders get the same replies with and without a customer's order, apart from the gaps in ids
-(NOTES.md). They also try generated requests, races, crashes and two real copies.
+**Only tested:**
+- Loading, locking and saving an order, including that a notice shows the date that its yes accepts.
+- Finding today's date, the products' dates, the shop's limit and the notice that a yes names.
+- Running the background review on time, and that a rush of orders doesn't keep other writes out.
+- Who may see and do what, and that a replaced token stops working.
+- What the replies and worklists show, that paging misses no notice, and recording payments.
 
-On four idle cores, a slip that touched 100,000 orders was answered in a second, and had all its
-notices within 40. The database's later rules on consent add up to about a fifth to that. On a machine
-that was short of CPU, it took about 200 seconds with or without them.
+The tests compare the server with a plain model of several orders that share products, down to each
+notice's dates and status. They check that outsiders get the same replies with and without a customer's
+order, apart from the gaps in ids (NOTES.md). They also try generated requests, races, crashes and two
+real copies.
+
+On four cores, a slip that touched 100,000 orders was answered in about a second, and had all its
+notices in 40 to 65 seconds, or about 200 when the machine was short of CPU. One product or customer
+takes about 280 new orders a second.
