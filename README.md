@@ -124,5 +124,5 @@ order, apart from the gaps in ids (NOTES.md). They also try generated requests, 
 real copies.
 
 On four cores, a slip that touched 100,000 orders was answered in about a second, and had all its
-notices in 40 to 65 seconds, or about 200 when the machine was short of CPU. One product or customer
-takes about 280 new orders a second.
+notices in 40 to 65 seconds. That has taken up to about 200 on a larger database or a busy machine. One
+product or customer takes about 280 new orders a second.
