@@ -107,6 +107,10 @@ pub fn Sale.tie(self, number: Int, to: Int) -> Reply {
   @customer.put("/orders/{@id}/lines/{number}/gift", json.object().int("line", to).finish())
 }
 
+pub fn Sale.untie(self, number: Int) -> Reply {
+  @customer.delete("/orders/{@id}/lines/{number}/gift")
+}
+
 pub fn Sale.cancel(self, number: Int) -> Reply {
   @customer.post("/orders/{@id}/lines/{number}/cancel", "")
 }

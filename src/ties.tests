@@ -1,7 +1,11 @@
 import keys
 import tasks
-import server/scenarios { wait }
-import ./scene { add_person, begin_day, new_gift_sale, send_units, staff, test_keys, with_server }
+import server/scenarios { Reply, wait }
+import ./model { date_of }
+import ./scene {
+  Item, Sale, add_person, begin_day, new_gift_sale, new_product, place, send_units, set_expected,
+  staff, test_keys, with_server,
+}
 
 with scenarios
 with Keys, keys.KeyChecks = test_keys()
@@ -62,5 +66,140 @@ test "a tie that races its gift's cancel is either refunded with it or refused" 
 
     expected = if replies[0].status() == 200 { "canceled" } else { "open" }
     expect sale.show().text_at("lines.1.status") == expected
+  })
+}
+
+// ## Untying
+
+// The lines of `new_long_wait`. Each has a product of its own, with the same number.
+const gift = 1
+const accessory = 2
+const other_gift = 3
+
+fn slip(product_id: Int, day: Int) {
+  expect set_expected(product_id, date_of(day)).status() == 200
+  wait(2s)
+}
+
+// The gift was promised for day 5, and a yes accepted day 200. Silence accepted day 20 for the
+// other gift. The accessory is promised and expected on day 10, and isn't tied yet.
+fn new_long_wait() -> Sale {
+  ann = add_person("ann")
+  items = [("train", 5), ("track", 10), ("ball", 5)].map(((sku, day)) => {
+    Item { product_id: new_product(sku, date_of(day)), promised_on: date_of(day) }
+  })
+
+  sale = Sale { id: place(ann, items), customer: ann.client, product_id: gift }
+  slip(gift, 200)
+  expect sale.accept(0).status() == 200
+  slip(other_gift, 20)
+  sale
+}
+
+// Returns the accessory's accepted date and its basis.
+fn accepted(order: Reply) -> (Text, Text) {
+  (order.text_at("lines.1.accepted_through"), order.text_at("lines.1.accepted_by"))
+}
+
+// The gifts have the first two notices.
+fn accessory_notices(sale: Sale) -> List<Text> { copy sale.notice_statuses()[2..] }
+
+test "an untied accessory is asked about a delay, and refunded after its own date without a yes" {
+  with_server(() => {
+    sale = new_long_wait()
+    expect accepted(sale.tie(accessory, to: gift)) == (date_of(200), "tie")
+    expect accepted(sale.untie(accessory)) == (date_of(10), "promise")
+
+    slip(accessory, 150)
+    expect accessory_notices(sale) == ["needs_answer"]
+    expect sale.customer.get("/notices").text_at("items.2.answer_by") == date_of(10)
+
+    begin_day(date_of(11))
+    expect send_units(sale.id, accessory, units: 1, key: "a").text_at("code") == "consent_ran_out"
+    wait(2s)
+    order = sale.show()
+    expect order.int_at("lines.1.refunded_cents") == 750
+      and order.text_at("lines.0.status") == "open"
+  })
+}
+
+test "untying leaves the shop a week, but never more time than it had, and only once" {
+  (untied_on, last_day) = each((30, 37), (196, 200))
+  with_server(() => {
+    sale = new_long_wait()
+    _ = sale.tie(accessory, to: gift)
+    for day in [untied_on, untied_on + 3] {
+      begin_day(date_of(day))
+      expect accepted(sale.untie(accessory)) == (date_of(last_day), "tie")
+    }
+  })
+}
+
+test "a notice that a tie closed stays closed, and untying asks again at once" {
+  with_server(() => {
+    sale = new_long_wait()
+    slip(accessory, 50)
+    _ = sale.tie(accessory, to: gift)
+    expect accessory_notices(sale) == ["closed"]
+
+    untied = sale.untie(accessory)
+    expect accepted(untied) == (date_of(10), "promise")
+    expect untied.text_at("lines.1.asked_through") == date_of(50)
+    expect accessory_notices(sale) == ["closed", "needs_answer"]
+    expect sale.accept(2).text_at("code") == "notice_replaced"
+    expect accepted(sale.accept(3)) == (date_of(50), "yes")
+  })
+}
+
+test "an accessory that's back on its promised date can have its one silent delay" {
+  // With the second pair, silence accepts the very date that the tie had.
+  (tied_to, day) = each((gift, 25), (other_gift, 20))
+  with_server(() => {
+    sale = new_long_wait()
+    _ = sale.tie(accessory, to: tied_to)
+    slip(accessory, day)
+    expect accessory_notices(sale).is_empty()
+
+    for _ in 0..2 {
+      expect accepted(sale.untie(accessory)) == (date_of(day), "silence")
+      expect accessory_notices(sale) == ["accepted"]
+      expect accepted(sale.tie(accessory, to: gift)) == (date_of(200), "tie")
+    }
+  })
+}
+
+test "untying keeps a date that a yes accepted for the accessory itself" {
+  with_server(() => {
+    sale = new_long_wait()
+    _ = sale.tie(accessory, to: gift)
+    slip(accessory, 250)
+    _ = sale.accept(2)
+    expect accepted(sale.untie(accessory)) == (date_of(250), "yes")
+  })
+}
+
+test "untying goes back to a yes from before the tie, and leaves an open question open" {
+  with_server(() => {
+    sale = new_long_wait()
+    slip(accessory, 50)
+    _ = sale.accept(2)
+    _ = sale.tie(accessory, to: gift)
+    slip(accessory, 250)
+    expect accepted(sale.untie(accessory)) == (date_of(50), "yes")
+    expect accessory_notices(sale) == ["accepted", "needs_answer"]
+  })
+}
+
+test "a tie that's moved waits for its new gift, and no longer for its old one" {
+  // It's only late for a date that's after the new gift's.
+  expected_on = each(10, 20, 21)
+  with_server(() => {
+    sale = new_long_wait()
+    _ = sale.tie(accessory, to: gift)
+    slip(accessory, expected_on)
+    for _ in 0..2 {
+      expect accepted(sale.tie(accessory, to: other_gift)) == (date_of(20), "tie")
+      expect accessory_notices(sale) == if expected_on > 20 { ["needs_answer"] } else { [] }
+    }
   })
 }
