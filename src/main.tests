@@ -152,6 +152,26 @@ test "the server agrees with a plain model" (rounds: Rounds, begins_tied: Bool) 
   play(steps)
 }
 
+type Accessory = Int where 1 <= it <= 2
+type TieRounds = List<(Step, Accessory, Action)> where 1 <= it.size <= 8
+
+// Untying only takes back a wait of over a week, so here Ann's first line may wait for 20 days. Her
+// others begin tied to it, and each round ends by untying one of them.
+test "the server agrees with the model as ties are ended and moved" (rounds: TieRounds) {
+  set_time_limit(5m)
+  var steps: List<Step> = [
+    :expect_in(0, 20),
+    :act(0, 0, :accept(is_stale: false)),
+    :act(0, 1, :tie(0)),
+    :act(0, 2, :tie(0)),
+  ]
+  for i, (step, at, action) in rounds {
+    steps.extend([step, :act(0, at, action), :act(0, 1 + i % 2, :untie)])
+  }
+
+  play(steps)
+}
+
 test "the server agrees with the model through a rush that generated steps seldom reach" {
   play([
     // One slip is short for Ann's line, long for one of Bo's, and no delay for his other.

@@ -26,7 +26,7 @@ pub fn date_of(day: Int) -> Text {
 pub type OrderIndex = Int where 0 <= it <= 2
 pub type LineIndex = Int where 0 <= it <= 2
 type Product = Int where 0 <= it < product_count
-type Days = Int where 0 <= it <= 12
+type Days = Int where 0 <= it <= 20
 type ShipUnits = Int where 1 <= it <= 2
 type FewDays = Int where 1 <= it <= 3
 
@@ -75,6 +75,25 @@ fn ModelLine.agree(edit self, day: Int, by: Str) {
   if @left() == 0 or day <= @last_day { return }
   @last_day = day
   @agreed_by = by
+}
+
+// The latest day that was promised or accepted for the line itself, and how.
+fn ModelLine.own_day(self) -> (Int, Text) {
+  var days: List<(Int, Text)> = [(@promised, "promise")]
+  for notice in @notices {
+    if notice.is_accepted { days.push((notice.day, if notice.needs_yes { "yes" } else { "silence" })) }
+  }
+
+  days.max() else panic("it has a promised day")
+}
+
+fn ModelLine.leave_gift(edit self, today: Int) {
+  if @gift is none { return }
+  (own, by) = @own_day()
+  @is_asking = @asked() is not none  // A notice that the tie closed stays closed.
+  @gift = none
+  @last_day = min(@last_day, max(own, today + 7))
+  @agreed_by = if @last_day == own { by } else { "tie" }
 }
 
 fn ModelLine.hear(edit self, day: Int, today: Int) {
@@ -132,11 +151,13 @@ fn Order.act(edit self, at: Int, action: Action, today: Int) {
       @lines[at].cancel(if by_staff { "shop_canceled" } else { "customer_asked" }, today)
     :accept(_) => @accept(at)
     :tie(gift) => {
+      if @lines[at].gift == some(gift) { return }
       day = @lines[gift].last_day
+      @lines[at].leave_gift(today)
       @lines[at].gift = gift
       @lines[at].agree(day, "tie")
     }
-    :untie => @lines[at].gift = none
+    :untie => @lines[at].leave_gift(today)
   }
 }
 
