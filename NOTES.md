@@ -16,9 +16,6 @@ SPEC.md is a brief, so each of these is a decision that the owner may want to ch
   count from when the buyer entered it.
 - **What does a tie do, besides canceling together?** It holds the accessory until the gift's first
   unit ships. So it's also the customer's consent for the accessory to wait as long as the gift may.
-- **Should untying take that consent back?** It doesn't. An accessory that was promised for March, and
-  tied for a moment to a gift that may wait until September, can then be that late with no notice. Its
-  customer can still cancel. Untying could go back to the accessory's own date, or ask for a yes.
 - **Which deadline should an accessory show?** Its own, in `answer_by` and on the worklists. But it's
   canceled sooner if its gift runs out first. It could show the earlier of the two.
 - **How far are staff trusted?** Fully. They can't say yes or tie with their own token, but they can
@@ -44,15 +41,18 @@ SPEC.md is a brief, so each of these is a decision that the owner may want to ch
 9. A parcel is counted once, whoever sends its key again and however late.
 10. An account has one token at most. Once that's replaced, it no longer works.
 11. Staff who page through the notices never pass over one, even while they're being issued.
+12. Once I untie an accessory, it never ships after both its own date and a week from the untying,
+    unless I consent again.
+13. Untying never makes my line run out on the spot, or takes away a date that I accepted for that
+    line itself.
 
 ## Other rules
 - A line that hasn't shipped by its accepted date runs out, even if it never had a notice. A notice
   or a yes after that is too late.
 - Silence accepts a short first delay as soon as its notice is issued. The customer can still cancel.
 - Every notice after a line's first needs a yes, even if it shortens a delay that wasn't accepted. So
-  does a first one, if a tie has already moved the line's date.
-- A date that's within what the customer has accepted makes no notice, and closes any open one. An
-  accepted date never moves back, even when an accessory is untied.
+  does a first one, unless the line's accepted date is still, or is again, its promised one.
+- A date that's within what the customer has accepted makes no notice, and closes any open one.
 - A yes to a line's latest notice succeeds and changes nothing if that notice no longer asks anything.
 - A line that needs an answer may still ship until its accepted date, so it can be on both lists.
 - Notices and the refunds of lines that run out are made in the background, within about a second
@@ -64,6 +64,16 @@ SPEC.md is a brief, so each of these is a decision that the owner may want to ch
 - A gift has to be an open line of the same order that has had a notice. It can't be an accessory too.
 - A tie isn't a yes to the gift's notice. A yes to that notice covers the gift's accessories up to its
   date, and closes their own notices for no later than that.
+- A line's *own date* is the latest that was promised for it, or accepted by silence or by a yes to one
+  of its own notices. A yes to a notice that a tie had closed accepts nothing, so it doesn't count.
+- Untying sets the accepted date to the later of the own date and 7 days from today, but never later
+  than it was. Moving a tie gives the later of that and the new gift's accepted date. `accepted_by` is
+  the own date's basis if the result is that date, and otherwise `tie`.
+- Nothing else moves an accepted date back. Earlier consents stay on record, beside the untying.
+- If the product is expected after the result, the line gets a notice at once, unless one is already
+  asking about that date. A notice that the tie closed stays closed.
+- Untying a line that has no tie, or tying it again to the same gift, changes nothing. So a line that
+  was untied before untying took the wait back keeps its date.
 - Canceling an accessory leaves its gift alone. A gift that has fully shipped can't be canceled.
 - A refund is the unshipped units times their price. There's one currency, and no tax or postage.
 - A refund is due on the day that its line is canceled. Its payment can't be changed once recorded.

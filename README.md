@@ -8,7 +8,7 @@ NOTES.md has the rules and the open questions.
 
 ## Running it
 `stet build` writes tmp/main. It needs Postgres 14 or later, and makes its own tables. Several copies
-can share one database.
+can share one database, but stop the older ones before an upgrade.
 
     export ADMIN_TOKEN=$(openssl rand -hex 16)
     kit/bin/with-database tmp/main &    # on a development database, unless DATABASE_URL is set
@@ -52,7 +52,7 @@ Staff may do all that a buyer does. A customer only reaches their own orders, no
 | `GET /orders?reference=`, `GET /orders/:id` | customer, staff | |
 | `GET /notices?order_id=` | customer, staff | Each is `needs_answer` (with `answer_by`), `accepted` or `closed` |
 | `POST /notices/:id/accept` | customer | Says yes to that notice's date |
-| `PUT /orders/:id/lines/:n/gift` | customer | Ties line n to the gift in `line`. `DELETE` unties it |
+| `PUT /orders/:id/lines/:n/gift` | customer | Ties line n to the gift in `line`. `DELETE` unties it, and takes back the wait |
 | `POST /orders/:id/lines/:n/cancel` | customer, staff | Cancels the line and its accessories |
 | `POST /orders/:id/lines/:n/shipments` | staff | `units`. Record it first, and send the parcel only on a 201 |
 | `GET /refunds?order_id=` | customer, staff | |
@@ -87,6 +87,10 @@ delay:
   a new notice to ask about another date.
 - A tie is made exactly when NOTES.md allows it, and lasts until that line is untied or tied again.
   It lets the accessory wait until its gift's accepted date, and moves no date past that.
+- Untying a line, or moving its tie, gives exactly the date and basis that NOTES.md says. Nothing else
+  moves a date back, and only silence or a yes to its own notice changes a line's own date. Untying
+  never makes a line run out that day. Without a new consent, it doesn't ship after both its own date
+  and a week.
 - A line that may still ship can be canceled. That refunds the price of exactly its unshipped units
   and those of its accessories, and changes no other line.
 - Bringing an order up to date cancels exactly the lines that have run out, and their accessories.
@@ -96,15 +100,19 @@ delay:
 
 **Proved,** of the order of calls in src/ledger.stet: an action or a review asks for the order's lock
 before it reads the lines and today's date. An action is judged on the order once that's up to date,
-and what the rules give is passed on to be saved. No route can pass on a yes, a tie or an untie with
+and what the rules give is passed on to be saved. The order is then brought up to date again, which
+gives an untied line its notice. No route can pass on a yes, a tie or an untie with
 staff's access to every order, or a shipment without a key. These proofs stop where saving begins, so
 they don't cover the notices, consents, shipments and refunds that are written for a change.
 
 **Checked by the database at each commit,** and not proved:
 - No shipment is dated after its line's accepted date, and a line's shipments add up. No two of them
   have the same key.
-- Each later accepted date has a record of consent. A yes or silence has to match the line's latest
-  notice, a yes has to answer an open question, and a tie has to match the gift's accepted date.
+- An accepted date is the promised one, or else matches the line's latest record of consent or of
+  untying. A yes or silence has to match the line's latest notice, a yes has to answer an open question,
+  and a tie has to match the gift's accepted date.
+- An open line's own date matches its records too. An accepted date only moves back when its tie ends or
+  moves, and never past that own date.
 - A canceled line has one exact refund, and no accessory stays open once its gift is canceled.
 - No update changes a line's terms, a closed line, a notice, a consent, a shipment or a paid refund.
 
@@ -114,6 +122,7 @@ which delays are short. Nor does it stop another program from deleting a record 
 **Only tested:**
 - Loading, locking and saving an order, including that a notice shows the date that its yes accepts.
 - Finding today's date, the products' dates, the shop's limit and the notice that a yes names.
+- Finding the own dates of lines that were tied before an upgrade.
 - Running the background review on time, and that a rush of orders doesn't keep other writes out.
 - Who may see and do what, and that a replaced token stops working.
 - What the replies and worklists show, that paging misses no notice, and recording payments.

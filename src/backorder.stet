@@ -28,14 +28,14 @@ spec fn gift_is_overdue(lines: Lines, line: Line, today: Date) -> Bool {
   line.gift is some(number) and lines.get(number) is some(gift) and is_overdue(gift, today)
 }
 
-// No line is lost or added, what was bought stays the same, and a line that's shipped or canceled
-// is final.
+// No line is lost or added, what was bought stays the same, no line's own date moves back, and a
+// line that's shipped or canceled is final.
 spec fn keeps_terms(before: Lines, after: Lines) -> Bool {
   (every n, _ in after { before.has(n) }) and every n, was in before {
     after.get(n) is some(now)
       and (now.number, now.product_id, now.quantity, now.unit_cents, now.promised_on)
         == (was.number, was.product_id, was.quantity, was.unit_cents, was.promised_on)
-      and now.accepted_through >= was.accepted_through
+      and now.own_date() >= was.own_date()
       and (has_units_left(was) or now == was)
   }
 }
@@ -73,6 +73,17 @@ spec fn may_tie(lines: Lines, number: Int, gift_number: Int, today: Date) -> Boo
     and gift.notice_count > 0
     and gift.gift is none
     and every _, other in lines { not (has_units_left(other) and other.gift == some(number)) }
+}
+
+// The number of the last day that a line is accepted through, if it's untied today.
+spec fn last_day_if_untied(line: Line, today: Date) -> Int {
+  last_day = line.accepted_through.day_number()
+  if line.gift is none { return last_day }
+  min(last_day, max(line.own_date().day_number(), today.day_number() + 7))
+}
+
+spec fn keeps_own_date(was: Line, now: Line) -> Bool {
+  now.own_date() == was.own_date() and now.own_basis() == was.own_basis()
 }
 
 // ## What happens by itself
@@ -121,6 +132,15 @@ pub fn caught_up(lines: Lines, expected: Map<Int, Date>, today: Date, policy: Po
     } else {
       result[n].accepted_through == was.accepted_through
         and result[n].accepted_by == was.accepted_by
+    }
+  }
+
+  // The date that it accepts becomes the line's own.
+  claim every n, was in lines {
+    if result[n].accepted_through == was.accepted_through {
+      keeps_own_date(was, result[n])
+    } else {
+      result[n].own_date() == result[n].accepted_through and result[n].own_basis() is :silence
     }
   }
 
@@ -241,23 +261,46 @@ pub fn after(lines: Lines, number: Int, action: Action, today: Date) -> Lines {
     }
   }
 
-  // Whatever the action, nothing ships after its accepted date, only a yes or a tie moves that
-  // date, and only a cancel refunds anything.
+  // Whatever the action, nothing ships after its accepted date, only a yes or a tie makes that
+  // date later, and only a cancel refunds anything.
   claim if succeeds {
     every n, was in lines {
       (result[n].shipped == was.shipped or (action is :ship(_) and is_live(was, today)))
-        and (result[n].accepted_through == was.accepted_through or action is :accept(_) | :tie(_))
+        and (result[n].accepted_through <= was.accepted_through or action is :accept(_) | :tie(_))
         and (result[n].canceled_for == was.canceled_for or action is :cancel(_))
     }
   }
 
-  // A date that moves is put down to a yes or a tie, whichever it was, and never to silence.
+  // A line's date only moves back when its own tie is ended or moved.
+  claim if succeeds {
+    every n, was in lines {
+      if result[n].accepted_through < was.accepted_through {
+        n == number and was.gift is not none and result[n].gift != was.gift
+      }
+    }
+  }
+
+  // A yes to a line's own notice makes that date its own. No other action changes an own date.
+  claim if succeeds {
+    every n, was in lines {
+      if n == number and action is :accept(_) and was.asked_through is some(asked) {
+        result[n].own_date() == asked and result[n].own_basis() is :yes
+      } else {
+        keeps_own_date(was, result[n])
+      }
+    }
+  }
+
+  // A date that moves is put down to a yes or a tie, whichever it was. If it moves back to the
+  // line's own, it has that one's basis again.
   claim if succeeds {
     every n, was in lines {
       if result[n].accepted_through == was.accepted_through {
         result[n].accepted_by == was.accepted_by
       } else if n == number and action is :accept(_) {
         result[n].accepted_by is :yes
+      } else if result[n].accepted_through == was.own_date() {
+        result[n].accepted_by == was.own_basis()
       } else {
         result[n].accepted_by is :tie
       }
@@ -338,17 +381,20 @@ pub fn after(lines: Lines, number: Int, action: Action, today: Date) -> Lines {
     every n, was in lines { n == number or result[n] == was }
   }
 
-  // A tie accepts only what's already been accepted for the gift, and only for the accessory.
-  claim if succeeds and action is :tie(gift) {
-    every n, was in lines {
-      if result[n].accepted_through != was.accepted_through {
-        n == number and result[n].accepted_through == lines[gift].accepted_through
-      }
-    }
+  // Asking for the tie that a line already has, or for none when it has none, changes nothing.
+  claim if succeeds and action is :tie(_) | :untie and result[number].gift == lines[number].gift {
+    result[number] == lines[number]
   }
 
-  claim if succeeds and action is :tie(gift) {
-    result[number].accepted_through >= lines[gift].accepted_through
+  // Untying takes back the wait, apart from a week.
+  claim if succeeds and action is :untie {
+    result[number].accepted_through.day_number() == last_day_if_untied(lines[number], today)
+  }
+
+  // A new tie takes back the last one's wait, and accepts what's been accepted for its own gift.
+  claim if succeeds and action is :tie(gift) and lines[number].gift != some(gift) {
+    result[number].accepted_through.day_number()
+      == max(last_day_if_untied(lines[number], today), lines[gift].accepted_through.day_number())
   }
 
   // A cancel is never refused while the line may ship. It refunds exactly the unshipped units of
@@ -381,7 +427,7 @@ pub fn after(lines: Lines, number: Int, action: Action, today: Date) -> Lines {
     :cancel(reason) => after_cancel(lines, number, reason)
     :accept(notice) => after_yes(lines, number, notice, today)
     :tie(gift) => after_tie(lines, number, gift, today)
-    :untie => replacing(lines, number, lines[number].tied_to(none))
+    :untie => replacing(lines, number, lines[number].untied(today))
   }
 }
 
@@ -423,11 +469,10 @@ fn after_tie(lines: Lines, number: Int, gift_number: Int, today: Date) -> Lines 
 
   // Once it's had its first notice, only a yes can make its accessories wait longer.
   if gift.notice_count == 0 { fail Refusal.gift_not_delayed }
-  replacing(
-    lines,
-    number,
-    lines[number].tied_to(gift_number).waiting_through(gift.accepted_through),
-  )
+  if lines[number].gift == some(gift_number) { return lines }
+
+  accessory = lines[number].untied(today).tied_to(gift_number)
+  replacing(lines, number, accessory.waiting_through(gift.accepted_through))
 }
 
 fn gift_line(lines: Lines, number: Int) -> Line { lines.get(number) else no_such_row() }
@@ -472,6 +517,55 @@ pub proof fn accessory_is_refunded_with_gift(
       ) returns now {
     now[accessory].refunded_cents()
       == (lines[accessory].quantity - lines[accessory].shipped) * lines[accessory].unit_cents
+  }
+
+  prove if after(lines, accessory, :tie(gift), tied_on) returns tied
+      and caught_up(tied, expected, today, policy) returns later {
+    later.get(accessory) is some(line)
+      and line.gift == some(gift)
+      and (line.quantity, line.shipped, line.unit_cents)
+        == (lines[accessory].quantity, lines[accessory].shipped, lines[accessory].unit_cents)
+  }
+}
+
+// Once I untie an accessory, it doesn't ship after both its own date and a week, whatever the dates
+// do, unless my silence accepts its one short delay.
+pub proof fn untying_ends_the_wait(
+  lines: Lines,
+  number: Int,
+  untied_on: Date,
+  expected: Map<Int, Date>,
+  noticed_on: Date,
+  policy: Policy,
+  units: Units,
+  today: Date,
+) {
+  claim if after(lines, number, :untie, untied_on) returns untied
+      and lines[number].gift is not none
+      and after(
+        caught_up(untied, expected, noticed_on, policy),
+        number,
+        :ship(units),
+        today,
+      ) returns _ {
+    today <= lines[number].own_date()
+      or today.day_number() <= untied_on.day_number() + 7
+      or (lines[number].notice_count == 0
+        and today.day_number() <= lines[number].promised_on.day_number() + policy.short_delay_days)
+  }
+}
+
+// Untying never makes my line run out on the spot, or takes away a date that I accepted for it.
+pub proof fn untying_keeps_the_line(
+  lines: Lines,
+  number: Int,
+  expected: Map<Int, Date>,
+  today: Date,
+  policy: Policy,
+) {
+  claim if after(lines, number, :untie, today) returns untied
+      and caught_up(untied, expected, today, policy) returns now {
+    is_live(now[number], today) and now[number].accepted_through >= lines[number].own_date()
   }
 }
 

@@ -63,13 +63,13 @@ test "a gift that runs out takes its accessory along, even one that could have w
 
 test "an accessory that's untied ships and is canceled by itself" {
   lines = act(with_strap(slipped_to(20)), strap, :untie)
-  expect act(lines, strap, :ship(1))[strap].accepted_through == day(20)
+  expect act(lines, strap, :ship(1))[strap].accepted_through == day(7)
   expect refunded(act(lines, gift, :cancel(:customer_asked))) == [2, 0, 0]
 }
 
 test "an accessory that's tied again goes with its new gift, and not its old one" {
   lines = act(with_strap(on_day(slipped_to(20), 0, [20, 0, 10])), strap, :tie(card))
-  expect lines[strap].accepted_through == day(20)
+  expect lines[strap].accepted_through == day(10)
   expect refunded(act(lines, gift, :cancel(:customer_asked))) == [2, 0, 0]
   expect refunded(act(lines, card, :cancel(:customer_asked))) == [0, 2, 2]
 }

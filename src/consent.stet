@@ -14,6 +14,9 @@ pub type Basis = promise | silence | yes | tie
 pub Basis is Json
 pub Basis is Row
 
+// How long the shop has to send an accessory that it was holding, once that's untied.
+const days_after_untying = 7
+
 pub type Reason = customer_asked | shop_canceled | consent_ran_out | gift_canceled
 pub Reason is Json
 pub Reason is Row
@@ -45,6 +48,9 @@ pub type Line {
   pub readonly canceled_for: Reason? = none,
   // The number of the line that this one is tied to, as its accessory.
   pub readonly gift: Int? = none,
+  // These keep its own date and that date's basis, while its accepted date comes from a tie.
+  pub readonly own_through: Date? = none,
+  pub readonly own_by: Basis? = none,
 }
   claim @notice_count >= 0
   claim if @asked_through is not none { @notice_count > 0 }
@@ -52,6 +58,11 @@ pub type Line {
   claim if @canceled_for is not none { @shipped < @quantity }
   claim if @asked_through is some(asked) { asked > @accepted_through }
   claim if @asked_through is not none { @canceled_for is none and @shipped < @quantity }
+  claim (@own_through is none) == (@own_by is none)
+  claim if @own_through is some(own) { own < @accepted_through and @accepted_by is :tie }
+  claim if @accepted_by is :tie and @canceled_for is none and @shipped < @quantity {
+    @own_by is some(:promise | :silence | :yes)
+  }
 
 pub Line is Row { keyed_by = ["number"] }
 
@@ -63,6 +74,7 @@ pub fn Line.new(
   promised_on: Date,
 ) -> Line {
   claim result.is_open() and result.accepted_through == promised_on
+  claim result.own_date() == promised_on and result.own_basis() is :promise
 
   Line { number, product_id, quantity, unit_cents, promised_on, accepted_through: promised_on }
 }
@@ -73,11 +85,34 @@ pub fn Line.is_open(self) -> Bool {
   @canceled_for is none and @shipped != @quantity
 }
 
+// The latest date that was promised for it, or accepted by silence or a yes to its own notice.
+pub fn Line.own_date(self) -> Date { @own_through else @accepted_through }
+
+pub fn Line.own_basis(self) -> Basis { @own_by else @accepted_by }
+
 pub fn Line.has_run_out(self, today: Date) -> Bool { @is_open() and today > @accepted_through }
 
 pub fn Line.check_is_live(self, today: Date) {
   if @has_run_out(today) or @canceled_for is some(:consent_ran_out) { fail Refusal.consent_ran_out }
   if not @is_open() { fail Refusal.line_closed }
+}
+
+// Returns the line accepted through a date of its own. A question about a later date stays open.
+fn Line.with_own_date(self, date: Date, basis: Basis) -> Line {
+  proved require basis is not :tie
+
+  Line {
+    ..self,
+    accepted_through: date,
+    accepted_by: basis,
+    asked_through: @asked_after(date),
+    own_through: none,
+    own_by: none,
+  }
+}
+
+fn Line.asked_after(self, date: Date) -> Date? {
+  if @asked_through is some(asked) and asked > date { some(asked) } else { none }
 }
 
 // ## Delays
@@ -119,13 +154,7 @@ pub fn Line.expecting(self, expected: Date, today: Date, policy: Policy) -> Line
     return Line { ..self, notice_count, asked_through: expected }
   }
 
-  Line {
-    ..self,
-    notice_count,
-    accepted_through: expected,
-    accepted_by: :silence,
-    asked_through: none,
-  }
+  Line { ..@with_own_date(expected, :silence), notice_count }
 }
 
 pub fn too_many_notices() -> never { panic("a line has fewer than 2^63 notices") }
@@ -141,18 +170,42 @@ pub fn Line.accepting(self, notice: Int, today: Date) -> Line {
   @check_is_live(today)
   if notice != @notice_count { fail Refusal.notice_replaced }
   asked = @asked_through else return self
-  Line { ..self, accepted_through: asked, accepted_by: :yes, asked_through: none }
+  @with_own_date(asked, :yes)
 }
 
 // ## Accessories
 
-pub fn Line.tied_to(self, gift: Int?) -> Line { Line { ..self, gift } }
+// Returns the line without its tie, or the wait that came with that.
+pub fn Line.untied(self, today: Date) -> Line {
+  claim if @is_open() and @gift is not none {
+    result.accepted_through.day_number()
+      == min(@accepted_through.day_number(), max(@own_date().day_number(), today.day_number() + 7))
+  }
+
+  if not @is_open() or @gift is none { return self }
+
+  // It's none past the calendar's end, which is after any accepted date.
+  week_end = today.plus_days(days_after_untying) else @accepted_through
+  if week_end > @own_date() {
+    return Line { ..self, gift: none, accepted_through: min(week_end, @accepted_through) }
+  }
+
+  Line { ..@with_own_date(@own_date(), @own_basis()), gift: none }
+}
+
+pub fn Line.tied_to(self, gift: Int) -> Line { Line { ..self, gift } }
 
 // Returns an accessory that may wait at least until its gift's accepted date.
 pub fn Line.waiting_through(self, date: Date) -> Line {
   if not @is_open() or date <= @accepted_through { return self }
-  asked_through = if @asked_through is some(asked) and asked > date { some(asked) } else { none }
-  Line { ..self, accepted_through: date, accepted_by: :tie, asked_through }
+  Line {
+    ..self,
+    accepted_through: date,
+    accepted_by: :tie,
+    asked_through: @asked_after(date),
+    own_through: @own_date(),
+    own_by: @own_basis(),
+  }
 }
 
 // ## Shipping and canceling

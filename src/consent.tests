@@ -68,3 +68,9 @@ test "canceling refunds the units that haven't shipped" {
   expect canceled.shipping(1, day(0)) fails :line_closed
   expect promised().shipping(3, day(0)).canceled(:customer_asked).refunded_cents() == 0
 }
+
+test "untying in the calendar's last week keeps the date" {
+  last_day = Date { year: 9999, month: 12, day: 31 }
+  line = promised().tied_to(2).waiting_through(last_day)
+  expect line.untied(Date { ..last_day, day: each(24, 25, 31) }).accepted_through == last_day
+}

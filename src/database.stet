@@ -263,5 +263,95 @@ pub Migrations is db.Schema {
         alter table account add check (id <> 1 or token_hash is null)
         """,
     ),
+    // Lines that closed before this step are final, so they go without. An older build wouldn't
+    // keep these columns.
+    db.step(
+      "add_own_date",
+      """
+        alter table line
+          add column own_through date,
+          add column own_by text,
+          add constraint tie_keeps_own_date check (
+            not is_open or case
+              when accepted_by = 'tie' then (own_through < accepted_through and own_by <> 'tie') is true
+              else own_through is null and own_by is null
+            end) not valid;
+        update line set (own_through, own_by) = (
+          select through, basis from (
+            select consent.accepted_through, consent.accepted_by from consent
+            where consent.order_id = line.order_id and consent.line_number = line.number
+              and consent.notice_number is not null
+            union all select line.promised_on, 'promise') own (through, basis)
+          order by through desc limit 1)
+        where is_open and accepted_by = 'tie'
+        """,
+    ).block_rollback(),
+    db.step("validate_own_date", "alter table line validate constraint tie_keeps_own_date"),
+    // When untying moves a date back, that's added to the line's consents, and the others are kept.
+    db.step(
+      "record_untying",
+      """
+        alter table consent
+          drop constraint consent_check,
+          add constraint consent_check
+            check ((accepted_by in ('tie', 'untie')) = (notice_number is null))
+        """,
+    ),
+    db_rules.on_insert(
+      "untying_only_shortens",
+      "consent",
+      """
+        new.accepted_by <> 'untie' or new.accepted_through < (
+          select earlier.accepted_through from consent earlier
+          where earlier.order_id = new.order_id and earlier.line_number = new.line_number
+            and earlier.id < new.id
+          order by earlier.id desc limit 1)
+        """,
+    ),
+    db_rules.always(
+      "dates_match_consents",
+      "line",
+      """
+        accepted_through = coalesce((select consent.accepted_through from consent
+          where consent.order_id = line.order_id and consent.line_number = line.number
+          order by consent.id desc limit 1), promised_on)
+        and (not is_open or coalesce(own_through, accepted_through) = greatest(promised_on, (
+          select max(consent.accepted_through) from consent
+          where consent.order_id = line.order_id and consent.line_number = line.number
+            and consent.notice_number is not null)))
+        """,
+    ),
+    db_rules.drop("accepted_date_has_consent"),
+    db_rules.on_update(
+      "yes_was_asked_for",
+      "line",
+      """
+        new.accepted_by <> 'yes' or new.accepted_through in (old.accepted_through, old.asked_through)
+        or (old.own_by = 'yes' and new.accepted_through = old.own_through)
+        """,
+    ),
+    db_rules.drop("yes_answers_open_question"),
+    db_rules.on_update(
+      "only_untying_moves_date_back",
+      "line",
+      """
+        new.accepted_through >= old.accepted_through or (
+          old.gift is not null and new.gift is distinct from old.gift
+          and new.accepted_through >= old.own_through
+          and not exists (select 1 from shipment
+            where shipment.order_id = new.order_id and shipment.line_number = new.number
+              and shipment.shipped_on > new.accepted_through))
+        """,
+    ),
+    db_rules.on_update(
+      "line_keeps_sale",
+      "line",
+      """
+        new.product_id = old.product_id and new.quantity = old.quantity
+        and new.unit_cents = old.unit_cents and new.promised_on = old.promised_on
+        and new.shipped >= old.shipped
+        """,
+    ),
+    db_rules.drop("line_keeps_terms"),
   ]
 }

@@ -1,6 +1,7 @@
 import keys
 import sql
 import server/scenarios
+import server/test_db
 import ./access { Lines }
 import ./scene {
   Outcome, new_gift_sale, send_units, set_expected, test_keys, with_server, write_directly,
@@ -22,7 +23,7 @@ test "the database refuses a write that breaks a rule" {
     expect write_directly("update line set shipped = 1 where number = 2")
       == :broke("shipments_add_up")
     expect write_directly("update line set accepted_through = '2027-04-01' where number = 1")
-      == :broke("accepted_date_has_consent")
+      == :broke("dates_match_consents")
     expect accept_directly("2027-06-01", "yes") == :broke("consent_matches_latest_notice")
     expect accept_directly("2027-05-01", "yes", notice: 2)
       == :broke("consent_matches_latest_notice")
@@ -64,7 +65,7 @@ test "the database only takes a yes to a line's latest notice, while that's stil
 
     // The delay is called off.
     _ = sale.slip_to("2027-03-10")
-    expect accept_directly("2027-05-01", "yes", notice: 3) == :broke("yes_answers_open_question")
+    expect accept_directly("2027-05-01", "yes", notice: 3) == :broke("yes_was_asked_for")
 
     _ = sale.slip_to("2027-05-01")
     expect accept_directly("2027-05-01", "yes", notice: 4) is :saved
@@ -101,25 +102,29 @@ test "the database keeps what was promised, accepted and shipped" {
     _ = send_units(sale.id, 1, units: 1, key: "a")
 
     terms: List<sql.Fragment<Lines>> = [
-      "promised_on = '2027-06-01', accepted_through = '2027-06-01'",
+      "promised_on = '2027-03-15'",
       "quantity = 2",
       "unit_cents = 1",
       "product_id = 2",
     ]
     for change in terms {
       expect write_directly("update line set {change} where number = 1")
-        == :broke("line_keeps_terms")
+        == :broke("line_keeps_sale")
     }
 
+    expect write_directly("""
+      update line set promised_on = '2027-06-01', accepted_through = '2027-06-01' where number = 2
+      """)
+      == :broke("line_keeps_sale")
     expect write_directly("""
       with gone as (delete from consent)
       update line set accepted_through = promised_on where number = 1
       """)
-      == :broke("line_keeps_terms")
+      == :broke("only_untying_moves_date_back")
     expect write_directly("""
       with gone as (delete from shipment) update line set shipped = 0 where number = 1
       """)
-      == :broke("line_keeps_terms")
+      == :broke("line_keeps_sale")
     expect write_directly("""
       with moved as (update line set accepted_through = '2027-06-01' where number = 1)
       update consent set accepted_through = '2027-06-01'
@@ -130,6 +135,58 @@ test "the database keeps what was promised, accepted and shipped" {
     expect write_directly("update shipment set shipped_on = '2027-06-01'")
       == :broke("shipment_is_final")
   })
+}
+
+test "the database only lets untying move a date back, and not past a shipment" {
+  with_server(() => {
+    sale = new_gift_sale()
+    _ = sale.slip_to("2027-04-01")
+    _ = sale.tie(2, to: 1)
+    expect untie_directly("2027-03-25", gift: 1) == :broke("only_untying_moves_date_back")
+    expect untie_directly("2027-03-25", own: "2027-03-20") == :broke("dates_match_consents")
+    expect untie_directly("2027-04-02") == :broke("untying_only_shortens")
+    expect write_directly(
+      "update line set gift = null, accepted_through = '2027-03-25' where number = 2"
+    ) == :broke("dates_match_consents")
+
+    scene.begin_day("2027-03-20")
+    for number in [1, 2] { _ = send_units(sale.id, number, units: 1, key: "{number}") }
+    expect untie_directly("2027-03-19") == :broke("only_untying_moves_date_back")
+    expect untie_directly("2027-03-20") is :saved
+
+    // The tie's consent is kept, but it no longer counts.
+    expect test_db.rows("select accepted_by from consent where line_number = 2 order by id")
+      == [[some("tie")], [some("untie")]]
+    expect write_directly("update line set accepted_through = '2027-04-01' where number = 2")
+      == :broke("dates_match_consents")
+  })
+}
+
+test "the database doesn't let untying take away a date that was accepted for the line itself" {
+  with_server(() => {
+    sale = new_gift_sale()
+    _ = set_expected(sale.product_id + 1, "2027-03-20")
+    _ = sale.slip_to("2027-04-01")
+    _ = sale.tie(2, to: 1)
+    expect write_directly("""
+      with gone as (delete from consent where line_number = 2)
+      update line set gift = null, accepted_through = promised_on, accepted_by = 'promise',
+        own_through = null, own_by = null
+      where number = 2
+      """)
+      == :broke("only_untying_moves_date_back")
+  })
+}
+
+fn untie_directly(date: Str, gift: Int? = none, own: Str = "2027-03-15") -> Outcome {
+  write_directly("""
+    with moved as (
+      update line set accepted_through = {date}::text::date, gift = {gift},
+        own_through = {own}::text::date
+      where number = 2)
+    insert into consent (order_id, line_number, accepted_through, accepted_by)
+    values (1, 2, {date}::text::date, 'untie')
+    """)
 }
 
 fn ship_directly(date: Str) -> Outcome {
@@ -154,7 +211,9 @@ fn accept_directly(date: Str, basis: Str, notice: Int = 1) -> Outcome {
 fn tie_directly(date: Str, gift: Int?) -> Outcome {
   write_directly("""
     with moved as (
-      update line set accepted_through = {date}::text::date, gift = {gift} where number = 2)
+      update line set accepted_through = {date}::text::date, accepted_by = 'tie', gift = {gift},
+        own_through = promised_on, own_by = 'promise'
+      where number = 2)
     insert into consent (order_id, line_number, accepted_through, accepted_by)
     values (1, 2, {date}::text::date, 'tie')
     """)

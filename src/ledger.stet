@@ -29,7 +29,7 @@ pub fn add_lines(edit tx: Tx, reach: Reach, order_id: Int, lines: [Line]) {
 pub fn review(edit tx: Tx, reach: Reach, order_id: Int) {
   claim if succeeds { lock_and_catch_up(_, _, order_id) returned _ }
 
-  (lines, _) = lock_and_catch_up(edit tx, reach, order_id)
+  (lines, _, _) = lock_and_catch_up(edit tx, reach, order_id)
   set_next_review(edit tx, reach, order_id, lines)
 }
 
@@ -64,14 +64,30 @@ pub fn act(
     }
   }
 
-  (lines, today) = lock_and_catch_up(edit tx, reach, order_id)
+  // So is the order once it's up to date again, with any notice that the action calls for.
+  claim if succeeds {
+    any backorder.after(_, _, _, day) returned changed {
+      any backorder.caught_up(given, _, on, _) returned told {
+        identical(given, changed) and on == day and any save(_, _, id, was, now, _, _) returned _ {
+          id == order_id and identical(was, changed) and identical(now, told)
+        }
+      }
+    }
+  }
+
+  (lines, today, expected) = lock_and_catch_up(edit tx, reach, order_id)
   if shipment_key is some(key) { check_is_new_shipment(edit tx, reach, order_id, number, key) }
   changed = backorder.after(lines, number, action, today) catch refusal { fail error_for(refusal) }
   save(edit tx, reach, order_id, lines, changed, today, shipment_key)
-  set_next_review(edit tx, reach, order_id, changed)
+
+  // Ending or moving a tie can make a line late, and its customer has to be told at once.
+  told = backorder.caught_up(changed, expected, today, shop.policy())
+  save(edit tx, reach, order_id, changed, told, today)
+  set_next_review(edit tx, reach, order_id, told)
 }
 
-fn lock_and_catch_up(edit tx: Tx, reach: Reach, order_id: Int) -> (Lines, Date) {
+// Returns the lines, today's date and each product's expected date.
+fn lock_and_catch_up(edit tx: Tx, reach: Reach, order_id: Int) -> (Lines, Date, Map<Int, Date>) {
   // The lines and the date are read after the lock, since the wait for that may run past midnight.
   claim before lines_of(_, _, id) { id == order_id and lock_order(_, _, order_id) returned _ }
   claim before shop.today() { lock_order(_, _, order_id) returned _ }
@@ -98,7 +114,7 @@ fn lock_and_catch_up(edit tx: Tx, reach: Reach, order_id: Int) -> (Lines, Date) 
   today = shop.today()
   lines = backorder.caught_up(stored, expected, today, shop.policy())
   save(edit tx, reach, order_id, stored, lines, today)
-  (lines, today)
+  (lines, today, expected)
 }
 
 data OrderKey is Row { id: Int }
@@ -163,7 +179,15 @@ fn save(
         """)
     }
 
-    if now.accepted_through != was.accepted_through {
+    if now.accepted_through < was.accepted_through {
+      tx.execute("""
+        insert into {access.consents_to_write(reach, order_id)}
+          (line_number, accepted_through, accepted_by)
+        values ({number}, {now.accepted_through}, 'untie')
+        """)
+    }
+
+    if now.accepted_through > was.accepted_through {
       notice_number = if now.accepted_by is :tie { none } else { some(now.notice_count) }
       tx.execute("""
         insert into {access.consents_to_write(reach, order_id)}

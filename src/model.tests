@@ -81,7 +81,9 @@ fn ModelLine.agree(edit self, day: Int, by: Str) {
 fn ModelLine.own_day(self) -> (Int, Text) {
   var days: List<(Int, Text)> = [(@promised, "promise")]
   for notice in @notices {
-    if notice.is_accepted { days.push((notice.day, if notice.needs_yes { "yes" } else { "silence" })) }
+    if notice.is_accepted {
+      days.push((notice.day, if notice.needs_yes { "yes" } else { "silence" }))
+    }
   }
 
   days.max() else panic("it has a promised day")

@@ -203,3 +203,22 @@ test "a tie that's moved waits for its new gift, and no longer for its old one" 
     }
   })
 }
+
+test "an untie that races a slip and the gift's yes gives the date back, and asks once" {
+  with_server(() => {
+    sale = new_long_wait()
+    _ = sale.tie(accessory, to: gift)
+    slip(gift, 300)
+    path = sale.accept_path(2)
+    replies = simulate(only: [], () => tasks.map_index(3, i => match i {
+      0 => sale.untie(accessory)
+      1 => sale.customer.post(path, "")
+      else => set_expected(accessory, date_of(150))
+    }))
+
+    wait(2s)
+    expect replies.all(reply => reply.status() == 200)
+    expect accepted(sale.show()) == (date_of(10), "promise")
+    expect sale.notice_statuses() == ["accepted", "accepted", "accepted", "needs_answer"]
+  })
+}

@@ -97,6 +97,10 @@ def largest_order():
     assert {line["accepted_through"] for line in lines} == {day(60)}
     assert every_item("/worklists/needs-answer") == []
 
+    untied = call("DELETE", f"/orders/{order}/lines/200/gift", token=token)["lines"][-1]
+    assert (untied["accepted_by"], untied["asked_through"]) == ("tie", day(60))
+    call("PUT", f"/orders/{order}/lines/200/gift", {"line": 1}, token)
+
     call("POST", f"/orders/{order}/lines/1/shipments", {"units": units - 1})
     assert len(every_item("/worklists/may-ship")) == 200
     call("POST", f"/orders/{order}/lines/1/cancel", token=token)

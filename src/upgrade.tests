@@ -1,0 +1,90 @@
+// Starts the server on an order that was saved before lines kept their own dates.
+import keys
+import sql
+import server/db { Schema }
+import server/scenarios { Reply }
+import server/test_db
+import ./database
+import ./main
+import ./scene { Sale, test_keys, with_token }
+
+with scenarios
+with Keys, keys.KeyChecks = test_keys()
+
+// Everything was promised for March 11. Line 1 is the gift, and a yes accepted September 1 for it.
+// Silence accepted March 20 for lines 3 and 4, and then a yes accepted May 1 for line 4.
+const delayed: Sql = """
+  insert into account (name, role, token_hash) values ('ann', 'customer', sha256('ann'));
+  insert into product (sku, expected_on) values ('train', '2027-09-01'), ('track', '2027-03-11');
+  insert into orders (customer_id, reference, review_at) values (2, 'A-1', null);
+  insert into line (order_id, number, product_id, quantity, unit_cents, promised_on,
+    accepted_through, accepted_by, notice_count, shipped)
+  select 1, number, least(number, 2), 3, 250, '2027-03-11', '2027-03-11', 'promise', 0, 0
+  from generate_series(1, 6) number;
+
+  update line set notice_count = 1, asked_through = '2027-09-01' where number = 1;
+  update line set notice_count = 1, asked_through = '2027-03-20' where number in (3, 4);
+  {accept_delays};
+  update line set notice_count = 2, asked_through = '2027-05-01' where number = 4;
+  {accept_delays}
+  """
+
+const accept_delays: Sql = """
+  with moved as (
+    update line set accepted_through = asked_through, asked_through = null,
+      accepted_by = case asked_through when '2027-03-20' then 'silence' else 'yes' end
+    where asked_through is not null returning *),
+  told as (
+    insert into notice (order_id, line_number, number, expected_on, needs_yes, issued_on)
+    select 1, number, notice_count, accepted_through, accepted_by = 'yes', '2027-03-01' from moved)
+  insert into consent (order_id, line_number, accepted_through, accepted_by, notice_number)
+  select 1, number, accepted_through, accepted_by, notice_count from moved
+  """
+
+// The other lines were all tied to the gift. Then line 5 was untied, and line 6 was shipped.
+const tied: Sql = """
+  with moved as (
+    update line set gift = 1, accepted_through = '2027-09-01', accepted_by = 'tie'
+    where number > 1 returning number)
+  insert into consent (order_id, line_number, accepted_through, accepted_by)
+  select 1, number, '2027-09-01', 'tie' from moved;
+
+  update line set gift = null where number = 5;
+  with sent as (
+    update line set shipped = case number when 1 then 1 else 3 end
+    where number in (1, 6) returning number, shipped)
+  insert into shipment (order_id, line_number, units, shipped_on)
+  select 1, number, shipped, '2027-03-01' from sent
+  """
+
+fn with_old_order(scene: fn(Sale)) {
+  older = database.Migrations.steps[..32]  // up to admin_has_no_stored_token
+  test_db.run(main.main, older, inserts: [delayed, tied], () => {
+    scene(Sale { id: 1, customer: with_token("ann", "ann"), product_id: 1 })
+  })
+}
+
+fn accepted(order: Reply, number: Int) -> (Text, Text) {
+  line = "lines.{number - 1}"
+  (order.text_at("{line}.accepted_through"), order.text_at("{line}.accepted_by"))
+}
+
+test "an upgrade moves no date, and untying an older tie gives the line's own date back" {
+  with_old_order(sale => {
+    for number in 2..=6 {
+      expect accepted(sale.show(), number) == ("2027-09-01", "tie")
+    }
+
+    expect accepted(sale.untie(2), 2) == ("2027-03-11", "promise")
+    expect accepted(sale.untie(3), 3) == ("2027-03-20", "silence")
+    expect accepted(sale.untie(4), 4) == ("2027-05-01", "yes")
+  })
+}
+
+test "a line that was untied before the upgrade keeps its date, until it's tied and untied again" {
+  with_old_order(sale => {
+    expect accepted(sale.untie(5), 5) == ("2027-09-01", "tie")
+    expect accepted(sale.tie(5, to: 1), 5) == ("2027-09-01", "tie")
+    expect accepted(sale.untie(5), 5) == ("2027-03-11", "promise")
+  })
+}
