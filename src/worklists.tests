@@ -1,8 +1,9 @@
 import keys
 import server/scenarios { wait }
+import ./model { date_of }
 import ./scene {
-  add_person, begin_day, new_gift_sale, new_sale, send_units, staff, test_keys, with_server,
-  worklist,
+  Item, Sale, new_product, place, set_expected, add_person, begin_day, new_gift_sale, new_sale,
+  send_units, staff, test_keys, with_server, worklist,
 }
 
 with scenarios
@@ -62,6 +63,79 @@ test "only staff see the lists" {
     buyer = add_person("bea", "buyer").client
     for name in ["may-ship", "needs-answer", "refund-today"] {
       expect buyer.get("/worklists/{name}").status() == 403
+    }
+  })
+}
+
+// ## Deadlines
+
+// A gift was promised for day 5, and is being asked about day 60. Its accessory was promised for
+// day 20, and is being asked about day 70. An earlier order's line is being asked too, until
+// day 10.
+fn new_unanswered_gift() -> Sale {
+  ann = add_person("ann")
+  [ball, train, track] = [("ball", 10), ("train", 5), ("track", 20)].map(((sku, day)) => {
+    Item { product_id: new_product(sku, date_of(day)), promised_on: date_of(day) }
+  }) else panic("there are three")
+
+  _ = set_expected(ball.product_id, date_of(60))
+  _ = place(ann, [ball])
+
+  sale = Sale { id: place(ann, [train, track]), customer: ann.client, product_id: train.product_id }
+  _ = sale.slip_to(date_of(60))
+  expect sale.tie(2, to: 1).status() == 200
+  _ = set_expected(track.product_id, date_of(70))
+  wait(2s)
+  sale
+}
+
+// Returns the accessory's deadline as its notice, its order and needs-answer each show it.
+fn shown_deadlines(sale: Sale) -> List<Text> {
+  at = worklist("needs-answer").find((sale.id, 2)) else panic("it's being asked")
+  [
+    sale.customer.get("/notices?order_id={sale.id}").text_at("items.1.answer_by"),
+    sale.show().text_at("lines.1.deadline"),
+    staff().get("/worklists/needs-answer").text_at("items.{at}.deadline"),
+  ]
+}
+
+test "an accessory shows its gift's deadline if that's earlier, and is listed by it" {
+  with_server(() => {
+    sale = new_unanswered_gift()
+    expect shown_deadlines(sale) == List.filled(3, date_of(5))
+    expect sale.show().text_at("lines.1.accepted_through") == date_of(20)
+    expect worklist("needs-answer") == [(sale.id, 1), (sale.id, 2), (1, 1)]
+
+    expect sale.accept(0).text_at("lines.1.accepted_through") == date_of(60)
+    expect shown_deadlines(sale) == List.filled(3, date_of(60))
+    expect worklist("needs-answer") == [(1, 1), (sale.id, 2)]
+  })
+}
+
+test "an accessory has its own deadline again once its gift has fully shipped" {
+  with_server(() => {
+    sale = new_unanswered_gift()
+    _ = send_units(sale.id, 1, units: 1, key: "a")
+    expect worklist("may-ship") == [(sale.id, 1), (sale.id, 2), (1, 1)]
+    expect staff().get("/worklists/may-ship").text_at("items.1.deadline") == date_of(5)
+
+    shipped = send_units(sale.id, 1, units: 2, key: "b")
+    expect not shipped.json_at("lines.0").contains("deadline")
+    expect shown_deadlines(sale) == List.filled(3, date_of(20))
+    expect worklist("may-ship") == [(1, 1), (sale.id, 2)]
+  })
+}
+
+test "paging through a list keeps to the order of the deadlines" {
+  name = each("may-ship", "needs-answer")
+  with_server(() => {
+    sale = new_unanswered_gift()
+    _ = send_units(sale.id, 1, units: 1, key: "a")
+    var after = ""
+    for line in [(sale.id, 1), (sale.id, 2), (1, 1)] {
+      path = "{name}?limit=1&after={after}"
+      expect worklist(path) == [line]
+      if line.0 == sale.id { after = staff().get("/worklists/{path}").text_at("next") }
     }
   })
 }
