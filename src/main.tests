@@ -4,10 +4,12 @@ import server/access_test { Customer }
 import server/request_search
 import server/scenarios { Reply, anonymous, becomes_true, wait }
 import server/two_worlds
-import ./model { Model, ShownLine, ShownNotice, ShownRefund, Shopper, Action, Step, date_of }
+import ./model {
+  Model, ShownItem, ShownLine, ShownNotice, ShownRefund, Shopper, Action, Step, date_of,
+}
 import ./scene {
   Item, Person, Sale, add_person, begin_day, new_gift_sale, new_product, new_sale, place, staff,
-  try_to_place, send_units, set_expected, test_keys, with_server, worklist,
+  try_to_place, send_units, set_expected, test_keys, with_server,
 }
 
 with scenarios
@@ -83,6 +85,8 @@ fn refunds_in(page: Reply) -> List<ShownRefund> {
   items_of<ShownRefund>(page).sorted_by(refund => (refund.order_id, refund.line_number))
 }
 
+fn listed(name: Str) -> List<ShownItem> { items_of<ShownItem>(staff().get("/worklists/{name}")) }
+
 fn compare(people: [Person], plain: Model) {
   var notices = List<ShownNotice>(), refunds = List<ShownRefund>()
   for i, order in plain.orders {
@@ -102,8 +106,8 @@ fn compare(people: [Person], plain: Model) {
 
   expect notices_in(staff().get("/notices")) == notices
   expect refunds_in(staff().get("/worklists/refund-today")) == refunds
-  expect worklist("may-ship") == plain.may_ship(none)
-  expect worklist("needs-answer") == plain.needs_answer(none)
+  expect listed("may-ship") == plain.may_ship(none)
+  expect listed("needs-answer") == plain.needs_answer(none)
 }
 
 fn compare_filters(plain: Model) {
@@ -113,8 +117,8 @@ fn compare_filters(plain: Model) {
   }
 
   for product in 0..model.product_count {
-    expect worklist("may-ship?product_id={product + 1}") == plain.may_ship(product)
-    expect worklist("needs-answer?product_id={product + 1}") == plain.needs_answer(product)
+    expect listed("may-ship?product_id={product + 1}") == plain.may_ship(product)
+    expect listed("needs-answer?product_id={product + 1}") == plain.needs_answer(product)
   }
 }
 

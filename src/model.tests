@@ -172,8 +172,7 @@ fn Order.accept(edit self, at: Int) {
   }
 }
 
-// What happens with nobody asking.
-fn Order.settle(edit self, expected: [Int], today: Int) {
+fn Order.run_out(edit self, today: Int) {
   for edit line in @lines {
     if line.last_day < today { line.cancel("consent_ran_out", today) }
   }
@@ -183,8 +182,23 @@ fn Order.settle(edit self, expected: [Int], today: Int) {
       @lines[at].cancel("gift_canceled", today)
     }
   }
+}
 
+// What happens with nobody asking.
+fn Order.settle(edit self, expected: [Int], today: Int) {
+  @run_out(today)
   for edit line in @lines { line.hear(expected[line.product], today) }
+}
+
+// Finds the last day on which a line is still open if nobody acts, by letting the days go by.
+fn Order.deadline(self, at: Int) -> Int? {
+  if @lines[at].left() == 0 { return none }
+  var later = copy self, day = 0
+  loop {
+    later.run_out(day + 1)
+    if later.lines[at].left() == 0 { return day }
+    day += 1
+  }
 }
 
 // ## The shop
@@ -218,6 +232,7 @@ pub data ShownLine is Json {
   status: Text,
   accepted_through: Text,
   accepted_by: Text,
+  deadline: Text?,
   asked_through: Text?,
   gift: Int?,
   shipped: Int,
@@ -236,6 +251,8 @@ pub data ShownNotice is Json {
   answer_by: Text?,
 }
 
+pub data ShownItem is Json { order_id: Int, number: Int, accepted_through: Text, deadline: Text? }
+
 pub data ShownRefund is Json {
   order_id: Int,
   line_number: Int,
@@ -246,7 +263,14 @@ pub data ShownRefund is Json {
 }
 
 pub fn Order.shown_lines(self) -> List<ShownLine> {
-  @lines.map(line => ShownLine {
+  List.filled_by(@lines.size, at => @shown_line(at))
+}
+
+fn Order.shown_deadline(self, at: Int) -> Text? { @deadline(at).map(day => date_of(day)) }
+
+fn Order.shown_line(self, at: Int) -> ShownLine {
+  line = @lines[at]
+  ShownLine {
     status: if line.left() > 0 {
       "open"
     } else if line.refund is none {
@@ -256,12 +280,13 @@ pub fn Order.shown_lines(self) -> List<ShownLine> {
     },
     accepted_through: date_of(line.last_day),
     accepted_by: line.agreed_by,
+    deadline: @shown_deadline(at),
     asked_through: line.asked().map(day => date_of(day)),
-    gift: line.gift.map(at => at + 1),
+    gift: line.gift.map(gift => gift + 1),
     shipped: line.shipped,
     canceled_for: line.refund?.reason,
     refunded_cents: (line.refund?.units else 0) * line.price,
-  })
+  }
 }
 
 pub fn Order.shown_notices(self, order_id: Int) -> List<ShownNotice> {
@@ -283,7 +308,7 @@ pub fn Order.shown_notices(self, order_id: Int) -> List<ShownNotice> {
         } else {
           "closed"
         },
-        answer_by: if is_open { date_of(line.last_day) } else { none },
+        answer_by: if is_open { @shown_deadline(at) } else { none },
       })
     }
   }
@@ -309,24 +334,28 @@ pub fn Order.shown_refunds(self, order_id: Int) -> List<ShownRefund> {
   shown
 }
 
-pub fn Model.may_ship(self, product: Int?) -> List<(Int, Int)> {
+pub fn Model.may_ship(self, product: Int?) -> List<ShownItem> {
   @by_deadline(product, (order, at) => order.lines[at].left() > 0 and not order.is_held(at))
 }
 
-pub fn Model.needs_answer(self, product: Int?) -> List<(Int, Int)> {
+pub fn Model.needs_answer(self, product: Int?) -> List<ShownItem> {
   @by_deadline(product, (order, at) => order.lines[at].asked() is not none)
 }
 
-// Returns each listed line's order and number, as the server numbers them.
-fn Model.by_deadline(self, product: Int?, is_listed: fn(Order, Int) -> Bool) -> List<(Int, Int)> {
+fn Model.by_deadline(self, product: Int?, is_listed: fn(Order, Int) -> Bool) -> List<ShownItem> {
   var listed = List<(Int, Int, Int)>()
   for i, order in @orders {
     for at, line in order.lines {
       if is_listed(order, at) and (product is none or product == some(line.product)) {
-        listed.push((line.last_day, i + 1, at + 1))
+        listed.push((order.deadline(at) else panic("a listed line is open"), i, at))
       }
     }
   }
 
-  listed.sorted().map(((_, order_id, number)) => (order_id, number))
+  listed.sorted().map(((deadline, i, at)) => ShownItem {
+    order_id: i + 1,
+    number: at + 1,
+    accepted_through: date_of(@orders[i].lines[at].last_day),
+    deadline: date_of(deadline),
+  })
 }
