@@ -16,8 +16,6 @@ SPEC.md is a brief, so each of these is a decision that the owner may want to ch
   count from when the buyer entered it.
 - **What does a tie do, besides canceling together?** It holds the accessory until the gift's first
   unit ships. So it's also the customer's consent for the accessory to wait as long as the gift may.
-- **Which deadline should an accessory show?** Its own, in `answer_by` and on the worklists. But it's
-  canceled sooner if its gift runs out first. It could show the earlier of the two.
 - **How far are staff trusted?** Fully. They can't say yes or tie with their own token, but they can
   make themselves a customer's, and the record then reads as the customer's yes. They can also add
   staff accounts, which no route lists or closes. Tokens could come from the shop's own sign-in.
@@ -45,6 +43,7 @@ SPEC.md is a brief, so each of these is a decision that the owner may want to ch
     unless I consent again.
 13. Untying never makes my line run out on the spot, or takes away a date that I accepted for that
     line itself.
+14. My line doesn't run out, alone or with its gift, before the end of the deadline that I'm now shown.
 
 ## Other rules
 - A line that hasn't shipped by its accepted date runs out, even if it never had a notice. A notice
@@ -54,7 +53,7 @@ SPEC.md is a brief, so each of these is a decision that the owner may want to ch
   does a first one, unless the line's accepted date is still, or is again, its promised one.
 - A date that's within what the customer has accepted makes no notice, and closes any open one.
 - A yes to a line's latest notice succeeds and changes nothing if that notice no longer asks anything.
-- A line that needs an answer may still ship until its accepted date, so it can be on both lists.
+- A line that needs an answer may still ship until its deadline, so it can be on both lists.
 - Notices and the refunds of lines that run out are made in the background, within about a second
   unless there's a backlog. If a date moves twice before then, only the later one gets a notice.
 - Orders for the same product, or from the same customer, are entered in turn. A new date or a new

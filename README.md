@@ -62,6 +62,10 @@ Staff may do all that a buyer does. A customer only reaches their own orders, no
 | `GET /worklists/refund-today` | staff | Every unpaid refund, oldest first |
 | `GET /healthz` | anyone | |
 
+Each open line of an order, and each item of may-ship and needs-answer, has a `deadline`, after which
+it runs out. That's its `accepted_through`, or its gift's if that's earlier and the gift is still open.
+A notice's `answer_by` is its line's deadline. Equal deadlines are listed by order, and then by line.
+
 A list has up to 100 `items`. Pass its `next` as `?after=` for more. To send each new notice,
 have staff read on from the last `next` that they got, and skip the ids that they've sent. That misses
 none. Other lists can gain an item behind a `next`, so start those from the top each time.
@@ -94,6 +98,8 @@ delay:
 - A line that may still ship can be canceled. That refunds the price of exactly its unshipped units
   and those of its accessories, and changes no other line.
 - Bringing an order up to date cancels exactly the lines that have run out, and their accessories.
+- An open line's deadline is exactly its last day before that happens. Nothing brings it forward but
+  tying or untying that line.
 - What was bought never changes, and nor does a line that's canceled or fully shipped.
 - They only panic where a line's gift or product isn't found, which foreign keys rule out, or a line
   has 2^63 notices. The claims above are about the calls that don't.
@@ -113,6 +119,7 @@ they don't cover the notices, consents, shipments and refunds that are written f
   and a tie has to match the gift's accepted date.
 - An open line's own date matches its records too. An accepted date only moves back when its tie ends or
   moves, and never past that own date.
+- No update leaves an accessory's copy of its gift's accepted date out of step.
 - A canceled line has one exact refund, and no accessory stays open once its gift is canceled.
 - No update changes a line's terms, a closed line, a notice, a consent, a shipment or a paid refund.
 
@@ -122,10 +129,11 @@ which delays are short. Nor does it stop another program from deleting a record 
 **Only tested:**
 - Loading, locking and saving an order, including that a notice shows the date that its yes accepts.
 - Finding today's date, the products' dates, the shop's limit and the notice that a yes names.
-- Finding the own dates of lines that were tied before an upgrade.
+- Finding the own dates and the deadlines of lines that were tied before an upgrade.
 - Running the background review on time, and that a rush of orders doesn't keep other writes out.
 - Who may see and do what, and that a replaced token stops working.
-- What the replies and worklists show, that paging misses no notice, and recording payments.
+- What the replies and worklists show, that paging misses no notice, and recording payments. Notices and
+  worklists work out their deadlines in SQL, so the proof about deadlines doesn't cover them.
 
 The tests compare the server with a plain model of several orders that share products, down to each
 notice's dates and status. They check that outsiders get the same replies with and without a customer's

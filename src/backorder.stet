@@ -218,17 +218,32 @@ fn line_caught_up(
   }
 }
 
+// Returns the last day before an open line runs out, alone or with its gift.
+pub fn deadline(lines: Lines, line: Line) -> Date? {
+  claim never panics except [no_such_row]
+  claim (result is not none) == has_units_left(line)
+
+  if not line.is_open() { return none }
+  gift_date = gift_deadline(lines, line) else return line.accepted_through
+  min(line.accepted_through, gift_date)
+}
+
+// Returns the accepted date of a line's gift, while both are open.
+pub fn gift_deadline(lines: Lines, line: Line) -> Date? {
+  if not line.is_open() { return none }
+  gift = gift_line(lines, try line.gift)
+  if gift.is_open() { gift.accepted_through } else { none }
+}
+
 // Returns the earliest date that's been accepted for an open line.
 pub fn next_deadline(lines: Lines) -> Date? {
   claim every _, line in lines {
-    if has_units_left(line) {
-      result is some(deadline) and deadline <= line.accepted_through
-    }
+    if has_units_left(line) { result is some(date) and date <= line.accepted_through }
   }
 
   // An earlier date would have the order reviewed again and again, with nothing to do.
-  claim if result is some(deadline) {
-    any _, line in lines { has_units_left(line) and line.accepted_through == deadline }
+  claim if result is some(date) {
+    any _, line in lines { has_units_left(line) and line.accepted_through == date }
   }
 
   lines.values().filter(line => line.is_open()).map(line => line.accepted_through).min()
@@ -566,6 +581,49 @@ pub proof fn untying_keeps_the_line(
   claim if after(lines, number, :untie, today) returns untied
       and caught_up(untied, expected, today, policy) returns now {
     is_live(now[number], today) and now[number].accepted_through >= lines[number].own_date()
+  }
+}
+
+// My line isn't canceled before the end of the deadline that I'm shown, and it is after that.
+pub proof fn deadline_is_the_last_day(
+  lines: Lines,
+  number: Int,
+  expected: Map<Int, Date>,
+  today: Date,
+  policy: Policy,
+) {
+  claim if lines.get(number) is some(seen)
+      and deadline(lines, seen) is some(shown)
+      and caught_up(lines, expected, today, policy) returns now {
+    has_units_left(now[number]) == (today <= shown)
+  }
+}
+
+// Nothing brings that deadline forward, unless I tie or untie that line myself.
+pub proof fn deadline_holds(
+  lines: Lines,
+  number: Int,
+  expected: Map<Int, Date>,
+  today: Date,
+  policy: Policy,
+  acted_on: Int,
+  action: Action,
+) {
+  require ties_hold(lines)
+
+  claim if lines.get(number) is some(seen)
+      and deadline(lines, seen) is some(shown)
+      and caught_up(lines, expected, today, policy) returns now
+      and deadline(now, now[number]) is some(date) {
+    date >= shown
+  }
+
+  claim if lines.get(number) is some(seen)
+      and deadline(lines, seen) is some(shown)
+      and not (acted_on == number and action is :tie(_) | :untie)
+      and after(lines, acted_on, action, today) returns now
+      and deadline(now, now[number]) is some(date) {
+    date >= shown
   }
 }
 

@@ -353,5 +353,60 @@ pub Migrations is db.Schema {
         """,
     ),
     db_rules.drop("line_keeps_terms"),
+    db.step(
+      "add_gift_deadline",
+      """
+        alter table line add column gift_deadline date;
+        update line set gift_deadline = present.accepted_through from line present
+        where present.order_id = line.order_id and present.number = line.gift
+          and present.is_open and line.is_open
+        """,
+    ).block_rollback(),
+    // A line is added with no gift. So this can leave out inserts, which `always` would slow down.
+    db_rules.on_update(
+      "deadline_follows_gift",
+      "line",
+      """
+        (new.gift, new.gift_deadline, new.accepted_through, new.is_open)
+          is not distinct from (old.gift, old.gift_deadline, old.accepted_through, old.is_open)
+        or not exists (select 1 from line
+          where line.order_id = new.order_id and new.number in (line.number, line.gift)
+            and line.gift_deadline is distinct from (
+              select present.accepted_through from line present
+              where present.order_id = line.order_id and present.number = line.gift
+                and present.is_open and line.is_open))
+        """,
+    ),
+    db.step(
+      "index_open_by_deadline",
+      """
+        create index concurrently if not exists open_by_deadline
+          on line (least(accepted_through, gift_deadline), order_id, number) where is_open
+        """,
+    ),
+    db.step(
+      "index_asked_by_deadline",
+      """
+        create index concurrently if not exists asked_by_deadline
+          on line (least(accepted_through, gift_deadline), order_id, number)
+          where asked_through is not null
+        """,
+    ),
+    db.step(
+      "drop_open_by_accepted_date",
+      "drop index concurrently if exists line_accepted_through_order_id_number_idx",
+    ),
+    db.step(
+      "drop_asked_by_accepted_date",
+      "drop index concurrently if exists line_accepted_through_order_id_number_idx1",
+    ),
+    // The planner doesn't learn how the deadlines are spread from a partial index.
+    db.step(
+      "analyze_deadlines",
+      """
+        create statistics line_deadlines on (least(accepted_through, gift_deadline)) from line;
+        analyze line
+        """,
+    ),
   ]
 }

@@ -178,11 +178,33 @@ test "the database doesn't let untying take away a date that was accepted for th
   })
 }
 
+test "the database keeps an accessory's deadline in step with its gift" {
+  with_server(() => {
+    sale = new_gift_sale()
+    _ = sale.slip_to("2027-05-01")
+    _ = sale.tie(2, to: 1)
+    changes: List<sql.Statement> = [
+      "update line set gift_deadline = null where number = 2",
+      "update line set gift_deadline = '2027-03-11' where number = 2",
+      "update line set gift = null where number = 2",
+      """
+        with counted as (update line set shipped = 3, asked_through = null where number = 1)
+        insert into shipment (order_id, line_number, units, shipped_on)
+        values (1, 1, 3, '2027-03-01')
+        """,
+    ]
+    for change in changes {
+      expect write_directly(change) == :broke("deadline_follows_gift")
+    }
+  })
+}
+
 fn untie_directly(date: Str, gift: Int? = none, own: Str = "2027-03-15") -> Outcome {
   write_directly("""
     with moved as (
       update line set accepted_through = {date}::text::date, gift = {gift},
-        own_through = {own}::text::date
+        own_through = {own}::text::date,
+        gift_deadline = (select accepted_through from line where number = {gift})
       where number = 2)
     insert into consent (order_id, line_number, accepted_through, accepted_by)
     values (1, 2, {date}::text::date, 'untie')
@@ -202,7 +224,8 @@ fn accept_directly(date: Str, basis: Str, notice: Int = 1) -> Outcome {
     with moved as (
       update line set accepted_through = {date}::text::date, accepted_by = {basis},
         asked_through = null
-      where number = 1)
+      where number = 1),
+    followed as (update line set gift_deadline = {date}::text::date where gift = 1)
     insert into consent (order_id, line_number, accepted_through, accepted_by, notice_number)
     values (1, 1, {date}::text::date, {basis}, {notice})
     """)
@@ -212,7 +235,8 @@ fn tie_directly(date: Str, gift: Int?) -> Outcome {
   write_directly("""
     with moved as (
       update line set accepted_through = {date}::text::date, accepted_by = 'tie', gift = {gift},
-        own_through = promised_on, own_by = 'promise'
+        own_through = promised_on, own_by = 'promise',
+        gift_deadline = (select accepted_through from line where number = {gift})
       where number = 2)
     insert into consent (order_id, line_number, accepted_through, accepted_by)
     values (1, 2, {date}::text::date, 'tie')
@@ -221,7 +245,8 @@ fn tie_directly(date: Str, gift: Int?) -> Outcome {
 
 fn cancel_directly(number: Int, units: Int, cents: Int) -> Outcome {
   write_directly("""
-    with canceled as (update line set canceled_for = 'shop_canceled' where number = {number})
+    with canceled as (
+      update line set canceled_for = 'shop_canceled', gift_deadline = null where number = {number})
     insert into refund (order_id, line_number, units, cents, reason, due_on)
     values (1, {number}, {units}, {cents}, 'shop_canceled', '2027-03-01')
     """)

@@ -8,6 +8,17 @@ import ./backorder { Action, Lines }
 import ./consent { Line, Refusal }
 import ./shop
 
+// A line is saved with its gift's deadline, so that an index can sort the lines by their own.
+data SavedLine { line: Line, gift_deadline: Date? }
+SavedLine is Row { keyed_by = ["number"] }
+
+fn as_saved(lines: Lines, line: Line) -> SavedLine {
+  SavedLine { line, gift_deadline: backorder.gift_deadline(lines, line) }
+}
+
+// An open line's deadline, for a statement. The worklists' indexes have the same expression.
+pub const deadline: Sql = "least(line.accepted_through, line.gift_deadline)"
+
 pub fn lines_of(edit tx: Tx, reach: Reach, order_id: Int) -> Lines {
   lines =
     tx.all<Line>("select * from {access.lines(reach)} where order_id = {order_id} order by number")
@@ -167,8 +178,9 @@ fn save(
 ) {
   for number, now in after {
     was = before[number]
-    if now == was { continue }
-    tx.save(access.lines_to_write(reach, order_id), was, now)
+    (old_row, new_row) = (as_saved(before, was), as_saved(after, now))
+    if new_row == old_row { continue }
+    tx.save(access.lines_to_write(reach, order_id), old_row, new_row)
 
     if now.notice_count != was.notice_count {
       notices = access.notices_to_write(edit tx, reach, order_id)

@@ -41,7 +41,7 @@ fn notices(reach: Reach) -> sql.Rows<Notice> {
         when line.number is not null then 'needs_answer'
         else 'closed'
       end as status,
-      line.accepted_through as answer_by
+      {ledger.deadline} as answer_by
     from {access.notices(reach)}
     left join {access.consents(reach)}
       on consent.order_id = notice.order_id and consent.line_number = notice.line_number

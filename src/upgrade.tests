@@ -1,4 +1,4 @@
-// Starts the server on an order that was saved before lines kept their own dates.
+// Starts the server on an order that was saved before lines kept own dates and deadlines.
 import keys
 import sql
 import server/db { Schema }
@@ -6,7 +6,7 @@ import server/scenarios { Reply }
 import server/test_db
 import ./database
 import ./main
-import ./scene { Sale, test_keys, with_token }
+import ./scene { Sale, staff, test_keys, with_token, worklist }
 
 with scenarios
 with Keys, keys.KeyChecks = test_keys()
@@ -57,9 +57,9 @@ const tied: Sql = """
   select 1, number, shipped, '2027-03-01' from sent
   """
 
-fn with_old_order(scene: fn(Sale)) {
+fn with_old_order(then: [Sql] = [], scene: fn(Sale)) {
   older = database.Migrations.steps[..32]  // up to admin_has_no_stored_token
-  test_db.run(main.main, older, inserts: [delayed, tied], () => {
+  test_db.run(main.main, older, inserts: [delayed, tied] + then, () => {
     scene(Sale { id: 1, customer: with_token("ann", "ann"), product_id: 1 })
   })
 }
@@ -86,5 +86,17 @@ test "a line that was untied before the upgrade keeps its date, until it's tied 
     expect accepted(sale.untie(5), 5) == ("2027-09-01", "tie")
     expect accepted(sale.tie(5, to: 1), 5) == ("2027-09-01", "tie")
     expect accepted(sale.untie(5), 5) == ("2027-03-11", "promise")
+  })
+}
+
+test "an older tie's accessory is listed by its gift's deadline, with no write to its order" {
+  promised_later: Sql = """
+    insert into line (order_id, number, product_id, quantity, unit_cents, promised_on,
+      accepted_through, accepted_by, notice_count, shipped, gift)
+    values (1, 7, 2, 3, 250, '2027-12-01', '2027-12-01', 'promise', 0, 0, 1)
+    """
+  with_old_order(then: [promised_later], _ => {
+    expect worklist("may-ship") == [1, 2, 3, 4, 5, 7].map(number => (1, number))
+    expect staff().get("/worklists/may-ship").text_at("items.5.deadline") == "2027-09-01"
   })
 }

@@ -6,6 +6,7 @@ import time { Date }
 import server/db { Tx }
 import server/row_ids { Id }
 import ./access { Orders, Product, Reach }
+import ./backorder
 import ./consent { Basis, Line, Reason }
 import ./ledger
 
@@ -29,6 +30,7 @@ pub data LineView {
   promised_on: Date,
   accepted_through: Date,
   accepted_by: Basis,
+  deadline: Date?,
   asked_through: Date?,
   gift: Int?,
   shipped: Int,
@@ -44,7 +46,9 @@ pub fn order(edit tx: Tx, reach: Reach, id: Int) -> OrderView {
     id: summary.id,
     reference: summary.reference,
     customer_id: summary.customer_id,
-    lines: lines.map((_, line) => line_view(line, products[line.product_id])),
+    lines: lines.map(
+      (_, line) => line_view(line, products[line.product_id], backorder.deadline(lines, line))
+    ),
   }
 }
 
@@ -52,7 +56,7 @@ fn status_of(line: Line) -> Status {
   if line.is_open() { :open } else if line.canceled_for is none { :shipped } else { :canceled }
 }
 
-fn line_view(line: Line, product: Product) -> LineView {
+fn line_view(line: Line, product: Product, deadline: Date?) -> LineView {
   LineView {
     number: line.number,
     product,
@@ -62,6 +66,7 @@ fn line_view(line: Line, product: Product) -> LineView {
     promised_on: line.promised_on,
     accepted_through: line.accepted_through,
     accepted_by: line.accepted_by,
+    deadline,
     asked_through: line.asked_through,
     gift: line.gift,
     shipped: line.shipped,

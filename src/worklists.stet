@@ -7,6 +7,7 @@ import server/http { Staff }
 import server/owned
 import server/verbs { Verbs }
 import ./access { Lines }
+import ./ledger
 import ./refunds { Refund }
 import ./shop
 
@@ -27,6 +28,7 @@ data OpenLine is Json, Row {
   quantity: Int,
   shipped: Int,
   accepted_through: Date,
+  deadline: Date,
   asked_through: Date?,
   gift: Int?,
 }
@@ -53,16 +55,12 @@ fn refund_today(staff: Staff<Text>, paging: Paging) -> Page<Refund> {
 // The open lines, apart from those that have run out and haven't been reviewed yet.
 fn live_lines(staff: Staff<Text>, filter: Filter) -> sql.Rows<Lines> {
   today = shop.today()
-  var rows = access.lines(access.as_staff(staff)).where("""
-    is_open and accepted_through >= {today}
-    and not exists (select 1 from {access.lines(access.as_staff(staff))} present
-      where present.order_id = line.order_id and present.number = line.gift
-        and present.is_open and present.accepted_through < {today})
-    """)
+  var rows = access.lines(access.as_staff(staff)).where("is_open and {ledger.deadline} >= {today}")
   if filter.product_id is some(id) { rows = rows.where("product_id = {id}") }
   rows
 }
 
 fn by_deadline(rows: sql.Rows<Lines>, paging: Paging) -> Page<OpenLine> {
-  db.page<OpenLine>(rows, "accepted_through, order_id, number", paging.page())
+  items: sql.Rows<OpenLine> = "select line.*, {ledger.deadline} as deadline from {rows}"
+  db.page<OpenLine>(items, "deadline, order_id, number", paging.page())
 }

@@ -92,6 +92,7 @@ def largest_order():
 
     for number in range(2, 201):
         call("PUT", f"/orders/{order}/lines/{number}/gift", {"line": 1}, token)
+    assert [line["deadline"] for line in every_item("/worklists/needs-answer")] == [day(5)] * 200
     notice = every_item(f"/notices?order_id={order}")[0]["id"]
     lines = call("POST", f"/notices/{notice}/accept", token=token)["lines"]
     assert {line["accepted_through"] for line in lines} == {day(60)}
@@ -102,7 +103,7 @@ def largest_order():
     call("PUT", f"/orders/{order}/lines/200/gift", {"line": 1}, token)
 
     call("POST", f"/orders/{order}/lines/1/shipments", {"units": units - 1})
-    assert len(every_item("/worklists/may-ship")) == 200
+    assert [line["deadline"] for line in every_item("/worklists/may-ship")] == [day(60)] * 200
     call("POST", f"/orders/{order}/lines/1/cancel", token=token)
     refunded = sum(refund["cents"] for refund in every_item("/worklists/refund-today"))
     assert refunded == (199 * units + 1) * cents
