@@ -2,28 +2,14 @@
 
 ## Open questions
 SPEC.md is a brief, so each of these is a decision that the owner may want to change.
-- **How short is a short delay?** Up to 30 days after the promised date, unless the shop sets
-  another number.
 - **How long does a customer have to say yes?** Until the end of the last date that they accepted,
   even if the notice comes seconds before. There's no grace period, since the line couldn't ship in
   it. It could be held for a few days instead of being refunded.
-- **Who sends the notices and moves the money?** The spec names no mail or payment service, so none
-  is called. Notices and refunds are records that the shop reads, and staff mark a refund as paid.
-  So silence counts even if the shop never sends the notice, and two staff could both pay a refund
-  before either records it. Staff could be made to mark a notice as sent, and to take a refund first.
+- **When does a notice count as given?** As soon as it's issued. So silence counts even if the shop
+  never sends the notice. Staff could be made to mark a notice as sent.
 - **Should a short delay count if its notice is late?** It doesn't. If a buyer enters one on a line's
   last day, and an outage or a backlog keeps its notice past midnight, the line is refunded. It could
   count from when the buyer entered it.
-- **What does a tie do, besides canceling together?** It holds the accessory until the gift's first
-  unit ships. So it's also the customer's consent for the accessory to wait as long as the gift may.
-- **How far are staff trusted?** Fully. They can't say yes or tie with their own token, but they can
-  make themselves a customer's, and the record then reads as the customer's yes. They can also add
-  staff accounts, which no route lists or closes. Tokens could come from the shop's own sign-in.
-- **Should a customer's requests be limited?** They aren't. Each write that has a key keeps its reply
-  for a day, which for the largest order is about 140 KB, so a customer's script could fill the disk.
-- **May a buyer say that the date is unknown?** No. A customer can only accept a date.
-- **May a customer learn how busy the shop is?** Yes. Orders, notices and refunds are numbered across
-  the shop, so the gaps in a customer's own ids count other people's. They don't say whose, or what.
 
 ## Rules that must always hold
 1. Nothing ships after the last date that I accepted.
@@ -48,6 +34,8 @@ SPEC.md is a brief, so each of these is a decision that the owner may want to ch
 ## Other rules
 - A line that hasn't shipped by its accepted date runs out, even if it never had a notice. A notice
   or a yes after that is too late.
+- A short delay is up to 30 days after the promised date, unless the shop sets another number.
+- A buyer can't say that a date is unknown, since a customer can only accept a date.
 - Silence accepts a short first delay as soon as its notice is issued. The customer can still cancel.
 - Every notice after a line's first needs a yes, even if it shortens a delay that wasn't accepted. So
   does a first one, unless the line's accepted date is still, or is again, its promised one.
@@ -61,6 +49,8 @@ SPEC.md is a brief, so each of these is a decision that the owner may want to ch
 - An order that's promised for before its product's expected date gets its notice as it's entered.
 - An expected or a promised date can't be entered once it has passed.
 - A gift has to be an open line of the same order that has had a notice. It can't be an accessory too.
+- A tie holds the accessory until the gift's first unit ships. So it's also the customer's consent for
+  the accessory to wait as long as the gift may.
 - A tie isn't a yes to the gift's notice. A yes to that notice covers the gift's accessories up to its
   date, and closes their own notices for no later than that.
 - A line's *own date* is the latest that was promised for it, or accepted by silence or by a yes to one
@@ -72,7 +62,7 @@ SPEC.md is a brief, so each of these is a decision that the owner may want to ch
 - If the product is expected after the result, the line gets a notice at once, unless one is already
   asking about that date. A notice that the tie closed stays closed.
 - Untying a line that has no tie, or tying it again to the same gift, changes nothing. So a line that
-  was untied before untying took the wait back keeps its date.
+  an older version untied keeps the date that it had from its gift.
 - Canceling an accessory leaves its gift alone. A gift that has fully shipped can't be canceled.
 - A refund is the unshipped units times their price. There's one currency, and no tax or postage.
 - A refund is due on the day that its line is canceled. Its payment can't be changed once recorded.
@@ -81,3 +71,15 @@ SPEC.md is a brief, so each of these is a decision that the owner may want to ch
 - A change to `SHORT_DELAY_DAYS` only affects later notices. After a change to `SHOP_ZONE`, shipping
   follows the new zone at once, but an existing order's next refund may come at the old midnight.
   Until then, a line that has run out is on no worklist, and can't be canceled.
+
+## Known limits
+The owner has decided that these stay.
+- The service sends no mail and moves no money. Staff don't claim a refund before paying it, so two
+  of them could both pay one before either records it.
+- Staff are trusted. They can't say yes or tie with their own token, but they can make themselves a
+  customer's, and the record then reads as the customer's yes. They can also add staff accounts, which
+  no route lists or closes.
+- Requests aren't limited. Each write that has a key keeps its reply for a day, which for the largest
+  order is about 140 KB, so a customer's script could fill the disk.
+- Orders, notices and refunds are numbered across the shop, so the gaps in a customer's own ids show how
+  busy it is. They don't say whose the others are, or what.

@@ -4,7 +4,7 @@ A retailer's backorder service, as an HTTP API on Postgres. When a buyer moves a
 date, each order line that it makes late gets a notice. Silence accepts a short first delay, and any
 other needs a yes. A line whose consent runs out is canceled, and its refund falls due. The service
 sends no mail and moves no money: it keeps the notices and the refunds for the shop to act on.
-NOTES.md has the rules and the open questions.
+NOTES.md has the open questions, the rules and the known limits.
 
 ## Running it
 `stet build` writes tmp/main. It needs Postgres 14 or later, and makes its own tables. Several copies
