@@ -90,7 +90,7 @@ delay:
   date, the line and its open accessories may then wait until it, and no date moves past it. It takes
   a new notice to ask about another date.
 - A tie is made exactly when NOTES.md allows it, and lasts until that line is untied or tied again.
-  It lets the accessory wait until its gift's accepted date, and moves no date past that.
+  It lets the accessory wait until its gift's accepted date, and extends no wait past that.
 - Untying a line, or moving its tie, gives exactly the date and basis that NOTES.md says. Nothing else
   moves a date back, and only silence or a yes to its own notice changes a line's own date. Untying
   never makes a line run out that day. Without a new consent, it doesn't ship after both its own date
@@ -98,7 +98,7 @@ delay:
 - A line that may still ship can be canceled. That refunds the price of exactly its unshipped units
   and those of its accessories, and changes no other line.
 - Bringing an order up to date cancels exactly the lines that have run out, and their accessories.
-- An open line's deadline is exactly its last day before that happens. Nothing brings it forward but
+- An open line's deadline is exactly its last day before that happens. Nothing makes it earlier but
   tying or untying that line.
 - What was bought never changes, and nor does a line that's canceled or fully shipped.
 - They only panic where a line's gift or product isn't found, which foreign keys rule out, or a line
