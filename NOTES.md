@@ -2,25 +2,22 @@
 
 ## Open questions
 SPEC.md is a brief, so each of these is a decision that the owner may want to change.
-- **How long does a customer have to say yes?** Until the end of the last date that they accepted,
-  even if the notice comes seconds before. There's no grace period, since the line couldn't ship in
-  it. It could be held for a few days instead of being refunded.
-- **When does a notice count as given?** As soon as it's issued. So silence counts even if the shop
-  never sends the notice. Staff could be made to mark a notice as sent.
-- **Should a short delay count if its notice is late?** It doesn't. If a buyer enters one on a line's
-  last day, and an outage or a backlog keeps its notice past midnight, the line is refunded. It could
-  count from when the buyer entered it.
+- **Should a line stay on hold when there's nothing left to answer?** It does, since its time to answer
+  is never shortened. If a sent delay is called off and the line then misses its accepted date, it can't
+  ship, and its refund waits up to 7 days. The same goes after a yes to a date that has already passed.
+  Its customer can cancel it, or a buyer can enter a new date, which asks again.
 
 ## Rules that must always hold
 1. Nothing ships after the last date that I accepted.
-2. My silence only accepts a short first delay. Any other needs my yes.
+2. My silence only accepts a short first delay. Any other needs my yes. Its notice has to be marked as
+   sent, and to be the first that I was sent for that line.
 3. My answer to an old notice never approves a newer delay.
 4. Canceling refunds exactly my unshipped units, along with the unshipped accessories that I tied
    to them, and only once.
-5. When my consent runs out, the line is canceled and refunded without my asking, and nothing
+5. When my line's deadline has passed, it's canceled and refunded without my asking, and nothing
    brings it back.
 6. No other customer sees or changes my orders, and nobody else says yes for me.
-7. While my line may still ship, I can cancel it, and my yes to its latest notice counts.
+7. Until my line runs out, even on hold, I can cancel it, and my yes to its latest notice counts.
 8. A tie that I made lasts until I untie that accessory, or tie it to another gift.
 9. A parcel is counted once, whoever sends its key again and however late.
 10. An account has one token at most. Once that's replaced, it no longer works.
@@ -30,37 +27,50 @@ SPEC.md is a brief, so each of these is a decision that the owner may want to ch
 13. Untying never makes my line run out on the spot, or takes away a date that I accepted for that
     line itself.
 14. My line doesn't run out, alone or with its gift, before the end of the deadline that I'm now shown.
+15. My line never runs out before the `answer_by` that I was sent, unless I tie or untie it.
+16. However often it slips, my line never stays open more than 7 days past the last date that I
+    accepted, and nothing ships in those days.
 
 ## Other rules
-- A line that hasn't shipped by its accepted date runs out, even if it never had a notice. A notice
-  or a yes after that is too late.
+- A line's *last day* is the later of its accepted date and its time to answer. It runs out after that,
+  or after its open gift's, even if it never had a notice. A notice, a mark or a yes is then too late.
 - A short delay is up to 30 days after the promised date, unless the shop sets another number.
 - A buyer can't say that a date is unknown, since a customer can only accept a date.
-- Silence accepts a short first delay as soon as its notice is issued. The customer can still cancel.
-- Every notice after a line's first needs a yes, even if it shortens a delay that wasn't accepted. So
-  does a first one, unless the line's accepted date is still, or is again, its promised one.
-- A date that's within what the customer has accepted makes no notice, and closes any open one.
-- A yes to a line's latest notice succeeds and changes nothing if that notice no longer asks anything.
-- A line that needs an answer may still ship until its deadline, so it can be on both lists.
+- A delay is *first* if none of the line's earlier notices was sent or accepted, and its accepted date
+  is still, or is again, its promised one. That's judged when its notice is issued.
+- A notice is *live* until it's accepted or closed. A customer can say yes to any live one, sent or not.
+- A short first delay's notice is pending, and moves no date. Silence accepts it when it's marked as
+  sent. The customer can still cancel.
+- Marking a notice that needs a yes gives its line *time to answer*: through the earliest of 7 days from
+  today, 7 days after its accepted date, and the date that's asked about. Nothing shortens that time.
+- A gift's open accessories get its time to answer, including those tied later, and keep it if untied.
+- An open line that's past its accepted date is on hold. It can't ship, and is otherwise like any open
+  line. Its shipment gets `on_hold` even if it also waits for a gift, or has too many units.
+- A line that has run out shows as `on_hold` until the background review cancels it.
+- Notices from before they could be marked count as sent on their `issued_on`, and give no time.
+- A date that's within what the customer has accepted makes no notice, and closes any live one.
+- A yes to a line's latest notice succeeds and changes nothing if that notice is no longer live.
+- A line that needs an answer may still ship until its `ship_by`, so it can be on both lists.
 - Notices and the refunds of lines that run out are made in the background, within about a second
   unless there's a backlog. If a date moves twice before then, only the later one gets a notice.
 - Orders for the same product, or from the same customer, are entered in turn. A new date or a new
   token takes its turn among them, and orders for that product wait while its date is being changed.
 - An order that's promised for before its product's expected date gets its notice as it's entered.
 - An expected or a promised date can't be entered once it has passed.
-- A gift has to be an open line of the same order that has had a notice. It can't be an accessory too.
+- A gift has to be an open line of the same order that has had a notice, sent or not. It can't be an
+  accessory too.
 - A tie holds the accessory until the gift's first unit ships. So it's also the customer's consent for
   the accessory to wait as long as the gift may.
-- A tie isn't a yes to the gift's notice. A yes to that notice covers the gift's accessories up to its
-  date, and closes their own notices for no later than that.
+- A tie isn't a yes to the gift's notice. A yes or silence that accepts that notice covers the gift's
+  accessories up to its date, and closes their own notices for no later than that.
 - A line's *own date* is the latest that was promised for it, or accepted by silence or by a yes to one
   of its own notices. A yes to a notice that a tie had closed accepts nothing, so it doesn't count.
 - Untying sets the accepted date to the later of the own date and 7 days from today, but never later
   than it was. Moving a tie gives the later of that and the new gift's accepted date. `accepted_by` is
   the own date's basis if the result is that date, and otherwise `tie`.
 - Nothing else moves an accepted date back. Earlier consents stay on record, beside the untying.
-- If the product is expected after the result, the line gets a notice at once, unless one is already
-  asking about that date. A notice that the tie closed stays closed.
+- If the product is expected after the result, the line gets a notice at once, unless it has a live
+  one for that date. A notice that the tie closed stays closed.
 - Untying a line that has no tie, or tying it again to the same gift, changes nothing. So a line that
   an older version untied keeps the date that it had from its gift.
 - Canceling an accessory leaves its gift alone. A gift that has fully shipped can't be canceled.
