@@ -156,6 +156,11 @@ pub fn caught_up(lines: Lines, expected: Map<Int, Date>, today: Date, policy: Po
     }
   }
 
+  // A new notice hasn't been sent.
+  claim every n, was in lines {
+    result[n].unsent_notices - was.unsent_notices == result[n].notice_count - was.notice_count
+  }
+
   // Nobody is asked about any date but their product's.
   claim every n, was in lines {
     result[n].asked_through is none or result[n].asked_through == expected.get(was.product_id)
@@ -251,7 +256,13 @@ pub fn next_deadline(lines: Lines) -> Date? {
 
 // ## What people do
 
-pub type Action = ship(Units) | cancel(Reason) | accept(notice: Int) | tie(gift: Int) | untie
+pub type Action =
+  | ship(Units)
+  | cancel(Reason)
+  | mark_sent(notice: Int)
+  | accept(notice: Int)
+  | tie(gift: Int)
+  | untie
 
 // Returns the lines after an action on the one with this number, or fails with a Refusal.
 pub fn after(lines: Lines, number: Int, action: Action, today: Date) -> Lines {
@@ -342,6 +353,23 @@ pub fn after(lines: Lines, number: Int, action: Action, today: Date) -> Lines {
       if result[n].shipped != was.shipped and was.gift is some(gift) {
         lines.get(gift) is some(line) and line.shipped > 0
       }
+    }
+  }
+
+  // A notice can be marked as sent exactly while it's live and unsent. Nothing else counts as
+  // sending one.
+  claim if action is :mark_sent(notice) {
+    succeeds
+      == (is_live_at(lines, number, today)
+        and notice == lines[number].notice_count
+        and lines[number].asked_through is not none
+        and lines[number].unsent_notices > 0)
+  }
+
+  claim if succeeds {
+    every n, was in lines {
+      result[n].unsent_notices
+        == if n == number and action is :mark_sent(_) { 0 } else { was.unsent_notices }
     }
   }
 
@@ -436,10 +464,13 @@ pub fn after(lines: Lines, number: Int, action: Action, today: Date) -> Lines {
   }
 
   if not lines.has(number) { fail Refusal.no_such_line }
-  lines[number].check_is_live(today)
+
+  // Marking has one refusal of its own, whatever has become of the line.
+  if action is not :mark_sent(_) { lines[number].check_is_live(today) }
   match action {
     :ship(units) => after_shipment(lines, number, units, today)
     :cancel(reason) => after_cancel(lines, number, reason)
+    :mark_sent(notice) => replacing(lines, number, lines[number].sending(notice, today))
     :accept(notice) => after_yes(lines, number, notice, today)
     :tie(gift) => after_tie(lines, number, gift, today)
     :untie => replacing(lines, number, lines[number].untied(today))

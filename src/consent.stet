@@ -30,6 +30,7 @@ pub type Refusal =
   | waits_for_gift
   | gift_not_delayed
   | chained_tie
+  | nothing_to_send
 
 pub type Line {
   pub readonly number: Int,
@@ -42,6 +43,8 @@ pub type Line {
   pub readonly accepted_by: Basis = :promise,
   // Its notices are numbered from 1, so this is also the number of the latest.
   pub readonly notice_count: Int = 0,
+  // How many notices it has had since the last one that was sent.
+  pub readonly unsent_notices: Int = 0,
   // The date in the latest notice, for as long as that needs a yes.
   pub readonly asked_through: Date? = none,
   pub readonly shipped: Int = 0,
@@ -52,7 +55,7 @@ pub type Line {
   pub readonly own_through: Date? = none,
   pub readonly own_by: Basis? = none,
 }
-  claim @notice_count >= 0
+  claim 0 <= @unsent_notices <= @notice_count
   claim if @asked_through is not none { @notice_count > 0 }
   claim 0 <= @shipped <= @quantity
   claim if @canceled_for is not none { @shipped < @quantity }
@@ -150,14 +153,20 @@ pub fn Line.expecting(self, expected: Date, today: Date, policy: Policy) -> Line
   if expected <= @accepted_through { return Line { ..self, asked_through: none } }
 
   notice_count = @notice_count.checked_add(1) else too_many_notices()
-  if not @silence_accepts(expected, policy) {
-    return Line { ..self, notice_count, asked_through: expected }
-  }
-
-  Line { ..@with_own_date(expected, :silence), notice_count }
+  told = Line { ..self, notice_count, unsent_notices: @unsent_notices + 1 }
+  if not @silence_accepts(expected, policy) { return Line { ..told, asked_through: expected } }
+  told.with_own_date(expected, :silence)
 }
 
 pub fn too_many_notices() -> never { panic("a line has fewer than 2^63 notices") }
+
+// Returns the line once the notice with this number is marked as sent. That has to be live, and not
+// sent yet.
+pub fn Line.sending(self, notice: Int, today: Date) -> Line {
+  is_live = notice == @notice_count and @asked_through is not none and not @has_run_out(today)
+  if not is_live or @unsent_notices == 0 { fail Refusal.nothing_to_send }
+  Line { ..self, unsent_notices: 0 }
+}
 
 // Returns the line after a yes to the notice with this number. If that's the latest and it asks
 // nothing, as when it's been accepted already, nothing changes.

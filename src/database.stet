@@ -408,5 +408,33 @@ pub Migrations is db.Schema {
         analyze line
         """,
     ),
+    // Earlier notices count as sent. An older build wouldn't count the ones that it issues.
+    db.step(
+      "add_unsent_notices",
+      """
+        alter table line
+          add column unsent_notices bigint not null default 0
+            check (unsent_notices between 0 and notice_count)
+        """,
+    ).block_rollback(),
+    db_rules.drop("notice_is_final"),
+    db.step(
+      "add_sent_on",
+      """
+        alter table notice add column sent_on date;
+        update notice set sent_on = issued_on
+        """,
+    ),
+    db_rules.on_update(
+      "notice_is_only_marked",
+      "notice",
+      """
+        old.sent_on is null
+        and (new.id, new.order_id, new.line_number, new.number)
+          = (old.id, old.order_id, old.line_number, old.number)
+        and (new.expected_on, new.needs_yes, new.issued_on)
+          = (old.expected_on, old.needs_yes, old.issued_on)
+        """,
+    ),
   ]
 }

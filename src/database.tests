@@ -131,7 +131,9 @@ test "the database keeps what was promised, accepted and shipped" {
       """)
       == :broke("consent_is_final")
     expect write_directly("update notice set expected_on = '2027-06-01'")
-      == :broke("notice_is_final")
+      == :broke("notice_is_only_marked")
+    expect write_directly("update notice set sent_on = '2027-03-01'") is :saved
+    expect write_directly("update notice set sent_on = null") == :broke("notice_is_only_marked")
     expect write_directly("update shipment set shipped_on = '2027-06-01'")
       == :broke("shipment_is_final")
   })

@@ -59,6 +59,9 @@ pub fn act(
   // Only a customer gives consent, and only on their own orders.
   proved require if action is :accept(_) | :tie(_) | :untie { reach.is_one_customer() }
 
+  // Only the shop says that a notice was sent.
+  proved require if action is :mark_sent(_) { not reach.is_one_customer() }
+
   // The action is judged on the order as it has to be today, so a late review lets nothing through.
   claim before backorder.after(judged, n, asked, day) {
     n == number and asked == action and any lock_and_catch_up(_, _, id) returned current {
@@ -130,7 +133,7 @@ fn lock_and_catch_up(edit tx: Tx, reach: Reach, order_id: Int) -> (Lines, Date, 
 
 data OrderKey is Row { id: Int }
 
-fn lock_order(edit tx: Tx, reach: Reach, order_id: Int) {
+pub fn lock_order(edit tx: Tx, reach: Reach, order_id: Int) {
   _ = error.found(tx.find_for_update<OrderKey>(access.orders_to_write(reach), order_id))
 }
 
@@ -163,6 +166,7 @@ fn error_for(refusal: Refusal) -> error.Error {
     :waits_for_gift => error.conflict("its gift has to ship first", code: "waits_for_gift")
     :gift_not_delayed => error.conflict("the gift hasn't been delayed", code: "gift_not_delayed")
     :chained_tie => error.conflict("a line can't be a gift and an accessory", code: "chained_tie")
+    :nothing_to_send => error.conflict("the notice is accepted or closed", code: "nothing_to_send")
   }
 }
 
@@ -188,6 +192,14 @@ fn save(
         insert into {notices} (line_number, number, expected_on, needs_yes, issued_on)
         values ({number}, {now.notice_count}, {now.asked_through else now.accepted_through},
           {now.asked_through is not none}, {today})
+        """)
+    }
+
+    if now.unsent_notices < was.unsent_notices {
+      notices = access.notices_to_write(edit tx, reach, order_id)
+      tx.must_change("""
+        update {notices} set sent_on = {today}
+        where line_number = {number} and number = {now.notice_count}
         """)
     }
 

@@ -2,7 +2,7 @@
 import json { Json }
 import server/access_test { Customer }
 import server/request_search
-import server/scenarios { Reply, anonymous, becomes_true, wait }
+import server/scenarios { Reply, TestClient, anonymous, becomes_true, wait }
 import server/two_worlds
 import ./model {
   Model, ShownItem, ShownLine, ShownNotice, ShownRefund, Shopper, Action, Step, date_of,
@@ -27,16 +27,21 @@ fn for_line(list: Reply, at: Int, field: Str) -> List<Int> {
 
 fn items_of<T: Json + Owned>(page: Reply) -> List<T> { json.decode<List<T>>(page.json_at("items")) }
 
-// Returns none if there's no such notice to answer.
+// Returns a line's latest notice, or the one before that.
+fn notice_id(client: TestClient, id: Int, at: Int, is_stale: Bool) -> Int? {
+  ids = for_line(client.get("/notices?order_id={id}"), at, "id")
+  ids.get(ids.size - if is_stale { 2 } else { 1 })
+}
+
+// Returns none if there's no such notice to mark or answer.
 fn send_action(customer: Person, id: Int, at: Int, action: Action, key: Str) -> Reply? {
   (client, line) = (customer.client, "/orders/{id}/lines/{at + 1}")
   match action {
     :ship(units) => send_units(id, at + 1, units, key)
     :cancel(by_staff) => (if by_staff { staff() } else { client }).post("{line}/cancel", "")
-    :accept(is_stale) => {
-      ids = for_line(client.get("/notices?order_id={id}"), at, "id")
-      client.post("/notices/{try ids.get(ids.size - if is_stale { 2 } else { 1 })}/accept", "")
-    }
+    :mark(is_stale) => staff().put("/notices/{try notice_id(client, id, at, is_stale)}/sent", "")
+    :accept(is_stale) =>
+      client.post("/notices/{try notice_id(client, id, at, is_stale)}/accept", "")
     :tie(gift) => client.put("{line}/gift", json.object().int("line", gift + 1).finish())
     :untie => client.delete("{line}/gift")
   }
@@ -269,6 +274,7 @@ fn set_up_customer(name: Str) -> Customer {
       "/worklists/*",
       "POST /orders",
       "POST /orders/:id/lines/:number/shipments",
+      "PUT /notices/:id/sent",
       "PUT /refunds/:id/payment",
     ],
   }

@@ -33,6 +33,7 @@ type FewDays = Int where 1 <= it <= 3
 pub type Action =
   | ship(ShipUnits)
   | cancel(by_staff: Bool)
+  | mark(is_stale: Bool)
   | accept(is_stale: Bool)
   | tie(gift: LineIndex)
   | untie
@@ -45,7 +46,7 @@ pub type Step =
 
 // ## A line
 
-data Notice { day: Int, issued: Int, needs_yes: Bool, is_accepted: Bool }
+data Notice { day: Int, issued: Int, needs_yes: Bool, is_accepted: Bool, sent: Int? = none }
 data Refund { units: Int, reason: Text, due: Int }
 
 pub data ModelLine {
@@ -108,6 +109,11 @@ fn ModelLine.hear(edit self, day: Int, today: Int) {
   if is_silent { @agree(day, "silence") }
 }
 
+fn ModelLine.can_mark(self, is_stale: Bool) -> Bool {
+  notice = @notices[@notices.size - if is_stale { 2 } else { 1 }]
+  notice.sent is not none or (not is_stale and @asked() is not none)
+}
+
 fn ModelLine.cancel(edit self, reason: Str, today: Int) {
   if @left() > 0 { @refund = Refund { units: @left(), reason, due: today } }
 }
@@ -131,8 +137,12 @@ fn Order.is_held(self, at: Int) -> Bool {
 
 // Returns the code of each reason to refuse the action. The server may give any of them.
 pub fn Order.refusals(self, at: Int, action: Action) -> List<Text> {
+  if action is :mark(is_stale) {
+    return refused_if(not @lines[at].can_mark(is_stale), "nothing_to_send")
+  }
+
   @lines[at].why_closed() + match action {
-    :cancel(_) | :untie => List<Text>()
+    :cancel(_) | :mark(_) | :untie => List<Text>()
     :accept(is_stale) => refused_if(is_stale, "notice_replaced")
     :ship(units) => refused_if(@is_held(at), "waits_for_gift")
       + refused_if(@lines[at].shipped + units > quantity, "too_many_units")
@@ -151,6 +161,7 @@ fn Order.act(edit self, at: Int, action: Action, today: Int) {
     :ship(units) => @lines[at].shipped += units
     :cancel(by_staff) =>
       @lines[at].cancel(if by_staff { "shop_canceled" } else { "customer_asked" }, today)
+    :mark(is_stale) => if not is_stale { @mark(at, today) }
     :accept(_) => @accept(at)
     :tie(gift) => {
       if @lines[at].gift == some(gift) { return }
@@ -161,6 +172,11 @@ fn Order.act(edit self, at: Int, action: Action, today: Int) {
     }
     :untie => @lines[at].leave_gift(today)
   }
+}
+
+fn Order.mark(edit self, at: Int, today: Int) {
+  edit notice = @lines[at].notices[@lines[at].notices.size - 1]
+  if notice.sent is none { notice.sent = today }
 }
 
 fn Order.accept(edit self, at: Int) {
@@ -247,6 +263,7 @@ pub data ShownNotice is Json {
   expected_on: Text,
   needs_yes: Bool,
   issued_on: Text,
+  sent_on: Text?,
   status: Text,
   answer_by: Text?,
 }
@@ -301,6 +318,7 @@ pub fn Order.shown_notices(self, order_id: Int) -> List<ShownNotice> {
         expected_on: date_of(notice.day),
         needs_yes: notice.needs_yes,
         issued_on: date_of(notice.issued),
+        sent_on: notice.sent.map(day => date_of(day)),
         status: if notice.is_accepted {
           "accepted"
         } else if is_open {

@@ -4,7 +4,7 @@ import json { Json }
 import sql { Row }
 import time { Date }
 import server/db { Page, Tx }
-import server/http { MaybeStaff, SignedIn }
+import server/http { MaybeStaff, SignedIn, Staff }
 import server/owned
 import server/verbs { Verbs }
 import ./access { Reach }
@@ -13,6 +13,7 @@ import ./views { OrderView }
 
 pub fn add_routes(edit router: http.Router<Text>) {
   router.read("GET /notices", list_notices)
+  router.change("PUT /notices/:id/sent", mark_sent)
   router.change("POST /notices/:id/accept", accept)
 }
 
@@ -29,6 +30,7 @@ data Notice is Json, Row {
   expected_on: Date,
   needs_yes: Bool,
   issued_on: Date,
+  sent_on: Date?,
   status: Status,
   answer_by: Date?,
 }
@@ -52,6 +54,10 @@ fn notices(reach: Reach) -> sql.Rows<Notice> {
     """
 }
 
+fn find(edit tx: Tx, reach: Reach, id: Int) -> Notice {
+  error.found(tx.find<Notice>(notices(reach), id))
+}
+
 data Filter is http.Query { order_id: Int? = none }
 
 fn list_notices(user: MaybeStaff<Text>, filter: Filter, paging: owned.Wanted<100>) -> Page<Notice> {
@@ -66,11 +72,24 @@ fn list_notices(user: MaybeStaff<Text>, filter: Filter, paging: owned.Wanted<100
   db.page<Notice>(rows, "id", paging.page())
 }
 
+// Staff mark a notice first, and only write to its customer if that succeeds.
+fn mark_sent(staff: Staff<Text>, edit tx: Tx, id: Int) -> Notice {
+  reach = access.as_staff(staff)
+
+  // Someone else may be marking it too, so it's read again under its order's lock.
+  ledger.lock_order(edit tx, reach, find(edit tx, reach, id).order_id)
+  notice = find(edit tx, reach, id)
+  if notice.sent_on is not none { return notice }
+
+  ledger.act(edit tx, reach, notice.order_id, notice.line_number, :mark_sent(notice.number))
+  find(edit tx, reach, id)
+}
+
 // A yes names a notice and not a line, so it can't be taken for a delay that its customer hasn't
 // seen. Not even staff can say it for them.
 fn accept(caller: SignedIn<Text>, edit tx: Tx, id: Int) -> OrderView {
   reach = access.as_customer(caller)
-  notice = error.found(tx.find<Notice>(notices(reach), id))
+  notice = find(edit tx, reach, id)
   ledger.act(edit tx, reach, notice.order_id, notice.line_number, :accept(notice.number))
   views.order(edit tx, reach, notice.order_id)
 }

@@ -2,9 +2,10 @@ import json
 import keys
 import tasks
 import server/scenarios { wait }
+import ./model { date_of }
 import ./scene {
-  Item, add_person, begin_day, new_product, new_sale, place, send_units, set_expected, staff,
-  test_keys, with_server,
+  Item, add_person, begin_day, new_product, new_sale, new_train_sale, place, send_units,
+  set_expected, staff, test_keys, with_server,
 }
 
 with scenarios
@@ -130,6 +131,65 @@ test "a yes counts only from the line's own customer, and only in time" {
 
     begin_day("2027-03-11", after: 0s)
     expect sale.accept(0).text_at("code") == "consent_ran_out"
+  })
+}
+
+// ## Sending
+
+test "only staff mark a notice as sent, and marking it again changes nothing" {
+  with_server(() => {
+    sale = new_train_sale()
+    _ = sale.slip_to(date_of(60))
+    for other in [sale.customer, add_person("bea", "buyer").client] {
+      expect other.put("{sale.notice_path(0)}/sent", "").status() == 403
+    }
+
+    expect not sale.customer.get("/notices").contains("sent_on")
+    expect staff().put("/notices/2/sent", "").status() == 404
+
+    for day in [2, 3] {
+      begin_day(date_of(day))
+      expect sale.mark(0).text_at("sent_on") == date_of(2)
+    }
+
+    _ = sale.cancel(1)
+    expect sale.mark(0).text_at("status") == "closed"
+    expect sale.customer.get("/notices").text_at("items.0.sent_on") == date_of(2)
+  })
+}
+
+type Ending = accepted | replaced | called_off | shipped | canceled | ran_out
+
+test "an unsent notice can't be marked once it's accepted or closed, even if its review is late" {
+  ending = each(Ending.all)
+  with_server(() => {
+    sale = new_train_sale()
+    _ = sale.slip_to(date_of(60))
+    match ending {
+      :accepted => _ = sale.accept(0)
+      :replaced => _ = set_expected(sale.product_id, date_of(61))
+      :called_off => _ = set_expected(sale.product_id, date_of(5))
+      :shipped => _ = send_units(sale.id, 1, units: 3, key: "a")
+      :canceled => _ = sale.cancel(1)
+      :ran_out => {
+        expect scene.write_directly("update orders set review_at = null") is :saved
+        begin_day(date_of(6))
+      }
+    }
+
+    refused = sale.mark(0)
+    expect refused.status() == 409 and refused.text_at("code") == "nothing_to_send"
+    expect not sale.customer.get("/notices").contains("sent_on")
+  })
+}
+
+test "staff who mark one notice at the same time both get it" {
+  with_server(() => {
+    sale = new_train_sale()
+    _ = sale.slip_to(date_of(60))
+    path = "{sale.notice_path(0)}/sent"
+    replies = simulate(only: [], () => tasks.map_index(2, _ => staff().put(path, "")))
+    expect replies[0].text_at("sent_on") == date_of(0) and replies[1].body == replies[0].body
   })
 }
 

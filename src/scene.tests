@@ -9,6 +9,7 @@ import server/scenarios { Reply, TestClient, as_user }
 import server/test_db
 import ./database
 import ./main
+import ./model { date_of }
 
 const admin_token: Str = "the admin's token for tests"
 
@@ -82,6 +83,19 @@ pub fn new_gift_sale(name: Str = "ann") -> Sale {
   Sale { id: place(person, items), customer: person.client, product_id }
 }
 
+// Adds Ann's order of 3 trains at $25 each, promised and expected on day 5. Days count from
+// March 1. With `track_on`, it has a second line, whose product is promised and expected on that
+// day.
+pub fn new_train_sale(track_on: Int? = none) -> Sale {
+  (ann, product_id) = (add_person("ann"), new_product("train", date_of(5)))
+  var items: List<Item> = [Item { product_id, unit_cents: 2500, promised_on: date_of(5) }]
+  if track_on is some(day) {
+    items.push(Item { product_id: new_product("track", date_of(day)), promised_on: date_of(day) })
+  }
+
+  Sale { id: place(ann, items), customer: ann.client, product_id }
+}
+
 pub fn Sale.show(self) -> Reply { @customer.get("/orders/{@id}") }
 
 // Returns the order as it is once the new date has been reviewed.
@@ -97,9 +111,13 @@ pub fn Sale.notice_statuses(self) -> List<Text> {
 }
 
 // The order's notices are counted from 0, in the order that they were issued.
-pub fn Sale.accept_path(self, at: Int) -> Text {
-  "/notices/{@customer.get("/notices?order_id={@id}").int_at("items.{at}.id")}/accept"
+pub fn Sale.notice_path(self, at: Int) -> Text {
+  "/notices/{@customer.get("/notices?order_id={@id}").int_at("items.{at}.id")}"
 }
+
+pub fn Sale.mark(self, at: Int) -> Reply { staff().put("{@notice_path(at)}/sent", "") }
+
+pub fn Sale.accept_path(self, at: Int) -> Text { "{@notice_path(at)}/accept" }
 
 pub fn Sale.accept(self, at: Int) -> Reply { @customer.post(@accept_path(at), "") }
 

@@ -1,4 +1,4 @@
-// Starts the server on an order that was saved before lines kept own dates and deadlines.
+// Starts the server on orders that older versions saved.
 import keys
 import sql
 import server/db { Schema }
@@ -6,10 +6,13 @@ import server/scenarios { Reply }
 import server/test_db
 import ./database
 import ./main
-import ./scene { Sale, staff, test_keys, with_token, worklist }
+import ./model { date_of }
+import ./scene { Sale, begin_day, staff, test_keys, with_token, worklist }
 
 with scenarios
 with Keys, keys.KeyChecks = test_keys()
+
+// ## Ties from before lines kept own dates and deadlines
 
 // Everything was promised for March 11. Line 1 is the gift, and a yes accepted September 1 for it.
 // Silence accepted March 20 for lines 3 and 4, and then a yes accepted May 1 for line 4.
@@ -98,5 +101,53 @@ test "an older tie's accessory is listed by its gift's deadline, with no write t
   with_old_order(then: [promised_later], _ => {
     expect worklist("may-ship") == [1, 2, 3, 4, 5, 7].map(number => (1, number))
     expect staff().get("/worklists/may-ship").text_at("items.5.deadline") == "2027-09-01"
+  })
+}
+
+// ## Notices from before they were marked
+
+// Both lines were promised for day 5. Silence accepted day 20 for the first, and the second is
+// being asked about day 60.
+const noticed: Sql = """
+  insert into account (name, role, token_hash) values ('ann', 'customer', sha256('ann'));
+  insert into product (sku, expected_on) values ('train', '2027-03-21'), ('track', '2027-04-30');
+  insert into orders (customer_id, reference, review_at) values (2, 'A-1', '2027-03-07');
+  insert into line (order_id, number, product_id, quantity, unit_cents, promised_on,
+    accepted_through, accepted_by, notice_count, asked_through, shipped)
+  values (1, 2, 2, 3, 2500, '2027-03-06', '2027-03-06', 'promise', 1, '2027-04-30', 0);
+
+  with added as (
+    insert into line (order_id, number, product_id, quantity, unit_cents, promised_on,
+      accepted_through, accepted_by, notice_count, shipped)
+    values (1, 1, 1, 3, 2500, '2027-03-06', '2027-03-21', 'silence', 1, 0)),
+  told as (
+    insert into notice (order_id, line_number, number, expected_on, needs_yes, issued_on)
+    values (1, 1, 1, '2027-03-21', false, '2027-02-27'), (1, 2, 1, '2027-04-30', true, '2027-02-28'))
+  insert into consent (order_id, line_number, accepted_through, accepted_by, notice_number)
+  values (1, 1, '2027-03-21', 'silence', 1)
+  """
+
+fn with_old_notices(scene: fn(Sale)) {
+  older = database.Migrations.steps[..50]  // up to analyze_deadlines
+  test_db.run(main.main, older, inserts: [noticed], () => {
+    scene(Sale { id: 1, customer: with_token("ann", "ann"), product_id: 1 })
+  })
+}
+
+test "an older notice counts as sent when it was issued, and gives no time" {
+  with_old_notices(sale => {
+    notices = sale.customer.get("/notices")
+    expect notices.text_at("items.0.sent_on") == "2027-02-27"
+    expect notices.text_at("items.1.sent_on") == "2027-02-28"
+
+    expect accepted(sale.slip_to(date_of(21)), 1) == (date_of(20), "silence")
+    expect sale.notice_statuses() == ["accepted", "needs_answer", "needs_answer"]
+
+    begin_day(date_of(4))
+    expect sale.mark(1).body == notices.json_at("items.1")
+    expect sale.mark(1).text_at("answer_by") == date_of(5)
+    begin_day(date_of(6))
+    scenarios.wait(2s)
+    expect sale.show().int_at("lines.1.refunded_cents") == 7500
   })
 }
