@@ -54,9 +54,12 @@ spec fn ties_hold(lines: Lines) -> Bool {
   }
 }
 
-// It has had no notice, no tie has moved its date, and this date is only a little later.
+// The number of the last notice that was sent for a line, or 0 if none was.
+spec fn last_sent(line: Line) -> Int { line.notice_count - line.unsent_notices }
+
+// No notice was sent for it, nothing has moved its date, and this date is only a little later.
 spec fn is_short_first_delay(line: Line, date: Date, policy: Policy) -> Bool {
-  line.notice_count == 0
+  last_sent(line) == 0
     and line.accepted_through == line.promised_on
     and 0 < date.day_number() - line.promised_on.day_number() <= policy.short_delay_days
 }
@@ -86,6 +89,22 @@ spec fn keeps_own_date(was: Line, now: Line) -> Bool {
   now.own_date() == was.own_date() and now.own_basis() == was.own_basis()
 }
 
+// Its live notice has been closed, or else is just as it was.
+spec fn has_no_new_proposal(was: Line, now: Line) -> Bool {
+  now.proposed_date() is none
+    or (now.asked_through, now.pending_through) == (was.asked_through, was.pending_through)
+}
+
+// The date that an action accepts for its line. A yes accepts any live notice, and sending one has
+// silence accept it if it's pending.
+spec fn accepted_by_action(line: Line, action: Action) -> Date? {
+  match action {
+    :accept(_) => line.asked_through else line.pending_through
+    :mark_sent(_) => line.pending_through
+    else => none
+  }
+}
+
 // ## What happens by itself
 
 // Returns the lines as they have to be today, when nobody has acted. `expected` has the date of
@@ -112,79 +131,56 @@ pub fn caught_up(lines: Lines, expected: Map<Int, Date>, today: Date, policy: Po
     }
   }
 
-  // Silence accepts a short first delay, and no other.
+  // No notice is sent or accepted by itself.
   claim every n, was in lines {
-    if result[n].accepted_through != was.accepted_through {
-      is_live(was, today)
-        and was.notice_count == 0
-        and result[n].notice_count == 1
-        and result[n].accepted_through.day_number() - was.promised_on.day_number()
-          <= policy.short_delay_days
-    }
+    last_sent(result[n]) == last_sent(was)
+      and result[n].accepted_through == was.accepted_through
+      and result[n].accepted_by == was.accepted_by
+      and keeps_own_date(was, result[n])
   }
 
-  // It accepts every such delay, as far as the product's date and no further.
-  claim every n, was in lines {
-    if has_units_left(result[n])
-        and expected.get(was.product_id) is some(date)
-        and is_short_first_delay(was, date, policy) {
-      result[n].accepted_through == date and result[n].accepted_by is :silence
-    } else {
-      result[n].accepted_through == was.accepted_through
-        and result[n].accepted_by == was.accepted_by
-    }
-  }
-
-  // The date that it accepts becomes the line's own.
-  claim every n, was in lines {
-    if result[n].accepted_through == was.accepted_through {
-      keeps_own_date(was, result[n])
-    } else {
-      result[n].own_date() == result[n].accepted_through and result[n].own_basis() is :silence
-    }
-  }
-
-  // A line gets one notice for each delay that it hasn't accepted or been asked about, and no more.
+  // A line gets one notice for each delay that isn't accepted or in its live notice, and no more.
+  // That's pending if it's a short first delay, and otherwise needs a yes.
   claim every n, was in lines {
     if has_units_left(result[n])
         and expected.get(was.product_id) is some(date)
         and date > was.accepted_through
-        and was.asked_through != some(date) {
+        and was.proposed_date() != some(date) {
       result[n].notice_count == was.notice_count + 1
+        and if is_short_first_delay(was, date, policy) {
+          result[n].pending_through == some(date)
+        } else {
+          result[n].asked_through == some(date)
+        }
     } else {
       result[n].notice_count == was.notice_count
     }
   }
 
-  // A new notice hasn't been sent.
+  // No live notice has any date but its product's.
   claim every n, was in lines {
-    result[n].unsent_notices - was.unsent_notices == result[n].notice_count - was.notice_count
+    result[n].proposed_date() is none or result[n].proposed_date() == expected.get(was.product_id)
   }
 
-  // Nobody is asked about any date but their product's.
-  claim every n, was in lines {
-    result[n].asked_through is none or result[n].asked_through == expected.get(was.product_id)
-  }
-
-  // A line that's left open and late is asked about its product's date.
+  // A line that's left open and late has a live notice of its product's date.
   claim every n, was in lines {
     if has_units_left(result[n]) and expected.get(was.product_id) is some(date) {
-      date <= result[n].accepted_through or result[n].asked_through == some(date)
+      date <= result[n].accepted_through or result[n].proposed_date() == some(date)
     }
   }
 
-  // A question never changes its date without a new notice, whose number has never been used.
+  // A notice never changes its date or its kind. That takes a new one, whose number has never been
+  // used.
   claim every n, was in lines {
     result[n].notice_count > was.notice_count
-      or (result[n].notice_count == was.notice_count
-        and (result[n].asked_through is none or result[n].asked_through == was.asked_through))
+      or (result[n].notice_count == was.notice_count and has_no_new_proposal(was, result[n]))
   }
 
   changed = map_lines(lines, (_, line) => line_caught_up(line, lines, expected, today, policy))
 
   prove every n, was in lines {
     changed.get(n) is some(now)
-      and now.accepted_through >= was.accepted_through
+      and now.accepted_through == was.accepted_through
       and if has_units_left(now) {
         has_units_left(was) and not gift_is_overdue(lines, was, today)
       } else {
@@ -192,13 +188,10 @@ pub fn caught_up(lines: Lines, expected: Map<Int, Date>, today: Date, policy: Po
       }
   }
 
-  // A gift has had a notice, so silence can't move its date past its accessories'.
+  // A gift that hasn't run out can still be one.
   prove every n, was in lines {
     if was.gift is none and was.notice_count > 0 and not is_overdue(was, today) {
-      changed.get(n) is some(now)
-        and now.canceled_for == was.canceled_for
-        and now.notice_count > 0
-        and now.accepted_through == was.accepted_through
+      changed.get(n) is some(now) and now.canceled_for == was.canceled_for and now.notice_count > 0
     }
   }
 
@@ -270,29 +263,30 @@ pub fn after(lines: Lines, number: Int, action: Action, today: Date) -> Lines {
   claim if succeeds { keeps_terms(lines, result) }
   claim if succeeds and ties_hold(lines) { ties_hold(result) }
 
-  // No action asks a question, so an old notice can't become the latest again.
+  // No action issues a notice, so an old one can't become the latest again.
   claim if succeeds {
     every n, was in lines {
-      result[n].notice_count == was.notice_count
-        and (result[n].asked_through is none or result[n].asked_through == was.asked_through)
+      result[n].notice_count == was.notice_count and has_no_new_proposal(was, result[n])
     }
   }
 
-  // A question stays open until its date is accepted, or its line is closed.
+  // A notice stays live until its date is accepted, or its line is closed.
   claim if succeeds {
     every n, was in lines {
-      if was.asked_through is some(asked) and has_units_left(result[n]) {
-        asked <= result[n].accepted_through or result[n].asked_through == some(asked)
+      if was.proposed_date() is some(date) and has_units_left(result[n]) {
+        date <= result[n].accepted_through or result[n].proposed_date() == some(date)
       }
     }
   }
 
-  // Whatever the action, nothing ships after its accepted date, only a yes or a tie makes that
-  // date later, and only a cancel refunds anything.
+  // Whatever the action, nothing ships after its accepted date, only a yes, silence or a tie makes
+  // that date later, and only a cancel refunds anything.
   claim if succeeds {
     every n, was in lines {
       (result[n].shipped == was.shipped or (action is :ship(_) and is_live(was, today)))
-        and (result[n].accepted_through <= was.accepted_through or action is :accept(_) | :tie(_))
+        and (result[n].accepted_through <= was.accepted_through
+          or accepted_by_action(lines[number], action) is not none
+          or action is :tie(_))
         and (result[n].canceled_for == was.canceled_for or action is :cancel(_))
     }
   }
@@ -306,25 +300,28 @@ pub fn after(lines: Lines, number: Int, action: Action, today: Date) -> Lines {
     }
   }
 
-  // A yes to a line's own notice makes that date its own. No other action changes an own date.
+  // A date that's accepted from a line's own notice becomes its own. Nothing else changes an own
+  // date.
   claim if succeeds {
     every n, was in lines {
-      if n == number and action is :accept(_) and was.asked_through is some(asked) {
-        result[n].own_date() == asked and result[n].own_basis() is :yes
+      if n == number and accepted_by_action(was, action) is some(date) {
+        result[n].own_date() == date and result[n].own_basis() == result[n].accepted_by
       } else {
         keeps_own_date(was, result[n])
       }
     }
   }
 
-  // A date that moves is put down to a yes or a tie, whichever it was. If it moves back to the
-  // line's own, it has that one's basis again.
+  // A date that moves is put down to a yes, silence or a tie, whichever it was. If it moves back to
+  // the line's own, it has that one's basis again.
   claim if succeeds {
     every n, was in lines {
       if result[n].accepted_through == was.accepted_through {
         result[n].accepted_by == was.accepted_by
       } else if n == number and action is :accept(_) {
         result[n].accepted_by is :yes
+      } else if n == number and action is :mark_sent(_) {
+        result[n].accepted_by is :silence
       } else if result[n].accepted_through == was.own_date() {
         result[n].accepted_by == was.own_basis()
       } else {
@@ -362,7 +359,7 @@ pub fn after(lines: Lines, number: Int, action: Action, today: Date) -> Lines {
     succeeds
       == (is_live_at(lines, number, today)
         and notice == lines[number].notice_count
-        and lines[number].asked_through is not none
+        and lines[number].proposed_date() is not none
         and lines[number].unsent_notices > 0)
   }
 
@@ -373,30 +370,44 @@ pub fn after(lines: Lines, number: Int, action: Action, today: Date) -> Lines {
     }
   }
 
-  // A yes has to be to the latest notice. It moves no date but those of the line and its
-  // accessories, and only to the one that the notice asks about.
-  claim if succeeds and action is :accept(notice) {
-    notice == lines[number].notice_count and every n, was in lines {
-      if result[n].accepted_through != was.accepted_through {
-        (n == number or was.gift == some(number))
-          and lines[number].asked_through == some(result[n].accepted_through)
+  // Silence only accepts a notice as it's marked, and only if it's the line's first to be sent.
+  claim if succeeds {
+    every n, was in lines {
+      if result[n].own_basis() is :silence and not keeps_own_date(was, result[n]) {
+        n == number and action == :mark_sent(was.notice_count) and last_sent(was) == 0
       }
     }
   }
 
-  // A yes to the latest notice is never refused while the line may ship. If that notice asks about
-  // a date, the line and its open accessories may then wait until it, and no other line changes.
+  // A yes or a mark has to be for the latest notice. It moves no date but those of the line and its
+  // accessories, and only to the one in that notice.
+  claim if succeeds and action is :accept(notice) | :mark_sent(notice) {
+    notice == lines[number].notice_count and every n, was in lines {
+      if result[n].accepted_through != was.accepted_through {
+        (n == number or was.gift == some(number))
+          and lines[number].proposed_date() == some(result[n].accepted_through)
+      }
+    }
+  }
+
+  // A yes to the latest notice is never refused while the line may ship.
   claim if action is :accept(notice) {
     succeeds == (is_live_at(lines, number, today) and notice == lines[number].notice_count)
   }
 
-  claim if succeeds and action is :accept(_) {
+  // Once a date is accepted, the line and its open accessories may wait until it.
+  claim if succeeds and accepted_by_action(lines[number], action) is some(date) {
     every n, was in lines {
-      if lines[number].asked_through is some(asked)
-          and has_units_left(was)
-          and (n == number or was.gift == some(number)) {
-        result[n].accepted_through >= asked
-      } else {
+      if has_units_left(was) and (n == number or was.gift == some(number)) {
+        result[n].accepted_through >= date
+      }
+    }
+  }
+
+  // A yes or a mark changes no other line, and a yes to a notice that isn't live changes none.
+  claim if succeeds and action is :accept(_) | :mark_sent(_) {
+    every n, was in lines {
+      if lines[number].proposed_date() is none or (n != number and was.gift != some(number)) {
         result[n] == was
       }
     }
@@ -470,7 +481,7 @@ pub fn after(lines: Lines, number: Int, action: Action, today: Date) -> Lines {
   match action {
     :ship(units) => after_shipment(lines, number, units, today)
     :cancel(reason) => after_cancel(lines, number, reason)
-    :mark_sent(notice) => replacing(lines, number, lines[number].sending(notice, today))
+    :mark_sent(notice) => after_sending(lines, number, notice, today)
     :accept(notice) => after_yes(lines, number, notice, today)
     :tie(gift) => after_tie(lines, number, gift, today)
     :untie => replacing(lines, number, lines[number].untied(today))
@@ -492,11 +503,24 @@ fn after_cancel(lines: Lines, number: Int, reason: Reason) -> Lines {
   })
 }
 
+fn after_sending(lines: Lines, number: Int, notice: Int, today: Date) -> Lines {
+  require lines.has(number)
+
+  sent = lines[number].sending(notice, today)
+  if lines[number].pending_through is none { return replacing(lines, number, sent) }
+  covering_accessories(lines, number, sent)
+}
+
 fn after_yes(lines: Lines, number: Int, notice: Int, today: Date) -> Lines {
   require lines.has(number)
 
   accepted = lines[number].accepting(notice, today)
-  if lines[number].asked_through is none { return lines }
+  if lines[number].proposed_date() is none { return lines }
+  covering_accessories(lines, number, accepted)
+}
+
+// Puts in a line whose notice has been accepted, and lets its accessories wait as long.
+fn covering_accessories(lines: Lines, number: Int, accepted: Line) -> Lines {
   map_lines(lines, (n, line) => {
     if n == number { return accepted }
     if line.gift == some(number) { line.waiting_through(accepted.accepted_through) } else { line }
@@ -512,8 +536,6 @@ fn after_tie(lines: Lines, number: Int, gift_number: Int, today: Date) -> Lines 
   // Ties don't chain, so they can't form a circle in which each line waits for another.
   has_accessories = lines.any((_, line) => line.is_open() and line.gift == some(number))
   if gift_number == number or gift.gift is not none or has_accessories { fail Refusal.chained_tie }
-
-  // Once it's had its first notice, only a yes can make its accessories wait longer.
   if gift.notice_count == 0 { fail Refusal.gift_not_delayed }
   if lines[number].gift == some(gift_number) { return lines }
 
@@ -575,7 +597,7 @@ pub proof fn accessory_is_refunded_with_gift(
 }
 
 // Once I untie an accessory, it doesn't ship after both its own date and a week, whatever the dates
-// do, unless my silence accepts its one short delay.
+// do, unless I consent again.
 pub proof fn untying_ends_the_wait(
   lines: Lines,
   number: Int,
@@ -594,10 +616,7 @@ pub proof fn untying_ends_the_wait(
         :ship(units),
         today,
       ) returns _ {
-    today <= lines[number].own_date()
-      or today.day_number() <= untied_on.day_number() + 7
-      or (lines[number].notice_count == 0
-        and today.day_number() <= lines[number].promised_on.day_number() + policy.short_delay_days)
+    today <= lines[number].own_date() or today.day_number() <= untied_on.day_number() + 7
   }
 }
 
@@ -667,7 +686,7 @@ pub proof fn yes_is_to_the_date_shown(
   policy: Policy,
 ) {
   claim if lines.get(number) is some(seen)
-      and seen.asked_through is some(shown)
+      and seen.proposed_date() is some(shown)
       and after(
         caught_up(lines, expected, today, policy),
         number,
@@ -675,5 +694,23 @@ pub proof fn yes_is_to_the_date_shown(
         today,
       ) returns now {
     now[number].accepted_through <= shown
+  }
+}
+
+// Once I've been sent a notice for a line, my silence accepts no other, whatever the dates do.
+pub proof fn silence_accepts_no_second_notice(
+  lines: Lines,
+  number: Int,
+  first: Int,
+  sent_on: Date,
+  expected: Map<Int, Date>,
+  policy: Policy,
+  second: Int,
+  today: Date,
+) {
+  claim if after(lines, number, :mark_sent(first), sent_on) returns sent
+      and caught_up(sent, expected, today, policy) returns later
+      and after(later, number, :mark_sent(second), today) returns now {
+    now[number].accepted_through == sent[number].accepted_through
   }
 }

@@ -9,9 +9,18 @@ fn day(n: Int) -> Date {
   Date { year: 2027, month: 12, day: 10 }.plus_days(n) else panic("that's within the calendar")
 }
 
-// Returns the lines on a day when each product is expected on the day that's given for it.
+// Returns the lines on a day when each product is expected on the day that's given for it, once any
+// pending notices have been sent.
 fn on_day(lines: Lines, today: Int, days: [Int]) -> Lines {
-  caught_up(lines, Map.of([gift, strap, card], n => (n, day(days[n - 1]))), day(today), policy)
+  expected = Map.of([gift, strap, card], n => (n, day(days[n - 1])))
+  var now = caught_up(lines, expected, day(today), policy)
+  for n in [gift, strap, card] {
+    if now[n].pending_through is not none {
+      now = after(now, n, :mark_sent(now[n].notice_count), day(today))
+    }
+  }
+
+  now
 }
 
 fn act(lines: Lines, number: Int, action: Action) -> Lines { after(lines, number, action, day(0)) }

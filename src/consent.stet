@@ -47,6 +47,8 @@ pub type Line {
   pub readonly unsent_notices: Int = 0,
   // The date in the latest notice, for as long as that needs a yes.
   pub readonly asked_through: Date? = none,
+  // The date in the latest notice, for as long as sending that would have silence accept it.
+  pub readonly pending_through: Date? = none,
   pub readonly shipped: Int = 0,
   pub readonly canceled_for: Reason? = none,
   // The number of the line that this one is tied to, as its accessory.
@@ -61,6 +63,11 @@ pub type Line {
   claim if @canceled_for is not none { @shipped < @quantity }
   claim if @asked_through is some(asked) { asked > @accepted_through }
   claim if @asked_through is not none { @canceled_for is none and @shipped < @quantity }
+  claim if @pending_through is some(pending) {
+    pending > @accepted_through and @asked_through is none
+  }
+  claim if @pending_through is not none { @canceled_for is none and @shipped < @quantity }
+  claim if @pending_through is not none { 0 < @unsent_notices and @unsent_notices == @notice_count }
   claim (@own_through is none) == (@own_by is none)
   claim if @own_through is some(own) { own < @accepted_through and @accepted_by is :tie }
   claim if @accepted_by is :tie and @canceled_for is none and @shipped < @quantity {
@@ -93,6 +100,9 @@ pub fn Line.own_date(self) -> Date { @own_through else @accepted_through }
 
 pub fn Line.own_basis(self) -> Basis { @own_by else @accepted_by }
 
+// The date in its live notice, which is one that's been neither accepted nor closed.
+pub fn Line.proposed_date(self) -> Date? { @asked_through else @pending_through }
+
 pub fn Line.has_run_out(self, today: Date) -> Bool { @is_open() and today > @accepted_through }
 
 pub fn Line.check_is_live(self, today: Date) {
@@ -100,7 +110,7 @@ pub fn Line.check_is_live(self, today: Date) {
   if not @is_open() { fail Refusal.line_closed }
 }
 
-// Returns the line accepted through a date of its own. A question about a later date stays open.
+// Returns the line accepted through a date of its own. A notice of a later date stays live.
 fn Line.with_own_date(self, date: Date, basis: Basis) -> Line {
   proved require basis is not :tie
 
@@ -108,54 +118,63 @@ fn Line.with_own_date(self, date: Date, basis: Basis) -> Line {
     ..self,
     accepted_through: date,
     accepted_by: basis,
-    asked_through: @asked_after(date),
+    asked_through: if_after(@asked_through, date),
+    pending_through: if_after(@pending_through, date),
     own_through: none,
     own_by: none,
   }
 }
 
-fn Line.asked_after(self, date: Date) -> Date? {
-  if @asked_through is some(asked) and asked > date { some(asked) } else { none }
+fn if_after(proposed: Date?, accepted: Date) -> Date? {
+  if proposed is some(date) and date > accepted { some(date) } else { none }
+}
+
+fn Line.with_notice_closed(self) -> Line {
+  Line { ..self, asked_through: none, pending_through: none }
 }
 
 // ## Delays
 
+// A notice that was accepted has moved the line's date for good, so that needs no test of its own.
 fn Line.silence_accepts(self, expected: Date, policy: Policy) -> Bool {
-  is_first = @notice_count == 0 and @accepted_through == @promised_on
+  is_first = @unsent_notices == @notice_count and @accepted_through == @promised_on
   is_first and time.days_between(@promised_on, expected) <= policy.short_delay_days
 }
 
 // Returns the line once its product is expected on this date. It has a new notice if that's a delay
-// which its customer has neither accepted nor been asked about.
+// which its customer hasn't accepted, and which isn't in its live notice.
 pub fn Line.expecting(self, expected: Date, today: Date, policy: Policy) -> Line {
-  // Silence accepts a short first delay, and no other.
-  claim if result.accepted_through != @accepted_through {
-    @notice_count == 0
-      and result.notice_count == 1
-      and result.accepted_through == expected
+  // Issuing a notice accepts nothing.
+  claim result.accepted_through == @accepted_through
+
+  // Only a short first delay is left to silence.
+  claim if result.pending_through is some(pending) and result.pending_through != @pending_through {
+    @unsent_notices == @notice_count
+      and pending == expected
       and 0 < expected.day_number() - @promised_on.day_number() <= policy.short_delay_days
   }
 
-  // No delay goes without a notice, and a question never changes its date without a new one.
+  // No delay goes without a notice, and a notice never changes its date or its kind.
   claim if @is_open() and today <= @accepted_through < expected {
-    (result.accepted_through == expected or result.asked_through == some(expected))
-      and (result.notice_count == @notice_count + 1 or @asked_through == some(expected))
+    result.proposed_date() == some(expected)
+      and (result.notice_count == @notice_count + 1 or @proposed_date() == some(expected))
   }
 
-  claim if result.notice_count == @notice_count {
-    result.asked_through is none or result.asked_through == @asked_through
-  }
+  claim if result.notice_count == @notice_count { result.proposed_date() is none or result == self }
 
   // A notice that comes too late doesn't bring a line back.
   claim if not @is_open() or today > @accepted_through { result == self }
 
-  if not @is_open() or @has_run_out(today) or @asked_through == some(expected) { return self }
-  if expected <= @accepted_through { return Line { ..self, asked_through: none } }
+  if not @is_open() or @has_run_out(today) or @proposed_date() == some(expected) { return self }
+  if expected <= @accepted_through { return @with_notice_closed() }
 
   notice_count = @notice_count.checked_add(1) else too_many_notices()
-  told = Line { ..self, notice_count, unsent_notices: @unsent_notices + 1 }
-  if not @silence_accepts(expected, policy) { return Line { ..told, asked_through: expected } }
-  told.with_own_date(expected, :silence)
+  told = Line { ..@with_notice_closed(), notice_count, unsent_notices: @unsent_notices + 1 }
+  if @silence_accepts(expected, policy) {
+    Line { ..told, pending_through: expected }
+  } else {
+    Line { ..told, asked_through: expected }
+  }
 }
 
 pub fn too_many_notices() -> never { panic("a line has fewer than 2^63 notices") }
@@ -163,23 +182,27 @@ pub fn too_many_notices() -> never { panic("a line has fewer than 2^63 notices")
 // Returns the line once the notice with this number is marked as sent. That has to be live, and not
 // sent yet.
 pub fn Line.sending(self, notice: Int, today: Date) -> Line {
-  is_live = notice == @notice_count and @asked_through is not none and not @has_run_out(today)
+  is_live = notice == @notice_count and @proposed_date() is not none and not @has_run_out(today)
   if not is_live or @unsent_notices == 0 { fail Refusal.nothing_to_send }
+  if @pending_through is some(date) {
+    return Line { ..@with_own_date(date, :silence), unsent_notices: 0 }
+  }
+
   Line { ..self, unsent_notices: 0 }
 }
 
-// Returns the line after a yes to the notice with this number. If that's the latest and it asks
-// nothing, as when it's been accepted already, nothing changes.
+// Returns the line after a yes to the notice with this number. If that's the latest and it
+// isn't live, as when it's been accepted already, nothing changes.
 pub fn Line.accepting(self, notice: Int, today: Date) -> Line {
   claim succeeds == (@is_open() and today <= @accepted_through and notice == @notice_count)
   claim if succeeds {
-    result.accepted_through == (@asked_through else @accepted_through)
+    result.accepted_through == (@proposed_date() else @accepted_through)
   }
 
   @check_is_live(today)
   if notice != @notice_count { fail Refusal.notice_replaced }
-  asked = @asked_through else return self
-  @with_own_date(asked, :yes)
+  proposed = @proposed_date() else return self
+  @with_own_date(proposed, :yes)
 }
 
 // ## Accessories
@@ -211,7 +234,8 @@ pub fn Line.waiting_through(self, date: Date) -> Line {
     ..self,
     accepted_through: date,
     accepted_by: :tie,
-    asked_through: @asked_after(date),
+    asked_through: if_after(@asked_through, date),
+    pending_through: if_after(@pending_through, date),
     own_through: @own_date(),
     own_by: @own_basis(),
   }
@@ -226,13 +250,17 @@ pub fn Line.shipping(self, units: Units, today: Date) -> Line {
   @check_is_live(today)
   if units > @quantity - @shipped { fail Refusal.too_many_units }
   shipped = @shipped + units
-  Line { ..self, shipped, asked_through: if shipped < @quantity { @asked_through } else { none } }
+  if shipped < @quantity {
+    Line { ..self, shipped }
+  } else {
+    Line { ..@with_notice_closed(), shipped }
+  }
 }
 
 // A line that's already canceled or has fully shipped is returned as it is.
 pub fn Line.canceled(self, reason: Reason) -> Line {
   if not @is_open() { return self }
-  Line { ..self, canceled_for: reason, asked_through: none }
+  Line { ..@with_notice_closed(), canceled_for: reason }
 }
 
 pub fn Line.refunded_units(self) -> Int {

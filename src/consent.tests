@@ -11,34 +11,51 @@ fn promised() -> Line {
 
 fn Line.slips_to(self, n: Int) -> Line { @expecting(day(n), today: day(0), policy) }
 
-test "silence accepts a first delay of up to 30 days" {
+fn Line.sent(self) -> Line { @sending(@notice_count, today: day(0)) }
+
+test "silence accepts a first delay of up to 30 days, once its notice is sent" {
   days = each(1, 30)
-  line = promised().slips_to(days)
+  pending = promised().slips_to(days)
+  expect pending.accepted_through == day(0) and pending.pending_through == some(day(days))
+  expect pending.sending(1, today: day(1)) fails :nothing_to_send
+
+  line = pending.sent()
   expect line.accepted_through == day(days) and line.accepted_by == :silence
   expect line.notice_count == 1 and line.asked_through is none
 }
 
 test "a longer delay needs a yes" {
   days = each(31, 2_000_000)
-  line = promised().slips_to(days)
+  line = promised().slips_to(days).sent()
   expect line.accepted_through == day(0) and line.asked_through == some(day(days))
   expect line.accepting(1, day(0)).accepted_through == day(days)
 }
 
 test "a second delay needs a yes, however short both are" {
-  line = promised().slips_to(1).slips_to(2)
+  line = promised().slips_to(1).sent().slips_to(2)
   expect line.accepted_through == day(1) and line.asked_through == some(day(2))
 }
 
-test "a long delay that's shortened still needs a yes" {
-  line = promised().slips_to(40).slips_to(5)
+test "a long delay that's shortened still needs a yes, if it was sent or accepted" {
+  line = promised().slips_to(40).sent().slips_to(5)
   expect line.accepted_through == day(0) and line.asked_through == some(day(5))
+  expect line.slips_to(6).asked_through == some(day(6))
+  expect promised().slips_to(4).accepting(1, day(0)).slips_to(5).asked_through == some(day(5))
+  expect promised().slips_to(each(20, 40)).slips_to(5).pending_through == some(day(5))
+}
+
+test "whether a delay is short and first is judged when its notice is issued" {
+  tied = promised().slips_to(20).tied_to(2).waiting_through(day(10))
+  expect tied.expecting(day(20), day(0), Policy { short_delay_days: 0 }) == tied
+  expect tied.sent().accepted_through == day(20) and tied.sent().accepted_by == :silence
+  expect tied.slips_to(21).asked_through == some(day(21))
 }
 
 test "a date that's already accepted or asked about makes no notice" {
   expect promised().slips_to(each(-3, 0)) == promised()
-  expect promised().slips_to(40).slips_to(40).notice_count == 1
-  expect promised().slips_to(20).slips_to(5).slips_to(20).notice_count == 1
+  days = each(20, 40)
+  expect promised().slips_to(days).slips_to(days).notice_count == 1
+  expect promised().slips_to(20).sent().slips_to(5).slips_to(20).notice_count == 1
 }
 
 test "a yes to an old notice is refused, even if its date has come back" {
@@ -48,7 +65,8 @@ test "a yes to an old notice is refused, even if its date has come back" {
 }
 
 test "a yes to a delay that's been called off accepts nothing" {
-  expect promised().slips_to(40).slips_to(0).accepting(1, day(0)).accepted_through == day(0)
+  expect promised().slips_to(each(20, 40)).slips_to(0).accepting(1, day(0)).accepted_through
+    == day(0)
 }
 
 test "after the accepted day, nothing ships and neither a notice nor a yes helps" {

@@ -436,5 +436,49 @@ pub Migrations is db.Schema {
           = (old.expected_on, old.needs_yes, old.issued_on)
         """,
     ),
+    // A short first delay may follow notices that were never sent. An older build would take a
+    // pending notice for a closed one.
+    db.step(
+      "add_pending_through",
+      """
+        alter table line add column pending_through date,
+          add constraint pending_is_first_to_send check (
+            pending_through is null or (pending_through > accepted_through
+              and asked_through is null and unsent_notices = notice_count))
+        """,
+    ).block_rollback(),
+    db.step("allow_later_first_delay", "alter table notice drop constraint notice_check"),
+    db_rules.on_insert(
+      "consent_follows_latest_notice",
+      "consent",
+      """
+        new.notice_number is null or (
+          select notice.number = new.notice_number and notice.expected_on = new.accepted_through
+            and (new.accepted_by = 'yes' or not notice.needs_yes)
+          from notice where notice.order_id = new.order_id and notice.line_number = new.line_number
+          order by notice.number desc limit 1)
+        """,
+    ),
+    db_rules.on_insert(
+      "silence_follows_first_sending",
+      "consent",
+      """
+        new.notice_number is null or new.accepted_by = 'yes' or new.notice_number = (
+          select min(notice.number) from notice
+          where notice.order_id = new.order_id and notice.line_number = new.line_number
+            and notice.sent_on is not null)
+        """,
+    ),
+    db_rules.drop("consent_matches_latest_notice"),
+    db_rules.on_update(
+      "accepted_notice_was_live",
+      "line",
+      """
+        new.accepted_by not in ('yes', 'silence')
+        or new.accepted_through in (old.accepted_through, old.asked_through, old.pending_through)
+        or (old.own_by = new.accepted_by and new.accepted_through = old.own_through)
+        """,
+    ),
+    db_rules.drop("yes_was_asked_for"),
   ]
 }

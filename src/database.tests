@@ -4,7 +4,7 @@ import server/scenarios
 import server/test_db
 import ./access { Lines }
 import ./scene {
-  Outcome, new_gift_sale, send_units, set_expected, test_keys, with_server, write_directly,
+  Outcome, Sale, new_gift_sale, send_units, set_expected, test_keys, with_server, write_directly,
 }
 
 with scenarios
@@ -17,6 +17,7 @@ test "the database refuses a write that breaks a rule" {
     _ = sale.slip_to("2027-05-01")
     _ = send_units(sale.id, 1, units: 1, key: "a")
     _ = sale.tie(2, to: 1)
+    expect mark_directly(1) is :saved
 
     expect ship_directly("2027-03-11") == :broke("ships_with_consent")
     expect ship_directly("2027-03-10") is :saved
@@ -24,10 +25,10 @@ test "the database refuses a write that breaks a rule" {
       == :broke("shipments_add_up")
     expect write_directly("update line set accepted_through = '2027-04-01' where number = 1")
       == :broke("dates_match_consents")
-    expect accept_directly("2027-06-01", "yes") == :broke("consent_matches_latest_notice")
+    expect accept_directly("2027-06-01", "yes") == :broke("consent_follows_latest_notice")
     expect accept_directly("2027-05-01", "yes", notice: 2)
-      == :broke("consent_matches_latest_notice")
-    expect accept_directly("2027-05-01", "silence") == :broke("consent_matches_latest_notice")
+      == :broke("consent_follows_latest_notice")
+    expect accept_directly("2027-05-01", "silence") == :broke("consent_follows_latest_notice")
     expect accept_directly("2027-05-01", "yes") is :saved
 
     expect write_directly("""
@@ -54,28 +55,43 @@ test "the database only takes a yes to a line's latest notice, while that's stil
     _ = sale.slip_to("2027-05-01")
     _ = sale.slip_to("2027-06-01")
     expect accept_directly("2027-05-01", "yes", notice: 1)
-      == :broke("consent_matches_latest_notice")
+      == :broke("consent_follows_latest_notice")
     expect accept_directly("2027-06-01", "yes", notice: 1)
-      == :broke("consent_matches_latest_notice")
+      == :broke("consent_follows_latest_notice")
 
     // The first notice's date comes back.
     _ = sale.slip_to("2027-05-01")
     expect accept_directly("2027-05-01", "yes", notice: 1)
-      == :broke("consent_matches_latest_notice")
+      == :broke("consent_follows_latest_notice")
 
     // The delay is called off.
     _ = sale.slip_to("2027-03-10")
-    expect accept_directly("2027-05-01", "yes", notice: 3) == :broke("yes_was_asked_for")
+    expect accept_directly("2027-05-01", "yes", notice: 3) == :broke("accepted_notice_was_live")
 
     _ = sale.slip_to("2027-05-01")
     expect accept_directly("2027-05-01", "yes", notice: 4) is :saved
   })
 }
 
+test "the database only takes silence for the first notice that was sent" {
+  was_first_sent = each(false, true)
+  with_server(() => {
+    sale = new_gift_sale()
+    for date in ["2027-05-01", "2027-03-20"] { _ = sale.slip_to(date) }
+    refused = Outcome.broke("silence_follows_first_sending")
+    expect accept_directly("2027-03-20", "silence", notice: 2) == refused
+
+    expect mark_directly(2) is :saved
+    if was_first_sent { expect mark_directly(1) is :saved }
+    expect accept_directly("2027-03-20", "silence", notice: 2)
+      == if was_first_sent { refused } else { :saved }
+  })
+}
+
 test "the database only takes a tie's consent for the date that's accepted for its gift" {
   with_server(() => {
     sale = new_gift_sale()
-    _ = sale.slip_to("2027-03-20")
+    _ = sale.send_slip("2027-03-20")
     _ = sale.slip_to("2027-05-01")
     expect tie_directly("2027-03-20", gift: none) == :broke("tie_follows_gift")
     for date in ["2027-03-19", "2027-03-21", "2027-05-01"] {
@@ -98,7 +114,7 @@ test "the database only takes a tie's consent for the date that's accepted for i
 test "the database keeps what was promised, accepted and shipped" {
   with_server(() => {
     sale = new_gift_sale()
-    _ = sale.slip_to("2027-03-20")
+    _ = sale.send_slip("2027-03-20")
     _ = send_units(sale.id, 1, units: 1, key: "a")
 
     terms: List<sql.Fragment<Lines>> = [
@@ -130,10 +146,14 @@ test "the database keeps what was promised, accepted and shipped" {
       update consent set accepted_through = '2027-06-01'
       """)
       == :broke("consent_is_final")
-    expect write_directly("update notice set expected_on = '2027-06-01'")
+    _ = sale.slip_to("2027-05-01")
+    for number in [1, 2] {
+      expect write_directly("update notice set expected_on = '2027-06-01' where number = {number}")
+        == :broke("notice_is_only_marked")
+    }
+
+    expect write_directly("update notice set sent_on = null where number = 1")
       == :broke("notice_is_only_marked")
-    expect write_directly("update notice set sent_on = '2027-03-01'") is :saved
-    expect write_directly("update notice set sent_on = null") == :broke("notice_is_only_marked")
     expect write_directly("update shipment set shipped_on = '2027-06-01'")
       == :broke("shipment_is_final")
   })
@@ -142,7 +162,7 @@ test "the database keeps what was promised, accepted and shipped" {
 test "the database only lets untying move a date back, and not past a shipment" {
   with_server(() => {
     sale = new_gift_sale()
-    _ = sale.slip_to("2027-04-01")
+    _ = sale.send_slip("2027-04-01")
     _ = sale.tie(2, to: 1)
     expect untie_directly("2027-03-25", gift: 1) == :broke("only_untying_moves_date_back")
     expect untie_directly("2027-03-25", own: "2027-03-20") == :broke("dates_match_consents")
@@ -167,8 +187,8 @@ test "the database only lets untying move a date back, and not past a shipment" 
 test "the database doesn't let untying take away a date that was accepted for the line itself" {
   with_server(() => {
     sale = new_gift_sale()
-    _ = set_expected(sale.product_id + 1, "2027-03-20")
-    _ = sale.slip_to("2027-04-01")
+    _ = Sale { ..copy sale, product_id: sale.product_id + 1 }.send_slip("2027-03-20")
+    _ = sale.send_slip("2027-04-01")
     _ = sale.tie(2, to: 1)
     expect write_directly("""
       with gone as (delete from consent where line_number = 2)
@@ -213,6 +233,10 @@ fn untie_directly(date: Str, gift: Int? = none, own: Str = "2027-03-15") -> Outc
     """)
 }
 
+fn mark_directly(notice: Int) -> Outcome {
+  write_directly("update notice set sent_on = '2027-03-01' where number = {notice}")
+}
+
 fn ship_directly(date: Str) -> Outcome {
   write_directly("""
     with counted as (update line set shipped = shipped + 1 where number = 1)
@@ -225,7 +249,7 @@ fn accept_directly(date: Str, basis: Str, notice: Int = 1) -> Outcome {
   write_directly("""
     with moved as (
       update line set accepted_through = {date}::text::date, accepted_by = {basis},
-        asked_through = null
+        asked_through = null, pending_through = null
       where number = 1),
     followed as (update line set gift_deadline = {date}::text::date where gift = 1)
     insert into consent (order_id, line_number, accepted_through, accepted_by, notice_number)

@@ -190,7 +190,7 @@ fn save(
       notices = access.notices_to_write(edit tx, reach, order_id)
       tx.execute("""
         insert into {notices} (line_number, number, expected_on, needs_yes, issued_on)
-        values ({number}, {now.notice_count}, {now.asked_through else now.accepted_through},
+        values ({number}, {now.notice_count}, {now.proposed_date()},
           {now.asked_through is not none}, {today})
         """)
     }

@@ -145,6 +145,8 @@ fn play(steps: List<Step>) {
   })
 }
 
+const mark = Action.mark(is_stale: false)
+
 // Each round is a step of any kind and then an action, since actions have the most cases.
 type Rounds = List<(Step, model.OrderIndex, model.LineIndex, Action)> where it.size <= 14
 
@@ -152,7 +154,14 @@ type Rounds = List<(Step, model.OrderIndex, model.LineIndex, Action)> where it.s
 test "the server agrees with a plain model" (rounds: Rounds, begins_tied: Bool) {
   set_time_limit(5m)
   var steps: List<Step> = if begins_tied {
-    [:expect_in(0, 5), :act(0, 1, :tie(0)), :act(1, 0, :tie(1)), :expect_in(0, 9)]
+    [
+      :expect_in(0, 5),
+      :act(0, 0, mark),
+      :act(1, 1, mark),
+      :act(0, 1, :tie(0)),
+      :act(1, 0, :tie(1)),
+      :expect_in(0, 9),
+    ]
   } else {
     []
   }
@@ -185,6 +194,7 @@ test "the server agrees with the model through a rush that generated steps seldo
   play([
     // One slip is short for Ann's line, long for one of Bo's, and no delay for his other.
     :expect_in(0, 6),
+    :act(0, 0, mark),
     :act(1, 0, :tie(1)),
     :act(0, 1, :tie(0)),
     :pass(1),
@@ -196,6 +206,7 @@ test "the server agrees with the model through a rush that generated steps seldo
 
     // The accessories have delays of their own, and the gift's yes closes Ann's.
     :expect_in(1, 8),
+    :act(2, 1, mark),
     :act(0, 0, :accept(is_stale: false)),
     :expect_in(1, 12),
     :act(1, 0, :accept(is_stale: false)),
@@ -224,7 +235,7 @@ test "whatever fails, a delay gets one notice, and a cancel one refund for each 
   set_time_limit(5m)
   with_server(() => {
     sale = new_gift_sale()
-    _ = sale.slip_to("2027-03-20")
+    _ = sale.send_slip("2027-03-20")
     _ = sale.tie(2, to: 1)
     simulate(() => {
       _ = set_expected(sale.product_id, "2027-05-01")

@@ -46,7 +46,7 @@ pub type Step =
 
 // ## A line
 
-data Notice { day: Int, issued: Int, needs_yes: Bool, is_accepted: Bool, sent: Int? = none }
+data Notice { day: Int, issued: Int, needs_yes: Bool, accepted_by: Text? = none, sent: Int? = none }
 data Refund { units: Int, reason: Text, due: Int }
 
 pub data ModelLine {
@@ -56,7 +56,7 @@ pub data ModelLine {
   last_day: Int,
   agreed_by: Text = "promise",
   notices: List<Notice> = [],
-  is_asking: Bool = false,
+  is_live: Bool = false,
   shipped: Int = 0,
   refund: Refund? = none,
   gift: Int? = none,
@@ -66,10 +66,15 @@ fn ModelLine.left(self) -> Int {
   if @refund is none { quantity - @shipped } else { 0 }
 }
 
+// The day in its live notice.
+fn ModelLine.proposed(self) -> Int? {
+  latest = try @notices.last()
+  if @is_live and @left() > 0 and latest.day > @last_day { latest.day } else { none }
+}
+
 // The day that it needs a yes for.
 fn ModelLine.asked(self) -> Int? {
-  latest = try @notices.last()
-  if @is_asking and @left() > 0 and latest.day > @last_day { latest.day } else { none }
+  if (try @notices.last()).needs_yes { @proposed() } else { none }
 }
 
 fn ModelLine.agree(edit self, day: Int, by: Str) {
@@ -82,9 +87,7 @@ fn ModelLine.agree(edit self, day: Int, by: Str) {
 fn ModelLine.own_day(self) -> (Int, Text) {
   var days: List<(Int, Text)> = [(@promised, "promise")]
   for notice in @notices {
-    if notice.is_accepted {
-      days.push((notice.day, if notice.needs_yes { "yes" } else { "silence" }))
-    }
+    if notice.accepted_by is some(by) { days.push((notice.day, by)) }
   }
 
   days.max() else panic("it has a promised day")
@@ -93,25 +96,25 @@ fn ModelLine.own_day(self) -> (Int, Text) {
 fn ModelLine.leave_gift(edit self, today: Int) {
   if @gift is none { return }
   (own, by) = @own_day()
-  @is_asking = @asked() is not none  // A notice that the tie closed stays closed.
+  @is_live = @proposed() is not none  // A notice that the tie closed stays closed.
   @gift = none
   @last_day = min(@last_day, max(own, today + 7))
   @agreed_by = if @last_day == own { by } else { "tie" }
 }
 
 fn ModelLine.hear(edit self, day: Int, today: Int) {
-  if @left() == 0 or @asked() == some(day) { return }
-  @is_asking = day > @last_day
-  if not @is_asking { return }
+  if @left() == 0 or @proposed() == some(day) { return }
+  @is_live = day > @last_day
+  if not @is_live { return }
 
-  is_silent = @notices.is_empty() and @agreed_by == "promise" and day - @promised <= short_delay
-  @notices.push(Notice { day, issued: today, needs_yes: not is_silent, is_accepted: is_silent })
-  if is_silent { @agree(day, "silence") }
+  is_first = @notices.all(notice => notice.sent is none and notice.accepted_by is none)
+  is_silent = is_first and @last_day == @promised and day - @promised <= short_delay
+  @notices.push(Notice { day, issued: today, needs_yes: not is_silent })
 }
 
 fn ModelLine.can_mark(self, is_stale: Bool) -> Bool {
   notice = @notices[@notices.size - if is_stale { 2 } else { 1 }]
-  notice.sent is not none or (not is_stale and @asked() is not none)
+  notice.sent is not none or (not is_stale and @proposed() is not none)
 }
 
 fn ModelLine.cancel(edit self, reason: Str, today: Int) {
@@ -162,7 +165,7 @@ fn Order.act(edit self, at: Int, action: Action, today: Int) {
     :cancel(by_staff) =>
       @lines[at].cancel(if by_staff { "shop_canceled" } else { "customer_asked" }, today)
     :mark(is_stale) => if not is_stale { @mark(at, today) }
-    :accept(_) => @accept(at)
+    :accept(_) => @accept(at, "yes")
     :tie(gift) => {
       if @lines[at].gift == some(gift) { return }
       day = @lines[gift].last_day
@@ -176,13 +179,15 @@ fn Order.act(edit self, at: Int, action: Action, today: Int) {
 
 fn Order.mark(edit self, at: Int, today: Int) {
   edit notice = @lines[at].notices[@lines[at].notices.size - 1]
-  if notice.sent is none { notice.sent = today }
+  if notice.sent is not none { return }
+  notice.sent = today
+  if not notice.needs_yes { @accept(at, "silence") }
 }
 
-fn Order.accept(edit self, at: Int) {
-  day = @lines[at].asked() else return
-  @lines[at].notices[@lines[at].notices.size - 1].is_accepted = true
-  @lines[at].agree(day, "yes")
+fn Order.accept(edit self, at: Int, by: Str) {
+  day = @lines[at].proposed() else return
+  @lines[at].notices[@lines[at].notices.size - 1].accepted_by = by
+  @lines[at].agree(day, by)
   for edit line in @lines {
     if line.gift == some(at) { line.agree(day, "tie") }
   }
@@ -310,7 +315,7 @@ pub fn Order.shown_notices(self, order_id: Int) -> List<ShownNotice> {
   var shown = List<ShownNotice>()
   for at, line in @lines {
     for i, notice in line.notices {
-      is_open = i == line.notices.size - 1 and line.asked() is not none
+      is_live = i == line.notices.size - 1 and line.proposed() is not none
       shown.push(ShownNotice {
         order_id,
         line_number: at + 1,
@@ -319,14 +324,14 @@ pub fn Order.shown_notices(self, order_id: Int) -> List<ShownNotice> {
         needs_yes: notice.needs_yes,
         issued_on: date_of(notice.issued),
         sent_on: notice.sent.map(day => date_of(day)),
-        status: if notice.is_accepted {
+        status: if notice.accepted_by is not none {
           "accepted"
-        } else if is_open {
-          "needs_answer"
+        } else if is_live {
+          if notice.needs_yes { "needs_answer" } else { "pending" }
         } else {
           "closed"
         },
-        answer_by: if is_open { @shown_deadline(at) } else { none },
+        answer_by: if is_live and notice.needs_yes { @shown_deadline(at) } else { none },
       })
     }
   }

@@ -17,8 +17,8 @@ pub fn add_routes(edit router: http.Router<Text>) {
   router.change("POST /notices/:id/accept", accept)
 }
 
-// A notice is closed if it was never accepted, and no longer asks anything.
-type Status = needs_answer | accepted | closed
+// The first two are live. A notice is closed if it was never accepted, and no longer can be.
+type Status = pending | needs_answer | accepted | closed
 Status is Json
 Status is Row
 
@@ -40,17 +40,18 @@ fn notices(reach: Reach) -> sql.Rows<Notice> {
     select notice.*,
       case
         when consent.id is not null then 'accepted'
-        when line.number is not null then 'needs_answer'
+        when line.pending_through is not null then 'pending'
+        when line.asked_through is not null then 'needs_answer'
         else 'closed'
       end as status,
-      {ledger.deadline} as answer_by
+      case when line.asked_through is not null then {ledger.deadline} end as answer_by
     from {access.notices(reach)}
     left join {access.consents(reach)}
       on consent.order_id = notice.order_id and consent.line_number = notice.line_number
       and consent.notice_number = notice.number
     left join {access.lines(reach)}
       on line.order_id = notice.order_id and line.number = notice.line_number
-      and line.notice_count = notice.number and line.asked_through is not null
+      and line.notice_count = notice.number
     """
 }
 

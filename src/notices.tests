@@ -4,8 +4,8 @@ import tasks
 import server/scenarios { wait }
 import ./model { date_of }
 import ./scene {
-  Item, add_person, begin_day, new_product, new_sale, new_train_sale, place, send_units,
-  set_expected, staff, test_keys, with_server,
+  Item, accepted_date, add_person, begin_day, new_product, new_sale, new_train_sale, place,
+  send_units, set_expected, staff, test_keys, with_server, worklist,
 }
 
 with scenarios
@@ -14,7 +14,7 @@ with Keys, keys.KeyChecks = test_keys()
 test "silence accepts a short first delay, and a second one runs out without a yes" {
   with_server(() => {
     sale = new_sale()
-    expect sale.slip_to("2027-04-09").text_at("lines.0.accepted_by") == "silence"
+    expect sale.send_slip("2027-04-09").text_at("lines.0.accepted_by") == "silence"
     expect sale.slip_to("2027-04-10").text_at("lines.0.asked_through") == "2027-04-10"
     expect sale.notice_statuses() == ["accepted", "needs_answer"]
     expect sale.customer.get("/notices").text_at("items.1.answer_by") == "2027-04-09"
@@ -32,8 +32,8 @@ test "silence accepts a short first delay, and a second one runs out without a y
 test "the shop says how long a short delay is" {
   with_server(settings: ["SHORT_DELAY_DAYS=7"], () => {
     (ann, bo) = (new_sale("ann"), new_sale("bo"))
-    expect ann.slip_to("2027-03-17").text_at("lines.0.accepted_through") == "2027-03-17"
-    expect bo.slip_to("2027-03-18").text_at("lines.0.accepted_through") == "2027-03-10"
+    expect ann.send_slip("2027-03-17").text_at("lines.0.accepted_through") == "2027-03-17"
+    expect bo.send_slip("2027-03-18").text_at("lines.0.accepted_through") == "2027-03-10"
   })
 }
 
@@ -161,10 +161,10 @@ test "only staff mark a notice as sent, and marking it again changes nothing" {
 type Ending = accepted | replaced | called_off | shipped | canceled | ran_out
 
 test "an unsent notice can't be marked once it's accepted or closed, even if its review is late" {
-  ending = each(Ending.all)
+  (ending, day) = (each(Ending.all), each(20, 60))
   with_server(() => {
     sale = new_train_sale()
-    _ = sale.slip_to(date_of(60))
+    _ = sale.slip_to(date_of(day))
     match ending {
       :accepted => _ = sale.accept(0)
       :replaced => _ = set_expected(sale.product_id, date_of(61))
@@ -184,12 +184,96 @@ test "an unsent notice can't be marked once it's accepted or closed, even if its
 }
 
 test "staff who mark one notice at the same time both get it" {
+  day = each(20, 60)
   with_server(() => {
     sale = new_train_sale()
-    _ = sale.slip_to(date_of(60))
+    _ = sale.slip_to(date_of(day))
     path = "{sale.notice_path(0)}/sent"
     replies = simulate(only: [], () => tasks.map_index(2, _ => staff().put(path, "")))
     expect replies[0].text_at("sent_on") == date_of(0) and replies[1].body == replies[0].body
+  })
+}
+
+// ## Silence
+
+test "a short first delay is pending until it's marked, and then silence accepts it" {
+  with_server(() => {
+    sale = new_train_sale()
+    order = sale.slip_to(date_of(20))
+    expect accepted_date(order, 1) == (date_of(5), "promise")
+      and not order.contains("asked_through")
+    expect sale.notice_statuses() == ["pending"] and worklist("needs-answer").is_empty()
+    expect not sale.customer.get("/notices").contains("answer_by")
+
+    begin_day(date_of(2))
+    expect sale.mark(0).text_at("status") == "accepted"
+    expect accepted_date(sale.show(), 1) == (date_of(20), "silence")
+    begin_day(date_of(3))
+    expect sale.mark(0).text_at("sent_on") == date_of(2)
+
+    begin_day(date_of(20))
+    _ = sale.slip_to(date_of(22))
+    expect sale.mark(1).text_at("status") == "needs_answer"
+  })
+}
+
+test "a line runs out if nobody marks its pending notice" {
+  with_server(() => {
+    sale = new_train_sale()
+    _ = sale.slip_to(date_of(20))
+    begin_day(date_of(6))
+    wait(2s)
+    expect sale.show().int_at("lines.0.refunded_cents") == 7500
+    expect sale.mark(0).text_at("code") == "nothing_to_send"
+  })
+}
+
+test "a typo that's corrected before it's sent doesn't use up the silent delay" {
+  with_server(() => {
+    sale = new_train_sale()
+    for day in [370, 6] { _ = sale.slip_to(date_of(day)) }
+    expect sale.notice_statuses() == ["closed", "pending"]
+    expect sale.mark(0).text_at("code") == "nothing_to_send"
+    expect sale.mark(1).status() == 200
+    expect accepted_date(sale.show(), 1) == (date_of(6), "silence")
+  })
+}
+
+test "silence or a yes to a gift's pending notice covers its accessory" {
+  basis = each("silence", "yes")
+  with_server(() => {
+    sale = new_train_sale(track_on: 8)
+    _ = sale.slip_to(date_of(20))
+    expect sale.tie(2, to: 1).text_at("lines.1.deadline") == date_of(5)
+
+    if basis == "yes" {
+      expect sale.accept(0).status() == 200 and sale.mark(0).text_at("code") == "nothing_to_send"
+    } else {
+      expect sale.mark(0).status() == 200
+    }
+
+    expect accepted_date(sale.show(), 1) == (date_of(20), basis)
+    expect accepted_date(sale.show(), 2) == (date_of(20), "tie")
+  })
+}
+
+test "a mark that races a correction has silence accept just the notice that was marked" {
+  with_server(() => {
+    sale = new_train_sale()
+    _ = sale.slip_to(date_of(20))
+    path = "{sale.notice_path(0)}/sent"
+    replies = simulate(only: [], () => tasks.map_index(2, i => {
+      if i == 0 { staff().put(path, "") } else { set_expected(sale.product_id, date_of(25)) }
+    }))
+
+    wait(2s)
+    if replies[0].status() == 200 {
+      expect sale.notice_statuses() == ["accepted", "needs_answer"]
+      expect accepted_date(sale.show(), 1) == (date_of(20), "silence")
+    } else {
+      expect sale.notice_statuses() == ["closed", "pending"]
+      expect accepted_date(sale.show(), 1) == (date_of(5), "promise")
+    }
   })
 }
 

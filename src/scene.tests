@@ -105,6 +105,13 @@ pub fn Sale.slip_to(self, date: Str) -> Reply {
   @show()
 }
 
+// Like `slip_to`, and then staff mark the order's latest notice as sent.
+pub fn Sale.send_slip(self, date: Str) -> Reply {
+  _ = @slip_to(date)
+  expect @mark(@notice_statuses().size - 1).status() == 200
+  @show()
+}
+
 pub fn Sale.notice_statuses(self) -> List<Text> {
   notices = @customer.get("/notices?order_id={@id}")
   List.filled_by(notices.int_at("items.size"), i => notices.text_at("items.{i}.status"))
@@ -150,6 +157,12 @@ pub fn begin_day(date: Str, after: Duration = 9h) {
   scenarios.kill()
   scenarios.wait(start + after - Clock.now())
   scenarios.start([])
+}
+
+// Returns a line's accepted date and its basis.
+pub fn accepted_date(order: Reply, number: Int) -> (Text, Text) {
+  line = "lines.{number - 1}"
+  (order.text_at("{line}.accepted_through"), order.text_at("{line}.accepted_by"))
 }
 
 // Returns each listed line's order and number.

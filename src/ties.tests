@@ -93,6 +93,7 @@ fn new_long_wait() -> Sale {
   slip(gift, 200)
   expect sale.accept(0).status() == 200
   slip(other_gift, 20)
+  expect sale.mark(1).status() == 200
   sale
 }
 
@@ -160,11 +161,25 @@ test "an accessory that's back on its promised date can have its one silent dela
     slip(accessory, day)
     expect accessory_notices(sale).is_empty()
 
+    expect accepted(sale.untie(accessory)) == (date_of(10), "promise")
+    expect accessory_notices(sale) == ["pending"] and sale.mark(2).status() == 200
+
     for _ in 0..2 {
       expect accepted(sale.untie(accessory)) == (date_of(day), "silence")
       expect accessory_notices(sale) == ["accepted"]
       expect accepted(sale.tie(accessory, to: gift)) == (date_of(200), "tie")
     }
+  })
+}
+
+test "a tie closes a pending notice, and untying issues another that silence can accept" {
+  with_server(() => {
+    sale = new_long_wait()
+    slip(accessory, 25)
+    _ = sale.tie(accessory, to: gift)
+    _ = sale.untie(accessory)
+    expect accessory_notices(sale) == ["closed", "pending"] and sale.mark(3).status() == 200
+    expect accepted(sale.show()) == (date_of(25), "silence")
   })
 }
 

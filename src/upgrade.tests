@@ -2,12 +2,12 @@
 import keys
 import sql
 import server/db { Schema }
-import server/scenarios { Reply }
+import server/scenarios
 import server/test_db
 import ./database
 import ./main
 import ./model { date_of }
-import ./scene { Sale, begin_day, staff, test_keys, with_token, worklist }
+import ./scene { Sale, accepted_date, begin_day, staff, test_keys, with_token, worklist }
 
 with scenarios
 with Keys, keys.KeyChecks = test_keys()
@@ -67,28 +67,23 @@ fn with_old_order(then: [Sql] = [], scene: fn(Sale)) {
   })
 }
 
-fn accepted(order: Reply, number: Int) -> (Text, Text) {
-  line = "lines.{number - 1}"
-  (order.text_at("{line}.accepted_through"), order.text_at("{line}.accepted_by"))
-}
-
 test "an upgrade moves no date, and untying an older tie gives the line's own date back" {
   with_old_order(sale => {
     for number in 2..=6 {
-      expect accepted(sale.show(), number) == ("2027-09-01", "tie")
+      expect accepted_date(sale.show(), number) == ("2027-09-01", "tie")
     }
 
-    expect accepted(sale.untie(2), 2) == ("2027-03-11", "promise")
-    expect accepted(sale.untie(3), 3) == ("2027-03-20", "silence")
-    expect accepted(sale.untie(4), 4) == ("2027-05-01", "yes")
+    expect accepted_date(sale.untie(2), 2) == ("2027-03-11", "promise")
+    expect accepted_date(sale.untie(3), 3) == ("2027-03-20", "silence")
+    expect accepted_date(sale.untie(4), 4) == ("2027-05-01", "yes")
   })
 }
 
 test "a line that was untied before the upgrade keeps its date, until it's tied and untied again" {
   with_old_order(sale => {
-    expect accepted(sale.untie(5), 5) == ("2027-09-01", "tie")
-    expect accepted(sale.tie(5, to: 1), 5) == ("2027-09-01", "tie")
-    expect accepted(sale.untie(5), 5) == ("2027-03-11", "promise")
+    expect accepted_date(sale.untie(5), 5) == ("2027-09-01", "tie")
+    expect accepted_date(sale.tie(5, to: 1), 5) == ("2027-09-01", "tie")
+    expect accepted_date(sale.untie(5), 5) == ("2027-03-11", "promise")
   })
 }
 
@@ -140,7 +135,7 @@ test "an older notice counts as sent when it was issued, and gives no time" {
     expect notices.text_at("items.0.sent_on") == "2027-02-27"
     expect notices.text_at("items.1.sent_on") == "2027-02-28"
 
-    expect accepted(sale.slip_to(date_of(21)), 1) == (date_of(20), "silence")
+    expect accepted_date(sale.slip_to(date_of(21)), 1) == (date_of(20), "silence")
     expect sale.notice_statuses() == ["accepted", "needs_answer", "needs_answer"]
 
     begin_day(date_of(4))

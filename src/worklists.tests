@@ -35,7 +35,7 @@ test "a line moves from list to list" {
 test "an accessory isn't listed to ship before its gift" {
   with_server(() => {
     sale = new_gift_sale()
-    _ = sale.slip_to("2027-03-20")
+    _ = sale.send_slip("2027-03-20")
     _ = sale.tie(2, to: 1)
     expect worklist("may-ship") == [(sale.id, 1)]
     _ = send_units(sale.id, 1, units: 3, key: "a")
