@@ -12,8 +12,13 @@ spec fn has_units_left(line: Line) -> Bool {
   line.canceled_for is none and line.shipped < line.quantity
 }
 
+spec fn is_held_through(line: Line, day: Date) -> Bool {
+  line.held_through is some(held) and day <= held
+}
+
+// It hasn't run out, though it may be on hold.
 spec fn is_live(line: Line, today: Date) -> Bool {
-  has_units_left(line) and today <= line.accepted_through
+  has_units_left(line) and (today <= line.accepted_through or is_held_through(line, today))
 }
 
 spec fn is_live_at(lines: Lines, number: Int, today: Date) -> Bool {
@@ -21,21 +26,26 @@ spec fn is_live_at(lines: Lines, number: Int, today: Date) -> Bool {
 }
 
 spec fn is_overdue(line: Line, today: Date) -> Bool {
-  has_units_left(line) and today > line.accepted_through
+  has_units_left(line) and not is_live(line, today)
 }
 
 spec fn gift_is_overdue(lines: Lines, line: Line, today: Date) -> Bool {
   line.gift is some(number) and lines.get(number) is some(gift) and is_overdue(gift, today)
 }
 
-// No line is lost or added, what was bought stays the same, no line's own date moves back, and a
-// line that's shipped or canceled is final.
+spec fn has_as_much_time(line: Line, other: Line) -> Bool {
+  if other.held_through is some(held) { is_held_through(line, held) } else { true }
+}
+
+// No line is lost or added, what was bought stays the same, no line's own date or time to answer
+// moves back, and a line that's shipped or canceled is final.
 spec fn keeps_terms(before: Lines, after: Lines) -> Bool {
   (every n, _ in after { before.has(n) }) and every n, was in before {
     after.get(n) is some(now)
       and (now.number, now.product_id, now.quantity, now.unit_cents, now.promised_on)
         == (was.number, was.product_id, was.quantity, was.unit_cents, was.promised_on)
       and now.own_date() >= was.own_date()
+      and has_as_much_time(now, was)
       and (has_units_left(was) or now == was)
   }
 }
@@ -50,8 +60,29 @@ spec fn ties_hold(lines: Lines) -> Bool {
         and gift.gift is none
         and gift.notice_count > 0
         and gift.accepted_through <= line.accepted_through
+        and has_as_much_time(line, gift)
     }
   }
+}
+
+// No time to answer ends more than a week after its line's accepted date, or after today.
+spec fn times_are_short(lines: Lines, today: Date) -> Bool {
+  every _, line in lines {
+    if line.held_through is some(held) {
+      held.day_number() <= min(line.accepted_through.day_number(), today.day_number()) + 7
+    }
+  }
+}
+
+// The number of the last day that sending a line's notice today gives, if that needs a yes.
+spec fn time_given(line: Line, asked: Date, today: Date) -> Int {
+  min(min(today.day_number() + 7, line.accepted_through.day_number() + 7), asked.day_number())
+}
+
+// Its time to answer ends on the day with this number, unless it already went on for longer.
+spec fn is_given_time(was: Line, now: Line, day: Int) -> Bool {
+  now.held_through is some(held)
+    and held.day_number() == max(day, was.held_through?.day_number() else day)
 }
 
 // The number of the last notice that was sent for a line, or 0 if none was.
@@ -68,7 +99,7 @@ spec fn waits_for_gift(lines: Lines, line: Line) -> Bool {
   line.gift is some(number) and not (lines.get(number) is some(gift) and gift.shipped > 0)
 }
 
-// A gift is another line that may still ship and has been delayed, and ties don't chain.
+// A gift is another line that hasn't run out and has been delayed, and ties don't chain.
 spec fn may_tie(lines: Lines, number: Int, gift_number: Int, today: Date) -> Bool {
   gift_number != number
     and lines.get(gift_number) is some(gift)
@@ -113,6 +144,7 @@ pub fn caught_up(lines: Lines, expected: Map<Int, Date>, today: Date, policy: Po
   claim never panics except [no_such_row, consent.too_many_notices]
   claim keeps_terms(lines, result)
   claim if ties_hold(lines) { ties_hold(result) }
+  claim if times_are_short(lines, today) { times_are_short(result, today) }
 
   // No tie is made or ended without the customer.
   claim every n, was in lines { result[n].gift == was.gift }
@@ -131,11 +163,12 @@ pub fn caught_up(lines: Lines, expected: Map<Int, Date>, today: Date, policy: Po
     }
   }
 
-  // No notice is sent or accepted by itself.
+  // No notice is sent or accepted by itself, and none gives time until it's sent.
   claim every n, was in lines {
     last_sent(result[n]) == last_sent(was)
       and result[n].accepted_through == was.accepted_through
       and result[n].accepted_by == was.accepted_by
+      and result[n].held_through == was.held_through
       and keeps_own_date(was, result[n])
   }
 
@@ -222,29 +255,29 @@ pub fn deadline(lines: Lines, line: Line) -> Date? {
   claim (result is not none) == has_units_left(line)
 
   if not line.is_open() { return none }
-  gift_date = gift_deadline(lines, line) else return line.accepted_through
-  min(line.accepted_through, gift_date)
+  gift_date = gift_deadline(lines, line) else return line.last_day()
+  min(line.last_day(), gift_date)
 }
 
-// Returns the accepted date of a line's gift, while both are open.
+// Returns the last day of a line's gift, while both are open.
 pub fn gift_deadline(lines: Lines, line: Line) -> Date? {
   if not line.is_open() { return none }
   gift = gift_line(lines, try line.gift)
-  if gift.is_open() { gift.accepted_through } else { none }
+  if gift.is_open() { gift.last_day() } else { none }
 }
 
-// Returns the earliest date that's been accepted for an open line.
+// Returns the earliest last day of an open line.
 pub fn next_deadline(lines: Lines) -> Date? {
   claim every _, line in lines {
-    if has_units_left(line) { result is some(date) and date <= line.accepted_through }
+    if has_units_left(line) { result is some(date) and date <= line.last_day() }
   }
 
   // An earlier date would have the order reviewed again and again, with nothing to do.
   claim if result is some(date) {
-    any _, line in lines { has_units_left(line) and line.accepted_through == date }
+    any _, line in lines { has_units_left(line) and line.last_day() == date }
   }
 
-  lines.values().filter(line => line.is_open()).map(line => line.accepted_through).min()
+  lines.values().filter(line => line.is_open()).map(line => line.last_day()).min()
 }
 
 // ## What people do
@@ -262,6 +295,9 @@ pub fn after(lines: Lines, number: Int, action: Action, today: Date) -> Lines {
   claim never panics except [no_such_row]
   claim if succeeds { keeps_terms(lines, result) }
   claim if succeeds and ties_hold(lines) { ties_hold(result) }
+  claim if succeeds and ties_hold(lines) and times_are_short(lines, today) {
+    times_are_short(result, today)
+  }
 
   // No action issues a notice, so an old one can't become the latest again.
   claim if succeeds {
@@ -283,7 +319,7 @@ pub fn after(lines: Lines, number: Int, action: Action, today: Date) -> Lines {
   // that date later, and only a cancel refunds anything.
   claim if succeeds {
     every n, was in lines {
-      (result[n].shipped == was.shipped or (action is :ship(_) and is_live(was, today)))
+      (result[n].shipped == was.shipped or (action is :ship(_) and today <= was.accepted_through))
         and (result[n].accepted_through <= was.accepted_through
           or accepted_by_action(lines[number], action) is not none
           or action is :tie(_))
@@ -330,10 +366,11 @@ pub fn after(lines: Lines, number: Int, action: Action, today: Date) -> Lines {
     }
   }
 
-  // A line that may still ship can send any of its units that are left, unless it waits for a gift.
+  // A line can send any of its units that are left, unless it's on hold or waits for a gift.
   claim if action is :ship(units) {
     succeeds
       == (is_live_at(lines, number, today)
+        and today <= lines[number].accepted_through
         and lines[number].shipped + units <= lines[number].quantity
         and not waits_for_gift(lines, lines[number]))
   }
@@ -370,6 +407,29 @@ pub fn after(lines: Lines, number: Int, action: Action, today: Date) -> Lines {
     }
   }
 
+  // Sending a notice that needs a yes gives time to its line and its open accessories, and a new
+  // accessory gets its gift's. Nothing else changes a time to answer.
+  claim if succeeds {
+    every n, was in lines {
+      if action is :mark_sent(_) and lines[number].asked_through is some(asked) and n == number {
+        is_given_time(was, result[n], time_given(was, asked, today))
+      } else if action is :mark_sent(_)
+          and lines[number].asked_through is not none
+          and has_units_left(was)
+          and was.gift == some(number) {
+        result[number].held_through is some(held)
+          and is_given_time(was, result[n], held.day_number())
+      } else if action is :tie(gift)
+          and n == number
+          and was.gift != some(gift)
+          and lines[gift].held_through is some(held) {
+        is_given_time(was, result[n], held.day_number())
+      } else {
+        result[n].held_through == was.held_through
+      }
+    }
+  }
+
   // Silence only accepts a notice as it's marked, and only if it's the line's first to be sent.
   claim if succeeds {
     every n, was in lines {
@@ -390,7 +450,7 @@ pub fn after(lines: Lines, number: Int, action: Action, today: Date) -> Lines {
     }
   }
 
-  // A yes to the latest notice is never refused while the line may ship.
+  // A yes to the latest notice is never refused until the line runs out.
   claim if action is :accept(notice) {
     succeeds == (is_live_at(lines, number, today) and notice == lines[number].notice_count)
   }
@@ -413,7 +473,7 @@ pub fn after(lines: Lines, number: Int, action: Action, today: Date) -> Lines {
     }
   }
 
-  // A line that may still ship can be tied to any line that can be its gift, and can be untied.
+  // A line that hasn't run out can be tied to any line that can be its gift, and can be untied.
   claim if action is :tie(gift) {
     succeeds == (is_live_at(lines, number, today) and may_tie(lines, number, gift, today))
   }
@@ -451,7 +511,7 @@ pub fn after(lines: Lines, number: Int, action: Action, today: Date) -> Lines {
       == max(last_day_if_untied(lines[number], today), lines[gift].accepted_through.day_number())
   }
 
-  // A cancel is never refused while the line may ship. It refunds exactly the unshipped units of
+  // A cancel is never refused until the line runs out. It refunds exactly the unshipped units of
   // the line and its accessories.
   claim if action is :cancel(_) { succeeds == is_live_at(lines, number, today) }
 
@@ -492,6 +552,7 @@ fn after_shipment(lines: Lines, number: Int, units: Units, today: Date) -> Lines
   require lines.has(number)
 
   line = lines[number]
+  line.check_may_ship(today)
   if line.gift is some(gift) and gift_line(lines, gift).shipped == 0 { fail Refusal.waits_for_gift }
   replacing(lines, number, line.shipping(units, today))
 }
@@ -507,8 +568,11 @@ fn after_sending(lines: Lines, number: Int, notice: Int, today: Date) -> Lines {
   require lines.has(number)
 
   sent = lines[number].sending(notice, today)
-  if lines[number].pending_through is none { return replacing(lines, number, sent) }
-  covering_accessories(lines, number, sent)
+  if lines[number].pending_through is not none { return covering_accessories(lines, number, sent) }
+  map_lines(lines, (n, line) => {
+    if n == number { return sent }
+    if line.gift == some(number) { line.holding_through(sent.held_through) } else { line }
+  })
 }
 
 fn after_yes(lines: Lines, number: Int, notice: Int, today: Date) -> Lines {
@@ -539,7 +603,7 @@ fn after_tie(lines: Lines, number: Int, gift_number: Int, today: Date) -> Lines 
   if gift.notice_count == 0 { fail Refusal.gift_not_delayed }
   if lines[number].gift == some(gift_number) { return lines }
 
-  accessory = lines[number].untied(today).tied_to(gift_number)
+  accessory = lines[number].untied(today).tied_to(gift_number).holding_through(gift.held_through)
   replacing(lines, number, accessory.waiting_through(gift.accepted_through))
 }
 
@@ -674,6 +738,25 @@ pub proof fn deadline_holds(
       and after(lines, acted_on, action, today) returns now
       and deadline(now, now[number]) is some(date) {
     date >= shown
+  }
+}
+
+// However often it has slipped, my line isn't left open over a week after my last accepted date.
+// A new order's times are short, since it has none, and each step keeps them so.
+pub proof fn hold_ends_within_a_week(
+  lines: Lines,
+  last_changed_on: Date,
+  expected: Map<Int, Date>,
+  today: Date,
+  policy: Policy,
+) {
+  require times_are_short(lines, last_changed_on)
+
+  claim if last_changed_on <= today { times_are_short(lines, today) }
+  claim if caught_up(lines, expected, today, policy) returns now {
+    every _, line in now {
+      if has_units_left(line) { today.day_number() <= line.accepted_through.day_number() + 7 }
+    }
   }
 }
 

@@ -17,6 +17,9 @@ pub Basis is Row
 // How long the shop has to send an accessory that it was holding, once that's untied.
 const days_after_untying = 7
 
+// The most time that sending a notice gives its customer to answer it.
+const days_to_answer = 7
+
 pub type Reason = customer_asked | shop_canceled | consent_ran_out | gift_canceled
 pub Reason is Json
 pub Reason is Row
@@ -25,6 +28,7 @@ pub type Refusal =
   | no_such_line
   | line_closed
   | consent_ran_out
+  | on_hold
   | too_many_units
   | notice_replaced
   | waits_for_gift
@@ -49,6 +53,8 @@ pub type Line {
   pub readonly asked_through: Date? = none,
   // The date in the latest notice, for as long as sending that would have silence accept it.
   pub readonly pending_through: Date? = none,
+  // The end of its time to answer. It stays open until then, even if it may no longer ship.
+  pub readonly held_through: Date? = none,
   pub readonly shipped: Int = 0,
   pub readonly canceled_for: Reason? = none,
   // The number of the line that this one is tied to, as its accessory.
@@ -103,11 +109,22 @@ pub fn Line.own_basis(self) -> Basis { @own_by else @accepted_by }
 // The date in its live notice, which is one that's been neither accepted nor closed.
 pub fn Line.proposed_date(self) -> Date? { @asked_through else @pending_through }
 
-pub fn Line.has_run_out(self, today: Date) -> Bool { @is_open() and today > @accepted_through }
+pub fn Line.last_day(self) -> Date {
+  if @held_through is some(held) { max(held, @accepted_through) } else { @accepted_through }
+}
+
+pub fn Line.is_on_hold(self, today: Date) -> Bool { @is_open() and today > @accepted_through }
+
+pub fn Line.has_run_out(self, today: Date) -> Bool { @is_open() and today > @last_day() }
 
 pub fn Line.check_is_live(self, today: Date) {
   if @has_run_out(today) or @canceled_for is some(:consent_ran_out) { fail Refusal.consent_ran_out }
   if not @is_open() { fail Refusal.line_closed }
+}
+
+pub fn Line.check_may_ship(self, today: Date) {
+  @check_is_live(today)
+  if @is_on_hold(today) { fail Refusal.on_hold }
 }
 
 // Returns the line accepted through a date of its own. A notice of a later date stays live.
@@ -155,7 +172,7 @@ pub fn Line.expecting(self, expected: Date, today: Date, policy: Policy) -> Line
   }
 
   // No delay goes without a notice, and a notice never changes its date or its kind.
-  claim if @is_open() and today <= @accepted_through < expected {
+  claim if @is_open() and today <= @last_day() and @accepted_through < expected {
     result.proposed_date() == some(expected)
       and (result.notice_count == @notice_count + 1 or @proposed_date() == some(expected))
   }
@@ -163,7 +180,7 @@ pub fn Line.expecting(self, expected: Date, today: Date, policy: Policy) -> Line
   claim if result.notice_count == @notice_count { result.proposed_date() is none or result == self }
 
   // A notice that comes too late doesn't bring a line back.
-  claim if not @is_open() or today > @accepted_through { result == self }
+  claim if not @is_open() or today > @last_day() { result == self }
 
   if not @is_open() or @has_run_out(today) or @proposed_date() == some(expected) { return self }
   if expected <= @accepted_through { return @with_notice_closed() }
@@ -180,21 +197,33 @@ pub fn Line.expecting(self, expected: Date, today: Date, policy: Policy) -> Line
 pub fn too_many_notices() -> never { panic("a line has fewer than 2^63 notices") }
 
 // Returns the line once the notice with this number is marked as sent. That has to be live, and not
-// sent yet.
+// sent yet. Silence accepts it if it's pending, and otherwise its customer gets time to answer.
 pub fn Line.sending(self, notice: Int, today: Date) -> Line {
-  is_live = notice == @notice_count and @proposed_date() is not none and not @has_run_out(today)
-  if not is_live or @unsent_notices == 0 { fail Refusal.nothing_to_send }
-  if @pending_through is some(date) {
-    return Line { ..@with_own_date(date, :silence), unsent_notices: 0 }
+  proposed = @proposed_date() else fail Refusal.nothing_to_send
+  if notice != @notice_count or @unsent_notices == 0 or @has_run_out(today) {
+    fail Refusal.nothing_to_send
   }
 
-  Line { ..self, unsent_notices: 0 }
+  if @pending_through is not none {
+    return Line { ..@with_own_date(proposed, :silence), unsent_notices: 0 }
+  }
+
+  // It's none past the calendar's end, which is after any notice's date.
+  week_end = min(today, @accepted_through).plus_days(days_to_answer) else proposed
+  Line { ..@holding_through(min(week_end, proposed)), unsent_notices: 0 }
+}
+
+// Returns the line with at least this much time to answer.
+pub fn Line.holding_through(self, date: Date?) -> Line {
+  through = date else return self
+  if not @is_open() or (@held_through is some(held) and held >= through) { return self }
+  Line { ..self, held_through: through }
 }
 
 // Returns the line after a yes to the notice with this number. If that's the latest and it
 // isn't live, as when it's been accepted already, nothing changes.
 pub fn Line.accepting(self, notice: Int, today: Date) -> Line {
-  claim succeeds == (@is_open() and today <= @accepted_through and notice == @notice_count)
+  claim succeeds == (@is_open() and today <= @last_day() and notice == @notice_count)
   claim if succeeds {
     result.accepted_through == (@proposed_date() else @accepted_through)
   }
@@ -207,7 +236,7 @@ pub fn Line.accepting(self, notice: Int, today: Date) -> Line {
 
 // ## Accessories
 
-// Returns the line without its tie, or the wait that came with that.
+// Returns the line without its tie, or the wait that came with that. It keeps its time to answer.
 pub fn Line.untied(self, today: Date) -> Line {
   claim if @is_open() and @gift is not none {
     result.accepted_through.day_number()
@@ -247,7 +276,7 @@ pub fn Line.shipping(self, units: Units, today: Date) -> Line {
   claim succeeds == (@is_open() and today <= @accepted_through and @shipped + units <= @quantity)
   claim if succeeds { result.shipped == @shipped + units }
 
-  @check_is_live(today)
+  @check_may_ship(today)
   if units > @quantity - @shipped { fail Refusal.too_many_units }
   shipped = @shipped + units
   if shipped < @quantity {

@@ -92,3 +92,10 @@ test "untying in the calendar's last week keeps the date" {
   line = promised().tied_to(2).waiting_through(last_day)
   expect line.untied(Date { ..last_day, day: each(24, 25, 31) }).accepted_through == last_day
 }
+
+test "a notice that's sent in the calendar's last week gives time until its own date" {
+  last_day = Date { year: 9999, month: 12, day: 31 }
+  today = Date { ..last_day, day: each(24, 25, 30) }
+  line = Line.new(1, 1, 3, 250, today).expecting(last_day, today, Policy { short_delay_days: 0 })
+  expect line.sending(1, today).last_day() == last_day
+}

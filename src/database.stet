@@ -480,5 +480,49 @@ pub Migrations is db.Schema {
         """,
     ),
     db_rules.drop("yes_was_asked_for"),
+    // An older build would cancel a line that's on hold.
+    db.step(
+      "add_held_through",
+      "alter table line add column held_through date check (held_through <= accepted_through + 7)",
+    ).block_rollback(),
+    db_rules.on_update(
+      "time_to_answer_is_kept",
+      "line",
+      "old.held_through is null or new.held_through >= old.held_through",
+    ),
+    db_rules.on_update(
+      "deadline_follows_gifts_last_day",
+      "line",
+      """
+        (new.gift, new.gift_deadline, new.accepted_through, new.held_through, new.is_open)
+          is not distinct from
+          (old.gift, old.gift_deadline, old.accepted_through, old.held_through, old.is_open)
+        or not exists (select 1 from line
+          where line.order_id = new.order_id and new.number in (line.number, line.gift)
+            and line.gift_deadline is distinct from (
+              select greatest(present.accepted_through, present.held_through) from line present
+              where present.order_id = line.order_id and present.number = line.gift
+                and present.is_open and line.is_open))
+        """,
+    ),
+    db_rules.drop("deadline_follows_gift"),
+    // open_by_deadline and its statistics stay, since their expression is now a line's ship_by.
+    db.step(
+      "index_asked_by_held_deadline",
+      """
+        create index concurrently if not exists asked_by_held_deadline
+          on line (least(greatest(accepted_through, held_through), gift_deadline), order_id, number)
+          where asked_through is not null
+        """,
+    ),
+    db.step("drop_asked_by_deadline", "drop index concurrently if exists asked_by_deadline"),
+    db.step(
+      "analyze_held_deadlines",
+      """
+        create statistics line_held_deadlines
+          on (least(greatest(accepted_through, held_through), gift_deadline)) from line;
+        analyze line
+        """,
+    ),
   ]
 }

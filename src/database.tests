@@ -209,6 +209,7 @@ test "the database keeps an accessory's deadline in step with its gift" {
       "update line set gift_deadline = null where number = 2",
       "update line set gift_deadline = '2027-03-11' where number = 2",
       "update line set gift = null where number = 2",
+      "update line set held_through = '2027-03-12' where number = 1",
       """
         with counted as (update line set shipped = 3, asked_through = null where number = 1)
         insert into shipment (order_id, line_number, units, shipped_on)
@@ -216,8 +217,19 @@ test "the database keeps an accessory's deadline in step with its gift" {
         """,
     ]
     for change in changes {
-      expect write_directly(change) == :broke("deadline_follows_gift")
+      expect write_directly(change) == :broke("deadline_follows_gifts_last_day")
     }
+  })
+}
+
+test "the database keeps a time to answer from being shortened, or from lasting over a week" {
+  with_server(() => {
+    _ = new_gift_sale()
+    expect write_directly("update line set held_through = accepted_through + 8") fails _
+    expect write_directly("update line set held_through = accepted_through + 7") is :saved
+    expect write_directly("update line set held_through = accepted_through + 6")
+      == :broke("time_to_answer_is_kept")
+    expect write_directly("update line set held_through = null") == :broke("time_to_answer_is_kept")
   })
 }
 

@@ -16,8 +16,12 @@ fn as_saved(lines: Lines, line: Line) -> SavedLine {
   SavedLine { line, gift_deadline: backorder.gift_deadline(lines, line) }
 }
 
-// An open line's deadline, for a statement. The worklists' indexes have the same expression.
-pub const deadline: Sql = "least(line.accepted_through, line.gift_deadline)"
+// An open line's deadline, and the earlier of that and its accepted date, for a statement. The
+// worklists' indexes have the same expressions.
+pub const deadline: Sql =
+  "least(greatest(line.accepted_through, line.held_through), line.gift_deadline)"
+
+pub const ship_by: Sql = "least(line.accepted_through, line.gift_deadline)"
 
 pub fn lines_of(edit tx: Tx, reach: Reach, order_id: Int) -> Lines {
   lines =
@@ -161,6 +165,7 @@ fn error_for(refusal: Refusal) -> error.Error {
     :no_such_line => error.not_found()
     :line_closed => error.conflict("the line has shipped or been canceled", code: "line_closed")
     :consent_ran_out => error.conflict("its accepted date has passed", code: "consent_ran_out")
+    :on_hold => error.conflict("it's on hold past its accepted date", code: "on_hold")
     :too_many_units => error.conflict("that's more units than are left", code: "too_many_units")
     :notice_replaced => error.conflict("the line has a newer notice", code: "notice_replaced")
     :waits_for_gift => error.conflict("its gift has to ship first", code: "waits_for_gift")

@@ -69,7 +69,7 @@ fn send_step(people: [Person], plain: Model, step: Step, key: Str) -> Bool {
     :act(i, at, action) => {
       order = plain.orders.get(i) else return false
       reply = send_action(people[Int(order.shopper)], i + 1, at, action, key) else return false
-      refusals = order.refusals(at, action)
+      refusals = order.refusals(at, action, plain.today)
       if refusals.is_empty() {
         expect reply.status() == if action is :ship(_) { 201 } else { 200 }
       } else {
@@ -96,7 +96,7 @@ fn compare(people: [Person], plain: Model) {
   var notices = List<ShownNotice>(), refunds = List<ShownRefund>()
   for i, order in plain.orders {
     shown = people[Int(order.shopper)].client.get("/orders/{i + 1}")
-    expect json.decode<List<ShownLine>>(shown.json_at("lines")) == order.shown_lines()
+    expect json.decode<List<ShownLine>>(shown.json_at("lines")) == order.shown_lines(plain.today)
     notices.append(order.shown_notices(i + 1))
     refunds.append(order.shown_refunds(i + 1))
   }
@@ -185,6 +185,27 @@ test "the server agrees with the model as ties are ended and moved" (rounds: Tie
   ]
   for i, (step, at, action) in rounds {
     steps.extend([step, :act(0, at, action), :act(0, 1 + i % 2, :untie)])
+  }
+
+  play(steps)
+}
+
+type HoldRounds = List<(Step, model.LineIndex, Action)> where 1 <= it.size <= 8
+
+// Few generated runs would leave a line on hold. Here Ann's first line is, and its accessory soon
+// will be. Each round marks one of her notices, and ends with a day's passing.
+test "the server agrees with the model while lines are on hold" (rounds: HoldRounds) {
+  set_time_limit(5m)
+  var steps: List<Step> = [
+    :expect_in(0, 20),
+    :act(0, 1, :tie(0)),
+    :pass(2),
+    :act(0, 0, mark),
+    :act(1, 1, mark),
+    :pass(2),
+  ]
+  for i, (step, at, action) in rounds {
+    steps.extend([step, :act(0, i % 3, mark), :act(0, at, action), :pass(1)])
   }
 
   play(steps)

@@ -53,8 +53,9 @@ pub data ModelLine {
   product: Int,
   price: Int,
   promised: Int,
-  last_day: Int,
+  agreed: Int,
   agreed_by: Text = "promise",
+  kept_open: Int = 0,
   notices: List<Notice> = [],
   is_live: Bool = false,
   shipped: Int = 0,
@@ -66,10 +67,12 @@ fn ModelLine.left(self) -> Int {
   if @refund is none { quantity - @shipped } else { 0 }
 }
 
+fn ModelLine.is_on_hold(self, today: Int) -> Bool { @left() > 0 and @agreed < today }
+
 // The day in its live notice.
 fn ModelLine.proposed(self) -> Int? {
   latest = try @notices.last()
-  if @is_live and @left() > 0 and latest.day > @last_day { latest.day } else { none }
+  if @is_live and @left() > 0 and latest.day > @agreed { latest.day } else { none }
 }
 
 // The day that it needs a yes for.
@@ -78,8 +81,8 @@ fn ModelLine.asked(self) -> Int? {
 }
 
 fn ModelLine.agree(edit self, day: Int, by: Str) {
-  if @left() == 0 or day <= @last_day { return }
-  @last_day = day
+  if @left() == 0 or day <= @agreed { return }
+  @agreed = day
   @agreed_by = by
 }
 
@@ -98,17 +101,17 @@ fn ModelLine.leave_gift(edit self, today: Int) {
   (own, by) = @own_day()
   @is_live = @proposed() is not none  // A notice that the tie closed stays closed.
   @gift = none
-  @last_day = min(@last_day, max(own, today + 7))
-  @agreed_by = if @last_day == own { by } else { "tie" }
+  @agreed = min(@agreed, max(own, today + 7))
+  @agreed_by = if @agreed == own { by } else { "tie" }
 }
 
 fn ModelLine.hear(edit self, day: Int, today: Int) {
   if @left() == 0 or @proposed() == some(day) { return }
-  @is_live = day > @last_day
+  @is_live = day > @agreed
   if not @is_live { return }
 
   is_first = @notices.all(notice => notice.sent is none and notice.accepted_by is none)
-  is_silent = is_first and @last_day == @promised and day - @promised <= short_delay
+  is_silent = is_first and @agreed == @promised and day - @promised <= short_delay
   @notices.push(Notice { day, issued: today, needs_yes: not is_silent })
 }
 
@@ -139,11 +142,12 @@ fn Order.is_held(self, at: Int) -> Bool {
 }
 
 // Returns the code of each reason to refuse the action. The server may give any of them.
-pub fn Order.refusals(self, at: Int, action: Action) -> List<Text> {
+pub fn Order.refusals(self, at: Int, action: Action, today: Int) -> List<Text> {
   if action is :mark(is_stale) {
     return refused_if(not @lines[at].can_mark(is_stale), "nothing_to_send")
   }
 
+  if action is :ship(_) and @lines[at].is_on_hold(today) { return ["on_hold"] }
   @lines[at].why_closed() + match action {
     :cancel(_) | :mark(_) | :untie => List<Text>()
     :accept(is_stale) => refused_if(is_stale, "notice_replaced")
@@ -159,7 +163,7 @@ pub fn Order.refusals(self, at: Int, action: Action) -> List<Text> {
 }
 
 fn Order.act(edit self, at: Int, action: Action, today: Int) {
-  if not @refusals(at, action).is_empty() { return }
+  if not @refusals(at, action, today).is_empty() { return }
   match action {
     :ship(units) => @lines[at].shipped += units
     :cancel(by_staff) =>
@@ -168,10 +172,11 @@ fn Order.act(edit self, at: Int, action: Action, today: Int) {
     :accept(_) => @accept(at, "yes")
     :tie(gift) => {
       if @lines[at].gift == some(gift) { return }
-      day = @lines[gift].last_day
+      (day, time) = (@lines[gift].agreed, @lines[gift].kept_open)
       @lines[at].leave_gift(today)
       @lines[at].gift = gift
       @lines[at].agree(day, "tie")
+      @lines[at].kept_open = max(@lines[at].kept_open, time)
     }
     :untie => @lines[at].leave_gift(today)
   }
@@ -181,7 +186,12 @@ fn Order.mark(edit self, at: Int, today: Int) {
   edit notice = @lines[at].notices[@lines[at].notices.size - 1]
   if notice.sent is not none { return }
   notice.sent = today
-  if not notice.needs_yes { @accept(at, "silence") }
+  if not notice.needs_yes { return @accept(at, "silence") }
+
+  time = min(notice.day, min(today + 7, @lines[at].agreed + 7))
+  for i, edit line in @lines {
+    if i == at or line.gift == some(at) { line.kept_open = max(line.kept_open, time) }
+  }
 }
 
 fn Order.accept(edit self, at: Int, by: Str) {
@@ -195,7 +205,7 @@ fn Order.accept(edit self, at: Int, by: Str) {
 
 fn Order.run_out(edit self, today: Int) {
   for edit line in @lines {
-    if line.last_day < today { line.cancel("consent_ran_out", today) }
+    if line.agreed < today and line.kept_open < today { line.cancel("consent_ran_out", today) }
   }
 
   for at in 0..@lines.size {
@@ -236,7 +246,7 @@ pub fn Model.take_step(edit self, step: Step) {
       var lines = List<ModelLine>()
       for at, (product, days) in basket(shopper) {
         (price, promised) = (price_of(@orders.size, at), @today + days)
-        lines.push(ModelLine { product, price, promised, last_day: promised })
+        lines.push(ModelLine { product, price, promised, agreed: promised })
       }
 
       @orders.push(Order { shopper, lines })
@@ -273,7 +283,14 @@ pub data ShownNotice is Json {
   answer_by: Text?,
 }
 
-pub data ShownItem is Json { order_id: Int, number: Int, accepted_through: Text, deadline: Text? }
+pub data ShownItem is Json {
+  order_id: Int,
+  number: Int,
+  accepted_through: Text,
+  deadline: Text?,
+  asked_through: Text?,
+  ship_by: Text?,
+}
 
 pub data ShownRefund is Json {
   order_id: Int,
@@ -284,23 +301,25 @@ pub data ShownRefund is Json {
   due_on: Text,
 }
 
-pub fn Order.shown_lines(self) -> List<ShownLine> {
-  List.filled_by(@lines.size, at => @shown_line(at))
+pub fn Order.shown_lines(self, today: Int) -> List<ShownLine> {
+  List.filled_by(@lines.size, at => @shown_line(at, today))
 }
 
 fn Order.shown_deadline(self, at: Int) -> Text? { @deadline(at).map(day => date_of(day)) }
 
-fn Order.shown_line(self, at: Int) -> ShownLine {
+fn Order.shown_line(self, at: Int, today: Int) -> ShownLine {
   line = @lines[at]
   ShownLine {
-    status: if line.left() > 0 {
+    status: if line.is_on_hold(today) {
+      "on_hold"
+    } else if line.left() > 0 {
       "open"
     } else if line.refund is none {
       "shipped"
     } else {
       "canceled"
     },
-    accepted_through: date_of(line.last_day),
+    accepted_through: date_of(line.agreed),
     accepted_by: line.agreed_by,
     deadline: @shown_deadline(at),
     asked_through: line.asked().map(day => date_of(day)),
@@ -358,27 +377,47 @@ pub fn Order.shown_refunds(self, order_id: Int) -> List<ShownRefund> {
 }
 
 pub fn Model.may_ship(self, product: Int?) -> List<ShownItem> {
-  @by_deadline(product, (order, at) => order.lines[at].left() > 0 and not order.is_held(at))
+  listed = @lines_where(product, (order, at) => {
+    not order.lines[at].is_on_hold(@today) and not order.is_held(at)
+  })
+
+  listed
+    .map(((deadline, i, at)) => (min(deadline, @orders[i].lines[at].agreed), i, at))
+    .sorted()
+    .map(((ship_by, i, at)) => ShownItem { ..@shown_item(i, at), ship_by: date_of(ship_by) })
 }
 
 pub fn Model.needs_answer(self, product: Int?) -> List<ShownItem> {
-  @by_deadline(product, (order, at) => order.lines[at].asked() is not none)
+  @lines_where(product, (order, at) => order.lines[at].asked() is not none)
+    .map(((_, i, at)) => @shown_item(i, at))
 }
 
-fn Model.by_deadline(self, product: Int?, is_listed: fn(Order, Int) -> Bool) -> List<ShownItem> {
+// Returns the deadline, order and place of each such open line, sorted by those.
+fn Model.lines_where(
+  self,
+  product: Int?,
+  is_listed: fn(Order, Int) -> Bool,
+) -> List<(Int, Int, Int)> {
   var listed = List<(Int, Int, Int)>()
   for i, order in @orders {
     for at, line in order.lines {
       if is_listed(order, at) and (product is none or product == some(line.product)) {
-        listed.push((order.deadline(at) else panic("a listed line is open"), i, at))
+        listed.push((order.deadline(at) else continue, i, at))
       }
     }
   }
 
-  listed.sorted().map(((deadline, i, at)) => ShownItem {
+  listed.sorted()
+}
+
+fn Model.shown_item(self, i: Int, at: Int) -> ShownItem {
+  line = @orders[i].shown_line(at, @today)
+  ShownItem {
     order_id: i + 1,
     number: at + 1,
-    accepted_through: date_of(@orders[i].lines[at].last_day),
-    deadline: date_of(deadline),
-  })
+    accepted_through: line.accepted_through,
+    deadline: line.deadline,
+    asked_through: line.asked_through,
+    ship_by: none,
+  }
 }

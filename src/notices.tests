@@ -4,7 +4,7 @@ import tasks
 import server/scenarios { wait }
 import ./model { date_of }
 import ./scene {
-  Item, accepted_date, add_person, begin_day, new_product, new_sale, new_train_sale, place,
+  Item, Sale, accepted_date, add_person, begin_day, new_product, new_sale, new_train_sale, place,
   send_units, set_expected, staff, test_keys, with_server, worklist,
 }
 
@@ -213,7 +213,7 @@ test "a short first delay is pending until it's marked, and then silence accepts
 
     begin_day(date_of(20))
     _ = sale.slip_to(date_of(22))
-    expect sale.mark(1).text_at("status") == "needs_answer"
+    expect sale.mark(1).text_at("answer_by") == date_of(22)
   })
 }
 
@@ -274,6 +274,120 @@ test "a mark that races a correction has silence accept just the notice that was
       expect sale.notice_statuses() == ["closed", "pending"]
       expect accepted_date(sale.show(), 1) == (date_of(5), "promise")
     }
+  })
+}
+
+// ## Time to answer
+
+// The train slips to day 60, and that notice is marked on day 4. Any track is tied to it on day 0.
+fn new_question(track_on: Int? = none) -> Sale {
+  sale = new_train_sale(track_on)
+  _ = sale.slip_to(date_of(60))
+  if track_on is not none { expect sale.tie(2, to: 1).status() == 200 }
+  expect sale.customer.get("/notices").text_at("items.0.answer_by") == date_of(5)
+
+  begin_day(date_of(4))
+  expect sale.mark(0).text_at("answer_by") == date_of(11)
+  sale
+}
+
+// Returns the order once that day's review has run.
+fn Sale.on_day(self, day: Int) -> scenarios.Reply {
+  begin_day(date_of(day))
+  wait(2s)
+  @show()
+}
+
+test "a line is on hold from its accepted date until a yes or its deadline" {
+  says_yes = each(false, true)
+  with_server(() => {
+    sale = new_question()
+    expect sale.show().text_at("lines.0.deadline") == date_of(11)
+    ball = Item { product_id: new_product("ball", date_of(7)), promised_on: date_of(7) }
+    other = place(add_person("bo"), [ball])
+    expect worklist("may-ship") == [(sale.id, 1), (other, 1)]
+    expect staff().get("/worklists/may-ship").text_at("items.0.ship_by") == date_of(5)
+    expect sale.on_day(5).text_at("lines.0.status") == "open"
+
+    expect sale.on_day(6).text_at("lines.0.status") == "on_hold"
+    expect worklist("needs-answer") == [(sale.id, 1)] and worklist("may-ship") == [(other, 1)]
+    expect sale.customer.get("/refunds").int_at("items.size") == 0
+    refused = send_units(sale.id, 1, units: 1, key: "a")
+    expect refused.status() == 409 and refused.text_at("code") == "on_hold"
+
+    expect sale.on_day(11).text_at("lines.0.status") == "on_hold"
+    if says_yes {
+      order = sale.accept(0)
+      expect order.text_at("lines.0.status") == "open"
+      expect accepted_date(order, 1) == (date_of(60), "yes")
+      expect send_units(sale.id, 1, units: 1, key: "a").status() == 201
+    }
+
+    expect sale.on_day(12).int_at("lines.0.refunded_cents") == if says_yes { 0 } else { 7500 }
+  })
+}
+
+test "the time that a notice gave outlasts its correction" {
+  with_server(() => {
+    sale = new_train_sale()
+    _ = sale.send_slip(date_of(370))
+    _ = sale.slip_to(date_of(6))
+    expect sale.notice_statuses() == ["closed", "needs_answer"]
+    begin_day(date_of(4))
+    expect sale.mark(1).text_at("answer_by") == date_of(7)
+  })
+}
+
+test "however often a line on hold slips, it ends a week after its accepted date" {
+  with_server(() => {
+    sale = new_question()
+    begin_day(date_of(10))
+    _ = sale.slip_to(date_of(90))
+    expect sale.accept(0).text_at("code") == "notice_replaced"
+    expect sale.customer.get("/notices").text_at("items.1.answer_by") == date_of(11)
+    expect sale.mark(1).text_at("answer_by") == date_of(12)
+
+    expect sale.on_day(12).text_at("lines.0.status") == "on_hold"
+    expect sale.send_slip(date_of(120)).text_at("lines.0.deadline") == date_of(12)
+    expect sale.on_day(13).int_at("lines.0.refunded_cents") == 7500
+  })
+}
+
+test "an accessory is on hold with its gift, and keeps that time if it's untied" {
+  says_yes = each(false, true)
+  with_server(() => {
+    sale = new_question(track_on: 3)
+    order = sale.on_day(6)
+    for at in 0..2 {
+      expect order.text_at("lines.{at}.status") == "on_hold"
+      expect order.text_at("lines.{at}.deadline") == date_of(11)
+    }
+
+    expect send_units(sale.id, 2, units: 1, key: "a").text_at("code") == "on_hold"
+    if says_yes {
+      begin_day(date_of(9))
+      accepted = sale.accept(0)
+      expect [1, 2].map(n => accepted_date(accepted, n).0) == [date_of(60), date_of(60)]
+    } else {
+      begin_day(date_of(8))
+      untied = sale.untie(2)
+      expect untied.text_at("lines.1.status") == "on_hold"
+      expect accepted_date(untied, 2) == (date_of(5), "tie")
+      expect sale.on_day(11).text_at("lines.1.status") == "on_hold"
+      expect sale.on_day(12).text_at("lines.1.canceled_for") == "consent_ran_out"
+    }
+  })
+}
+
+test "an accessory that's tied later gets its gift's time, and can be canceled with it on hold" {
+  with_server(() => {
+    sale = new_train_sale(track_on: 6)
+    begin_day(date_of(4))
+    _ = sale.send_slip(date_of(60))
+    begin_day(date_of(6))
+    expect sale.tie(2, to: 1).text_at("lines.1.deadline") == date_of(11)
+    expect sale.on_day(11).text_at("lines.1.status") == "on_hold"
+    expect sale.cancel(1).int_at("lines.1.refunded_cents") == 750
   })
 }
 

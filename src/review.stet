@@ -1,4 +1,4 @@
-// Brings each order up to date when its `review_at` comes, which is when a line's consent runs out
+// Brings each order up to date when its `review_at` comes, which is when a line runs out
 // or a buyer changes a date.
 // Every action does the same first, so a review that's late never lets a line ship.
 import server/db { Tx }

@@ -9,6 +9,7 @@ import ./access { Orders, Product, Reach }
 import ./backorder
 import ./consent { Basis, Line, Reason }
 import ./ledger
+import ./shop
 
 pub data OrderSummary is Json, Row { id: Id<Orders>, reference: Text, customer_id: Int }
 
@@ -19,7 +20,7 @@ pub data OrderView is Json {
   lines: List<LineView>,
 }
 
-pub type Status = open | shipped | canceled
+pub type Status = open | on_hold | shipped | canceled
 
 pub data LineView {
   number: Int,
@@ -42,27 +43,34 @@ pub fn order(edit tx: Tx, reach: Reach, id: Int) -> OrderView {
   summary = error.found(tx.find<OrderSummary>(access.orders(reach), id))
   lines = ledger.lines_of(edit tx, reach, id)
   products = ledger.products_of(edit tx, lines)
+  today = shop.today()
   OrderView {
     id: summary.id,
     reference: summary.reference,
     customer_id: summary.customer_id,
     lines: lines.map(
-      (_, line) => line_view(line, products[line.product_id], backorder.deadline(lines, line))
+      (_, line) => line_view(
+        line,
+        products[line.product_id],
+        backorder.deadline(lines, line),
+        today,
+      )
     ),
   }
 }
 
-fn status_of(line: Line) -> Status {
+fn status_of(line: Line, today: Date) -> Status {
+  if line.is_on_hold(today) { return :on_hold }
   if line.is_open() { :open } else if line.canceled_for is none { :shipped } else { :canceled }
 }
 
-fn line_view(line: Line, product: Product, deadline: Date?) -> LineView {
+fn line_view(line: Line, product: Product, deadline: Date?, today: Date) -> LineView {
   LineView {
     number: line.number,
     product,
     quantity: line.quantity,
     unit_cents: line.unit_cents,
-    status: status_of(line),
+    status: status_of(line, today),
     promised_on: line.promised_on,
     accepted_through: line.accepted_through,
     accepted_by: line.accepted_by,

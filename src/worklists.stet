@@ -1,4 +1,5 @@
 // What staff have to do today. Each list begins with what's most urgent.
+import format
 import json { Json }
 import sql { Row }
 import time { Date }
@@ -33,17 +34,24 @@ data OpenLine is Json, Row {
   gift: Int?,
 }
 
+data LineToShip is Json, Row { line: format.Flat<OpenLine>, ship_by: Date }
+
 // A line that needs an answer may ship too, until its accepted date.
-fn may_ship(staff: Staff<Text>, filter: Filter, paging: Paging) -> Page<OpenLine> {
-  not_held = live_lines(staff, filter).where("""
+fn may_ship(staff: Staff<Text>, filter: Filter, paging: Paging) -> Page<LineToShip> {
+  rows = open_lines(staff, filter).where("""
     not exists (select 1 from {access.lines(access.as_staff(staff))} present
       where present.order_id = line.order_id and present.number = line.gift and present.shipped = 0)
+    and {ledger.ship_by} >= {shop.today()}
     """)
-  by_deadline(not_held, paging)
+  items: sql.Rows<LineToShip> =
+    "select line.*, {ledger.deadline} as deadline, {ledger.ship_by} as ship_by from {rows}"
+  db.page<LineToShip>(items, "ship_by, order_id, number", paging.page())
 }
 
 fn needs_answer(staff: Staff<Text>, filter: Filter, paging: Paging) -> Page<OpenLine> {
-  by_deadline(live_lines(staff, filter).where("asked_through is not null"), paging)
+  rows = live_lines(staff, filter).where("asked_through is not null")
+  items: sql.Rows<OpenLine> = "select line.*, {ledger.deadline} as deadline from {rows}"
+  db.page<OpenLine>(items, "deadline, order_id, number", paging.page())
 }
 
 // A refund is due on the day that it's made, and stays here until it's paid.
@@ -54,13 +62,11 @@ fn refund_today(staff: Staff<Text>, paging: Paging) -> Page<Refund> {
 
 // The open lines, apart from those that have run out and haven't been reviewed yet.
 fn live_lines(staff: Staff<Text>, filter: Filter) -> sql.Rows<Lines> {
-  today = shop.today()
-  var rows = access.lines(access.as_staff(staff)).where("is_open and {ledger.deadline} >= {today}")
-  if filter.product_id is some(id) { rows = rows.where("product_id = {id}") }
-  rows
+  open_lines(staff, filter).where("{ledger.deadline} >= {shop.today()}")
 }
 
-fn by_deadline(rows: sql.Rows<Lines>, paging: Paging) -> Page<OpenLine> {
-  items: sql.Rows<OpenLine> = "select line.*, {ledger.deadline} as deadline from {rows}"
-  db.page<OpenLine>(items, "deadline, order_id, number", paging.page())
+fn open_lines(staff: Staff<Text>, filter: Filter) -> sql.Rows<Lines> {
+  var rows = access.lines(access.as_staff(staff)).where("is_open")
+  if filter.product_id is some(id) { rows = rows.where("product_id = {id}") }
+  rows
 }

@@ -52,7 +52,7 @@ test "a line that has run out is off the lists and can't ship, even if its revie
     expect scene.write_directly("update orders set review_at = null") is :saved
 
     begin_day("2027-03-11")
-    expect sale.show().text_at("lines.0.status") == "open"
+    expect sale.show().text_at("lines.0.status") == "on_hold"
     expect worklist("may-ship").is_empty() and worklist("needs-answer").is_empty()
     expect send_units(sale.id, each(1, 2), units: 1, key: "b").status() == 409
   })
