@@ -524,5 +524,13 @@ pub Migrations is db.Schema {
         analyze line
         """,
     ),
+    db.step(
+      "index_unsent_by_deadline",
+      """
+        create index concurrently if not exists unsent_by_deadline
+          on line (least(greatest(accepted_through, held_through), gift_deadline), order_id, number)
+          where unsent_notices > 0 and coalesce(asked_through, pending_through) is not null
+        """,
+    ),
   ]
 }

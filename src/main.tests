@@ -5,7 +5,8 @@ import server/request_search
 import server/scenarios { Reply, TestClient, anonymous, becomes_true, wait }
 import server/two_worlds
 import ./model {
-  Model, ShownItem, ShownLine, ShownNotice, ShownRefund, Shopper, Action, Step, date_of,
+  Model, ShownItem, ShownLine, ShownNotice, ShownRefund, ShownToSend, Shopper, Action, Step,
+  date_of,
 }
 import ./scene {
   Item, Person, Sale, add_person, begin_day, new_gift_sale, new_product, new_sale, place, staff,
@@ -111,6 +112,7 @@ fn compare(people: [Person], plain: Model) {
 
   expect notices_in(staff().get("/notices")) == notices
   expect refunds_in(staff().get("/worklists/refund-today")) == refunds
+  expect items_of<ShownToSend>(staff().get("/worklists/to-send")) == plain.to_send(none)
   expect listed("may-ship") == plain.may_ship(none)
   expect listed("needs-answer") == plain.needs_answer(none)
 }
@@ -122,6 +124,8 @@ fn compare_filters(plain: Model) {
   }
 
   for product in 0..model.product_count {
+    to_send = staff().get("/worklists/to-send?product_id={product + 1}")
+    expect items_of<ShownToSend>(to_send) == plain.to_send(product)
     expect listed("may-ship?product_id={product + 1}") == plain.may_ship(product)
     expect listed("needs-answer?product_id={product + 1}") == plain.needs_answer(product)
   }

@@ -1,5 +1,6 @@
 // A plain model of the shop, written from SPEC.md and NOTES.md. It shares no code with the server.
 // Days are counted from March 1, and products, orders and lines are numbered from 0.
+import format
 import json { Json }
 import time { Date }
 
@@ -292,6 +293,14 @@ pub data ShownItem is Json {
   ship_by: Text?,
 }
 
+pub data ShownToSend is Json {
+  notice: format.Flat<ShownNotice>,
+  customer_name: Text,
+  sku: Text,
+  units: Int,
+  deadline: Text,
+}
+
 pub data ShownRefund is Json {
   order_id: Int,
   line_number: Int,
@@ -374,6 +383,24 @@ pub fn Order.shown_refunds(self, order_id: Int) -> List<ShownRefund> {
   }
 
   shown
+}
+
+pub fn Model.to_send(self, product: Int?) -> List<ShownToSend> {
+  listed = @lines_where(product, (order, at) => {
+    order.lines[at].proposed() is not none and order.lines[at].notices.last()?.sent is none
+  })
+
+  listed.map(((deadline, i, at)) => {
+    (order, line) = (@orders[i], @orders[i].lines[at])
+    notice = order.shown_notices(i + 1).last_where(notice => notice.line_number == at + 1)
+    ShownToSend {
+      notice: format.Flat(notice else panic("it has a live notice")),
+      customer_name: order.shopper.name,
+      sku: "product {line.product}",
+      units: line.left(),
+      deadline: date_of(deadline),
+    }
+  })
 }
 
 pub fn Model.may_ship(self, product: Int?) -> List<ShownItem> {

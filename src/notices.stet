@@ -18,11 +18,11 @@ pub fn add_routes(edit router: http.Router<Text>) {
 }
 
 // The first two are live. A notice is closed if it was never accepted, and no longer can be.
-type Status = pending | needs_answer | accepted | closed
-Status is Json
-Status is Row
+pub type Status = pending | needs_answer | accepted | closed
+pub Status is Json
+pub Status is Row
 
-data Notice is Json, Row {
+pub data Notice is Json, Row {
   id: Int,
   order_id: Int,
   line_number: Int,
@@ -65,7 +65,7 @@ fn list_notices(user: MaybeStaff<Text>, filter: Filter, paging: owned.Wanted<100
   var rows = notices(access.as_user(user))
   if filter.order_id is some(order_id) { rows = rows.where("order_id = {order_id}") }
 
-  // The shop pages through these to send them, so none may turn up behind a page that it has read.
+  // The shop may read on from its last page, so none may turn up behind that.
   if user.staff is some(staff) {
     rows = rows.where("id <= {access.last_settled_notice(staff)}")
   }

@@ -223,7 +223,7 @@ test "a line runs out if nobody marks its pending notice" {
     _ = sale.slip_to(date_of(20))
     begin_day(date_of(6))
     wait(2s)
-    expect sale.show().int_at("lines.0.refunded_cents") == 7500
+    expect sale.show().int_at("lines.0.refunded_cents") == 7500 and worklist("to-send").is_empty()
     expect sale.mark(0).text_at("code") == "nothing_to_send"
   })
 }

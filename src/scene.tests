@@ -168,8 +168,9 @@ pub fn accepted_date(order: Reply, number: Int) -> (Text, Text) {
 // Returns each listed line's order and number.
 pub fn worklist(name: Str) -> List<(Int, Int)> {
   page = staff().get("/worklists/{name}")
+  number = if name.starts_with("to-send") { "line_number" } else { "number" }
   List.filled_by(page.int_at("items.size"), i => {
-    (page.int_at("items.{i}.order_id"), page.int_at("items.{i}.number"))
+    (page.int_at("items.{i}.order_id"), page.int_at("items.{i}.{number}"))
   })
 }
 

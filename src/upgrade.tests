@@ -134,6 +134,7 @@ test "an older notice counts as sent when it was issued, and gives no time" {
     notices = sale.customer.get("/notices")
     expect notices.text_at("items.0.sent_on") == "2027-02-27"
     expect notices.text_at("items.1.sent_on") == "2027-02-28"
+    expect worklist("to-send").is_empty()
 
     expect accepted_date(sale.slip_to(date_of(21)), 1) == (date_of(20), "silence")
     expect sale.notice_statuses() == ["accepted", "needs_answer", "needs_answer"]

@@ -9,10 +9,12 @@ import server/owned
 import server/verbs { Verbs }
 import ./access { Lines }
 import ./ledger
+import ./notices { Notice }
 import ./refunds { Refund }
 import ./shop
 
 pub fn add_routes(edit router: http.Router<Text>) {
+  router.read("GET /worklists/to-send", to_send)
   router.read("GET /worklists/may-ship", may_ship)
   router.read("GET /worklists/needs-answer", needs_answer)
   router.read("GET /worklists/refund-today", refund_today)
@@ -21,6 +23,42 @@ pub fn add_routes(edit router: http.Router<Text>) {
 type Paging = owned.Wanted<100>
 
 data Filter is http.Query { product_id: Int? = none }
+
+data NoticeToSend is Json, Row {
+  notice: format.Flat<Notice>,
+  customer_id: Int,
+  customer_name: Text,
+  reference: Text,
+  sku: Text,
+  units: Int,
+  deadline: Date,
+}
+
+// Only a line's latest notice can be live. The sort's columns all come from the line, so that one
+// index has them. Each `limit` keeps its lookup apart, since planning one join of all the tables
+// takes ten times as long as reading a page.
+fn to_send(staff: Staff<Text>, filter: Filter, paging: Paging) -> Page<NoticeToSend> {
+  reach = access.as_staff(staff)
+  unsent = live_lines(staff, filter)
+    .where("unsent_notices > 0 and coalesce(asked_through, pending_through) is not null")
+  items: sql.Rows<NoticeToSend> = """
+    select notice.id, line.order_id, line.number as line_number, notice.number, notice.expected_on,
+      notice.needs_yes, notice.issued_on, notice.sent_on,
+      case when notice.needs_yes then 'needs_answer' else 'pending' end as status,
+      case when notice.needs_yes then {ledger.deadline} end as answer_by,
+      sale.customer_id, sale.name as customer_name, sale.reference, item.sku,
+      line.quantity - line.shipped as units, {ledger.deadline} as deadline
+    from {unsent},
+      lateral (select * from {access.notices(reach)}
+        where notice.order_id = line.order_id and notice.line_number = line.number
+          and notice.number = line.notice_count limit 1) notice,
+      lateral (select orders.customer_id, orders.reference, account.name from {access.orders(reach)}
+        join {access.accounts_for_staff(staff)} on account.id = orders.customer_id
+        where orders.id = line.order_id limit 1) sale,
+      lateral (select sku from {access.products()} where product.id = line.product_id limit 1) item
+    """
+  db.page<NoticeToSend>(items, "deadline, order_id, line_number", paging.page())
+}
 
 data OpenLine is Json, Row {
   order_id: Int,

@@ -3,7 +3,7 @@ import server/scenarios { wait }
 import ./model { date_of }
 import ./scene {
   Item, Sale, new_product, place, set_expected, add_person, begin_day, new_gift_sale, new_sale,
-  send_units, staff, test_keys, with_server, worklist,
+  new_train_sale, send_units, staff, test_keys, with_server, worklist,
 }
 
 with scenarios
@@ -32,6 +32,20 @@ test "a line moves from list to list" {
   })
 }
 
+test "a notice is listed with all that staff need to send it, until it's marked" {
+  with_server(() => {
+    sale = new_train_sale()
+    _ = sale.slip_to(date_of(20))
+    notice = sale.customer.get("/notices").json_at("items.0").trim_suffix("\}")
+    rest = `"customer_id":2,"customer_name":"ann","reference":"2-1","sku":"train","units":3`
+    expect staff().get("/worklists/to-send").json_at("items")
+      == "[{notice},{rest},\"deadline\":\"{date_of(5)}\"\}]"
+
+    _ = sale.mark(0)
+    expect worklist("to-send").is_empty()
+  })
+}
+
 test "an accessory isn't listed to ship before its gift" {
   with_server(() => {
     sale = new_gift_sale()
@@ -54,15 +68,16 @@ test "a line that has run out is off the lists and can't ship, even if its revie
     begin_day("2027-03-11")
     expect sale.show().text_at("lines.0.status") == "on_hold"
     expect worklist("may-ship").is_empty() and worklist("needs-answer").is_empty()
+    expect worklist("to-send").is_empty()
     expect send_units(sale.id, each(1, 2), units: 1, key: "b").status() == 409
   })
 }
 
 test "only staff see the lists" {
   with_server(() => {
-    buyer = add_person("bea", "buyer").client
-    for name in ["may-ship", "needs-answer", "refund-today"] {
-      expect buyer.get("/worklists/{name}").status() == 403
+    other = add_person("bea", each("buyer", "customer")).client
+    for name in ["to-send", "may-ship", "needs-answer", "refund-today"] {
+      expect other.get("/worklists/{name}").status() == 403
     }
   })
 }
@@ -127,7 +142,7 @@ test "an accessory has its own deadline again once its gift has fully shipped" {
 }
 
 test "paging through a list keeps to the order of the deadlines" {
-  name = each("may-ship", "needs-answer")
+  name = each("to-send", "may-ship", "needs-answer")
   with_server(() => {
     sale = new_unanswered_gift()
     _ = send_units(sale.id, 1, units: 1, key: "a")
