@@ -1,7 +1,7 @@
 // The rules for a whole order, in which an accessory can be tied to a gift. Every change to a
 // stored line is worked out here.
 import time { Date }
-import ./consent { Line, Policy, Reason, Refusal, Units }
+import ./consent { Basis, Line, Policy, Reason, Refusal, Units }
 
 // An order's lines, by their numbers.
 pub type Lines = Map<Int, Line>
@@ -269,7 +269,7 @@ pub fn gift_deadline(lines: Lines, line: Line) -> Date? {
 // Returns the earliest last day of an open line.
 pub fn next_deadline(lines: Lines) -> Date? {
   claim every _, line in lines {
-    if has_units_left(line) { result is some(date) and date <= line.last_day() }
+    if has_units_left(line) { result is some(date) and is_live(line, date) }
   }
 
   // An earlier date would have the order reviewed again and again, with nothing to do.
@@ -290,81 +290,123 @@ pub type Action =
   | tie(gift: Int)
   | untie
 
+// What's true of any action that's taken. `after` is too large to prove with all of its helpers
+// opened at once, so those claim this too.
+spec fn keeps_every_rule(
+  lines: Lines,
+  number: Int,
+  action: Action,
+  today: Date,
+  changed: Lines,
+) -> Bool {
+  opaque
+  keeps_terms(lines, changed)
+    and (if ties_hold(lines) { ties_hold(changed) })
+    and (if ties_hold(lines) and times_are_short(lines, today) { times_are_short(changed, today) })
+    and every n, was in lines {
+      changed.get(n) is some(now)
+        and lines.get(number) is some(named)
+        and keeps_notices(was, now, n == number, action)
+        and needs_its_action(was, now, named, action, today)
+        and follows_tie(was, now, n == number, action)
+        and has_right_basis(was, now, n == number, action)
+        and has_right_time(lines, changed, number, n, action, today)
+    }
+}
+
+// No action issues a notice, so an old one can't become the latest again. A notice stays live until
+// its date is accepted or its line is closed, and only a mark counts as sending it.
+spec fn keeps_notices(was: Line, now: Line, is_named: Bool, action: Action) -> Bool {
+  now.notice_count == was.notice_count
+    and has_no_new_proposal(was, now)
+    and now.unsent_notices
+      == (if is_named and action is :mark_sent(_) { 0 } else { was.unsent_notices })
+    and if was.proposed_date() is some(date) and has_units_left(now) {
+      date <= now.accepted_through or now.proposed_date() == some(date)
+    }
+}
+
+// Nothing ships after its accepted date, only a yes, silence or a tie makes that date later, and
+// only a cancel refunds anything.
+spec fn needs_its_action(was: Line, now: Line, named: Line, action: Action, today: Date) -> Bool {
+  (now.shipped == was.shipped or (action is :ship(_) and today <= was.accepted_through))
+    and (now.accepted_through <= was.accepted_through
+      or accepted_by_action(named, action) is not none
+      or action is :tie(_))
+    and (now.canceled_for == was.canceled_for or action is :cancel(_))
+}
+
+// A tie is made as it was asked for, and lasts until that line is untied or tied again. Only then
+// does the line's date move back.
+spec fn follows_tie(was: Line, now: Line, is_named: Bool, action: Action) -> Bool {
+  gift: Int? = match action {
+    :tie(number) if is_named => some(number)
+    :untie if is_named => none
+    else => was.gift
+  }
+
+  now.gift == gift
+    and (now.accepted_through >= was.accepted_through
+      or (was.gift is not none and gift != was.gift))
+}
+
+// A date that's accepted from a line's own notice becomes its own, and nothing else changes an own
+// date. Silence only accepts the line's first notice to be sent. Any other date that moves is put
+// down to a tie, unless it moves back to the line's own.
+spec fn has_right_basis(was: Line, now: Line, is_named: Bool, action: Action) -> Bool {
+  if is_named and accepted_by_action(was, action) is some(date) {
+    basis: Basis = if action is :accept(_) { :yes } else { :silence }
+    return (now.accepted_through, now.accepted_by) == (date, basis)
+      and (now.own_date(), now.own_basis()) == (date, basis)
+      and (basis is :yes or last_sent(was) == 0)
+  }
+
+  keeps_own_date(was, now)
+    and if now.accepted_through == was.accepted_through {
+      now.accepted_by == was.accepted_by
+    } else if now.accepted_through == was.own_date() {
+      now.accepted_by == was.own_basis()
+    } else {
+      now.accepted_by is :tie
+    }
+}
+
+// Sending a notice that needs a yes gives time to its line and its open accessories, and a new
+// accessory gets its gift's. Nothing else changes a time to answer.
+spec fn has_right_time(
+  lines: Lines,
+  changed: Lines,
+  number: Int,
+  n: Int,
+  action: Action,
+  today: Date,
+) -> Bool {
+  (was, now) = (lines[n], changed[n])
+  if action is :mark_sent(_) and lines[number].asked_through is some(asked) {
+    if n == number {
+      return is_given_time(was, now, time_given(was, asked, today))
+    }
+
+    if has_units_left(was) and was.gift == some(number) {
+      return changed[number].held_through is some(held)
+        and is_given_time(was, now, held.day_number())
+    }
+  }
+
+  if action is :tie(gift)
+      and n == number
+      and was.gift != some(gift)
+      and lines[gift].held_through is some(held) {
+    return is_given_time(was, now, held.day_number())
+  }
+
+  now.held_through == was.held_through
+}
+
 // Returns the lines after an action on the one with this number, or fails with a Refusal.
 pub fn after(lines: Lines, number: Int, action: Action, today: Date) -> Lines {
   claim never panics except [no_such_row]
-  claim if succeeds { keeps_terms(lines, result) }
-  claim if succeeds and ties_hold(lines) { ties_hold(result) }
-  claim if succeeds and ties_hold(lines) and times_are_short(lines, today) {
-    times_are_short(result, today)
-  }
-
-  // No action issues a notice, so an old one can't become the latest again.
-  claim if succeeds {
-    every n, was in lines {
-      result[n].notice_count == was.notice_count and has_no_new_proposal(was, result[n])
-    }
-  }
-
-  // A notice stays live until its date is accepted, or its line is closed.
-  claim if succeeds {
-    every n, was in lines {
-      if was.proposed_date() is some(date) and has_units_left(result[n]) {
-        date <= result[n].accepted_through or result[n].proposed_date() == some(date)
-      }
-    }
-  }
-
-  // Whatever the action, nothing ships after its accepted date, only a yes, silence or a tie makes
-  // that date later, and only a cancel refunds anything.
-  claim if succeeds {
-    every n, was in lines {
-      (result[n].shipped == was.shipped or (action is :ship(_) and today <= was.accepted_through))
-        and (result[n].accepted_through <= was.accepted_through
-          or accepted_by_action(lines[number], action) is not none
-          or action is :tie(_))
-        and (result[n].canceled_for == was.canceled_for or action is :cancel(_))
-    }
-  }
-
-  // A line's date only moves back when its own tie is ended or moved.
-  claim if succeeds {
-    every n, was in lines {
-      if result[n].accepted_through < was.accepted_through {
-        n == number and was.gift is not none and result[n].gift != was.gift
-      }
-    }
-  }
-
-  // A date that's accepted from a line's own notice becomes its own. Nothing else changes an own
-  // date.
-  claim if succeeds {
-    every n, was in lines {
-      if n == number and accepted_by_action(was, action) is some(date) {
-        result[n].own_date() == date and result[n].own_basis() == result[n].accepted_by
-      } else {
-        keeps_own_date(was, result[n])
-      }
-    }
-  }
-
-  // A date that moves is put down to a yes, silence or a tie, whichever it was. If it moves back to
-  // the line's own, it has that one's basis again.
-  claim if succeeds {
-    every n, was in lines {
-      if result[n].accepted_through == was.accepted_through {
-        result[n].accepted_by == was.accepted_by
-      } else if n == number and action is :accept(_) {
-        result[n].accepted_by is :yes
-      } else if n == number and action is :mark_sent(_) {
-        result[n].accepted_by is :silence
-      } else if result[n].accepted_through == was.own_date() {
-        result[n].accepted_by == was.own_basis()
-      } else {
-        result[n].accepted_by is :tie
-      }
-    }
-  }
+  claim if succeeds { keeps_every_rule(lines, number, action, today, result) }
 
   // A line can send any of its units that are left, unless it's on hold or waits for a gift.
   claim if action is :ship(units) {
@@ -390,53 +432,13 @@ pub fn after(lines: Lines, number: Int, action: Action, today: Date) -> Lines {
     }
   }
 
-  // A notice can be marked as sent exactly while it's live and unsent. Nothing else counts as
-  // sending one.
+  // A notice can be marked as sent exactly while it's live and unsent.
   claim if action is :mark_sent(notice) {
     succeeds
       == (is_live_at(lines, number, today)
         and notice == lines[number].notice_count
         and lines[number].proposed_date() is not none
         and lines[number].unsent_notices > 0)
-  }
-
-  claim if succeeds {
-    every n, was in lines {
-      result[n].unsent_notices
-        == if n == number and action is :mark_sent(_) { 0 } else { was.unsent_notices }
-    }
-  }
-
-  // Sending a notice that needs a yes gives time to its line and its open accessories, and a new
-  // accessory gets its gift's. Nothing else changes a time to answer.
-  claim if succeeds {
-    every n, was in lines {
-      if action is :mark_sent(_) and lines[number].asked_through is some(asked) and n == number {
-        is_given_time(was, result[n], time_given(was, asked, today))
-      } else if action is :mark_sent(_)
-          and lines[number].asked_through is not none
-          and has_units_left(was)
-          and was.gift == some(number) {
-        result[number].held_through is some(held)
-          and is_given_time(was, result[n], held.day_number())
-      } else if action is :tie(gift)
-          and n == number
-          and was.gift != some(gift)
-          and lines[gift].held_through is some(held) {
-        is_given_time(was, result[n], held.day_number())
-      } else {
-        result[n].held_through == was.held_through
-      }
-    }
-  }
-
-  // Silence only accepts a notice as it's marked, and only if it's the line's first to be sent.
-  claim if succeeds {
-    every n, was in lines {
-      if result[n].own_basis() is :silence and not keeps_own_date(was, result[n]) {
-        n == number and action == :mark_sent(was.notice_count) and last_sent(was) == 0
-      }
-    }
   }
 
   // A yes or a mark has to be for the latest notice. It moves no date but those of the line and its
@@ -480,17 +482,7 @@ pub fn after(lines: Lines, number: Int, action: Action, today: Date) -> Lines {
 
   claim if action is :untie { succeeds == is_live_at(lines, number, today) }
 
-  // A tie is made as it was asked for, and lasts until that line is untied or tied again.
-  claim if succeeds {
-    every n, was in lines {
-      result[n].gift == match action {
-        :tie(gift) if n == number => some(gift)
-        :untie if n == number => none
-        else => was.gift
-      }
-    }
-  }
-
+  // Tying or untying changes no other line.
   claim if succeeds and action is :tie(_) | :untie {
     every n, was in lines { n == number or result[n] == was }
   }
@@ -541,15 +533,18 @@ pub fn after(lines: Lines, number: Int, action: Action, today: Date) -> Lines {
   match action {
     :ship(units) => after_shipment(lines, number, units, today)
     :cancel(reason) => after_cancel(lines, number, reason)
-    :mark_sent(notice) => after_sending(lines, number, notice, today)
+    :mark_sent(notice) if lines[number].pending_through is not none =>
+      after_silence(lines, number, notice, today)
+    :mark_sent(notice) => after_asking(lines, number, notice, today)
     :accept(notice) => after_yes(lines, number, notice, today)
     :tie(gift) => after_tie(lines, number, gift, today)
-    :untie => replacing(lines, number, lines[number].untied(today))
+    :untie => after_untying(lines, number, today)
   }
 }
 
 fn after_shipment(lines: Lines, number: Int, units: Units, today: Date) -> Lines {
   require lines.has(number)
+  claim if succeeds { keeps_every_rule(lines, number, :ship(units), today, result) }
 
   line = lines[number]
   line.check_may_ship(today)
@@ -558,25 +553,55 @@ fn after_shipment(lines: Lines, number: Int, units: Units, today: Date) -> Lines
 }
 
 fn after_cancel(lines: Lines, number: Int, reason: Reason) -> Lines {
+  require lines.has(number)
+  claim every today: Date {
+    keeps_every_rule(lines, number, :cancel(reason), today, result)
+  }
+
   map_lines(lines, (n, line) => {
     if n == number { return line.canceled(reason) }
     if line.gift == some(number) { line.canceled(:gift_canceled) } else { line }
   })
 }
 
-fn after_sending(lines: Lines, number: Int, notice: Int, today: Date) -> Lines {
-  require lines.has(number)
+fn after_silence(lines: Lines, number: Int, notice: Int, today: Date) -> Lines {
+  require lines.has(number) and lines[number].pending_through is not none
+  claim if succeeds {
+    keeps_every_rule(lines, number, :mark_sent(notice), today, result)
+  }
 
-  sent = lines[number].sending(notice, today)
-  if lines[number].pending_through is not none { return covering_accessories(lines, number, sent) }
-  map_lines(lines, (n, line) => {
-    if n == number { return sent }
-    if line.gift == some(number) { line.holding_through(sent.held_through) } else { line }
+  covering_accessories(lines, number, lines[number].sending(notice, today))
+}
+
+fn after_asking(lines: Lines, number: Int, notice: Int, today: Date) -> Lines {
+  require lines.has(number) and lines[number].pending_through is none
+  claim if succeeds {
+    keeps_every_rule(lines, number, :mark_sent(notice), today, result)
+  }
+
+  asked = lines[number].sending(notice, today)
+  prove lines[number].asked_through is some(date)
+    and is_given_time(lines[number], asked, time_given(lines[number], date, today))
+  changed = map_lines(lines, (n, line) => {
+    if n == number { return asked }
+    if line.gift == some(number) { line.holding_through(asked.held_through) } else { line }
   })
+
+  prove keeps_terms(lines, changed)
+  prove every n, _ in lines {
+    has_right_time(lines, changed, number, n, :mark_sent(notice), today)
+  }
+
+  prove if ties_hold(lines) { ties_hold(changed) }
+  prove if ties_hold(lines) and times_are_short(lines, today) { times_are_short(changed, today) }
+  changed
 }
 
 fn after_yes(lines: Lines, number: Int, notice: Int, today: Date) -> Lines {
   require lines.has(number)
+  claim if succeeds {
+    keeps_every_rule(lines, number, :accept(notice), today, result)
+  }
 
   accepted = lines[number].accepting(notice, today)
   if lines[number].proposed_date() is none { return lines }
@@ -592,7 +617,10 @@ fn covering_accessories(lines: Lines, number: Int, accepted: Line) -> Lines {
 }
 
 fn after_tie(lines: Lines, number: Int, gift_number: Int, today: Date) -> Lines {
-  require lines.has(number)
+  require lines.has(number) and lines[number].is_open()
+  claim if succeeds {
+    keeps_every_rule(lines, number, :tie(gift_number), today, result)
+  }
 
   gift = lines.get(gift_number) else fail Refusal.no_such_line
   gift.check_is_live(today)
@@ -604,7 +632,25 @@ fn after_tie(lines: Lines, number: Int, gift_number: Int, today: Date) -> Lines 
   if lines[number].gift == some(gift_number) { return lines }
 
   accessory = lines[number].untied(today).tied_to(gift_number).holding_through(gift.held_through)
-  replacing(lines, number, accessory.waiting_through(gift.accepted_through))
+  tied = accessory.waiting_through(gift.accepted_through)
+  prove keeps_own_date(lines[number], accessory) and has_no_new_proposal(lines[number], accessory)
+  prove accessory.accepted_through.day_number() == last_day_if_untied(lines[number], today)
+  prove has_right_basis(lines[number], accessory, true, :tie(gift_number))
+  prove has_right_basis(lines[number], tied, true, :tie(gift_number))
+  prove keeps_notices(lines[number], tied, true, :tie(gift_number))
+  prove follows_tie(lines[number], tied, true, :tie(gift_number))
+  changed = replacing(lines, number, tied)
+  prove keeps_terms(lines, changed)
+  prove if ties_hold(lines) { ties_hold(changed) }
+  prove if times_are_short(lines, today) { times_are_short(changed, today) }
+  changed
+}
+
+fn after_untying(lines: Lines, number: Int, today: Date) -> Lines {
+  require lines.has(number) and lines[number].is_open()
+  claim keeps_every_rule(lines, number, :untie, today, result)
+
+  replacing(lines, number, lines[number].untied(today))
 }
 
 fn gift_line(lines: Lines, number: Int) -> Line { lines.get(number) else no_such_row() }

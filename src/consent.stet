@@ -199,6 +199,14 @@ pub fn too_many_notices() -> never { panic("a line has fewer than 2^63 notices")
 // Returns the line once the notice with this number is marked as sent. That has to be live, and not
 // sent yet. Silence accepts it if it's pending, and otherwise its customer gets time to answer.
 pub fn Line.sending(self, notice: Int, today: Date) -> Line {
+  claim if succeeds and @pending_through is none {
+    @asked_through is some(asked)
+      and result.held_through is some(held)
+      and result == Line { ..self, unsent_notices: 0, held_through: held }
+      and held
+        == max(@time_to_answer(asked, today), @held_through else @time_to_answer(asked, today))
+  }
+
   proposed = @proposed_date() else fail Refusal.nothing_to_send
   if notice != @notice_count or @unsent_notices == 0 or @has_run_out(today) {
     fail Refusal.nothing_to_send
@@ -208,17 +216,24 @@ pub fn Line.sending(self, notice: Int, today: Date) -> Line {
     return Line { ..@with_own_date(proposed, :silence), unsent_notices: 0 }
   }
 
+  Line { ..@holding_through(@time_to_answer(proposed, today)), unsent_notices: 0 }
+}
+
+fn Line.time_to_answer(self, asked: Date, today: Date) -> Date {
+  claim result.day_number()
+    == min(min(today.day_number(), @accepted_through.day_number()) + 7, asked.day_number())
+
   // It's none past the calendar's end, which is after any notice's date.
-  week_end = min(today, @accepted_through).plus_days(days_to_answer) else proposed
-  Line { ..@holding_through(min(week_end, proposed)), unsent_notices: 0 }
+  week_end = min(today, @accepted_through).plus_days(days_to_answer) else asked
+  min(week_end, asked)
 }
 
 // Returns the line with at least this much time to answer.
 pub fn Line.holding_through(self, date: Date?) -> Line {
-  through = date else return self
-  if not @is_open() or (@held_through is some(held) and held >= through) { return self }
-  Line { ..self, held_through: through }
+  Line { ..self, held_through: if @is_open() { later(@held_through, date) } else { @held_through } }
 }
+
+fn later(a: Date?, b: Date?) -> Date? { max(a else return b, b else return a) }
 
 // Returns the line after a yes to the notice with this number. If that's the latest and it
 // isn't live, as when it's been accepted already, nothing changes.
