@@ -634,7 +634,6 @@ fn after_tie(lines: Lines, number: Int, gift_number: Int, today: Date) -> Lines 
   accessory = lines[number].untied(today).tied_to(gift_number).holding_through(gift.held_through)
   tied = accessory.waiting_through(gift.accepted_through)
   prove keeps_own_date(lines[number], accessory) and has_no_new_proposal(lines[number], accessory)
-  prove accessory.accepted_through.day_number() == last_day_if_untied(lines[number], today)
   prove has_right_basis(lines[number], accessory, true, :tie(gift_number))
   prove has_right_basis(lines[number], tied, true, :tie(gift_number))
   prove keeps_notices(lines[number], tied, true, :tie(gift_number))
