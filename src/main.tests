@@ -277,6 +277,21 @@ test "whatever fails, a delay gets one notice, and a cancel one refund for each 
   })
 }
 
+test "whatever fails, a notice is marked along with the silence or the time that it gives" {
+  set_time_limit(5m)
+  (day, deadline) = each((20, 20), (60, 7))
+  with_server(() => {
+    sale = scene.new_train_sale()
+    _ = sale.slip_to(date_of(day))
+    path = "{sale.notice_path(0)}/sent"
+    _ = simulate(() => staff().put(path, ""))
+
+    // A mark that was saved without its effect would stay so, since this one would change nothing.
+    expect becomes_true(2m, () => staff().put(path, "").end is :status(200))
+    expect sale.show().text_at("lines.0.deadline") == date_of(deadline)
+  })
+}
+
 test "whatever fails at midnight, a line that runs out gets one refund" {
   set_time_limit(5m)
   with_server(() => {

@@ -93,7 +93,13 @@ def largest_order():
     for number in range(2, 201):
         call("PUT", f"/orders/{order}/lines/{number}/gift", {"line": 1}, token)
     assert [line["deadline"] for line in every_item("/worklists/needs-answer")] == [day(5)] * 200
-    notice = every_item(f"/notices?order_id={order}")[0]["id"]
+    to_send = every_item("/worklists/to-send")
+    assert [item["line_number"] for item in to_send] == list(range(1, 201))
+    notice = to_send[0]["id"]
+    assert call("PUT", f"/notices/{notice}/sent")["answer_by"] == day(7)
+    assert [item["deadline"] for item in every_item("/worklists/to-send")] == [day(7)] * 199
+    assert [line["ship_by"] for line in every_item("/worklists/may-ship")] == [day(5)]
+
     lines = call("POST", f"/notices/{notice}/accept", token=token)["lines"]
     assert {line["accepted_through"] for line in lines} == {day(60)}
     assert every_item("/worklists/needs-answer") == []
@@ -127,6 +133,9 @@ def rush():
             path = f"/orders/{order}/lines/1/shipments"
             call("POST", path, {"units": 1}, copy=copy, allowed=(201, 409))
 
+    def mark(n):
+        assert call("PUT", f"/notices/{notices[n // 2]}/sent", copy=n % 2)["answer_by"] == day(7)
+
     def all_are_asked():
         latest = {product["id"]: product["expected_on"] for product in every_item("/products")}
         asked = every_item("/worklists/needs-answer")
@@ -135,6 +144,10 @@ def rush():
     with ThreadPoolExecutor(12) as pool:
         orders = list(pool.map(shop, range(200)))
         wait_until(all_are_asked)
+        notices = [item["id"] for item in every_item("/worklists/to-send")]
+        assert len(notices) == 400
+        list(pool.map(mark, range(2 * len(notices))))
+        assert every_item("/worklists/to-send") == []
         list(pool.map(act, range(4 * len(orders))))
 
     for order in orders:
