@@ -41,6 +41,8 @@ SPEC.md is a brief, so each of these is a decision that the owner may want to ch
 - A notice is *live* until it's accepted or closed. A customer can say yes to any live one, sent or not.
 - A short first delay's notice is pending, and moves no date. Silence accepts it when it's marked as
   sent. The customer can still cancel.
+- Marking a sent notice again succeeds, even if it has since closed. So a 200 doesn't tell staff that
+  nobody else has written to the customer.
 - Marking a notice that needs a yes gives its line *time to answer*: through the earliest of 7 days from
   today, 7 days after its accepted date, and the date that's asked about. Nothing shortens that time.
 - A gift's open accessories get its time to answer, including those tied later, and keep it if untied.

@@ -1,9 +1,10 @@
 # Consent to Late Orders
 
 A retailer's backorder service, as an HTTP API on Postgres. When a buyer moves a product's expected
-date, each order line that it makes late gets a notice. Silence accepts a short first delay, and any
-other needs a yes. A line whose consent runs out is canceled, and its refund falls due. The service
-sends no mail and moves no money: it keeps the notices and the refunds for the shop to act on.
+date, each order line that it makes late gets a notice. Silence accepts a short first delay once staff
+mark its notice as sent. Any other needs a yes, and marking it gives the customer up to a week to answer.
+A line that runs out is canceled, and its refund falls due. The service sends no mail and moves no
+money: it keeps the notices and the refunds for the shop to act on.
 NOTES.md has the open questions, the rules and the known limits.
 
 ## Running it
@@ -21,7 +22,7 @@ can share one database, but stop the older ones before an upgrade.
 | `SHORT_DELAY_DAYS` | The longest first delay that silence accepts. The default is 30 |
 | `HOST`, `PORT`, `HOSTS` | Where it listens (127.0.0.1:8080), and the names that it answers to |
 
-Once it's up, this takes an order through a long delay, a yes, a shipment and a refund:
+Once it's up, this takes an order through a long delay, its notice, a yes, a shipment and a refund:
 
     api() { curl -s -X "$2" "127.0.0.1:8080$3" -H "Authorization: Bearer $1" "${@:4}"; echo; }
     day() { date -u -d "+$1 days" +%F; }
@@ -33,7 +34,9 @@ Once it's up, this takes an order through a long delay, a yes, a shipment and a 
       {"product_id": 1, "quantity": 3, "unit_cents": 2500, "promised_on": "'$(day 5)'"}]}'
 
     api $ADMIN_TOKEN PUT /products/1/expected-date --json '{"expected_on": "'$(day 60)'"}'
-    sleep 2; api $ANN GET /notices
+    sleep 2; api $ADMIN_TOKEN GET /worklists/to-send
+    api $ADMIN_TOKEN PUT /notices/1/sent
+    api $ANN GET /notices
     api $ANN POST /notices/1/accept
     api $ADMIN_TOKEN POST /orders/1/lines/1/shipments --json '{"units": 1}' -H 'Idempotency-Key: box-1'
     api $ANN POST /orders/1/lines/1/cancel
@@ -50,33 +53,40 @@ Staff may do all that a buyer does. A customer only reaches their own orders, no
 | `PUT /products/:id/expected-date` | buyer | `expected_on`. The notices follow in the background |
 | `POST /orders` | staff | `customer_id`, a unique `reference`, and `lines` as above |
 | `GET /orders?reference=`, `GET /orders/:id` | customer, staff | |
-| `GET /notices?order_id=` | customer, staff | Each is `needs_answer` (with `answer_by`), `accepted` or `closed` |
+| `GET /notices?order_id=` | customer, staff | Each is `pending`, `needs_answer` (with `answer_by`), `accepted` or `closed` |
+| `PUT /notices/:id/sent` | staff | Sets its `sent_on`, once. Mark it first, and write to the customer only on a 200 |
 | `POST /notices/:id/accept` | customer | Says yes to that notice's date |
 | `PUT /orders/:id/lines/:n/gift` | customer | Ties line n to the gift in `line`. `DELETE` unties it, and takes back the wait |
 | `POST /orders/:id/lines/:n/cancel` | customer, staff | Cancels the line and its accessories |
 | `POST /orders/:id/lines/:n/shipments` | staff | `units`. Record it first, and send the parcel only on a 201 |
 | `GET /refunds?order_id=` | customer, staff | |
 | `PUT /refunds/:id/payment` | staff | The payment's `reference` |
-| `GET /worklists/may-ship?product_id=` | staff | Earliest deadline first |
+| `GET /worklists/to-send?product_id=` | staff | The live notices that aren't marked, earliest deadline first |
+| `GET /worklists/may-ship?product_id=` | staff | Earliest `ship_by` first |
 | `GET /worklists/needs-answer?product_id=` | staff | Earliest deadline first |
 | `GET /worklists/refund-today` | staff | Every unpaid refund, oldest first |
 | `GET /healthz` | anyone | |
 
-Each open line of an order, and each item of may-ship and needs-answer, has a `deadline`, after which
-it runs out. That's its `accepted_through`, or its gift's if that's earlier and the gift is still open.
-A notice's `answer_by` is its line's deadline. Equal deadlines are listed by order, and then by line.
+Each open line of an order, and each item of to-send, may-ship and needs-answer, has a `deadline`, after
+which it runs out. That's the later of its `accepted_through` and its time to answer (NOTES.md), or its
+open gift's deadline if that's earlier. A notice's `answer_by` is its line's deadline. Once a line is past
+its `accepted_through`, it's `on_hold` and can't ship, so may-ship has a `ship_by`, which is the earlier
+of the two. Equal dates are listed by order, and then by line.
 
-A list has up to 100 `items`. Pass its `next` as `?after=` for more. To send each new notice,
-have staff read on from the last `next` that they got, and skip the ids that they've sent. That misses
-none. Other lists can gain an item behind a `next`, so start those from the top each time.
+An item of to-send is a notice, with `customer_id`, `customer_name`, the order's `reference`, `sku`, the
+unshipped `units` and `deadline`. Marking can move `answer_by`, so send the one in the mark's reply.
+
+A list has up to 100 `items`. Pass its `next` as `?after=` for more. Staff who read on through
+`/notices` from their last `next` miss none, though they may see one twice. Other lists, including
+to-send, can gain an item behind a `next`, so start those from the top each time.
 
 A write that its caller repeats within a day, with the same `Idempotency-Key` header, is done once and
 gets the first reply. A shipment has to have a key, and a line never takes the same one twice. If it's
 sent again later, or by other staff, it gets `already_done`, so give each parcel a key of its own.
 
-A refusal has an `error`, and an action on a line gets 409 with one of these as its `code`:
-`line_closed`, `consent_ran_out`, `notice_replaced`, `too_many_units`, `waits_for_gift`,
-`gift_not_delayed`, `chained_tie` or `already_done`.
+A refusal has an `error`, and an action on a line or a notice gets 409 with one of these as its `code`:
+`line_closed`, `consent_ran_out`, `on_hold`, `notice_replaced`, `nothing_to_send`, `too_many_units`,
+`waits_for_gift`, `gift_not_delayed`, `chained_tie` or `already_done`.
 
 ## What's proved, and what's tested
 **Proved,** of the functions that work out each change to an order (src/consent.stet and
@@ -84,18 +94,24 @@ src/backorder.stet), given its lines, its products' dates, today's date and the 
 delay:
 - Nothing ships after its accepted date, beyond its quantity, or before its gift. Any other shipment
   of an open line is taken, and counted on that line alone.
-- Silence accepts every short first delay, up to the product's date and no later, and no other delay.
-  Any other is asked about. A line gets one notice for each new delay, and none without one.
-- A yes is taken exactly when it's in time and to the line's latest notice. If that asks about a
-  date, the line and its open accessories may then wait until it, and no date moves past it. It takes
-  a new notice to ask about another date.
+- A line gets one notice for each new delay, and none without one. That's pending exactly if it's a short
+  first delay, and otherwise needs a yes. Issuing it moves no date.
+- A notice can be marked exactly while it's live and unsent. Silence accepts a pending one as it's
+  marked, for the line and its open accessories, and never one that isn't the line's first to be sent.
+- Marking any other gives the line and its open accessories exactly the time to answer that NOTES.md
+  says, and a new accessory gets its gift's. Nothing shortens that time.
+- However often it slips, no line is left open over 7 days past its accepted date, so long as today's
+  date never goes back.
+- A yes is taken exactly when it's in time and to the line's latest notice. If that's live, the line
+  and its open accessories may then wait until its date, and no date moves past it. It takes a new notice
+  to propose another date.
 - A tie is made exactly when NOTES.md allows it, and lasts until that line is untied or tied again.
   It lets the accessory wait until its gift's accepted date, and extends no wait past that.
 - Untying a line, or moving its tie, gives exactly the date and basis that NOTES.md says. Nothing else
   moves a date back, and only silence or a yes to its own notice changes a line's own date. Untying
   never makes a line run out that day. Without a new consent, it doesn't ship after both its own date
   and a week.
-- A line that may still ship can be canceled. That refunds the price of exactly its unshipped units
+- A line that hasn't run out can be canceled. That refunds the price of exactly its unshipped units
   and those of its accessories, and changes no other line.
 - Bringing an order up to date cancels exactly the lines that have run out, and their accessories.
 - An open line's deadline is exactly its last day before that happens. Nothing makes it earlier but
@@ -108,32 +124,39 @@ delay:
 before it reads the lines and today's date. An action is judged on the order once that's up to date,
 and what the rules give is passed on to be saved. The order is then brought up to date again, which
 gives an untied line its notice. No route can pass on a yes, a tie or an untie with
-staff's access to every order, or a shipment without a key. These proofs stop where saving begins, so
-they don't cover the notices, consents, shipments and refunds that are written for a change.
+staff's access to every order, a mark with a customer's, or a shipment without a key. These proofs stop
+where saving begins, so they don't cover the notices, marks, consents, shipments and refunds that are
+written for a change.
 
 **Checked by the database at each commit,** and not proved:
 - No shipment is dated after its line's accepted date, and a line's shipments add up. No two of them
   have the same key.
 - An accepted date is the promised one, or else matches the line's latest record of consent or of
-  untying. A yes or silence has to match the line's latest notice, a yes has to answer an open question,
-  and a tie has to match the gift's accepted date.
+  untying. A yes or silence has to match the line's latest notice while that's live, and a tie has to
+  match the gift's accepted date. Silence also needs a notice that needs no yes, and is the line's first
+  to be marked.
+- A time to answer never moves back, or ends over 7 days after its line's accepted date.
 - An open line's own date matches its records too. An accepted date only moves back when its tie ends or
   moves, and never past that own date.
-- No update leaves an accessory's copy of its gift's accepted date out of step.
+- No update leaves an accessory's copy of its gift's last day out of step.
 - A canceled line has one exact refund, and no accessory stays open once its gift is canceled.
-- No update changes a line's terms, a closed line, a notice, a consent, a shipment or a paid refund.
+- No update changes a line's terms, a closed line, a consent, a shipment or a paid refund. None changes
+  a notice, except to set its `sent_on` once.
 
 The database doesn't know the shop's settings, so it takes the server's word for today's date and for
 which delays are short. Nor does it stop another program from deleting a record and adding a new one.
 
 **Only tested:**
 - Loading, locking and saving an order, including that a notice shows the date that its yes accepts.
-- Finding today's date, the products' dates, the shop's limit and the notice that a yes names.
-- Finding the own dates and the deadlines of lines that were tied before an upgrade.
+- Finding today's date, the products' dates, the shop's limit and the notice that a yes or a mark names.
+- That marking a notice again gets 200, and which code a refusal has.
+- Finding the own dates and the deadlines of lines that were tied before an upgrade, and counting older
+  notices as sent.
 - Running the background review on time, and that a rush of orders doesn't keep other writes out.
 - Who may see and do what, and that a replaced token stops working.
 - What the replies and worklists show, that paging misses no notice, and recording payments. Notices and
-  worklists work out their deadlines in SQL, so the proof about deadlines doesn't cover them.
+  worklists work out their deadlines in SQL, so the proof about deadlines doesn't cover them. That
+  includes the `answer_by` that's sent.
 
 The tests compare the server with a plain model of several orders that share products, down to each
 notice's dates and status. They check that outsiders get the same replies with and without a customer's
