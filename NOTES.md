@@ -2,10 +2,11 @@
 
 ## Open questions
 SPEC.md is a brief, so each of these is a decision that the owner may want to change.
-- **Should a line stay on hold when there's nothing left to answer?** It does, since its time to answer
-  is never shortened. If a sent delay is called off and the line then misses its accepted date, it can't
-  ship, and its refund waits up to 7 days. The same goes after a yes to a date that has already passed.
-  Its customer can cancel it, or a buyer can enter a new date, which asks again.
+- **Should a yes for the whole order cover a delay that's newer than the notice it names?** It doesn't.
+  The ticket says "the other delays on the same order", but rule 3 outranks that: the button in an old
+  message would accept dates that didn't exist when it was written. So the button in the newest notice
+  covers everything, and an older one can leave a line that still needs an answer. The shop should check
+  the reply for those, and not just tell its customer that everything will wait.
 
 ## Rules that must always hold
 1. Nothing ships after the last date that I accepted.
@@ -30,6 +31,9 @@ SPEC.md is a brief, so each of these is a decision that the owner may want to ch
 15. My line never runs out before the `answer_by` that I was sent, unless I tie or untie it.
 16. However often it slips, my line never stays open more than 7 days past the last date that I
     accepted, and nothing ships in those days.
+17. When I say yes for a whole order, each of my lines gets the date in its own notice, or its gift's,
+    and never another line's.
+18. The reply to that lists exactly the notices that it accepted, and none of my other orders changes.
 
 ## Other rules
 - A line's *last day* is the later of its accepted date and its time to answer. It runs out after that,
@@ -41,8 +45,7 @@ SPEC.md is a brief, so each of these is a decision that the owner may want to ch
 - A notice is *live* until it's accepted or closed. A customer can say yes to any live one, sent or not.
 - A short first delay's notice is pending, and moves no date. Silence accepts it when it's marked as
   sent. The customer can still cancel.
-- Marking a sent notice again succeeds, even if it has since closed. So a 200 doesn't tell staff that
-  nobody else has written to the customer.
+- Marking a sent notice again succeeds, even if it has since closed.
 - Marking a notice that needs a yes gives its line *time to answer*: through the earliest of 7 days from
   today, 7 days after its accepted date, and the date that's asked about. Nothing shortens that time.
 - A gift's open accessories get its time to answer, including those tied later, and keep it if untied.
@@ -52,6 +55,14 @@ SPEC.md is a brief, so each of these is a decision that the owner may want to ch
 - Notices from before they could be marked count as sent on their `issued_on`, and give no time.
 - A date that's within what the customer has accepted makes no notice, and closes any live one.
 - A yes to a line's latest notice succeeds and changes nothing if that notice is no longer live.
+- A yes for the whole order names a notice, and is refused just as a yes to that one would be. Otherwise
+  it accepts each of the order's live notices that was issued before that one or together with it, even
+  if that one is no longer live. Which of them were sent, and when, makes no difference.
+- Notices are issued *together* when one slip makes several of an order's lines late, when an order is
+  entered late, or when several slips come before its review. Those from before this was recorded count
+  as issued one at a time, in the order of their ids.
+- In a yes for the whole order, an accessory's own notice is accepted before its gift's, so it keeps that
+  date if it's untied. If its notice is too new to be accepted, it still follows its gift.
 - A line that needs an answer may still ship until its `ship_by`, so it can be on both lists.
 - Notices and the refunds of lines that run out are made in the background, within about a second
   unless there's a backlog. If a date moves twice before then, only the later one gets a notice.
@@ -88,6 +99,10 @@ SPEC.md is a brief, so each of these is a decision that the owner may want to ch
 The owner has decided that these stay.
 - The service sends no mail and moves no money. Staff don't claim a refund before paying it, so two
   of them could both pay one before either records it.
+- Two staff could both write to a customer about one notice, since each gets 200 for marking it.
+- A line stays on hold even when there's nothing left to answer, as when a sent delay is called off, or
+  after a yes to a date that has passed. It can't ship, and its refund waits up to 7 days. Its customer
+  can cancel it, or a buyer can enter a new date, which asks again.
 - Staff are trusted. They can't say yes or tie with their own token, but they can make themselves a
   customer's, and the record then reads as the customer's yes. They can also add staff accounts, which
   no route lists or closes.
