@@ -56,6 +56,7 @@ Staff may do all that a buyer does. A customer only reaches their own orders, no
 | `GET /notices?order_id=` | customer, staff | Each is `pending`, `needs_answer` (with `answer_by`), `accepted` or `closed` |
 | `PUT /notices/:id/sent` | staff | Sets its `sent_on`, once. Mark it first, and write to the customer only on a 200 |
 | `POST /notices/:id/accept` | customer | Says yes to that notice's date |
+| `POST /notices/:id/accept-order` | customer | Says yes to that notice, and to the order's other live ones that are no newer. Returns the order, with their ids in `accepted_notices`, lowest first |
 | `PUT /orders/:id/lines/:n/gift` | customer | Ties line n to the gift in `line`. `DELETE` unties it, and takes back the wait |
 | `POST /orders/:id/lines/:n/cancel` | customer, staff | Cancels the line and its accessories |
 | `POST /orders/:id/lines/:n/shipments` | staff | `units`. Record it first, and send the parcel only on a 201 |

@@ -1,5 +1,6 @@
 // The rules for a whole order, in which an accessory can be tied to a gift. Every change to a
 // stored line is worked out here.
+import sql { Row }
 import time { Date }
 import ./consent { Basis, Line, Policy, Reason, Refusal, Units }
 
@@ -669,6 +670,44 @@ fn map_lines(lines: Lines, change: pure fn(Int, Line) -> Line uses nothing) -> L
   var changed = Map<Int, Line>()
   for n, line in lines { changed[n] = change(n, line) }
   changed
+}
+
+// ## A yes for the whole order
+
+// A notice that's been issued. Each of an order's has a higher id than the last.
+pub data Issued { id: Int, line_number: Int, number: Int }
+pub Issued is Row
+
+// The lines once each has taken the yes to its own notice, and then once accessories have followed
+// their gifts. Both are saved, so an accessory's own consent goes on record before its tie's.
+pub data OrderYes { answered: Lines, covered: Lines, notice_ids: List<Int> }
+
+// Says yes to the named notice and to the order's others, or fails as a yes to that one alone
+// would. `latest` has each line's latest notice, by the line's number.
+pub fn after_order_yes(
+  lines: Lines,
+  named: Issued,
+  latest: Map<Int, Issued>,
+  today: Date,
+) -> OrderYes {
+  _ = after(lines, named.line_number, :accept(named.number), today)
+
+  answered = map_lines(lines, (n, line) => {
+    notice = latest.get(n) else return line
+
+    // An answer to an old notice never approves a newer delay, even on another line.
+    if notice.id > named.id { return line }
+    line.accepting(notice.number, today) catch _ { line }
+  })
+
+  covered = map_lines(answered, (_, line) => {
+    gift = line.gift else return line
+    date = gift_line(answered, gift).accepted_through
+    if date > gift_line(lines, gift).accepted_through { line.waiting_through(date) } else { line }
+  })
+
+  accepted = latest.filter((n, _) => answered.get(n) != lines.get(n))
+  OrderYes { answered, covered, notice_ids: accepted.map((_, notice) => notice.id).sorted() }
 }
 
 // ## What must never happen to a customer

@@ -4,7 +4,7 @@ import sql { Row }
 import time { Date }
 import server/db { Tx }
 import ./access { Product, Reach }
-import ./backorder { Action, Lines }
+import ./backorder { Action, Issued, Lines }
 import ./consent { Line, Refusal }
 import ./shop
 
@@ -102,6 +102,37 @@ pub fn act(
   told = backorder.caught_up(changed, expected, today, shop.policy())
   save(edit tx, reach, order_id, changed, told, today)
   set_next_review(edit tx, reach, order_id, told)
+}
+
+// Says yes to one of an order's notices, and to its others that are no newer. Returns the ids of
+// those that it accepted, lowest first. It fails as `act` does for a yes to that notice alone.
+pub fn accept_order(edit tx: Tx, reach: Reach, order_id: Int, notice_id: Int) -> List<Int> {
+  proved require reach.is_one_customer()
+
+  (lines, today, _) = lock_and_catch_up(edit tx, reach, order_id)
+  named = error.found(tx.find<Issued>(issued(reach, order_id), notice_id))
+  latest = latest_notices(edit tx, reach, order_id)
+  yes = backorder.after_order_yes(lines, named, latest, today) catch refusal {
+    fail error_for(refusal)
+  }
+
+  save(edit tx, reach, order_id, lines, yes.answered, today)
+  save(edit tx, reach, order_id, yes.answered, yes.covered, today)
+  set_next_review(edit tx, reach, order_id, yes.covered)
+  yes.notice_ids
+}
+
+fn issued(reach: Reach, order_id: Int) -> sql.Rows<Issued> {
+  "select id, line_number, number from {access.notices(reach)} where order_id = {order_id}"
+}
+
+// Returns each line's latest notice, by the line's number.
+fn latest_notices(edit tx: Tx, reach: Reach, order_id: Int) -> Map<Int, Issued> {
+  notices = tx.all<Issued>("""
+    select distinct on (line_number) * from {issued(reach, order_id)}
+    order by line_number, number desc
+    """)
+  Map.of(notices, notice => (notice.line_number, notice))
 }
 
 // Returns the lines, today's date and each product's expected date.

@@ -310,6 +310,7 @@ fn set_up_customer(name: Str) -> Customer {
   _ = sale.slip_to("2027-05-01")
   _ = sale.tie(2, to: 1)
   _ = sale.accept(0)
+  _ = sale.accept_order(0)
   _ = sale.slip_to("2027-06-01")
 
   customer_id = sale.show().int_at("customer_id")
@@ -365,7 +366,9 @@ test "no other customer or buyer can tell that Ann has an order" {
       hidden = Sale { ..copy bo, id: order.int_at("id") }
       for number in 1..=4 {
         expect hidden.cancel(number).status() == 404 and hidden.tie(number, to: 1).status() == 404
-        expect bo.customer.post("/notices/{number + 1}/accept", "").status() == 404
+        for route in ["accept", "accept-order"] {
+          expect bo.customer.post("/notices/{number + 1}/{route}", "").status() == 404
+        }
       }
     },
   )

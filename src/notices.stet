@@ -1,5 +1,6 @@
 // A notice tells a customer of one line's delay. ledger.stet issues them.
 import error
+import format
 import json { Json }
 import sql { Row }
 import time { Date }
@@ -15,6 +16,7 @@ pub fn add_routes(edit router: http.Router<Text>) {
   router.read("GET /notices", list_notices)
   router.change("PUT /notices/:id/sent", mark_sent)
   router.change("POST /notices/:id/accept", accept)
+  router.change("POST /notices/:id/accept-order", accept_order)
 }
 
 // The first two are live. A notice is closed if it was never accepted, and no longer can be.
@@ -93,4 +95,13 @@ fn accept(caller: SignedIn<Text>, edit tx: Tx, id: Int) -> OrderView {
   notice = find(edit tx, reach, id)
   ledger.act(edit tx, reach, notice.order_id, notice.line_number, :accept(notice.number))
   views.order(edit tx, reach, notice.order_id)
+}
+
+data AcceptedOrder is Json { order: format.Flat<OrderView>, accepted_notices: List<Int> }
+
+fn accept_order(caller: SignedIn<Text>, edit tx: Tx, id: Int) -> AcceptedOrder {
+  reach = access.as_customer(caller)
+  order_id = find(edit tx, reach, id).order_id
+  accepted_notices = ledger.accept_order(edit tx, reach, order_id, id)
+  AcceptedOrder { order: format.Flat(views.order(edit tx, reach, order_id)), accepted_notices }
 }

@@ -128,6 +128,16 @@ pub fn Sale.accept_path(self, at: Int) -> Text { "{@notice_path(at)}/accept" }
 
 pub fn Sale.accept(self, at: Int) -> Reply { @customer.post(@accept_path(at), "") }
 
+pub fn Sale.accept_order_path(self, at: Int) -> Text { "{@notice_path(at)}/accept-order" }
+
+pub fn Sale.accept_order(self, at: Int) -> Reply { @customer.post(@accept_order_path(at), "") }
+
+// Returns the ids of the notices that a yes for the whole order accepted.
+pub fn accepted_notices(reply: Reply) -> List<Int> {
+  expect reply.status() == 200
+  json.decode<List<Int>>(reply.json_at("accepted_notices"))
+}
+
 pub fn Sale.tie(self, number: Int, to: Int) -> Reply {
   @customer.put("/orders/{@id}/lines/{number}/gift", json.object().int("line", to).finish())
 }

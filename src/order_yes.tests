@@ -1,0 +1,203 @@
+// A yes for the whole order. Days count from March 1, and notices' ids count from 1.
+import keys
+import server/scenarios { Reply, wait }
+import ./model { date_of }
+import ./scene {
+  Item, Sale, accepted_date, accepted_notices, add_person, begin_day, new_product, place,
+  set_expected, staff, test_keys, with_server, worklist,
+}
+
+with scenarios
+with Keys, keys.KeyChecks = test_keys()
+
+// Each of Ann's lines has a product of its own, with the same number, which is promised and
+// expected on the day that's given for it.
+fn new_order(days: [Int]) -> Sale {
+  var items = List<Item>()
+  for at, day in days {
+    product_id = new_product("product {at + 1}", date_of(day))
+    items.push(Item { product_id, promised_on: date_of(day) })
+  }
+
+  ann = add_person("ann")
+  Sale { id: place(ann, items), customer: ann.client, product_id: 1 }
+}
+
+// Returns once the slip's notice has been issued.
+fn slip(product_id: Int, to: Int) {
+  expect set_expected(product_id, date_of(to)).status() == 200
+  wait(2s)
+}
+
+// Whether each line is accepted through that day, on that basis.
+fn has_dates(order: Reply, dates: [(Int, Text)]) -> Bool {
+  List.filled_by(order.int_at("lines.size"), at => accepted_date(order, at + 1))
+    == dates.map(((day, basis)) => (date_of(day), copy basis))
+}
+
+test "each late line gets the date in its own notice, and a second yes accepts nothing" {
+  with_server(() => {
+    sale = new_order([5, 5, 5])
+    slip(1, to: 60)
+    slip(2, to: 40)
+    order = sale.accept_order(1)
+    expect accepted_notices(order) == [1, 2]
+    expect has_dates(order, [(60, "yes"), (40, "yes"), (5, "promise")])
+    expect order.body == sale.show().body.trim_suffix("}") + `,"accepted_notices":[1,2]}`
+    expect worklist("needs-answer").is_empty() and worklist("to-send").is_empty()
+
+    expect accepted_notices(sale.accept_order(1)).is_empty()
+    expect sale.show().json_at("lines") == order.json_at("lines")
+  })
+}
+
+test "a pending notice takes the yes, and leaves nothing to send" {
+  with_server(() => {
+    sale = new_order([5, 5])
+    slip(1, to: 20)
+    expect sale.notice_statuses() == ["pending"]
+    slip(2, to: 60)
+    expect has_dates(sale.accept_order(1), [(20, "yes"), (60, "yes")])
+    expect sale.mark(0).text_at("code") == "nothing_to_send"
+  })
+}
+
+test "a notice that silence has accepted still says yes for the other lines" {
+  with_server(() => {
+    sale = new_order([5, 5])
+    slip(1, to: 60)
+    slip(2, to: 20)
+    expect sale.mark(1).status() == 200
+    order = sale.accept_order(1)
+    expect accepted_notices(order) == [1] and has_dates(order, [(60, "yes"), (20, "silence")])
+  })
+}
+
+test "a line on hold takes the yes, and one that has run out stays refunded" {
+  with_server(() => {
+    sale = new_order([5, 5, 10])
+    for product_id in 1..=3 { slip(product_id, to: 60) }
+    expect sale.mark(0).status() == 200
+    begin_day(date_of(6))
+    wait(2s)
+    expect sale.show().text_at("lines.0.status") == "on_hold"
+    refunds = sale.customer.get("/refunds")
+    expect refunds.int_at("items.size") == 1 and refunds.int_at("items.0.line_number") == 2
+
+    order = sale.accept_order(2)
+    expect accepted_notices(order) == [1, 3]
+    expect has_dates(order, [(60, "yes"), (5, "promise"), (60, "yes")])
+    expect [0, 1, 2].map(at => order.text_at("lines.{at}.status")) == ["open", "canceled", "open"]
+    expect sale.customer.get("/refunds").body == refunds.body
+  })
+}
+
+test "an accessory's own notice is accepted before its gift's, so it keeps that date if untied" {
+  with_server(() => {
+    sale = new_order([5, 5])
+    slip(2, to: 50)
+    slip(1, to: 60)
+    expect sale.tie(2, to: 1).status() == 200
+    order = sale.accept_order(1)
+    expect accepted_notices(order) == [1, 2] and has_dates(order, [(60, "yes"), (60, "tie")])
+    expect sale.notice_statuses() == ["accepted", "accepted"]
+    expect has_dates(sale.untie(2), [(60, "yes"), (50, "yes")])
+  })
+}
+
+test "a notice that's been replaced says yes for no line" {
+  with_server(() => {
+    sale = new_order([5, 5])
+    slip(1, to: 60)
+    slip(2, to: 60)
+    slip(2, to: 90)
+    refused = sale.accept_order(1)
+    expect refused.status() == 409 and refused.text_at("code") == "notice_replaced"
+    expect has_dates(sale.show(), [(5, "promise"), (5, "promise")])
+  })
+}
+
+type Ending = shipped | canceled | ran_out
+
+test "a notice whose line is closed is refused as a yes to it alone is, and changes nothing" {
+  ending = each(Ending.all)
+  with_server(() => {
+    sale = new_order([10, 5])
+    slip(1, to: 60)
+    slip(2, to: 60)
+    match ending {
+      :shipped => _ = scene.send_units(sale.id, 2, units: 3, key: "a")
+      :canceled => _ = sale.cancel(2)
+      :ran_out => begin_day(date_of(6), after: 0s)
+    }
+
+    refused = sale.accept_order(1)
+    expect refused.status() == 409 and refused.body == sale.accept(1).body
+    expect has_dates(sale.show(), [(10, "promise"), (5, "promise")])
+  })
+}
+
+test "only the order's customer says yes for it, and their other orders are left alone" {
+  with_server(() => {
+    sale = new_order([5, 5, 5])
+    items: List<Item> = [Item { product_id: 1, promised_on: date_of(5) }]
+    placed = scene.try_to_place(sale.show().int_at("customer_id"), "second", items)
+    second = Sale { ..copy sale, id: placed.int_at("id") }
+    slip(1, to: 60)
+    slip(2, to: 40)
+
+    (first_was, second_was) = (sale.show(), second.show())
+    for other in [add_person("bo").client, add_person("bea", "buyer").client, staff()] {
+      expect other.post(sale.accept_order_path(1), "").status() == 404
+    }
+
+    expect sale.show().body == first_was.body
+    expect accepted_notices(sale.accept_order(1)).size == 2
+    expect second.show().body == second_was.body and second.notice_statuses() == ["needs_answer"]
+  })
+}
+
+// ## An old notice never approves a newer delay
+
+test "another line's newer delay is left for its own answer, even before its notice is issued" {
+  (had_notice, is_issued) = (each(false, true), each(false, true))
+  with_server(() => {
+    sale = new_order([5, 5])
+    if had_notice { slip(2, to: 40) }
+    slip(1, to: 60)
+    at = if had_notice { 1 } else { 0 }
+    expect set_expected(2, date_of(90)).status() == 200
+    if is_issued { wait(2s) }
+
+    order = sale.accept_order(at)
+    expect accepted_notices(order) == [at + 1] and has_dates(order, [(60, "yes"), (5, "promise")])
+    expect order.text_at("lines.1.asked_through") == date_of(90)
+    expect accepted_notices(sale.accept_order(at)).is_empty()
+    expect accepted_notices(sale.accept_order(at + 1)) == [at + 2]
+  })
+}
+
+test "an accessory whose notice is too new only follows its gift" {
+  with_server(() => {
+    sale = new_order([5, 5, 5])
+    slip(1, to: 60)
+    slip(2, to: 50)
+    slip(3, to: 90)
+    for number in 2..=3 { expect sale.tie(number, to: 1).status() == 200 }
+    order = sale.accept_order(0)
+    expect accepted_notices(order) == [1]
+    expect has_dates(order, [(60, "yes"), (60, "tie"), (60, "tie")])
+    expect sale.notice_statuses() == ["accepted", "closed", "needs_answer"]
+  })
+}
+
+test "a gift whose notice is too new takes no date from its accessory's" {
+  with_server(() => {
+    sale = new_order([5, 5])
+    slip(2, to: 50)
+    slip(1, to: 40)
+    expect sale.tie(2, to: 1).status() == 200
+    order = sale.accept_order(0)
+    expect accepted_notices(order) == [1] and has_dates(order, [(5, "promise"), (50, "yes")])
+  })
+}
