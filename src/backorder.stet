@@ -674,8 +674,8 @@ fn map_lines(lines: Lines, change: pure fn(Int, Line) -> Line uses nothing) -> L
 
 // ## A yes for the whole order
 
-// A notice that's been issued. Each of an order's has a higher id than the last.
-pub data Issued { id: Int, line_number: Int, number: Int }
+// Notices that were issued together have the same batch, and an order's later ones have a higher.
+pub data Issued { id: Int, line_number: Int, number: Int, batch: Int }
 pub Issued is Row
 
 // The lines once each has taken the yes to its own notice, and then once accessories have followed
@@ -696,7 +696,7 @@ pub fn after_order_yes(
     notice = latest.get(n) else return line
 
     // An answer to an old notice never approves a newer delay, even on another line.
-    if notice.id > named.id { return line }
+    if notice.batch > named.batch { return line }
     line.accepting(notice.number, today) catch _ { line }
   })
 

@@ -532,5 +532,12 @@ pub Migrations is db.Schema {
           where unsent_notices > 0 and coalesce(asked_through, pending_through) is not null
         """,
     ),
+    // Of the notices that one step issues for an order, all but the first have the first one's id.
+    db.step("add_issued_with", "alter table notice add column issued_with bigint"),
+    db_rules.on_update(
+      "notice_keeps_its_batch",
+      "notice",
+      "new.issued_with is not distinct from old.issued_with",
+    ),
   ]
 }

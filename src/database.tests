@@ -154,6 +154,8 @@ test "the database keeps what was promised, accepted and shipped" {
 
     expect write_directly("update notice set sent_on = null where number = 1")
       == :broke("notice_is_only_marked")
+    expect write_directly("update notice set issued_with = 1 where number = 2")
+      == :broke("notice_keeps_its_batch")
     expect write_directly("update shipment set shipped_on = '2027-06-01'")
       == :broke("shipment_is_final")
   })

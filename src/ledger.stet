@@ -122,8 +122,13 @@ pub fn accept_order(edit tx: Tx, reach: Reach, order_id: Int, notice_id: Int) ->
   yes.notice_ids
 }
 
+// A batch goes by the id of its first notice. An order's ids rise, since they're taken under its
+// lock.
 fn issued(reach: Reach, order_id: Int) -> sql.Rows<Issued> {
-  "select id, line_number, number from {access.notices(reach)} where order_id = {order_id}"
+  """
+    select id, line_number, number, coalesce(issued_with, id) as batch
+    from {access.notices(reach)} where order_id = {order_id}
+    """
 }
 
 // Returns each line's latest notice, by the line's number.
@@ -216,6 +221,7 @@ fn save(
   today: Date,
   shipment_key: Str? = none,
 ) {
+  var first_notice: Int? = none
   for number, now in after {
     was = before[number]
     (old_row, new_row) = (as_saved(before, was), as_saved(after, now))
@@ -224,11 +230,13 @@ fn save(
 
     if now.notice_count != was.notice_count {
       notices = access.notices_to_write(edit tx, reach, order_id)
-      tx.execute("""
-        insert into {notices} (line_number, number, expected_on, needs_yes, issued_on)
+      id = tx.execute_one<Int>("""
+        insert into {notices} (line_number, number, expected_on, needs_yes, issued_on, issued_with)
         values ({number}, {now.notice_count}, {now.proposed_date()},
-          {now.asked_through is not none}, {today})
+          {now.asked_through is not none}, {today}, {first_notice})
+        returning id
         """)
+      first_notice = first_notice else id
     }
 
     if now.unsent_notices < was.unsent_notices {

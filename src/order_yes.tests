@@ -201,3 +201,32 @@ test "a gift whose notice is too new takes no date from its accessory's" {
     expect accepted_notices(order) == [1] and has_dates(order, [(5, "promise"), (50, "yes")])
   })
 }
+
+// ## Notices that are issued together
+
+test "any notice of one slip says yes for all the lines that it made late, and for no later slip" {
+  at = each(0..3)
+  with_server(() => {
+    ann = add_person("ann")
+    train = Item { product_id: new_product("train", date_of(5)), promised_on: date_of(5) }
+    ball = Item { ..train, product_id: new_product("ball", date_of(5)) }
+    id = place(ann, [ball, train, train, train, ball])
+    sale = Sale { id, customer: ann.client, product_id: train.product_id }
+    slip(train.product_id, to: 60)
+    slip(ball.product_id, to: 60)
+    expect accepted_notices(sale.accept_order(at)) == [1, 2, 3]
+    expect accepted_notices(sale.accept_order(3)) == [4, 5]
+  })
+}
+
+test "the first notice of an order that's entered late says yes for all its lines" {
+  with_server(() => {
+    ann = add_person("ann")
+    items = [60, 40, 20].map(day => {
+      Item { product_id: new_product("due on {day}", date_of(day)), promised_on: date_of(5) }
+    })
+
+    sale = Sale { id: place(ann, items), customer: ann.client, product_id: 1 }
+    expect has_dates(sale.accept_order(0), [(60, "yes"), (40, "yes"), (20, "yes")])
+  })
+}

@@ -7,7 +7,9 @@ import server/test_db
 import ./database
 import ./main
 import ./model { date_of }
-import ./scene { Sale, accepted_date, begin_day, staff, test_keys, with_token, worklist }
+import ./scene {
+  Sale, accepted_date, accepted_notices, begin_day, staff, test_keys, with_token, worklist,
+}
 
 with scenarios
 with Keys, keys.KeyChecks = test_keys()
@@ -145,5 +147,13 @@ test "an older notice counts as sent when it was issued, and gives no time" {
     begin_day(date_of(6))
     scenarios.wait(2s)
     expect sale.show().int_at("lines.1.refunded_cents") == 7500
+  })
+}
+
+test "older notices count as issued one at a time, and before any new one" {
+  with_old_notices(sale => {
+    expect accepted_notices(sale.accept_order(0)).is_empty()
+    _ = sale.slip_to(date_of(21))
+    expect accepted_notices(sale.accept_order(2)) == [2, 3]
   })
 }
