@@ -43,6 +43,8 @@ fn send_action(customer: Person, id: Int, at: Int, action: Action, key: Str) -> 
     :mark(is_stale) => staff().put("/notices/{try notice_id(client, id, at, is_stale)}/sent", "")
     :accept(is_stale) =>
       client.post("/notices/{try notice_id(client, id, at, is_stale)}/accept", "")
+    :accept_order(is_stale) =>
+      client.post("/notices/{try notice_id(client, id, at, is_stale)}/accept-order", "")
     :tie(gift) => client.put("{line}/gift", json.object().int("line", gift + 1).finish())
     :untie => client.delete("{line}/gift")
   }
@@ -73,6 +75,10 @@ fn send_step(people: [Person], plain: Model, step: Step, key: Str) -> Bool {
       refusals = order.refusals(at, action, plain.today)
       if refusals.is_empty() {
         expect reply.status() == if action is :ship(_) { 201 } else { 200 }
+        if action is :accept_order(_) {
+          ids = order.taking_yes(at).filter_map(each => notice_id(staff(), i + 1, each, false))
+          expect scene.accepted_notices(reply) == ids.sorted()
+        }
       } else {
         expect reply.status() == 409 and refusals.has(reply.text_at("code"))
       }
@@ -213,6 +219,27 @@ test "the server agrees with the model while lines are on hold" (rounds: HoldRou
   }
 
   play(steps)
+}
+
+type SlipRounds = List<(model.Product, model.Days, Step, model.OrderIndex, model.LineIndex)>
+  where 1 <= it.size <= 8
+
+// Few generated runs would have several live notices on an order with a tie. Here both orders begin
+// so, and each round has a slip, and ends with a yes for a whole order.
+test "the server agrees with the model on a yes for the whole order" (rounds: SlipRounds) {
+  set_time_limit(5m)
+  var steps: List<Step> = [
+    :expect_in(1, 12),
+    :expect_in(0, 15),
+    :expect_in(2, 10),
+    :act(0, 1, :tie(0)),
+    :act(1, 2, :tie(0)),
+  ]
+  for (product, days, step, order, at) in rounds {
+    steps.extend([:expect_in(product, days), step, :act(order, at, :accept_order(is_stale: false))])
+  }
+
+  play(steps + [:act(0, 1, :untie), :act(1, 2, :untie)])
 }
 
 test "the server agrees with the model through a rush that generated steps seldom reach" {

@@ -26,8 +26,8 @@ pub fn date_of(day: Int) -> Text {
 
 pub type OrderIndex = Int where 0 <= it <= 2
 pub type LineIndex = Int where 0 <= it <= 2
-type Product = Int where 0 <= it < product_count
-type Days = Int where 0 <= it <= 20
+pub type Product = Int where 0 <= it < product_count
+pub type Days = Int where 0 <= it <= 20
 type ShipUnits = Int where 1 <= it <= 2
 type FewDays = Int where 1 <= it <= 3
 
@@ -36,6 +36,7 @@ pub type Action =
   | cancel(by_staff: Bool)
   | mark(is_stale: Bool)
   | accept(is_stale: Bool)
+  | accept_order(is_stale: Bool)
   | tie(gift: LineIndex)
   | untie
 
@@ -47,7 +48,15 @@ pub type Step =
 
 // ## A line
 
-data Notice { day: Int, issued: Int, needs_yes: Bool, accepted_by: Text? = none, sent: Int? = none }
+data Notice {
+  day: Int,
+  issued: Int,
+  step: Int,  // the number of the step that caused it
+  needs_yes: Bool,
+  accepted_by: Text? = none,
+  sent: Int? = none,
+}
+
 data Refund { units: Int, reason: Text, due: Int }
 
 pub data ModelLine {
@@ -106,14 +115,14 @@ fn ModelLine.leave_gift(edit self, today: Int) {
   @agreed_by = if @agreed == own { by } else { "tie" }
 }
 
-fn ModelLine.hear(edit self, day: Int, today: Int) {
+fn ModelLine.hear(edit self, day: Int, today: Int, step: Int) {
   if @left() == 0 or @proposed() == some(day) { return }
   @is_live = day > @agreed
   if not @is_live { return }
 
   is_first = @notices.all(notice => notice.sent is none and notice.accepted_by is none)
   is_silent = is_first and @agreed == @promised and day - @promised <= short_delay
-  @notices.push(Notice { day, issued: today, needs_yes: not is_silent })
+  @notices.push(Notice { day, issued: today, step, needs_yes: not is_silent })
 }
 
 fn ModelLine.can_mark(self, is_stale: Bool) -> Bool {
@@ -151,7 +160,7 @@ pub fn Order.refusals(self, at: Int, action: Action, today: Int) -> List<Text> {
   if action is :ship(_) and @lines[at].is_on_hold(today) { return ["on_hold"] }
   @lines[at].why_closed() + match action {
     :cancel(_) | :mark(_) | :untie => List<Text>()
-    :accept(is_stale) => refused_if(is_stale, "notice_replaced")
+    :accept(is_stale) | :accept_order(is_stale) => refused_if(is_stale, "notice_replaced")
     :ship(units) => refused_if(@is_held(at), "waits_for_gift")
       + refused_if(@lines[at].shipped + units > quantity, "too_many_units")
     :tie(gift) => {
@@ -171,6 +180,7 @@ fn Order.act(edit self, at: Int, action: Action, today: Int) {
       @lines[at].cancel(if by_staff { "shop_canceled" } else { "customer_asked" }, today)
     :mark(is_stale) => if not is_stale { @mark(at, today) }
     :accept(_) => @accept(at, "yes")
+    :accept_order(_) => for each in @taking_yes(at) { @accept(each, "yes") }
     :tie(gift) => {
       if @lines[at].gift == some(gift) { return }
       (day, time) = (@lines[gift].agreed, @lines[gift].kept_open)
@@ -204,6 +214,17 @@ fn Order.accept(edit self, at: Int, by: Str) {
   }
 }
 
+// Returns the lines that take a yes for the whole order, accessories first, if it names this line's
+// latest notice.
+pub fn Order.taking_yes(self, at: Int) -> List<Int> {
+  named = @lines[at].notices.last() else panic("it has a notice to name")
+  List
+    .filled_by(@lines.size, i => i)
+    .filter(i => @lines[i].proposed() is not none)
+    .filter(i => @lines[i].notices.all(notice => notice.step <= named.step))
+    .sorted_by(i => @lines[i].gift is none)
+}
+
 fn Order.run_out(edit self, today: Int) {
   for edit line in @lines {
     if line.agreed < today and line.kept_open < today { line.cancel("consent_ran_out", today) }
@@ -217,9 +238,9 @@ fn Order.run_out(edit self, today: Int) {
 }
 
 // What happens with nobody asking.
-fn Order.settle(edit self, expected: [Int], today: Int) {
+fn Order.settle(edit self, expected: [Int], today: Int, step: Int) {
   @run_out(today)
-  for edit line in @lines { line.hear(expected[line.product], today) }
+  for edit line in @lines { line.hear(expected[line.product], today, step) }
 }
 
 // Finds the last day on which a line is still open if nobody acts, by letting the days go by.
@@ -235,7 +256,7 @@ fn Order.deadline(self, at: Int) -> Int? {
 
 // ## The shop
 
-pub data Model { today: Int = 0, expected: List<Int>, orders: List<Order> = [] }
+pub data Model { today: Int = 0, steps: Int = 0, expected: List<Int>, orders: List<Order> = [] }
 
 pub fn new_model() -> Model { Model { expected: List.filled(product_count, 0) } }
 
@@ -255,7 +276,8 @@ pub fn Model.take_step(edit self, step: Step) {
     :act(order, at, action) => @orders[order].act(at, action, @today)
   }
 
-  for edit order in @orders { order.settle(@expected, @today) }
+  @steps += 1
+  for edit order in @orders { order.settle(@expected, @today, @steps) }
 }
 
 // ## What the server should show
