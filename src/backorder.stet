@@ -682,6 +682,62 @@ pub Issued is Row
 // their gifts. Both are saved, so an accessory's own consent goes on record before its tie's.
 pub data OrderYes { answered: Lines, covered: Lines, notice_ids: List<Int> }
 
+// The date that a yes for the order accepts from a line's own notice. That has to be live, and no
+// newer than the named one.
+spec fn date_taken(
+  lines: Lines,
+  number: Int?,
+  named: Issued,
+  latest: Map<Int, Issued>,
+  today: Date,
+) -> Date? {
+  opaque
+  n = try number
+  (line, notice) = (try lines.get(n), try latest.get(n))
+  if is_live(line, today) and notice.number == line.notice_count and notice.batch <= named.batch {
+    line.asked_through else line.pending_through
+  } else {
+    none
+  }
+}
+
+// A line's accepted date, if that has moved later.
+spec fn new_date(before: Lines, after: Lines, number: Int?) -> Date? {
+  n = try number
+  date = (try after.get(n)).accepted_through
+  if date > (try before.get(n)).accepted_through { date } else { none }
+}
+
+// A line that takes a date has it as its own, by a yes. Any other is left as it was.
+spec fn has_taken(was: Line, now: Line, taken: Date?) -> Bool {
+  date = taken else return now == was
+  (now.accepted_through, now.own_date()) == (date, date)
+    and now.accepted_by is :yes
+    and now.proposed_date() is none
+}
+
+// An open accessory gets any later date that its gift took, and keeps its own for when it's untied.
+spec fn has_followed(was: Line, now: Line, taken_by_gift: Date?) -> Bool {
+  if has_units_left(was) and taken_by_gift is some(date) and date > was.accepted_through {
+    now.accepted_through == date and now.accepted_by is :tie and keeps_own_date(was, now)
+  } else {
+    now == was
+  }
+}
+
+// No date moves back. Nothing is shipped, canceled, tied, issued or sent, and no time is given.
+spec fn only_waits_longer(was: Line, now: Line) -> Bool {
+  opaque
+  now.accepted_through >= was.accepted_through
+    and now.own_date() >= was.own_date()
+    and (has_units_left(was) or now == was)
+    and (now.number, now.product_id, now.quantity, now.unit_cents, now.promised_on)
+      == (was.number, was.product_id, was.quantity, was.unit_cents, was.promised_on)
+    and (now.shipped, now.canceled_for, now.gift, now.held_through)
+      == (was.shipped, was.canceled_for, was.gift, was.held_through)
+    and keeps_notices(was, now, false, :accept(was.notice_count))
+}
+
 // Says yes to the named notice and to the order's others, or fails as a yes to that one alone
 // would. `latest` has each line's latest notice, by the line's number.
 pub fn after_order_yes(
@@ -690,24 +746,131 @@ pub fn after_order_yes(
   latest: Map<Int, Issued>,
   today: Date,
 ) -> OrderYes {
-  _ = after(lines, named.line_number, :accept(named.number), today)
+  claim never panics except [no_such_row]
+  claim succeeds
+    == (is_live_at(lines, named.line_number, today)
+      and named.number == lines[named.line_number].notice_count)
 
-  answered = map_lines(lines, (n, line) => {
+  // Each line gets the date in its own notice, and then its gift's, and never another line's.
+  claim if succeeds {
+    every n, was in lines {
+      result.answered.get(n) is some(answered)
+        and result.covered.get(n) is some(now)
+        and has_taken(was, answered, date_taken(lines, n, named, latest, today))
+        and has_followed(answered, now, date_taken(lines, was.gift, named, latest, today))
+        and only_waits_longer(was, now)
+    }
+  }
+
+  claim if succeeds {
+    keeps_terms(lines, result.covered)
+      and (if ties_hold(lines) { ties_hold(result.covered) })
+      and (if times_are_short(lines, today) { times_are_short(result.covered, today) })
+  }
+
+  // Exactly the notices that were accepted are listed, lowest first.
+  claim if succeeds {
+    result.notice_ids.is_sorted() and every id: Int {
+      result.notice_ids.has(id) == any n, notice in latest {
+        notice.id == id and date_taken(lines, n, named, latest, today) is not none
+      }
+    }
+  }
+
+  _ = after(lines, named.line_number, :accept(named.number), today)
+  answered = taking_own_notices(lines, named, latest, today)
+  prove every n: Int {
+    new_date(lines, answered, n) == date_taken(lines, n, named, latest, today)
+  }
+
+  prove every n: Int {
+    (answered.get(n) != lines.get(n)) == (date_taken(lines, n, named, latest, today) is not none)
+  }
+
+  covered = following_gifts(lines, answered)
+  prove every n, was in lines { only_waits_longer(was, covered[n]) } by {
+    waits_add_up(was, answered[n], covered[n])
+  }
+
+  proof longer_waits_keep_the_order(lines, covered, today)
+  prove if ties_hold(lines) { ties_hold(covered) } by {
+    following_keeps_ties(lines, answered, covered)
+  }
+
+  OrderYes { answered, covered, notice_ids: accepted_ids(lines, answered, latest) }
+}
+
+fn taking_own_notices(lines: Lines, named: Issued, latest: Map<Int, Issued>, today: Date) -> Lines {
+  claim every n, _ in result { lines.has(n) }
+  claim every n, was in lines {
+    result.get(n) is some(now)
+      and has_taken(was, now, date_taken(lines, n, named, latest, today))
+      and only_waits_longer(was, now)
+  }
+
+  map_lines(lines, (n, line) => {
     notice = latest.get(n) else return line
 
     // An answer to an old notice never approves a newer delay, even on another line.
     if notice.batch > named.batch { return line }
     line.accepting(notice.number, today) catch _ { line }
   })
+}
 
-  covered = map_lines(answered, (_, line) => {
+// Lets each accessory wait as long as its gift, if that has just taken the yes.
+fn following_gifts(before: Lines, answered: Lines) -> Lines {
+  claim every n, _ in result { answered.has(n) }
+  claim every n, was in answered {
+    result.get(n) is some(now)
+      and has_followed(was, now, new_date(before, answered, was.gift))
+      and only_waits_longer(was, now)
+  }
+
+  map_lines(answered, (_, line) => {
     gift = line.gift else return line
     date = gift_line(answered, gift).accepted_through
-    if date > gift_line(lines, gift).accepted_through { line.waiting_through(date) } else { line }
+    if date > gift_line(before, gift).accepted_through { line.waiting_through(date) } else { line }
   })
+}
 
-  accepted = latest.filter((n, _) => answered.get(n) != lines.get(n))
-  OrderYes { answered, covered, notice_ids: accepted.map((_, notice) => notice.id).sorted() }
+fn accepted_ids(before: Lines, answered: Lines, latest: Map<Int, Issued>) -> List<Int> {
+  claim result.is_sorted()
+  claim every id: Int {
+    result.has(id)
+      == any n, notice in latest { notice.id == id and answered.get(n) != before.get(n) }
+  }
+
+  var ids = List<Int>()
+  for n, notice in latest {
+    if answered.get(n) != before.get(n) { ids.push(notice.id) }
+  }
+
+  ids.sorted()
+}
+
+proof fn waits_add_up(first: Line, second: Line, third: Line) {
+  require only_waits_longer(first, second), only_waits_longer(second, third)
+  claim only_waits_longer(first, third)
+}
+
+proof fn longer_waits_keep_the_order(lines: Lines, covered: Lines, today: Date) {
+  require every n, _ in covered { lines.has(n) }
+  require every n, was in lines { covered.get(n) is some(now) and only_waits_longer(was, now) }
+  claim keeps_terms(lines, covered)
+  claim if times_are_short(lines, today) { times_are_short(covered, today) }
+}
+
+proof fn following_keeps_ties(lines: Lines, answered: Lines, covered: Lines) {
+  require ties_hold(lines), every n, _ in covered { lines.has(n) }
+  require every n, was in lines {
+    answered.get(n) is some(half)
+      and covered.get(n) is some(now)
+      and only_waits_longer(was, half)
+      and only_waits_longer(was, now)
+      and has_followed(half, now, new_date(lines, answered, was.gift))
+  }
+
+  claim ties_hold(covered)
 }
 
 // ## What must never happen to a customer
@@ -880,4 +1043,81 @@ pub proof fn silence_accepts_no_second_notice(
       and after(later, number, :mark_sent(second), today) returns now {
     now[number].accepted_through == sent[number].accepted_through
   }
+}
+
+// My yes for the order never makes a line wait past the dates that its notice and its gift's showed
+// when the notice that I answered was issued, whatever the dates did since.
+pub proof fn order_yes_is_to_the_dates_shown(
+  seen: Lines,
+  named: Issued,
+  expected: Map<Int, Date>,
+  latest: Map<Int, Issued>,
+  today: Date,
+  policy: Policy,
+) {
+  // Any notice that came afterward is in a later batch.
+  require every n, notice in latest {
+    seen.get(n) is some(line) and (notice.number <= line.notice_count or notice.batch > named.batch)
+  }
+
+  claim if caught_up(seen, expected, today, policy) returns lines
+      and after_order_yes(lines, named, latest, today) returns yes {
+    every n, was in seen {
+      yes.covered.get(n) is some(now)
+        and (now.accepted_through == was.accepted_through
+          or was.proposed_date() == some(now.accepted_through)
+          or (was.gift is some(gift)
+            and seen.get(gift)?.proposed_date() == some(now.accepted_through)))
+    }
+  }
+
+  if caught_up(seen, expected, today, policy) returns lines
+      and after_order_yes(lines, named, latest, today) returns yes {
+    prove every n: Int {
+      if date_taken(lines, n, named, latest, today) is some(date) {
+        seen.get(n)?.proposed_date() == some(date)
+      }
+    }
+
+    prove every n, was in seen {
+      lines[n].accepted_through == was.accepted_through and lines[n].gift == was.gift
+    }
+
+    prove every n, was in lines {
+      yes.covered.get(n) is some(now)
+        and (now.accepted_through == was.accepted_through
+          or date_taken(lines, n, named, latest, today) == some(now.accepted_through)
+          or (was.gift is some(gift)
+            and date_taken(lines, gift, named, latest, today) == some(now.accepted_through)))
+    }
+  }
+}
+
+// My yes for the order never brings a line's deadline forward.
+pub proof fn order_yes_keeps_deadlines(
+  lines: Lines,
+  number: Int,
+  named: Issued,
+  latest: Map<Int, Issued>,
+  today: Date,
+) {
+  claim if lines.get(number) is some(seen)
+      and deadline(lines, seen) is some(shown)
+      and after_order_yes(lines, named, latest, today) returns yes
+      and deadline(yes.covered, yes.covered[number]) is some(date) {
+    date >= shown
+  }
+
+  if after_order_yes(lines, named, latest, today) returns yes and lines.get(number) is some(seen) {
+    prove only_waits_longer(seen, yes.covered[number])
+    last_day_is_kept(seen, yes.covered[number])
+    if seen.gift is some(n) and lines.get(n) is some(gift) {
+      last_day_is_kept(gift, yes.covered[n])
+    }
+  }
+}
+
+proof fn last_day_is_kept(was: Line, now: Line) {
+  require only_waits_longer(was, now)
+  claim now.last_day() >= was.last_day() and now.gift == was.gift and now.is_open() == was.is_open()
 }

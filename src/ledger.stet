@@ -109,6 +109,31 @@ pub fn act(
 pub fn accept_order(edit tx: Tx, reach: Reach, order_id: Int, notice_id: Int) -> List<Int> {
   proved require reach.is_one_customer()
 
+  // It's judged on the order as it has to be today, and on that order's latest notices.
+  claim before latest_notices(_, _, id) {
+    id == order_id and lock_and_catch_up(_, _, order_id) returned _
+  }
+
+  claim before backorder.after_order_yes(judged, _, given, day) {
+    (any latest_notices(_, _, _) returned loaded { identical(given, loaded) })
+      and any lock_and_catch_up(_, _, id) returned current {
+        id == order_id and identical(judged, current.0) and day == current.1
+      }
+  }
+
+  // Both of the steps that the rules gave are saved, and their list is what's returned.
+  claim if succeeds {
+    any backorder.after_order_yes(judged, _, _, _) returned yes {
+      result == yes.notice_ids
+        and (any save(_, _, id, was, now, _, _) returned _ {
+          id == order_id and identical(was, judged) and identical(now, yes.answered)
+        })
+        and any save(_, _, id, was, now, _, _) returned _ {
+          id == order_id and identical(was, yes.answered) and identical(now, yes.covered)
+        }
+    }
+  }
+
   (lines, today, _) = lock_and_catch_up(edit tx, reach, order_id)
   named = error.found(tx.find<Issued>(issued(reach, order_id), notice_id))
   latest = latest_notices(edit tx, reach, order_id)
