@@ -635,7 +635,6 @@ fn after_tie(lines: Lines, number: Int, gift_number: Int, today: Date) -> Lines 
   accessory = lines[number].untied(today).tied_to(gift_number).holding_through(gift.held_through)
   tied = accessory.waiting_through(gift.accepted_through)
   prove keeps_own_date(lines[number], accessory) and has_no_new_proposal(lines[number], accessory)
-  prove has_right_basis(lines[number], accessory, true, :tie(gift_number))
   prove has_right_basis(lines[number], tied, true, :tie(gift_number))
   prove keeps_notices(lines[number], tied, true, :tie(gift_number))
   prove follows_tie(lines[number], tied, true, :tie(gift_number))
@@ -1109,7 +1108,6 @@ pub proof fn order_yes_keeps_deadlines(
   }
 
   if after_order_yes(lines, named, latest, today) returns yes and lines.get(number) is some(seen) {
-    prove only_waits_longer(seen, yes.covered[number])
     last_day_is_kept(seen, yes.covered[number])
     if seen.gift is some(n) and lines.get(n) is some(gift) {
       last_day_is_kept(gift, yes.covered[n])
