@@ -1,6 +1,7 @@
 // A yes for the whole order. Days count from March 1, and notices' ids count from 1.
 import keys
-import server/scenarios { Reply, wait }
+import tasks
+import server/scenarios { Reply, becomes_true, wait }
 import ./model { date_of }
 import ./scene {
   Item, Sale, accepted_date, accepted_notices, add_person, begin_day, new_product, place,
@@ -27,6 +28,15 @@ fn new_order(days: [Int]) -> Sale {
 fn slip(product_id: Int, to: Int) {
   expect set_expected(product_id, date_of(to)).status() == 200
   wait(2s)
+}
+
+// Line 2 has slipped to day 50 and is tied to line 1, which has since slipped to day 60.
+fn new_tied_order() -> Sale {
+  sale = new_order([5, 5])
+  slip(2, to: 50)
+  slip(1, to: 60)
+  expect sale.tie(2, to: 1).status() == 200
+  sale
 }
 
 // Whether each line is accepted through that day, on that basis.
@@ -94,10 +104,7 @@ test "a line on hold takes the yes, and one that has run out stays refunded" {
 
 test "an accessory's own notice is accepted before its gift's, so it keeps that date if untied" {
   with_server(() => {
-    sale = new_order([5, 5])
-    slip(2, to: 50)
-    slip(1, to: 60)
-    expect sale.tie(2, to: 1).status() == 200
+    sale = new_tied_order()
     order = sale.accept_order(1)
     expect accepted_notices(order) == [1, 2] and has_dates(order, [(60, "yes"), (60, "tie")])
     expect sale.notice_statuses() == ["accepted", "accepted"]
@@ -228,5 +235,52 @@ test "the first notice of an order that's entered late says yes for all its line
 
     sale = Sale { id: place(ann, items), customer: ann.client, product_id: 1 }
     expect has_dates(sale.accept_order(0), [(60, "yes"), (40, "yes"), (20, "yes")])
+  })
+}
+
+// ## Races and failures
+
+test "of two yeses at the same time, just one lists the notices" {
+  with_server(() => {
+    sale = new_tied_order()
+    path = sale.accept_order_path(1)
+    replies = simulate(only: [], () => tasks.map_index(2, _ => sale.customer.post(path, "")))
+    expect accepted_notices(replies[0]) + accepted_notices(replies[1]) == [1, 2]
+  })
+}
+
+test "a yes that races another line's newer delay never approves it" {
+  with_server(() => {
+    sale = new_order([5, 5])
+    slip(2, to: 50)
+    slip(1, to: 60)
+    path = sale.accept_order_path(1)
+    replies = simulate(only: [], () => tasks.map_index(2, i => {
+      if i == 0 { sale.customer.post(path, "") } else { set_expected(2, date_of(90)) }
+    }))
+
+    wait(2s)
+    if accepted_notices(replies[0]) == [1, 2] {
+      expect has_dates(sale.show(), [(60, "yes"), (50, "yes")])
+    } else {
+      expect accepted_notices(replies[0]) == [2]
+      expect has_dates(sale.show(), [(60, "yes"), (5, "promise")])
+    }
+
+    expect sale.show().text_at("lines.1.asked_through") == date_of(90)
+  })
+}
+
+test "whatever fails, the yes is saved whole, and a retry with its key gets the same list" {
+  set_time_limit(5m)
+  with_server(() => {
+    sale = new_tied_order()
+    (path, ann) = (sale.accept_order_path(1), sale.customer.with_header("idempotency-key", "a"))
+    _ = simulate(() => ann.post(path, ""))
+
+    expect becomes_true(2m, () => ann.post(path, "").end is :status(200))
+    expect accepted_notices(ann.post(path, "")) == [1, 2]
+    expect has_dates(sale.show(), [(60, "yes"), (60, "tie")])
+    expect has_dates(sale.untie(2), [(60, "yes"), (50, "yes")])
   })
 }

@@ -115,6 +115,27 @@ def largest_order():
     assert refunded == (199 * units + 1) * cents
 
 
+def largest_yes():
+    customer, token = add_customer("cy")
+    gift, accessory = add_product("doll"), add_product("dress")
+    order = place(customer, "dolls", [gift] + [accessory] * 199, 100_000, 10_000_000_000)
+    for product, days, count in [(accessory, 50, 199), (gift, 60, 200)]:
+        slip(product, days)
+        wait_until(lambda: len(every_item(f"/notices?order_id={order}")) == count)
+    for number in range(2, 201):
+        call("PUT", f"/orders/{order}/lines/{number}/gift", {"line": 1}, token)
+
+    notices = [notice["id"] for notice in every_item(f"/notices?order_id={order}")]
+    path = f"/notices/{notices[-1]}/accept-order"
+    with ThreadPoolExecutor(2) as pool:
+        first, second = pool.map(lambda copy: call("POST", path, None, token, copy), range(2))
+    assert first["accepted_notices"] + second["accepted_notices"] == notices
+    assert {line["accepted_through"] for line in first["lines"]} == {day(60)}
+
+    untied = call("DELETE", f"/orders/{order}/lines/200/gift", token=token)["lines"][-1]
+    assert (untied["accepted_by"], untied["accepted_through"]) == ("yes", day(50))
+
+
 def rush():
     customer, token = add_customer("bo")
     products = [add_product("train"), add_product("track")]
@@ -165,6 +186,7 @@ servers = [
 try:
     wait_until(lambda: all(is_up(port) for port in PORTS))
     largest_order()
+    largest_yes()
     rush()
 finally:
     for server in servers:
