@@ -77,6 +77,10 @@ of the two. Equal dates are listed by order, and then by line.
 An item of to-send is a notice, with `customer_id`, `customer_name`, the order's `reference`, `sku`, the
 unshipped `units` and `deadline`. Marking can move `answer_by`, so send the one in the mark's reply.
 
+A "Wait for everything" button should call accept-order on the notice that its message is about. That
+covers the delays whose notices were issued before that one or together with it. It leaves out any newer
+delay, so a line in the reply may still have an `asked_through`, or a pending notice.
+
 A list has up to 100 `items`. Pass its `next` as `?after=` for more. Staff who read on through
 `/notices` from their last `next` miss none, though they may see one twice. Other lists, including
 to-send, can gain an item behind a `next`, so start those from the top each time.
@@ -103,9 +107,13 @@ delay:
   says, and a new accessory gets its gift's. Nothing shortens that time.
 - However often it slips, no line is left open over 7 days past its accepted date, so long as today's
   date never goes back.
-- A yes is taken exactly when it's in time and to the line's latest notice. If that's live, the line
-  and its open accessories may then wait until its date, and no date moves past it. It takes a new notice
-  to propose another date.
+- A yes to one notice is taken exactly when it's in time and that's the line's latest. If it's live, the
+  line and its open accessories may then wait until its date, and no date moves past it. It takes a new
+  notice to propose another date.
+- A yes for the whole order is taken exactly when a yes to the notice that it names would be. Given each
+  line's latest notice and when that was issued, it accepts exactly the live ones that are no newer, and
+  lists their ids, lowest first. Each such line gets its own notice's date, and keeps that as its own if
+  it then follows its gift to a later one. No line gets any other date.
 - A tie is made exactly when NOTES.md allows it, and lasts until that line is untied or tied again.
   It lets the accessory wait until its gift's accepted date, and extends no wait past that.
 - Untying a line, or moving its tie, gives exactly the date and basis that NOTES.md says. Nothing else
@@ -122,12 +130,12 @@ delay:
   has 2^63 notices. The claims above are about the calls that don't.
 
 **Proved,** of the order of calls in src/ledger.stet: an action or a review asks for the order's lock
-before it reads the lines and today's date. An action is judged on the order once that's up to date,
-and what the rules give is passed on to be saved. The order is then brought up to date again, which
-gives an untied line its notice. No route can pass on a yes, a tie or an untie with
-staff's access to every order, a mark with a customer's, or a shipment without a key. These proofs stop
-where saving begins, so they don't cover the notices, marks, consents, shipments and refunds that are
-written for a change.
+before it reads the lines and today's date. An action is judged on the order once that's up to date, and
+what the rules give is passed on to be saved. The order is then brought up to date again, which gives an
+untied line its notice. A yes for the whole order is locked, judged and passed on in the same way, but
+skips that last step. No route can pass on a yes, a tie or an untie with staff's access to every order, a
+mark with a customer's, or a shipment without a key. These proofs stop where saving begins, so they don't
+cover the notices, marks, consents, shipments and refunds that are written for a change.
 
 **Checked by the database at each commit,** and not proved:
 - No shipment is dated after its line's accepted date, and a line's shipments add up. No two of them
@@ -150,6 +158,8 @@ which delays are short. Nor does it stop another program from deleting a record 
 **Only tested:**
 - Loading, locking and saving an order, including that a notice shows the date that its yes accepts.
 - Finding today's date, the products' dates, the shop's limit and the notice that a yes or a mark names.
+- Finding each line's latest notice and which notices were issued together, and that a yes for the whole
+  order leaves the customer's other orders alone.
 - That marking a notice again gets 200, and which code a refusal has.
 - Finding the own dates and the deadlines of lines that were tied before an upgrade, and counting older
   notices as sent.
@@ -166,4 +176,5 @@ real copies.
 
 On four cores, a slip that touched 100,000 orders was answered in about a second, and had all its
 notices in 40 to 65 seconds. That has taken up to about 200 on a larger database or a busy machine. One
-product or customer takes about 280 new orders a second.
+product or customer takes about 280 new orders a second. A yes for a whole order of 200 late lines, with
+199 of them tied to the first, takes about 0.4 seconds.
