@@ -112,8 +112,8 @@ delay:
   notice to propose another date.
 - A yes for the whole order is taken exactly when a yes to the notice that it names would be. Given each
   line's latest notice and when that was issued, it accepts exactly the live ones that are no newer, and
-  lists their ids, lowest first. Each such line gets its own notice's date, and keeps that as its own if
-  it then follows its gift to a later one. No line gets any other date.
+  lists their ids, lowest first. Each such line gets its own notice's date. Open accessories then follow
+  their gifts to any later one, and keep their own for untying. No line gets any other date.
 - A tie is made exactly when NOTES.md allows it, and lasts until that line is untied or tied again.
   It lets the accessory wait until its gift's accepted date, and extends no wait past that.
 - Untying a line, or moving its tie, gives exactly the date and basis that NOTES.md says. Nothing else

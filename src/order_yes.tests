@@ -250,13 +250,16 @@ test "of two yeses at the same time, just one lists the notices" {
 }
 
 test "a yes that races another line's newer delay never approves it" {
+  lag = each(0ms, 20ms)  // With none, the yes nearly always wins.
   with_server(() => {
     sale = new_order([5, 5])
     slip(2, to: 50)
     slip(1, to: 60)
     path = sale.accept_order_path(1)
     replies = simulate(only: [], () => tasks.map_index(2, i => {
-      if i == 0 { sale.customer.post(path, "") } else { set_expected(2, date_of(90)) }
+      if i == 1 { return set_expected(2, date_of(90)) }
+      wait(lag)
+      sale.customer.post(path, "")
     }))
 
     wait(2s)
