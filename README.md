@@ -95,47 +95,58 @@ A refusal has an `error`, and an action on a line or a notice gets 409 with one 
 
 ## What's proved, and what's tested
 **Proved,** of the functions that work out each change to an order (src/consent.stet and
-src/backorder.stet), given its lines, its products' dates, today's date and the shop's limit on a short
-delay:
-- Nothing ships after its accepted date, beyond its quantity, or before its gift. Any other shipment
-  of an open line is taken, and counted on that line alone.
-- A line gets one notice for each new delay, and none without one. That's pending exactly if it's a short
-  first delay, and otherwise needs a yes. Issuing it moves no date.
-- A notice can be marked exactly while it's live and unsent. Silence accepts a pending one as it's
-  marked, for the line and its open accessories, and never one that isn't the line's first to be sent.
-- Marking any other gives the line and its open accessories exactly the time to answer that NOTES.md
-  says, and a new accessory gets its gift's. Nothing shortens that time.
-- However often it slips, no line is left open over 7 days past its accepted date, so long as today's
-  date never goes back.
-- A yes to one notice is taken exactly when it's in time and that's the line's latest. If it's live, the
-  line and its open accessories may then wait until its date, and no date moves past it. It takes a new
-  notice to propose another date.
-- A yes for the whole order is taken exactly when a yes to the notice that it names would be. Given each
-  line's latest notice and when that was issued, it accepts exactly the live ones that are no newer, and
-  lists their ids, lowest first. Each such line gets its own notice's date. Open accessories then follow
-  their gifts to any later one, and keep their own for untying. No line gets any other date.
-- A tie is made exactly when NOTES.md allows it, and lasts until that line is untied or tied again.
-  It lets the accessory wait until its gift's accepted date, and extends no wait past that.
-- Untying a line, or moving its tie, gives exactly the date and basis that NOTES.md says. Nothing else
-  moves a date back, and only silence or a yes to its own notice changes a line's own date. Untying
-  never makes a line run out that day. Without a new consent, it doesn't ship after both its own date
-  and a week.
-- A line that hasn't run out can be canceled. That refunds the price of exactly its unshipped units
-  and those of its accessories, and changes no other line.
-- Bringing an order up to date cancels exactly the lines that have run out, and their accessories.
-- An open line's deadline is exactly its last day before that happens. Nothing makes it earlier but
-  tying or untying that line.
-- What was bought never changes, and nor does a line that's canceled or fully shipped.
-- They only panic where a line's gift or product isn't found, which foreign keys rule out, or a line
-  has 2^63 notices. The claims above are about the calls that don't.
+src/backorder.stet). They're given its lines, its products' dates, today's date and the shop's limit on a
+short delay. Finding those and saving the result are only tested.
 
-**Proved,** of the order of calls in src/ledger.stet: an action or a review asks for the order's lock
-before it reads the lines and today's date. An action is judged on the order once that's up to date, and
-what the rules give is passed on to be saved. The order is then brought up to date again, which gives an
-untied line its notice. A yes for the whole order is locked, judged and passed on in the same way, but
-skips that last step. No route can pass on a yes, a tie or an untie with staff's access to every order, a
-mark with a customer's, or a shipment without a key. These proofs stop where saving begins, so they don't
-cover the notices, marks, consents, shipments and refunds that are written for a change.
+A notice is *live* until it's accepted or closed. A line *runs out* once its accepted date and any time to
+answer have both passed. An accessory also runs out with its gift, whatever date or time it has itself.
+
+- **Shipping.** Nothing ships after its accepted date, beyond its quantity, or before its gift's first
+  unit. Any other shipment of an open line is taken, and counted on that line alone.
+- **Notices.** Bringing an order up to date gives a line one notice if it has a new delay, and otherwise
+  none. A short first delay's notice is pending, and any other needs a yes. Issuing it moves no date, and
+  the date that it asks for never changes.
+- **Silence.** A notice can be marked as sent exactly while it's live and unsent. Marking a pending one
+  accepts it, for the line and its open accessories. Silence only accepts a line's first notice to be sent.
+- **Time to answer.** Marking a notice that needs a yes gives the line and its open accessories exactly the
+  time that NOTES.md says. An accessory that's tied later gets its gift's. Nothing shortens that time.
+- **A yes** is taken exactly when its line is open and hasn't run out, and it names that line's latest
+  notice. If the notice is live, its date is accepted for the line and its open accessories. No date moves
+  past that one.
+- **A yes for the whole order** is taken exactly when a yes to the notice that it names would be. It
+  accepts exactly the live notices that are no newer than that one, sent or not, and lists their ids,
+  lowest first. Each of those lines gets the date in its own notice. An open accessory then gets its gift's
+  new date if that's later. No line gets any other date. Working out which notices are newer is only tested.
+- **A tie** is made exactly when NOTES.md allows it, and lasts until that line is untied or tied again. It
+  extends the accessory's accepted date to its gift's, and no further.
+- **Untying** a line, or moving its tie, gives exactly the date and `accepted_by` that NOTES.md says.
+  Nothing else moves an accepted date back. The line keeps its *own date*, which is the latest that was
+  promised or that was accepted from a notice of its own. Untying never makes it run out that day. Without
+  a new consent, it doesn't ship after the later of its own date and a week from the untying.
+- **Canceling.** An open line that hasn't run out can be canceled. That refunds the price of exactly its
+  unshipped units and those of its accessories, and changes no other line.
+- **Running out.** Bringing an order up to date cancels exactly the lines that have run out. After that, no
+  open line is over 7 days past its accepted date, however often it has slipped. This assumes that today's
+  date never goes back.
+- **A line's deadline** is exactly its last day before it runs out. Only tying or untying that line can make
+  it earlier.
+- What was bought never changes, and nor does a line that's canceled or fully shipped.
+
+These rules are about calls that don't panic. A call can only panic if a line's gift or product isn't
+found, which foreign keys rule out, or if a line has 2^63 notices.
+
+**Proved,** of the steps that src/ledger.stet takes around those functions:
+- An action or a review asks for the order's lock before it reads the lines and today's date.
+- An action is judged once the order is up to date, and the result is passed on to be saved. The order is
+  then brought up to date again, which gives an untied line its notice. A yes for the whole order is
+  handled in the same way, without that last step.
+- A yes, a tie or an untie is only made with access to one customer's orders, and a mark only with access
+  to all of them. Whether the caller should have that access is only tested.
+- Every shipment comes with a key. Refusing a key that's been used is only tested, and checked by the
+  database.
+
+These proofs stop where saving begins, so they don't cover the notices, marks, consents, shipments and
+refunds that are written for a change.
 
 **Checked by the database at each commit,** and not proved:
 - No shipment is dated after its line's accepted date, and a line's shipments add up. No two of them
@@ -156,6 +167,7 @@ The database doesn't know the shop's settings, so it takes the server's word for
 which delays are short. Nor does it stop another program from deleting a record and adding a new one.
 
 **Only tested:**
+- That a route passes on the line, units, prices and dates that its caller sent.
 - Loading, locking and saving an order, including that a notice shows the date that its yes accepts.
 - Finding today's date, the products' dates, the shop's limit and the notice that a yes or a mark names.
 - Finding each line's latest notice and which notices were issued together, and that a yes for the whole
@@ -165,9 +177,9 @@ which delays are short. Nor does it stop another program from deleting a record 
   notices as sent.
 - Running the background review on time, and that a rush of orders doesn't keep other writes out.
 - Who may see and do what, and that a replaced token stops working.
-- What the replies and worklists show, that paging misses no notice, and recording payments. Notices and
-  worklists work out their deadlines in SQL, so the proof about deadlines doesn't cover them. That
-  includes the `answer_by` that's sent.
+- What the replies and worklists show, including a line's `status`, that paging misses no notice, and
+  recording payments. Notices and worklists work out their deadlines in SQL, so the proof about deadlines
+  doesn't cover them. That includes the `answer_by` that's sent.
 
 The tests compare the server with a plain model of several orders that share products, down to each
 notice's dates and status. They check that outsiders get the same replies with and without a customer's
