@@ -60,3 +60,66 @@ Each of these follows the ticket or NOTES.md, or is left open by them, but could
    afresh, so a tie that got 409 later got 200 with the same key. Both look right, but README.md omits them.
 
 NOTES.md's known limits aren't repeated here, since the owner has decided them.
+
+## 2027-01-09, a second look, of 81da173
+The code is the same as above, so I looked where that review didn't. I found one more small bug, and no
+wrong date, refund or shipment short of restoring a backup. Days and lines are as above.
+
+### What I tried
+All of it was on built programs and Postgres. Apart from the midnight, days were passed as above.
+- **Upgrades,** from the builds of 76f8f34, 9079af0, ff84d3b and b671d9f, directly and through each in turn,
+  with random actions before and after. No date, status or refund moved, nothing got a 500, and the three
+  lists of lines and notices matched the orders. Upgrading 100,000 tied orders took 7 seconds. The first
+  three of those builds refuse the upgraded database.
+- **A real midnight,** in Asia/Bangkok, with 3,000 shipments, yeses, marks and cancels across it on two
+  copies. All that began after it were refused, as was a shipment that waited past it for a lock.
+- **A failing database:** 1,220 lost replies to commits, three outages and a copy that froze three times.
+  Callers retried with their keys. Each order, parcel and yes counted once, and no notice was missed.
+- **Size.** A slip over 500,000 orders was answered in 9 to 12 seconds, and issued about 900 notices a
+  second. 200 orders of 200 lines had their notices in 9 seconds, and their refunds in 13. The slowest
+  page that I timed took half a second.
+- A restored backup, an order left locked, a replaced token on another copy, and odd keys, numbers, query
+  strings and settings.
+
+### Bugs
+1. **A parcel that holds two lines can't be recorded under its key.** Minor, but it's how a gift and its
+   accessory would usually leave.
+   - *Input:* line 1 slips to day 20, its notice is marked, and line 2 is tied to it. One packer sends
+     `POST /orders/1/lines/1/shipments` and then `POST /orders/1/lines/2/shipments`, each with `{"units": 3}`
+     and `Idempotency-Key: box-1`. Two lines with no tie do the same.
+   - *Right answer:* 201 for both. README.md says to "give each parcel a key of its own", and only that
+     "a line never takes the same one twice". Line 2 has never had that key.
+   - *What it did:* line 1 got 201, and line 2 got 409 `key_reused`, which isn't among README.md's codes for
+     an action on a line. Another staff account gets 201 for such a request. The packer is told to send
+     "only on a 201", but line 1 is now shipped for good. If the parcel leaves anyway, line 2 is refunded
+     when it runs out. A key for each line of the parcel avoids it.
+
+### For the owner to decide
+I saw each of these. None is in the list above.
+1. **After a backup is restored, an old message can approve a newer delay,** against rule 3. Take a backup,
+   slip a line to day 40, and send that notice, whose id is 1. Restore, and slip it to day 200. The new
+   notice gets id 1 too, so the yes to the day 40 message gets 200 and accepts day 200. It needs the id to
+   go to the same customer again. README.md says nothing of restoring. Should it say to move the ids on
+   first, or should a yes also name its date?
+2. **A yes can get 200 and count for nothing.** A line slips to day 60, and that's sent. A buyer mistypes day
+   2, the customer says yes and gets 200, and the buyer puts day 60 back. The line is asked about day 60
+   afresh, and is canceled after day 7 unless the customer says yes again. NOTES.md allows it, but the
+   customer has been told that their answer was taken.
+3. **Better news voids a yes.** A line slips to day 60, and that's sent. The date improves to day 55. The
+   customer's timely yes to day 60 gets `notice_replaced`, and without another the line is canceled after
+   day 7. The yes is also refused if a typo is corrected back to day 60. Should a yes cover any earlier date?
+4. **An accessory goes on waiting once its gift has arrived.** Line 2, promised for day 10, is tied to a gift
+   that's accepted through day 200. The gift comes early, and all of it ships on day 6. Line 2 then slips to
+   day 150. It gets no notice, and ships on day 150. Should the tie's wait end when the gift ships?
+5. **A line can be canceled with no notice at all.** If nobody ships it or moves its date, it's on neither
+   to-send nor needs-answer, and it's refunded on day 6. NOTES.md says so, but one buyer who's a day late
+   with a slip loses every order that was due, and nothing on to-send tells those customers.
+6. **A shipment that's recorded by mistake can't be undone.** Once all of a line's units are recorded, even
+   staff get `line_closed` for a cancel. So a parcel that never left can't be refunded here.
+7. **An empty or misspelled filter lists everything.** `GET /orders?reference=` gives staff every order, and
+   `/worklists/may-ship?productid=2` gives every product's lines. A script that takes the first item then
+   acts on the wrong order.
+8. **A very large slip can hold up other callers.** While one over 500,000 orders ran, 60 new orders for its
+   product waited, as NOTES.md says. But a caller who had nothing to do with that product waited 11 seconds too.
+9. **`/healthz` says `ok` while the database can't be reached,** and other routes get 503. That may suit a
+   restart check, but it won't warn anyone that notices and refunds have stopped.
