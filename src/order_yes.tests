@@ -164,6 +164,50 @@ test "only the order's customer says yes for it, and their other orders are left
   })
 }
 
+// ## Notices that weren't sent
+
+test "a mistyped date that nobody sent isn't accepted along with another line's" {
+  with_server(() => {
+    sale = new_order([5, 5])
+    slip(1, to: 3700)
+    slip(2, to: 20)
+    expect sale.mark(1).status() == 200
+    order = sale.accept_order(1)
+    expect accepted_notices(order).is_empty()
+    expect has_dates(order, [(5, "promise"), (20, "silence")])
+    expect worklist("to-send") == [(sale.id, 1)]
+  })
+}
+
+test "an unsent notice is left out, and the same button accepts it once it's sent" {
+  with_server(() => {
+    sale = new_order([5, 5, 5])
+    for at, day in [60, 50, 40] { slip(at + 1, to: day) }
+    expect sale.mark(0).status() == 200
+    first = sale.accept_order(2)
+    expect accepted_notices(first) == [1, 3]
+    expect has_dates(first, [(60, "yes"), (5, "promise"), (40, "yes")])
+
+    expect sale.mark(1).status() == 200
+    second = sale.accept_order(2)
+    expect accepted_notices(second) == [2]
+    expect has_dates(second, [(60, "yes"), (50, "yes"), (40, "yes")])
+  })
+}
+
+test "an accessory whose notice is unsent only follows its gift, and is asked again if untied" {
+  with_server(() => {
+    sale = new_tied_order()
+    order = sale.accept_order(1)
+    expect accepted_notices(order) == [2] and has_dates(order, [(60, "yes"), (60, "tie")])
+
+    untied = sale.untie(2)
+    expect has_dates(untied, [(60, "yes"), (7, "tie")])
+    expect untied.text_at("lines.1.asked_through") == date_of(50)
+    expect sale.notice_statuses() == ["closed", "accepted", "needs_answer"]
+  })
+}
+
 // ## An old notice never approves a newer delay
 
 test "another line's newer delay is left for its own answer, even before its notice is issued" {
