@@ -1092,6 +1092,33 @@ pub proof fn order_yes_is_to_the_dates_shown(
   }
 }
 
+// The date in a line's live notice, if I was sent that notice or I'm answering it.
+spec fn date_i_was_told(lines: Lines, number: Int?, named: Issued) -> Date? {
+  n = try number
+  line = try lines.get(n)
+  is_named = (n, line.notice_count) == (named.line_number, named.number)
+  if is_named or last_sent(line) == line.notice_count { line.proposed_date() } else { none }
+}
+
+// My yes for the order never has a line wait for a date that I wasn't told, for it or for its gift.
+pub proof fn order_yes_is_to_dates_i_was_told(
+  lines: Lines,
+  named: Issued,
+  latest: Map<Int, Issued>,
+  today: Date,
+) {
+  claim if after_order_yes(lines, named, latest, today) returns yes {
+    every n, was in lines {
+      yes.covered.get(n) is some(now)
+        and (now.own_date() == was.own_date()
+          or date_i_was_told(lines, n, named) == some(now.own_date()))
+        and (now.accepted_through == was.accepted_through
+          or date_i_was_told(lines, n, named) == some(now.accepted_through)
+          or date_i_was_told(lines, was.gift, named) == some(now.accepted_through))
+    }
+  }
+}
+
 // My yes for the order never brings a line's deadline forward.
 pub proof fn order_yes_keeps_deadlines(
   lines: Lines,
