@@ -1,12 +1,7 @@
 # Notes
 
 ## Open questions
-SPEC.md is a brief, so each of these is a decision that the owner may want to change.
-- **Should a yes for the whole order cover a delay that's newer than the notice it names?** It doesn't.
-  The ticket says "the other delays on the same order", but rule 3 outranks that: the button in an old
-  message would accept dates that didn't exist when it was written. So the button in the newest notice
-  covers everything, and an older one can leave a line that still needs an answer. The shop should check
-  the reply for those, and not just tell its customer that everything will wait.
+There are none.
 
 ## Rules that must always hold
 1. Nothing ships after the last date that I accepted.
@@ -34,6 +29,7 @@ SPEC.md is a brief, so each of these is a decision that the owner may want to ch
 17. When I say yes for a whole order, each of my lines gets the date in its own notice, or its gift's,
     and never another line's.
 18. The reply to that lists exactly the notices that it accepted, and none of my other orders changes.
+19. My yes for a whole order only accepts the notice that I name and notices that I was sent.
 
 ## Other rules
 - A line's *last day* is the later of its accepted date and its time to answer. It runs out after that,
@@ -56,13 +52,13 @@ SPEC.md is a brief, so each of these is a decision that the owner may want to ch
 - A date that's within what the customer has accepted makes no notice, and closes any live one.
 - A yes to a line's latest notice succeeds and changes nothing if that notice is no longer live.
 - A yes for the whole order names a notice, and is refused just as a yes to that one would be. Otherwise
-  it accepts each of the order's live notices that was issued before that one or together with it, even
-  if that one is no longer live. Which of them were sent, and when, makes no difference.
+  it accepts that one if it's live, and each of the order's live, sent notices that was issued before it
+  or together with it. It never covers a newer delay, and the order of the sending makes no difference.
 - Notices are issued *together* when one slip makes several of an order's lines late, when an order is
   entered late, or when several slips come before its review. Those from before this was recorded count
   as issued one at a time, in the order of their ids.
 - In a yes for the whole order, an accessory's own notice is accepted before its gift's, so it keeps that
-  date if it's untied. If its notice is too new to be accepted, it still follows its gift.
+  date if it's untied. If its notice is unsent or too new, it still follows its gift.
 - A line that needs an answer may still ship until its `ship_by`, so it can be on both lists.
 - Notices and the refunds of lines that run out are made in the background, within about a second
   unless there's a backlog. If a date moves twice before then, only the later one gets a notice.

@@ -56,7 +56,7 @@ Staff may do all that a buyer does. A customer only reaches their own orders, no
 | `GET /notices?order_id=` | customer, staff | Each is `pending`, `needs_answer` (with `answer_by`), `accepted` or `closed` |
 | `PUT /notices/:id/sent` | staff | Sets its `sent_on`, once. Mark it first, and write to the customer only on a 200 |
 | `POST /notices/:id/accept` | customer | Says yes to that notice's date |
-| `POST /notices/:id/accept-order` | customer | Says yes to that notice, and to the order's other live ones that are no newer. Returns the order, with their ids in `accepted_notices`, lowest first |
+| `POST /notices/:id/accept-order` | customer | Says yes to that notice, and to the order's other live ones that are sent and no newer. Returns the order, with their ids in `accepted_notices`, lowest first |
 | `PUT /orders/:id/lines/:n/gift` | customer | Ties line n to the gift in `line`. `DELETE` unties it, and takes back the wait |
 | `POST /orders/:id/lines/:n/cancel` | customer, staff | Cancels the line and its accessories |
 | `POST /orders/:id/lines/:n/shipments` | staff | `units`. Record it first, and send the parcel only on a 201 |
@@ -78,8 +78,9 @@ An item of to-send is a notice, with `customer_id`, `customer_name`, the order's
 unshipped `units` and `deadline`. Marking can move `answer_by`, so send the one in the mark's reply.
 
 A "Wait for everything" button should call accept-order on the notice that its message is about. That
-covers the delays whose notices were issued before that one or together with it. It leaves out any newer
-delay, so a line in the reply may still have an `asked_through`, or a pending notice.
+also covers the notices that are marked as sent, and were issued before that one or together with it. It
+leaves out any unsent notice and any newer delay. So before you tell the customer that everything will
+wait, check the reply for an open line whose product's `expected_on` is after its `accepted_through`.
 
 A list has up to 100 `items`. Pass its `next` as `?after=` for more. Staff who read on through
 `/notices` from their last `next` miss none, though they may see one twice. Other lists, including
@@ -113,8 +114,8 @@ answer have both passed. An accessory also runs out with its gift, whatever date
 - **A yes** is taken exactly when its line is open and hasn't run out, and it names that line's latest
   notice. If the notice is live, its date is accepted for the line and its open accessories. No date moves
   past that one.
-- **A yes for the whole order** is taken exactly when a yes to the notice that it names would be. It
-  accepts exactly the live notices that are no newer than that one, sent or not, and lists their ids,
+- **A yes for the whole order** is taken exactly when a yes to the notice that it names would be. Of
+  the live notices, it accepts exactly that one and those that are sent and no newer, and lists their ids,
   lowest first. Each of those lines gets the date in its own notice. An open accessory then gets its gift's
   new date if that's later. No line gets any other date. Working out which notices are newer is only tested.
 - **A tie** is made exactly when NOTES.md allows it, and lasts until that line is untied or tied again. It

@@ -681,8 +681,8 @@ pub Issued is Row
 // their gifts. Both are saved, so an accessory's own consent goes on record before its tie's.
 pub data OrderYes { answered: Lines, covered: Lines, notice_ids: List<Int> }
 
-// The date that a yes for the order accepts from a line's own notice. That has to be live, and no
-// newer than the named one.
+// The date that a yes for the order accepts from a line's own notice. That has to be live, no newer
+// than the named one, and either sent or on the named line.
 spec fn date_taken(
   lines: Lines,
   number: Int?,
@@ -693,7 +693,10 @@ spec fn date_taken(
   opaque
   n = try number
   (line, notice) = (try lines.get(n), try latest.get(n))
-  if is_live(line, today) and notice.number == line.notice_count and notice.batch <= named.batch {
+  if is_live(line, today)
+      and notice.number == line.notice_count
+      and notice.batch <= named.batch
+      and (n == named.line_number or last_sent(line) == notice.number) {
     line.asked_through else line.pending_through
   } else {
     none
@@ -737,7 +740,7 @@ spec fn only_waits_longer(was: Line, now: Line) -> Bool {
     and keeps_notices(was, now, false, :accept(was.notice_count))
 }
 
-// Says yes to the named notice and to the order's others, or fails as a yes to that one alone
+// Says yes to the named notice and to the order's sent ones, or fails as a yes to that one alone
 // would. `latest` has each line's latest notice, by the line's number.
 pub fn after_order_yes(
   lines: Lines,
@@ -812,6 +815,7 @@ fn taking_own_notices(lines: Lines, named: Issued, latest: Map<Int, Issued>, tod
 
     // An answer to an old notice never approves a newer delay, even on another line.
     if notice.batch > named.batch { return line }
+    if n != named.line_number and not line.has_live_sent_notice() { return line }
     line.accepting(notice.number, today) catch _ { line }
   })
 }

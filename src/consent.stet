@@ -109,6 +109,10 @@ pub fn Line.own_basis(self) -> Basis { @own_by else @accepted_by }
 // The date in its live notice, which is one that's been neither accepted nor closed.
 pub fn Line.proposed_date(self) -> Date? { @asked_through else @pending_through }
 
+pub fn Line.has_live_sent_notice(self) -> Bool {
+  @proposed_date() is not none and @unsent_notices == 0
+}
+
 pub fn Line.last_day(self) -> Date {
   if @held_through is some(held) { max(held, @accepted_through) } else { @accepted_through }
 }

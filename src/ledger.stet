@@ -104,7 +104,7 @@ pub fn act(
   set_next_review(edit tx, reach, order_id, told)
 }
 
-// Says yes to one of an order's notices, and to its others that are no newer. Returns the ids of
+// Says yes to one of an order's notices, and to its sent ones that are no newer. Returns the ids of
 // those that it accepted, lowest first. It fails as `act` does for a yes to that notice alone.
 pub fn accept_order(edit tx: Tx, reach: Reach, order_id: Int, notice_id: Int) -> List<Int> {
   proved require reach.is_one_customer()

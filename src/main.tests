@@ -221,11 +221,13 @@ test "the server agrees with the model while lines are on hold" (rounds: HoldRou
   play(steps)
 }
 
-type SlipRounds = List<(model.Product, model.Days, Step, model.OrderIndex, model.LineIndex)>
+type Marked = List<model.LineIndex> where it.size <= 2
+
+type SlipRounds = List<(model.Product, model.Days, Marked, Step, model.OrderIndex, model.LineIndex)>
   where 1 <= it.size <= 8
 
-// Few generated runs would have several live notices on an order with a tie. Here both orders begin
-// so, and each round has a slip, and ends with a yes for a whole order.
+// Few generated runs would have several live, sent notices on an order with a tie. Here both orders
+// begin so, and each round has a slip, and ends with a yes for a whole order.
 test "the server agrees with the model on a yes for the whole order" (rounds: SlipRounds) {
   set_time_limit(5m)
   var steps: List<Step> = [
@@ -234,9 +236,15 @@ test "the server agrees with the model on a yes for the whole order" (rounds: Sl
     :expect_in(2, 10),
     :act(0, 1, :tie(0)),
     :act(1, 2, :tie(0)),
+    :act(0, 0, mark),
+    :act(0, 1, mark),
+    :act(1, 0, mark),
+    :act(1, 2, mark),
   ]
-  for (product, days, step, order, at) in rounds {
-    steps.extend([:expect_in(product, days), step, :act(order, at, :accept_order(is_stale: false))])
+  for (product, days, marked, step, order, at) in rounds {
+    steps.push(:expect_in(product, days))
+    for line in marked { steps.push(:act(order, line, mark)) }
+    steps.extend([step, :act(order, at, :accept_order(is_stale: false))])
   }
 
   play(steps + [:act(0, 1, :untie), :act(1, 2, :untie)])

@@ -221,6 +221,7 @@ pub fn Order.taking_yes(self, at: Int) -> List<Int> {
   List
     .filled_by(@lines.size, i => i)
     .filter(i => @lines[i].proposed() is not none)
+    .filter(i => i == at or @lines[i].notices.last()?.sent is not none)
     .filter(i => @lines[i].notices.all(notice => notice.step <= named.step))
     .sorted_by(i => @lines[i].gift is none)
 }

@@ -30,11 +30,20 @@ fn slip(product_id: Int, to: Int) {
   wait(2s)
 }
 
+// Staff mark every notice that's on to-send.
+fn send_all() {
+  page = staff().get("/worklists/to-send")
+  for i in 0..page.int_at("items.size") {
+    expect staff().put("/notices/{page.int_at("items.{i}.id")}/sent", "").status() == 200
+  }
+}
+
 // Line 2 has slipped to day 50 and is tied to line 1, which has since slipped to day 60.
-fn new_tied_order() -> Sale {
+fn new_tied_order(is_sent: Bool = true) -> Sale {
   sale = new_order([5, 5])
   slip(2, to: 50)
   slip(1, to: 60)
+  if is_sent { send_all() }
   expect sale.tie(2, to: 1).status() == 200
   sale
 }
@@ -50,6 +59,7 @@ test "each late line gets the date in its own notice, and a second yes accepts n
     sale = new_order([5, 5, 5])
     slip(1, to: 60)
     slip(2, to: 40)
+    send_all()
     order = sale.accept_order(1)
     expect accepted_notices(order) == [1, 2]
     expect has_dates(order, [(60, "yes"), (40, "yes"), (5, "promise")])
@@ -61,13 +71,14 @@ test "each late line gets the date in its own notice, and a second yes accepts n
   })
 }
 
-test "a pending notice takes the yes, and leaves nothing to send" {
+test "a pending notice only takes the yes that names it, which leaves nothing to send" {
   with_server(() => {
     sale = new_order([5, 5])
     slip(1, to: 20)
-    expect sale.notice_statuses() == ["pending"]
     slip(2, to: 60)
-    expect has_dates(sale.accept_order(1), [(20, "yes"), (60, "yes")])
+    expect has_dates(sale.accept_order(1), [(5, "promise"), (60, "yes")])
+    expect sale.notice_statuses() == ["pending", "accepted"]
+    expect has_dates(sale.accept_order(0), [(20, "yes"), (60, "yes")])
     expect sale.mark(0).text_at("code") == "nothing_to_send"
   })
 }
@@ -77,7 +88,7 @@ test "a notice that silence has accepted still says yes for the other lines" {
     sale = new_order([5, 5])
     slip(1, to: 60)
     slip(2, to: 20)
-    expect sale.mark(1).status() == 200
+    send_all()
     order = sale.accept_order(1)
     expect accepted_notices(order) == [1] and has_dates(order, [(60, "yes"), (20, "silence")])
   })
@@ -117,6 +128,7 @@ test "a notice that's been replaced says yes for no line" {
     sale = new_order([5, 5])
     slip(1, to: 60)
     slip(2, to: 60)
+    send_all()
     slip(2, to: 90)
     refused = sale.accept_order(1)
     expect refused.status() == 409 and refused.text_at("code") == "notice_replaced"
@@ -132,6 +144,7 @@ test "a notice whose line is closed is refused as a yes to it alone is, and chan
     sale = new_order([10, 5])
     slip(1, to: 60)
     slip(2, to: 60)
+    expect sale.mark(0).status() == 200
     match ending {
       :shipped => _ = scene.send_units(sale.id, 2, units: 3, key: "a")
       :canceled => _ = sale.cancel(2)
@@ -152,6 +165,7 @@ test "only the order's customer says yes for it, and their other orders are left
     second = Sale { ..copy sale, id: placed.int_at("id") }
     slip(1, to: 60)
     slip(2, to: 40)
+    send_all()
 
     (first_was, second_was) = (sale.show(), second.show())
     for other in [add_person("bo").client, add_person("bea", "buyer").client, staff()] {
@@ -197,7 +211,7 @@ test "an unsent notice is left out, and the same button accepts it once it's sen
 
 test "an accessory whose notice is unsent only follows its gift, and is asked again if untied" {
   with_server(() => {
-    sale = new_tied_order()
+    sale = new_tied_order(is_sent: false)
     order = sale.accept_order(1)
     expect accepted_notices(order) == [2] and has_dates(order, [(60, "yes"), (60, "tie")])
 
@@ -217,8 +231,12 @@ test "another line's newer delay is left for its own answer, even before its not
     if had_notice { slip(2, to: 40) }
     slip(1, to: 60)
     at = if had_notice { 1 } else { 0 }
+    send_all()
     expect set_expected(2, date_of(90)).status() == 200
-    if is_issued { wait(2s) }
+    if is_issued {
+      wait(2s)
+      send_all()
+    }
 
     order = sale.accept_order(at)
     expect accepted_notices(order) == [at + 1] and has_dates(order, [(60, "yes"), (5, "promise")])
@@ -234,6 +252,7 @@ test "an accessory whose notice is too new only follows its gift" {
     slip(1, to: 60)
     slip(2, to: 50)
     slip(3, to: 90)
+    send_all()
     for number in 2..=3 { expect sale.tie(number, to: 1).status() == 200 }
     order = sale.accept_order(0)
     expect accepted_notices(order) == [1]
@@ -247,6 +266,7 @@ test "a gift whose notice is too new takes no date from its accessory's" {
     sale = new_order([5, 5])
     slip(2, to: 50)
     slip(1, to: 40)
+    send_all()
     expect sale.tie(2, to: 1).status() == 200
     order = sale.accept_order(0)
     expect accepted_notices(order) == [1] and has_dates(order, [(5, "promise"), (50, "yes")])
@@ -265,6 +285,7 @@ test "any notice of one slip says yes for all the lines that it made late, and f
     sale = Sale { id, customer: ann.client, product_id: train.product_id }
     slip(train.product_id, to: 60)
     slip(ball.product_id, to: 60)
+    send_all()
     expect accepted_notices(sale.accept_order(at)) == [1, 2, 3]
     expect accepted_notices(sale.accept_order(3)) == [4, 5]
   })
@@ -273,12 +294,13 @@ test "any notice of one slip says yes for all the lines that it made late, and f
 test "the first notice of an order that's entered late says yes for all its lines" {
   with_server(() => {
     ann = add_person("ann")
-    items = [60, 40, 20].map(day => {
+    items = [60, 50, 40].map(day => {
       Item { product_id: new_product("due on {day}", date_of(day)), promised_on: date_of(5) }
     })
 
     sale = Sale { id: place(ann, items), customer: ann.client, product_id: 1 }
-    expect has_dates(sale.accept_order(0), [(60, "yes"), (40, "yes"), (20, "yes")])
+    send_all()
+    expect has_dates(sale.accept_order(0), [(60, "yes"), (50, "yes"), (40, "yes")])
   })
 }
 
@@ -299,6 +321,7 @@ test "a yes that races another line's newer delay never approves it" {
     sale = new_order([5, 5])
     slip(2, to: 50)
     slip(1, to: 60)
+    send_all()
     path = sale.accept_order_path(1)
     replies = simulate(only: [], () => tasks.map_index(2, i => {
       if i == 1 { return set_expected(2, date_of(90)) }
@@ -315,6 +338,26 @@ test "a yes that races another line's newer delay never approves it" {
     }
 
     expect sale.show().text_at("lines.1.asked_through") == date_of(90)
+  })
+}
+
+test "a yes that races a mark accepts that notice only if it was marked first" {
+  lag = each(0ms, 20ms)
+  with_server(() => {
+    sale = new_order([5, 5])
+    slip(1, to: 60)
+    slip(2, to: 50)
+    (mark, yes) = ("{sale.notice_path(0)}/sent", sale.accept_order_path(1))
+    replies = simulate(only: [], () => tasks.map_index(2, i => {
+      if i == 1 { return staff().put(mark, "") }
+      wait(lag)
+      sale.customer.post(yes, "")
+    }))
+
+    // The mark would be refused if its notice had been accepted before it.
+    expect replies[1].text_at("status") == "needs_answer"
+    first = if accepted_notices(replies[0]) == [1, 2] { (60, "yes") } else { (5, "promise") }
+    expect has_dates(sale.show(), [first, (50, "yes")])
   })
 }
 

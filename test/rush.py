@@ -126,6 +126,8 @@ def largest_yes():
         call("PUT", f"/orders/{order}/lines/{number}/gift", {"line": 1}, token)
 
     notices = [notice["id"] for notice in every_item(f"/notices?order_id={order}")]
+    for notice in notices:
+        call("PUT", f"/notices/{notice}/sent")
     path = f"/notices/{notices[-1]}/accept-order"
     with ThreadPoolExecutor(2) as pool:
         first, second = pool.map(lambda copy: call("POST", path, None, token, copy), range(2))
