@@ -4,31 +4,12 @@ import tasks
 import server/scenarios { Reply, becomes_true, wait }
 import ./model { date_of }
 import ./scene {
-  Item, Sale, accepted_date, accepted_notices, add_person, begin_day, new_product, place,
-  set_expected, staff, test_keys, with_server, worklist,
+  Item, Sale, accepted_date, accepted_notices, add_person, begin_day, new_order, new_product,
+  place, set_expected, slip, staff, test_keys, with_server, worklist,
 }
 
 with scenarios
 with Keys, keys.KeyChecks = test_keys()
-
-// Each of Ann's lines has a product of its own, with the same number, which is promised and
-// expected on the day that's given for it.
-fn new_order(days: [Int]) -> Sale {
-  var items = List<Item>()
-  for at, day in days {
-    product_id = new_product("product {at + 1}", date_of(day))
-    items.push(Item { product_id, promised_on: date_of(day) })
-  }
-
-  ann = add_person("ann")
-  Sale { id: place(ann, items), customer: ann.client, product_id: 1 }
-}
-
-// Returns once the slip's notice has been issued.
-fn slip(product_id: Int, to: Int) {
-  expect set_expected(product_id, date_of(to)).status() == 200
-  wait(2s)
-}
 
 // Staff mark every notice that's on to-send.
 fn send_all() {

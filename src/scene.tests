@@ -96,6 +96,25 @@ pub fn new_train_sale(track_on: Int? = none) -> Sale {
   Sale { id: place(ann, items), customer: ann.client, product_id }
 }
 
+// Each of Ann's lines has a product of its own, with the same number, which is promised and
+// expected on the day that's given for it.
+pub fn new_order(days: [Int]) -> Sale {
+  var items = List<Item>()
+  for at, day in days {
+    product_id = new_product("product {at + 1}", date_of(day))
+    items.push(Item { product_id, promised_on: date_of(day) })
+  }
+
+  ann = add_person("ann")
+  Sale { id: place(ann, items), customer: ann.client, product_id: 1 }
+}
+
+// Returns once the slip's notice has been issued.
+pub fn slip(product_id: Int, to: Int) {
+  expect set_expected(product_id, date_of(to)).status() == 200
+  scenarios.wait(2s)
+}
+
 pub fn Sale.show(self) -> Reply { @customer.get("/orders/{@id}") }
 
 // Returns the order as it is once the new date has been reviewed.

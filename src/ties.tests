@@ -3,8 +3,8 @@ import tasks
 import server/scenarios { Reply, wait }
 import ./model { date_of }
 import ./scene {
-  Item, Sale, add_person, begin_day, new_gift_sale, new_product, place, send_units, set_expected,
-  staff, test_keys, with_server,
+  Item, Sale, accepted_date, add_person, begin_day, new_gift_sale, new_order, new_product, place,
+  send_units, set_expected, slip, staff, test_keys, with_server,
 }
 
 with scenarios
@@ -75,11 +75,6 @@ test "a tie that races its gift's cancel is either refunded with it or refused" 
 const gift = 1
 const accessory = 2
 const other_gift = 3
-
-fn slip(product_id: Int, day: Int) {
-  expect set_expected(product_id, date_of(day)).status() == 200
-  wait(2s)
-}
 
 // The gift was promised for day 5, and a yes accepted day 200. Silence accepted day 20 for the
 // other gift. The accessory is promised and expected on day 10, and isn't tied yet.
@@ -236,4 +231,72 @@ test "an untie that races a slip and the gift's yes gives the date back, and ask
     expect accepted(sale.show()) == (date_of(10), "promise")
     expect sale.notice_statuses() == ["accepted", "accepted", "accepted", "needs_answer"]
   })
+}
+
+// ## When the gift has fully shipped
+
+test "an accessory stops waiting when its gift's last unit ships, and is asked about a later slip" {
+  with_server(() => {
+    sale = new_long_wait()
+    _ = sale.tie(accessory, to: gift)
+    begin_day(date_of(6))
+    partly = send_units(sale.id, gift, units: 2, key: "a")
+    expect partly.int_at("lines.1.gift") == gift and accepted(partly) == (date_of(200), "tie")
+    fully = send_units(sale.id, gift, units: 1, key: "b")
+    expect accepted(fully) == (date_of(13), "tie") and not is_tied(fully, accessory)
+
+    slip(accessory, 150)
+    expect accessory_notices(sale) == ["needs_answer"]
+    for (day, refunded) in [(13, 0), (14, 750)] {
+      begin_day(date_of(day))
+      wait(2s)
+      expect sale.show().int_at("lines.1.refunded_cents") == refunded
+    }
+  })
+}
+
+test "each accessory is untied as its customer would untie it, unless it has a live, sent notice" {
+  with_server(() => {
+    sale = new_order([5, 5, 5, 5])
+    for at, day in [200, 50] {
+      slip(at + 1, day)
+      expect sale.accept(at).status() == 200
+    }
+
+    for number in 2..=4 { expect sale.tie(number, to: gift).status() == 200 }
+    slip(3, 150)
+    slip(4, 250)
+    expect sale.mark(2).text_at("answer_by") == date_of(200)
+    held = sale.show().json_at("lines.3")
+
+    begin_day(date_of(6))
+    order = send_units(sale.id, gift, units: 3, key: "a")
+    expect accepted_date(order, 2) == (date_of(50), "yes") and not is_tied(order, 2)
+    expect accepted_date(order, 3) == (date_of(13), "tie") and not is_tied(order, 3)
+    expect order.text_at("lines.2.asked_through") == date_of(150)
+    expect order.json_at("lines.3") == held and is_tied(order, 4)
+    expect sale.notice_statuses() == ["accepted", "accepted", "needs_answer", "needs_answer"]
+    expect sale.customer.get("/notices").text_at("items.2.answer_by") == date_of(200)
+  })
+}
+
+test "a live notice that's unsent doesn't keep the tie, even if an earlier one was sent" {
+  was_one_sent = each(false, true)
+  with_server(() => {
+    sale = new_long_wait()
+    _ = sale.tie(accessory, to: gift)
+    slip(accessory, 250)
+    if was_one_sent { expect sale.mark(2).status() == 200 }
+    slip(accessory, 260)
+
+    begin_day(date_of(6))
+    order = send_units(sale.id, gift, units: 3, key: "a")
+    expect accepted(order) == (date_of(13), "tie") and not is_tied(order, accessory)
+    expect accessory_notices(sale) == ["closed", "needs_answer"]
+    expect sale.mark(3).text_at("answer_by") == date_of(13)
+  })
+}
+
+fn is_tied(order: Reply, number: Int) -> Bool {
+  order.json_at("lines.{number - 1}").contains(`"gift":`)
 }
