@@ -89,6 +89,10 @@ spec fn is_given_time(was: Line, now: Line, day: Int) -> Bool {
 // The number of the last notice that was sent for a line, or 0 if none was.
 spec fn last_sent(line: Line) -> Int { line.notice_count - line.unsent_notices }
 
+spec fn holds_sent_notice(line: Line) -> Bool {
+  line.proposed_date() is not none and last_sent(line) == line.notice_count
+}
+
 // No notice was sent for it, nothing has moved its date, and this date is only a little later.
 spec fn is_short_first_delay(line: Line, date: Date, policy: Policy) -> Bool {
   last_sent(line) == 0
@@ -931,6 +935,37 @@ pub proof fn untying_ends_the_wait(
         today,
       ) returns _ {
     today <= lines[number].own_date() or today.day_number() <= untied_on.day_number() + 7
+  }
+}
+
+// However my gift comes to be fully shipped, its accessory doesn't ship after both its own date and
+// a week from then, unless I consent again or was holding a live, sent notice for it.
+pub proof fn wait_ends_with_the_gift(
+  lines: Lines,
+  number: Int,
+  acted_on: Int,
+  action: Action,
+  arrived_on: Date,
+  expected: Map<Int, Date>,
+  noticed_on: Date,
+  policy: Policy,
+  units: Units,
+  today: Date,
+) {
+  claim if lines.get(number) is some(accessory)
+      and not holds_sent_notice(accessory)
+      and accessory.gift is some(n)
+      and lines.get(n) is some(gift)
+      and gift.shipped < gift.quantity
+      and after(lines, acted_on, action, arrived_on) returns arrived
+      and arrived[n].shipped == gift.quantity
+      and after(
+        caught_up(arrived, expected, noticed_on, policy),
+        number,
+        :ship(units),
+        today,
+      ) returns _ {
+    today <= accessory.own_date() or today.day_number() <= arrived_on.day_number() + 7
   }
 }
 

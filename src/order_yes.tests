@@ -4,8 +4,8 @@ import tasks
 import server/scenarios { Reply, becomes_true, wait }
 import ./model { date_of }
 import ./scene {
-  Item, Sale, accepted_date, accepted_notices, add_person, begin_day, new_order, new_product,
-  place, set_expected, slip, staff, test_keys, with_server, worklist,
+  Item, Sale, accepted_date, accepted_notices, add_person, begin_day, new_order, new_product, place,
+  set_expected, slip, staff, test_keys, with_server, worklist,
 }
 
 with scenarios
