@@ -1,7 +1,10 @@
 # Notes
 
 ## Open questions
-There are none.
+- **Should an accessory stay tied if its sent notice was replaced before its gift shipped?** It doesn't,
+  since only a live, sent notice keeps the tie. Say that its customer was sent an `answer_by` of day 200,
+  the date moves again, and the gift ships on day 6 before the new notice is marked. The line can then run
+  out after day 13, which is the `answer_by` in that new notice. Rule 15 allows this.
 
 ## Rules that must always hold
 1. Nothing ships after the last date that I accepted.
@@ -14,7 +17,8 @@ There are none.
    brings it back.
 6. No other customer sees or changes my orders, and nobody else says yes for me.
 7. Until my line runs out, even on hold, I can cancel it, and my yes to its latest notice counts.
-8. A tie that I made lasts until I untie that accessory, or tie it to another gift.
+8. A tie that I made lasts until I untie that accessory or tie it to another gift, or until its gift's
+   last unit ships while I have no live, sent notice for the accessory.
 9. A parcel is counted once, whoever sends its key again and however late.
 10. An account has one token at most. Once that's replaced, it no longer works.
 11. Staff who page through the notices never pass over one, even while they're being issued.
@@ -23,13 +27,16 @@ There are none.
 13. Untying never makes my line run out on the spot, or takes away a date that I accepted for that
     line itself.
 14. My line doesn't run out, alone or with its gift, before the end of the deadline that I'm now shown.
-15. My line never runs out before the `answer_by` that I was sent, unless I tie or untie it.
+15. My line never runs out before the `answer_by` that I was sent, unless I tie or untie it, or its gift's
+    last unit ships while I have no live, sent notice for it.
 16. However often it slips, my line never stays open more than 7 days past the last date that I
     accepted, and nothing ships in those days.
 17. When I say yes for a whole order, each of my lines gets the date in its own notice, or its gift's,
     and never another line's.
 18. The reply to that lists exactly the notices that it accepted, and none of my other orders changes.
 19. My yes for a whole order only accepts the notice that I name and notices that I was sent.
+20. Once my gift has fully shipped, its accessory doesn't ship after both its own date and a week from
+    then, unless I consent again or was holding a live, sent notice for it.
 
 ## Other rules
 - A line's *last day* is the later of its accepted date and its time to answer. It runs out after that,
@@ -54,9 +61,9 @@ There are none.
 - A yes for the whole order names a notice, and is refused just as a yes to that one would be. Otherwise
   it accepts that one if it's live, and each of the order's live, sent notices that was issued before it
   or together with it. It never covers a newer delay, and the order of the sending makes no difference.
-- Notices are issued *together* when one slip makes several of an order's lines late, when an order is
-  entered late, or when several slips come before its review. Those from before this was recorded count
-  as issued one at a time, in the order of their ids.
+- Notices are issued *together* when one slip or one gift's last unit makes several of an order's lines
+  late, when an order is entered late, or when several slips come before its review. Those from before
+  this was recorded count as issued one at a time, in the order of their ids.
 - In a yes for the whole order, an accessory's own notice is accepted before its gift's, so it keeps that
   date if it's untied. If its notice is unsent or too new, it still follows its gift.
 - A line that needs an answer may still ship until its `ship_by`, so it can be on both lists.
@@ -80,6 +87,9 @@ There are none.
 - Nothing else moves an accepted date back. Earlier consents stay on record, beside the untying.
 - If the product is expected after the result, the line gets a notice at once, unless it has a live
   one for that date. A notice that the tie closed stays closed.
+- A gift's last unit unties each of its open accessories, just as its customer could have. One that has a
+  live, sent notice then keeps its tie and its dates, even after that notice closes. So does one whose
+  gift fully shipped under an older version, which rule 20 doesn't cover.
 - Untying a line that has no tie, or tying it again to the same gift, changes nothing. So a line that
   an older version untied keeps the date that it had from its gift.
 - Canceling an accessory leaves its gift alone. A gift that has fully shipped can't be canceled.

@@ -59,7 +59,7 @@ Staff may do all that a buyer does. A customer only reaches their own orders, no
 | `POST /notices/:id/accept-order` | customer | Says yes to that notice, and to the order's other live ones that are sent and no newer. Returns the order, with their ids in `accepted_notices`, lowest first |
 | `PUT /orders/:id/lines/:n/gift` | customer | Ties line n to the gift in `line`. `DELETE` unties it, and takes back the wait |
 | `POST /orders/:id/lines/:n/cancel` | customer, staff | Cancels the line and its accessories |
-| `POST /orders/:id/lines/:n/shipments` | staff | `units`. Record it first, and send the parcel only on a 201 |
+| `POST /orders/:id/lines/:n/shipments` | staff | `units`. Record it first, and send the parcel only on a 201. A gift's last unit unties its accessories (NOTES.md) |
 | `GET /refunds?order_id=` | customer, staff | |
 | `PUT /refunds/:id/payment` | staff | The payment's `reference` |
 | `GET /worklists/to-send?product_id=` | staff | The live notices that aren't marked, earliest deadline first |
@@ -120,6 +120,8 @@ answer have both passed. An accessory also runs out with its gift, whatever date
   new date if that's later. No line gets any other date. Working out which notices are newer is only tested.
 - **A tie** is made exactly when NOTES.md allows it, and lasts until that line is untied or tied again. It
   extends the accessory's accepted date to its gift's, and no further.
+- **A gift's last unit** unties exactly those of its open accessories that have no live, sent notice, just
+  as their customer would have. A shipment changes no other line.
 - **Untying** a line, or moving its tie, gives exactly the date and `accepted_by` that NOTES.md says.
   Nothing else moves an accepted date back. The line keeps its *own date*, which is the latest that was
   promised or that was accepted from a notice of its own. Untying never makes it run out that day. Without
@@ -130,7 +132,7 @@ answer have both passed. An accessory also runs out with its gift, whatever date
   open line is over 7 days past its accepted date, however often it has slipped. This assumes that today's
   date never goes back.
 - **A line's deadline** is exactly its last day before it runs out. Only tying or untying that line can make
-  it earlier.
+  it earlier, which includes the untying by its gift's last unit.
 - What was bought never changes, and nor does a line that's canceled or fully shipped.
 
 These rules are about calls that don't panic. A call can only panic if a line's gift or product isn't

@@ -121,6 +121,16 @@ spec fn last_day_if_untied(line: Line, today: Date) -> Int {
   min(last_day, max(line.own_date().day_number(), today.day_number() + 7))
 }
 
+// The action ships the last unit of this open line's gift, and it has no live, sent notice.
+spec fn is_released(lines: Lines, line: Line, number: Int, action: Action) -> Bool {
+  action is :ship(units)
+    and line.gift == some(number)
+    and lines.get(number) is some(gift)
+    and gift.shipped + units == gift.quantity
+    and has_units_left(line)
+    and not holds_sent_notice(line)
+}
+
 spec fn keeps_own_date(was: Line, now: Line) -> Bool {
   now.own_date() == was.own_date() and now.own_basis() == was.own_basis()
 }
@@ -313,7 +323,13 @@ spec fn keeps_every_rule(
         and lines.get(number) is some(named)
         and keeps_notices(was, now, n == number, action)
         and needs_its_action(was, now, named, action, today)
-        and follows_tie(was, now, n == number, action)
+        and follows_tie(
+          was,
+          now,
+          n == number,
+          action,
+          n != number and is_released(lines, was, number, action),
+        )
         and has_right_basis(was, now, n == number, action)
         and has_right_time(lines, changed, number, n, action, today)
     }
@@ -341,12 +357,13 @@ spec fn needs_its_action(was: Line, now: Line, named: Line, action: Action, toda
     and (now.canceled_for == was.canceled_for or action is :cancel(_))
 }
 
-// A tie is made as it was asked for, and lasts until that line is untied or tied again. Only then
-// does the line's date move back.
-spec fn follows_tie(was: Line, now: Line, is_named: Bool, action: Action) -> Bool {
+// A tie is made as it was asked for, and lasts until that line is untied, tied again or released by
+// its gift's last unit. Only then does the line's date move back.
+spec fn follows_tie(was: Line, now: Line, is_named: Bool, action: Action, released: Bool) -> Bool {
   gift: Int? = match action {
     :tie(number) if is_named => some(number)
     :untie if is_named => none
+    :ship(_) if released => none
     else => was.gift
   }
 
@@ -422,10 +439,14 @@ pub fn after(lines: Lines, number: Int, action: Action, today: Date) -> Lines {
         and not waits_for_gift(lines, lines[number]))
   }
 
-  // Exactly those units are counted, on that line alone.
+  // Exactly those units are counted, on that line alone. The only other lines that change are the
+  // accessories that it releases, which are untied.
   claim if succeeds and action is :ship(units) {
-    result[number].shipped == lines[number].shipped + units
-      and every n, was in lines { n == number or result[n] == was }
+    result[number].shipped == lines[number].shipped + units and every n, was in lines {
+      n == number
+        or result[n]
+          == if is_released(lines, was, number, action) { was.untied(today) } else { was }
+    }
   }
 
   // An accessory doesn't ship before its gift.
@@ -499,7 +520,8 @@ pub fn after(lines: Lines, number: Int, action: Action, today: Date) -> Lines {
 
   // Untying takes back the wait, apart from a week.
   claim if succeeds and action is :untie {
-    result[number].accepted_through.day_number() == last_day_if_untied(lines[number], today)
+    result[number] == lines[number].untied(today)
+      and result[number].accepted_through.day_number() == last_day_if_untied(lines[number], today)
   }
 
   // A new tie takes back the last one's wait, and accepts what's been accepted for its own gift.
@@ -554,7 +576,15 @@ fn after_shipment(lines: Lines, number: Int, units: Units, today: Date) -> Lines
   line = lines[number]
   line.check_may_ship(today)
   if line.gift is some(gift) and gift_line(lines, gift).shipped == 0 { fail Refusal.waits_for_gift }
-  replacing(lines, number, line.shipping(units, today))
+  shipped = line.shipping(units, today)
+  if shipped.is_open() { return replacing(lines, number, shipped) }
+
+  // There's no gift left to wait for. But a live, sent notice has an `answer_by` that has to stand.
+  map_lines(lines, (n, other) => {
+    if n == number { return shipped }
+    is_untied = other.gift == some(number) and not other.has_live_sent_notice()
+    if is_untied { other.untied(today) } else { other }
+  })
 }
 
 fn after_cancel(lines: Lines, number: Int, reason: Reason) -> Lines {
@@ -641,7 +671,7 @@ fn after_tie(lines: Lines, number: Int, gift_number: Int, today: Date) -> Lines 
   prove keeps_own_date(lines[number], accessory) and has_no_new_proposal(lines[number], accessory)
   prove has_right_basis(lines[number], tied, true, :tie(gift_number))
   prove keeps_notices(lines[number], tied, true, :tie(gift_number))
-  prove follows_tie(lines[number], tied, true, :tie(gift_number))
+  prove follows_tie(lines[number], tied, true, :tie(gift_number), false)
   changed = replacing(lines, number, tied)
   prove keeps_terms(lines, changed)
   prove if ties_hold(lines) { ties_hold(changed) }
@@ -967,6 +997,22 @@ pub proof fn wait_ends_with_the_gift(
       ) returns _ {
     today <= accessory.own_date() or today.day_number() <= arrived_on.day_number() + 7
   }
+
+  if lines.get(number) is some(accessory)
+      and not holds_sent_notice(accessory)
+      and accessory.gift is some(n)
+      and lines.get(n) is some(gift)
+      and gift.shipped < gift.quantity
+      and after(lines, acted_on, action, arrived_on) returns arrived {
+    prove arrived.has(n) and arrived.has(number)
+    if arrived[n].shipped == gift.quantity {
+      prove action is :ship(_)
+      prove acted_on == n
+      prove not has_units_left(arrived[number])
+        or arrived[number].accepted_through.day_number()
+          == last_day_if_untied(accessory, arrived_on)
+    }
+  }
 }
 
 // Untying never makes my line run out on the spot, or takes away a date that I accepted for it.
@@ -998,7 +1044,8 @@ pub proof fn deadline_is_the_last_day(
   }
 }
 
-// Nothing brings that deadline forward, unless I tie or untie that line myself.
+// Nothing brings that deadline forward, unless I tie or untie that line myself, or its gift's last
+// unit ships while I have no live, sent notice for it.
 pub proof fn deadline_holds(
   lines: Lines,
   number: Int,
@@ -1020,6 +1067,7 @@ pub proof fn deadline_holds(
   claim if lines.get(number) is some(seen)
       and deadline(lines, seen) is some(shown)
       and not (acted_on == number and action is :tie(_) | :untie)
+      and not is_released(lines, seen, acted_on, action)
       and after(lines, acted_on, action, today) returns now
       and deadline(now, now[number]) is some(date) {
     date >= shown

@@ -200,6 +200,32 @@ test "the server agrees with the model as ties are ended and moved" (rounds: Tie
   play(steps)
 }
 
+type ArrivalRounds = List<(Accessory, model.Days, Action, Step)> where it.size <= 4
+type FewSteps = List<Step> where it.size <= 4
+
+// Few generated runs would ship all of a gift. Here Ann's may wait for 12 days, and each round has
+// one of its accessories slip. Then it ships, and more steps follow.
+test "the server agrees with the model when a gift arrives" (
+  rounds: ArrivalRounds,
+  marked: Accessory?,
+  later: FewSteps,
+) {
+  set_time_limit(5m)
+  var steps: List<Step> = [
+    :expect_in(0, 12),
+    :act(0, 0, :accept(is_stale: false)),
+    :act(0, 1, :tie(0)),
+    :act(0, 2, :tie(0)),
+    :expect_in(1, 15),
+  ]
+  for (at, days, action, step) in rounds {
+    steps.extend([:expect_in(at, days), :act(0, at, action), step])
+  }
+
+  if marked is some(at) { steps.push(:act(0, at, mark)) }
+  play(steps + [:act(0, 0, :ship(1)), :act(0, 0, :ship(1))] + later)
+}
+
 type HoldRounds = List<(Step, model.LineIndex, Action)> where 1 <= it.size <= 8
 
 // Few generated runs would leave a line on hold. Here Ann's first line is, and its accessory soon

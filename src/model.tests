@@ -175,7 +175,7 @@ pub fn Order.refusals(self, at: Int, action: Action, today: Int) -> List<Text> {
 fn Order.act(edit self, at: Int, action: Action, today: Int) {
   if not @refusals(at, action, today).is_empty() { return }
   match action {
-    :ship(units) => @lines[at].shipped += units
+    :ship(units) => @ship(at, units, today)
     :cancel(by_staff) =>
       @lines[at].cancel(if by_staff { "shop_canceled" } else { "customer_asked" }, today)
     :mark(is_stale) => if not is_stale { @mark(at, today) }
@@ -190,6 +190,15 @@ fn Order.act(edit self, at: Int, action: Action, today: Int) {
       @lines[at].kept_open = max(@lines[at].kept_open, time)
     }
     :untie => @lines[at].leave_gift(today)
+  }
+}
+
+fn Order.ship(edit self, at: Int, units: Int, today: Int) {
+  @lines[at].shipped += units
+  if @lines[at].shipped < quantity { return }
+  for edit line in @lines {
+    has_answer_by = line.proposed() is not none and line.notices.last()?.sent is not none
+    if line.gift == some(at) and line.left() > 0 and not has_answer_by { line.leave_gift(today) }
   }
 }
 

@@ -297,6 +297,26 @@ test "a live notice that's unsent doesn't keep the tie, even if an earlier one w
   })
 }
 
+test "a mark that races the gift's last unit gives an answer_by that stands" {
+  lag = each(0ms, 20ms)
+  with_server(() => {
+    sale = new_long_wait()
+    _ = sale.tie(accessory, to: gift)
+    slip(accessory, 250)
+    path = "{sale.notice_path(2)}/sent"
+    replies = simulate(only: [], () => tasks.map_index(2, i => {
+      if i == 1 { return send_units(sale.id, gift, units: 3, key: "a") }
+      wait(lag)
+      staff().put(path, "")
+    }))
+
+    order = sale.show()
+    deadline = date_of(if is_tied(order, accessory) { 200 } else { 10 })
+    expect replies[1].status() == 201 and replies[0].text_at("answer_by") == deadline
+    expect order.text_at("lines.1.deadline") == deadline
+  })
+}
+
 fn is_tied(order: Reply, number: Int) -> Bool {
   order.json_at("lines.{number - 1}").contains(`"gift":`)
 }

@@ -101,6 +101,19 @@ test "an older tie's accessory is listed by its gift's deadline, with no write t
   })
 }
 
+test "the accessories of a gift that had fully shipped before the upgrade stay tied" {
+  arrived: Sql = """
+    with sent as (update line set shipped = 3 where number = 1)
+    insert into shipment (order_id, line_number, units, shipped_on) values (1, 1, 2, '2027-03-01');
+    update orders set review_at = now()
+    """
+  with_old_order(then: [arrived], sale => {
+    scenarios.wait(2s)
+    order = scene.send_units(sale.id, 3, units: 3, key: "a")
+    expect order.int_at("lines.1.gift") == 1 and accepted_date(order, 2) == ("2027-09-01", "tie")
+  })
+}
+
 // ## Notices from before they were marked
 
 // Both lines were promised for day 5. Silence accepted day 20 for the first, and the second is

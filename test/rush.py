@@ -137,6 +137,13 @@ def largest_yes():
     untied = call("DELETE", f"/orders/{order}/lines/200/gift", token=token)["lines"][-1]
     assert (untied["accepted_by"], untied["accepted_through"]) == ("yes", day(50))
 
+    # The gift's last unit unties all the rest, and each is then late.
+    slip(accessory, 55)
+    shipped = call("POST", f"/orders/{order}/lines/1/shipments", {"units": 100_000})["lines"]
+    assert [
+        (line.get("gift"), line["accepted_through"], line["asked_through"]) for line in shipped[1:]
+    ] == [(None, day(50), day(55))] * 199
+
 
 def rush():
     customer, token = add_customer("bo")
