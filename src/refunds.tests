@@ -1,7 +1,8 @@
 import keys
 import tasks
 import server/scenarios
-import ./scene { add_person, new_sale, send_units, staff, test_keys, with_server }
+import ./model { date_of }
+import ./scene { add_person, new_sale, new_train_sale, send_units, staff, test_keys, with_server }
 
 with scenarios
 with Keys, keys.KeyChecks = test_keys()
@@ -19,6 +20,21 @@ test "canceling refunds the unshipped units, once" {
     expect refunds.int_at("items.0.units") == 2 and refunds.int_at("items.0.cents") == 500
     expect refunds.text_at("items.0.reason") == "customer_asked"
     expect refunds.text_at("items.0.due_on") == "2027-03-01"
+  })
+}
+
+test "a cancel or a yes that has a body is refused, unless that's an empty object" {
+  with_server(() => {
+    sale = new_train_sale()
+    before = sale.slip_to(date_of(60))
+    cancel = "/orders/{sale.id}/lines/1/cancel"
+    expect sale.customer.post(cancel, `{"units": 1}`).status() == 400
+    expect sale.customer.post(sale.accept_path(0), `{"accept": false}`).status() == 400
+    expect sale.show().body == before.body and before.text_at("lines.0.status") == "open"
+    expect sale.customer.get("/refunds").int_at("items.size") == 0
+
+    expect sale.customer.post(cancel, "\{}").status() == 200
+    expect sale.customer.get("/refunds").int_at("items.0.units") == 3
   })
 }
 
