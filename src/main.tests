@@ -444,6 +444,32 @@ test "a customer who repeats another's request and key isn't sent their reply" {
   })
 }
 
+// This finds each route by itself. No route has a use for any of these bodies.
+test "no write is done with a body that it doesn't understand" {
+  body =
+    each(`{"dry_run":true}`, `{"dry_run":null}`, "[]", "null", "false", "no=1", "\{", "\{}1", " ")
+  with_server(() => {
+    sale = new_gift_sale()
+    _ = sale.slip_to("2027-05-01")
+    _ = sale.tie(2, to: 1)
+    lists = ["/orders/1", "/notices", "/refunds"]
+    before = lists.map(path => sale.customer.get(path).body)
+
+    var not_refused = List<Text>()
+    for (method, pattern) in scenarios.served_routes().filter(route => route.0 != "GET") {
+      path = pattern.replace(":id", "1").replace(":number", "2")
+      [by_staff, by_customer] = [staff(), copy sale.customer].map(caller => {
+        caller.with_header("idempotency-key", "{method}{path}").call(method, path, body).status()
+      }) else panic("there are two")
+
+      if by_staff != 400 or by_customer is not 400 | 403 { not_refused.push("{method} {pattern}") }
+    }
+
+    expect not_refused.is_empty()
+    expect lists.map(path => sale.customer.get(path).body) == before
+  })
+}
+
 // A rule of the database's that was too strict would show here as a 500.
 test "no request panics or breaks one of the database's rules" {
   set_time_limit(5m)
