@@ -86,6 +86,9 @@ A list has up to 100 `items`. Pass its `next` as `?after=` for more. Staff who r
 `/notices` from their last `next` miss none, though they may see one twice. Other lists, including
 to-send, can gain an item behind a `next`, so start those from the top each time.
 
+A write gets 400 and changes nothing if its body has a field that it doesn't take. So one that takes no
+body, such as a cancel or a yes, needs that to be empty or `{}`.
+
 A write that its caller repeats within a day, with the same `Idempotency-Key` header, is done once and
 gets the first reply. A shipment has to have a key, and a line never takes the same one twice. If it's
 sent again later, or by other staff, it gets `already_done`, so give each parcel a key of its own.
@@ -170,7 +173,8 @@ The database doesn't know the shop's settings, so it takes the server's word for
 which delays are short. Nor does it stop another program from deleting a record and adding a new one.
 
 **Only tested:**
-- That a route passes on the line, units, prices and dates that its caller sent.
+- That a route passes on the line, units, prices and dates that its caller sent, and refuses a body that
+  it doesn't take.
 - Loading, locking and saving an order, including that a notice shows the date that its yes accepts.
 - Finding today's date, the products' dates, the shop's limit and the notice that a yes or a mark names.
 - Finding each line's latest notice and which notices were issued together, and that a yes for the whole

@@ -470,6 +470,21 @@ test "no write is done with a body that it doesn't understand" {
   })
 }
 
+test "each write that takes no body is done with an empty object, however that's spaced" {
+  body = each("\{}", " \{ }\n")
+  with_server(() => {
+    sale = new_gift_sale()
+    _ = sale.slip_to("2027-05-01")
+    expect staff().put("/notices/1/sent", body).status() == 200
+    for path in ["/notices/1/accept", "/notices/1/accept-order", "/orders/1/lines/1/cancel"] {
+      expect sale.customer.post(path, body).status() == 200
+    }
+
+    expect sale.customer.call("DELETE", "/orders/1/lines/2/gift", body).status() == 200
+    expect staff().post("/accounts/2/token", body).status() == 201
+  })
+}
+
 // A rule of the database's that was too strict would show here as a 500.
 test "no request panics or breaks one of the database's rules" {
   set_time_limit(5m)

@@ -10,6 +10,7 @@ import server/owned
 import server/verbs { Verbs }
 import ./access { Reach }
 import ./ledger
+import ./no_body { NoBody }
 import ./views { OrderView }
 
 pub fn add_routes(edit router: http.Router<Text>) {
@@ -76,7 +77,7 @@ fn list_notices(user: MaybeStaff<Text>, filter: Filter, paging: owned.Wanted<100
 }
 
 // Staff mark a notice first, and only write to its customer if that succeeds.
-fn mark_sent(staff: Staff<Text>, edit tx: Tx, id: Int) -> Notice {
+fn mark_sent(staff: Staff<Text>, edit tx: Tx, id: Int, _: NoBody) -> Notice {
   reach = access.as_staff(staff)
 
   // Someone else may be marking it too, so it's read again under its order's lock.
@@ -90,7 +91,7 @@ fn mark_sent(staff: Staff<Text>, edit tx: Tx, id: Int) -> Notice {
 
 // A yes names a notice and not a line, so it can't be taken for a delay that its customer hasn't
 // seen. Not even staff can say it for them.
-fn accept(caller: SignedIn<Text>, edit tx: Tx, id: Int) -> OrderView {
+fn accept(caller: SignedIn<Text>, edit tx: Tx, id: Int, _: NoBody) -> OrderView {
   reach = access.as_customer(caller)
   notice = find(edit tx, reach, id)
   ledger.act(edit tx, reach, notice.order_id, notice.line_number, :accept(notice.number))
@@ -99,7 +100,7 @@ fn accept(caller: SignedIn<Text>, edit tx: Tx, id: Int) -> OrderView {
 
 data AcceptedOrder is Json { order: format.Flat<OrderView>, accepted_notices: List<Int> }
 
-fn accept_order(caller: SignedIn<Text>, edit tx: Tx, id: Int) -> AcceptedOrder {
+fn accept_order(caller: SignedIn<Text>, edit tx: Tx, id: Int, _: NoBody) -> AcceptedOrder {
   reach = access.as_customer(caller)
   order_id = find(edit tx, reach, id).order_id
   accepted_notices = ledger.accept_order(edit tx, reach, order_id, id)

@@ -11,6 +11,7 @@ import server/verbs { Verbs }
 import ./access { Refunds }
 import ./consent { Reason }
 import ./ledger
+import ./no_body { NoBody }
 import ./views { OrderView }
 
 pub fn add_routes(edit router: http.Router<Text>) {
@@ -19,7 +20,7 @@ pub fn add_routes(edit router: http.Router<Text>) {
   router.change("PUT /refunds/:id/payment", record_payment)
 }
 
-fn cancel(user: MaybeStaff<Text>, edit tx: Tx, id: Int, number: Int) -> OrderView {
+fn cancel(user: MaybeStaff<Text>, edit tx: Tx, id: Int, number: Int, _: NoBody) -> OrderView {
   reach = access.as_user(user)
   reason: Reason = if user.staff is none { :customer_asked } else { :shop_canceled }
   ledger.act(edit tx, reach, id, number, :cancel(reason))

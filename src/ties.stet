@@ -6,6 +6,7 @@ import server/http { SignedIn }
 import server/verbs { Verbs }
 import ./access
 import ./ledger
+import ./no_body { NoBody }
 import ./views { OrderView }
 
 pub fn add_routes(edit router: http.Router<Text>) {
@@ -21,7 +22,7 @@ fn tie(caller: SignedIn<Text>, edit tx: Tx, id: Int, number: Int, gift: Gift) ->
   views.order(edit tx, reach, id)
 }
 
-fn untie(caller: SignedIn<Text>, edit tx: Tx, id: Int, number: Int) -> OrderView {
+fn untie(caller: SignedIn<Text>, edit tx: Tx, id: Int, number: Int, _: NoBody) -> OrderView {
   reach = access.as_customer(caller)
   ledger.act(edit tx, reach, id, number, :untie)
   views.order(edit tx, reach, id)
