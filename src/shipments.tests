@@ -3,8 +3,8 @@ import tasks
 import server/scenarios
 import ./model
 import ./scene {
-  Item, Sale, add_person, begin_day, new_product, new_sale, place, send_units, staff, test_keys,
-  with_server,
+  Item, Sale, add_person, begin_day, new_order, new_product, new_sale, place, send_units, staff,
+  test_keys, with_server,
 }
 
 with scenarios
@@ -88,6 +88,30 @@ test "two packers who send one parcel at once record it once" {
     })
 
     expect statuses.sorted() == [201, 409] and sale.show().int_at("lines.0.shipped") == 1
+  })
+}
+
+test "a parcel's key is taken once on each of its lines, in one order or several" {
+  with_server(() => {
+    (sale, other) = (new_order([5, 5]), new_sale("bo"))
+    sam = add_person("sam", "staff").client
+    _ = sale.send_slip(model.date_of(20))
+    expect sale.tie(2, to: 1).status() == 200
+
+    parcel = [(sale.id, 1), (sale.id, 2), (other.id, 1)]
+    replies = parcel.map(((id, number)) => send_units(id, number, units: 2, key: "box-1"))
+    expect replies.map(reply => reply.status()) == [201, 201, 201]
+
+    again = send_units(sale.id, 2, units: 2, key: "box-1")
+    expect again.status() == 201 and again.body == replies[1].body
+    changed = send_units(sale.id, 2, units: 1, key: "box-1")
+    expect changed.status() == 409 and changed.text_at("code") == "key_reused"
+    from_sam = send_units(sale.id, 2, units: 2, key: "box-1", by: sam)
+    expect from_sam.status() == 409 and from_sam.text_at("code") == "already_done"
+
+    for (id, number) in parcel {
+      expect staff().get("/orders/{id}").int_at("lines.{number - 1}.shipped") == 2
+    }
   })
 }
 
