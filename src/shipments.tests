@@ -116,41 +116,65 @@ test "a parcel's key is taken once on each of its lines, in one order or several
 }
 
 type Packer = admin | sam
-type LineNumber = Int where 1 <= it <= 2
+type OneOrTwo = Int where 1 <= it <= 2
 type BoxNumber = Int where 1 <= it <= 4
-type BoxUnits = Int where 1 <= it <= 2
 type Days = Int where 0 <= it <= 40
 
-data Send { days_later: Days, packer: Packer, line: LineNumber, box: BoxNumber, units: BoxUnits }
-type Sends = List<Send> where it.size <= 8
+data Send { packer: Packer, order: OneOrTwo, line: OneOrTwo, box: BoxNumber, units: OneOrTwo }
 
-test "each parcel is counted once, whoever sends it, and however often or late" (sends: Sends) {
+// A reply is only kept for a day, so several sends come between one wait and the next.
+type Sends = List<Send> where 1 <= it.size <= 10
+type Shifts = List<(Days, Sends)> where 1 <= it.size <= 8
+
+data Recorded { day: Int, packer: Packer, units: Int, reply: Text }
+
+test "each line of a parcel is counted once, whoever sends it, and however often or late" (
+  shifts: Shifts,
+) {
   set_time_limit(5m)
   with_server(() => {
     (ann, sam) = (add_person("ann"), add_person("sam", "staff").client)
     product_id = new_product("train", "2027-03-10")
     item = Item { product_id, quantity: 100, promised_on: "2028-12-31" }
-    sale = Sale { id: place(ann, [item, item]), customer: ann.client, product_id }
+    sales = List.filled_by(2, _ => Sale {
+      id: place(ann, [item, item]),
+      customer: ann.client,
+      product_id,
+    })
 
-    var today = 0, parcels = Map<(Int, Int), Int>()
-    for Send { days_later, packer, line, box, units } in sends {
+    var today = 0, parcels = Map<(Int, Int, Int), Recorded>()
+    for (days_later, sends) in shifts {
       today += days_later
-      if days_later > 0 { begin_day(model.date_of(today)) }
 
-      by = if packer is :sam { sam } else { staff() }
-      status = send_units(sale.id, line, units, key: "box {line}-{box}", by).status()
-      if parcels.get((line, box)) is some(first) {
-        // A 201 mustn't have anyone send units that weren't counted.
-        expect status == 409 or (status == 201 and units == first)
-      } else {
-        expect status == 201
-        parcels[(line, box)] = units
+      // Each day begins a minute later than the last, so a reply from the day before has expired.
+      if days_later > 0 { begin_day(model.date_of(today), after: 10h + 1m * today) }
+
+      for Send { packer, order, line, box, units } in sends {
+        by = if packer is :sam { sam } else { staff() }
+        reply = send_units(order, line, units, key: "box {box}", by)
+        first = parcels.get((order, line, box)) else {
+          expect reply.status() == 201
+          parcels[(order, line, box)] = Recorded { day: today, packer, units, reply: reply.body }
+          continue
+        }
+
+        if (first.day, first.packer) != (today, packer) {
+          expect reply.status() == 409 and reply.text_at("code") == "already_done"
+        } else if first.units != units {
+          expect reply.status() == 409 and reply.text_at("code") == "key_reused"
+        } else {
+          expect reply.status() == 201 and reply.body == first.reply
+        }
       }
     }
 
-    for line in 1..=2 {
-      sent = parcels.map((parcel, units) => if parcel.0 == line { units } else { 0 }).sum()
-      expect sale.cancel(line).int_at("lines.{line - 1}.refunded_cents") == (100 - sent) * 250
+    for sale in sales {
+      for line in 1..=2 {
+        sent = parcels
+          .map((at, first) => if (at.0, at.1) == (sale.id, line) { first.units } else { 0 })
+          .sum()
+        expect sale.cancel(line).int_at("lines.{line - 1}.refunded_cents") == (100 - sent) * 250
+      }
     }
   })
 }
