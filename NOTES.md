@@ -19,7 +19,7 @@
 7. Until my line runs out, even on hold, I can cancel it, and my yes to its latest notice counts.
 8. A tie that I made lasts until I untie that accessory or tie it to another gift, or until its gift's
    last unit ships while I have no live, sent notice for the accessory.
-9. A parcel is counted once, whoever sends its key again and however late.
+9. Each line in a parcel is counted exactly once, whoever sends its key again and however late.
 10. An account has one token at most. Once that's replaced, it no longer works.
 11. Staff who page through the notices never pass over one, even while they're being issued.
 12. Once I untie an accessory, it never ships after both its own date and a week from the untying,

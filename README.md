@@ -90,12 +90,22 @@ A write gets 400 and changes nothing if its body has a field that it doesn't tak
 body, such as a cancel or a yes, needs that to be empty or `{}`.
 
 A write that its caller repeats within a day, with the same `Idempotency-Key` header, is done once and
-gets the first reply. A shipment has to have a key, and a line never takes the same one twice. If it's
-sent again later, or by other staff, it gets `already_done`, so give each parcel a key of its own.
+gets the first reply. A different request under that key gets 409 `key_reused`.
+
+A shipment has to have a key, so give each parcel its own, and send it for each line in that parcel. It
+can be used once on each line, in one order or several, and doesn't clash with a key on another route.
+A different request with that key on the same line gets `key_reused`.
+
+These repeats don't get the first reply:
+- A shipment that's sent again after a day, or by other staff, gets 409 `already_done`. So does one that
+  was recorded by a version in which a key could only cover one line. It's never counted again.
+- Any other write is done again if it's repeated after a day, or by another caller.
+- A request that was refused is judged afresh, and may now succeed.
+- `POST /accounts/:id/token` makes a new token each time, and ends the last.
 
 A refusal has an `error`, and an action on a line or a notice gets 409 with one of these as its `code`:
 `line_closed`, `consent_ran_out`, `on_hold`, `notice_replaced`, `nothing_to_send`, `too_many_units`,
-`waits_for_gift`, `gift_not_delayed`, `chained_tie` or `already_done`.
+`waits_for_gift`, `gift_not_delayed`, `chained_tie`, `already_done` or `key_reused`.
 
 ## What's proved, and what's tested
 **Proved,** of the functions that work out each change to an order (src/consent.stet and
@@ -148,8 +158,8 @@ found, which foreign keys rule out, or if a line has 2^63 notices.
   handled in the same way, without that last step.
 - A yes, a tie or an untie is only made with access to one customer's orders, and a mark only with access
   to all of them. Whether the caller should have that access is only tested.
-- Every shipment comes with a key. Refusing a key that's been used is only tested, and checked by the
-  database.
+- Every shipment comes with a key. Refusing a key that's been used on that line is only tested, and
+  checked by the database.
 
 These proofs stop where saving begins, so they don't cover the notices, marks, consents, shipments and
 refunds that are written for a change.

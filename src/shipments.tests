@@ -1,6 +1,6 @@
 import keys
 import tasks
-import server/scenarios
+import server/scenarios { becomes_true }
 import ./model
 import ./scene {
   Item, Sale, add_person, begin_day, new_order, new_product, new_sale, place, send_units, staff,
@@ -25,7 +25,12 @@ test "only staff ship, and only with a key" {
   with_server(() => {
     sale = new_sale()
     path = "/orders/{sale.id}/lines/1/shipments"
-    expect staff().post(path, `{"units":1}`).status() == 400
+    with_empty_key = staff().with_header("idempotency-key", " ")  // With "", none would be sent.
+    for (caller, code) in [(staff(), "key_required"), (with_empty_key, "odd_key")] {
+      refused = caller.post(path, `{"units":1}`)
+      expect refused.status() == 400 and refused.text_at("code") == code
+    }
+
     expect sale.customer.with_header("idempotency-key", "a").post(path, `{"units":1}`).status()
       == 403
   })
@@ -112,6 +117,46 @@ test "a parcel's key is taken once on each of its lines, in one order or several
     for (id, number) in parcel {
       expect staff().get("/orders/{id}").int_at("lines.{number - 1}.shipped") == 2
     }
+  })
+}
+
+test "a packer who sends each of a parcel's lines twice at once records each once" {
+  with_server(() => {
+    sale = new_order([5, 5])
+    replies = simulate(only: [], () => {
+      tasks.map_index(4, i => send_units(sale.id, 1 + i % 2, units: 1, key: "box-1"))
+    })
+
+    expect replies.all(reply => reply.status() == 201)
+    expect replies[0].body == replies[2].body and replies[1].body == replies[3].body
+    expect [0, 1].map(at => sale.show().int_at("lines.{at}.shipped")) == [1, 1]
+  })
+}
+
+test "whatever fails, retrying a parcel counts each of its lines once, and unties with the gift" {
+  set_time_limit(5m)
+  with_server(() => {
+    sale = new_order([5, 5])
+    _ = sale.send_slip(model.date_of(20))
+    expect sale.tie(2, to: 1).status() == 200
+    _ = simulate(() => send_units(sale.id, 1, units: 3, key: "box-1"))
+
+    for (number, units) in [(1, 3), (2, 1), (2, 1)] {
+      expect becomes_true(2m, () => send_units(sale.id, number, units, "box-1").end is :status(201))
+    }
+
+    order = sale.show()
+    expect [0, 1].map(at => order.int_at("lines.{at}.shipped")) == [3, 1]
+    expect scene.accepted_date(order, 2) == (model.date_of(7), "tie")
+  })
+}
+
+test "on any other route, a key is for just one request" {
+  with_server(() => {
+    sale = new_order([5, 5])
+    keyed = staff().with_header("idempotency-key", "a")
+    expect keyed.post("/orders/{sale.id}/lines/1/cancel", "").status() == 200
+    expect keyed.post("/orders/{sale.id}/lines/2/cancel", "").text_at("code") == "key_reused"
   })
 }
 
