@@ -1,7 +1,9 @@
 import keys
 import server/scenarios { wait }
+import ./model { date_of }
 import ./scene {
-  Item, add_person, begin_day, new_product, new_sale, place, send_units, test_keys, with_server,
+  Item, add_person, begin_day, new_order, new_product, new_sale, place, send_units, slip, test_keys,
+  with_server,
 }
 
 with scenarios
@@ -42,5 +44,43 @@ test "each line runs out on its own date, even if the server was off then" {
       wait(5s)
       expect ann.client.get("/refunds").int_at("items.size") == lines
     }
+  })
+}
+
+test "an accessory that has run out with its gift is shown and refused as the gift is" {
+  with_server(() => {
+    sale = new_order([5, 20, 20])
+    slip(1, to: 60)
+    slip(2, to: 60)
+    expect sale.tie(2, to: 1).status() == 200
+    expect scene.write_directly("update orders set review_at = null") is :saved
+    begin_day(date_of(6))
+
+    for status in ["on_hold", "canceled"] {
+      order = sale.show()
+      expect [0, 1, 2].map(at => order.text_at("lines.{at}.status")) == [status, status, "open"]
+      for n in 1..=2 {
+        refusals = [
+          sale.cancel(n),
+          send_units(sale.id, n, units: 1, key: "a"),
+          sale.accept(n - 1),
+          sale.accept_order(n - 1),
+          sale.untie(n),
+          sale.tie(n, to: 3),
+          sale.tie(3, to: n),
+        ]
+        expect refusals.map(reply => (reply.status(), reply.text_at("code")))
+          == List.filled(7, (409, "consent_ran_out"))
+      }
+
+      expect scene.write_directly("update orders set review_at = now()") is :saved
+      wait(2s)
+    }
+
+    refunds = sale.customer.get("/refunds")
+    expect refunds.int_at("items.size") == 2
+    expect [0, 1].map(
+      at => (refunds.int_at("items.{at}.units"), refunds.text_at("items.{at}.reason"))
+    ) == [(3, "consent_ran_out"), (3, "gift_canceled")]
   })
 }
