@@ -1044,6 +1044,30 @@ pub proof fn deadline_is_the_last_day(
   }
 }
 
+// Once that deadline has passed, that's the reason I'm given for whatever I ask of the line, or if
+// I name it as a gift. It makes no difference whether it ran out alone or with its gift.
+pub proof fn running_out_is_the_reason_given(
+  lines: Lines,
+  number: Int,
+  expected: Map<Int, Date>,
+  today: Date,
+  policy: Policy,
+  acted_on: Int,
+  action: Action,
+) {
+  claim if lines.get(number) is some(seen)
+      and deadline(lines, seen) is some(shown)
+      and today > shown
+      and caught_up(lines, expected, today, policy) returns now
+      and if acted_on == number {
+        action is not :mark_sent(_)
+      } else {
+        action == :tie(number) and is_live_at(now, acted_on, today)
+      } {
+    after(now, acted_on, action, today) fails Refusal.consent_ran_out
+  }
+}
+
 // Nothing brings that deadline forward, unless I tie or untie that line myself, or its gift's last
 // unit ships while I have no live, sent notice for it.
 pub proof fn deadline_holds(

@@ -6,8 +6,8 @@ import time { Date }
 import server/db { Tx }
 import server/row_ids { Id }
 import ./access { Orders, Product, Reach }
-import ./backorder
-import ./consent { Basis, Line, Reason }
+import ./backorder { Lines }
+import ./consent { Basis, Line, Policy, Reason }
 import ./ledger
 import ./shop
 
@@ -80,5 +80,28 @@ fn line_view(line: Line, product: Product, deadline: Date?, today: Date) -> Line
     shipped: line.shipped,
     canceled_for: line.canceled_for,
     refunded_cents: line.refunded_cents(),
+  }
+}
+
+// Even if its review is late, my line only shows as open while it's within its accepted date and
+// that review would keep it. Any other that isn't yet shipped or canceled shows as on hold.
+pub proof fn status_needs_no_review(
+  lines: Lines,
+  number: Int,
+  product: Product,
+  expected: Map<Int, Date>,
+  today: Date,
+  policy: Policy,
+) {
+  claim if lines.get(number) is some(line)
+      and line.is_open()
+      and backorder.caught_up(lines, expected, today, policy) returns reviewed
+      and line_view(line, product, backorder.deadline(lines, line), today) returns shown {
+    shown.status
+      == if reviewed[number].is_open() and today <= line.accepted_through {
+        :open
+      } else {
+        :on_hold
+      }
   }
 }
