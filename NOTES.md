@@ -54,7 +54,8 @@
 - A gift's open accessories get its time to answer, including those tied later, and keep it if untied.
 - An open line that's past its accepted date is on hold. It can't ship, and is otherwise like any open
   line. Its shipment gets `on_hold` even if it also waits for a gift, or has too many units.
-- A line that has run out shows as `on_hold` until the background review cancels it.
+- A line that has run out, alone or with its gift, shows as `on_hold` until the background review cancels
+  it. Before and after that, it's refused with `consent_ran_out`, or a mark with `nothing_to_send`.
 - Notices from before they could be marked count as sent on their `issued_on`, and give no time.
 - A date that's within what the customer has accepted makes no notice, and closes any live one.
 - A yes to a line's latest notice succeeds and changes nothing if that notice is no longer live.

@@ -146,6 +146,10 @@ answer have both passed. An accessory also runs out with its gift, whatever date
   date never goes back.
 - **A line's deadline** is exactly its last day before it runs out. Only tying or untying that line can make
   it earlier, which includes the untying by its gift's last unit.
+- **A late review.** A line that isn't yet shipped or canceled has the status `open` while it's within both
+  its accepted date and its deadline, and otherwise `on_hold`. Past its deadline, any action on it but a
+  mark is refused for having run out, whether that was alone or with its gift. That it's refused in the
+  same way after the review is only tested.
 - What was bought never changes, and nor does a line that's canceled or fully shipped.
 
 These rules are about calls that don't panic. A call can only panic if a line's gift or product isn't
@@ -189,12 +193,12 @@ which delays are short. Nor does it stop another program from deleting a record 
 - Finding today's date, the products' dates, the shop's limit and the notice that a yes or a mark names.
 - Finding each line's latest notice and which notices were issued together, and that a yes for the whole
   order leaves the customer's other orders alone.
-- That marking a notice again gets 200, and which code a refusal has.
+- That marking a notice again gets 200, and which code a refusal is sent with.
 - Finding the own dates and the deadlines of lines that were tied before an upgrade, and counting older
   notices as sent.
 - Running the background review on time, and that a rush of orders doesn't keep other writes out.
 - Who may see and do what, and that a replaced token stops working.
-- What the replies and worklists show, including a line's `status`, that paging misses no notice, and
+- What the replies and worklists show, that paging misses no notice, and
   recording payments. Notices and worklists work out their deadlines in SQL, so the proof about deadlines
   doesn't cover them. That includes the `answer_by` that's sent.
 

@@ -556,7 +556,7 @@ pub fn after(lines: Lines, number: Int, action: Action, today: Date) -> Lines {
   if not lines.has(number) { fail Refusal.no_such_line }
 
   // Marking has one refusal of its own, whatever has become of the line.
-  if action is not :mark_sent(_) { lines[number].check_is_live(today) }
+  if action is not :mark_sent(_) { check_is_live(lines, lines[number], today) }
   match action {
     :ship(units) => after_shipment(lines, number, units, today)
     :cancel(reason) => after_cancel(lines, number, reason)
@@ -658,7 +658,7 @@ fn after_tie(lines: Lines, number: Int, gift_number: Int, today: Date) -> Lines 
   }
 
   gift = lines.get(gift_number) else fail Refusal.no_such_line
-  gift.check_is_live(today)
+  check_is_live(lines, gift, today)
 
   // Ties don't chain, so they can't form a circle in which each line waits for another.
   has_accessories = lines.any((_, line) => line.is_open() and line.gift == some(number))
@@ -684,6 +684,17 @@ fn after_untying(lines: Lines, number: Int, today: Date) -> Lines {
   claim keeps_every_rule(lines, number, :untie, today, result)
 
   replacing(lines, number, lines[number].untied(today))
+}
+
+// An accessory that ran out with its gift is refused as one that ran out by itself is.
+fn check_is_live(lines: Lines, line: Line, today: Date) {
+  if line.canceled_for is some(:gift_canceled)
+      and line.gift is some(gift)
+      and gift_line(lines, gift).canceled_for is some(:consent_ran_out) {
+    fail Refusal.consent_ran_out
+  }
+
+  line.check_is_live(today)
 }
 
 fn gift_line(lines: Lines, number: Int) -> Line { lines.get(number) else no_such_row() }

@@ -57,7 +57,7 @@ data Notice {
   sent: Int? = none,
 }
 
-data Refund { units: Int, reason: Text, due: Int }
+data Refund { units: Int, reason: Text, due: Int, has_run_out: Bool }
 
 pub data ModelLine {
   product: Int,
@@ -130,12 +130,14 @@ fn ModelLine.can_mark(self, is_stale: Bool) -> Bool {
   notice.sent is not none or (not is_stale and @proposed() is not none)
 }
 
-fn ModelLine.cancel(edit self, reason: Str, today: Int) {
-  if @left() > 0 { @refund = Refund { units: @left(), reason, due: today } }
+fn ModelLine.cancel(edit self, reason: Str, today: Int, has_run_out: Bool = false) {
+  if @left() > 0 {
+    @refund = Refund { units: @left(), reason, due: today, has_run_out }
+  }
 }
 
 fn ModelLine.why_closed(self) -> List<Text> {
-  if @refund is some(refund) and refund.reason == "consent_ran_out" { return ["consent_ran_out"] }
+  if @refund is some(refund) and refund.has_run_out { return ["consent_ran_out"] }
   refused_if(@left() == 0, "line_closed")
 }
 
@@ -237,12 +239,14 @@ pub fn Order.taking_yes(self, at: Int) -> List<Int> {
 
 fn Order.run_out(edit self, today: Int) {
   for edit line in @lines {
-    if line.agreed < today and line.kept_open < today { line.cancel("consent_ran_out", today) }
+    if line.agreed < today and line.kept_open < today {
+      line.cancel("consent_ran_out", today, has_run_out: true)
+    }
   }
 
   for at in 0..@lines.size {
-    if @lines[at].gift is some(gift) and @lines[gift].refund is not none {
-      @lines[at].cancel("gift_canceled", today)
+    if @lines[at].gift is some(gift) and @lines[gift].refund is some(Refund { has_run_out, .. }) {
+      @lines[at].cancel("gift_canceled", today, has_run_out)
     }
   }
 }
@@ -402,7 +406,7 @@ pub fn Order.shown_notices(self, order_id: Int) -> List<ShownNotice> {
 pub fn Order.shown_refunds(self, order_id: Int) -> List<ShownRefund> {
   var shown = List<ShownRefund>()
   for at, line in @lines {
-    Refund { units, reason, due } = line.refund else continue
+    Refund { units, reason, due, .. } = line.refund else continue
     cents = units * line.price
     shown.push(ShownRefund {
       order_id,

@@ -59,8 +59,9 @@ pub fn order(edit tx: Tx, reach: Reach, id: Int) -> OrderView {
   }
 }
 
-fn status_of(line: Line, today: Date) -> Status {
-  if line.is_on_hold(today) { return :on_hold }
+// An accessory's deadline can pass before its accepted date does, since it runs out with its gift.
+fn status_of(line: Line, deadline: Date?, today: Date) -> Status {
+  if line.is_on_hold(today) or (deadline is some(day) and today > day) { return :on_hold }
   if line.is_open() { :open } else if line.canceled_for is none { :shipped } else { :canceled }
 }
 
@@ -70,7 +71,7 @@ fn line_view(line: Line, product: Product, deadline: Date?, today: Date) -> Line
     product,
     quantity: line.quantity,
     unit_cents: line.unit_cents,
-    status: status_of(line, today),
+    status: status_of(line, deadline, today),
     promised_on: line.promised_on,
     accepted_through: line.accepted_through,
     accepted_by: line.accepted_by,
