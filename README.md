@@ -42,6 +42,18 @@ Once it's up, this takes an order through a long delay, its notice, a yes, a shi
     api $ANN POST /orders/1/lines/1/cancel
     api $ADMIN_TOKEN GET /worklists/refund-today
 
+### After restoring a backup
+A restored database would give out the ids of the notices that it lost again, so a yes to an old message
+could accept another delay. Stop every copy before you restore, and run this before you start any:
+
+    select setval('notice_id_seq', greatest(last_value, (extract(epoch from now()) * 100000)::bigint))
+    from notice_id_seq;
+
+Do that after every restore, even of the same backup. It moves the ids on by the database's clock, which
+has to be right, so you needn't know the last one that was given out. Ids then have 15 digits, and a lost
+notice's link gets 404. All else since the backup is lost too, so record its shipments and payments again,
+and replace any token that had been replaced.
+
 ## Routes
 Staff may do all that a buyer does. A customer only reaches their own orders, notices and refunds.
 
@@ -196,6 +208,7 @@ which delays are short. Nor does it stop another program from deleting a record 
 - That marking a notice again gets 200, and which code a refusal is sent with.
 - Finding the own dates and the deadlines of lines that were tied before an upgrade, and counting older
   notices as sent.
+- That the statement for a restored backup moves the notices' ids on.
 - Running the background review on time, and that a rush of orders doesn't keep other writes out.
 - Who may see and do what, and that a replaced token stops working.
 - What the replies and worklists show, that paging misses no notice, and

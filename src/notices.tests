@@ -134,6 +134,30 @@ test "a yes counts only from the line's own customer, and only in time" {
   })
 }
 
+test "once README.md's statement for a restore has run, a lost notice's id isn't given out again" {
+  with_server(() => {
+    sale = new_train_sale()
+    var given_out = List<Int>()
+    for day in [40, 200, 300] {
+      _ = sale.slip_to(date_of(day))
+      id = staff().get("/worklists/to-send").int_at("items.0.id")
+      expect given_out.all(earlier => earlier < id)
+      given_out.push(id)
+
+      // Each time, the ids go back to where they were in the same backup.
+      expect scene.write_directly("select setval('notice_id_seq', 1, false)") is :saved
+      expect scene.write_directly("""
+        select setval('notice_id_seq',
+          greatest(last_value, (extract(epoch from now()) * 100000)::bigint))
+        from notice_id_seq
+        """)
+        is :saved
+    }
+
+    expect scene.accepted_notices(sale.accept_order(2)) == [given_out[2]]
+  })
+}
+
 // ## Sending
 
 test "only staff mark a notice as sent, and marking it again changes nothing" {
