@@ -96,7 +96,7 @@
 - Canceling an accessory leaves its gift alone. A gift that has fully shipped can't be canceled.
 - A refund is the unshipped units times their price. There's one currency, and no tax or postage.
 - A refund is due on the day that its line is canceled. Its payment can't be changed once recorded.
-- A shipment is dated when it's first recorded. A retry can get that 201 after its accepted date.
+- A shipment is dated when it's first recorded.
 - An order has up to 200 lines, each of up to 100,000 units at up to 10,000,000,000 cents.
 - A change to `SHORT_DELAY_DAYS` only affects later notices. After a change to `SHOP_ZONE`, shipping
   follows the new zone at once, but an existing order's next refund may come at the old midnight.
@@ -110,6 +110,17 @@ The owner has decided that these stay.
 - A line stays on hold even when there's nothing left to answer, as when a sent delay is called off, or
   after a yes to a date that has passed. It can't ship, and its refund waits up to 7 days. Its customer
   can cancel it, or a buyer can enter a new date, which asks again.
+- The button in the last message that's sent may not cover everything, since to-send isn't in the order
+  that notices were issued. A button also stops working once its own line is closed.
+- An accessory runs out with its gift, even if it has a yes or time to answer of its own.
+- Any change of date replaces or closes a live notice, even better news or a typo that's put right. A yes
+  to it is then refused, or gets 200 and accepts nothing. The customer has to answer the new notice.
+- A line that nobody ships or moves is refunded after its date, with no notice and nothing on to-send.
+- A recorded shipment can't be undone or refunded. Its retry can get 201 after the line's accepted date,
+  so check that date before sending a parcel on a retry.
+- An empty or misspelled filter is ignored, so the list has everything.
+- A slip over hundreds of thousands of orders can keep other callers waiting for ten seconds or so.
+- `/healthz` doesn't check the database, so it won't show that notices and refunds have stopped.
 - Staff are trusted. They can't say yes or tie with their own token, but they can make themselves a
   customer's, and the record then reads as the customer's yes. They can also add staff accounts, which
   no route lists or closes.
