@@ -88,9 +88,9 @@
 - Nothing else moves an accepted date back. Earlier consents stay on record, beside the untying.
 - If the product is expected after the result, the line gets a notice at once, unless it has a live
   one for that date. A notice that the tie closed stays closed.
-- A gift's last unit unties each of its open accessories, just as its customer could have. One that has a
-  live, sent notice then keeps its tie and its dates, even after that notice closes. So does one whose
-  gift fully shipped under an older version, which rule 20 doesn't cover.
+- A gift's last unit unties each of its open accessories, just as its customer could have, unless that
+  has a live, sent notice. Then it keeps its tie and its dates, even after that notice closes. So does one
+  whose gift fully shipped under an older version, which rule 20 doesn't cover.
 - Untying a line that has no tie, or tying it again to the same gift, changes nothing. So a line that
   an older version untied keeps the date that it had from its gift.
 - Canceling an accessory leaves its gift alone. A gift that has fully shipped can't be canceled.

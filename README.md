@@ -223,4 +223,5 @@ real copies.
 On four cores, a slip that touched 100,000 orders was answered in about a second, and had all its
 notices in 40 to 65 seconds. That has taken up to about 200 on a larger database or a busy machine. One
 product or customer takes about 280 new orders a second. A yes for a whole order of 200 late lines, with
-199 of them tied to the first, takes about 0.4 seconds.
+199 of them tied to the first, takes about 0.4 seconds. So does the gift's last unit, if that unties
+them all and each needs a notice.
