@@ -20,7 +20,7 @@ def day(n):
     return str(TODAY + timedelta(days=n))
 
 
-def call(method, path, body=None, token=ADMIN, copy=0, allowed=(200, 201)):
+def call(method, path, body=None, token=ADMIN, copy=0, allowed=(200, 201), key=None):
     request = urllib.request.Request(
         f"http://127.0.0.1:{PORTS[copy]}{path}",
         method=method,
@@ -28,7 +28,7 @@ def call(method, path, body=None, token=ADMIN, copy=0, allowed=(200, 201)):
         headers={
             "authorization": f"Bearer {token}",
             "content-type": "application/json",
-            "idempotency-key": uuid.uuid4().hex,
+            "idempotency-key": key or uuid.uuid4().hex,
         },
     )
     try:
@@ -137,12 +137,21 @@ def largest_yes():
     untied = call("DELETE", f"/orders/{order}/lines/200/gift", token=token)["lines"][-1]
     assert (untied["accepted_by"], untied["accepted_through"]) == ("yes", day(50))
 
+    def pack(number):
+        path = f"/orders/{order}/lines/{number}/shipments"
+        return call("POST", path, {"units": 100_000}, copy=number % 2, key="box-1")["lines"]
+
     # The gift's last unit unties all the rest, and each is then late.
     slip(accessory, 55)
-    shipped = call("POST", f"/orders/{order}/lines/1/shipments", {"units": 100_000})["lines"]
+    shipped = pack(1)
     assert [
         (line.get("gift"), line["accepted_through"], line["asked_through"]) for line in shipped[1:]
     ] == [(None, day(50), day(55))] * 199
+
+    # They go in the same parcel, and every line is sent twice.
+    with ThreadPoolExecutor(4) as pool:
+        list(pool.map(pack, list(range(1, 201)) * 2))
+    assert {line["status"] for line in call("GET", f"/orders/{order}")["lines"]} == {"shipped"}
 
 
 def rush():
