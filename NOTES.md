@@ -1,10 +1,7 @@
 # Notes
 
 ## Open questions
-- **Should an accessory stay tied if its sent notice was replaced before its gift shipped?** It doesn't,
-  since only a live, sent notice keeps the tie. Say that its customer was sent an `answer_by` of day 200,
-  the date moves again, and the gift ships on day 6 before the new notice is marked. The line can then run
-  out after day 13, which is the `answer_by` in that new notice. Rule 15 allows this.
+There are none.
 
 ## Rules that must always hold
 1. Nothing ships after the last date that I accepted.
@@ -113,6 +110,8 @@ The owner has decided that these stay.
 - The button in the last message that's sent may not cover everything, since to-send isn't in the order
   that notices were issued. A button also stops working once its own line is closed.
 - An accessory runs out with its gift, even if it has a yes or time to answer of its own.
+- An accessory whose sent notice was replaced by an unsent one is untied by its gift's last unit. It can
+  then run out before the `answer_by` in the earlier message.
 - Any change of date replaces or closes a live notice, even better news or a typo that's put right. A yes
   to it is then refused, or gets 200 and accepts nothing. The customer has to answer the new notice.
 - A line that nobody ships or moves is refunded after its date, with no notice and nothing on to-send.
