@@ -1,8 +1,10 @@
 // Tests of the whole service. Each feature's own are beside its module.
 import json { Json }
 import server/access_test { Customer }
+import server/db { Schema }
 import server/request_search
 import server/scenarios { Reply, TestClient, anonymous, becomes_true, wait }
+import server/test_db
 import server/two_worlds
 import ./model {
   Model, ShownItem, ShownLine, ShownNotice, ShownRefund, ShownToSend, Shopper, Action, Step,
@@ -490,4 +492,22 @@ test "no request panics or breaks one of the database's rules" {
   set_time_limit(5m)
   seed = each(0..8)  // All 128 would add three minutes to the gate.
   request_search.run(body => with_server(body), u8(seed), set_up_customer)
+}
+
+// ## Settings
+
+fn expect_bad_setting(name: Str, words: Str) {
+  test_db.run(main, database.Migrations.steps, autostart: false, () => {
+    ended = scenarios.run_command(words)
+    expect ended.exit_code == 2 and ended.stderr.contains(name)
+  })
+}
+
+test "a bad zone or short delay stops the program, which names the setting" {
+  (name, value) = each(("SHOP_ZONE", "Mars/Base"), ("SHORT_DELAY_DAYS", "-1"))
+  expect_bad_setting(name, "{name}={value}")
+}
+
+test "so does an ADMIN_TOKEN of 15 bytes" with Keys, keys.KeyChecks = test_keys("123456789012345") {
+  expect_bad_setting("ADMIN_TOKEN", "")
 }

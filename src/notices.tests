@@ -362,6 +362,26 @@ test "the time that a notice gave outlasts its correction" {
   })
 }
 
+test "a line whose sent delay is called off is on hold and on no list, until its time ends" {
+  with_server(() => {
+    sale = new_train_sale()
+    _ = sale.send_slip(date_of(60))
+    _ = sale.slip_to(date_of(5))
+
+    expect sale.on_day(6).text_at("lines.0.status") == "on_hold"
+    refused = send_units(sale.id, 1, units: 1, key: "a")
+    expect refused.status() == 409 and refused.text_at("code") == "on_hold"
+    for name in ["to-send", "may-ship", "needs-answer"] { expect worklist(name).is_empty() }
+
+    _ = sale.on_day(7)
+    expect sale.customer.get("/refunds").int_at("items.size") == 0
+    _ = sale.on_day(8)
+    refunds = sale.customer.get("/refunds")
+    expect refunds.int_at("items.size") == 1 and refunds.int_at("items.0.units") == 3
+    expect refunds.text_at("items.0.reason") == "consent_ran_out"
+  })
+}
+
 test "however often a line on hold slips, it ends a week after its accepted date" {
   with_server(() => {
     sale = new_question()

@@ -285,6 +285,26 @@ test "the first notice of an order that's entered late says yes for all its line
   })
 }
 
+test "the first of the notices that a gift's last unit makes says yes for all of them" {
+  with_server(() => {
+    sale = new_order([5, 5, 5])
+    slip(1, to: 200)
+    expect sale.accept(0).status() == 200
+    for number in 2..=3 { expect sale.tie(number, to: 1).status() == 200 }
+    slip(2, to: 50)
+    slip(3, to: 60)
+    expect sale.notice_statuses() == ["accepted"]
+
+    expect scene.send_units(sale.id, 1, units: 3, key: "a").status() == 201
+    expect worklist("to-send") == [(sale.id, 2), (sale.id, 3)]
+    send_all()
+    expect sale.customer.get("/notices").int_at("items.1.line_number") == 2
+    order = sale.accept_order(1)
+    expect accepted_notices(order) == [2, 3]
+    expect has_dates(order, [(200, "yes"), (50, "yes"), (60, "yes")])
+  })
+}
+
 // ## Races and failures
 
 test "of two yeses at the same time, just one lists the notices" {

@@ -49,6 +49,42 @@ test "a bad order is refused whole, and no order is entered twice" {
   })
 }
 
+test "a refused order or product has the code that says why" {
+  with_server(() => {
+    (ann, buyer) = (add_person("ann"), add_person("bea", "buyer"))
+    good = Item { product_id: new_product("train", "2027-03-06"), promised_on: "2027-03-06" }
+    expect try_to_place(ann.id, "A-1", [good]).status() == 201
+
+    for (reply, status, code) in [
+      (try_to_place(buyer.id, "A-2", [good]), 400, "unknown_customer"),
+      (try_to_place(ann.id, "A-2", [Item { ..good, product_id: 99 }]), 400, "unknown_product"),
+      (
+        try_to_place(ann.id, "A-2", [Item { ..good, promised_on: "2027-02-28" }]),
+        400,
+        "date_passed",
+      ),
+      (try_to_place(ann.id, "A-1", [good]), 409, "reference_taken"),
+      (staff().post("/products", `{"sku":"train","expected_on":"2027-03-06"}`), 409, "sku_taken"),
+    ] {
+      expect reply.status() == status and reply.text_at("code") == code
+    }
+  })
+}
+
+test "an order is refused just past each of its limits" {
+  with_server(() => {
+    ann = add_person("ann")
+    good = Item { product_id: new_product("train", "2027-03-06"), promised_on: "2027-03-06" }
+    expect try_to_place(ann.id, "A-1", List.filled_by(201, _ => good)).status() == 400
+    for bad in [Item { ..good, quantity: 100_001 }, Item { ..good, unit_cents: 10_000_000_001 }] {
+      expect try_to_place(ann.id, "A-1", [bad]).status() == 400
+    }
+
+    largest = Item { ..good, quantity: 100_000, unit_cents: 10_000_000_000 }
+    expect try_to_place(ann.id, "A-1", List.filled_by(200, _ => largest)).status() == 201
+  })
+}
+
 // ## A rush
 
 const rush_size = 8

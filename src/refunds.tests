@@ -79,3 +79,24 @@ test "only staff record a payment, and a refund has only one" {
     expect sale.customer.get("/refunds").text_at("items.0.payment_reference") == "re_{winner}"
   })
 }
+
+test "a line that was free gets a refund of nothing, whose payment is recorded like any other" {
+  with_server(() => {
+    ann = add_person("ann")
+    product_id = scene.new_product("sticker", date_of(5))
+    id = scene.place(ann, [scene.Item { product_id, unit_cents: 0, promised_on: date_of(5) }])
+    expect ann.client.post("/orders/{id}/lines/1/cancel", "").status() == 200
+
+    due = staff().get("/worklists/refund-today")
+    expect due.int_at("items.size") == 1
+    expect due.int_at("items.0.units") == 3 and due.int_at("items.0.cents") == 0
+
+    path = "/refunds/{due.int_at("items.0.id")}/payment"
+    for _ in 0..2 {
+      expect staff().put(path, `{"reference":"a"}`).status() == 200
+    }
+
+    refused = staff().put(path, `{"reference":"b"}`)
+    expect refused.status() == 409 and refused.text_at("code") == "already_paid"
+  })
+}

@@ -151,6 +151,26 @@ test "whatever fails, retrying a parcel counts each of its lines once, and untie
   })
 }
 
+test "a refused shipment doesn't use up its key, and nor does a shipment for another route" {
+  with_server(() => {
+    sale = new_order([5, 5])
+    _ = sale.send_slip(model.date_of(20))
+    expect sale.tie(2, to: 1).status() == 200
+
+    refused = send_units(sale.id, 2, units: 1, key: "box-9")
+    expect refused.status() == 409 and refused.text_at("code") == "waits_for_gift"
+    for number in 1..=2 {
+      expect send_units(sale.id, number, units: 1, key: "box-9").status() == 201
+    }
+
+    keyed = staff().with_header("idempotency-key", "box-9")
+    expect keyed.post("/orders/{sale.id}/lines/2/cancel", "").status() == 200
+    refunds = sale.customer.get("/refunds")
+    expect refunds.int_at("items.size") == 1 and refunds.int_at("items.0.units") == 2
+    expect refunds.text_at("items.0.reason") == "shop_canceled"
+  })
+}
+
 test "on any other route, a key is for just one request" {
   with_server(() => {
     sale = new_order([5, 5])

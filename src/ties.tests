@@ -280,6 +280,27 @@ test "each accessory is untied as its customer would untie it, unless it has a l
   })
 }
 
+test "an accessory that keeps its tie for a sent notice still has it once that notice closes" {
+  with_server(() => {
+    sale = new_order([5, 5])
+    slip(gift, to: 200)
+    expect sale.accept(0).status() == 200 and sale.tie(accessory, to: gift).status() == 200
+    slip(accessory, to: 250)
+    expect sale.mark(1).status() == 200
+    expect send_units(sale.id, gift, units: 3, key: "a").status() == 201
+
+    slip(accessory, to: 150)
+    expect sale.notice_statuses() == ["accepted", "closed"]
+    expect is_tied(sale.show(), accessory) and accepted(sale.show()) == (date_of(200), "tie")
+
+    expect accepted(sale.untie(accessory)) == (date_of(7), "tie")
+    notices = sale.customer.get("/notices")
+    expect notices.text_at("items.2.status") == "needs_answer"
+    expect notices.text_at("items.2.expected_on") == date_of(150)
+    expect notices.text_at("items.2.answer_by") == date_of(7)
+  })
+}
+
 test "a live notice that's unsent doesn't keep the tie, even if an earlier one was sent" {
   was_one_sent = each(false, true)
   with_server(() => {
