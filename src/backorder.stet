@@ -4,7 +4,8 @@ import sql { Row }
 import time { Date }
 import ./consent { Basis, Line, Policy, Reason, Refusal, Units }
 
-part backorder/proofs/guarantees
+part backorder/order_yes
+part backorder/proofs/order_yes, backorder/proofs/guarantees
 
 // An order's lines, by their numbers.
 pub type Lines = Map<Int, Line>
@@ -716,209 +717,4 @@ fn map_lines(lines: Lines, change: pure fn(Int, Line) -> Line uses nothing) -> L
   var changed = Map<Int, Line>()
   for n, line in lines { changed[n] = change(n, line) }
   changed
-}
-
-// ## A yes for the whole order
-
-// Notices that were issued together have the same batch, and an order's later ones have a higher.
-pub data Issued { id: Int, line_number: Int, number: Int, batch: Int }
-pub Issued is Row
-
-// The lines once each has taken the yes to its own notice, and then once accessories have followed
-// their gifts. Both are saved, so an accessory's own consent goes on record before its tie's.
-pub data OrderYes { answered: Lines, covered: Lines, notice_ids: List<Int> }
-
-// The date that a yes for the order accepts from a line's own notice. That has to be live, no newer
-// than the named one, and either sent or on the named line.
-spec fn date_taken(
-  lines: Lines,
-  number: Int?,
-  named: Issued,
-  latest: Map<Int, Issued>,
-  today: Date,
-) -> Date? {
-  opaque
-  n = try number
-  (line, notice) = (try lines.get(n), try latest.get(n))
-  if is_live(line, today)
-      and notice.number == line.notice_count
-      and notice.batch <= named.batch
-      and (n == named.line_number or last_sent(line) == notice.number) {
-    line.asked_through else line.pending_through
-  } else {
-    none
-  }
-}
-
-// A line's accepted date, if that has moved later.
-spec fn new_date(before: Lines, after: Lines, number: Int?) -> Date? {
-  n = try number
-  date = (try after.get(n)).accepted_through
-  if date > (try before.get(n)).accepted_through { date } else { none }
-}
-
-// A line that takes a date has it as its own, by a yes. Any other is left as it was.
-spec fn has_taken(was: Line, now: Line, taken: Date?) -> Bool {
-  date = taken else return now == was
-  (now.accepted_through, now.own_date()) == (date, date)
-    and now.accepted_by is :yes
-    and now.proposed_date() is none
-}
-
-// An open accessory gets any later date that its gift took, and keeps its own for when it's untied.
-spec fn has_followed(was: Line, now: Line, taken_by_gift: Date?) -> Bool {
-  if has_units_left(was) and taken_by_gift is some(date) and date > was.accepted_through {
-    now.accepted_through == date and now.accepted_by is :tie and keeps_own_date(was, now)
-  } else {
-    now == was
-  }
-}
-
-// No date moves back. Nothing is shipped, canceled, tied, issued or sent, and no time is given.
-spec fn only_waits_longer(was: Line, now: Line) -> Bool {
-  opaque
-  now.accepted_through >= was.accepted_through
-    and now.own_date() >= was.own_date()
-    and (has_units_left(was) or now == was)
-    and (now.number, now.product_id, now.quantity, now.unit_cents, now.promised_on)
-      == (was.number, was.product_id, was.quantity, was.unit_cents, was.promised_on)
-    and (now.shipped, now.canceled_for, now.gift, now.held_through)
-      == (was.shipped, was.canceled_for, was.gift, was.held_through)
-    and keeps_notices(was, now, false, :accept(was.notice_count))
-}
-
-// Says yes to the named notice and to the order's sent ones, or fails as a yes to that one alone
-// would. `latest` has each line's latest notice, by the line's number.
-pub fn after_order_yes(
-  lines: Lines,
-  named: Issued,
-  latest: Map<Int, Issued>,
-  today: Date,
-) -> OrderYes {
-  claim never panics except [no_such_row]
-  claim succeeds
-    == (is_live_at(lines, named.line_number, today)
-      and named.number == lines[named.line_number].notice_count)
-
-  // Each line gets the date in its own notice, and then its gift's, and never another line's.
-  claim if succeeds {
-    every n, was in lines {
-      result.answered.get(n) is some(answered)
-        and result.covered.get(n) is some(now)
-        and has_taken(was, answered, date_taken(lines, n, named, latest, today))
-        and has_followed(answered, now, date_taken(lines, was.gift, named, latest, today))
-        and only_waits_longer(was, now)
-    }
-  }
-
-  claim if succeeds {
-    keeps_terms(lines, result.covered)
-      and (if ties_hold(lines) { ties_hold(result.covered) })
-      and (if times_are_short(lines, today) { times_are_short(result.covered, today) })
-  }
-
-  // Exactly the notices that were accepted are listed, lowest first.
-  claim if succeeds {
-    result.notice_ids.is_sorted() and every id: Int {
-      result.notice_ids.has(id) == any n, notice in latest {
-        notice.id == id and date_taken(lines, n, named, latest, today) is not none
-      }
-    }
-  }
-
-  _ = after(lines, named.line_number, :accept(named.number), today)
-  answered = taking_own_notices(lines, named, latest, today)
-  prove every n: Int {
-    new_date(lines, answered, n) == date_taken(lines, n, named, latest, today)
-  }
-
-  prove every n: Int {
-    (answered.get(n) != lines.get(n)) == (date_taken(lines, n, named, latest, today) is not none)
-  }
-
-  covered = following_gifts(lines, answered)
-  prove every n, was in lines { only_waits_longer(was, covered[n]) } by {
-    waits_add_up(was, answered[n], covered[n])
-  }
-
-  proof longer_waits_keep_the_order(lines, covered, today)
-  prove if ties_hold(lines) { ties_hold(covered) } by {
-    following_keeps_ties(lines, answered, covered)
-  }
-
-  OrderYes { answered, covered, notice_ids: accepted_ids(lines, answered, latest) }
-}
-
-fn taking_own_notices(lines: Lines, named: Issued, latest: Map<Int, Issued>, today: Date) -> Lines {
-  claim every n, _ in result { lines.has(n) }
-  claim every n, was in lines {
-    result.get(n) is some(now)
-      and has_taken(was, now, date_taken(lines, n, named, latest, today))
-      and only_waits_longer(was, now)
-  }
-
-  map_lines(lines, (n, line) => {
-    notice = latest.get(n) else return line
-
-    // An answer to an old notice never approves a newer delay, even on another line.
-    if notice.batch > named.batch { return line }
-    if n != named.line_number and not line.has_live_sent_notice() { return line }
-    line.accepting(notice.number, today) catch _ { line }
-  })
-}
-
-// Lets each accessory wait as long as its gift, if that has just taken the yes.
-fn following_gifts(before: Lines, answered: Lines) -> Lines {
-  claim every n, _ in result { answered.has(n) }
-  claim every n, was in answered {
-    result.get(n) is some(now)
-      and has_followed(was, now, new_date(before, answered, was.gift))
-      and only_waits_longer(was, now)
-  }
-
-  map_lines(answered, (_, line) => {
-    gift = line.gift else return line
-    date = gift_line(answered, gift).accepted_through
-    if date > gift_line(before, gift).accepted_through { line.waiting_through(date) } else { line }
-  })
-}
-
-fn accepted_ids(before: Lines, answered: Lines, latest: Map<Int, Issued>) -> List<Int> {
-  claim result.is_sorted()
-  claim every id: Int {
-    result.has(id)
-      == any n, notice in latest { notice.id == id and answered.get(n) != before.get(n) }
-  }
-
-  var ids = List<Int>()
-  for n, notice in latest {
-    if answered.get(n) != before.get(n) { ids.push(notice.id) }
-  }
-
-  ids.sorted()
-}
-
-proof fn waits_add_up(first: Line, second: Line, third: Line) {
-  require only_waits_longer(first, second), only_waits_longer(second, third)
-  claim only_waits_longer(first, third)
-}
-
-proof fn longer_waits_keep_the_order(lines: Lines, covered: Lines, today: Date) {
-  require every n, _ in covered { lines.has(n) }
-  require every n, was in lines { covered.get(n) is some(now) and only_waits_longer(was, now) }
-  claim keeps_terms(lines, covered)
-  claim if times_are_short(lines, today) { times_are_short(covered, today) }
-}
-
-proof fn following_keeps_ties(lines: Lines, answered: Lines, covered: Lines) {
-  require ties_hold(lines), every n, _ in covered { lines.has(n) }
-  require every n, was in lines {
-    answered.get(n) is some(half)
-      and covered.get(n) is some(now)
-      and only_waits_longer(was, half)
-      and only_waits_longer(was, now)
-      and has_followed(half, now, new_date(lines, answered, was.gift))
-  }
-
-  claim ties_hold(covered)
 }
