@@ -1,0 +1,178 @@
+// What an action has to do, for the claims in ../actions.stet.
+part of backorder
+
+// ## Terms
+
+// The date that an action accepts for its line. A yes accepts any live notice, and sending one has
+// silence accept it if it's pending.
+spec fn accepted_by_action(line: Line, action: Action) -> Date? {
+  match action {
+    :accept(_) => line.asked_through else line.pending_through
+    :mark_sent(_) => line.pending_through
+    else => none
+  }
+}
+
+// The number of the last day that sending a line's notice today gives, if that needs a yes.
+spec fn time_given(line: Line, asked: Date, today: Date) -> Int {
+  min(min(today.day_number() + 7, line.accepted_through.day_number() + 7), asked.day_number())
+}
+
+// Its time to answer ends on the day with this number, unless it already went on for longer.
+spec fn is_given_time(was: Line, now: Line, day: Int) -> Bool {
+  now.held_through is some(held)
+    and held.day_number() == max(day, was.held_through?.day_number() else day)
+}
+
+spec fn waits_for_gift(lines: Lines, line: Line) -> Bool {
+  line.gift is some(number) and not (lines.get(number) is some(gift) and gift.shipped > 0)
+}
+
+// A gift is another line that hasn't run out and has been delayed, and ties don't chain.
+spec fn may_tie(lines: Lines, number: Int, gift_number: Int, today: Date) -> Bool {
+  gift_number != number
+    and lines.get(gift_number) is some(gift)
+    and is_live(gift, today)
+    and gift.notice_count > 0
+    and gift.gift is none
+    and every _, other in lines { not (has_units_left(other) and other.gift == some(number)) }
+}
+
+// The number of the last day that a line is accepted through, if it's untied today.
+spec fn last_day_if_untied(line: Line, today: Date) -> Int {
+  last_day = line.accepted_through.day_number()
+  if line.gift is none { return last_day }
+  min(last_day, max(line.own_date().day_number(), today.day_number() + 7))
+}
+
+// The action ships the last unit of this open line's gift, and it has no live, sent notice.
+spec fn is_released(lines: Lines, line: Line, number: Int, action: Action) -> Bool {
+  action is :ship(units)
+    and line.gift == some(number)
+    and lines.get(number) is some(gift)
+    and gift.shipped + units == gift.quantity
+    and has_units_left(line)
+    and not holds_sent_notice(line)
+}
+
+// ## What every action keeps to
+
+// What's true of any action that's taken. `after` is too large to prove with all of its helpers
+// opened at once, so those claim this too.
+spec fn keeps_every_rule(
+  lines: Lines,
+  number: Int,
+  action: Action,
+  today: Date,
+  changed: Lines,
+) -> Bool {
+  opaque
+  keeps_terms(lines, changed)
+    and (if ties_hold(lines) { ties_hold(changed) })
+    and (if ties_hold(lines) and times_are_short(lines, today) { times_are_short(changed, today) })
+    and every n, was in lines {
+      changed.get(n) is some(now)
+        and lines.get(number) is some(named)
+        and keeps_notices(was, now, n == number, action)
+        and needs_its_action(was, now, named, action, today)
+        and follows_tie(
+          was,
+          now,
+          n == number,
+          action,
+          n != number and is_released(lines, was, number, action),
+        )
+        and has_right_basis(was, now, n == number, action)
+        and has_right_time(lines, changed, number, n, action, today)
+    }
+}
+
+// No action issues a notice, so an old one can't become the latest again. A notice stays live until
+// its date is accepted or its line is closed, and only a mark counts as sending it.
+spec fn keeps_notices(was: Line, now: Line, is_named: Bool, action: Action) -> Bool {
+  now.notice_count == was.notice_count
+    and has_no_new_proposal(was, now)
+    and now.unsent_notices
+      == (if is_named and action is :mark_sent(_) { 0 } else { was.unsent_notices })
+    and if was.proposed_date() is some(date) and has_units_left(now) {
+      date <= now.accepted_through or now.proposed_date() == some(date)
+    }
+}
+
+// Nothing ships after its accepted date, only a yes, silence or a tie makes that date later, and
+// only a cancel refunds anything.
+spec fn needs_its_action(was: Line, now: Line, named: Line, action: Action, today: Date) -> Bool {
+  (now.shipped == was.shipped or (action is :ship(_) and today <= was.accepted_through))
+    and (now.accepted_through <= was.accepted_through
+      or accepted_by_action(named, action) is not none
+      or action is :tie(_))
+    and (now.canceled_for == was.canceled_for or action is :cancel(_))
+}
+
+// A tie is made as it was asked for, and lasts until that line is untied, tied again or released by
+// its gift's last unit. Only then does the line's date move back.
+spec fn follows_tie(was: Line, now: Line, is_named: Bool, action: Action, released: Bool) -> Bool {
+  gift: Int? = match action {
+    :tie(number) if is_named => some(number)
+    :untie if is_named => none
+    :ship(_) if released => none
+    else => was.gift
+  }
+
+  now.gift == gift
+    and (now.accepted_through >= was.accepted_through
+      or (was.gift is not none and gift != was.gift))
+}
+
+// A date that's accepted from a line's own notice becomes its own, and nothing else changes an own
+// date. Silence only accepts the line's first notice to be sent. Any other date that moves is put
+// down to a tie, unless it moves back to the line's own.
+spec fn has_right_basis(was: Line, now: Line, is_named: Bool, action: Action) -> Bool {
+  if is_named and accepted_by_action(was, action) is some(date) {
+    basis: Basis = if action is :accept(_) { :yes } else { :silence }
+    return (now.accepted_through, now.accepted_by) == (date, basis)
+      and (now.own_date(), now.own_basis()) == (date, basis)
+      and (basis is :yes or last_sent(was) == 0)
+  }
+
+  keeps_own_date(was, now)
+    and if now.accepted_through == was.accepted_through {
+      now.accepted_by == was.accepted_by
+    } else if now.accepted_through == was.own_date() {
+      now.accepted_by == was.own_basis()
+    } else {
+      now.accepted_by is :tie
+    }
+}
+
+// Sending a notice that needs a yes gives time to its line and its open accessories, and a new
+// accessory gets its gift's. Nothing else changes a time to answer.
+spec fn has_right_time(
+  lines: Lines,
+  changed: Lines,
+  number: Int,
+  n: Int,
+  action: Action,
+  today: Date,
+) -> Bool {
+  (was, now) = (lines[n], changed[n])
+  if action is :mark_sent(_) and lines[number].asked_through is some(asked) {
+    if n == number {
+      return is_given_time(was, now, time_given(was, asked, today))
+    }
+
+    if has_units_left(was) and was.gift == some(number) {
+      return changed[number].held_through is some(held)
+        and is_given_time(was, now, held.day_number())
+    }
+  }
+
+  if action is :tie(gift)
+      and n == number
+      and was.gift != some(gift)
+      and lines[gift].held_through is some(held) {
+    return is_given_time(was, now, held.day_number())
+  }
+
+  now.held_through == was.held_through
+}
