@@ -1,0 +1,93 @@
+// The terms that all the claims share. They're written apart from the code, even where they look
+// like it, so that one slip can't change both.
+part of backorder
+
+spec fn has_units_left(line: Line) -> Bool {
+  line.canceled_for is none and line.shipped < line.quantity
+}
+
+spec fn is_held_through(line: Line, day: Date) -> Bool {
+  line.held_through is some(held) and day <= held
+}
+
+// It hasn't run out, though it may be on hold.
+spec fn is_live(line: Line, today: Date) -> Bool {
+  has_units_left(line) and (today <= line.accepted_through or is_held_through(line, today))
+}
+
+spec fn is_live_at(lines: Lines, number: Int, today: Date) -> Bool {
+  lines.get(number) is some(line) and is_live(line, today)
+}
+
+spec fn is_overdue(line: Line, today: Date) -> Bool {
+  has_units_left(line) and not is_live(line, today)
+}
+
+spec fn gift_is_overdue(lines: Lines, line: Line, today: Date) -> Bool {
+  line.gift is some(number) and lines.get(number) is some(gift) and is_overdue(gift, today)
+}
+
+spec fn has_as_much_time(line: Line, other: Line) -> Bool {
+  if other.held_through is some(held) { is_held_through(line, held) } else { true }
+}
+
+// No line is lost or added, what was bought stays the same, no line's own date or time to answer
+// moves back, and a line that's shipped or canceled is final.
+spec fn keeps_terms(before: Lines, after: Lines) -> Bool {
+  (every n, _ in after { before.has(n) }) and every n, was in before {
+    after.get(n) is some(now)
+      and (now.number, now.product_id, now.quantity, now.unit_cents, now.promised_on)
+        == (was.number, was.product_id, was.quantity, was.unit_cents, was.promised_on)
+      and now.own_date() >= was.own_date()
+      and has_as_much_time(now, was)
+      and (has_units_left(was) or now == was)
+  }
+}
+
+// No accessory is left waiting for a gift that's canceled, or that's itself waiting for another
+// line. Nor does one run out while it waits.
+spec fn ties_hold(lines: Lines) -> Bool {
+  every _, line in lines {
+    if has_units_left(line) and line.gift is some(number) {
+      lines.get(number) is some(gift)
+        and gift.canceled_for is none
+        and gift.gift is none
+        and gift.notice_count > 0
+        and gift.accepted_through <= line.accepted_through
+        and has_as_much_time(line, gift)
+    }
+  }
+}
+
+// No time to answer ends more than a week after its line's accepted date, or after today.
+spec fn times_are_short(lines: Lines, today: Date) -> Bool {
+  every _, line in lines {
+    if line.held_through is some(held) {
+      held.day_number() <= min(line.accepted_through.day_number(), today.day_number()) + 7
+    }
+  }
+}
+
+// The number of the last notice that was sent for a line, or 0 if none was.
+spec fn last_sent(line: Line) -> Int { line.notice_count - line.unsent_notices }
+
+spec fn holds_sent_notice(line: Line) -> Bool {
+  line.proposed_date() is not none and last_sent(line) == line.notice_count
+}
+
+// No notice was sent for it, nothing has moved its date, and this date is only a little later.
+spec fn is_short_first_delay(line: Line, date: Date, policy: Policy) -> Bool {
+  last_sent(line) == 0
+    and line.accepted_through == line.promised_on
+    and 0 < date.day_number() - line.promised_on.day_number() <= policy.short_delay_days
+}
+
+spec fn keeps_own_date(was: Line, now: Line) -> Bool {
+  now.own_date() == was.own_date() and now.own_basis() == was.own_basis()
+}
+
+// Its live notice has been closed, or else is just as it was.
+spec fn has_no_new_proposal(was: Line, now: Line) -> Bool {
+  now.proposed_date() is none
+    or (now.asked_through, now.pending_through) == (was.asked_through, was.pending_through)
+}
