@@ -7,8 +7,8 @@ import time { Date }
 import ./consent { Basis, Line, Policy, Reason, Refusal, Units }
 
 part backorder/actions, backorder/order_yes
-part backorder/proofs/terms, backorder/proofs/actions, backorder/proofs/order_yes
-part backorder/proofs/guarantees
+part backorder/proofs/terms, backorder/proofs/catching_up, backorder/proofs/actions
+part backorder/proofs/order_yes, backorder/proofs/guarantees
 
 // An order's lines, by their numbers.
 pub type Lines = Map<Int, Line>
@@ -22,68 +22,10 @@ pub fn caught_up(lines: Lines, expected: Map<Int, Date>, today: Date, policy: Po
   claim keeps_terms(lines, result)
   claim if ties_hold(lines) { ties_hold(result) }
   claim if times_are_short(lines, today) { times_are_short(result, today) }
-
-  // No tie is made or ended without the customer.
-  claim every n, was in lines { result[n].gift == was.gift }
-
-  // Nothing ships, and exactly the lines that have run out are canceled, with their accessories.
+  claim every n, was in lines { cancels_what_ran_out(lines, was, result[n], today) }
+  claim every n, was in lines { does_nothing_else(was, result[n]) }
   claim every n, was in lines {
-    result[n].shipped == was.shipped
-      and (result[n].canceled_for != was.canceled_for)
-        == (is_overdue(was, today) or (has_units_left(was) and gift_is_overdue(lines, was, today)))
-  }
-
-  claim every n, was in lines {
-    if result[n].canceled_for != was.canceled_for {
-      result[n].canceled_for
-        == if is_overdue(was, today) { some(:consent_ran_out) } else { some(:gift_canceled) }
-    }
-  }
-
-  // No notice is sent or accepted by itself, and none gives time until it's sent.
-  claim every n, was in lines {
-    last_sent(result[n]) == last_sent(was)
-      and result[n].accepted_through == was.accepted_through
-      and result[n].accepted_by == was.accepted_by
-      and result[n].held_through == was.held_through
-      and keeps_own_date(was, result[n])
-  }
-
-  // A line gets one notice for each delay that isn't accepted or in its live notice, and no more.
-  // That's pending if it's a short first delay, and otherwise needs a yes.
-  claim every n, was in lines {
-    if has_units_left(result[n])
-        and expected.get(was.product_id) is some(date)
-        and date > was.accepted_through
-        and was.proposed_date() != some(date) {
-      result[n].notice_count == was.notice_count + 1
-        and if is_short_first_delay(was, date, policy) {
-          result[n].pending_through == some(date)
-        } else {
-          result[n].asked_through == some(date)
-        }
-    } else {
-      result[n].notice_count == was.notice_count
-    }
-  }
-
-  // No live notice has any date but its product's.
-  claim every n, was in lines {
-    result[n].proposed_date() is none or result[n].proposed_date() == expected.get(was.product_id)
-  }
-
-  // A line that's left open and late has a live notice of its product's date.
-  claim every n, was in lines {
-    if has_units_left(result[n]) and expected.get(was.product_id) is some(date) {
-      date <= result[n].accepted_through or result[n].proposed_date() == some(date)
-    }
-  }
-
-  // A notice never changes its date or its kind. That takes a new one, whose number has never been
-  // used.
-  claim every n, was in lines {
-    result[n].notice_count > was.notice_count
-      or (result[n].notice_count == was.notice_count and has_no_new_proposal(was, result[n]))
+    tells_of_each_delay(was, result[n], expected.get(was.product_id), policy)
   }
 
   changed = map_lines(lines, (_, line) => line_caught_up(line, lines, expected, today, policy))

@@ -12,129 +12,21 @@ pub type Action =
 // Returns the lines after an action on the one with this number, or fails with a Refusal.
 pub fn after(lines: Lines, number: Int, action: Action, today: Date) -> Lines {
   claim never panics except [no_such_row]
+  claim succeeds == is_allowed(lines, number, action, today)
   claim if succeeds { keeps_every_rule(lines, number, action, today, result) }
+  claim if succeeds { ships_after_gift(lines, result) }
 
-  // A line can send any of its units that are left, unless it's on hold or waits for a gift.
-  claim if action is :ship(units) {
-    succeeds
-      == (is_live_at(lines, number, today)
-        and today <= lines[number].accepted_through
-        and lines[number].shipped + units <= lines[number].quantity
-        and not waits_for_gift(lines, lines[number]))
-  }
-
-  // Exactly those units are counted, on that line alone. The only other lines that change are the
-  // accessories that it releases, which are untied.
   claim if succeeds and action is :ship(units) {
-    result[number].shipped == lines[number].shipped + units and every n, was in lines {
-      n == number
-        or result[n]
-          == if is_released(lines, was, number, action) { was.untied(today) } else { was }
-    }
+    ships_exactly(lines, number, units, today, result)
   }
 
-  // An accessory doesn't ship before its gift.
-  claim if succeeds {
-    every n, was in lines {
-      if result[n].shipped != was.shipped and was.gift is some(gift) {
-        lines.get(gift) is some(line) and line.shipped > 0
-      }
-    }
-  }
-
-  // A notice can be marked as sent exactly while it's live and unsent.
-  claim if action is :mark_sent(notice) {
-    succeeds
-      == (is_live_at(lines, number, today)
-        and notice == lines[number].notice_count
-        and lines[number].proposed_date() is not none
-        and lines[number].unsent_notices > 0)
-  }
-
-  // A yes or a mark has to be for the latest notice. It moves no date but those of the line and its
-  // accessories, and only to the one in that notice.
-  claim if succeeds and action is :accept(notice) | :mark_sent(notice) {
-    notice == lines[number].notice_count and every n, was in lines {
-      if result[n].accepted_through != was.accepted_through {
-        (n == number or was.gift == some(number))
-          and lines[number].proposed_date() == some(result[n].accepted_through)
-      }
-    }
-  }
-
-  // A yes to the latest notice is never refused until the line runs out.
-  claim if action is :accept(notice) {
-    succeeds == (is_live_at(lines, number, today) and notice == lines[number].notice_count)
-  }
-
-  // Once a date is accepted, the line and its open accessories may wait until it.
-  claim if succeeds and accepted_by_action(lines[number], action) is some(date) {
-    every n, was in lines {
-      if has_units_left(was) and (n == number or was.gift == some(number)) {
-        result[n].accepted_through >= date
-      }
-    }
-  }
-
-  // A yes or a mark changes no other line, and a yes to a notice that isn't live changes none.
+  claim if succeeds and action is :cancel(reason) { refunds_exactly(lines, number, reason, result) }
   claim if succeeds and action is :accept(_) | :mark_sent(_) {
-    every n, was in lines {
-      if lines[number].proposed_date() is none or (n != number and was.gift != some(number)) {
-        result[n] == was
-      }
-    }
+    accepts_just_its_notice(lines, number, action, result)
   }
 
-  // A line that hasn't run out can be tied to any line that can be its gift, and can be untied.
-  claim if action is :tie(gift) {
-    succeeds == (is_live_at(lines, number, today) and may_tie(lines, number, gift, today))
-  }
-
-  claim if action is :untie { succeeds == is_live_at(lines, number, today) }
-
-  // Tying or untying changes no other line.
   claim if succeeds and action is :tie(_) | :untie {
-    every n, was in lines { n == number or result[n] == was }
-  }
-
-  // Asking for the tie that a line already has, or for none when it has none, changes nothing.
-  claim if succeeds and action is :tie(_) | :untie and result[number].gift == lines[number].gift {
-    result[number] == lines[number]
-  }
-
-  // Untying takes back the wait, apart from a week.
-  claim if succeeds and action is :untie {
-    result[number] == lines[number].untied(today)
-      and result[number].accepted_through.day_number() == last_day_if_untied(lines[number], today)
-  }
-
-  // A new tie takes back the last one's wait, and accepts what's been accepted for its own gift.
-  claim if succeeds and action is :tie(gift) and lines[number].gift != some(gift) {
-    result[number].accepted_through.day_number()
-      == max(last_day_if_untied(lines[number], today), lines[gift].accepted_through.day_number())
-  }
-
-  // A cancel is never refused until the line runs out. It refunds exactly the unshipped units of
-  // the line and its accessories.
-  claim if action is :cancel(_) { succeeds == is_live_at(lines, number, today) }
-
-  claim if succeeds and action is :cancel(reason) {
-    result[number].canceled_for == some(reason) and every n, was in lines {
-      if n != number and has_units_left(was) and was.gift == some(number) {
-        result[n].canceled_for is some(:gift_canceled)
-      }
-    }
-  }
-
-  claim if succeeds and action is :cancel(_) {
-    every n, was in lines {
-      if n == number or was.gift == some(number) {
-        result[n].refunded_units() == was.quantity - was.shipped
-          and result[n].refunded_cents() == (was.quantity - was.shipped) * was.unit_cents
-      } else {
-        result[n] == was
-      }
-    }
+    ties_as_asked(lines, number, action, today, result)
   }
 
   if not lines.has(number) { fail Refusal.no_such_line }

@@ -55,7 +55,108 @@ spec fn is_released(lines: Lines, line: Line, number: Int, action: Action) -> Bo
     and not holds_sent_notice(line)
 }
 
+// ## When an action is taken
+
+// No action is taken on a line that's closed or has run out. On any other, it's taken exactly when
+// this says.
+spec fn is_allowed(lines: Lines, number: Int, action: Action, today: Date) -> Bool {
+  line = lines.get(number) else return false
+  is_live(line, today) and match action {
+    :ship(units) => today <= line.accepted_through
+      and line.shipped + units <= line.quantity
+      and not waits_for_gift(lines, line)
+    :mark_sent(notice) =>
+      notice == line.notice_count and line.proposed_date() is not none and line.unsent_notices > 0
+    :accept(notice) => notice == line.notice_count
+    :tie(gift) => may_tie(lines, number, gift, today)
+    :cancel(_) | :untie => true
+  }
+}
+
+// ## What each action does
+
+// Exactly those units are counted, on that line alone. The only other lines that change are the
+// accessories that it releases, which are untied.
+spec fn ships_exactly(
+  lines: Lines,
+  number: Int,
+  units: Units,
+  today: Date,
+  changed: Lines,
+) -> Bool {
+  changed[number].shipped == lines[number].shipped + units and every n, was in lines {
+    n == number
+      or changed[n]
+        == if is_released(lines, was, number, :ship(units)) { was.untied(today) } else { was }
+  }
+}
+
+// A cancel refunds exactly the unshipped units of the line and its accessories.
+spec fn refunds_exactly(lines: Lines, number: Int, reason: Reason, changed: Lines) -> Bool {
+  changed[number].canceled_for == some(reason) and every n, was in lines {
+    if n == number or was.gift == some(number) {
+      changed[n].refunded_units() == was.quantity - was.shipped
+        and changed[n].refunded_cents() == (was.quantity - was.shipped) * was.unit_cents
+        and (n == number
+          or not has_units_left(was)
+          or changed[n].canceled_for is some(:gift_canceled))
+    } else {
+      changed[n] == was
+    }
+  }
+}
+
+// A yes or a mark only changes the line and its accessories, and only if its notice is live. It
+// moves no date but to the one in that notice. Once that's accepted, they may all wait until it.
+spec fn accepts_just_its_notice(lines: Lines, number: Int, action: Action, changed: Lines) -> Bool {
+  named = lines[number]
+  every n, was in lines {
+    if (n == number or was.gift == some(number)) and named.proposed_date() is some(proposed) {
+      (changed[n].accepted_through == was.accepted_through
+          or changed[n].accepted_through == proposed)
+        and if has_units_left(was) and accepted_by_action(named, action) is some(date) {
+          changed[n].accepted_through >= date
+        }
+    } else {
+      changed[n] == was
+    }
+  }
+}
+
+// Tying or untying changes no other line.
+spec fn ties_as_asked(
+  lines: Lines,
+  number: Int,
+  action: Action,
+  today: Date,
+  changed: Lines,
+) -> Bool {
+  (was, now) = (lines[number], changed[number])
+  (every n, other in lines { n == number or changed[n] == other })
+    // Asking for the tie that a line already has, or for none when it has none, changes nothing.
+    and (if now.gift == was.gift { now == was })
+    // Untying takes back the wait, apart from a week.
+    and (if action is :untie {
+      now == was.untied(today)
+        and now.accepted_through.day_number() == last_day_if_untied(was, today)
+    })
+    // A new tie takes back the last one's wait, and accepts what's been accepted for its own gift.
+    and if action is :tie(gift) and was.gift != some(gift) {
+      now.accepted_through.day_number()
+        == max(last_day_if_untied(was, today), lines[gift].accepted_through.day_number())
+    }
+}
+
 // ## What every action keeps to
+
+// An accessory doesn't ship before its gift.
+spec fn ships_after_gift(lines: Lines, changed: Lines) -> Bool {
+  every n, was in lines {
+    if changed[n].shipped != was.shipped and was.gift is some(gift) {
+      lines.get(gift) is some(line) and line.shipped > 0
+    }
+  }
+}
 
 // What's true of any action that's taken. `after` is too large to prove with all of its helpers
 // opened at once, so those claim this too.

@@ -75,13 +75,6 @@ spec fn holds_sent_notice(line: Line) -> Bool {
   line.proposed_date() is not none and last_sent(line) == line.notice_count
 }
 
-// No notice was sent for it, nothing has moved its date, and this date is only a little later.
-spec fn is_short_first_delay(line: Line, date: Date, policy: Policy) -> Bool {
-  last_sent(line) == 0
-    and line.accepted_through == line.promised_on
-    and 0 < date.day_number() - line.promised_on.day_number() <= policy.short_delay_days
-}
-
 spec fn keeps_own_date(was: Line, now: Line) -> Bool {
   now.own_date() == was.own_date() and now.own_basis() == was.own_basis()
 }
