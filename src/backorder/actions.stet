@@ -146,7 +146,7 @@ fn after_tie(lines: Lines, number: Int, gift_number: Int, today: Date) -> Lines 
   tied = accessory.waiting_through(gift.accepted_through)
   prove keeps_own_date(lines[number], accessory) and has_no_new_proposal(lines[number], accessory)
   prove has_right_basis(lines[number], tied, true, :tie(gift_number))
-  prove keeps_notices(lines[number], tied, true, :tie(gift_number))
+  prove keeps_notices(lines[number], tied, is_marked: false)
   prove follows_tie(lines[number], tied, true, :tie(gift_number), false)
   changed = replacing(lines, number, tied)
   prove keeps_terms(lines, changed)

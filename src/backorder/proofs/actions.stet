@@ -174,7 +174,7 @@ spec fn keeps_every_rule(
     and every n, was in lines {
       changed.get(n) is some(now)
         and lines.get(number) is some(named)
-        and keeps_notices(was, now, n == number, action)
+        and keeps_notices(was, now, is_marked: n == number and action is :mark_sent(_))
         and needs_its_action(was, now, named, action, today)
         and follows_tie(
           was,
@@ -185,18 +185,6 @@ spec fn keeps_every_rule(
         )
         and has_right_basis(was, now, n == number, action)
         and has_right_time(lines, changed, number, n, action, today)
-    }
-}
-
-// No action issues a notice, so an old one can't become the latest again. A notice stays live until
-// its date is accepted or its line is closed, and only a mark counts as sending it.
-spec fn keeps_notices(was: Line, now: Line, is_named: Bool, action: Action) -> Bool {
-  now.notice_count == was.notice_count
-    and has_no_new_proposal(was, now)
-    and now.unsent_notices
-      == (if is_named and action is :mark_sent(_) { 0 } else { was.unsent_notices })
-    and if was.proposed_date() is some(date) and has_units_left(now) {
-      date <= now.accepted_through or now.proposed_date() == some(date)
     }
 }
 

@@ -57,7 +57,7 @@ spec fn only_waits_longer(was: Line, now: Line) -> Bool {
       == (was.number, was.product_id, was.quantity, was.unit_cents, was.promised_on)
     and (now.shipped, now.canceled_for, now.gift, now.held_through)
       == (was.shipped, was.canceled_for, was.gift, was.held_through)
-    and keeps_notices(was, now, false, :accept(was.notice_count))
+    and keeps_notices(was, now, is_marked: false)
 }
 
 // ## Lemmas

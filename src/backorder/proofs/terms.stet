@@ -84,3 +84,14 @@ spec fn has_no_new_proposal(was: Line, now: Line) -> Bool {
   now.proposed_date() is none
     or (now.asked_through, now.pending_through) == (was.asked_through, was.pending_through)
 }
+
+// No notice is issued, so an old one can't become the latest again. A notice stays live until its
+// date is accepted or its line is closed, and only a mark counts as sending it.
+spec fn keeps_notices(was: Line, now: Line, is_marked: Bool) -> Bool {
+  now.notice_count == was.notice_count
+    and has_no_new_proposal(was, now)
+    and now.unsent_notices == (if is_marked { 0 } else { was.unsent_notices })
+    and if was.proposed_date() is some(date) and has_units_left(now) {
+      date <= now.accepted_through or now.proposed_date() == some(date)
+    }
+}
