@@ -13,7 +13,7 @@ part backorder/proofs/order_yes, backorder/proofs/guarantees
 // An order's lines, by their numbers.
 pub type Lines = Map<Int, Line>
 
-// ## What happens by itself
+// ## Catching up
 
 // Returns the lines as they have to be today, when nobody has acted. `expected` has the date of
 // each line's product, by the product's id.
@@ -59,12 +59,25 @@ fn line_caught_up(
 ) -> Line {
   claim result.gift == line.gift
 
-  if line.has_run_out(today) {
-    line.canceled(:consent_ran_out)
-  } else if line.gift is some(gift) and gift_line(lines, gift).has_run_out(today) {
-    line.canceled(:gift_canceled)
+  if has_run_out(lines, line, today) {
+    // One that's still in time itself has run out with its gift.
+    line.canceled(if line.is_in_time(today) { :gift_canceled } else { :consent_ran_out })
   } else {
     line.expecting(expected.get(line.product_id) else no_such_row(), today, policy)
+  }
+}
+
+// ## Running out
+
+// Whether a line has run out, alone or with its gift. The answer is the same before and after it's
+// canceled for that, so a late review changes no status or refusal.
+pub fn has_run_out(lines: Lines, line: Line, today: Date) -> Bool {
+  match line.canceled_for {
+    none => deadline(lines, line) is some(day) and today > day
+    some(:consent_ran_out) => true
+    some(:gift_canceled) =>
+      line.gift is some(gift) and gift_line(lines, gift).canceled_for is some(:consent_ran_out)
+    some(:customer_asked | :shop_canceled) => false
   }
 }
 

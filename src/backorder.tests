@@ -92,3 +92,27 @@ test "a gift has to be open and delayed, and ties don't chain" {
   expect act(lines, card, :tie(each(card, strap))) fails :chained_tie
   expect act(lines, gift, :tie(each(card, strap))) fails :chained_tie
 }
+
+test "a shipment that has several reasons to be refused gets the first of them" {
+  lines = with_strap(act(slipped_to(40), gift, :mark_sent(1)))
+  expect after(lines, strap, :ship(3), day(8)) fails :consent_ran_out
+  expect after(
+    act(lines, gift, :cancel(:customer_asked)),
+    strap,
+    :ship(3),
+    day(1),
+  ) fails :line_closed
+  expect after(lines, strap, :ship(3), day(1)) fails :on_hold
+  expect act(lines, strap, :ship(3)) fails :waits_for_gift
+  expect act(act(lines, gift, :ship(1)), strap, :ship(3)) fails :too_many_units
+}
+
+test "so does a tie, whose own line is looked at before its gift" {
+  lines = slipped_to(20)
+  closed = act(lines, card, :cancel(:customer_asked))
+  expect act(closed, card, :tie(9)) fails :line_closed
+  expect act(with_strap(closed), gift, :tie(9)) fails :no_such_line
+  expect act(with_strap(closed), gift, :tie(card)) fails :line_closed
+  expect act(with_strap(lines), gift, :tie(card)) fails :chained_tie
+  expect act(lines, gift, :tie(card)) fails :gift_not_delayed
+}

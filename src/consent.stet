@@ -119,11 +119,14 @@ pub fn Line.last_day(self) -> Date {
 
 pub fn Line.is_on_hold(self, today: Date) -> Bool { @is_open() and today > @accepted_through }
 
-pub fn Line.has_run_out(self, today: Date) -> Bool { @is_open() and today > @last_day() }
+// Whether it's open and within its own last day. It may be on hold. Whether its gift has run out is
+// for `backorder.has_run_out` to say.
+pub fn Line.is_in_time(self, today: Date) -> Bool { @is_open() and today <= @last_day() }
 
 pub fn Line.check_is_live(self, today: Date) {
-  if @has_run_out(today) or @canceled_for is some(:consent_ran_out) { fail Refusal.consent_ran_out }
-  if not @is_open() { fail Refusal.line_closed }
+  if @is_in_time(today) { return }
+  if @is_open() or @canceled_for is some(:consent_ran_out) { fail Refusal.consent_ran_out }
+  fail Refusal.line_closed
 }
 
 pub fn Line.check_may_ship(self, today: Date) {
@@ -186,7 +189,7 @@ pub fn Line.expecting(self, expected: Date, today: Date, policy: Policy) -> Line
   // A notice that comes too late doesn't bring a line back.
   claim if not @is_open() or today > @last_day() { result == self }
 
-  if not @is_open() or @has_run_out(today) or @proposed_date() == some(expected) { return self }
+  if not @is_in_time(today) or @proposed_date() == some(expected) { return self }
   if expected <= @accepted_through { return @with_notice_closed() }
 
   notice_count = @notice_count.checked_add(1) else too_many_notices()
@@ -212,7 +215,7 @@ pub fn Line.sending(self, notice: Int, today: Date) -> Line {
   }
 
   proposed = @proposed_date() else fail Refusal.nothing_to_send
-  if notice != @notice_count or @unsent_notices == 0 or @has_run_out(today) {
+  if notice != @notice_count or @unsent_notices == 0 or not @is_in_time(today) {
     fail Refusal.nothing_to_send
   }
 

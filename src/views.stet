@@ -48,34 +48,28 @@ pub fn order(edit tx: Tx, reach: Reach, id: Int) -> OrderView {
     id: summary.id,
     reference: summary.reference,
     customer_id: summary.customer_id,
-    lines: lines.map(
-      (_, line) => line_view(
-        line,
-        products[line.product_id],
-        backorder.deadline(lines, line),
-        today,
-      )
-    ),
+    lines: lines.map((_, line) => line_view(lines, line, products[line.product_id], today)),
   }
 }
 
-// An accessory's deadline can pass before its accepted date does, since it runs out with its gift.
-fn status_of(line: Line, deadline: Date?, today: Date) -> Status {
-  if line.is_on_hold(today) or (deadline is some(day) and today > day) { return :on_hold }
-  if line.is_open() { :open } else if line.canceled_for is none { :shipped } else { :canceled }
+// An accessory can run out with its gift while it's still within its own accepted date.
+fn status_of(lines: Lines, line: Line, today: Date) -> Status {
+  if line.canceled_for is not none { return :canceled }
+  if not line.is_open() { return :shipped }
+  if line.is_on_hold(today) or backorder.has_run_out(lines, line, today) { :on_hold } else { :open }
 }
 
-fn line_view(line: Line, product: Product, deadline: Date?, today: Date) -> LineView {
+fn line_view(lines: Lines, line: Line, product: Product, today: Date) -> LineView {
   LineView {
     number: line.number,
     product,
     quantity: line.quantity,
     unit_cents: line.unit_cents,
-    status: status_of(line, deadline, today),
+    status: status_of(lines, line, today),
     promised_on: line.promised_on,
     accepted_through: line.accepted_through,
     accepted_by: line.accepted_by,
-    deadline,
+    deadline: backorder.deadline(lines, line),
     asked_through: line.asked_through,
     gift: line.gift,
     shipped: line.shipped,
@@ -97,7 +91,7 @@ pub proof fn status_needs_no_review(
   claim if lines.get(number) is some(line)
       and line.is_open()
       and backorder.caught_up(lines, expected, today, policy) returns reviewed
-      and line_view(line, product, backorder.deadline(lines, line), today) returns shown {
+      and line_view(lines, line, product, today) returns shown {
     shown.status
       == if reviewed[number].is_open() and today <= line.accepted_through {
         :open

@@ -32,7 +32,7 @@ pub fn after(lines: Lines, number: Int, action: Action, today: Date) -> Lines {
   if not lines.has(number) { fail Refusal.no_such_line }
 
   // Marking has one refusal of its own, whatever has become of the line.
-  if action is not :mark_sent(_) { check_is_live(lines, lines[number], today) }
+  if action is not :mark_sent(_) { check_is_in_time(lines, lines[number], today) }
   match action {
     :ship(units) => after_shipment(lines, number, units, today)
     :cancel(reason) => after_cancel(lines, number, reason)
@@ -134,7 +134,7 @@ fn after_tie(lines: Lines, number: Int, gift_number: Int, today: Date) -> Lines 
   }
 
   gift = lines.get(gift_number) else fail Refusal.no_such_line
-  check_is_live(lines, gift, today)
+  check_is_in_time(lines, gift, today)
 
   // Ties don't chain, so they can't form a circle in which each line waits for another.
   has_accessories = lines.any((_, line) => line.is_open() and line.gift == some(number))
@@ -162,13 +162,9 @@ fn after_untying(lines: Lines, number: Int, today: Date) -> Lines {
   replacing(lines, number, lines[number].untied(today))
 }
 
-// An accessory that ran out with its gift is refused as one that ran out by itself is.
-fn check_is_live(lines: Lines, line: Line, today: Date) {
-  if line.canceled_for is some(:gift_canceled)
-      and line.gift is some(gift)
-      and gift_line(lines, gift).canceled_for is some(:consent_ran_out) {
-    fail Refusal.consent_ran_out
-  }
-
-  line.check_is_live(today)
+// The order is up to date, so an accessory whose gift has run out is already canceled.
+fn check_is_in_time(lines: Lines, line: Line, today: Date) {
+  if line.is_in_time(today) { return }
+  if has_run_out(lines, line, today) { fail Refusal.consent_ran_out }
+  fail Refusal.line_closed
 }
