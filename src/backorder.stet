@@ -4,9 +4,9 @@
 // claims, and guarantees.stet there has what customers can rely on.
 import sql { Row }
 import time { Date }
-import ./consent { Basis, Line, Policy, Reason, Refusal, Units }
+import ./consent { Basis, Line, Policy, Reason, Units }
 
-part backorder/actions, backorder/order_yes
+part backorder/actions, backorder/refusals, backorder/order_yes
 part backorder/proofs/terms, backorder/proofs/catching_up, backorder/proofs/actions
 part backorder/proofs/order_yes, backorder/proofs/guarantees
 

@@ -93,6 +93,34 @@ test "a gift has to be open and delayed, and ties don't chain" {
   expect act(lines, gift, :tie(each(card, strap))) fails :chained_tie
 }
 
+// ## Refusals
+
+// One line of 3, which was promised for day 0 and has slipped to each of these days in turn.
+fn one_line(slips: [Int]) -> Lines {
+  var line = Line.new(1, product_id: 1, quantity: 3, unit_cents: 250, day(0))
+  for n in slips { line = line.expecting(day(n), today: day(0), policy) }
+  Map.of_pairs([(1, line)])
+}
+
+test "a yes to an old notice is refused, even if its date has come back" {
+  lines = one_line([40, 50, 40])
+  expect act(lines, 1, :accept(each(1, 2))) fails :notice_replaced
+  expect act(lines, 1, :accept(3))[1].accepted_through == day(40)
+}
+
+test "after the accepted day, nothing ships and neither a mark nor a yes helps" {
+  expect act(one_line([]), 1, :ship(3))[1].shipped == 3
+  expect after(one_line([]), 1, :ship(1), day(1)) fails :consent_ran_out
+  expect after(one_line([each(1, 30)]), 1, :mark_sent(1), day(1)) fails :nothing_to_send
+  expect after(one_line([40]), 1, :accept(1), day(1)) fails :consent_ran_out
+}
+
+test "a line ships no more units than it has left, and none once it's canceled" {
+  lines = act(one_line([]), 1, :ship(1))
+  expect act(lines, 1, :ship(3)) fails :too_many_units
+  expect act(act(lines, 1, :cancel(:customer_asked)), 1, :ship(1)) fails :line_closed
+}
+
 test "a shipment that has several reasons to be refused gets the first of them" {
   lines = with_strap(act(slipped_to(40), gift, :mark_sent(1)))
   expect after(lines, strap, :ship(3), day(8)) fails :consent_ran_out

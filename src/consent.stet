@@ -1,5 +1,6 @@
-// The rules for one order line: when it may ship, what a delay asks of its customer, and what's
-// refunded. They're pure, so callers pass in today's date. Only this module can change a Line.
+// How one order line changes: what a delay asks of its customer, what they've accepted, and what's
+// refunded. It's pure, so callers pass in today's date. Only this module can change a Line, and
+// backorder.stet says when it may.
 import json { Json }
 import sql { Row }
 import time { Date }
@@ -23,18 +24,6 @@ const days_to_answer = 7
 pub type Reason = customer_asked | shop_canceled | consent_ran_out | gift_canceled
 pub Reason is Json
 pub Reason is Row
-
-pub type Refusal =
-  | no_such_line
-  | line_closed
-  | consent_ran_out
-  | on_hold
-  | too_many_units
-  | notice_replaced
-  | waits_for_gift
-  | gift_not_delayed
-  | chained_tie
-  | nothing_to_send
 
 pub type Line {
   pub readonly number: Int,
@@ -123,17 +112,6 @@ pub fn Line.is_on_hold(self, today: Date) -> Bool { @is_open() and today > @acce
 // for `backorder.has_run_out` to say.
 pub fn Line.is_in_time(self, today: Date) -> Bool { @is_open() and today <= @last_day() }
 
-pub fn Line.check_is_live(self, today: Date) {
-  if @is_in_time(today) { return }
-  if @is_open() or @canceled_for is some(:consent_ran_out) { fail Refusal.consent_ran_out }
-  fail Refusal.line_closed
-}
-
-pub fn Line.check_may_ship(self, today: Date) {
-  @check_is_live(today)
-  if @is_on_hold(today) { fail Refusal.on_hold }
-}
-
 // Returns the line accepted through a date of its own. A notice of a later date stays live.
 fn Line.with_own_date(self, date: Date, basis: Basis) -> Line {
   proved require basis is not :tie
@@ -203,10 +181,11 @@ pub fn Line.expecting(self, expected: Date, today: Date, policy: Policy) -> Line
 
 pub fn too_many_notices() -> never { panic("a line has fewer than 2^63 notices") }
 
-// Returns the line once the notice with this number is marked as sent. That has to be live, and not
-// sent yet. Silence accepts it if it's pending, and otherwise its customer gets time to answer.
-pub fn Line.sending(self, notice: Int, today: Date) -> Line {
-  claim if succeeds and @pending_through is none {
+// Returns the line once its live notice is marked as sent. Silence accepts that if it's pending,
+// and otherwise its customer gets time to answer.
+pub fn Line.sending(self, today: Date) -> Line {
+  proved require @proposed_date() is not none
+  claim if @pending_through is none {
     @asked_through is some(asked)
       and result.held_through is some(held)
       and result == Line { ..self, unsent_notices: 0, held_through: held }
@@ -214,11 +193,7 @@ pub fn Line.sending(self, notice: Int, today: Date) -> Line {
         == max(@time_to_answer(asked, today), @held_through else @time_to_answer(asked, today))
   }
 
-  proposed = @proposed_date() else fail Refusal.nothing_to_send
-  if notice != @notice_count or @unsent_notices == 0 or not @is_in_time(today) {
-    fail Refusal.nothing_to_send
-  }
-
+  proposed = @proposed_date() else panic("it has a live notice")
   if @pending_through is not none {
     return Line { ..@with_own_date(proposed, :silence), unsent_notices: 0 }
   }
@@ -242,16 +217,11 @@ pub fn Line.holding_through(self, date: Date?) -> Line {
 
 fn later(a: Date?, b: Date?) -> Date? { max(a else return b, b else return a) }
 
-// Returns the line after a yes to the notice with this number. If that's the latest and it
-// isn't live, as when it's been accepted already, nothing changes.
-pub fn Line.accepting(self, notice: Int, today: Date) -> Line {
-  claim succeeds == (@is_open() and today <= @last_day() and notice == @notice_count)
-  claim if succeeds {
-    result.accepted_through == (@proposed_date() else @accepted_through)
-  }
+// Returns the line after a yes to its latest notice. If that isn't live, as when it's been accepted
+// already, nothing changes.
+pub fn Line.accepting(self) -> Line {
+  claim result.accepted_through == (@proposed_date() else @accepted_through)
 
-  @check_is_live(today)
-  if notice != @notice_count { fail Refusal.notice_replaced }
   proposed = @proposed_date() else return self
   @with_own_date(proposed, :yes)
 }
@@ -294,12 +264,10 @@ pub fn Line.waiting_through(self, date: Date) -> Line {
 
 // ## Shipping and canceling
 
-pub fn Line.shipping(self, units: Units, today: Date) -> Line {
-  claim succeeds == (@is_open() and today <= @accepted_through and @shipped + units <= @quantity)
-  claim if succeeds { result.shipped == @shipped + units }
+pub fn Line.shipping(self, units: Units) -> Line {
+  proved require @is_open() and @shipped + units <= @quantity
+  claim result.shipped == @shipped + units
 
-  @check_may_ship(today)
-  if units > @quantity - @shipped { fail Refusal.too_many_units }
   shipped = @shipped + units
   if shipped < @quantity {
     Line { ..self, shipped }

@@ -11,13 +11,12 @@ fn promised() -> Line {
 
 fn Line.slips_to(self, n: Int) -> Line { @expecting(day(n), today: day(0), policy) }
 
-fn Line.sent(self) -> Line { @sending(@notice_count, today: day(0)) }
+fn Line.sent(self) -> Line { @sending(today: day(0)) }
 
 test "silence accepts a first delay of up to 30 days, once its notice is sent" {
   days = each(1, 30)
   pending = promised().slips_to(days)
   expect pending.accepted_through == day(0) and pending.pending_through == some(day(days))
-  expect pending.sending(1, today: day(1)) fails :nothing_to_send
 
   line = pending.sent()
   expect line.accepted_through == day(days) and line.accepted_by == :silence
@@ -28,7 +27,7 @@ test "a longer delay needs a yes" {
   days = each(31, 2_000_000)
   line = promised().slips_to(days).sent()
   expect line.accepted_through == day(0) and line.asked_through == some(day(days))
-  expect line.accepting(1, day(0)).accepted_through == day(days)
+  expect line.accepting().accepted_through == day(days)
 }
 
 test "a second delay needs a yes, however short both are" {
@@ -40,7 +39,7 @@ test "a long delay that's shortened still needs a yes, if it was sent or accepte
   line = promised().slips_to(40).sent().slips_to(5)
   expect line.accepted_through == day(0) and line.asked_through == some(day(5))
   expect line.slips_to(6).asked_through == some(day(6))
-  expect promised().slips_to(4).accepting(1, day(0)).slips_to(5).asked_through == some(day(5))
+  expect promised().slips_to(4).accepting().slips_to(5).asked_through == some(day(5))
   expect promised().slips_to(each(20, 40)).slips_to(5).pending_through == some(day(5))
 }
 
@@ -58,33 +57,21 @@ test "a date that's already accepted or asked about makes no notice" {
   expect promised().slips_to(20).sent().slips_to(5).slips_to(20).notice_count == 1
 }
 
-test "a yes to an old notice is refused, even if its date has come back" {
-  line = promised().slips_to(40).slips_to(50).slips_to(40)
-  expect line.accepting(each(1, 2), day(0)) fails :notice_replaced
-  expect line.accepting(3, day(0)).accepted_through == day(40)
-}
-
 test "a yes to a delay that's been called off accepts nothing" {
-  expect promised().slips_to(each(20, 40)).slips_to(0).accepting(1, day(0)).accepted_through
-    == day(0)
+  expect promised().slips_to(each(20, 40)).slips_to(0).accepting().accepted_through == day(0)
 }
 
-test "after the accepted day, nothing ships and neither a notice nor a yes helps" {
-  expect promised().shipping(3, day(0)).shipped == 3
-  expect promised().shipping(1, day(1)) fails :consent_ran_out
+test "after the accepted day, a notice doesn't help" {
   expect promised().expecting(day(2), today: day(1), policy) == promised()
-  expect promised().slips_to(40).accepting(1, day(1)) fails :consent_ran_out
 }
 
 test "canceling refunds the units that haven't shipped" {
-  line = promised().shipping(1, day(0))
-  expect line.shipping(3, day(0)) fails :too_many_units
+  line = promised().shipping(1)
   expect line.refunded_cents() == 0
 
   canceled = line.canceled(:customer_asked)
   expect canceled.refunded_units() == 2 and canceled.refunded_cents() == 500
-  expect canceled.shipping(1, day(0)) fails :line_closed
-  expect promised().shipping(3, day(0)).canceled(:customer_asked).refunded_cents() == 0
+  expect promised().shipping(3).canceled(:customer_asked).refunded_cents() == 0
 }
 
 test "untying in the calendar's last week keeps the date" {
@@ -97,5 +84,5 @@ test "a notice that's sent in the calendar's last week gives time until its own 
   last_day = Date { year: 9999, month: 12, day: 31 }
   today = Date { ..last_day, day: each(24, 25, 30) }
   line = Line.new(1, 1, 3, 250, today).expecting(last_day, today, Policy { short_delay_days: 0 })
-  expect line.sending(1, today).last_day() == last_day
+  expect line.sending(today).last_day() == last_day
 }

@@ -4,8 +4,8 @@ import sql { Row }
 import time { Date }
 import server/db { Tx }
 import ./access { Product, Reach }
-import ./backorder { Action, Issued, Lines }
-import ./consent { Line, Refusal }
+import ./backorder { Action, Issued, Lines, Refusal }
+import ./consent { Line }
 import ./shop
 
 // A line is saved with its gift's deadline, so that an index can sort the lines by their own.

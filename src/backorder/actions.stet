@@ -29,30 +29,24 @@ pub fn after(lines: Lines, number: Int, action: Action, today: Date) -> Lines {
     ties_as_asked(lines, number, action, today, result)
   }
 
-  if not lines.has(number) { fail Refusal.no_such_line }
-
-  // Marking has one refusal of its own, whatever has become of the line.
-  if action is not :mark_sent(_) { check_is_in_time(lines, lines[number], today) }
+  check_action(lines, number, action, today)
   match action {
     :ship(units) => after_shipment(lines, number, units, today)
     :cancel(reason) => after_cancel(lines, number, reason)
-    :mark_sent(notice) if lines[number].pending_through is not none =>
-      after_silence(lines, number, notice, today)
-    :mark_sent(notice) => after_asking(lines, number, notice, today)
-    :accept(notice) => after_yes(lines, number, notice, today)
+    :mark_sent(_) if lines[number].pending_through is not none =>
+      after_silence(lines, number, today)
+    :mark_sent(_) => after_asking(lines, number, today)
+    :accept(_) => after_yes(lines, number)
     :tie(gift) => after_tie(lines, number, gift, today)
     :untie => after_untying(lines, number, today)
   }
 }
 
 fn after_shipment(lines: Lines, number: Int, units: Units, today: Date) -> Lines {
-  require lines.has(number)
-  claim if succeeds { keeps_every_rule(lines, number, :ship(units), today, result) }
+  proved require is_allowed(lines, number, :ship(units), today)
+  claim keeps_every_rule(lines, number, :ship(units), today, result)
 
-  line = lines[number]
-  line.check_may_ship(today)
-  if line.gift is some(gift) and gift_line(lines, gift).shipped == 0 { fail Refusal.waits_for_gift }
-  shipped = line.shipping(units, today)
+  shipped = lines[number].shipping(units)
   if shipped.is_open() { return replacing(lines, number, shipped) }
 
   // There's no gift left to wait for. But a live, sent notice has an `answer_by` that has to stand.
@@ -75,22 +69,18 @@ fn after_cancel(lines: Lines, number: Int, reason: Reason) -> Lines {
   })
 }
 
-fn after_silence(lines: Lines, number: Int, notice: Int, today: Date) -> Lines {
+fn after_silence(lines: Lines, number: Int, today: Date) -> Lines {
   require lines.has(number) and lines[number].pending_through is not none
-  claim if succeeds {
-    keeps_every_rule(lines, number, :mark_sent(notice), today, result)
-  }
+  claim keeps_every_rule(lines, number, :mark_sent(lines[number].notice_count), today, result)
 
-  covering_accessories(lines, number, lines[number].sending(notice, today))
+  covering_accessories(lines, number, lines[number].sending(today))
 }
 
-fn after_asking(lines: Lines, number: Int, notice: Int, today: Date) -> Lines {
-  require lines.has(number) and lines[number].pending_through is none
-  claim if succeeds {
-    keeps_every_rule(lines, number, :mark_sent(notice), today, result)
-  }
+fn after_asking(lines: Lines, number: Int, today: Date) -> Lines {
+  require lines.has(number) and lines[number].asked_through is not none
+  claim keeps_every_rule(lines, number, :mark_sent(lines[number].notice_count), today, result)
 
-  asked = lines[number].sending(notice, today)
+  asked = lines[number].sending(today)
   prove lines[number].asked_through is some(date)
     and is_given_time(lines[number], asked, time_given(lines[number], date, today))
   changed = map_lines(lines, (n, line) => {
@@ -99,24 +89,22 @@ fn after_asking(lines: Lines, number: Int, notice: Int, today: Date) -> Lines {
   })
 
   prove keeps_terms(lines, changed)
-  prove every n, _ in lines {
-    has_right_time(lines, changed, number, n, :mark_sent(notice), today)
-  }
-
-  prove if ties_hold(lines) { ties_hold(changed) }
-  prove if ties_hold(lines) and times_are_short(lines, today) { times_are_short(changed, today) }
+  spec mark = Action.mark_sent(lines[number].notice_count)
+  prove every n, _ in lines { has_right_time(lines, changed, number, n, mark, today) }
+  prove every n, was in lines { keeps_notices(was, changed[n], is_marked: n == number) }
+  prove every n, was in lines { has_right_basis(was, changed[n], n == number, mark) }
+  proof giving_time_keeps_the_order(lines, number, asked, changed, today)
   changed
 }
 
-fn after_yes(lines: Lines, number: Int, notice: Int, today: Date) -> Lines {
+fn after_yes(lines: Lines, number: Int) -> Lines {
   require lines.has(number)
-  claim if succeeds {
-    keeps_every_rule(lines, number, :accept(notice), today, result)
+  claim every today: Date {
+    keeps_every_rule(lines, number, :accept(lines[number].notice_count), today, result)
   }
 
-  accepted = lines[number].accepting(notice, today)
   if lines[number].proposed_date() is none { return lines }
-  covering_accessories(lines, number, accepted)
+  covering_accessories(lines, number, lines[number].accepting())
 }
 
 // Puts in a line whose notice has been accepted, and lets its accessories wait as long.
@@ -128,20 +116,12 @@ fn covering_accessories(lines: Lines, number: Int, accepted: Line) -> Lines {
 }
 
 fn after_tie(lines: Lines, number: Int, gift_number: Int, today: Date) -> Lines {
-  require lines.has(number) and lines[number].is_open()
-  claim if succeeds {
-    keeps_every_rule(lines, number, :tie(gift_number), today, result)
-  }
+  proved require is_allowed(lines, number, :tie(gift_number), today)
+  claim keeps_every_rule(lines, number, :tie(gift_number), today, result)
 
-  gift = lines.get(gift_number) else fail Refusal.no_such_line
-  check_is_in_time(lines, gift, today)
-
-  // Ties don't chain, so they can't form a circle in which each line waits for another.
-  has_accessories = lines.any((_, line) => line.is_open() and line.gift == some(number))
-  if gift_number == number or gift.gift is not none or has_accessories { fail Refusal.chained_tie }
-  if gift.notice_count == 0 { fail Refusal.gift_not_delayed }
   if lines[number].gift == some(gift_number) { return lines }
 
+  gift = lines[gift_number]
   accessory = lines[number].untied(today).tied_to(gift_number).holding_through(gift.held_through)
   tied = accessory.waiting_through(gift.accepted_through)
   prove keeps_own_date(lines[number], accessory) and has_no_new_proposal(lines[number], accessory)
@@ -160,11 +140,4 @@ fn after_untying(lines: Lines, number: Int, today: Date) -> Lines {
   claim keeps_every_rule(lines, number, :untie, today, result)
 
   replacing(lines, number, lines[number].untied(today))
-}
-
-// The order is up to date, so an accessory whose gift has run out is already canceled.
-fn check_is_in_time(lines: Lines, line: Line, today: Date) {
-  if line.is_in_time(today) { return }
-  if has_run_out(lines, line, today) { fail Refusal.consent_ran_out }
-  fail Refusal.line_closed
 }

@@ -48,7 +48,7 @@ pub fn after_order_yes(
     }
   }
 
-  _ = after(lines, named.line_number, :accept(named.number), today)
+  check_action(lines, named.line_number, :accept(named.number), today)
   answered = taking_own_notices(lines, named, latest, today)
   prove every n: Int {
     new_date(lines, answered, n) == date_taken(lines, n, named, latest, today)
@@ -85,7 +85,10 @@ fn taking_own_notices(lines: Lines, named: Issued, latest: Map<Int, Issued>, tod
     // An answer to an old notice never approves a newer delay, even on another line.
     if notice.batch > named.batch { return line }
     if n != named.line_number and not line.has_live_sent_notice() { return line }
-    line.accepting(notice.number, today) catch _ { line }
+
+    // A line that can't take a yes is left as it is, and doesn't keep the others from theirs.
+    if not line.is_in_time(today) or notice.number != line.notice_count { return line }
+    line.accepting()
   })
 }
 

@@ -265,3 +265,46 @@ spec fn has_right_time(
 
   now.held_through == was.held_through
 }
+
+// ## Lemmas
+
+proof fn giving_time_keeps_the_order(
+  lines: Lines,
+  number: Int,
+  asked: Line,
+  changed: Lines,
+  today: Date,
+) {
+  require lines.has(number),
+    changed.get(number) == some(asked),
+    every n, _ in changed { lines.has(n) }
+  require lines[number].asked_through is some(date)
+    and is_given_time(lines[number], asked, time_given(lines[number], date, today))
+  require every n, was in lines {
+    changed.get(n) is some(now)
+      and (
+        now.gift,
+        now.canceled_for,
+        now.shipped,
+        now.quantity,
+        now.notice_count,
+        now.accepted_through,
+      )
+        == (
+          was.gift,
+          was.canceled_for,
+          was.shipped,
+          was.quantity,
+          was.notice_count,
+          was.accepted_through,
+        )
+      and if n != number and has_units_left(was) and was.gift == some(number) {
+        asked.held_through is some(held) and is_given_time(was, now, held.day_number())
+      } else {
+        n == number or now.held_through == was.held_through
+      }
+  }
+
+  claim if ties_hold(lines) { ties_hold(changed) }
+  claim if ties_hold(lines) and times_are_short(lines, today) { times_are_short(changed, today) }
+}
