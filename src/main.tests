@@ -346,11 +346,11 @@ test "whatever fails, a notice is marked along with the silence or the time that
   with_server(() => {
     sale = scene.new_train_sale()
     _ = sale.slip_to(date_of(day))
-    path = "{sale.notice_path(0)}/sent"
-    _ = simulate(() => staff().put(path, ""))
+    notice = sale.notice(1)
+    _ = simulate(() => notice.mark())
 
     // A mark that was saved without its effect would stay so, since this one would change nothing.
-    expect becomes_true(2m, () => staff().put(path, "").end is :status(200))
+    expect becomes_true(2m, () => notice.mark().end is :status(200))
     expect sale.show().text_at("lines.0.deadline") == date_of(deadline)
   })
 }
@@ -372,8 +372,8 @@ fn set_up_customer(name: Str) -> Customer {
   sale = new_gift_sale(name)
   _ = sale.slip_to("2027-05-01")
   _ = sale.tie(2, to: 1)
-  _ = sale.accept(0)
-  _ = sale.accept_order(0)
+  _ = sale.notice(1).accept()
+  _ = sale.notice(1).accept_order()
   _ = sale.slip_to("2027-06-01")
 
   customer_id = sale.show().int_at("customer_id")

@@ -76,7 +76,7 @@ test "a yes lets a line ship until the notice's date, and no longer" {
     sale = new_sale()
     _ = sale.slip_to("2027-05-01")
     for _ in 0..2 {
-      expect sale.accept(0).text_at("lines.0.accepted_by") == "yes"
+      expect sale.notice(1).accept().text_at("lines.0.accepted_by") == "yes"
     }
 
     expect sale.notice_statuses() == ["accepted"]
@@ -93,9 +93,9 @@ test "a yes to an old notice is refused, even before the newer one has been issu
     sale = new_sale()
     _ = sale.slip_to("2027-05-01")
     _ = set_expected(sale.product_id, "2027-06-01")
-    expect sale.accept(0).text_at("code") == "notice_replaced"
+    expect sale.notice(1).accept().text_at("code") == "notice_replaced"
     wait(2s)
-    expect sale.accept(0).text_at("code") == "notice_replaced"
+    expect sale.notice(1).accept().text_at("code") == "notice_replaced"
     expect sale.show().text_at("lines.0.accepted_through") == "2027-03-10"
     expect sale.notice_statuses() == ["closed", "needs_answer"]
   })
@@ -105,13 +105,9 @@ test "a yes that races a newer delay never approves it" {
   with_server(() => {
     sale = new_sale()
     _ = sale.slip_to("2027-05-01")
-    path = sale.accept_path(0)
+    notice = sale.notice(1)
     replies = simulate(only: [], () => tasks.map_index(2, i => {
-      if i == 0 {
-        sale.customer.post(path, "")
-      } else {
-        set_expected(sale.product_id, "2027-06-01")
-      }
+      if i == 0 { notice.accept() } else { set_expected(sale.product_id, "2027-06-01") }
     }))
 
     wait(2s)
@@ -126,11 +122,11 @@ test "a yes counts only from the line's own customer, and only in time" {
     sale = new_sale()
     _ = sale.slip_to("2027-05-01")
     for other in [staff(), add_person("bo").client] {
-      expect other.post(sale.accept_path(0), "").status() == 404
+      expect sale.notice(1).accept(by: other).status() == 404
     }
 
     begin_day("2027-03-11", after: 0s)
-    expect sale.accept(0).text_at("code") == "consent_ran_out"
+    expect sale.notice(1).accept().text_at("code") == "consent_ran_out"
   })
 }
 
@@ -154,7 +150,7 @@ test "once README.md's statement for a restore has run, a lost notice's id isn't
         is :saved
     }
 
-    expect scene.accepted_notices(sale.accept_order(2)) == [given_out[2]]
+    expect scene.accepted_notices(sale.notice(3).accept_order()) == [given_out[2]]
   })
 }
 
@@ -165,7 +161,7 @@ test "only staff mark a notice as sent, and marking it again changes nothing" {
     sale = new_train_sale()
     _ = sale.slip_to(date_of(60))
     for other in [sale.customer, add_person("bea", "buyer").client] {
-      expect other.put("{sale.notice_path(0)}/sent", "").status() == 403
+      expect sale.notice(1).mark(by: other).status() == 403
     }
 
     expect not sale.customer.get("/notices").contains("sent_on")
@@ -173,11 +169,11 @@ test "only staff mark a notice as sent, and marking it again changes nothing" {
 
     for day in [2, 3] {
       begin_day(date_of(day))
-      expect sale.mark(0).text_at("sent_on") == date_of(2)
+      expect sale.notice(1).mark().text_at("sent_on") == date_of(2)
     }
 
     _ = sale.cancel(1)
-    expect sale.mark(0).text_at("status") == "closed"
+    expect sale.notice(1).mark().text_at("status") == "closed"
     expect sale.customer.get("/notices").text_at("items.0.sent_on") == date_of(2)
   })
 }
@@ -190,7 +186,7 @@ test "an unsent notice can't be marked once it's accepted or closed, even if its
     sale = new_train_sale()
     _ = sale.slip_to(date_of(day))
     match ending {
-      :accepted => _ = sale.accept(0)
+      :accepted => _ = sale.notice(1).accept()
       :replaced => _ = set_expected(sale.product_id, date_of(61))
       :called_off => _ = set_expected(sale.product_id, date_of(5))
       :shipped => _ = send_units(sale.id, 1, units: 3, key: "a")
@@ -201,7 +197,7 @@ test "an unsent notice can't be marked once it's accepted or closed, even if its
       }
     }
 
-    refused = sale.mark(0)
+    refused = sale.notice(1).mark()
     expect refused.status() == 409 and refused.text_at("code") == "nothing_to_send"
     expect not sale.customer.get("/notices").contains("sent_on")
   })
@@ -212,8 +208,8 @@ test "staff who mark one notice at the same time both get it" {
   with_server(() => {
     sale = new_train_sale()
     _ = sale.slip_to(date_of(day))
-    path = "{sale.notice_path(0)}/sent"
-    replies = simulate(only: [], () => tasks.map_index(2, _ => staff().put(path, "")))
+    notice = sale.notice(1)
+    replies = simulate(only: [], () => tasks.map_index(2, _ => notice.mark()))
     expect replies[0].text_at("sent_on") == date_of(0) and replies[1].body == replies[0].body
   })
 }
@@ -230,14 +226,14 @@ test "a short first delay is pending until it's marked, and then silence accepts
     expect not sale.customer.get("/notices").contains("answer_by")
 
     begin_day(date_of(2))
-    expect sale.mark(0).text_at("status") == "accepted"
+    expect sale.notice(1).mark().text_at("status") == "accepted"
     expect accepted_date(sale.show(), 1) == (date_of(20), "silence")
     begin_day(date_of(3))
-    expect sale.mark(0).text_at("sent_on") == date_of(2)
+    expect sale.notice(1).mark().text_at("sent_on") == date_of(2)
 
     begin_day(date_of(20))
     _ = sale.slip_to(date_of(22))
-    expect sale.mark(1).text_at("answer_by") == date_of(22)
+    expect sale.notice(2).mark().text_at("answer_by") == date_of(22)
   })
 }
 
@@ -248,7 +244,7 @@ test "a line runs out if nobody marks its pending notice" {
     begin_day(date_of(6))
     wait(2s)
     expect sale.show().int_at("lines.0.refunded_cents") == 7500 and worklist("to-send").is_empty()
-    expect sale.mark(0).text_at("code") == "nothing_to_send"
+    expect sale.notice(1).mark().text_at("code") == "nothing_to_send"
   })
 }
 
@@ -257,8 +253,8 @@ test "a typo that's corrected before it's sent doesn't use up the silent delay" 
     sale = new_train_sale()
     for day in [370, 6] { _ = sale.slip_to(date_of(day)) }
     expect sale.notice_statuses() == ["closed", "pending"]
-    expect sale.mark(0).text_at("code") == "nothing_to_send"
-    expect sale.mark(1).status() == 200
+    expect sale.notice(1).mark().text_at("code") == "nothing_to_send"
+    expect sale.notice(2).mark().status() == 200
     expect accepted_date(sale.show(), 1) == (date_of(6), "silence")
   })
 }
@@ -271,9 +267,10 @@ test "silence or a yes to a gift's pending notice covers its accessory" {
     expect sale.tie(2, to: 1).text_at("lines.1.deadline") == date_of(5)
 
     if basis == "yes" {
-      expect sale.accept(0).status() == 200 and sale.mark(0).text_at("code") == "nothing_to_send"
+      expect sale.notice(1).accept().status() == 200
+        and sale.notice(1).mark().text_at("code") == "nothing_to_send"
     } else {
-      expect sale.mark(0).status() == 200
+      expect sale.notice(1).mark().status() == 200
     }
 
     expect accepted_date(sale.show(), 1) == (date_of(20), basis)
@@ -285,9 +282,9 @@ test "a mark that races a correction has silence accept just the notice that was
   with_server(() => {
     sale = new_train_sale()
     _ = sale.slip_to(date_of(20))
-    path = "{sale.notice_path(0)}/sent"
+    notice = sale.notice(1)
     replies = simulate(only: [], () => tasks.map_index(2, i => {
-      if i == 0 { staff().put(path, "") } else { set_expected(sale.product_id, date_of(25)) }
+      if i == 0 { notice.mark() } else { set_expected(sale.product_id, date_of(25)) }
     }))
 
     wait(2s)
@@ -311,7 +308,7 @@ fn new_question(track_on: Int? = none) -> Sale {
   expect sale.customer.get("/notices").text_at("items.0.answer_by") == date_of(5)
 
   begin_day(date_of(4))
-  expect sale.mark(0).text_at("answer_by") == date_of(11)
+  expect sale.notice(1).mark().text_at("answer_by") == date_of(11)
   sale
 }
 
@@ -341,7 +338,7 @@ test "a line is on hold from its accepted date until a yes or its deadline" {
 
     expect sale.on_day(11).text_at("lines.0.status") == "on_hold"
     if says_yes {
-      order = sale.accept(0)
+      order = sale.notice(1).accept()
       expect order.text_at("lines.0.status") == "open"
       expect accepted_date(order, 1) == (date_of(60), "yes")
       expect send_units(sale.id, 1, units: 1, key: "a").status() == 201
@@ -358,7 +355,7 @@ test "the time that a notice gave outlasts its correction" {
     _ = sale.slip_to(date_of(6))
     expect sale.notice_statuses() == ["closed", "needs_answer"]
     begin_day(date_of(4))
-    expect sale.mark(1).text_at("answer_by") == date_of(7)
+    expect sale.notice(2).mark().text_at("answer_by") == date_of(7)
   })
 }
 
@@ -387,9 +384,9 @@ test "however often a line on hold slips, it ends a week after its accepted date
     sale = new_question()
     begin_day(date_of(10))
     _ = sale.slip_to(date_of(90))
-    expect sale.accept(0).text_at("code") == "notice_replaced"
+    expect sale.notice(1).accept().text_at("code") == "notice_replaced"
     expect sale.customer.get("/notices").text_at("items.1.answer_by") == date_of(11)
-    expect sale.mark(1).text_at("answer_by") == date_of(12)
+    expect sale.notice(2).mark().text_at("answer_by") == date_of(12)
 
     expect sale.on_day(12).text_at("lines.0.status") == "on_hold"
     expect sale.send_slip(date_of(120)).text_at("lines.0.deadline") == date_of(12)
@@ -410,7 +407,7 @@ test "an accessory is on hold with its gift, and keeps that time if it's untied"
     expect send_units(sale.id, 2, units: 1, key: "a").text_at("code") == "on_hold"
     if says_yes {
       begin_day(date_of(9))
-      accepted = sale.accept(0)
+      accepted = sale.notice(1).accept()
       expect [1, 2].map(n => accepted_date(accepted, n).0) == [date_of(60), date_of(60)]
     } else {
       begin_day(date_of(8))

@@ -41,13 +41,13 @@ test "each late line gets the date in its own notice, and a second yes accepts n
     slip(1, to: 60)
     slip(2, to: 40)
     send_all()
-    order = sale.accept_order(1)
+    order = sale.notice(2).accept_order()
     expect accepted_notices(order) == [1, 2]
     expect has_dates(order, [(60, "yes"), (40, "yes"), (5, "promise")])
     expect order.body == sale.show().body.trim_suffix("}") + `,"accepted_notices":[1,2]}`
     expect worklist("needs-answer").is_empty() and worklist("to-send").is_empty()
 
-    expect accepted_notices(sale.accept_order(1)).is_empty()
+    expect accepted_notices(sale.notice(2).accept_order()).is_empty()
     expect sale.show().json_at("lines") == order.json_at("lines")
   })
 }
@@ -57,10 +57,10 @@ test "a pending notice only takes the yes that names it, which leaves nothing to
     sale = new_order([5, 5])
     slip(1, to: 20)
     slip(2, to: 60)
-    expect has_dates(sale.accept_order(1), [(5, "promise"), (60, "yes")])
+    expect has_dates(sale.notice(2).accept_order(), [(5, "promise"), (60, "yes")])
     expect sale.notice_statuses() == ["pending", "accepted"]
-    expect has_dates(sale.accept_order(0), [(20, "yes"), (60, "yes")])
-    expect sale.mark(0).text_at("code") == "nothing_to_send"
+    expect has_dates(sale.notice(1).accept_order(), [(20, "yes"), (60, "yes")])
+    expect sale.notice(1).mark().text_at("code") == "nothing_to_send"
   })
 }
 
@@ -70,7 +70,7 @@ test "a notice that silence has accepted still says yes for the other lines" {
     slip(1, to: 60)
     slip(2, to: 20)
     send_all()
-    order = sale.accept_order(1)
+    order = sale.notice(2).accept_order()
     expect accepted_notices(order) == [1] and has_dates(order, [(60, "yes"), (20, "silence")])
   })
 }
@@ -79,14 +79,14 @@ test "a line on hold takes the yes, and one that has run out stays refunded" {
   with_server(() => {
     sale = new_order([5, 5, 10])
     for product_id in 1..=3 { slip(product_id, to: 60) }
-    expect sale.mark(0).status() == 200
+    expect sale.notice(1).mark().status() == 200
     begin_day(date_of(6))
     wait(2s)
     expect sale.show().text_at("lines.0.status") == "on_hold"
     refunds = sale.customer.get("/refunds")
     expect refunds.int_at("items.size") == 1 and refunds.int_at("items.0.line_number") == 2
 
-    order = sale.accept_order(2)
+    order = sale.notice(3).accept_order()
     expect accepted_notices(order) == [1, 3]
     expect has_dates(order, [(60, "yes"), (5, "promise"), (60, "yes")])
     expect [0, 1, 2].map(at => order.text_at("lines.{at}.status")) == ["open", "canceled", "open"]
@@ -97,7 +97,7 @@ test "a line on hold takes the yes, and one that has run out stays refunded" {
 test "an accessory's own notice is accepted before its gift's, so it keeps that date if untied" {
   with_server(() => {
     sale = new_tied_order()
-    order = sale.accept_order(1)
+    order = sale.notice(2).accept_order()
     expect accepted_notices(order) == [1, 2] and has_dates(order, [(60, "yes"), (60, "tie")])
     expect sale.notice_statuses() == ["accepted", "accepted"]
     expect has_dates(sale.untie(2), [(60, "yes"), (50, "yes")])
@@ -111,7 +111,7 @@ test "a notice that's been replaced says yes for no line" {
     slip(2, to: 60)
     send_all()
     slip(2, to: 90)
-    refused = sale.accept_order(1)
+    refused = sale.notice(2).accept_order()
     expect refused.status() == 409 and refused.text_at("code") == "notice_replaced"
     expect has_dates(sale.show(), [(5, "promise"), (5, "promise")])
   })
@@ -125,15 +125,15 @@ test "a notice whose line is closed is refused as a yes to it alone is, and chan
     sale = new_order([10, 5])
     slip(1, to: 60)
     slip(2, to: 60)
-    expect sale.mark(0).status() == 200
+    expect sale.notice(1).mark().status() == 200
     match ending {
       :shipped => _ = scene.send_units(sale.id, 2, units: 3, key: "a")
       :canceled => _ = sale.cancel(2)
       :ran_out => begin_day(date_of(6), after: 0s)
     }
 
-    refused = sale.accept_order(1)
-    expect refused.status() == 409 and refused.body == sale.accept(1).body
+    refused = sale.notice(2).accept_order()
+    expect refused.status() == 409 and refused.body == sale.notice(2).accept().body
     expect has_dates(sale.show(), [(10, "promise"), (5, "promise")])
   })
 }
@@ -150,11 +150,11 @@ test "only the order's customer says yes for it, and their other orders are left
 
     (first_was, second_was) = (sale.show(), second.show())
     for other in [add_person("bo").client, add_person("bea", "buyer").client, staff()] {
-      expect other.post(sale.accept_order_path(1), "").status() == 404
+      expect sale.notice(2).accept_order(by: other).status() == 404
     }
 
     expect sale.show().body == first_was.body
-    expect accepted_notices(sale.accept_order(1)).size == 2
+    expect accepted_notices(sale.notice(2).accept_order()).size == 2
     expect second.show().body == second_was.body and second.notice_statuses() == ["needs_answer"]
   })
 }
@@ -166,8 +166,8 @@ test "a mistyped date that nobody sent isn't accepted along with another line's"
     sale = new_order([5, 5])
     slip(1, to: 3700)
     slip(2, to: 20)
-    expect sale.mark(1).status() == 200
-    order = sale.accept_order(1)
+    expect sale.notice(2).mark().status() == 200
+    order = sale.notice(2).accept_order()
     expect accepted_notices(order).is_empty()
     expect has_dates(order, [(5, "promise"), (20, "silence")])
     expect worklist("to-send") == [(sale.id, 1)]
@@ -178,13 +178,13 @@ test "an unsent notice is left out, and the same button accepts it once it's sen
   with_server(() => {
     sale = new_order([5, 5, 5])
     for at, day in [60, 50, 40] { slip(at + 1, to: day) }
-    expect sale.mark(0).status() == 200
-    first = sale.accept_order(2)
+    expect sale.notice(1).mark().status() == 200
+    first = sale.notice(3).accept_order()
     expect accepted_notices(first) == [1, 3]
     expect has_dates(first, [(60, "yes"), (5, "promise"), (40, "yes")])
 
-    expect sale.mark(1).status() == 200
-    second = sale.accept_order(2)
+    expect sale.notice(2).mark().status() == 200
+    second = sale.notice(3).accept_order()
     expect accepted_notices(second) == [2]
     expect has_dates(second, [(60, "yes"), (50, "yes"), (40, "yes")])
   })
@@ -193,7 +193,7 @@ test "an unsent notice is left out, and the same button accepts it once it's sen
 test "an accessory whose notice is unsent only follows its gift, and is asked again if untied" {
   with_server(() => {
     sale = new_tied_order(is_sent: false)
-    order = sale.accept_order(1)
+    order = sale.notice(2).accept_order()
     expect accepted_notices(order) == [2] and has_dates(order, [(60, "yes"), (60, "tie")])
 
     untied = sale.untie(2)
@@ -211,7 +211,7 @@ test "another line's newer delay is left for its own answer, even before its not
     sale = new_order([5, 5])
     if had_notice { slip(2, to: 40) }
     slip(1, to: 60)
-    at = if had_notice { 1 } else { 0 }
+    nth = if had_notice { 2 } else { 1 }
     send_all()
     expect set_expected(2, date_of(90)).status() == 200
     if is_issued {
@@ -219,11 +219,11 @@ test "another line's newer delay is left for its own answer, even before its not
       send_all()
     }
 
-    order = sale.accept_order(at)
-    expect accepted_notices(order) == [at + 1] and has_dates(order, [(60, "yes"), (5, "promise")])
+    order = sale.notice(nth).accept_order()
+    expect accepted_notices(order) == [nth] and has_dates(order, [(60, "yes"), (5, "promise")])
     expect order.text_at("lines.1.asked_through") == date_of(90)
-    expect accepted_notices(sale.accept_order(at)).is_empty()
-    expect accepted_notices(sale.accept_order(at + 1)) == [at + 2]
+    expect accepted_notices(sale.notice(nth).accept_order()).is_empty()
+    expect accepted_notices(sale.notice(nth + 1).accept_order()) == [nth + 1]
   })
 }
 
@@ -235,7 +235,7 @@ test "an accessory whose notice is too new only follows its gift" {
     slip(3, to: 90)
     send_all()
     for number in 2..=3 { expect sale.tie(number, to: 1).status() == 200 }
-    order = sale.accept_order(0)
+    order = sale.notice(1).accept_order()
     expect accepted_notices(order) == [1]
     expect has_dates(order, [(60, "yes"), (60, "tie"), (60, "tie")])
     expect sale.notice_statuses() == ["accepted", "closed", "needs_answer"]
@@ -249,7 +249,7 @@ test "a gift whose notice is too new takes no date from its accessory's" {
     slip(1, to: 40)
     send_all()
     expect sale.tie(2, to: 1).status() == 200
-    order = sale.accept_order(0)
+    order = sale.notice(1).accept_order()
     expect accepted_notices(order) == [1] and has_dates(order, [(5, "promise"), (50, "yes")])
   })
 }
@@ -257,7 +257,7 @@ test "a gift whose notice is too new takes no date from its accessory's" {
 // ## Notices that are issued together
 
 test "any notice of one slip says yes for all the lines that it made late, and for no later slip" {
-  at = each(0..3)
+  nth = each(1, 2, 3)
   with_server(() => {
     ann = add_person("ann")
     train = Item { product_id: new_product("train", date_of(5)), promised_on: date_of(5) }
@@ -267,8 +267,8 @@ test "any notice of one slip says yes for all the lines that it made late, and f
     slip(train.product_id, to: 60)
     slip(ball.product_id, to: 60)
     send_all()
-    expect accepted_notices(sale.accept_order(at)) == [1, 2, 3]
-    expect accepted_notices(sale.accept_order(3)) == [4, 5]
+    expect accepted_notices(sale.notice(nth).accept_order()) == [1, 2, 3]
+    expect accepted_notices(sale.notice(4).accept_order()) == [4, 5]
   })
 }
 
@@ -281,7 +281,7 @@ test "the first notice of an order that's entered late says yes for all its line
 
     sale = Sale { id: place(ann, items), customer: ann.client, product_id: 1 }
     send_all()
-    expect has_dates(sale.accept_order(0), [(60, "yes"), (50, "yes"), (40, "yes")])
+    expect has_dates(sale.notice(1).accept_order(), [(60, "yes"), (50, "yes"), (40, "yes")])
   })
 }
 
@@ -289,7 +289,7 @@ test "the first of the notices that a gift's last unit makes says yes for all of
   with_server(() => {
     sale = new_order([5, 5, 5])
     slip(1, to: 200)
-    expect sale.accept(0).status() == 200
+    expect sale.notice(1).accept().status() == 200
     for number in 2..=3 { expect sale.tie(number, to: 1).status() == 200 }
     slip(2, to: 50)
     slip(3, to: 60)
@@ -299,7 +299,7 @@ test "the first of the notices that a gift's last unit makes says yes for all of
     expect worklist("to-send") == [(sale.id, 2), (sale.id, 3)]
     send_all()
     expect sale.customer.get("/notices").int_at("items.1.line_number") == 2
-    order = sale.accept_order(1)
+    order = sale.notice(2).accept_order()
     expect accepted_notices(order) == [2, 3]
     expect has_dates(order, [(200, "yes"), (50, "yes"), (60, "yes")])
   })
@@ -310,8 +310,8 @@ test "the first of the notices that a gift's last unit makes says yes for all of
 test "of two yeses at the same time, just one lists the notices" {
   with_server(() => {
     sale = new_tied_order()
-    path = sale.accept_order_path(1)
-    replies = simulate(only: [], () => tasks.map_index(2, _ => sale.customer.post(path, "")))
+    notice = sale.notice(2)
+    replies = simulate(only: [], () => tasks.map_index(2, _ => notice.accept_order()))
     expect accepted_notices(replies[0]) + accepted_notices(replies[1]) == [1, 2]
   })
 }
@@ -323,11 +323,11 @@ test "a yes that races another line's newer delay never approves it" {
     slip(2, to: 50)
     slip(1, to: 60)
     send_all()
-    path = sale.accept_order_path(1)
+    notice = sale.notice(2)
     replies = simulate(only: [], () => tasks.map_index(2, i => {
       if i == 1 { return set_expected(2, date_of(90)) }
       wait(lag)
-      sale.customer.post(path, "")
+      notice.accept_order()
     }))
 
     wait(2s)
@@ -348,11 +348,11 @@ test "a yes that races a mark accepts that notice only if it was marked first" {
     sale = new_order([5, 5])
     slip(1, to: 60)
     slip(2, to: 50)
-    (mark, yes) = ("{sale.notice_path(0)}/sent", sale.accept_order_path(1))
+    (unsent, named) = (sale.notice(1), sale.notice(2))
     replies = simulate(only: [], () => tasks.map_index(2, i => {
-      if i == 1 { return staff().put(mark, "") }
+      if i == 1 { return unsent.mark() }
       wait(lag)
-      sale.customer.post(yes, "")
+      named.accept_order()
     }))
 
     // The mark would be refused if its notice had been accepted before it.
@@ -366,11 +366,11 @@ test "whatever fails, the yes is saved whole, and a retry with its key gets the 
   set_time_limit(5m)
   with_server(() => {
     sale = new_tied_order()
-    (path, ann) = (sale.accept_order_path(1), sale.customer.with_header("idempotency-key", "a"))
-    _ = simulate(() => ann.post(path, ""))
+    (notice, ann) = (sale.notice(2), sale.customer.with_header("idempotency-key", "a"))
+    _ = simulate(() => notice.accept_order(by: ann))
 
-    expect becomes_true(2m, () => ann.post(path, "").end is :status(200))
-    expect accepted_notices(ann.post(path, "")) == [1, 2]
+    expect becomes_true(2m, () => notice.accept_order(by: ann).end is :status(200))
+    expect accepted_notices(notice.accept_order(by: ann)) == [1, 2]
     expect has_dates(sale.show(), [(60, "yes"), (60, "tie")])
     expect has_dates(sale.untie(2), [(60, "yes"), (50, "yes")])
   })

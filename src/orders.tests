@@ -151,7 +151,7 @@ fn send(sale: Sale, write: Write) -> Reply {
     :new_product => staff().post("/products", `{"sku":"ball","expected_on":"2027-03-10"}`)
     :new_order => try_to_place(2, "another", [Item { product_id: sale.product_id }])
     :shipment => send_units(sale.id, 1, units: 1, key: "a")
-    :yes => sale.accept(0)
+    :yes => sale.notice(1).accept()
     :tie => sale.tie(2, to: 1)
     :cancel => sale.cancel(1)
   }

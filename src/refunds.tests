@@ -29,7 +29,8 @@ test "a cancel or a yes that has a body is refused, unless that's an empty objec
     before = sale.slip_to(date_of(60))
     cancel = "/orders/{sale.id}/lines/1/cancel"
     expect sale.customer.post(cancel, `{"units": 1}`).status() == 400
-    expect sale.customer.post(sale.accept_path(0), `{"accept": false}`).status() == 400
+    accept = "/notices/{sale.notice(1).id}/accept"
+    expect sale.customer.post(accept, `{"accept": false}`).status() == 400
     expect sale.show().body == before.body and before.text_at("lines.0.status") == "open"
     expect sale.customer.get("/refunds").int_at("items.size") == 0
 

@@ -63,8 +63,8 @@ test "an accessory that has run out with its gift is shown and refused as the gi
         refusals = [
           sale.cancel(n),
           send_units(sale.id, n, units: 1, key: "a"),
-          sale.accept(n - 1),
-          sale.accept_order(n - 1),
+          sale.notice(n).accept(),
+          sale.notice(n).accept_order(),
           sale.untie(n),
           sale.tie(n, to: 3),
           sale.tie(3, to: n),

@@ -127,7 +127,7 @@ pub fn Sale.slip_to(self, date: Str) -> Reply {
 // Like `slip_to`, and then staff mark the order's latest notice as sent.
 pub fn Sale.send_slip(self, date: Str) -> Reply {
   _ = @slip_to(date)
-  expect @mark(@notice_statuses().size - 1).status() == 200
+  expect @notice(@notice_statuses().size).mark().status() == 200
   @show()
 }
 
@@ -136,20 +136,25 @@ pub fn Sale.notice_statuses(self) -> List<Text> {
   List.filled_by(notices.int_at("items.size"), i => notices.text_at("items.{i}.status"))
 }
 
-// The order's notices are counted from 0, in the order that they were issued.
-pub fn Sale.notice_path(self, at: Int) -> Text {
-  "/notices/{@customer.get("/notices?order_id={@id}").int_at("items.{at}.id")}"
+pub data Notice { id: Int, customer: TestClient }
+
+// Returns the order's nth notice to be issued. Like its lines, they're counted from 1.
+pub fn Sale.notice(self, nth: Int) -> Notice {
+  id = @customer.get("/notices?order_id={@id}").int_at("items.{nth - 1}.id")
+  Notice { id, customer: @customer }
 }
 
-pub fn Sale.mark(self, at: Int) -> Reply { staff().put("{@notice_path(at)}/sent", "") }
+pub fn Notice.mark(self, by: TestClient? = none) -> Reply {
+  (by else staff()).put("/notices/{@id}/sent", "")
+}
 
-pub fn Sale.accept_path(self, at: Int) -> Text { "{@notice_path(at)}/accept" }
+pub fn Notice.accept(self, by: TestClient? = none) -> Reply {
+  (by else @customer).post("/notices/{@id}/accept", "")
+}
 
-pub fn Sale.accept(self, at: Int) -> Reply { @customer.post(@accept_path(at), "") }
-
-pub fn Sale.accept_order_path(self, at: Int) -> Text { "{@notice_path(at)}/accept-order" }
-
-pub fn Sale.accept_order(self, at: Int) -> Reply { @customer.post(@accept_order_path(at), "") }
+pub fn Notice.accept_order(self, by: TestClient? = none) -> Reply {
+  (by else @customer).post("/notices/{@id}/accept-order", "")
+}
 
 // Returns the ids of the notices that a yes for the whole order accepted.
 pub fn accepted_notices(reply: Reply) -> List<Int> {

@@ -16,7 +16,7 @@ test "an accessory waits for its gift, under the gift's yes, and then ships" {
     expect sale.tie(2, to: 1).text_at("code") == "gift_not_delayed"
     _ = sale.slip_to("2027-05-01")
     expect sale.tie(2, to: 1).int_at("lines.1.gift") == 1
-    expect sale.accept(0).text_at("lines.1.accepted_through") == "2027-05-01"
+    expect sale.notice(1).accept().text_at("lines.1.accepted_through") == "2027-05-01"
 
     begin_day("2027-05-01")
     expect send_units(sale.id, 2, units: 3, key: "a").text_at("code") == "waits_for_gift"
@@ -86,9 +86,9 @@ fn new_long_wait() -> Sale {
 
   sale = Sale { id: place(ann, items), customer: ann.client, product_id: gift }
   slip(gift, 200)
-  expect sale.accept(0).status() == 200
+  expect sale.notice(1).accept().status() == 200
   slip(other_gift, 20)
-  expect sale.mark(1).status() == 200
+  expect sale.notice(2).mark().status() == 200
   sale
 }
 
@@ -142,8 +142,8 @@ test "a notice that a tie closed stays closed, and untying asks again at once" {
     expect accepted(untied) == (date_of(10), "promise")
     expect untied.text_at("lines.1.asked_through") == date_of(50)
     expect accessory_notices(sale) == ["closed", "needs_answer"]
-    expect sale.accept(2).text_at("code") == "notice_replaced"
-    expect accepted(sale.accept(3)) == (date_of(50), "yes")
+    expect sale.notice(3).accept().text_at("code") == "notice_replaced"
+    expect accepted(sale.notice(4).accept()) == (date_of(50), "yes")
   })
 }
 
@@ -157,7 +157,7 @@ test "an accessory that's back on its promised date can have its one silent dela
     expect accessory_notices(sale).is_empty()
 
     expect accepted(sale.untie(accessory)) == (date_of(10), "promise")
-    expect accessory_notices(sale) == ["pending"] and sale.mark(2).status() == 200
+    expect accessory_notices(sale) == ["pending"] and sale.notice(3).mark().status() == 200
 
     for _ in 0..2 {
       expect accepted(sale.untie(accessory)) == (date_of(day), "silence")
@@ -173,7 +173,8 @@ test "a tie closes a pending notice, and untying issues another that silence can
     slip(accessory, 25)
     _ = sale.tie(accessory, to: gift)
     _ = sale.untie(accessory)
-    expect accessory_notices(sale) == ["closed", "pending"] and sale.mark(3).status() == 200
+    expect accessory_notices(sale) == ["closed", "pending"]
+      and sale.notice(4).mark().status() == 200
     expect accepted(sale.show()) == (date_of(25), "silence")
   })
 }
@@ -183,7 +184,7 @@ test "untying keeps a date that a yes accepted for the accessory itself" {
     sale = new_long_wait()
     _ = sale.tie(accessory, to: gift)
     slip(accessory, 250)
-    _ = sale.accept(2)
+    _ = sale.notice(3).accept()
     expect accepted(sale.untie(accessory)) == (date_of(250), "yes")
   })
 }
@@ -192,7 +193,7 @@ test "untying goes back to a yes from before the tie, and leaves an open questio
   with_server(() => {
     sale = new_long_wait()
     slip(accessory, 50)
-    _ = sale.accept(2)
+    _ = sale.notice(3).accept()
     _ = sale.tie(accessory, to: gift)
     slip(accessory, 250)
     expect accepted(sale.untie(accessory)) == (date_of(50), "yes")
@@ -219,10 +220,10 @@ test "an untie that races a slip and the gift's yes gives the date back, and ask
     sale = new_long_wait()
     _ = sale.tie(accessory, to: gift)
     slip(gift, 300)
-    path = sale.accept_path(2)
+    notice = sale.notice(3)
     replies = simulate(only: [], () => tasks.map_index(3, i => match i {
       0 => sale.untie(accessory)
-      1 => sale.customer.post(path, "")
+      1 => notice.accept()
       else => set_expected(accessory, date_of(150))
     }))
 
@@ -258,15 +259,15 @@ test "an accessory stops waiting when its gift's last unit ships, and is asked a
 test "each accessory is untied as its customer would untie it, unless it has a live, sent notice" {
   with_server(() => {
     sale = new_order([5, 5, 5, 5])
-    for at, day in [200, 50] {
-      slip(at + 1, day)
-      expect sale.accept(at).status() == 200
+    for (number, day) in [(1, 200), (2, 50)] {
+      slip(number, day)
+      expect sale.notice(number).accept().status() == 200
     }
 
     for number in 2..=4 { expect sale.tie(number, to: gift).status() == 200 }
     slip(3, 150)
     slip(4, 250)
-    expect sale.mark(2).text_at("answer_by") == date_of(200)
+    expect sale.notice(3).mark().text_at("answer_by") == date_of(200)
     held = sale.show().json_at("lines.3")
 
     begin_day(date_of(6))
@@ -284,9 +285,9 @@ test "an accessory that keeps its tie for a sent notice still has it once that n
   with_server(() => {
     sale = new_order([5, 5])
     slip(gift, to: 200)
-    expect sale.accept(0).status() == 200 and sale.tie(accessory, to: gift).status() == 200
+    expect sale.notice(1).accept().status() == 200 and sale.tie(accessory, to: gift).status() == 200
     slip(accessory, to: 250)
-    expect sale.mark(1).status() == 200
+    expect sale.notice(2).mark().status() == 200
     expect send_units(sale.id, gift, units: 3, key: "a").status() == 201
 
     slip(accessory, to: 150)
@@ -307,14 +308,14 @@ test "a live notice that's unsent doesn't keep the tie, even if an earlier one w
     sale = new_long_wait()
     _ = sale.tie(accessory, to: gift)
     slip(accessory, 250)
-    if was_one_sent { expect sale.mark(2).status() == 200 }
+    if was_one_sent { expect sale.notice(3).mark().status() == 200 }
     slip(accessory, 260)
 
     begin_day(date_of(6))
     order = send_units(sale.id, gift, units: 3, key: "a")
     expect accepted(order) == (date_of(13), "tie") and not is_tied(order, accessory)
     expect accessory_notices(sale) == ["closed", "needs_answer"]
-    expect sale.mark(3).text_at("answer_by") == date_of(13)
+    expect sale.notice(4).mark().text_at("answer_by") == date_of(13)
   })
 }
 
@@ -324,11 +325,11 @@ test "a mark that races the gift's last unit gives an answer_by that stands" {
     sale = new_long_wait()
     _ = sale.tie(accessory, to: gift)
     slip(accessory, 250)
-    path = "{sale.notice_path(2)}/sent"
+    notice = sale.notice(3)
     replies = simulate(only: [], () => tasks.map_index(2, i => {
       if i == 1 { return send_units(sale.id, gift, units: 3, key: "a") }
       wait(lag)
-      staff().put(path, "")
+      notice.mark()
     }))
 
     order = sale.show()

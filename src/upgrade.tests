@@ -155,8 +155,8 @@ test "an older notice counts as sent when it was issued, and gives no time" {
     expect sale.notice_statuses() == ["accepted", "needs_answer", "needs_answer"]
 
     begin_day(date_of(4))
-    expect sale.mark(1).body == notices.json_at("items.1")
-    expect sale.mark(1).text_at("answer_by") == date_of(5)
+    expect sale.notice(2).mark().body == notices.json_at("items.1")
+    expect sale.notice(2).mark().text_at("answer_by") == date_of(5)
     begin_day(date_of(6))
     scenarios.wait(2s)
     expect sale.show().int_at("lines.1.refunded_cents") == 7500
@@ -165,8 +165,8 @@ test "an older notice counts as sent when it was issued, and gives no time" {
 
 test "older notices count as issued one at a time, and before any new one" {
   with_old_notices(sale => {
-    expect accepted_notices(sale.accept_order(0)).is_empty()
+    expect accepted_notices(sale.notice(1).accept_order()).is_empty()
     _ = sale.slip_to(date_of(21))
-    expect accepted_notices(sale.accept_order(2)) == [2, 3]
+    expect accepted_notices(sale.notice(3).accept_order()) == [2, 3]
   })
 }

@@ -16,7 +16,7 @@ test "a line moves from list to list" {
     _ = bo.slip_to("2027-05-01")
     expect worklist("needs-answer") == [(ann.id, 1), (bo.id, 1)]
 
-    _ = ann.accept(0)
+    _ = ann.notice(1).accept()
     expect worklist("needs-answer") == [(bo.id, 1)]
     expect worklist("may-ship") == [(bo.id, 1), (ann.id, 1)]
     expect worklist("may-ship?product_id={ann.product_id}") == [(ann.id, 1)]
@@ -41,7 +41,7 @@ test "a notice is listed with all that staff need to send it, until it's marked"
     expect staff().get("/worklists/to-send").json_at("items")
       == "[{notice},{rest},\"deadline\":\"{date_of(5)}\"\}]"
 
-    _ = sale.mark(0)
+    _ = sale.notice(1).mark()
     expect worklist("to-send").is_empty()
   })
 }
@@ -121,7 +121,7 @@ test "an accessory shows its gift's deadline if that's earlier, and is listed by
     expect sale.show().text_at("lines.1.accepted_through") == date_of(20)
     expect worklist("needs-answer") == [(sale.id, 1), (sale.id, 2), (1, 1)]
 
-    expect sale.accept(0).text_at("lines.1.accepted_through") == date_of(60)
+    expect sale.notice(1).accept().text_at("lines.1.accepted_through") == date_of(60)
     expect shown_deadlines(sale) == List.filled(3, date_of(60))
     expect worklist("needs-answer") == [(1, 1), (sale.id, 2)]
   })
