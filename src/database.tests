@@ -3,6 +3,7 @@ import sql
 import server/scenarios
 import server/test_db
 import ./access { Lines }
+import ./days { day_0 }
 import ./scene {
   Outcome, Sale, new_gift_sale, send_units, set_expected, test_keys, with_server, write_directly,
 }
@@ -14,26 +15,25 @@ with Keys, keys.KeyChecks = test_keys()
 test "the database refuses a write that breaks a rule" {
   with_server(() => {
     sale = new_gift_sale()
-    _ = sale.slip_to("2027-05-01")
+    _ = sale.slip_to(61)
     _ = send_units(sale.id, 1, units: 1, key: "a")
     _ = sale.tie(2, to: 1)
     expect mark_directly(1) is :saved
 
-    expect ship_directly("2027-03-11") == :broke("ships_with_consent")
-    expect ship_directly("2027-03-10") is :saved
+    expect ship_directly(10) == :broke("ships_with_consent")
+    expect ship_directly(9) is :saved
     expect write_directly("update line set shipped = 1 where number = 2")
       == :broke("shipments_add_up")
-    expect write_directly("update line set accepted_through = '2027-04-01' where number = 1")
+    expect write_directly("update line set accepted_through = {day_0} + 31 where number = 1")
       == :broke("dates_match_consents")
-    expect accept_directly("2027-06-01", "yes") == :broke("consent_follows_latest_notice")
-    expect accept_directly("2027-05-01", "yes", notice: 2)
-      == :broke("consent_follows_latest_notice")
-    expect accept_directly("2027-05-01", "silence") == :broke("consent_follows_latest_notice")
-    expect accept_directly("2027-05-01", "yes") is :saved
+    expect accept_directly(92, "yes") == :broke("consent_follows_latest_notice")
+    expect accept_directly(61, "yes", notice: 2) == :broke("consent_follows_latest_notice")
+    expect accept_directly(61, "silence") == :broke("consent_follows_latest_notice")
+    expect accept_directly(61, "yes") is :saved
 
     expect write_directly("""
       insert into refund (order_id, line_number, units, cents, reason, due_on)
-      values (1, 2, 3, 1, 'shop_canceled', '2027-03-01')
+      values (1, 2, 3, 1, 'shop_canceled', {day_0})
       """)
       == :broke("refund_follows_cancel")
     expect cancel_directly(number: 1, units: 1, cents: 250) == :broke("accessory_goes_with_gift")
@@ -52,24 +52,21 @@ test "the database refuses a write that breaks a rule" {
 test "the database only takes a yes to a line's latest notice, while that's still asking" {
   with_server(() => {
     sale = new_gift_sale()
-    _ = sale.slip_to("2027-05-01")
-    _ = sale.slip_to("2027-06-01")
-    expect accept_directly("2027-05-01", "yes", notice: 1)
-      == :broke("consent_follows_latest_notice")
-    expect accept_directly("2027-06-01", "yes", notice: 1)
-      == :broke("consent_follows_latest_notice")
+    _ = sale.slip_to(61)
+    _ = sale.slip_to(92)
+    expect accept_directly(61, "yes", notice: 1) == :broke("consent_follows_latest_notice")
+    expect accept_directly(92, "yes", notice: 1) == :broke("consent_follows_latest_notice")
 
     // The first notice's date comes back.
-    _ = sale.slip_to("2027-05-01")
-    expect accept_directly("2027-05-01", "yes", notice: 1)
-      == :broke("consent_follows_latest_notice")
+    _ = sale.slip_to(61)
+    expect accept_directly(61, "yes", notice: 1) == :broke("consent_follows_latest_notice")
 
     // The delay is called off.
-    _ = sale.slip_to("2027-03-10")
-    expect accept_directly("2027-05-01", "yes", notice: 3) == :broke("accepted_notice_was_live")
+    _ = sale.slip_to(9)
+    expect accept_directly(61, "yes", notice: 3) == :broke("accepted_notice_was_live")
 
-    _ = sale.slip_to("2027-05-01")
-    expect accept_directly("2027-05-01", "yes", notice: 4) is :saved
+    _ = sale.slip_to(61)
+    expect accept_directly(61, "yes", notice: 4) is :saved
   })
 }
 
@@ -77,13 +74,13 @@ test "the database only takes silence for the first notice that was sent" {
   was_first_sent = each(false, true)
   with_server(() => {
     sale = new_gift_sale()
-    for date in ["2027-05-01", "2027-03-20"] { _ = sale.slip_to(date) }
+    for day in [61, 19] { _ = sale.slip_to(day) }
     refused = Outcome.broke("silence_follows_first_sending")
-    expect accept_directly("2027-03-20", "silence", notice: 2) == refused
+    expect accept_directly(19, "silence", notice: 2) == refused
 
     expect mark_directly(2) is :saved
     if was_first_sent { expect mark_directly(1) is :saved }
-    expect accept_directly("2027-03-20", "silence", notice: 2)
+    expect accept_directly(19, "silence", notice: 2)
       == if was_first_sent { refused } else { :saved }
   })
 }
@@ -91,34 +88,34 @@ test "the database only takes silence for the first notice that was sent" {
 test "the database only takes a tie's consent for the date that's accepted for its gift" {
   with_server(() => {
     sale = new_gift_sale()
-    _ = sale.send_slip("2027-03-20")
-    _ = sale.slip_to("2027-05-01")
-    expect tie_directly("2027-03-20", gift: none) == :broke("tie_follows_gift")
-    for date in ["2027-03-19", "2027-03-21", "2027-05-01"] {
-      expect tie_directly(date, gift: 1) == :broke("tie_follows_gift")
+    _ = sale.send_slip(19)
+    _ = sale.slip_to(61)
+    expect tie_directly(19, gift: none) == :broke("tie_follows_gift")
+    for day in [18, 20, 61] {
+      expect tie_directly(day, gift: 1) == :broke("tie_follows_gift")
     }
 
     // Two lines can't vouch for each other.
-    _ = set_expected(sale.product_id + 1, "2027-05-01")
+    _ = set_expected(sale.product_id + 1, 61)
     scenarios.wait(2s)
     expect write_directly("""
-      with moved as (update line set gift = 3 - number, accepted_through = '2027-04-01')
+      with moved as (update line set gift = 3 - number, accepted_through = {day_0} + 31)
       insert into consent (order_id, line_number, accepted_through, accepted_by)
-      values (1, 1, '2027-04-01', 'tie'), (1, 2, '2027-04-01', 'tie')
+      values (1, 1, {day_0} + 31, 'tie'), (1, 2, {day_0} + 31, 'tie')
       """)
       == :broke("tie_follows_gift")
-    expect tie_directly("2027-03-20", gift: 1) is :saved
+    expect tie_directly(19, gift: 1) is :saved
   })
 }
 
 test "the database keeps what was promised, accepted and shipped" {
   with_server(() => {
     sale = new_gift_sale()
-    _ = sale.send_slip("2027-03-20")
+    _ = sale.send_slip(19)
     _ = send_units(sale.id, 1, units: 1, key: "a")
 
     terms: List<sql.Fragment<Lines>> = [
-      "promised_on = '2027-03-15'",
+      "promised_on = {day_0} + 14",
       "quantity = 2",
       "unit_cents = 1",
       "product_id = 2",
@@ -129,7 +126,7 @@ test "the database keeps what was promised, accepted and shipped" {
     }
 
     expect write_directly("""
-      update line set promised_on = '2027-06-01', accepted_through = '2027-06-01' where number = 2
+      update line set promised_on = {day_0} + 92, accepted_through = {day_0} + 92 where number = 2
       """)
       == :broke("line_keeps_sale")
     expect write_directly("""
@@ -142,13 +139,13 @@ test "the database keeps what was promised, accepted and shipped" {
       """)
       == :broke("line_keeps_sale")
     expect write_directly("""
-      with moved as (update line set accepted_through = '2027-06-01' where number = 1)
-      update consent set accepted_through = '2027-06-01'
+      with moved as (update line set accepted_through = {day_0} + 92 where number = 1)
+      update consent set accepted_through = {day_0} + 92
       """)
       == :broke("consent_is_final")
-    _ = sale.slip_to("2027-05-01")
+    _ = sale.slip_to(61)
     for number in [1, 2] {
-      expect write_directly("update notice set expected_on = '2027-06-01' where number = {number}")
+      expect write_directly("update notice set expected_on = {day_0} + 92 where number = {number}")
         == :broke("notice_is_only_marked")
     }
 
@@ -156,7 +153,7 @@ test "the database keeps what was promised, accepted and shipped" {
       == :broke("notice_is_only_marked")
     expect write_directly("update notice set issued_with = 1 where number = 2")
       == :broke("notice_keeps_its_batch")
-    expect write_directly("update shipment set shipped_on = '2027-06-01'")
+    expect write_directly("update shipment set shipped_on = {day_0} + 92")
       == :broke("shipment_is_final")
   })
 }
@@ -164,24 +161,24 @@ test "the database keeps what was promised, accepted and shipped" {
 test "the database only lets untying move a date back, and not past a shipment" {
   with_server(() => {
     sale = new_gift_sale()
-    _ = sale.send_slip("2027-04-01")
+    _ = sale.send_slip(31)
     _ = sale.tie(2, to: 1)
-    expect untie_directly("2027-03-25", gift: 1) == :broke("only_untying_moves_date_back")
-    expect untie_directly("2027-03-25", own: "2027-03-20") == :broke("dates_match_consents")
-    expect untie_directly("2027-04-02") == :broke("untying_only_shortens")
+    expect untie_directly(24, gift: 1) == :broke("only_untying_moves_date_back")
+    expect untie_directly(24, own: 19) == :broke("dates_match_consents")
+    expect untie_directly(32) == :broke("untying_only_shortens")
     expect write_directly(
-      "update line set gift = null, accepted_through = '2027-03-25' where number = 2"
+      "update line set gift = null, accepted_through = {day_0} + 24 where number = 2"
     ) == :broke("dates_match_consents")
 
-    scene.begin_day("2027-03-20")
+    scene.begin_day(19)
     for number in [1, 2] { _ = send_units(sale.id, number, units: 1, key: "{number}") }
-    expect untie_directly("2027-03-19") == :broke("only_untying_moves_date_back")
-    expect untie_directly("2027-03-20") is :saved
+    expect untie_directly(18) == :broke("only_untying_moves_date_back")
+    expect untie_directly(19) is :saved
 
     // The tie's consent is kept, but it no longer counts.
     expect test_db.rows("select accepted_by from consent where line_number = 2 order by id")
       == [[some("tie")], [some("untie")]]
-    expect write_directly("update line set accepted_through = '2027-04-01' where number = 2")
+    expect write_directly("update line set accepted_through = {day_0} + 31 where number = 2")
       == :broke("dates_match_consents")
   })
 }
@@ -189,8 +186,8 @@ test "the database only lets untying move a date back, and not past a shipment" 
 test "the database doesn't let untying take away a date that was accepted for the line itself" {
   with_server(() => {
     sale = new_gift_sale()
-    _ = Sale { ..copy sale, product_id: sale.product_id + 1 }.send_slip("2027-03-20")
-    _ = sale.send_slip("2027-04-01")
+    _ = Sale { ..copy sale, product_id: sale.product_id + 1 }.send_slip(19)
+    _ = sale.send_slip(31)
     _ = sale.tie(2, to: 1)
     expect write_directly("""
       with gone as (delete from consent where line_number = 2)
@@ -205,17 +202,17 @@ test "the database doesn't let untying take away a date that was accepted for th
 test "the database keeps an accessory's deadline in step with its gift" {
   with_server(() => {
     sale = new_gift_sale()
-    _ = sale.slip_to("2027-05-01")
+    _ = sale.slip_to(61)
     _ = sale.tie(2, to: 1)
     changes: List<sql.Statement> = [
       "update line set gift_deadline = null where number = 2",
-      "update line set gift_deadline = '2027-03-11' where number = 2",
+      "update line set gift_deadline = {day_0} + 10 where number = 2",
       "update line set gift = null where number = 2",
-      "update line set held_through = '2027-03-12' where number = 1",
+      "update line set held_through = {day_0} + 11 where number = 1",
       """
         with counted as (update line set shipped = 3, asked_through = null where number = 1)
         insert into shipment (order_id, line_number, units, shipped_on)
-        values (1, 1, 3, '2027-03-01')
+        values (1, 1, 3, {day_0})
         """,
     ]
     for change in changes {
@@ -235,51 +232,51 @@ test "the database keeps a time to answer from being shortened, or from lasting 
   })
 }
 
-fn untie_directly(date: Str, gift: Int? = none, own: Str = "2027-03-15") -> Outcome {
+fn untie_directly(day: Int, gift: Int? = none, own: Int = 14) -> Outcome {
   write_directly("""
     with moved as (
-      update line set accepted_through = {date}::text::date, gift = {gift},
-        own_through = {own}::text::date,
+      update line set accepted_through = {day_0} + {day}::int, gift = {gift},
+        own_through = {day_0} + {own}::int,
         gift_deadline = (select accepted_through from line where number = {gift})
       where number = 2)
     insert into consent (order_id, line_number, accepted_through, accepted_by)
-    values (1, 2, {date}::text::date, 'untie')
+    values (1, 2, {day_0} + {day}::int, 'untie')
     """)
 }
 
 fn mark_directly(notice: Int) -> Outcome {
-  write_directly("update notice set sent_on = '2027-03-01' where number = {notice}")
+  write_directly("update notice set sent_on = {day_0} where number = {notice}")
 }
 
-fn ship_directly(date: Str) -> Outcome {
+fn ship_directly(day: Int) -> Outcome {
   write_directly("""
     with counted as (update line set shipped = shipped + 1 where number = 1)
     insert into shipment (order_id, line_number, units, shipped_on)
-    values (1, 1, 1, {date}::text::date)
+    values (1, 1, 1, {day_0} + {day}::int)
     """)
 }
 
-fn accept_directly(date: Str, basis: Str, notice: Int = 1) -> Outcome {
+fn accept_directly(day: Int, basis: Str, notice: Int = 1) -> Outcome {
   write_directly("""
     with moved as (
-      update line set accepted_through = {date}::text::date, accepted_by = {basis},
+      update line set accepted_through = {day_0} + {day}::int, accepted_by = {basis},
         asked_through = null, pending_through = null
       where number = 1),
-    followed as (update line set gift_deadline = {date}::text::date where gift = 1)
+    followed as (update line set gift_deadline = {day_0} + {day}::int where gift = 1)
     insert into consent (order_id, line_number, accepted_through, accepted_by, notice_number)
-    values (1, 1, {date}::text::date, {basis}, {notice})
+    values (1, 1, {day_0} + {day}::int, {basis}, {notice})
     """)
 }
 
-fn tie_directly(date: Str, gift: Int?) -> Outcome {
+fn tie_directly(day: Int, gift: Int?) -> Outcome {
   write_directly("""
     with moved as (
-      update line set accepted_through = {date}::text::date, accepted_by = 'tie', gift = {gift},
+      update line set accepted_through = {day_0} + {day}::int, accepted_by = 'tie', gift = {gift},
         own_through = promised_on, own_by = 'promise',
         gift_deadline = (select accepted_through from line where number = {gift})
       where number = 2)
     insert into consent (order_id, line_number, accepted_through, accepted_by)
-    values (1, 2, {date}::text::date, 'tie')
+    values (1, 2, {day_0} + {day}::int, 'tie')
     """)
 }
 
@@ -288,6 +285,6 @@ fn cancel_directly(number: Int, units: Int, cents: Int) -> Outcome {
     with canceled as (
       update line set canceled_for = 'shop_canceled', gift_deadline = null where number = {number})
     insert into refund (order_id, line_number, units, cents, reason, due_on)
-    values (1, {number}, {units}, {cents}, 'shop_canceled', '2027-03-01')
+    values (1, {number}, {units}, {cents}, 'shop_canceled', {day_0})
     """)
 }

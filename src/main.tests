@@ -6,9 +6,9 @@ import server/request_search
 import server/scenarios { Reply, TestClient, anonymous, becomes_true, wait }
 import server/test_db
 import server/two_worlds
+import ./days { date_of }
 import ./model {
   Model, ShownItem, ShownLine, ShownNotice, ShownRefund, ShownToSend, Shopper, Action, Step,
-  date_of,
 }
 import ./scene {
   Item, Person, Sale, add_person, begin_day, new_gift_sale, new_product, new_sale, place, staff,
@@ -56,8 +56,8 @@ fn send_action(customer: Person, id: Int, at: Int, action: Action, key: Str) -> 
 fn send_step(people: [Person], plain: Model, step: Step, key: Str) -> Bool {
   match step {
     :expect_in(product, days) =>
-      expect set_expected(product + 1, date_of(plain.today + days)).status() == 200
-    :pass(days) => begin_day(date_of(plain.today + days))
+      expect set_expected(product + 1, plain.today + days).status() == 200
+    :pass(days) => begin_day(plain.today + days)
     :order(shopper) => {
       var items = List<Item>()
       for at, (product, days) in model.basket(shopper) {
@@ -65,7 +65,7 @@ fn send_step(people: [Person], plain: Model, step: Step, key: Str) -> Bool {
           product_id: product + 1,
           quantity: model.quantity,
           unit_cents: model.price_of(plain.orders.size, at),
-          promised_on: date_of(plain.today + days),
+          promised_on: plain.today + days,
         })
       }
 
@@ -143,7 +143,7 @@ fn compare_filters(plain: Model) {
 fn play(steps: List<Step>) {
   with_server(settings: ["SHORT_DELAY_DAYS={model.short_delay}"], () => {
     people = Shopper.all.map(shopper => add_person(shopper.name))
-    for product in 0..model.product_count { _ = new_product("product {product}", date_of(0)) }
+    for product in 0..model.product_count { _ = new_product("product {product}", 0) }
 
     var plain = model.new_model()
     for i, step in Shopper.all.map(shopper => Step.order(shopper)) + steps {
@@ -323,14 +323,14 @@ test "whatever fails, a delay gets one notice, and a cancel one refund for each 
   set_time_limit(5m)
   with_server(() => {
     sale = new_gift_sale()
-    _ = sale.send_slip("2027-03-20")
+    _ = sale.send_slip(19)
     _ = sale.tie(2, to: 1)
     simulate(() => {
-      _ = set_expected(sale.product_id, "2027-05-01")
+      _ = set_expected(sale.product_id, 61)
       wait(1s)
     })
 
-    _ = sale.slip_to("2027-05-01")
+    _ = sale.slip_to(61)
     expect becomes_true(2m, () => sale.notice_statuses() == ["accepted", "needs_answer"])
 
     _ = simulate(() => sale.cancel(1))
@@ -345,7 +345,7 @@ test "whatever fails, a notice is marked along with the silence or the time that
   (day, deadline) = each((20, 20), (60, 7))
   with_server(() => {
     sale = scene.new_train_sale()
-    _ = sale.slip_to(date_of(day))
+    _ = sale.slip_to(day)
     notice = sale.notice(1)
     _ = simulate(() => notice.mark())
 
@@ -359,7 +359,7 @@ test "whatever fails at midnight, a line that runs out gets one refund" {
   set_time_limit(5m)
   with_server(() => {
     sale = new_sale()
-    begin_day("2027-03-10", after: 24h - 1s)
+    begin_day(9, after: 24h - 1s)
     simulate(() => wait(2s))
     expect becomes_true(2m, () => for_line(sale.customer.get("/refunds"), 0, "cents") == [750])
   })
@@ -370,11 +370,11 @@ test "whatever fails at midnight, a line that runs out gets one refund" {
 // One order is left waiting for an answer, and the other has a refund.
 fn set_up_customer(name: Str) -> Customer {
   sale = new_gift_sale(name)
-  _ = sale.slip_to("2027-05-01")
+  _ = sale.slip_to(61)
   _ = sale.tie(2, to: 1)
   _ = sale.notice(1).accept()
   _ = sale.notice(1).accept_order()
-  _ = sale.slip_to("2027-06-01")
+  _ = sale.slip_to(92)
 
   customer_id = sale.show().int_at("customer_id")
   items: List<Item> = [Item { product_id: sale.product_id }, Item { product_id: sale.product_id }]
@@ -408,7 +408,7 @@ test "no other customer or buyer can tell that Ann has an order" {
     body => with_server(body),
     worlds => {
       (ann, bo, buyer) = (add_person("ann"), new_gift_sale("bo"), add_person("bea", "buyer").client)
-      _ = bo.slip_to("2027-05-01")
+      _ = bo.slip_to(61)
       train = Item { product_id: bo.product_id }
       order = worlds.secretly(
         owner: ann.client,
@@ -452,7 +452,7 @@ test "no write is done with a body that it doesn't understand" {
     each(`{"dry_run":true}`, `{"dry_run":null}`, "[]", "null", "false", "no=1", "\{", "\{}1", " ")
   with_server(() => {
     sale = new_gift_sale()
-    _ = sale.slip_to("2027-05-01")
+    _ = sale.slip_to(61)
     _ = sale.tie(2, to: 1)
     lists = ["/orders/1", "/notices", "/refunds"]
     before = lists.map(path => sale.customer.get(path).body)
@@ -476,7 +476,7 @@ test "each write that takes no body is done with an empty object, however that's
   body = each("\{}", " \{ }\n")
   with_server(() => {
     sale = new_gift_sale()
-    _ = sale.slip_to("2027-05-01")
+    _ = sale.slip_to(61)
     expect staff().put("/notices/1/sent", body).status() == 200
     for path in ["/notices/1/accept", "/notices/1/accept-order", "/orders/1/lines/1/cancel"] {
       expect sale.customer.post(path, body).status() == 200

@@ -1,8 +1,8 @@
 // A plain model of the shop, written from SPEC.md and NOTES.md. It shares no code with the server.
-// Days are counted from March 1, and products, orders and lines are numbered from 0.
+// Its products, orders and lines are numbered from 0, and its days are those of days.tests.
 import format
 import json { Json }
-import time { Date }
+import ./days { date_of }
 
 pub const short_delay = 3
 pub const quantity = 2
@@ -19,10 +19,6 @@ pub fn basket(shopper: Shopper) -> List<(Int, Int)> {
 }
 
 pub fn price_of(order: Int, at: Int) -> Int { 100 + 10 * order + at }
-
-pub fn date_of(day: Int) -> Text {
-  "{Date { year: 2027, month: 3, day: 1 }.plus_days(day) else panic("that's within the calendar")}"
-}
 
 pub type OrderIndex = Int where 0 <= it <= 2
 pub type LineIndex = Int where 0 <= it <= 2

@@ -2,7 +2,7 @@ import json
 import keys
 import tasks
 import server/scenarios { wait }
-import ./model { date_of }
+import ./days { date_of }
 import ./scene {
   Item, Sale, accepted_date, add_person, begin_day, new_product, new_sale, new_train_sale, place,
   send_units, set_expected, staff, test_keys, with_server, worklist,
@@ -14,14 +14,14 @@ with Keys, keys.KeyChecks = test_keys()
 test "silence accepts a short first delay, and a second one runs out without a yes" {
   with_server(() => {
     sale = new_sale()
-    expect sale.send_slip("2027-04-09").text_at("lines.0.accepted_by") == "silence"
-    expect sale.slip_to("2027-04-10").text_at("lines.0.asked_through") == "2027-04-10"
+    expect sale.send_slip(39).text_at("lines.0.accepted_by") == "silence"
+    expect sale.slip_to(40).text_at("lines.0.asked_through") == date_of(40)
     expect sale.notice_statuses() == ["accepted", "needs_answer"]
-    expect sale.customer.get("/notices").text_at("items.1.answer_by") == "2027-04-09"
+    expect sale.customer.get("/notices").text_at("items.1.answer_by") == date_of(39)
 
-    begin_day("2027-04-09")
+    begin_day(39)
     expect send_units(sale.id, 1, units: 1, key: "a").status() == 201
-    begin_day("2027-04-10")
+    begin_day(40)
     expect send_units(sale.id, 1, units: 1, key: "b").text_at("code") == "consent_ran_out"
     wait(2s)
     expect sale.notice_statuses() == ["accepted", "closed"]
@@ -32,20 +32,20 @@ test "silence accepts a short first delay, and a second one runs out without a y
 test "the shop says how long a short delay is" {
   with_server(settings: ["SHORT_DELAY_DAYS=7"], () => {
     (ann, bo) = (new_sale("ann"), new_sale("bo"))
-    expect ann.send_slip("2027-03-17").text_at("lines.0.accepted_through") == "2027-03-17"
-    expect bo.send_slip("2027-03-18").text_at("lines.0.accepted_through") == "2027-03-10"
+    expect ann.send_slip(16).text_at("lines.0.accepted_through") == date_of(16)
+    expect bo.send_slip(17).text_at("lines.0.accepted_through") == date_of(9)
   })
 }
 
 test "only the open lines that a date would make late get a notice, and only one" {
   with_server(() => {
-    (ann, train) = (add_person("ann"), Item { product_id: new_product("train", "2027-03-10") })
-    ball = Item { product_id: new_product("ball", "2027-03-10") }
-    id = place(ann, [train, ball, Item { ..train, promised_on: "2027-05-01" }, train])
+    (ann, train) = (add_person("ann"), Item { product_id: new_product("train", 9) })
+    ball = Item { product_id: new_product("ball", 9) }
+    id = place(ann, [train, ball, Item { ..train, promised_on: 61 }, train])
     _ = send_units(id, 1, units: 3, key: "a")
 
     for _ in 0..2 {
-      _ = set_expected(train.product_id, "2027-05-01")
+      _ = set_expected(train.product_id, 61)
       wait(2s)
       issued = ann.client.get("/notices?order_id={id}")
       expect issued.int_at("items.size") == 1 and issued.int_at("items.0.line_number") == 4
@@ -55,13 +55,13 @@ test "only the open lines that a date would make late get a notice, and only one
 
 test "an order that's entered while its product slips gets its notice" {
   with_server(() => {
-    (ann, product_id) = (add_person("ann"), new_product("train", "2027-03-10"))
+    (ann, product_id) = (add_person("ann"), new_product("train", 9))
     simulate(only: [], () => {
       _ = tasks.map_index(2, i => {
         if i == 0 {
           _ = place(ann, [Item { product_id }])
         } else {
-          _ = set_expected(product_id, "2027-05-01")
+          _ = set_expected(product_id, 61)
         }
       })
     })
@@ -74,16 +74,16 @@ test "an order that's entered while its product slips gets its notice" {
 test "a yes lets a line ship until the notice's date, and no longer" {
   with_server(() => {
     sale = new_sale()
-    _ = sale.slip_to("2027-05-01")
+    _ = sale.slip_to(61)
     for _ in 0..2 {
       expect sale.notice(1).accept().text_at("lines.0.accepted_by") == "yes"
     }
 
     expect sale.notice_statuses() == ["accepted"]
 
-    begin_day("2027-05-01")
+    begin_day(61)
     expect send_units(sale.id, 1, units: 1, key: "a").status() == 201
-    begin_day("2027-05-02")
+    begin_day(62)
     expect send_units(sale.id, 1, units: 1, key: "b").text_at("code") == "consent_ran_out"
   })
 }
@@ -91,12 +91,12 @@ test "a yes lets a line ship until the notice's date, and no longer" {
 test "a yes to an old notice is refused, even before the newer one has been issued" {
   with_server(() => {
     sale = new_sale()
-    _ = sale.slip_to("2027-05-01")
-    _ = set_expected(sale.product_id, "2027-06-01")
+    _ = sale.slip_to(61)
+    _ = set_expected(sale.product_id, 92)
     expect sale.notice(1).accept().text_at("code") == "notice_replaced"
     wait(2s)
     expect sale.notice(1).accept().text_at("code") == "notice_replaced"
-    expect sale.show().text_at("lines.0.accepted_through") == "2027-03-10"
+    expect sale.show().text_at("lines.0.accepted_through") == date_of(9)
     expect sale.notice_statuses() == ["closed", "needs_answer"]
   })
 }
@@ -104,28 +104,28 @@ test "a yes to an old notice is refused, even before the newer one has been issu
 test "a yes that races a newer delay never approves it" {
   with_server(() => {
     sale = new_sale()
-    _ = sale.slip_to("2027-05-01")
+    _ = sale.slip_to(61)
     notice = sale.notice(1)
     replies = simulate(only: [], () => tasks.map_index(2, i => {
-      if i == 0 { notice.accept() } else { set_expected(sale.product_id, "2027-06-01") }
+      if i == 0 { notice.accept() } else { set_expected(sale.product_id, 92) }
     }))
 
     wait(2s)
-    accepted = if replies[0].status() == 200 { "2027-05-01" } else { "2027-03-10" }
+    accepted = if replies[0].status() == 200 { date_of(61) } else { date_of(9) }
     expect sale.show().text_at("lines.0.accepted_through") == accepted
-    expect sale.show().text_at("lines.0.asked_through") == "2027-06-01"
+    expect sale.show().text_at("lines.0.asked_through") == date_of(92)
   })
 }
 
 test "a yes counts only from the line's own customer, and only in time" {
   with_server(() => {
     sale = new_sale()
-    _ = sale.slip_to("2027-05-01")
+    _ = sale.slip_to(61)
     for other in [staff(), add_person("bo").client] {
       expect sale.notice(1).accept(by: other).status() == 404
     }
 
-    begin_day("2027-03-11", after: 0s)
+    begin_day(10, after: 0s)
     expect sale.notice(1).accept().text_at("code") == "consent_ran_out"
   })
 }
@@ -135,7 +135,7 @@ test "once README.md's statement for a restore has run, a lost notice's id isn't
     sale = new_train_sale()
     var given_out = List<Int>()
     for day in [40, 200, 300] {
-      _ = sale.slip_to(date_of(day))
+      _ = sale.slip_to(day)
       id = staff().get("/worklists/to-send").int_at("items.0.id")
       expect given_out.all(earlier => earlier < id)
       given_out.push(id)
@@ -159,7 +159,7 @@ test "once README.md's statement for a restore has run, a lost notice's id isn't
 test "only staff mark a notice as sent, and marking it again changes nothing" {
   with_server(() => {
     sale = new_train_sale()
-    _ = sale.slip_to(date_of(60))
+    _ = sale.slip_to(60)
     for other in [sale.customer, add_person("bea", "buyer").client] {
       expect sale.notice(1).mark(by: other).status() == 403
     }
@@ -168,7 +168,7 @@ test "only staff mark a notice as sent, and marking it again changes nothing" {
     expect staff().put("/notices/2/sent", "").status() == 404
 
     for day in [2, 3] {
-      begin_day(date_of(day))
+      begin_day(day)
       expect sale.notice(1).mark().text_at("sent_on") == date_of(2)
     }
 
@@ -184,16 +184,16 @@ test "an unsent notice can't be marked once it's accepted or closed, even if its
   (ending, day) = (each(Ending.all), each(20, 60))
   with_server(() => {
     sale = new_train_sale()
-    _ = sale.slip_to(date_of(day))
+    _ = sale.slip_to(day)
     match ending {
       :accepted => _ = sale.notice(1).accept()
-      :replaced => _ = set_expected(sale.product_id, date_of(61))
-      :called_off => _ = set_expected(sale.product_id, date_of(5))
+      :replaced => _ = set_expected(sale.product_id, 61)
+      :called_off => _ = set_expected(sale.product_id, 5)
       :shipped => _ = send_units(sale.id, 1, units: 3, key: "a")
       :canceled => _ = sale.cancel(1)
       :ran_out => {
         expect scene.write_directly("update orders set review_at = null") is :saved
-        begin_day(date_of(6))
+        begin_day(6)
       }
     }
 
@@ -207,7 +207,7 @@ test "staff who mark one notice at the same time both get it" {
   day = each(20, 60)
   with_server(() => {
     sale = new_train_sale()
-    _ = sale.slip_to(date_of(day))
+    _ = sale.slip_to(day)
     notice = sale.notice(1)
     replies = simulate(only: [], () => tasks.map_index(2, _ => notice.mark()))
     expect replies[0].text_at("sent_on") == date_of(0) and replies[1].body == replies[0].body
@@ -219,20 +219,20 @@ test "staff who mark one notice at the same time both get it" {
 test "a short first delay is pending until it's marked, and then silence accepts it" {
   with_server(() => {
     sale = new_train_sale()
-    order = sale.slip_to(date_of(20))
+    order = sale.slip_to(20)
     expect accepted_date(order, 1) == (date_of(5), "promise")
       and not order.contains("asked_through")
     expect sale.notice_statuses() == ["pending"] and worklist("needs-answer").is_empty()
     expect not sale.customer.get("/notices").contains("answer_by")
 
-    begin_day(date_of(2))
+    begin_day(2)
     expect sale.notice(1).mark().text_at("status") == "accepted"
     expect accepted_date(sale.show(), 1) == (date_of(20), "silence")
-    begin_day(date_of(3))
+    begin_day(3)
     expect sale.notice(1).mark().text_at("sent_on") == date_of(2)
 
-    begin_day(date_of(20))
-    _ = sale.slip_to(date_of(22))
+    begin_day(20)
+    _ = sale.slip_to(22)
     expect sale.notice(2).mark().text_at("answer_by") == date_of(22)
   })
 }
@@ -240,8 +240,8 @@ test "a short first delay is pending until it's marked, and then silence accepts
 test "a line runs out if nobody marks its pending notice" {
   with_server(() => {
     sale = new_train_sale()
-    _ = sale.slip_to(date_of(20))
-    begin_day(date_of(6))
+    _ = sale.slip_to(20)
+    begin_day(6)
     wait(2s)
     expect sale.show().int_at("lines.0.refunded_cents") == 7500 and worklist("to-send").is_empty()
     expect sale.notice(1).mark().text_at("code") == "nothing_to_send"
@@ -251,7 +251,7 @@ test "a line runs out if nobody marks its pending notice" {
 test "a typo that's corrected before it's sent doesn't use up the silent delay" {
   with_server(() => {
     sale = new_train_sale()
-    for day in [370, 6] { _ = sale.slip_to(date_of(day)) }
+    for day in [370, 6] { _ = sale.slip_to(day) }
     expect sale.notice_statuses() == ["closed", "pending"]
     expect sale.notice(1).mark().text_at("code") == "nothing_to_send"
     expect sale.notice(2).mark().status() == 200
@@ -263,7 +263,7 @@ test "silence or a yes to a gift's pending notice covers its accessory" {
   basis = each("silence", "yes")
   with_server(() => {
     sale = new_train_sale(track_on: 8)
-    _ = sale.slip_to(date_of(20))
+    _ = sale.slip_to(20)
     expect sale.tie(2, to: 1).text_at("lines.1.deadline") == date_of(5)
 
     if basis == "yes" {
@@ -281,10 +281,10 @@ test "silence or a yes to a gift's pending notice covers its accessory" {
 test "a mark that races a correction has silence accept just the notice that was marked" {
   with_server(() => {
     sale = new_train_sale()
-    _ = sale.slip_to(date_of(20))
+    _ = sale.slip_to(20)
     notice = sale.notice(1)
     replies = simulate(only: [], () => tasks.map_index(2, i => {
-      if i == 0 { notice.mark() } else { set_expected(sale.product_id, date_of(25)) }
+      if i == 0 { notice.mark() } else { set_expected(sale.product_id, 25) }
     }))
 
     wait(2s)
@@ -303,18 +303,18 @@ test "a mark that races a correction has silence accept just the notice that was
 // The train slips to day 60, and that notice is marked on day 4. Any track is tied to it on day 0.
 fn new_question(track_on: Int? = none) -> Sale {
   sale = new_train_sale(track_on)
-  _ = sale.slip_to(date_of(60))
+  _ = sale.slip_to(60)
   if track_on is not none { expect sale.tie(2, to: 1).status() == 200 }
   expect sale.customer.get("/notices").text_at("items.0.answer_by") == date_of(5)
 
-  begin_day(date_of(4))
+  begin_day(4)
   expect sale.notice(1).mark().text_at("answer_by") == date_of(11)
   sale
 }
 
 // Returns the order once that day's review has run.
 fn Sale.on_day(self, day: Int) -> scenarios.Reply {
-  begin_day(date_of(day))
+  begin_day(day)
   wait(2s)
   @show()
 }
@@ -324,7 +324,7 @@ test "a line is on hold from its accepted date until a yes or its deadline" {
   with_server(() => {
     sale = new_question()
     expect sale.show().text_at("lines.0.deadline") == date_of(11)
-    ball = Item { product_id: new_product("ball", date_of(7)), promised_on: date_of(7) }
+    ball = Item { product_id: new_product("ball", 7), promised_on: 7 }
     other = place(add_person("bo"), [ball])
     expect worklist("may-ship") == [(sale.id, 1), (other, 1)]
     expect staff().get("/worklists/may-ship").text_at("items.0.ship_by") == date_of(5)
@@ -351,10 +351,10 @@ test "a line is on hold from its accepted date until a yes or its deadline" {
 test "the time that a notice gave outlasts its correction" {
   with_server(() => {
     sale = new_train_sale()
-    _ = sale.send_slip(date_of(370))
-    _ = sale.slip_to(date_of(6))
+    _ = sale.send_slip(370)
+    _ = sale.slip_to(6)
     expect sale.notice_statuses() == ["closed", "needs_answer"]
-    begin_day(date_of(4))
+    begin_day(4)
     expect sale.notice(2).mark().text_at("answer_by") == date_of(7)
   })
 }
@@ -362,8 +362,8 @@ test "the time that a notice gave outlasts its correction" {
 test "a line whose sent delay is called off is on hold and on no list, until its time ends" {
   with_server(() => {
     sale = new_train_sale()
-    _ = sale.send_slip(date_of(60))
-    _ = sale.slip_to(date_of(5))
+    _ = sale.send_slip(60)
+    _ = sale.slip_to(5)
 
     expect sale.on_day(6).text_at("lines.0.status") == "on_hold"
     refused = send_units(sale.id, 1, units: 1, key: "a")
@@ -382,14 +382,14 @@ test "a line whose sent delay is called off is on hold and on no list, until its
 test "however often a line on hold slips, it ends a week after its accepted date" {
   with_server(() => {
     sale = new_question()
-    begin_day(date_of(10))
-    _ = sale.slip_to(date_of(90))
+    begin_day(10)
+    _ = sale.slip_to(90)
     expect sale.notice(1).accept().text_at("code") == "notice_replaced"
     expect sale.customer.get("/notices").text_at("items.1.answer_by") == date_of(11)
     expect sale.notice(2).mark().text_at("answer_by") == date_of(12)
 
     expect sale.on_day(12).text_at("lines.0.status") == "on_hold"
-    expect sale.send_slip(date_of(120)).text_at("lines.0.deadline") == date_of(12)
+    expect sale.send_slip(120).text_at("lines.0.deadline") == date_of(12)
     expect sale.on_day(13).int_at("lines.0.refunded_cents") == 7500
   })
 }
@@ -406,11 +406,11 @@ test "an accessory is on hold with its gift, and keeps that time if it's untied"
 
     expect send_units(sale.id, 2, units: 1, key: "a").text_at("code") == "on_hold"
     if says_yes {
-      begin_day(date_of(9))
+      begin_day(9)
       accepted = sale.notice(1).accept()
       expect [1, 2].map(n => accepted_date(accepted, n).0) == [date_of(60), date_of(60)]
     } else {
-      begin_day(date_of(8))
+      begin_day(8)
       untied = sale.untie(2)
       expect untied.text_at("lines.1.status") == "on_hold"
       expect accepted_date(untied, 2) == (date_of(5), "tie")
@@ -423,9 +423,9 @@ test "an accessory is on hold with its gift, and keeps that time if it's untied"
 test "an accessory that's tied later gets its gift's time, and can be canceled with it on hold" {
   with_server(() => {
     sale = new_train_sale(track_on: 6)
-    begin_day(date_of(4))
-    _ = sale.send_slip(date_of(60))
-    begin_day(date_of(6))
+    begin_day(4)
+    _ = sale.send_slip(60)
+    begin_day(6)
     expect sale.tie(2, to: 1).text_at("lines.1.deadline") == date_of(11)
     expect sale.on_day(11).text_at("lines.1.status") == "on_hold"
     expect sale.cancel(1).int_at("lines.1.refunded_cents") == 750
@@ -448,14 +448,14 @@ fn Mailer.read_on(edit self) {
 test "paging through the notices doesn't skip one that was still being saved" {
   with_server(() => {
     (ann, bo) = (new_sale("ann"), add_person("bo"))
-    late = Item { product_id: new_product("ball", "2027-05-01") }
+    late = Item { product_id: new_product("ball", 61) }
     scene.allow_pauses()
     reference = ann.show().text_at("reference")
 
     var mailer = Mailer { page_size: 1 }
     _ = tasks.all(
       () => {
-        _ = set_expected(ann.product_id, "2027-03-20")
+        _ = set_expected(ann.product_id, 19)
         wait(1s)
         _ = place(bo, [late, late])
         mailer.read_on()
@@ -477,7 +477,7 @@ data Delay { starts_in: Tenths, takes: Tenths, lines: OneToThree, is_slip: Bool 
 type Delays = List<Delay> where 2 <= it.size <= 4
 
 fn cause(delay: Delay, name: Str) {
-  (customer, product_id) = (add_person(name), new_product(name, "2027-03-10"))
+  (customer, product_id) = (add_person(name), new_product(name, 9))
   items = List.filled_by(delay.lines, _ => Item { product_id })
   if delay.is_slip { _ = scene.try_to_place(customer.id, name, items) }
 
@@ -486,7 +486,7 @@ fn cause(delay: Delay, name: Str) {
     () => scene.pause_order(name, 200ms * delay.takes),
     () => {
       wait(50ms)
-      _ = set_expected(product_id, "2027-05-01")
+      _ = set_expected(product_id, 61)
       if not delay.is_slip { _ = scene.try_to_place(customer.id, name, items) }
     },
   )

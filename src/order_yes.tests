@@ -1,8 +1,8 @@
-// A yes for the whole order. Days count from March 1, and notices' ids count from 1.
+// A yes for the whole order.
 import keys
 import tasks
 import server/scenarios { Reply, becomes_true, wait }
-import ./model { date_of }
+import ./days { date_of }
 import ./scene {
   Item, Sale, accepted_date, accepted_notices, add_person, begin_day, new_order, new_product, place,
   set_expected, slip, staff, test_keys, with_server, worklist,
@@ -80,7 +80,7 @@ test "a line on hold takes the yes, and one that has run out stays refunded" {
     sale = new_order([5, 5, 10])
     for product_id in 1..=3 { slip(product_id, to: 60) }
     expect sale.notice(1).mark().status() == 200
-    begin_day(date_of(6))
+    begin_day(6)
     wait(2s)
     expect sale.show().text_at("lines.0.status") == "on_hold"
     refunds = sale.customer.get("/refunds")
@@ -129,7 +129,7 @@ test "a notice whose line is closed is refused as a yes to it alone is, and chan
     match ending {
       :shipped => _ = scene.send_units(sale.id, 2, units: 3, key: "a")
       :canceled => _ = sale.cancel(2)
-      :ran_out => begin_day(date_of(6), after: 0s)
+      :ran_out => begin_day(6, after: 0s)
     }
 
     refused = sale.notice(2).accept_order()
@@ -141,7 +141,7 @@ test "a notice whose line is closed is refused as a yes to it alone is, and chan
 test "only the order's customer says yes for it, and their other orders are left alone" {
   with_server(() => {
     sale = new_order([5, 5, 5])
-    items: List<Item> = [Item { product_id: 1, promised_on: date_of(5) }]
+    items: List<Item> = [Item { product_id: 1, promised_on: 5 }]
     placed = scene.try_to_place(sale.show().int_at("customer_id"), "second", items)
     second = Sale { ..copy sale, id: placed.int_at("id") }
     slip(1, to: 60)
@@ -213,7 +213,7 @@ test "another line's newer delay is left for its own answer, even before its not
     slip(1, to: 60)
     nth = if had_notice { 2 } else { 1 }
     send_all()
-    expect set_expected(2, date_of(90)).status() == 200
+    expect set_expected(2, 90).status() == 200
     if is_issued {
       wait(2s)
       send_all()
@@ -260,8 +260,8 @@ test "any notice of one slip says yes for all the lines that it made late, and f
   nth = each(1, 2, 3)
   with_server(() => {
     ann = add_person("ann")
-    train = Item { product_id: new_product("train", date_of(5)), promised_on: date_of(5) }
-    ball = Item { ..train, product_id: new_product("ball", date_of(5)) }
+    train = Item { product_id: new_product("train", 5), promised_on: 5 }
+    ball = Item { ..train, product_id: new_product("ball", 5) }
     id = place(ann, [ball, train, train, train, ball])
     sale = Sale { id, customer: ann.client, product_id: train.product_id }
     slip(train.product_id, to: 60)
@@ -276,7 +276,7 @@ test "the first notice of an order that's entered late says yes for all its line
   with_server(() => {
     ann = add_person("ann")
     items = [60, 50, 40].map(day => {
-      Item { product_id: new_product("due on {day}", date_of(day)), promised_on: date_of(5) }
+      Item { product_id: new_product("due on {day}", day), promised_on: 5 }
     })
 
     sale = Sale { id: place(ann, items), customer: ann.client, product_id: 1 }
@@ -325,7 +325,7 @@ test "a yes that races another line's newer delay never approves it" {
     send_all()
     notice = sale.notice(2)
     replies = simulate(only: [], () => tasks.map_index(2, i => {
-      if i == 1 { return set_expected(2, date_of(90)) }
+      if i == 1 { return set_expected(2, 90) }
       wait(lag)
       notice.accept_order()
     }))

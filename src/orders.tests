@@ -1,6 +1,7 @@
 import keys
 import tasks
 import server/scenarios { Reply, wait }
+import ./days { date_of }
 import ./scene {
   Item, Sale, add_person, new_gift_sale, new_product, new_sale, place, send_units, set_expected,
   staff, test_keys, try_to_place, with_server,
@@ -12,12 +13,12 @@ with Keys, keys.KeyChecks = test_keys()
 test "an order starts with its promised dates, and only its customer and staff see it" {
   with_server(() => {
     (ann, bo) = (add_person("ann"), add_person("bo"))
-    train = new_product("train", "2027-03-05")
+    train = new_product("train", 4)
     id = place(ann, [Item { product_id: train }, Item { product_id: train, quantity: 1 }])
 
     order = ann.client.get("/orders/{id}")
     expect order.int_at("lines.1.number") == 2 and order.text_at("lines.0.product.sku") == "train"
-    expect order.text_at("lines.0.accepted_through") == "2027-03-10"
+    expect order.text_at("lines.0.accepted_through") == date_of(9)
     expect order.text_at("lines.0.accepted_by") == "promise"
     expect staff().get("/orders?reference={order.text_at("reference")}").int_at("items.0.id") == id
     expect staff().get("/orders?reference=other").int_at("items.size") == 0
@@ -32,12 +33,12 @@ test "an order starts with its promised dates, and only its customer and staff s
 test "a bad order is refused whole, and no order is entered twice" {
   with_server(() => {
     ann = add_person("ann")
-    good = Item { product_id: new_product("train", "2027-03-05") }
+    good = Item { product_id: new_product("train", 4) }
     for bad in [
       Item { product_id: 99 },
       Item { ..good, quantity: 0 },
       Item { ..good, unit_cents: -1 },
-      Item { ..good, promised_on: "2027-02-28" },
+      Item { ..good, promised_on: -1 },
     ] {
       expect try_to_place(ann.id, "A-1", [good, bad]).status() == 400
     }
@@ -52,19 +53,15 @@ test "a bad order is refused whole, and no order is entered twice" {
 test "a refused order or product has the code that says why" {
   with_server(() => {
     (ann, buyer) = (add_person("ann"), add_person("bea", "buyer"))
-    good = Item { product_id: new_product("train", "2027-03-06"), promised_on: "2027-03-06" }
+    good = Item { product_id: new_product("train", 5), promised_on: 5 }
     expect try_to_place(ann.id, "A-1", [good]).status() == 201
 
     for (reply, status, code) in [
       (try_to_place(buyer.id, "A-2", [good]), 400, "unknown_customer"),
       (try_to_place(ann.id, "A-2", [Item { ..good, product_id: 99 }]), 400, "unknown_product"),
-      (
-        try_to_place(ann.id, "A-2", [Item { ..good, promised_on: "2027-02-28" }]),
-        400,
-        "date_passed",
-      ),
+      (try_to_place(ann.id, "A-2", [Item { ..good, promised_on: -1 }]), 400, "date_passed"),
       (try_to_place(ann.id, "A-1", [good]), 409, "reference_taken"),
-      (staff().post("/products", `{"sku":"train","expected_on":"2027-03-06"}`), 409, "sku_taken"),
+      (scene.try_to_add_product("train", 5), 409, "sku_taken"),
     ] {
       expect reply.status() == status and reply.text_at("code") == code
     }
@@ -74,7 +71,7 @@ test "a refused order or product has the code that says why" {
 test "an order is refused just past each of its limits" {
   with_server(() => {
     ann = add_person("ann")
-    good = Item { product_id: new_product("train", "2027-03-06"), promised_on: "2027-03-06" }
+    good = Item { product_id: new_product("train", 5), promised_on: 5 }
     expect try_to_place(ann.id, "A-1", List.filled_by(201, _ => good)).status() == 400
     for bad in [Item { ..good, quantity: 100_001 }, Item { ..good, unit_cents: 10_000_000_001 }] {
       expect try_to_place(ann.id, "A-1", [bad]).status() == 400
@@ -114,7 +111,7 @@ fn time_in_rush(sale: Sale, common: Common, write: fn() -> Reply) -> Duration {
       } else {
         sale.show().int_at("customer_id")
       },
-      if common is :customer { new_product("rush {i}", "2027-03-10") } else { sale.product_id },
+      if common is :customer { new_product("rush {i}", 9) } else { sale.product_id },
     ),
   )
 
@@ -138,7 +135,7 @@ fn time_in_rush(sale: Sale, common: Common, write: fn() -> Reply) -> Duration {
 test "a buyer's new date doesn't wait for a rush of orders to end" {
   with_server(() => {
     sale = new_sale()
-    expect time_in_rush(sale, :product, () => set_expected(sale.product_id, "2027-05-01")) < 2s
+    expect time_in_rush(sale, :product, () => set_expected(sale.product_id, 61)) < 2s
   })
 }
 
@@ -146,9 +143,9 @@ type Write = new_date | new_token | new_product | new_order | shipment | yes | t
 
 fn send(sale: Sale, write: Write) -> Reply {
   match write {
-    :new_date => set_expected(sale.product_id, "2027-06-01")
+    :new_date => set_expected(sale.product_id, 92)
     :new_token => staff().post("/accounts/2/token", "")
-    :new_product => staff().post("/products", `{"sku":"ball","expected_on":"2027-03-10"}`)
+    :new_product => scene.try_to_add_product("ball", 9)
     :new_order => try_to_place(2, "another", [Item { product_id: sale.product_id }])
     :shipment => send_units(sale.id, 1, units: 1, key: "a")
     :yes => sale.notice(1).accept()
@@ -161,7 +158,7 @@ test "no write to a rush's product or customer waits for orders that came after 
   (write, common) = (each(Write.all), each(Common.all))
   with_server(() => {
     sale = new_gift_sale()
-    _ = sale.slip_to("2027-05-01")
+    _ = sale.slip_to(61)
     expect time_in_rush(sale, common, () => send(sale, write)) < 2s
   })
 }

@@ -1,7 +1,7 @@
 import keys
 import tasks
 import server/scenarios
-import ./model { date_of }
+import ./days { date_of }
 import ./scene { add_person, new_sale, new_train_sale, send_units, staff, test_keys, with_server }
 
 with scenarios
@@ -19,14 +19,14 @@ test "canceling refunds the unshipped units, once" {
     expect refunds.int_at("items.size") == 1
     expect refunds.int_at("items.0.units") == 2 and refunds.int_at("items.0.cents") == 500
     expect refunds.text_at("items.0.reason") == "customer_asked"
-    expect refunds.text_at("items.0.due_on") == "2027-03-01"
+    expect refunds.text_at("items.0.due_on") == date_of(0)
   })
 }
 
 test "a cancel or a yes that has a body is refused, unless that's an empty object" {
   with_server(() => {
     sale = new_train_sale()
-    before = sale.slip_to(date_of(60))
+    before = sale.slip_to(60)
     cancel = "/orders/{sale.id}/lines/1/cancel"
     expect sale.customer.post(cancel, `{"units": 1}`).status() == 400
     accept = "/notices/{sale.notice(1).id}/accept"
@@ -84,8 +84,8 @@ test "only staff record a payment, and a refund has only one" {
 test "a line that was free gets a refund of nothing, whose payment is recorded like any other" {
   with_server(() => {
     ann = add_person("ann")
-    product_id = scene.new_product("sticker", date_of(5))
-    id = scene.place(ann, [scene.Item { product_id, unit_cents: 0, promised_on: date_of(5) }])
+    product_id = scene.new_product("sticker", 5)
+    id = scene.place(ann, [scene.Item { product_id, unit_cents: 0, promised_on: 5 }])
     expect ann.client.post("/orders/{id}/lines/1/cancel", "").status() == 200
 
     due = staff().get("/worklists/refund-today")

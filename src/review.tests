@@ -1,6 +1,6 @@
 import keys
 import server/scenarios { wait }
-import ./model { date_of }
+import ./days { date_of }
 import ./scene {
   Item, add_person, begin_day, new_order, new_product, new_sale, place, send_units, slip, test_keys,
   with_server,
@@ -13,7 +13,7 @@ test "what hasn't shipped is canceled and refunded when the accepted day ends" {
   with_server(settings: ["SHOP_ZONE=America/Chicago"], () => {
     sale = new_sale()
     _ = send_units(sale.id, 1, units: 1, key: "a")
-    begin_day("2027-03-11", after: 5h + 59m)
+    begin_day(10, after: 5h + 59m)
     wait(50s)
     expect sale.show().text_at("lines.0.status") == "open"
 
@@ -21,26 +21,18 @@ test "what hasn't shipped is canceled and refunded when the accepted day ends" {
     expect sale.show().text_at("lines.0.canceled_for") == "consent_ran_out"
     refunds = sale.customer.get("/refunds")
     expect refunds.int_at("items.size") == 1 and refunds.int_at("items.0.cents") == 500
-    expect refunds.text_at("items.0.due_on") == "2027-03-11"
+    expect refunds.text_at("items.0.due_on") == date_of(10)
     expect send_units(sale.id, 1, units: 1, key: "b").text_at("code") == "consent_ran_out"
   })
 }
 
 test "each line runs out on its own date, even if the server was off then" {
   with_server(() => {
-    (ann, product_id) = (add_person("ann"), new_product("train", "2027-03-05"))
-    _ = place(ann, ["2027-03-20", "9999-12-31", "2027-03-10"].map(date => Item {
-      product_id,
-      promised_on: date,
-    }))
+    (ann, product_id) = (add_person("ann"), new_product("train", 4))
+    _ = place(ann, [19, days.calendar_end, 9].map(day => Item { product_id, promised_on: day }))
 
-    for (date, lines) in [
-      ("2027-03-15", 1),
-      ("2027-03-20", 1),
-      ("2027-03-21", 2),
-      ("2027-06-01", 2),
-    ] {
-      begin_day(date)
+    for (day, lines) in [(14, 1), (19, 1), (20, 2), (92, 2)] {
+      begin_day(day)
       wait(5s)
       expect ann.client.get("/refunds").int_at("items.size") == lines
     }
@@ -54,7 +46,7 @@ test "an accessory that has run out with its gift is shown and refused as the gi
     slip(2, to: 60)
     expect sale.tie(2, to: 1).status() == 200
     expect scene.write_directly("update orders set review_at = null") is :saved
-    begin_day(date_of(6))
+    begin_day(6)
 
     for status in ["on_hold", "canceled"] {
       order = sale.show()

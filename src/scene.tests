@@ -1,15 +1,14 @@
 // Helpers for tests that run the real server beside an empty database, on a simulated network and
-// clock. A scene begins on 2027-03-01, just after 09:00 UTC.
+// clock. Dates are given as day numbers (days.tests).
 import json { Json }
 import keys { FakeKeys }
 import sql
-import time { Date }
 import server/db { Schema }
 import server/scenarios { Reply, TestClient, as_user }
 import server/test_db
 import ./database
+import ./days { calendar_day, date_of }
 import ./main
-import ./model { date_of }
 
 const admin_token: Str = "the admin's token for tests"
 
@@ -36,26 +35,36 @@ pub fn with_server(settings: [Str] = [], scene: fn()) {
   test_db.run(main.main, database.Migrations.steps, settings: settings, scene)
 }
 
-pub fn new_product(sku: Str, expected_on: Str) -> Int {
-  body = json.object().text("sku", sku).text("expected_on", expected_on).finish()
-  staff().post("/products", body).int_at("id")
+pub fn try_to_add_product(sku: Str, expected_on: Int) -> Reply {
+  body = json.object().text("sku", sku).text("expected_on", date_of(expected_on)).finish()
+  staff().post("/products", body)
 }
 
-pub fn set_expected(product_id: Int, date: Str, by: TestClient? = none) -> Reply {
-  body = json.object().text("expected_on", date).finish()
+pub fn new_product(sku: Str, expected_on: Int) -> Int {
+  try_to_add_product(sku, expected_on).int_at("id")
+}
+
+pub fn set_expected(product_id: Int, day: Int, by: TestClient? = none) -> Reply {
+  body = json.object().text("expected_on", date_of(day)).finish()
   (by else staff()).put("/products/{product_id}/expected-date", body)
 }
 
-pub data Item is Json {
-  product_id: Int,
-  quantity: Int = 3,
-  unit_cents: Int = 250,
-  promised_on: Text = "2027-03-10",
+pub data Item { product_id: Int, quantity: Int = 3, unit_cents: Int = 250, promised_on: Int = 9 }
+
+data SentItem is Json { product_id: Int, quantity: Int, unit_cents: Int, promised_on: Text }
+
+fn Item.as_sent(self) -> SentItem {
+  SentItem {
+    product_id: @product_id,
+    quantity: @quantity,
+    unit_cents: @unit_cents,
+    promised_on: date_of(@promised_on),
+  }
 }
 
 pub fn try_to_place(customer_id: Int, reference: Str, items: List<Item>) -> Reply {
   body = json.object().int("customer_id", customer_id).text("reference", reference)
-  staff().post("/orders", body.put("lines", items).finish())
+  staff().post("/orders", body.put("lines", items.map(item => item.as_sent())).finish())
 }
 
 // Returns the new order's id.
@@ -66,31 +75,31 @@ pub fn place(customer: Person, items: List<Item>) -> Int {
 
 pub data Sale { id: Int, customer: TestClient, product_id: Int }
 
-// Adds a customer and a product, and an order of 3 at $2.50 each, promised for March 10.
+// Adds a customer and a product, and an order of 3 at $2.50 each, promised for day 9.
 pub fn new_sale(name: Str = "ann") -> Sale {
-  (person, product_id) = (add_person(name), new_product("{name}'s train", "2027-03-10"))
+  (person, product_id) = (add_person(name), new_product("{name}'s train", 9))
   Sale { id: place(person, [Item { product_id }]), customer: person.client, product_id }
 }
 
-// Like `new_sale`, with a second line of 3 at $1 each, which was promised for March 15.
+// Like `new_sale`, with a second line of 3 at $1 each, which was promised for day 14.
 pub fn new_gift_sale(name: Str = "ann") -> Sale {
-  (person, product_id) = (add_person(name), new_product("{name}'s train", "2027-03-10"))
-  track = new_product("{name}'s track", "2027-03-01")
+  (person, product_id) = (add_person(name), new_product("{name}'s train", 9))
+  track = new_product("{name}'s track", 0)
   items: List<Item> = [
     Item { product_id },
-    Item { product_id: track, unit_cents: 100, promised_on: "2027-03-15" },
+    Item { product_id: track, unit_cents: 100, promised_on: 14 },
   ]
   Sale { id: place(person, items), customer: person.client, product_id }
 }
 
-// Adds Ann's order of 3 trains at $25 each, promised and expected on day 5. Days count from
-// March 1. With `track_on`, it has a second line, whose product is promised and expected on that
+// Adds Ann's order of 3 trains at $25 each, promised and expected on day 5.
+// With `track_on`, it has a second line, whose product is promised and expected on that
 // day.
 pub fn new_train_sale(track_on: Int? = none) -> Sale {
-  (ann, product_id) = (add_person("ann"), new_product("train", date_of(5)))
-  var items: List<Item> = [Item { product_id, unit_cents: 2500, promised_on: date_of(5) }]
+  (ann, product_id) = (add_person("ann"), new_product("train", 5))
+  var items: List<Item> = [Item { product_id, unit_cents: 2500, promised_on: 5 }]
   if track_on is some(day) {
-    items.push(Item { product_id: new_product("track", date_of(day)), promised_on: date_of(day) })
+    items.push(Item { product_id: new_product("track", day), promised_on: day })
   }
 
   Sale { id: place(ann, items), customer: ann.client, product_id }
@@ -101,8 +110,8 @@ pub fn new_train_sale(track_on: Int? = none) -> Sale {
 pub fn new_order(days: [Int]) -> Sale {
   var items = List<Item>()
   for at, day in days {
-    product_id = new_product("product {at + 1}", date_of(day))
-    items.push(Item { product_id, promised_on: date_of(day) })
+    product_id = new_product("product {at + 1}", day)
+    items.push(Item { product_id, promised_on: day })
   }
 
   ann = add_person("ann")
@@ -111,22 +120,22 @@ pub fn new_order(days: [Int]) -> Sale {
 
 // Returns once the slip's notice has been issued.
 pub fn slip(product_id: Int, to: Int) {
-  expect set_expected(product_id, date_of(to)).status() == 200
+  expect set_expected(product_id, to).status() == 200
   scenarios.wait(2s)
 }
 
 pub fn Sale.show(self) -> Reply { @customer.get("/orders/{@id}") }
 
 // Returns the order as it is once the new date has been reviewed.
-pub fn Sale.slip_to(self, date: Str) -> Reply {
-  expect set_expected(@product_id, date).status() == 200
+pub fn Sale.slip_to(self, day: Int) -> Reply {
+  expect set_expected(@product_id, day).status() == 200
   scenarios.wait(2s)
   @show()
 }
 
 // Like `slip_to`, and then staff mark the order's latest notice as sent.
-pub fn Sale.send_slip(self, date: Str) -> Reply {
-  _ = @slip_to(date)
+pub fn Sale.send_slip(self, day: Int) -> Reply {
+  _ = @slip_to(day)
   expect @notice(@notice_statuses().size).mark().status() == 200
   @show()
 }
@@ -186,8 +195,8 @@ pub fn send_units(
 }
 
 // Skips to this long after a day's start in UTC. Time passes quickest while the server is off.
-pub fn begin_day(date: Str, after: Duration = 9h) {
-  start = (Date.parse(date) else panic("that's a date")).start_of_day()
+pub fn begin_day(day: Int, after: Duration = 9h) {
+  start = calendar_day(day).start_of_day()
   scenarios.kill()
   scenarios.wait(start + after - Clock.now())
   scenarios.start([])

@@ -1,7 +1,7 @@
 import keys
 import tasks
 import server/scenarios { becomes_true }
-import ./model
+import ./days { date_of }
 import ./scene {
   Item, Sale, add_person, begin_day, new_order, new_product, new_sale, place, send_units, staff,
   test_keys, with_server,
@@ -39,7 +39,7 @@ test "only staff ship, and only with a key" {
 test "a line ships until midnight on its accepted day, in the shop's time zone" {
   with_server(settings: ["SHOP_ZONE=America/Chicago"], () => {
     sale = new_sale()
-    begin_day("2027-03-11", after: 5h + 59m)
+    begin_day(10, after: 5h + 59m)
     expect send_units(sale.id, 1, units: 1, key: "a").status() == 201
     scenarios.wait(1m)
     expect send_units(sale.id, 1, units: 1, key: "b").status() == 409
@@ -68,7 +68,7 @@ test "a shipment that's sent again days later, or by another packer, isn't count
   with_server(() => {
     (sale, sam) = (new_sale(), add_person("sam", "staff").client)
     expect send_units(sale.id, 1, units: 1, key: "box-1").status() == 201
-    if is_later { begin_day("2027-03-03") }
+    if is_later { begin_day(2) }
 
     again = send_units(sale.id, 1, units: 1, key: "box-1", by: if is_later { staff() } else { sam })
     expect sale.cancel(1).int_at("lines.0.refunded_cents") == 500
@@ -100,7 +100,7 @@ test "a parcel's key is taken once on each of its lines, in one order or several
   with_server(() => {
     (sale, other) = (new_order([5, 5]), new_sale("bo"))
     sam = add_person("sam", "staff").client
-    _ = sale.send_slip(model.date_of(20))
+    _ = sale.send_slip(20)
     expect sale.tie(2, to: 1).status() == 200
 
     parcel = [(sale.id, 1), (sale.id, 2), (other.id, 1)]
@@ -137,7 +137,7 @@ test "whatever fails, retrying a parcel counts each of its lines once, and untie
   set_time_limit(5m)
   with_server(() => {
     sale = new_order([5, 5])
-    _ = sale.send_slip(model.date_of(20))
+    _ = sale.send_slip(20)
     expect sale.tie(2, to: 1).status() == 200
     _ = simulate(() => send_units(sale.id, 1, units: 3, key: "box-1"))
 
@@ -147,14 +147,14 @@ test "whatever fails, retrying a parcel counts each of its lines once, and untie
 
     order = sale.show()
     expect [0, 1].map(at => order.int_at("lines.{at}.shipped")) == [3, 1]
-    expect scene.accepted_date(order, 2) == (model.date_of(7), "tie")
+    expect scene.accepted_date(order, 2) == (date_of(7), "tie")
   })
 }
 
 test "a refused shipment doesn't use up its key, and nor does a shipment for another route" {
   with_server(() => {
     sale = new_order([5, 5])
-    _ = sale.send_slip(model.date_of(20))
+    _ = sale.send_slip(20)
     expect sale.tie(2, to: 1).status() == 200
 
     refused = send_units(sale.id, 2, units: 1, key: "box-9")
@@ -199,8 +199,8 @@ test "each line of a parcel is counted once, whoever sends it, and however often
   set_time_limit(5m)
   with_server(() => {
     (ann, sam) = (add_person("ann"), add_person("sam", "staff").client)
-    product_id = new_product("train", "2027-03-10")
-    item = Item { product_id, quantity: 100, promised_on: "2028-12-31" }
+    product_id = new_product("train", 9)
+    item = Item { product_id, quantity: 100, promised_on: 671 }
     sales = List.filled_by(2, _ => Sale {
       id: place(ann, [item, item]),
       customer: ann.client,
@@ -212,7 +212,7 @@ test "each line of a parcel is counted once, whoever sends it, and however often
       today += days_later
 
       // Each day begins a minute later than the last, so a reply from the day before has expired.
-      if days_later > 0 { begin_day(model.date_of(today), after: 10h + 1m * today) }
+      if days_later > 0 { begin_day(today, after: 10h + 1m * today) }
 
       for Send { packer, order, line, box, units } in sends {
         by = if packer is :sam { sam } else { staff() }

@@ -1,7 +1,7 @@
 import keys
 import tasks
 import server/scenarios { Reply, wait }
-import ./model { date_of }
+import ./days { date_of }
 import ./scene {
   Item, Sale, accepted_date, add_person, begin_day, new_gift_sale, new_order, new_product, place,
   send_units, set_expected, slip, staff, test_keys, with_server,
@@ -14,11 +14,11 @@ test "an accessory waits for its gift, under the gift's yes, and then ships" {
   with_server(() => {
     sale = new_gift_sale()
     expect sale.tie(2, to: 1).text_at("code") == "gift_not_delayed"
-    _ = sale.slip_to("2027-05-01")
+    _ = sale.slip_to(61)
     expect sale.tie(2, to: 1).int_at("lines.1.gift") == 1
-    expect sale.notice(1).accept().text_at("lines.1.accepted_through") == "2027-05-01"
+    expect sale.notice(1).accept().text_at("lines.1.accepted_through") == date_of(61)
 
-    begin_day("2027-05-01")
+    begin_day(61)
     expect send_units(sale.id, 2, units: 3, key: "a").text_at("code") == "waits_for_gift"
     expect send_units(sale.id, 1, units: 3, key: "b").status() == 201
     expect send_units(sale.id, 2, units: 3, key: "c").status() == 201
@@ -30,9 +30,9 @@ test "a gift that's canceled or runs out is refunded with its unshipped accessor
   with_server(() => {
     sale = new_gift_sale()
     _ = send_units(sale.id, 2, units: 1, key: "a")
-    _ = sale.slip_to("2027-05-01")
+    _ = sale.slip_to(61)
     _ = sale.tie(2, to: 1)
-    if runs_out { begin_day("2027-03-11") } else { _ = sale.cancel(1) }
+    if runs_out { begin_day(10) } else { _ = sale.cancel(1) }
 
     wait(2s)
     refunds = sale.customer.get("/refunds")
@@ -45,7 +45,7 @@ test "a gift that's canceled or runs out is refunded with its unshipped accessor
 test "only the customer ties and unties" {
   with_server(() => {
     sale = new_gift_sale()
-    _ = sale.slip_to("2027-03-20")
+    _ = sale.slip_to(19)
     path = "/orders/{sale.id}/lines/2/gift"
     for other in [staff(), add_person("bo").client] {
       expect other.put(path, `{"line":1}`).status() == 404 and other.delete(path).status() == 404
@@ -59,7 +59,7 @@ test "only the customer ties and unties" {
 test "a tie that races its gift's cancel is either refunded with it or refused" {
   with_server(() => {
     sale = new_gift_sale()
-    _ = sale.slip_to("2027-03-20")
+    _ = sale.slip_to(19)
     replies = simulate(only: [], () => {
       tasks.map_index(2, i => if i == 0 { sale.tie(2, to: 1) } else { sale.cancel(1) })
     })
@@ -81,7 +81,7 @@ const other_gift = 3
 fn new_long_wait() -> Sale {
   ann = add_person("ann")
   items = [("train", 5), ("track", 10), ("ball", 5)].map(((sku, day)) => {
-    Item { product_id: new_product(sku, date_of(day)), promised_on: date_of(day) }
+    Item { product_id: new_product(sku, day), promised_on: day }
   })
 
   sale = Sale { id: place(ann, items), customer: ann.client, product_id: gift }
@@ -110,7 +110,7 @@ test "an untied accessory is asked about a delay, and refunded after its own dat
     expect accessory_notices(sale) == ["needs_answer"]
     expect sale.customer.get("/notices").text_at("items.2.answer_by") == date_of(10)
 
-    begin_day(date_of(11))
+    begin_day(11)
     expect send_units(sale.id, accessory, units: 1, key: "a").text_at("code") == "consent_ran_out"
     wait(2s)
     order = sale.show()
@@ -125,7 +125,7 @@ test "untying leaves the shop a week, but never more time than it had, and only 
     sale = new_long_wait()
     _ = sale.tie(accessory, to: gift)
     for day in [untied_on, untied_on + 3] {
-      begin_day(date_of(day))
+      begin_day(day)
       expect accepted(sale.untie(accessory)) == (date_of(last_day), "tie")
     }
   })
@@ -224,7 +224,7 @@ test "an untie that races a slip and the gift's yes gives the date back, and ask
     replies = simulate(only: [], () => tasks.map_index(3, i => match i {
       0 => sale.untie(accessory)
       1 => notice.accept()
-      else => set_expected(accessory, date_of(150))
+      else => set_expected(accessory, 150)
     }))
 
     wait(2s)
@@ -240,7 +240,7 @@ test "an accessory stops waiting when its gift's last unit ships, and is asked a
   with_server(() => {
     sale = new_long_wait()
     _ = sale.tie(accessory, to: gift)
-    begin_day(date_of(6))
+    begin_day(6)
     partly = send_units(sale.id, gift, units: 2, key: "a")
     expect partly.int_at("lines.1.gift") == gift and accepted(partly) == (date_of(200), "tie")
     fully = send_units(sale.id, gift, units: 1, key: "b")
@@ -249,7 +249,7 @@ test "an accessory stops waiting when its gift's last unit ships, and is asked a
     slip(accessory, 150)
     expect accessory_notices(sale) == ["needs_answer"]
     for (day, refunded) in [(13, 0), (14, 750)] {
-      begin_day(date_of(day))
+      begin_day(day)
       wait(2s)
       expect sale.show().int_at("lines.1.refunded_cents") == refunded
     }
@@ -270,7 +270,7 @@ test "each accessory is untied as its customer would untie it, unless it has a l
     expect sale.notice(3).mark().text_at("answer_by") == date_of(200)
     held = sale.show().json_at("lines.3")
 
-    begin_day(date_of(6))
+    begin_day(6)
     order = send_units(sale.id, gift, units: 3, key: "a")
     expect accepted_date(order, 2) == (date_of(50), "yes") and not is_tied(order, 2)
     expect accepted_date(order, 3) == (date_of(13), "tie") and not is_tied(order, 3)
@@ -311,7 +311,7 @@ test "a live notice that's unsent doesn't keep the tie, even if an earlier one w
     if was_one_sent { expect sale.notice(3).mark().status() == 200 }
     slip(accessory, 260)
 
-    begin_day(date_of(6))
+    begin_day(6)
     order = send_units(sale.id, gift, units: 3, key: "a")
     expect accepted(order) == (date_of(13), "tie") and not is_tied(order, accessory)
     expect accessory_notices(sale) == ["closed", "needs_answer"]

@@ -1,6 +1,6 @@
 import keys
 import server/scenarios { wait }
-import ./model { date_of }
+import ./days { date_of }
 import ./scene {
   Item, Sale, new_product, place, set_expected, add_person, begin_day, new_gift_sale, new_sale,
   new_train_sale, send_units, staff, test_keys, with_server, worklist,
@@ -12,8 +12,8 @@ with Keys, keys.KeyChecks = test_keys()
 test "a line moves from list to list" {
   with_server(() => {
     (ann, bo) = (new_sale("ann"), new_sale("bo"))
-    _ = ann.slip_to("2027-05-01")
-    _ = bo.slip_to("2027-05-01")
+    _ = ann.slip_to(61)
+    _ = bo.slip_to(61)
     expect worklist("needs-answer") == [(ann.id, 1), (bo.id, 1)]
 
     _ = ann.notice(1).accept()
@@ -21,7 +21,7 @@ test "a line moves from list to list" {
     expect worklist("may-ship") == [(bo.id, 1), (ann.id, 1)]
     expect worklist("may-ship?product_id={ann.product_id}") == [(ann.id, 1)]
 
-    begin_day("2027-03-11")
+    begin_day(10)
     wait(2s)
     expect worklist("may-ship") == [(ann.id, 1)] and worklist("needs-answer").is_empty()
     due = staff().get("/worklists/refund-today")
@@ -35,7 +35,7 @@ test "a line moves from list to list" {
 test "a notice is listed with all that staff need to send it, until it's marked" {
   with_server(() => {
     sale = new_train_sale()
-    _ = sale.slip_to(date_of(20))
+    _ = sale.slip_to(20)
     notice = sale.customer.get("/notices").json_at("items.0").trim_suffix("\}")
     rest = `"customer_id":2,"customer_name":"ann","reference":"2-1","sku":"train","units":3`
     expect staff().get("/worklists/to-send").json_at("items")
@@ -49,7 +49,7 @@ test "a notice is listed with all that staff need to send it, until it's marked"
 test "an accessory isn't listed to ship before its gift" {
   with_server(() => {
     sale = new_gift_sale()
-    _ = sale.send_slip("2027-03-20")
+    _ = sale.send_slip(19)
     _ = sale.tie(2, to: 1)
     expect worklist("may-ship") == [(sale.id, 1)]
     _ = send_units(sale.id, 1, units: 3, key: "a")
@@ -60,12 +60,12 @@ test "an accessory isn't listed to ship before its gift" {
 test "a line that has run out is off the lists and can't ship, even if its review is late" {
   with_server(() => {
     sale = new_gift_sale()
-    _ = sale.slip_to("2027-05-01")
+    _ = sale.slip_to(61)
     _ = send_units(sale.id, 1, units: 1, key: "a")
     _ = sale.tie(2, to: 1)
     expect scene.write_directly("update orders set review_at = null") is :saved
 
-    begin_day("2027-03-11")
+    begin_day(10)
     expect sale.show().text_at("lines.0.status") == "on_hold"
     expect worklist("may-ship").is_empty() and worklist("needs-answer").is_empty()
     expect worklist("to-send").is_empty()
@@ -90,16 +90,16 @@ test "only staff see the lists" {
 fn new_unanswered_gift() -> Sale {
   ann = add_person("ann")
   [ball, train, track] = [("ball", 10), ("train", 5), ("track", 20)].map(((sku, day)) => {
-    Item { product_id: new_product(sku, date_of(day)), promised_on: date_of(day) }
+    Item { product_id: new_product(sku, day), promised_on: day }
   }) else panic("there are three")
 
-  _ = set_expected(ball.product_id, date_of(60))
+  _ = set_expected(ball.product_id, 60)
   _ = place(ann, [ball])
 
   sale = Sale { id: place(ann, [train, track]), customer: ann.client, product_id: train.product_id }
-  _ = sale.slip_to(date_of(60))
+  _ = sale.slip_to(60)
   expect sale.tie(2, to: 1).status() == 200
-  _ = set_expected(track.product_id, date_of(70))
+  _ = set_expected(track.product_id, 70)
   wait(2s)
   sale
 }
