@@ -4,9 +4,7 @@ import server/scenarios
 import server/test_db
 import ./access { Lines }
 import ./days { day_0 }
-import ./scene {
-  Outcome, Sale, new_gift_sale, send_units, set_expected, test_keys, with_server, write_directly,
-}
+import ./scene { Outcome, begin_day, new_sale, send_units, test_keys, with_server, write_directly }
 
 with scenarios
 with Keys, keys.KeyChecks = test_keys()
@@ -14,8 +12,8 @@ with Keys, keys.KeyChecks = test_keys()
 // No route should be able to send any of these, so they go straight to the database.
 test "the database refuses a write that breaks a rule" {
   with_server(() => {
-    sale = new_gift_sale()
-    _ = sale.slip_to(61)
+    sale = new_sale([9, 14])
+    sale.slip(1, to: 61)
     _ = send_units(sale.id, 1, units: 1, key: "a")
     _ = sale.tie(2, to: 1)
     expect mark_directly(1) is :saved
@@ -37,9 +35,9 @@ test "the database refuses a write that breaks a rule" {
       """)
       == :broke("refund_follows_cancel")
     expect cancel_directly(number: 1, units: 1, cents: 250) == :broke("accessory_goes_with_gift")
-    expect cancel_directly(number: 2, units: 2, cents: 200) == :broke("refund_is_exact")
-    expect cancel_directly(number: 2, units: 3, cents: 301) == :broke("refund_is_exact")
-    expect cancel_directly(number: 2, units: 3, cents: 300) is :saved
+    expect cancel_directly(number: 2, units: 2, cents: 1000) == :broke("refund_is_exact")
+    expect cancel_directly(number: 2, units: 3, cents: 1501) == :broke("refund_is_exact")
+    expect cancel_directly(number: 2, units: 3, cents: 1500) is :saved
     expect write_directly("update line set gift = null where number = 2")
       == :broke("closed_line_is_final")
 
@@ -51,21 +49,21 @@ test "the database refuses a write that breaks a rule" {
 
 test "the database only takes a yes to a line's latest notice, while that's still asking" {
   with_server(() => {
-    sale = new_gift_sale()
-    _ = sale.slip_to(61)
-    _ = sale.slip_to(92)
+    sale = new_sale([9, 14])
+    sale.slip(1, to: 61)
+    sale.slip(1, to: 92)
     expect accept_directly(61, "yes", notice: 1) == :broke("consent_follows_latest_notice")
     expect accept_directly(92, "yes", notice: 1) == :broke("consent_follows_latest_notice")
 
     // The first notice's date comes back.
-    _ = sale.slip_to(61)
+    sale.slip(1, to: 61)
     expect accept_directly(61, "yes", notice: 1) == :broke("consent_follows_latest_notice")
 
     // The delay is called off.
-    _ = sale.slip_to(9)
+    sale.slip(1, to: 9)
     expect accept_directly(61, "yes", notice: 3) == :broke("accepted_notice_was_live")
 
-    _ = sale.slip_to(61)
+    sale.slip(1, to: 61)
     expect accept_directly(61, "yes", notice: 4) is :saved
   })
 }
@@ -73,8 +71,8 @@ test "the database only takes a yes to a line's latest notice, while that's stil
 test "the database only takes silence for the first notice that was sent" {
   was_first_sent = each(false, true)
   with_server(() => {
-    sale = new_gift_sale()
-    for day in [61, 19] { _ = sale.slip_to(day) }
+    sale = new_sale([9, 14])
+    for day in [61, 19] { sale.slip(1, to: day) }
     refused = Outcome.broke("silence_follows_first_sending")
     expect accept_directly(19, "silence", notice: 2) == refused
 
@@ -87,17 +85,16 @@ test "the database only takes silence for the first notice that was sent" {
 
 test "the database only takes a tie's consent for the date that's accepted for its gift" {
   with_server(() => {
-    sale = new_gift_sale()
-    _ = sale.send_slip(19)
-    _ = sale.slip_to(61)
+    sale = new_sale([9, 14])
+    sale.send_slip(1, to: 19)
+    sale.slip(1, to: 61)
     expect tie_directly(19, gift: none) == :broke("tie_follows_gift")
     for day in [18, 20, 61] {
       expect tie_directly(day, gift: 1) == :broke("tie_follows_gift")
     }
 
     // Two lines can't vouch for each other.
-    _ = set_expected(sale.product_id + 1, 61)
-    scenarios.wait(2s)
+    sale.slip(2, to: 61)
     expect write_directly("""
       with moved as (update line set gift = 3 - number, accepted_through = {day_0} + 31)
       insert into consent (order_id, line_number, accepted_through, accepted_by)
@@ -110,8 +107,8 @@ test "the database only takes a tie's consent for the date that's accepted for i
 
 test "the database keeps what was promised, accepted and shipped" {
   with_server(() => {
-    sale = new_gift_sale()
-    _ = sale.send_slip(19)
+    sale = new_sale([9, 14])
+    sale.send_slip(1, to: 19)
     _ = send_units(sale.id, 1, units: 1, key: "a")
 
     terms: List<sql.Fragment<Lines>> = [
@@ -143,7 +140,7 @@ test "the database keeps what was promised, accepted and shipped" {
       update consent set accepted_through = {day_0} + 92
       """)
       == :broke("consent_is_final")
-    _ = sale.slip_to(61)
+    sale.slip(1, to: 61)
     for number in [1, 2] {
       expect write_directly("update notice set expected_on = {day_0} + 92 where number = {number}")
         == :broke("notice_is_only_marked")
@@ -160,8 +157,8 @@ test "the database keeps what was promised, accepted and shipped" {
 
 test "the database only lets untying move a date back, and not past a shipment" {
   with_server(() => {
-    sale = new_gift_sale()
-    _ = sale.send_slip(31)
+    sale = new_sale([9, 14])
+    sale.send_slip(1, to: 31)
     _ = sale.tie(2, to: 1)
     expect untie_directly(24, gift: 1) == :broke("only_untying_moves_date_back")
     expect untie_directly(24, own: 19) == :broke("dates_match_consents")
@@ -170,7 +167,7 @@ test "the database only lets untying move a date back, and not past a shipment" 
       "update line set gift = null, accepted_through = {day_0} + 24 where number = 2"
     ) == :broke("dates_match_consents")
 
-    scene.begin_day(19)
+    begin_day(19)
     for number in [1, 2] { _ = send_units(sale.id, number, units: 1, key: "{number}") }
     expect untie_directly(18) == :broke("only_untying_moves_date_back")
     expect untie_directly(19) is :saved
@@ -185,9 +182,9 @@ test "the database only lets untying move a date back, and not past a shipment" 
 
 test "the database doesn't let untying take away a date that was accepted for the line itself" {
   with_server(() => {
-    sale = new_gift_sale()
-    _ = Sale { ..copy sale, product_id: sale.product_id + 1 }.send_slip(19)
-    _ = sale.send_slip(31)
+    sale = new_sale([9, 14])
+    sale.send_slip(2, to: 19)
+    sale.send_slip(1, to: 31)
     _ = sale.tie(2, to: 1)
     expect write_directly("""
       with gone as (delete from consent where line_number = 2)
@@ -201,8 +198,8 @@ test "the database doesn't let untying take away a date that was accepted for th
 
 test "the database keeps an accessory's deadline in step with its gift" {
   with_server(() => {
-    sale = new_gift_sale()
-    _ = sale.slip_to(61)
+    sale = new_sale([9, 14])
+    sale.slip(1, to: 61)
     _ = sale.tie(2, to: 1)
     changes: List<sql.Statement> = [
       "update line set gift_deadline = null where number = 2",
@@ -223,7 +220,7 @@ test "the database keeps an accessory's deadline in step with its gift" {
 
 test "the database keeps a time to answer from being shortened, or from lasting over a week" {
   with_server(() => {
-    _ = new_gift_sale()
+    _ = new_sale([9, 14])
     expect write_directly("update line set held_through = accepted_through + 8") fails _
     expect write_directly("update line set held_through = accepted_through + 7") is :saved
     expect write_directly("update line set held_through = accepted_through + 6")

@@ -11,8 +11,8 @@ import ./model {
   Model, ShownItem, ShownLine, ShownNotice, ShownRefund, ShownToSend, Shopper, Action, Step,
 }
 import ./scene {
-  Item, Person, Sale, add_person, begin_day, new_gift_sale, new_product, new_sale, place, staff,
-  try_to_place, send_units, set_expected, test_keys, with_server,
+  Item, Person, Sale, accepted_notices, add_person, begin_day, new_product, new_sale, place,
+  send_units, set_expected, staff, test_keys, try_to_place, with_server, write_directly,
 }
 
 with scenarios
@@ -69,7 +69,7 @@ fn send_step(people: [Person], plain: Model, step: Step, key: Str) -> Bool {
         })
       }
 
-      expect place(people[Int(shopper)], items) == plain.orders.size + 1
+      expect place(people[Int(shopper)], items).id == plain.orders.size + 1
     }
     :act(i, at, action) => {
       order = plain.orders.get(i) else return false
@@ -79,7 +79,7 @@ fn send_step(people: [Person], plain: Model, step: Step, key: Str) -> Bool {
         expect reply.status() == if action is :ship(_) { 201 } else { 200 }
         if action is :accept_order(_) {
           ids = order.taking_yes(at).filter_map(each => notice_id(staff(), i + 1, each, false))
-          expect scene.accepted_notices(reply) == ids.sorted()
+          expect accepted_notices(reply) == ids.sorted()
         }
       } else {
         expect reply.status() == 409 and refusals.has(reply.text_at("code"))
@@ -322,21 +322,21 @@ test "the server agrees with the model through a rush that generated steps seldo
 test "whatever fails, a delay gets one notice, and a cancel one refund for each line" {
   set_time_limit(5m)
   with_server(() => {
-    sale = new_gift_sale()
-    _ = sale.send_slip(19)
+    sale = new_sale([9, 14])
+    sale.send_slip(1, to: 19)
     _ = sale.tie(2, to: 1)
     simulate(() => {
-      _ = set_expected(sale.product_id, 61)
+      _ = set_expected(sale.product_of(1), 61)
       wait(1s)
     })
 
-    _ = sale.slip_to(61)
+    sale.slip(1, to: 61)
     expect becomes_true(2m, () => sale.notice_statuses() == ["accepted", "needs_answer"])
 
     _ = simulate(() => sale.cancel(1))
     _ = sale.cancel(1)
     owed = sale.customer.get("/refunds")
-    expect for_line(owed, 0, "cents") == [750] and for_line(owed, 1, "cents") == [300]
+    expect for_line(owed, 0, "cents") == [750] and for_line(owed, 1, "cents") == [1500]
   })
 }
 
@@ -344,8 +344,8 @@ test "whatever fails, a notice is marked along with the silence or the time that
   set_time_limit(5m)
   (day, deadline) = each((20, 20), (60, 7))
   with_server(() => {
-    sale = scene.new_train_sale()
-    _ = sale.slip_to(day)
+    sale = new_sale([5])
+    sale.slip(1, to: day)
     notice = sale.notice(1)
     _ = simulate(() => notice.mark())
 
@@ -358,7 +358,7 @@ test "whatever fails, a notice is marked along with the silence or the time that
 test "whatever fails at midnight, a line that runs out gets one refund" {
   set_time_limit(5m)
   with_server(() => {
-    sale = new_sale()
+    sale = new_sale([9])
     begin_day(9, after: 24h - 1s)
     simulate(() => wait(2s))
     expect becomes_true(2m, () => for_line(sale.customer.get("/refunds"), 0, "cents") == [750])
@@ -369,15 +369,18 @@ test "whatever fails at midnight, a line that runs out gets one refund" {
 
 // One order is left waiting for an answer, and the other has a refund.
 fn set_up_customer(name: Str) -> Customer {
-  sale = new_gift_sale(name)
-  _ = sale.slip_to(61)
+  sale = new_sale([9, 14], name)
+  sale.slip(1, to: 61)
   _ = sale.tie(2, to: 1)
   _ = sale.notice(1).accept()
   _ = sale.notice(1).accept_order()
-  _ = sale.slip_to(92)
+  sale.slip(1, to: 92)
 
   customer_id = sale.show().int_at("customer_id")
-  items: List<Item> = [Item { product_id: sale.product_id }, Item { product_id: sale.product_id }]
+  items: List<Item> = [
+    Item { product_id: sale.product_of(1) },
+    Item { product_id: sale.product_of(1) },
+  ]
   other = try_to_place(customer_id, "{name}'s other order", items).int_at("id")
   _ = sale.customer.post("/orders/{other}/lines/1/cancel", "")
   Customer {
@@ -407,15 +410,16 @@ test "no other customer or buyer can tell that Ann has an order" {
   two_worlds.run(
     body => with_server(body),
     worlds => {
-      (ann, bo, buyer) = (add_person("ann"), new_gift_sale("bo"), add_person("bea", "buyer").client)
-      _ = bo.slip_to(61)
-      train = Item { product_id: bo.product_id }
+      (ann, bo, buyer) =
+        (add_person("ann"), new_sale([9, 14], "bo"), add_person("bea", "buyer").client)
+      bo.slip(1, to: 61)
+      train = Item { product_id: bo.product_of(1) }
       order = worlds.secretly(
         owner: ann.client,
         outsiders: [bo.customer, buyer, anonymous()],
         () => {
           placed = try_to_place(ann.id, "for Sam's birthday", [train, train, train])
-          sale = Sale { id: placed.int_at("id"), customer: ann.client, product_id: bo.product_id }
+          sale = Sale { id: placed.int_at("id"), customer: ann.client, product_ids: [] }
           expect sale.tie(2, to: 1).status() == 200 and sale.cancel(3).status() == 200
           placed
         },
@@ -423,7 +427,7 @@ test "no other customer or buyer can tell that Ann has an order" {
 
       // Ids are counted across the shop, so they do tell how busy it is (NOTES.md). This gives Bo's
       // next refund the same id in both worlds, so that all the rest can be compared exactly.
-      expect scene.write_directly("select setval('refund_id_seq', 100)") is :saved
+      expect write_directly("select setval('refund_id_seq', 100)") is :saved
 
       // These need several inputs to agree, so the test might not make them up. Bo's notice is 1.
       hidden = Sale { ..copy bo, id: order.int_at("id") }
@@ -439,7 +443,7 @@ test "no other customer or buyer can tell that Ann has an order" {
 
 test "a customer who repeats another's request and key isn't sent their reply" {
   with_server(() => {
-    (sale, bo) = (new_sale(), add_person("bo").client)
+    (sale, bo) = (new_sale([9]), add_person("bo").client)
     path = "/orders/{sale.id}/lines/1/cancel"
     expect sale.customer.with_header("idempotency-key", "a").post(path, "").status() == 200
     expect bo.with_header("idempotency-key", "a").post(path, "").status() == 404
@@ -451,8 +455,8 @@ test "no write is done with a body that it doesn't understand" {
   body =
     each(`{"dry_run":true}`, `{"dry_run":null}`, "[]", "null", "false", "no=1", "\{", "\{}1", " ")
   with_server(() => {
-    sale = new_gift_sale()
-    _ = sale.slip_to(61)
+    sale = new_sale([9, 14])
+    sale.slip(1, to: 61)
     _ = sale.tie(2, to: 1)
     lists = ["/orders/1", "/notices", "/refunds"]
     before = lists.map(path => sale.customer.get(path).body)
@@ -475,8 +479,8 @@ test "no write is done with a body that it doesn't understand" {
 test "each write that takes no body is done with an empty object, however that's spaced" {
   body = each("\{}", " \{ }\n")
   with_server(() => {
-    sale = new_gift_sale()
-    _ = sale.slip_to(61)
+    sale = new_sale([9, 14])
+    sale.slip(1, to: 61)
     expect staff().put("/notices/1/sent", body).status() == 200
     for path in ["/notices/1/accept", "/notices/1/accept-order", "/orders/1/lines/1/cancel"] {
       expect sale.customer.post(path, body).status() == 200

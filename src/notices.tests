@@ -4,8 +4,9 @@ import tasks
 import server/scenarios { wait }
 import ./days { date_of }
 import ./scene {
-  Item, Sale, accepted_date, add_person, begin_day, new_product, new_sale, new_train_sale, place,
-  send_units, set_expected, staff, test_keys, with_server, worklist,
+  Item, Sale, accepted_date, accepted_notices, add_person, allow_pauses, begin_day, new_product,
+  new_sale, pause_order, place, send_units, set_expected, staff, test_keys, try_to_place,
+  with_server, worklist, write_directly,
 }
 
 with scenarios
@@ -13,9 +14,11 @@ with Keys, keys.KeyChecks = test_keys()
 
 test "silence accepts a short first delay, and a second one runs out without a yes" {
   with_server(() => {
-    sale = new_sale()
-    expect sale.send_slip(39).text_at("lines.0.accepted_by") == "silence"
-    expect sale.slip_to(40).text_at("lines.0.asked_through") == date_of(40)
+    sale = new_sale([9])
+    sale.send_slip(1, to: 39)
+    expect sale.show().text_at("lines.0.accepted_by") == "silence"
+    sale.slip(1, to: 40)
+    expect sale.show().text_at("lines.0.asked_through") == date_of(40)
     expect sale.notice_statuses() == ["accepted", "needs_answer"]
     expect sale.customer.get("/notices").text_at("items.1.answer_by") == date_of(39)
 
@@ -31,9 +34,11 @@ test "silence accepts a short first delay, and a second one runs out without a y
 
 test "the shop says how long a short delay is" {
   with_server(settings: ["SHORT_DELAY_DAYS=7"], () => {
-    (ann, bo) = (new_sale("ann"), new_sale("bo"))
-    expect ann.send_slip(16).text_at("lines.0.accepted_through") == date_of(16)
-    expect bo.send_slip(17).text_at("lines.0.accepted_through") == date_of(9)
+    (ann, bo) = (new_sale([9]), new_sale([9], "bo"))
+    ann.send_slip(1, to: 16)
+    expect ann.show().text_at("lines.0.accepted_through") == date_of(16)
+    bo.send_slip(1, to: 17)
+    expect bo.show().text_at("lines.0.accepted_through") == date_of(9)
   })
 }
 
@@ -41,7 +46,7 @@ test "only the open lines that a date would make late get a notice, and only one
   with_server(() => {
     (ann, train) = (add_person("ann"), Item { product_id: new_product("train", 9) })
     ball = Item { product_id: new_product("ball", 9) }
-    id = place(ann, [train, ball, Item { ..train, promised_on: 61 }, train])
+    id = place(ann, [train, ball, Item { ..train, promised_on: 61 }, train]).id
     _ = send_units(id, 1, units: 3, key: "a")
 
     for _ in 0..2 {
@@ -73,8 +78,8 @@ test "an order that's entered while its product slips gets its notice" {
 
 test "a yes lets a line ship until the notice's date, and no longer" {
   with_server(() => {
-    sale = new_sale()
-    _ = sale.slip_to(61)
+    sale = new_sale([9])
+    sale.slip(1, to: 61)
     for _ in 0..2 {
       expect sale.notice(1).accept().text_at("lines.0.accepted_by") == "yes"
     }
@@ -90,9 +95,9 @@ test "a yes lets a line ship until the notice's date, and no longer" {
 
 test "a yes to an old notice is refused, even before the newer one has been issued" {
   with_server(() => {
-    sale = new_sale()
-    _ = sale.slip_to(61)
-    _ = set_expected(sale.product_id, 92)
+    sale = new_sale([9])
+    sale.slip(1, to: 61)
+    _ = set_expected(sale.product_of(1), 92)
     expect sale.notice(1).accept().text_at("code") == "notice_replaced"
     wait(2s)
     expect sale.notice(1).accept().text_at("code") == "notice_replaced"
@@ -103,11 +108,11 @@ test "a yes to an old notice is refused, even before the newer one has been issu
 
 test "a yes that races a newer delay never approves it" {
   with_server(() => {
-    sale = new_sale()
-    _ = sale.slip_to(61)
+    sale = new_sale([9])
+    sale.slip(1, to: 61)
     notice = sale.notice(1)
     replies = simulate(only: [], () => tasks.map_index(2, i => {
-      if i == 0 { notice.accept() } else { set_expected(sale.product_id, 92) }
+      if i == 0 { notice.accept() } else { set_expected(sale.product_of(1), 92) }
     }))
 
     wait(2s)
@@ -119,8 +124,8 @@ test "a yes that races a newer delay never approves it" {
 
 test "a yes counts only from the line's own customer, and only in time" {
   with_server(() => {
-    sale = new_sale()
-    _ = sale.slip_to(61)
+    sale = new_sale([9])
+    sale.slip(1, to: 61)
     for other in [staff(), add_person("bo").client] {
       expect sale.notice(1).accept(by: other).status() == 404
     }
@@ -132,17 +137,17 @@ test "a yes counts only from the line's own customer, and only in time" {
 
 test "once README.md's statement for a restore has run, a lost notice's id isn't given out again" {
   with_server(() => {
-    sale = new_train_sale()
+    sale = new_sale([5])
     var given_out = List<Int>()
     for day in [40, 200, 300] {
-      _ = sale.slip_to(day)
+      sale.slip(1, to: day)
       id = staff().get("/worklists/to-send").int_at("items.0.id")
       expect given_out.all(earlier => earlier < id)
       given_out.push(id)
 
       // Each time, the ids go back to where they were in the same backup.
-      expect scene.write_directly("select setval('notice_id_seq', 1, false)") is :saved
-      expect scene.write_directly("""
+      expect write_directly("select setval('notice_id_seq', 1, false)") is :saved
+      expect write_directly("""
         select setval('notice_id_seq',
           greatest(last_value, (extract(epoch from now()) * 100000)::bigint))
         from notice_id_seq
@@ -150,7 +155,7 @@ test "once README.md's statement for a restore has run, a lost notice's id isn't
         is :saved
     }
 
-    expect scene.accepted_notices(sale.notice(3).accept_order()) == [given_out[2]]
+    expect accepted_notices(sale.notice(3).accept_order()) == [given_out[2]]
   })
 }
 
@@ -158,8 +163,8 @@ test "once README.md's statement for a restore has run, a lost notice's id isn't
 
 test "only staff mark a notice as sent, and marking it again changes nothing" {
   with_server(() => {
-    sale = new_train_sale()
-    _ = sale.slip_to(60)
+    sale = new_sale([5])
+    sale.slip(1, to: 60)
     for other in [sale.customer, add_person("bea", "buyer").client] {
       expect sale.notice(1).mark(by: other).status() == 403
     }
@@ -183,16 +188,16 @@ type Ending = accepted | replaced | called_off | shipped | canceled | ran_out
 test "an unsent notice can't be marked once it's accepted or closed, even if its review is late" {
   (ending, day) = (each(Ending.all), each(20, 60))
   with_server(() => {
-    sale = new_train_sale()
-    _ = sale.slip_to(day)
+    sale = new_sale([5])
+    sale.slip(1, to: day)
     match ending {
       :accepted => _ = sale.notice(1).accept()
-      :replaced => _ = set_expected(sale.product_id, 61)
-      :called_off => _ = set_expected(sale.product_id, 5)
+      :replaced => _ = set_expected(sale.product_of(1), 61)
+      :called_off => _ = set_expected(sale.product_of(1), 5)
       :shipped => _ = send_units(sale.id, 1, units: 3, key: "a")
       :canceled => _ = sale.cancel(1)
       :ran_out => {
-        expect scene.write_directly("update orders set review_at = null") is :saved
+        expect write_directly("update orders set review_at = null") is :saved
         begin_day(6)
       }
     }
@@ -206,8 +211,8 @@ test "an unsent notice can't be marked once it's accepted or closed, even if its
 test "staff who mark one notice at the same time both get it" {
   day = each(20, 60)
   with_server(() => {
-    sale = new_train_sale()
-    _ = sale.slip_to(day)
+    sale = new_sale([5])
+    sale.slip(1, to: day)
     notice = sale.notice(1)
     replies = simulate(only: [], () => tasks.map_index(2, _ => notice.mark()))
     expect replies[0].text_at("sent_on") == date_of(0) and replies[1].body == replies[0].body
@@ -218,8 +223,9 @@ test "staff who mark one notice at the same time both get it" {
 
 test "a short first delay is pending until it's marked, and then silence accepts it" {
   with_server(() => {
-    sale = new_train_sale()
-    order = sale.slip_to(20)
+    sale = new_sale([5])
+    sale.slip(1, to: 20)
+    order = sale.show()
     expect accepted_date(order, 1) == (date_of(5), "promise")
       and not order.contains("asked_through")
     expect sale.notice_statuses() == ["pending"] and worklist("needs-answer").is_empty()
@@ -232,26 +238,26 @@ test "a short first delay is pending until it's marked, and then silence accepts
     expect sale.notice(1).mark().text_at("sent_on") == date_of(2)
 
     begin_day(20)
-    _ = sale.slip_to(22)
+    sale.slip(1, to: 22)
     expect sale.notice(2).mark().text_at("answer_by") == date_of(22)
   })
 }
 
 test "a line runs out if nobody marks its pending notice" {
   with_server(() => {
-    sale = new_train_sale()
-    _ = sale.slip_to(20)
+    sale = new_sale([5])
+    sale.slip(1, to: 20)
     begin_day(6)
     wait(2s)
-    expect sale.show().int_at("lines.0.refunded_cents") == 7500 and worklist("to-send").is_empty()
+    expect sale.show().int_at("lines.0.refunded_cents") == 750 and worklist("to-send").is_empty()
     expect sale.notice(1).mark().text_at("code") == "nothing_to_send"
   })
 }
 
 test "a typo that's corrected before it's sent doesn't use up the silent delay" {
   with_server(() => {
-    sale = new_train_sale()
-    for day in [370, 6] { _ = sale.slip_to(day) }
+    sale = new_sale([5])
+    for day in [370, 6] { sale.slip(1, to: day) }
     expect sale.notice_statuses() == ["closed", "pending"]
     expect sale.notice(1).mark().text_at("code") == "nothing_to_send"
     expect sale.notice(2).mark().status() == 200
@@ -262,8 +268,8 @@ test "a typo that's corrected before it's sent doesn't use up the silent delay" 
 test "silence or a yes to a gift's pending notice covers its accessory" {
   basis = each("silence", "yes")
   with_server(() => {
-    sale = new_train_sale(track_on: 8)
-    _ = sale.slip_to(20)
+    sale = new_sale([5, 8])
+    sale.slip(1, to: 20)
     expect sale.tie(2, to: 1).text_at("lines.1.deadline") == date_of(5)
 
     if basis == "yes" {
@@ -280,11 +286,11 @@ test "silence or a yes to a gift's pending notice covers its accessory" {
 
 test "a mark that races a correction has silence accept just the notice that was marked" {
   with_server(() => {
-    sale = new_train_sale()
-    _ = sale.slip_to(20)
+    sale = new_sale([5])
+    sale.slip(1, to: 20)
     notice = sale.notice(1)
     replies = simulate(only: [], () => tasks.map_index(2, i => {
-      if i == 0 { notice.mark() } else { set_expected(sale.product_id, 25) }
+      if i == 0 { notice.mark() } else { set_expected(sale.product_of(1), 25) }
     }))
 
     wait(2s)
@@ -300,11 +306,11 @@ test "a mark that races a correction has silence accept just the notice that was
 
 // ## Time to answer
 
-// The train slips to day 60, and that notice is marked on day 4. Any track is tied to it on day 0.
-fn new_question(track_on: Int? = none) -> Sale {
-  sale = new_train_sale(track_on)
-  _ = sale.slip_to(60)
-  if track_on is not none { expect sale.tie(2, to: 1).status() == 200 }
+// Line 1 slips to day 60, and that notice is marked on day 4. Any line 2 is tied to it on day 0.
+fn asked_on_day_4(days: [Int]) -> Sale {
+  sale = new_sale(days)
+  sale.slip(1, to: 60)
+  if days.size > 1 { expect sale.tie(2, to: 1).status() == 200 }
   expect sale.customer.get("/notices").text_at("items.0.answer_by") == date_of(5)
 
   begin_day(4)
@@ -322,10 +328,9 @@ fn Sale.on_day(self, day: Int) -> scenarios.Reply {
 test "a line is on hold from its accepted date until a yes or its deadline" {
   says_yes = each(false, true)
   with_server(() => {
-    sale = new_question()
+    sale = asked_on_day_4([5])
     expect sale.show().text_at("lines.0.deadline") == date_of(11)
-    ball = Item { product_id: new_product("ball", 7), promised_on: 7 }
-    other = place(add_person("bo"), [ball])
+    other = new_sale([7], "bo").id
     expect worklist("may-ship") == [(sale.id, 1), (other, 1)]
     expect staff().get("/worklists/may-ship").text_at("items.0.ship_by") == date_of(5)
     expect sale.on_day(5).text_at("lines.0.status") == "open"
@@ -344,15 +349,15 @@ test "a line is on hold from its accepted date until a yes or its deadline" {
       expect send_units(sale.id, 1, units: 1, key: "a").status() == 201
     }
 
-    expect sale.on_day(12).int_at("lines.0.refunded_cents") == if says_yes { 0 } else { 7500 }
+    expect sale.on_day(12).int_at("lines.0.refunded_cents") == if says_yes { 0 } else { 750 }
   })
 }
 
 test "the time that a notice gave outlasts its correction" {
   with_server(() => {
-    sale = new_train_sale()
-    _ = sale.send_slip(370)
-    _ = sale.slip_to(6)
+    sale = new_sale([5])
+    sale.send_slip(1, to: 370)
+    sale.slip(1, to: 6)
     expect sale.notice_statuses() == ["closed", "needs_answer"]
     begin_day(4)
     expect sale.notice(2).mark().text_at("answer_by") == date_of(7)
@@ -361,9 +366,9 @@ test "the time that a notice gave outlasts its correction" {
 
 test "a line whose sent delay is called off is on hold and on no list, until its time ends" {
   with_server(() => {
-    sale = new_train_sale()
-    _ = sale.send_slip(60)
-    _ = sale.slip_to(5)
+    sale = new_sale([5])
+    sale.send_slip(1, to: 60)
+    sale.slip(1, to: 5)
 
     expect sale.on_day(6).text_at("lines.0.status") == "on_hold"
     refused = send_units(sale.id, 1, units: 1, key: "a")
@@ -381,23 +386,24 @@ test "a line whose sent delay is called off is on hold and on no list, until its
 
 test "however often a line on hold slips, it ends a week after its accepted date" {
   with_server(() => {
-    sale = new_question()
+    sale = asked_on_day_4([5])
     begin_day(10)
-    _ = sale.slip_to(90)
+    sale.slip(1, to: 90)
     expect sale.notice(1).accept().text_at("code") == "notice_replaced"
     expect sale.customer.get("/notices").text_at("items.1.answer_by") == date_of(11)
     expect sale.notice(2).mark().text_at("answer_by") == date_of(12)
 
     expect sale.on_day(12).text_at("lines.0.status") == "on_hold"
-    expect sale.send_slip(120).text_at("lines.0.deadline") == date_of(12)
-    expect sale.on_day(13).int_at("lines.0.refunded_cents") == 7500
+    sale.send_slip(1, to: 120)
+    expect sale.show().text_at("lines.0.deadline") == date_of(12)
+    expect sale.on_day(13).int_at("lines.0.refunded_cents") == 750
   })
 }
 
 test "an accessory is on hold with its gift, and keeps that time if it's untied" {
   says_yes = each(false, true)
   with_server(() => {
-    sale = new_question(track_on: 3)
+    sale = asked_on_day_4([5, 3])
     order = sale.on_day(6)
     for at in 0..2 {
       expect order.text_at("lines.{at}.status") == "on_hold"
@@ -422,13 +428,13 @@ test "an accessory is on hold with its gift, and keeps that time if it's untied"
 
 test "an accessory that's tied later gets its gift's time, and can be canceled with it on hold" {
   with_server(() => {
-    sale = new_train_sale(track_on: 6)
+    sale = new_sale([5, 6])
     begin_day(4)
-    _ = sale.send_slip(60)
+    sale.send_slip(1, to: 60)
     begin_day(6)
     expect sale.tie(2, to: 1).text_at("lines.1.deadline") == date_of(11)
     expect sale.on_day(11).text_at("lines.1.status") == "on_hold"
-    expect sale.cancel(1).int_at("lines.1.refunded_cents") == 750
+    expect sale.cancel(1).int_at("lines.1.refunded_cents") == 1500
   })
 }
 
@@ -447,20 +453,20 @@ fn Mailer.read_on(edit self) {
 
 test "paging through the notices doesn't skip one that was still being saved" {
   with_server(() => {
-    (ann, bo) = (new_sale("ann"), add_person("bo"))
+    (ann, bo) = (new_sale([9]), add_person("bo"))
     late = Item { product_id: new_product("ball", 61) }
-    scene.allow_pauses()
+    allow_pauses()
     reference = ann.show().text_at("reference")
 
     var mailer = Mailer { page_size: 1 }
     _ = tasks.all(
       () => {
-        _ = set_expected(ann.product_id, 19)
+        _ = set_expected(ann.product_of(1), 19)
         wait(1s)
         _ = place(bo, [late, late])
         mailer.read_on()
       },
-      () => scene.pause_order(reference, 2s),
+      () => pause_order(reference, 2s),
     )
 
     wait(1s)
@@ -479,15 +485,15 @@ type Delays = List<Delay> where 2 <= it.size <= 4
 fn cause(delay: Delay, name: Str) {
   (customer, product_id) = (add_person(name), new_product(name, 9))
   items = List.filled_by(delay.lines, _ => Item { product_id })
-  if delay.is_slip { _ = scene.try_to_place(customer.id, name, items) }
+  if delay.is_slip { _ = try_to_place(customer.id, name, items) }
 
   wait(100ms * delay.starts_in)
   _ = tasks.all(
-    () => scene.pause_order(name, 200ms * delay.takes),
+    () => pause_order(name, 200ms * delay.takes),
     () => {
       wait(50ms)
       _ = set_expected(product_id, 61)
-      if not delay.is_slip { _ = scene.try_to_place(customer.id, name, items) }
+      if not delay.is_slip { _ = try_to_place(customer.id, name, items) }
     },
   )
 }
@@ -498,7 +504,7 @@ test "a reader who keeps their place gets every notice, in order, however the sa
 ) {
   set_time_limit(5m)
   with_server(() => {
-    scene.allow_pauses()
+    allow_pauses()
     var mailer = Mailer { page_size }
     _ = tasks.all(
       () => for _ in 0..12 {

@@ -4,8 +4,8 @@ import tasks
 import server/scenarios { Reply, becomes_true, wait }
 import ./days { date_of }
 import ./scene {
-  Item, Sale, accepted_date, accepted_notices, add_person, begin_day, new_order, new_product, place,
-  set_expected, slip, staff, test_keys, with_server, worklist,
+  Item, Sale, accepted_date, accepted_notices, add_person, begin_day, new_product, new_sale, place,
+  send_units, set_expected, staff, test_keys, try_to_place, with_server, worklist,
 }
 
 with scenarios
@@ -20,10 +20,10 @@ fn send_all() {
 }
 
 // Line 2 has slipped to day 50 and is tied to line 1, which has since slipped to day 60.
-fn new_tied_order(is_sent: Bool = true) -> Sale {
-  sale = new_order([5, 5])
-  slip(2, to: 50)
-  slip(1, to: 60)
+fn with_both_late(is_sent: Bool = true) -> Sale {
+  sale = new_sale([5, 5])
+  sale.slip(2, to: 50)
+  sale.slip(1, to: 60)
   if is_sent { send_all() }
   expect sale.tie(2, to: 1).status() == 200
   sale
@@ -37,9 +37,9 @@ fn has_dates(order: Reply, dates: [(Int, Text)]) -> Bool {
 
 test "each late line gets the date in its own notice, and a second yes accepts nothing" {
   with_server(() => {
-    sale = new_order([5, 5, 5])
-    slip(1, to: 60)
-    slip(2, to: 40)
+    sale = new_sale([5, 5, 5])
+    sale.slip(1, to: 60)
+    sale.slip(2, to: 40)
     send_all()
     order = sale.notice(2).accept_order()
     expect accepted_notices(order) == [1, 2]
@@ -54,9 +54,9 @@ test "each late line gets the date in its own notice, and a second yes accepts n
 
 test "a pending notice only takes the yes that names it, which leaves nothing to send" {
   with_server(() => {
-    sale = new_order([5, 5])
-    slip(1, to: 20)
-    slip(2, to: 60)
+    sale = new_sale([5, 5])
+    sale.slip(1, to: 20)
+    sale.slip(2, to: 60)
     expect has_dates(sale.notice(2).accept_order(), [(5, "promise"), (60, "yes")])
     expect sale.notice_statuses() == ["pending", "accepted"]
     expect has_dates(sale.notice(1).accept_order(), [(20, "yes"), (60, "yes")])
@@ -66,9 +66,9 @@ test "a pending notice only takes the yes that names it, which leaves nothing to
 
 test "a notice that silence has accepted still says yes for the other lines" {
   with_server(() => {
-    sale = new_order([5, 5])
-    slip(1, to: 60)
-    slip(2, to: 20)
+    sale = new_sale([5, 5])
+    sale.slip(1, to: 60)
+    sale.slip(2, to: 20)
     send_all()
     order = sale.notice(2).accept_order()
     expect accepted_notices(order) == [1] and has_dates(order, [(60, "yes"), (20, "silence")])
@@ -77,8 +77,8 @@ test "a notice that silence has accepted still says yes for the other lines" {
 
 test "a line on hold takes the yes, and one that has run out stays refunded" {
   with_server(() => {
-    sale = new_order([5, 5, 10])
-    for product_id in 1..=3 { slip(product_id, to: 60) }
+    sale = new_sale([5, 5, 10])
+    for number in 1..=3 { sale.slip(number, to: 60) }
     expect sale.notice(1).mark().status() == 200
     begin_day(6)
     wait(2s)
@@ -96,7 +96,7 @@ test "a line on hold takes the yes, and one that has run out stays refunded" {
 
 test "an accessory's own notice is accepted before its gift's, so it keeps that date if untied" {
   with_server(() => {
-    sale = new_tied_order()
+    sale = with_both_late()
     order = sale.notice(2).accept_order()
     expect accepted_notices(order) == [1, 2] and has_dates(order, [(60, "yes"), (60, "tie")])
     expect sale.notice_statuses() == ["accepted", "accepted"]
@@ -106,11 +106,11 @@ test "an accessory's own notice is accepted before its gift's, so it keeps that 
 
 test "a notice that's been replaced says yes for no line" {
   with_server(() => {
-    sale = new_order([5, 5])
-    slip(1, to: 60)
-    slip(2, to: 60)
+    sale = new_sale([5, 5])
+    sale.slip(1, to: 60)
+    sale.slip(2, to: 60)
     send_all()
-    slip(2, to: 90)
+    sale.slip(2, to: 90)
     refused = sale.notice(2).accept_order()
     expect refused.status() == 409 and refused.text_at("code") == "notice_replaced"
     expect has_dates(sale.show(), [(5, "promise"), (5, "promise")])
@@ -122,12 +122,12 @@ type Ending = shipped | canceled | ran_out
 test "a notice whose line is closed is refused as a yes to it alone is, and changes nothing" {
   ending = each(Ending.all)
   with_server(() => {
-    sale = new_order([10, 5])
-    slip(1, to: 60)
-    slip(2, to: 60)
+    sale = new_sale([10, 5])
+    sale.slip(1, to: 60)
+    sale.slip(2, to: 60)
     expect sale.notice(1).mark().status() == 200
     match ending {
-      :shipped => _ = scene.send_units(sale.id, 2, units: 3, key: "a")
+      :shipped => _ = send_units(sale.id, 2, units: 3, key: "a")
       :canceled => _ = sale.cancel(2)
       :ran_out => begin_day(6, after: 0s)
     }
@@ -140,12 +140,12 @@ test "a notice whose line is closed is refused as a yes to it alone is, and chan
 
 test "only the order's customer says yes for it, and their other orders are left alone" {
   with_server(() => {
-    sale = new_order([5, 5, 5])
-    items: List<Item> = [Item { product_id: 1, promised_on: 5 }]
-    placed = scene.try_to_place(sale.show().int_at("customer_id"), "second", items)
+    sale = new_sale([5, 5, 5])
+    items: List<Item> = [Item { product_id: sale.product_of(1), promised_on: 5 }]
+    placed = try_to_place(sale.show().int_at("customer_id"), "second", items)
     second = Sale { ..copy sale, id: placed.int_at("id") }
-    slip(1, to: 60)
-    slip(2, to: 40)
+    sale.slip(1, to: 60)
+    sale.slip(2, to: 40)
     send_all()
 
     (first_was, second_was) = (sale.show(), second.show())
@@ -163,9 +163,9 @@ test "only the order's customer says yes for it, and their other orders are left
 
 test "a mistyped date that nobody sent isn't accepted along with another line's" {
   with_server(() => {
-    sale = new_order([5, 5])
-    slip(1, to: 3700)
-    slip(2, to: 20)
+    sale = new_sale([5, 5])
+    sale.slip(1, to: 3700)
+    sale.slip(2, to: 20)
     expect sale.notice(2).mark().status() == 200
     order = sale.notice(2).accept_order()
     expect accepted_notices(order).is_empty()
@@ -176,8 +176,8 @@ test "a mistyped date that nobody sent isn't accepted along with another line's"
 
 test "an unsent notice is left out, and the same button accepts it once it's sent" {
   with_server(() => {
-    sale = new_order([5, 5, 5])
-    for at, day in [60, 50, 40] { slip(at + 1, to: day) }
+    sale = new_sale([5, 5, 5])
+    for at, day in [60, 50, 40] { sale.slip(at + 1, to: day) }
     expect sale.notice(1).mark().status() == 200
     first = sale.notice(3).accept_order()
     expect accepted_notices(first) == [1, 3]
@@ -192,7 +192,7 @@ test "an unsent notice is left out, and the same button accepts it once it's sen
 
 test "an accessory whose notice is unsent only follows its gift, and is asked again if untied" {
   with_server(() => {
-    sale = new_tied_order(is_sent: false)
+    sale = with_both_late(is_sent: false)
     order = sale.notice(2).accept_order()
     expect accepted_notices(order) == [2] and has_dates(order, [(60, "yes"), (60, "tie")])
 
@@ -208,12 +208,12 @@ test "an accessory whose notice is unsent only follows its gift, and is asked ag
 test "another line's newer delay is left for its own answer, even before its notice is issued" {
   (had_notice, is_issued) = (each(false, true), each(false, true))
   with_server(() => {
-    sale = new_order([5, 5])
-    if had_notice { slip(2, to: 40) }
-    slip(1, to: 60)
+    sale = new_sale([5, 5])
+    if had_notice { sale.slip(2, to: 40) }
+    sale.slip(1, to: 60)
     nth = if had_notice { 2 } else { 1 }
     send_all()
-    expect set_expected(2, 90).status() == 200
+    expect set_expected(sale.product_of(2), 90).status() == 200
     if is_issued {
       wait(2s)
       send_all()
@@ -229,10 +229,10 @@ test "another line's newer delay is left for its own answer, even before its not
 
 test "an accessory whose notice is too new only follows its gift" {
   with_server(() => {
-    sale = new_order([5, 5, 5])
-    slip(1, to: 60)
-    slip(2, to: 50)
-    slip(3, to: 90)
+    sale = new_sale([5, 5, 5])
+    sale.slip(1, to: 60)
+    sale.slip(2, to: 50)
+    sale.slip(3, to: 90)
     send_all()
     for number in 2..=3 { expect sale.tie(number, to: 1).status() == 200 }
     order = sale.notice(1).accept_order()
@@ -244,9 +244,9 @@ test "an accessory whose notice is too new only follows its gift" {
 
 test "a gift whose notice is too new takes no date from its accessory's" {
   with_server(() => {
-    sale = new_order([5, 5])
-    slip(2, to: 50)
-    slip(1, to: 40)
+    sale = new_sale([5, 5])
+    sale.slip(2, to: 50)
+    sale.slip(1, to: 40)
     send_all()
     expect sale.tie(2, to: 1).status() == 200
     order = sale.notice(1).accept_order()
@@ -262,10 +262,9 @@ test "any notice of one slip says yes for all the lines that it made late, and f
     ann = add_person("ann")
     train = Item { product_id: new_product("train", 5), promised_on: 5 }
     ball = Item { ..train, product_id: new_product("ball", 5) }
-    id = place(ann, [ball, train, train, train, ball])
-    sale = Sale { id, customer: ann.client, product_id: train.product_id }
-    slip(train.product_id, to: 60)
-    slip(ball.product_id, to: 60)
+    sale = place(ann, [ball, train, train, train, ball])
+    sale.slip(2, to: 60)
+    sale.slip(1, to: 60)
     send_all()
     expect accepted_notices(sale.notice(nth).accept_order()) == [1, 2, 3]
     expect accepted_notices(sale.notice(4).accept_order()) == [4, 5]
@@ -279,7 +278,7 @@ test "the first notice of an order that's entered late says yes for all its line
       Item { product_id: new_product("due on {day}", day), promised_on: 5 }
     })
 
-    sale = Sale { id: place(ann, items), customer: ann.client, product_id: 1 }
+    sale = place(ann, items)
     send_all()
     expect has_dates(sale.notice(1).accept_order(), [(60, "yes"), (50, "yes"), (40, "yes")])
   })
@@ -287,15 +286,15 @@ test "the first notice of an order that's entered late says yes for all its line
 
 test "the first of the notices that a gift's last unit makes says yes for all of them" {
   with_server(() => {
-    sale = new_order([5, 5, 5])
-    slip(1, to: 200)
+    sale = new_sale([5, 5, 5])
+    sale.slip(1, to: 200)
     expect sale.notice(1).accept().status() == 200
     for number in 2..=3 { expect sale.tie(number, to: 1).status() == 200 }
-    slip(2, to: 50)
-    slip(3, to: 60)
+    sale.slip(2, to: 50)
+    sale.slip(3, to: 60)
     expect sale.notice_statuses() == ["accepted"]
 
-    expect scene.send_units(sale.id, 1, units: 3, key: "a").status() == 201
+    expect send_units(sale.id, 1, units: 3, key: "a").status() == 201
     expect worklist("to-send") == [(sale.id, 2), (sale.id, 3)]
     send_all()
     expect sale.customer.get("/notices").int_at("items.1.line_number") == 2
@@ -309,7 +308,7 @@ test "the first of the notices that a gift's last unit makes says yes for all of
 
 test "of two yeses at the same time, just one lists the notices" {
   with_server(() => {
-    sale = new_tied_order()
+    sale = with_both_late()
     notice = sale.notice(2)
     replies = simulate(only: [], () => tasks.map_index(2, _ => notice.accept_order()))
     expect accepted_notices(replies[0]) + accepted_notices(replies[1]) == [1, 2]
@@ -319,13 +318,13 @@ test "of two yeses at the same time, just one lists the notices" {
 test "a yes that races another line's newer delay never approves it" {
   lag = each(0ms, 20ms)  // With none, the yes nearly always wins.
   with_server(() => {
-    sale = new_order([5, 5])
-    slip(2, to: 50)
-    slip(1, to: 60)
+    sale = new_sale([5, 5])
+    sale.slip(2, to: 50)
+    sale.slip(1, to: 60)
     send_all()
     notice = sale.notice(2)
     replies = simulate(only: [], () => tasks.map_index(2, i => {
-      if i == 1 { return set_expected(2, 90) }
+      if i == 1 { return set_expected(sale.product_of(2), 90) }
       wait(lag)
       notice.accept_order()
     }))
@@ -345,9 +344,9 @@ test "a yes that races another line's newer delay never approves it" {
 test "a yes that races a mark accepts that notice only if it was marked first" {
   lag = each(0ms, 20ms)
   with_server(() => {
-    sale = new_order([5, 5])
-    slip(1, to: 60)
-    slip(2, to: 50)
+    sale = new_sale([5, 5])
+    sale.slip(1, to: 60)
+    sale.slip(2, to: 50)
     (unsent, named) = (sale.notice(1), sale.notice(2))
     replies = simulate(only: [], () => tasks.map_index(2, i => {
       if i == 1 { return unsent.mark() }
@@ -365,7 +364,7 @@ test "a yes that races a mark accepts that notice only if it was marked first" {
 test "whatever fails, the yes is saved whole, and a retry with its key gets the same list" {
   set_time_limit(5m)
   with_server(() => {
-    sale = new_tied_order()
+    sale = with_both_late()
     (notice, ann) = (sale.notice(2), sale.customer.with_header("idempotency-key", "a"))
     _ = simulate(() => notice.accept_order(by: ann))
 

@@ -3,8 +3,8 @@ import tasks
 import server/scenarios { Reply, wait }
 import ./days { date_of }
 import ./scene {
-  Item, Sale, add_person, new_gift_sale, new_product, new_sale, place, send_units, set_expected,
-  staff, test_keys, try_to_place, with_server,
+  Item, Sale, add_person, allow_pauses, new_product, new_sale, pause_order, place, send_units,
+  set_expected, staff, test_keys, try_to_add_product, try_to_place, with_server,
 }
 
 with scenarios
@@ -14,7 +14,7 @@ test "an order starts with its promised dates, and only its customer and staff s
   with_server(() => {
     (ann, bo) = (add_person("ann"), add_person("bo"))
     train = new_product("train", 4)
-    id = place(ann, [Item { product_id: train }, Item { product_id: train, quantity: 1 }])
+    id = place(ann, [Item { product_id: train }, Item { product_id: train, quantity: 1 }]).id
 
     order = ann.client.get("/orders/{id}")
     expect order.int_at("lines.1.number") == 2 and order.text_at("lines.0.product.sku") == "train"
@@ -61,7 +61,7 @@ test "a refused order or product has the code that says why" {
       (try_to_place(ann.id, "A-2", [Item { ..good, product_id: 99 }]), 400, "unknown_product"),
       (try_to_place(ann.id, "A-2", [Item { ..good, promised_on: -1 }]), 400, "date_passed"),
       (try_to_place(ann.id, "A-1", [good]), 409, "reference_taken"),
-      (scene.try_to_add_product("train", 5), 409, "sku_taken"),
+      (try_to_add_product("train", 5), 409, "sku_taken"),
     ] {
       expect reply.status() == status and reply.text_at("code") == code
     }
@@ -88,7 +88,7 @@ const rush_size = 8
 
 fn enter_slowly(customer_id: Int, reference: Str, item: Item) {
   _ = tasks.all(
-    () => scene.pause_order(reference, 2s),
+    () => pause_order(reference, 2s),
     () => {
       wait(200ms)
       expect try_to_place(customer_id, reference, [item]).status() == 201
@@ -102,7 +102,7 @@ type Common = product | customer | both
 // An order comes each second and takes two, so there's always one being entered.
 // Returns how long the write takes, if it's sent just after the first of them.
 fn time_in_rush(sale: Sale, common: Common, write: fn() -> Reply) -> Duration {
-  scene.allow_pauses()
+  allow_pauses()
   orders = List.filled_by(
     rush_size,
     i => (
@@ -111,7 +111,7 @@ fn time_in_rush(sale: Sale, common: Common, write: fn() -> Reply) -> Duration {
       } else {
         sale.show().int_at("customer_id")
       },
-      if common is :customer { new_product("rush {i}", 9) } else { sale.product_id },
+      if common is :customer { new_product("rush {i}", 9) } else { sale.product_of(1) },
     ),
   )
 
@@ -134,8 +134,8 @@ fn time_in_rush(sale: Sale, common: Common, write: fn() -> Reply) -> Duration {
 
 test "a buyer's new date doesn't wait for a rush of orders to end" {
   with_server(() => {
-    sale = new_sale()
-    expect time_in_rush(sale, :product, () => set_expected(sale.product_id, 61)) < 2s
+    sale = new_sale([9])
+    expect time_in_rush(sale, :product, () => set_expected(sale.product_of(1), 61)) < 2s
   })
 }
 
@@ -143,10 +143,10 @@ type Write = new_date | new_token | new_product | new_order | shipment | yes | t
 
 fn send(sale: Sale, write: Write) -> Reply {
   match write {
-    :new_date => set_expected(sale.product_id, 92)
+    :new_date => set_expected(sale.product_of(1), 92)
     :new_token => staff().post("/accounts/2/token", "")
-    :new_product => scene.try_to_add_product("ball", 9)
-    :new_order => try_to_place(2, "another", [Item { product_id: sale.product_id }])
+    :new_product => try_to_add_product("ball", 9)
+    :new_order => try_to_place(2, "another", [Item { product_id: sale.product_of(1) }])
     :shipment => send_units(sale.id, 1, units: 1, key: "a")
     :yes => sale.notice(1).accept()
     :tie => sale.tie(2, to: 1)
@@ -157,8 +157,8 @@ fn send(sale: Sale, write: Write) -> Reply {
 test "no write to a rush's product or customer waits for orders that came after it" {
   (write, common) = (each(Write.all), each(Common.all))
   with_server(() => {
-    sale = new_gift_sale()
-    _ = sale.slip_to(61)
+    sale = new_sale([9, 14])
+    sale.slip(1, to: 61)
     expect time_in_rush(sale, common, () => send(sale, write)) < 2s
   })
 }

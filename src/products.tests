@@ -1,7 +1,7 @@
 import keys
 import server/scenarios
 import ./days { date_of }
-import ./scene { add_person, new_product, set_expected, staff, test_keys, with_server }
+import ./scene { add_person, new_product, set_expected, test_keys, try_to_add_product, with_server }
 
 with scenarios
 with Keys, keys.KeyChecks = test_keys()
@@ -14,7 +14,7 @@ test "buyers keep the expected dates, and customers can't" {
     expect set_expected(id, 24, by: ann).status() == 403
     expect set_expected(id + 1, 24).status() == 404
     expect buyer.get("/products").text_at("items.0.expected_on") == date_of(19)
-    expect scene.try_to_add_product("train", 9).status() == 409
+    expect try_to_add_product("train", 9).status() == 409
   })
 }
 

@@ -2,14 +2,16 @@ import keys
 import tasks
 import server/scenarios
 import ./days { date_of }
-import ./scene { add_person, new_sale, new_train_sale, send_units, staff, test_keys, with_server }
+import ./scene {
+  Item, add_person, new_product, new_sale, place, send_units, staff, test_keys, with_server,
+}
 
 with scenarios
 with Keys, keys.KeyChecks = test_keys()
 
 test "canceling refunds the unshipped units, once" {
   with_server(() => {
-    sale = new_sale()
+    sale = new_sale([9])
     _ = send_units(sale.id, 1, units: 1, key: "a")
     expect sale.cancel(1).int_at("lines.0.refunded_cents") == 500
     expect sale.cancel(1).text_at("code") == "line_closed"
@@ -25,8 +27,9 @@ test "canceling refunds the unshipped units, once" {
 
 test "a cancel or a yes that has a body is refused, unless that's an empty object" {
   with_server(() => {
-    sale = new_train_sale()
-    before = sale.slip_to(60)
+    sale = new_sale([5])
+    sale.slip(1, to: 60)
+    before = sale.show()
     cancel = "/orders/{sale.id}/lines/1/cancel"
     expect sale.customer.post(cancel, `{"units": 1}`).status() == 400
     accept = "/notices/{sale.notice(1).id}/accept"
@@ -41,7 +44,7 @@ test "a cancel or a yes that has a body is refused, unless that's an empty objec
 
 test "staff may cancel, and another customer may not" {
   with_server(() => {
-    (sale, bo) = (new_sale(), add_person("bo").client)
+    (sale, bo) = (new_sale([9]), add_person("bo").client)
     path = "/orders/{sale.id}/lines/1/cancel"
     expect bo.post(path, "").status() == 404
     expect staff().post(path, "").text_at("lines.0.canceled_for") == "shop_canceled"
@@ -51,7 +54,7 @@ test "staff may cancel, and another customer may not" {
 
 test "when a cancel races a shipment, each unit is either shipped or refunded" {
   with_server(() => {
-    sale = new_sale()
+    sale = new_sale([9])
     simulate(only: [], () => {
       _ = tasks.map_index(3, i => {
         if i == 1 { send_units(sale.id, 1, units: 2, key: "a") } else { sale.cancel(1) }
@@ -66,7 +69,7 @@ test "when a cancel races a shipment, each unit is either shipped or refunded" {
 
 test "only staff record a payment, and a refund has only one" {
   with_server(() => {
-    sale = new_sale()
+    sale = new_sale([9])
     _ = sale.cancel(1)
     path = "/refunds/{sale.customer.get("/refunds").int_at("items.0.id")}/payment"
     expect sale.customer.put(path, `{"reference":"mine"}`).status() == 403
@@ -84,9 +87,9 @@ test "only staff record a payment, and a refund has only one" {
 test "a line that was free gets a refund of nothing, whose payment is recorded like any other" {
   with_server(() => {
     ann = add_person("ann")
-    product_id = scene.new_product("sticker", 5)
-    id = scene.place(ann, [scene.Item { product_id, unit_cents: 0, promised_on: 5 }])
-    expect ann.client.post("/orders/{id}/lines/1/cancel", "").status() == 200
+    product_id = new_product("sticker", 5)
+    sale = place(ann, [Item { product_id, unit_cents: 0, promised_on: 5 }])
+    expect sale.cancel(1).status() == 200
 
     due = staff().get("/worklists/refund-today")
     expect due.int_at("items.size") == 1

@@ -2,8 +2,8 @@ import keys
 import server/scenarios { wait }
 import ./days { date_of }
 import ./scene {
-  Item, add_person, begin_day, new_order, new_product, new_sale, place, send_units, slip, test_keys,
-  with_server,
+  Item, add_person, begin_day, new_product, new_sale, place, send_units, test_keys, with_server,
+  write_directly,
 }
 
 with scenarios
@@ -11,7 +11,7 @@ with Keys, keys.KeyChecks = test_keys()
 
 test "what hasn't shipped is canceled and refunded when the accepted day ends" {
   with_server(settings: ["SHOP_ZONE=America/Chicago"], () => {
-    sale = new_sale()
+    sale = new_sale([9])
     _ = send_units(sale.id, 1, units: 1, key: "a")
     begin_day(10, after: 5h + 59m)
     wait(50s)
@@ -41,11 +41,11 @@ test "each line runs out on its own date, even if the server was off then" {
 
 test "an accessory that has run out with its gift is shown and refused as the gift is" {
   with_server(() => {
-    sale = new_order([5, 20, 20])
-    slip(1, to: 60)
-    slip(2, to: 60)
+    sale = new_sale([5, 20, 20])
+    sale.slip(1, to: 60)
+    sale.slip(2, to: 60)
     expect sale.tie(2, to: 1).status() == 200
-    expect scene.write_directly("update orders set review_at = null") is :saved
+    expect write_directly("update orders set review_at = null") is :saved
     begin_day(6)
 
     for status in ["on_hold", "canceled"] {
@@ -65,7 +65,7 @@ test "an accessory that has run out with its gift is shown and refused as the gi
           == List.filled(7, (409, "consent_ran_out"))
       }
 
-      expect scene.write_directly("update orders set review_at = now()") is :saved
+      expect write_directly("update orders set review_at = now()") is :saved
       wait(2s)
     }
 

@@ -67,77 +67,43 @@ pub fn try_to_place(customer_id: Int, reference: Str, items: List<Item>) -> Repl
   staff().post("/orders", body.put("lines", items.map(item => item.as_sent())).finish())
 }
 
-// Returns the new order's id.
-pub fn place(customer: Person, items: List<Item>) -> Int {
+// An order that has been entered. `product_ids` has the product of each of its lines.
+pub data Sale { id: Int, customer: TestClient, product_ids: List<Int> }
+
+pub fn place(customer: Person, items: List<Item>) -> Sale {
   earlier = customer.client.get("/orders").int_at("items.size")
-  try_to_place(customer.id, "{customer.id}-{earlier + 1}", items).int_at("id")
+  id = try_to_place(customer.id, "{customer.id}-{earlier + 1}", items).int_at("id")
+  Sale { id, customer: customer.client, product_ids: items.map(item => item.product_id) }
 }
 
-pub data Sale { id: Int, customer: TestClient, product_id: Int }
-
-// Adds a customer and a product, and an order of 3 at $2.50 each, promised for day 9.
-pub fn new_sale(name: Str = "ann") -> Sale {
-  (person, product_id) = (add_person(name), new_product("{name}'s train", 9))
-  Sale { id: place(person, [Item { product_id }]), customer: person.client, product_id }
-}
-
-// Like `new_sale`, with a second line of 3 at $1 each, which was promised for day 14.
-pub fn new_gift_sale(name: Str = "ann") -> Sale {
-  (person, product_id) = (add_person(name), new_product("{name}'s train", 9))
-  track = new_product("{name}'s track", 0)
-  items: List<Item> = [
-    Item { product_id },
-    Item { product_id: track, unit_cents: 100, promised_on: 14 },
-  ]
-  Sale { id: place(person, items), customer: person.client, product_id }
-}
-
-// Adds Ann's order of 3 trains at $25 each, promised and expected on day 5.
-// With `track_on`, it has a second line, whose product is promised and expected on that
-// day.
-pub fn new_train_sale(track_on: Int? = none) -> Sale {
-  (ann, product_id) = (add_person("ann"), new_product("train", 5))
-  var items: List<Item> = [Item { product_id, unit_cents: 2500, promised_on: 5 }]
-  if track_on is some(day) {
-    items.push(Item { product_id: new_product("track", day), promised_on: day })
-  }
-
-  Sale { id: place(ann, items), customer: ann.client, product_id }
-}
-
-// Each of Ann's lines has a product of its own, with the same number, which is promised and
-// expected on the day that's given for it.
-pub fn new_order(days: [Int]) -> Sale {
+// The usual scene: a new customer's order, with a line for each of these days. Line n has 3 units
+// at n times $2.50, of a product of its own, and is promised and expected on its day.
+pub fn new_sale(days: [Int], customer: Str = "ann") -> Sale {
+  // The account comes before the products, or the test that keeps customers apart can't run.
+  person = add_person(customer)
   var items = List<Item>()
   for at, day in days {
-    product_id = new_product("product {at + 1}", day)
-    items.push(Item { product_id, promised_on: day })
+    product_id = new_product("{customer}'s product {at + 1}", day)
+    items.push(Item { product_id, unit_cents: 250 * (at + 1), promised_on: day })
   }
 
-  ann = add_person("ann")
-  Sale { id: place(ann, items), customer: ann.client, product_id: 1 }
-}
-
-// Returns once the slip's notice has been issued.
-pub fn slip(product_id: Int, to: Int) {
-  expect set_expected(product_id, to).status() == 200
-  scenarios.wait(2s)
+  place(person, items)
 }
 
 pub fn Sale.show(self) -> Reply { @customer.get("/orders/{@id}") }
 
-// Returns the order as it is once the new date has been reviewed.
-pub fn Sale.slip_to(self, day: Int) -> Reply {
-  expect set_expected(@product_id, day).status() == 200
+pub fn Sale.product_of(self, number: Int) -> Int { @product_ids[number - 1] }
+
+// Moves the date of this line's product, and returns once its orders have been reviewed.
+pub fn Sale.slip(self, number: Int, to: Int) {
+  expect set_expected(@product_of(number), to).status() == 200
   scenarios.wait(2s)
-  @show()
 }
 
-// Like `slip_to`, and then staff mark the order's latest notice as sent.
-pub fn Sale.send_slip(self, day: Int) -> Reply {
-  _ = @slip_to(day)
+// Like `slip`, and then staff mark the order's latest notice as sent.
+pub fn Sale.send_slip(self, number: Int, to: Int) {
+  @slip(number, to)
   expect @notice(@notice_statuses().size).mark().status() == 200
-  @show()
 }
 
 pub fn Sale.notice_statuses(self) -> List<Text> {

@@ -3,7 +3,7 @@ import tasks
 import server/scenarios { becomes_true }
 import ./days { date_of }
 import ./scene {
-  Item, Sale, add_person, begin_day, new_order, new_product, new_sale, place, send_units, staff,
+  Item, accepted_date, add_person, begin_day, new_product, new_sale, place, send_units, staff,
   test_keys, with_server,
 }
 
@@ -12,7 +12,7 @@ with Keys, keys.KeyChecks = test_keys()
 
 test "a line ships in parts, up to its quantity" {
   with_server(() => {
-    sale = new_sale()
+    sale = new_sale([9])
     expect send_units(sale.id, 1, units: 2, key: "a").text_at("lines.0.status") == "open"
     expect send_units(sale.id, 1, units: 2, key: "b").text_at("code") == "too_many_units"
     expect send_units(sale.id, 1, units: 1, key: "c").text_at("lines.0.status") == "shipped"
@@ -23,7 +23,7 @@ test "a line ships in parts, up to its quantity" {
 
 test "only staff ship, and only with a key" {
   with_server(() => {
-    sale = new_sale()
+    sale = new_sale([9])
     path = "/orders/{sale.id}/lines/1/shipments"
     with_empty_key = staff().with_header("idempotency-key", " ")  // With "", none would be sent.
     for (caller, code) in [(staff(), "key_required"), (with_empty_key, "odd_key")] {
@@ -38,7 +38,7 @@ test "only staff ship, and only with a key" {
 
 test "a line ships until midnight on its accepted day, in the shop's time zone" {
   with_server(settings: ["SHOP_ZONE=America/Chicago"], () => {
-    sale = new_sale()
+    sale = new_sale([9])
     begin_day(10, after: 5h + 59m)
     expect send_units(sale.id, 1, units: 1, key: "a").status() == 201
     scenarios.wait(1m)
@@ -48,7 +48,7 @@ test "a line ships until midnight on its accepted day, in the shop's time zone" 
 
 test "packers who ship at once can't send more than was ordered" {
   with_server(() => {
-    sale = new_sale()
+    sale = new_sale([9])
     statuses = tasks.map_index(5, i => send_units(sale.id, 1, units: 1, key: "k{i}").status())
     expect statuses.sorted() == [201, 201, 201, 409, 409]
   })
@@ -56,7 +56,7 @@ test "packers who ship at once can't send more than was ordered" {
 
 test "a retry doesn't ship twice, even if a reply is lost" {
   with_server(() => {
-    sale = new_sale()
+    sale = new_sale([9])
     _ = simulate(only: [:lost_reply], () => send_units(sale.id, 1, units: 1, key: "a"))
     expect send_units(sale.id, 1, units: 1, key: "a").status() == 201
     expect sale.show().int_at("lines.0.shipped") == 1
@@ -66,7 +66,7 @@ test "a retry doesn't ship twice, even if a reply is lost" {
 test "a shipment that's sent again days later, or by another packer, isn't counted twice" {
   is_later = each(true, false)
   with_server(() => {
-    (sale, sam) = (new_sale(), add_person("sam", "staff").client)
+    (sale, sam) = (new_sale([9]), add_person("sam", "staff").client)
     expect send_units(sale.id, 1, units: 1, key: "box-1").status() == 201
     if is_later { begin_day(2) }
 
@@ -78,7 +78,7 @@ test "a shipment that's sent again days later, or by another packer, isn't count
 
 test "a repeat is told that it was recorded, even with a long key and once its line has closed" {
   with_server(() => {
-    (sale, sam) = (new_sale(), add_person("sam", "staff").client)
+    (sale, sam) = (new_sale([9]), add_person("sam", "staff").client)
     key = List.filled_by(2000, i => "{i}").join("-")
     expect send_units(sale.id, 1, units: 3, key).status() == 201
     expect send_units(sale.id, 1, units: 3, key, by: sam).text_at("code") == "already_done"
@@ -87,7 +87,7 @@ test "a repeat is told that it was recorded, even with a long key and once its l
 
 test "two packers who send one parcel at once record it once" {
   with_server(() => {
-    (sale, packers) = (new_sale(), [staff(), add_person("sam", "staff").client])
+    (sale, packers) = (new_sale([9]), [staff(), add_person("sam", "staff").client])
     statuses = simulate(only: [], () => {
       tasks.map_index(2, i => send_units(sale.id, 1, units: 1, key: "a", by: packers[i]).status())
     })
@@ -98,9 +98,9 @@ test "two packers who send one parcel at once record it once" {
 
 test "a parcel's key is taken once on each of its lines, in one order or several" {
   with_server(() => {
-    (sale, other) = (new_order([5, 5]), new_sale("bo"))
+    (sale, other) = (new_sale([5, 5]), new_sale([9], "bo"))
     sam = add_person("sam", "staff").client
-    _ = sale.send_slip(20)
+    sale.send_slip(1, to: 20)
     expect sale.tie(2, to: 1).status() == 200
 
     parcel = [(sale.id, 1), (sale.id, 2), (other.id, 1)]
@@ -122,7 +122,7 @@ test "a parcel's key is taken once on each of its lines, in one order or several
 
 test "a packer who sends each of a parcel's lines twice at once records each once" {
   with_server(() => {
-    sale = new_order([5, 5])
+    sale = new_sale([5, 5])
     replies = simulate(only: [], () => {
       tasks.map_index(4, i => send_units(sale.id, 1 + i % 2, units: 1, key: "box-1"))
     })
@@ -136,8 +136,8 @@ test "a packer who sends each of a parcel's lines twice at once records each onc
 test "whatever fails, retrying a parcel counts each of its lines once, and unties with the gift" {
   set_time_limit(5m)
   with_server(() => {
-    sale = new_order([5, 5])
-    _ = sale.send_slip(20)
+    sale = new_sale([5, 5])
+    sale.send_slip(1, to: 20)
     expect sale.tie(2, to: 1).status() == 200
     _ = simulate(() => send_units(sale.id, 1, units: 3, key: "box-1"))
 
@@ -147,14 +147,14 @@ test "whatever fails, retrying a parcel counts each of its lines once, and untie
 
     order = sale.show()
     expect [0, 1].map(at => order.int_at("lines.{at}.shipped")) == [3, 1]
-    expect scene.accepted_date(order, 2) == (date_of(7), "tie")
+    expect accepted_date(order, 2) == (date_of(7), "tie")
   })
 }
 
 test "a refused shipment doesn't use up its key, and nor does a shipment for another route" {
   with_server(() => {
-    sale = new_order([5, 5])
-    _ = sale.send_slip(20)
+    sale = new_sale([5, 5])
+    sale.send_slip(1, to: 20)
     expect sale.tie(2, to: 1).status() == 200
 
     refused = send_units(sale.id, 2, units: 1, key: "box-9")
@@ -173,7 +173,7 @@ test "a refused shipment doesn't use up its key, and nor does a shipment for ano
 
 test "on any other route, a key is for just one request" {
   with_server(() => {
-    sale = new_order([5, 5])
+    sale = new_sale([5, 5])
     keyed = staff().with_header("idempotency-key", "a")
     expect keyed.post("/orders/{sale.id}/lines/1/cancel", "").status() == 200
     expect keyed.post("/orders/{sale.id}/lines/2/cancel", "").text_at("code") == "key_reused"
@@ -201,11 +201,7 @@ test "each line of a parcel is counted once, whoever sends it, and however often
     (ann, sam) = (add_person("ann"), add_person("sam", "staff").client)
     product_id = new_product("train", 9)
     item = Item { product_id, quantity: 100, promised_on: 671 }
-    sales = List.filled_by(2, _ => Sale {
-      id: place(ann, [item, item]),
-      customer: ann.client,
-      product_id,
-    })
+    sales = List.filled_by(2, _ => place(ann, [item, item]))
 
     var today = 0, parcels = Map<(Int, Int, Int), Recorded>()
     for (days_later, sends) in shifts {

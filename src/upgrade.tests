@@ -8,7 +8,8 @@ import ./database
 import ./days { date_of, day_0 }
 import ./main
 import ./scene {
-  Sale, accepted_date, accepted_notices, begin_day, staff, test_keys, with_token, worklist,
+  Sale, accepted_date, accepted_notices, begin_day, send_units, staff, test_keys, with_token,
+  worklist,
 }
 
 with scenarios
@@ -65,7 +66,7 @@ const tied: Sql = """
 fn with_old_order(then: [Sql] = [], scene: fn(Sale)) {
   older = database.Migrations.steps[..32]  // up to admin_has_no_stored_token
   test_db.run(main.main, older, inserts: [delayed, tied] + then, () => {
-    scene(Sale { id: 1, customer: with_token("ann", "ann"), product_id: 1 })
+    scene(Sale { id: 1, customer: with_token("ann", "ann"), product_ids: [1, 2, 2, 2, 2, 2] })
   })
 }
 
@@ -109,7 +110,7 @@ test "the accessories of a gift that had fully shipped before the upgrade stay t
     """
   with_old_order(then: [arrived], sale => {
     scenarios.wait(2s)
-    order = scene.send_units(sale.id, 3, units: 3, key: "a")
+    order = send_units(sale.id, 3, units: 3, key: "a")
     expect order.int_at("lines.1.gift") == 1 and accepted_date(order, 2) == (date_of(184), "tie")
   })
 }
@@ -140,7 +141,7 @@ const noticed: Sql = """
 fn with_old_notices(scene: fn(Sale)) {
   older = database.Migrations.steps[..50]  // up to analyze_deadlines
   test_db.run(main.main, older, inserts: [noticed], () => {
-    scene(Sale { id: 1, customer: with_token("ann", "ann"), product_id: 1 })
+    scene(Sale { id: 1, customer: with_token("ann", "ann"), product_ids: [1, 2] })
   })
 }
 
@@ -151,7 +152,8 @@ test "an older notice counts as sent when it was issued, and gives no time" {
     expect notices.text_at("items.1.sent_on") == date_of(-1)
     expect worklist("to-send").is_empty()
 
-    expect accepted_date(sale.slip_to(21), 1) == (date_of(20), "silence")
+    sale.slip(1, to: 21)
+    expect accepted_date(sale.show(), 1) == (date_of(20), "silence")
     expect sale.notice_statuses() == ["accepted", "needs_answer", "needs_answer"]
 
     begin_day(4)
@@ -166,7 +168,7 @@ test "an older notice counts as sent when it was issued, and gives no time" {
 test "older notices count as issued one at a time, and before any new one" {
   with_old_notices(sale => {
     expect accepted_notices(sale.notice(1).accept_order()).is_empty()
-    _ = sale.slip_to(21)
+    sale.slip(1, to: 21)
     expect accepted_notices(sale.notice(3).accept_order()) == [2, 3]
   })
 }

@@ -2,8 +2,8 @@ import keys
 import server/scenarios { wait }
 import ./days { date_of }
 import ./scene {
-  Item, Sale, new_product, place, set_expected, add_person, begin_day, new_gift_sale, new_sale,
-  new_train_sale, send_units, staff, test_keys, with_server, worklist,
+  Sale, add_person, begin_day, new_sale, send_units, staff, test_keys, with_server, worklist,
+  write_directly,
 }
 
 with scenarios
@@ -11,15 +11,15 @@ with Keys, keys.KeyChecks = test_keys()
 
 test "a line moves from list to list" {
   with_server(() => {
-    (ann, bo) = (new_sale("ann"), new_sale("bo"))
-    _ = ann.slip_to(61)
-    _ = bo.slip_to(61)
+    (ann, bo) = (new_sale([9]), new_sale([9], "bo"))
+    ann.slip(1, to: 61)
+    bo.slip(1, to: 61)
     expect worklist("needs-answer") == [(ann.id, 1), (bo.id, 1)]
 
     _ = ann.notice(1).accept()
     expect worklist("needs-answer") == [(bo.id, 1)]
     expect worklist("may-ship") == [(bo.id, 1), (ann.id, 1)]
-    expect worklist("may-ship?product_id={ann.product_id}") == [(ann.id, 1)]
+    expect worklist("may-ship?product_id={ann.product_of(1)}") == [(ann.id, 1)]
 
     begin_day(10)
     wait(2s)
@@ -34,10 +34,11 @@ test "a line moves from list to list" {
 
 test "a notice is listed with all that staff need to send it, until it's marked" {
   with_server(() => {
-    sale = new_train_sale()
-    _ = sale.slip_to(20)
+    sale = new_sale([5])
+    sale.slip(1, to: 20)
     notice = sale.customer.get("/notices").json_at("items.0").trim_suffix("\}")
-    rest = `"customer_id":2,"customer_name":"ann","reference":"2-1","sku":"train","units":3`
+    rest =
+      `"customer_id":2,"customer_name":"ann","reference":"2-1","sku":"ann's product 1","units":3`
     expect staff().get("/worklists/to-send").json_at("items")
       == "[{notice},{rest},\"deadline\":\"{date_of(5)}\"\}]"
 
@@ -48,8 +49,8 @@ test "a notice is listed with all that staff need to send it, until it's marked"
 
 test "an accessory isn't listed to ship before its gift" {
   with_server(() => {
-    sale = new_gift_sale()
-    _ = sale.send_slip(19)
+    sale = new_sale([9, 14])
+    sale.send_slip(1, to: 19)
     _ = sale.tie(2, to: 1)
     expect worklist("may-ship") == [(sale.id, 1)]
     _ = send_units(sale.id, 1, units: 3, key: "a")
@@ -59,11 +60,11 @@ test "an accessory isn't listed to ship before its gift" {
 
 test "a line that has run out is off the lists and can't ship, even if its review is late" {
   with_server(() => {
-    sale = new_gift_sale()
-    _ = sale.slip_to(61)
+    sale = new_sale([9, 14])
+    sale.slip(1, to: 61)
     _ = send_units(sale.id, 1, units: 1, key: "a")
     _ = sale.tie(2, to: 1)
-    expect scene.write_directly("update orders set review_at = null") is :saved
+    expect write_directly("update orders set review_at = null") is :saved
 
     begin_day(10)
     expect sale.show().text_at("lines.0.status") == "on_hold"
@@ -87,20 +88,13 @@ test "only staff see the lists" {
 // A gift was promised for day 5, and is being asked about day 60. Its accessory was promised for
 // day 20, and is being asked about day 70. An earlier order's line is being asked too, until
 // day 10.
-fn new_unanswered_gift() -> Sale {
-  ann = add_person("ann")
-  [ball, train, track] = [("ball", 10), ("train", 5), ("track", 20)].map(((sku, day)) => {
-    Item { product_id: new_product(sku, day), promised_on: day }
-  }) else panic("there are three")
+fn with_gift_unanswered() -> Sale {
+  new_sale([10], "bo").slip(1, to: 60)
 
-  _ = set_expected(ball.product_id, 60)
-  _ = place(ann, [ball])
-
-  sale = Sale { id: place(ann, [train, track]), customer: ann.client, product_id: train.product_id }
-  _ = sale.slip_to(60)
+  sale = new_sale([5, 20])
+  sale.slip(1, to: 60)
   expect sale.tie(2, to: 1).status() == 200
-  _ = set_expected(track.product_id, 70)
-  wait(2s)
+  sale.slip(2, to: 70)
   sale
 }
 
@@ -116,7 +110,7 @@ fn shown_deadlines(sale: Sale) -> List<Text> {
 
 test "an accessory shows its gift's deadline if that's earlier, and is listed by it" {
   with_server(() => {
-    sale = new_unanswered_gift()
+    sale = with_gift_unanswered()
     expect shown_deadlines(sale) == List.filled(3, date_of(5))
     expect sale.show().text_at("lines.1.accepted_through") == date_of(20)
     expect worklist("needs-answer") == [(sale.id, 1), (sale.id, 2), (1, 1)]
@@ -129,7 +123,7 @@ test "an accessory shows its gift's deadline if that's earlier, and is listed by
 
 test "an accessory has its own deadline again once its gift has fully shipped" {
   with_server(() => {
-    sale = new_unanswered_gift()
+    sale = with_gift_unanswered()
     _ = send_units(sale.id, 1, units: 1, key: "a")
     expect worklist("may-ship") == [(sale.id, 1), (sale.id, 2), (1, 1)]
     expect staff().get("/worklists/may-ship").text_at("items.1.deadline") == date_of(5)
@@ -144,7 +138,7 @@ test "an accessory has its own deadline again once its gift has fully shipped" {
 test "paging through a list keeps to the order of the deadlines" {
   name = each("to-send", "may-ship", "needs-answer")
   with_server(() => {
-    sale = new_unanswered_gift()
+    sale = with_gift_unanswered()
     _ = send_units(sale.id, 1, units: 1, key: "a")
     var after = ""
     for line in [(sale.id, 1), (sale.id, 2), (1, 1)] {
