@@ -1,504 +1,11 @@
-// Tests of the whole service. Each feature's own are beside its module.
-import json { Json }
-import server/access_test { Customer }
+// Tests of starting the program. Each feature's own are beside its module.
 import server/db { Schema }
-import server/request_search
-import server/scenarios { Reply, TestClient, anonymous, becomes_true, wait }
+import server/scenarios
 import server/test_db
-import server/two_worlds
-import ./days { date_of }
-import ./model {
-  Model, ShownItem, ShownLine, ShownNotice, ShownRefund, ShownToSend, Shopper, Action, Step,
-}
-import ./scene {
-  Item, Person, Sale, accepted_notices, add_person, begin_day, new_product, new_sale, place,
-  send_units, set_expected, staff, test_keys, try_to_place, with_server, write_directly,
-}
+import ./scene { test_keys }
 
 with scenarios
 with Keys, keys.KeyChecks = test_keys()
-
-// Returns the ids or the amounts that a list has for one line.
-fn for_line(list: Reply, at: Int, field: Str) -> List<Int> {
-  List
-    .filled_by(list.int_at("items.size"), i => i)
-    .filter(i => list.int_at("items.{i}.line_number") == at + 1)
-    .map(i => list.int_at("items.{i}.{field}"))
-}
-
-// ## The server against a plain model
-
-fn items_of<T: Json + Owned>(page: Reply) -> List<T> { json.decode<List<T>>(page.json_at("items")) }
-
-// Returns a line's latest notice, or the one before that.
-fn notice_id(client: TestClient, id: Int, at: Int, is_stale: Bool) -> Int? {
-  ids = for_line(client.get("/notices?order_id={id}"), at, "id")
-  ids.get(ids.size - if is_stale { 2 } else { 1 })
-}
-
-// Returns none if there's no such notice to mark or answer.
-fn send_action(customer: Person, id: Int, at: Int, action: Action, key: Str) -> Reply? {
-  (client, line) = (customer.client, "/orders/{id}/lines/{at + 1}")
-  match action {
-    :ship(units) => send_units(id, at + 1, units, key)
-    :cancel(by_staff) => (if by_staff { staff() } else { client }).post("{line}/cancel", "")
-    :mark(is_stale) => staff().put("/notices/{try notice_id(client, id, at, is_stale)}/sent", "")
-    :accept(is_stale) =>
-      client.post("/notices/{try notice_id(client, id, at, is_stale)}/accept", "")
-    :accept_order(is_stale) =>
-      client.post("/notices/{try notice_id(client, id, at, is_stale)}/accept-order", "")
-    :tie(gift) => client.put("{line}/gift", json.object().int("line", gift + 1).finish())
-    :untie => client.delete("{line}/gift")
-  }
-}
-
-// Returns false if the step names an order or a notice that isn't there, and so can't be sent.
-fn send_step(people: [Person], plain: Model, step: Step, key: Str) -> Bool {
-  match step {
-    :expect_in(product, days) =>
-      expect set_expected(product + 1, plain.today + days).status() == 200
-    :pass(days) => begin_day(plain.today + days)
-    :order(shopper) => {
-      var items = List<Item>()
-      for at, (product, days) in model.basket(shopper) {
-        items.push(Item {
-          product_id: product + 1,
-          quantity: model.quantity,
-          unit_cents: model.price_of(plain.orders.size, at),
-          promised_on: plain.today + days,
-        })
-      }
-
-      expect place(people[Int(shopper)], items).id == plain.orders.size + 1
-    }
-    :act(i, at, action) => {
-      order = plain.orders.get(i) else return false
-      reply = send_action(people[Int(order.shopper)], i + 1, at, action, key) else return false
-      refusals = order.refusals(at, action, plain.today)
-      if refusals.is_empty() {
-        expect reply.status() == if action is :ship(_) { 201 } else { 200 }
-        if action is :accept_order(_) {
-          ids = order.taking_yes(at).filter_map(each => notice_id(staff(), i + 1, each, false))
-          expect accepted_notices(reply) == ids.sorted()
-        }
-      } else {
-        expect reply.status() == 409 and refusals.has(reply.text_at("code"))
-      }
-    }
-  }
-
-  true
-}
-
-// The background review may take the orders in any order, so these lists are sorted.
-fn notices_in(page: Reply) -> List<ShownNotice> {
-  items_of<ShownNotice>(page).sorted_by(notice => (notice.order_id, notice.line_number))
-}
-
-fn refunds_in(page: Reply) -> List<ShownRefund> {
-  items_of<ShownRefund>(page).sorted_by(refund => (refund.order_id, refund.line_number))
-}
-
-fn listed(name: Str) -> List<ShownItem> { items_of<ShownItem>(staff().get("/worklists/{name}")) }
-
-fn compare(people: [Person], plain: Model) {
-  var notices = List<ShownNotice>(), refunds = List<ShownRefund>()
-  for i, order in plain.orders {
-    shown = people[Int(order.shopper)].client.get("/orders/{i + 1}")
-    expect json.decode<List<ShownLine>>(shown.json_at("lines")) == order.shown_lines(plain.today)
-    notices.append(order.shown_notices(i + 1))
-    refunds.append(order.shown_refunds(i + 1))
-  }
-
-  for shopper in Shopper.all {
-    client = people[Int(shopper)].client
-    expect notices_in(client.get("/notices"))
-      == notices.filter(notice => plain.orders[notice.order_id - 1].shopper == shopper)
-    expect refunds_in(client.get("/refunds"))
-      == refunds.filter(refund => plain.orders[refund.order_id - 1].shopper == shopper)
-  }
-
-  expect notices_in(staff().get("/notices")) == notices
-  expect refunds_in(staff().get("/worklists/refund-today")) == refunds
-  expect items_of<ShownToSend>(staff().get("/worklists/to-send")) == plain.to_send(none)
-  expect listed("may-ship") == plain.may_ship(none)
-  expect listed("needs-answer") == plain.needs_answer(none)
-}
-
-fn compare_filters(plain: Model) {
-  for i, order in plain.orders {
-    expect notices_in(staff().get("/notices?order_id={i + 1}")) == order.shown_notices(i + 1)
-    expect refunds_in(staff().get("/refunds?order_id={i + 1}")) == order.shown_refunds(i + 1)
-  }
-
-  for product in 0..model.product_count {
-    to_send = staff().get("/worklists/to-send?product_id={product + 1}")
-    expect items_of<ShownToSend>(to_send) == plain.to_send(product)
-    expect listed("may-ship?product_id={product + 1}") == plain.may_ship(product)
-    expect listed("needs-answer?product_id={product + 1}") == plain.needs_answer(product)
-  }
-}
-
-// Each shopper places an order, and then the server and the model both take the steps.
-fn play(steps: List<Step>) {
-  with_server(settings: ["SHORT_DELAY_DAYS={model.short_delay}"], () => {
-    people = Shopper.all.map(shopper => add_person(shopper.name))
-    for product in 0..model.product_count { _ = new_product("product {product}", 0) }
-
-    var plain = model.new_model()
-    for i, step in Shopper.all.map(shopper => Step.order(shopper)) + steps {
-      if not send_step(people, plain, step, "step {i}") { continue }
-      plain.take_step(step)
-      wait(2s)
-      compare(people, plain)
-    }
-
-    compare_filters(plain)
-  })
-}
-
-const mark = Action.mark(is_stale: false)
-
-// Each round is a step of any kind and then an action, since actions have the most cases.
-type Rounds = List<(Step, model.OrderIndex, model.LineIndex, Action)> where it.size <= 14
-
-// Few generated runs would get as far as a tie, so some begin with one in each order.
-test "the server agrees with a plain model" (rounds: Rounds, begins_tied: Bool) {
-  set_time_limit(5m)
-  var steps: List<Step> = if begins_tied {
-    [
-      :expect_in(0, 5),
-      :act(0, 0, mark),
-      :act(1, 1, mark),
-      :act(0, 1, :tie(0)),
-      :act(1, 0, :tie(1)),
-      :expect_in(0, 9),
-    ]
-  } else {
-    []
-  }
-
-  for (step, order, at, action) in rounds { steps.extend([step, :act(order, at, action)]) }
-  play(steps)
-}
-
-type Accessory = Int where 1 <= it <= 2
-type TieRounds = List<(Step, Accessory, Action)> where 1 <= it.size <= 8
-
-// Untying only takes back a wait of over a week, so here Ann's first line may wait for 20 days. Her
-// others begin tied to it, and each round ends by untying one of them.
-test "the server agrees with the model as ties are ended and moved" (rounds: TieRounds) {
-  set_time_limit(5m)
-  var steps: List<Step> = [
-    :expect_in(0, 20),
-    :act(0, 0, :accept(is_stale: false)),
-    :act(0, 1, :tie(0)),
-    :act(0, 2, :tie(0)),
-  ]
-  for i, (step, at, action) in rounds {
-    steps.extend([step, :act(0, at, action), :act(0, 1 + i % 2, :untie)])
-  }
-
-  play(steps)
-}
-
-type ArrivalRounds = List<(Accessory, model.Days, Action, Step)> where it.size <= 4
-type FewSteps = List<Step> where it.size <= 4
-
-// Few generated runs would ship all of a gift. Here Ann's may wait for 12 days, and each round has
-// one of its accessories slip. Then it ships, and more steps follow.
-test "the server agrees with the model when a gift arrives" (
-  rounds: ArrivalRounds,
-  marked: Accessory?,
-  later: FewSteps,
-) {
-  set_time_limit(5m)
-  var steps: List<Step> = [
-    :expect_in(0, 12),
-    :act(0, 0, :accept(is_stale: false)),
-    :act(0, 1, :tie(0)),
-    :act(0, 2, :tie(0)),
-    :expect_in(1, 15),
-  ]
-  for (at, days, action, step) in rounds {
-    steps.extend([:expect_in(at, days), :act(0, at, action), step])
-  }
-
-  if marked is some(at) { steps.push(:act(0, at, mark)) }
-  play(steps + [:act(0, 0, :ship(1)), :act(0, 0, :ship(1))] + later)
-}
-
-type HoldRounds = List<(Step, model.LineIndex, Action)> where 1 <= it.size <= 8
-
-// Few generated runs would leave a line on hold. Here Ann's first line is, and its accessory soon
-// will be. Each round marks one of her notices, and ends with a day's passing.
-test "the server agrees with the model while lines are on hold" (rounds: HoldRounds) {
-  set_time_limit(5m)
-  var steps: List<Step> = [
-    :expect_in(0, 20),
-    :act(0, 1, :tie(0)),
-    :pass(2),
-    :act(0, 0, mark),
-    :act(1, 1, mark),
-    :pass(2),
-  ]
-  for i, (step, at, action) in rounds {
-    steps.extend([step, :act(0, i % 3, mark), :act(0, at, action), :pass(1)])
-  }
-
-  play(steps)
-}
-
-type Marked = List<model.LineIndex> where it.size <= 2
-
-type SlipRounds = List<(model.Product, model.Days, Marked, Step, model.OrderIndex, model.LineIndex)>
-  where 1 <= it.size <= 8
-
-// Few generated runs would have several live, sent notices on an order with a tie. Here both orders
-// begin so, and each round has a slip, and ends with a yes for a whole order.
-test "the server agrees with the model on a yes for the whole order" (rounds: SlipRounds) {
-  set_time_limit(5m)
-  var steps: List<Step> = [
-    :expect_in(1, 12),
-    :expect_in(0, 15),
-    :expect_in(2, 10),
-    :act(0, 1, :tie(0)),
-    :act(1, 2, :tie(0)),
-    :act(0, 0, mark),
-    :act(0, 1, mark),
-    :act(1, 0, mark),
-    :act(1, 2, mark),
-  ]
-  for (product, days, marked, step, order, at) in rounds {
-    steps.push(:expect_in(product, days))
-    for line in marked { steps.push(:act(order, line, mark)) }
-    steps.extend([step, :act(order, at, :accept_order(is_stale: false))])
-  }
-
-  play(steps + [:act(0, 1, :untie), :act(1, 2, :untie)])
-}
-
-test "the server agrees with the model through a rush that generated steps seldom reach" {
-  play([
-    // One slip is short for Ann's line, long for one of Bo's, and no delay for his other.
-    :expect_in(0, 6),
-    :act(0, 0, mark),
-    :act(1, 0, :tie(1)),
-    :act(0, 1, :tie(0)),
-    :pass(1),
-    :expect_in(0, 9),
-    :order(:ann),  // It's late as it's entered.
-    :act(1, 1, :accept(is_stale: true)),
-    :act(1, 1, :accept(is_stale: false)),
-    :act(1, 1, :accept(is_stale: false)),
-
-    // The accessories have delays of their own, and the gift's yes closes Ann's.
-    :expect_in(1, 8),
-    :act(2, 1, mark),
-    :act(0, 0, :accept(is_stale: false)),
-    :expect_in(1, 12),
-    :act(1, 0, :accept(is_stale: false)),
-    :act(1, 0, :ship(1)),
-    :act(1, 1, :ship(1)),
-    :act(1, 0, :ship(1)),
-
-    // A delay is called off and comes back, and then consent runs out line by line.
-    :expect_in(0, 0),
-    :act(2, 0, :accept(is_stale: false)),
-    :expect_in(0, 12),
-    :act(0, 0, :cancel(by_staff: true)),
-    :pass(3),
-    :act(1, 0, :cancel(by_staff: false)),
-    :expect_in(0, 11),  // Bo's order is still reviewed, for its other lines.
-    :pass(3),
-    :act(2, 0, :accept(is_stale: false)),
-    :pass(3),
-    :pass(1),
-  ])
-}
-
-// ## Failures
-
-test "whatever fails, a delay gets one notice, and a cancel one refund for each line" {
-  set_time_limit(5m)
-  with_server(() => {
-    sale = new_sale([9, 14])
-    sale.send_slip(1, to: 19)
-    _ = sale.tie(2, to: 1)
-    simulate(() => {
-      _ = set_expected(sale.product_of(1), 61)
-      wait(1s)
-    })
-
-    sale.slip(1, to: 61)
-    expect becomes_true(2m, () => sale.notice_statuses() == ["accepted", "needs_answer"])
-
-    _ = simulate(() => sale.cancel(1))
-    _ = sale.cancel(1)
-    owed = sale.customer.get("/refunds")
-    expect for_line(owed, 0, "cents") == [750] and for_line(owed, 1, "cents") == [1500]
-  })
-}
-
-test "whatever fails, a notice is marked along with the silence or the time that it gives" {
-  set_time_limit(5m)
-  (day, deadline) = each((20, 20), (60, 7))
-  with_server(() => {
-    sale = new_sale([5])
-    sale.slip(1, to: day)
-    notice = sale.notice(1)
-    _ = simulate(() => notice.mark())
-
-    // A mark that was saved without its effect would stay so, since this one would change nothing.
-    expect becomes_true(2m, () => notice.mark().end is :status(200))
-    expect sale.show().text_at("lines.0.deadline") == date_of(deadline)
-  })
-}
-
-test "whatever fails at midnight, a line that runs out gets one refund" {
-  set_time_limit(5m)
-  with_server(() => {
-    sale = new_sale([9])
-    begin_day(9, after: 24h - 1s)
-    simulate(() => wait(2s))
-    expect becomes_true(2m, () => for_line(sale.customer.get("/refunds"), 0, "cents") == [750])
-  })
-}
-
-// ## Any route, from any caller
-
-// One order is left waiting for an answer, and the other has a refund.
-fn set_up_customer(name: Str) -> Customer {
-  sale = new_sale([9, 14], name)
-  sale.slip(1, to: 61)
-  _ = sale.tie(2, to: 1)
-  _ = sale.notice(1).accept()
-  _ = sale.notice(1).accept_order()
-  sale.slip(1, to: 92)
-
-  customer_id = sale.show().int_at("customer_id")
-  items: List<Item> = [
-    Item { product_id: sale.product_of(1) },
-    Item { product_id: sale.product_of(1) },
-  ]
-  other = try_to_place(customer_id, "{name}'s other order", items).int_at("id")
-  _ = sale.customer.post("/orders/{other}/lines/1/cancel", "")
-  Customer {
-    people: [sale.customer],
-    staff: [staff()],
-    staff_only: [
-      "/accounts/*",
-      "/products/*",
-      "/worklists/*",
-      "POST /orders",
-      "POST /orders/:id/lines/:number/shipments",
-      "PUT /notices/:id/sent",
-      "PUT /refunds/:id/payment",
-    ],
-  }
-}
-
-// This finds each route by itself, and fails if one customer can see or change another's data.
-test "each route keeps customers apart" {
-  set_time_limit(5m)
-  access_test.run(body => with_server(body), set_up_customer)
-}
-
-// The access test would miss a refusal or a count that only gives away that an order is there.
-test "no other customer or buyer can tell that Ann has an order" {
-  set_time_limit(5m)
-  two_worlds.run(
-    body => with_server(body),
-    worlds => {
-      (ann, bo, buyer) =
-        (add_person("ann"), new_sale([9, 14], "bo"), add_person("bea", "buyer").client)
-      bo.slip(1, to: 61)
-      train = Item { product_id: bo.product_of(1) }
-      order = worlds.secretly(
-        owner: ann.client,
-        outsiders: [bo.customer, buyer, anonymous()],
-        () => {
-          placed = try_to_place(ann.id, "for Sam's birthday", [train, train, train])
-          sale = Sale { id: placed.int_at("id"), customer: ann.client, product_ids: [] }
-          expect sale.tie(2, to: 1).status() == 200 and sale.cancel(3).status() == 200
-          placed
-        },
-      )
-
-      // Ids are counted across the shop, so they do tell how busy it is (NOTES.md). This gives Bo's
-      // next refund the same id in both worlds, so that all the rest can be compared exactly.
-      expect write_directly("select setval('refund_id_seq', 100)") is :saved
-
-      // These need several inputs to agree, so the test might not make them up. Bo's notice is 1.
-      hidden = Sale { ..copy bo, id: order.int_at("id") }
-      for number in 1..=4 {
-        expect hidden.cancel(number).status() == 404 and hidden.tie(number, to: 1).status() == 404
-        for route in ["accept", "accept-order"] {
-          expect bo.customer.post("/notices/{number + 1}/{route}", "").status() == 404
-        }
-      }
-    },
-  )
-}
-
-test "a customer who repeats another's request and key isn't sent their reply" {
-  with_server(() => {
-    (sale, bo) = (new_sale([9]), add_person("bo").client)
-    path = "/orders/{sale.id}/lines/1/cancel"
-    expect sale.customer.with_header("idempotency-key", "a").post(path, "").status() == 200
-    expect bo.with_header("idempotency-key", "a").post(path, "").status() == 404
-  })
-}
-
-// This finds each route by itself. No route has a use for any of these bodies.
-test "no write is done with a body that it doesn't understand" {
-  body =
-    each(`{"dry_run":true}`, `{"dry_run":null}`, "[]", "null", "false", "no=1", "\{", "\{}1", " ")
-  with_server(() => {
-    sale = new_sale([9, 14])
-    sale.slip(1, to: 61)
-    _ = sale.tie(2, to: 1)
-    lists = ["/orders/1", "/notices", "/refunds"]
-    before = lists.map(path => sale.customer.get(path).body)
-
-    var not_refused = List<Text>()
-    for (method, pattern) in scenarios.served_routes().filter(route => route.0 != "GET") {
-      path = pattern.replace(":id", "1").replace(":number", "2")
-      [by_staff, by_customer] = [staff(), copy sale.customer].map(caller => {
-        caller.with_header("idempotency-key", "{method}{path}").call(method, path, body).status()
-      }) else panic("there are two")
-
-      if by_staff != 400 or by_customer is not 400 | 403 { not_refused.push("{method} {pattern}") }
-    }
-
-    expect not_refused.is_empty()
-    expect lists.map(path => sale.customer.get(path).body) == before
-  })
-}
-
-test "each write that takes no body is done with an empty object, however that's spaced" {
-  body = each("\{}", " \{ }\n")
-  with_server(() => {
-    sale = new_sale([9, 14])
-    sale.slip(1, to: 61)
-    expect staff().put("/notices/1/sent", body).status() == 200
-    for path in ["/notices/1/accept", "/notices/1/accept-order", "/orders/1/lines/1/cancel"] {
-      expect sale.customer.post(path, body).status() == 200
-    }
-
-    expect sale.customer.call("DELETE", "/orders/1/lines/2/gift", body).status() == 200
-    expect staff().post("/accounts/2/token", body).status() == 201
-  })
-}
-
-// A rule of the database's that was too strict would show here as a 500.
-test "no request panics or breaks one of the database's rules" {
-  set_time_limit(5m)
-  seed = each(0..8)  // All 128 would add three minutes to the gate.
-  request_search.run(body => with_server(body), u8(seed), set_up_customer)
-}
-
-// ## Settings
 
 fn expect_bad_setting(name: Str, words: Str) {
   test_db.run(main, database.Migrations.steps, autostart: false, () => {

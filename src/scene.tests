@@ -183,6 +183,14 @@ pub fn worklist(name: Str) -> List<(Int, Int)> {
   })
 }
 
+// Returns the ids or the amounts that a list has for one line.
+pub fn for_line(list: Reply, number: Int, field: Str) -> List<Int> {
+  List
+    .filled_by(list.int_at("items.size"), i => i)
+    .filter(i => list.int_at("items.{i}.line_number") == number)
+    .map(i => list.int_at("items.{i}.{field}"))
+}
+
 pub type Outcome = saved | broke(rule: Text)
 
 // Sends a statement as another program would. Any error but a broken rule fails the test.
