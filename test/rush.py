@@ -115,10 +115,12 @@ def largest_order():
     assert refunded == (199 * units + 1) * cents
 
 
-def largest_yes():
-    customer, token = add_customer("cy")
-    gift, accessory = add_product("doll"), add_product("dress")
-    order = place(customer, "dolls", [gift] + [accessory] * 199, 100_000, 10_000_000_000)
+def add_late_order(name):
+    """Enters the largest order, with all its lines tied to the first. That has slipped to day 60
+    and the others to day 50, and every notice is sent."""
+    customer, token = add_customer(name)
+    gift, accessory = add_product(f"{name}'s doll"), add_product(f"{name}'s dress")
+    order = place(customer, f"{name}'s dolls", [gift] + [accessory] * 199, 100_000, 10_000_000_000)
     for product, days, count in [(accessory, 50, 199), (gift, 60, 200)]:
         slip(product, days)
         wait_until(lambda: len(every_item(f"/notices?order_id={order}")) == count)
@@ -128,6 +130,11 @@ def largest_yes():
     notices = [notice["id"] for notice in every_item(f"/notices?order_id={order}")]
     for notice in notices:
         call("PUT", f"/notices/{notice}/sent")
+    return order, token, accessory, notices
+
+
+def largest_yes():
+    order, token, _, notices = add_late_order("cy")
     path = f"/notices/{notices[-1]}/accept-order"
     with ThreadPoolExecutor(2) as pool:
         first, second = pool.map(lambda copy: call("POST", path, None, token, copy), range(2))
@@ -136,6 +143,11 @@ def largest_yes():
 
     untied = call("DELETE", f"/orders/{order}/lines/200/gift", token=token)["lines"][-1]
     assert (untied["accepted_by"], untied["accepted_through"]) == ("yes", day(50))
+
+
+def largest_parcel():
+    order, token, accessory, notices = add_late_order("di")
+    call("POST", f"/notices/{notices[-1]}/accept-order", token=token)
 
     def pack(number):
         path = f"/orders/{order}/lines/{number}/shipments"
@@ -205,6 +217,7 @@ try:
     wait_until(lambda: all(is_up(port) for port in PORTS))
     largest_order()
     largest_yes()
+    largest_parcel()
     rush()
 finally:
     for server in servers:
