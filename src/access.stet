@@ -75,7 +75,7 @@ pub fn products() -> sql.Rows<Products> { Products.rows().read_only() }
 // Returns those of these products that exist, and keeps their dates from changing until the commit.
 // The lock isn't shared, since a stream of sharers would keep a buyer waiting for as long as it
 // lasted.
-pub fn hold_products(edit tx: Tx, ids: [Int]) -> List<Int> {
+pub fn lock_products(edit tx: Tx, ids: [Int]) -> List<Int> {
   tx.all<Int>(
     "select id from {Products.rows()} where id = any({ids}) order by id for no key update"
   )

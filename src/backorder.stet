@@ -20,7 +20,7 @@ pub type Lines = Map<Int, Line>
 pub fn caught_up(lines: Lines, expected: Map<Int, Date>, today: Date, policy: Policy) -> Lines {
   claim never panics except [no_such_row, consent.too_many_notices]
   claim keeps_terms(lines, result)
-  claim if ties_hold(lines) { ties_hold(result) }
+  claim if ties_are_sound(lines) { ties_are_sound(result) }
   claim if times_are_short(lines, today) { times_are_short(result, today) }
   claim every n, was in lines { cancels_what_ran_out(lines, was, result[n], today) }
   claim every n, was in lines { does_nothing_else(was, result[n]) }
@@ -34,7 +34,7 @@ pub fn caught_up(lines: Lines, expected: Map<Int, Date>, today: Date, policy: Po
     changed.get(n) is some(now)
       and now.accepted_through == was.accepted_through
       and if has_units_left(now) {
-        has_units_left(was) and not gift_is_overdue(lines, was, today)
+        has_units_left(was) and not gift_has_run_out(lines, was, today)
       } else {
         true
       }
@@ -42,7 +42,7 @@ pub fn caught_up(lines: Lines, expected: Map<Int, Date>, today: Date, policy: Po
 
   // A gift that hasn't run out can still be one.
   prove every n, was in lines {
-    if was.gift is none and was.notice_count > 0 and not is_overdue(was, today) {
+    if was.gift is none and was.notice_count > 0 and not has_run_out_alone(was, today) {
       changed.get(n) is some(now) and now.canceled_for == was.canceled_for and now.notice_count > 0
     }
   }
@@ -101,7 +101,7 @@ pub fn gift_deadline(lines: Lines, line: Line) -> Date? {
 // Returns the earliest last day of an open line.
 pub fn next_deadline(lines: Lines) -> Date? {
   claim every _, line in lines {
-    if has_units_left(line) { result is some(date) and is_live(line, date) }
+    if has_units_left(line) { result is some(date) and is_in_time(line, date) }
   }
 
   // An earlier date would have the order reviewed again and again, with nothing to do.

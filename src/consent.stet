@@ -15,7 +15,7 @@ pub type Basis = promise | silence | yes | tie
 pub Basis is Json
 pub Basis is Row
 
-// How long the shop has to send an accessory that it was holding, once that's untied.
+// How long the shop has to send an accessory once that's untied.
 const days_after_untying = 7
 
 // The most time that sending a notice gives its customer to answer it.
@@ -43,7 +43,7 @@ pub type Line {
   // The date in the latest notice, for as long as sending that would have silence accept it.
   pub readonly pending_through: Date? = none,
   // The end of its time to answer. It stays open until then, even if it may no longer ship.
-  pub readonly held_through: Date? = none,
+  pub readonly answer_through: Date? = none,
   pub readonly shipped: Int = 0,
   pub readonly canceled_for: Reason? = none,
   // The number of the line that this one is tied to, as its accessory.
@@ -69,7 +69,12 @@ pub type Line {
     @own_by is some(:promise | :silence | :yes)
   }
 
-pub Line is Row { keyed_by = ["number"] }
+// That column keeps its first name, since the database's rules and indexes read it. It has nothing
+// to do with being on hold.
+pub Line is Row {
+  keyed_by = ["number"]
+  answer_through as "held_through"
+}
 
 pub fn Line.new(
   number: Int,
@@ -103,7 +108,7 @@ pub fn Line.has_live_sent_notice(self) -> Bool {
 }
 
 pub fn Line.last_day(self) -> Date {
-  if @held_through is some(held) { max(held, @accepted_through) } else { @accepted_through }
+  if @answer_through is some(last) { max(last, @accepted_through) } else { @accepted_through }
 }
 
 pub fn Line.is_on_hold(self, today: Date) -> Bool { @is_open() and today > @accepted_through }
@@ -187,10 +192,10 @@ pub fn Line.sending(self, today: Date) -> Line {
   proved require @proposed_date() is not none
   claim if @pending_through is none {
     @asked_through is some(asked)
-      and result.held_through is some(held)
-      and result == Line { ..self, unsent_notices: 0, held_through: held }
-      and held
-        == max(@time_to_answer(asked, today), @held_through else @time_to_answer(asked, today))
+      and result.answer_through is some(last)
+      and result == Line { ..self, unsent_notices: 0, answer_through: last }
+      and last
+        == max(@time_to_answer(asked, today), @answer_through else @time_to_answer(asked, today))
   }
 
   proposed = @proposed_date() else panic("it has a live notice")
@@ -198,7 +203,7 @@ pub fn Line.sending(self, today: Date) -> Line {
     return Line { ..@with_own_date(proposed, :silence), unsent_notices: 0 }
   }
 
-  Line { ..@holding_through(@time_to_answer(proposed, today)), unsent_notices: 0 }
+  Line { ..@with_time_to_answer(@time_to_answer(proposed, today)), unsent_notices: 0 }
 }
 
 fn Line.time_to_answer(self, asked: Date, today: Date) -> Date {
@@ -211,8 +216,11 @@ fn Line.time_to_answer(self, asked: Date, today: Date) -> Date {
 }
 
 // Returns the line with at least this much time to answer.
-pub fn Line.holding_through(self, date: Date?) -> Line {
-  Line { ..self, held_through: if @is_open() { later(@held_through, date) } else { @held_through } }
+pub fn Line.with_time_to_answer(self, date: Date?) -> Line {
+  Line {
+    ..self,
+    answer_through: if @is_open() { later(@answer_through, date) } else { @answer_through },
+  }
 }
 
 fn later(a: Date?, b: Date?) -> Date? { max(a else return b, b else return a) }

@@ -8,7 +8,7 @@ import ./backorder { Action, Issued, Lines, Refusal }
 import ./consent { Line }
 import ./shop
 
-// A line is saved with its gift's deadline, so that an index can sort the lines by their own.
+// A line is saved with its gift's last day, so that an index can sort the lines by their deadlines.
 data SavedLine { line: Line, gift_deadline: Date? }
 SavedLine is Row { keyed_by = ["number"] }
 
@@ -17,7 +17,7 @@ fn as_saved(lines: Lines, line: Line) -> SavedLine {
 }
 
 // An open line's deadline, and the earlier of that and its accepted date, for a statement. The
-// worklists' indexes have the same expressions.
+// worklists' indexes have the same expressions. `held_through` is Line's `answer_through`.
 pub const deadline: Sql =
   "least(greatest(line.accepted_through, line.held_through), line.gift_deadline)"
 

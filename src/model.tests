@@ -59,11 +59,11 @@ pub data ModelLine {
   product: Int,
   price: Int,
   promised: Int,
-  agreed: Int,
-  agreed_by: Text = "promise",
-  kept_open: Int = 0,
+  accepted: Int,
+  accepted_by: Text = "promise",
+  answer_through: Int = 0,
   notices: List<Notice> = [],
-  is_live: Bool = false,
+  latest_is_live: Bool = false,  // whether its latest notice is, unless its day has been accepted
   shipped: Int = 0,
   refund: Refund? = none,
   gift: Int? = none,
@@ -73,12 +73,12 @@ fn ModelLine.left(self) -> Int {
   if @refund is none { quantity - @shipped } else { 0 }
 }
 
-fn ModelLine.is_on_hold(self, today: Int) -> Bool { @left() > 0 and @agreed < today }
+fn ModelLine.is_on_hold(self, today: Int) -> Bool { @left() > 0 and @accepted < today }
 
 // The day in its live notice.
 fn ModelLine.proposed(self) -> Int? {
   latest = try @notices.last()
-  if @is_live and @left() > 0 and latest.day > @agreed { latest.day } else { none }
+  if @latest_is_live and @left() > 0 and latest.day > @accepted { latest.day } else { none }
 }
 
 // The day that it needs a yes for.
@@ -86,10 +86,10 @@ fn ModelLine.asked(self) -> Int? {
   if (try @notices.last()).needs_yes { @proposed() } else { none }
 }
 
-fn ModelLine.agree(edit self, day: Int, by: Str) {
-  if @left() == 0 or day <= @agreed { return }
-  @agreed = day
-  @agreed_by = by
+fn ModelLine.wait_through(edit self, day: Int, by: Str) {
+  if @left() == 0 or day <= @accepted { return }
+  @accepted = day
+  @accepted_by = by
 }
 
 // The latest day that was promised or accepted for the line itself, and how.
@@ -102,22 +102,22 @@ fn ModelLine.own_day(self) -> (Int, Text) {
   days.max() else panic("it has a promised day")
 }
 
-fn ModelLine.leave_gift(edit self, today: Int) {
+fn ModelLine.untie(edit self, today: Int) {
   if @gift is none { return }
   (own, by) = @own_day()
-  @is_live = @proposed() is not none  // A notice that the tie closed stays closed.
+  @latest_is_live = @proposed() is not none  // A notice that the tie closed stays closed.
   @gift = none
-  @agreed = min(@agreed, max(own, today + 7))
-  @agreed_by = if @agreed == own { by } else { "tie" }
+  @accepted = min(@accepted, max(own, today + 7))
+  @accepted_by = if @accepted == own { by } else { "tie" }
 }
 
 fn ModelLine.hear(edit self, day: Int, today: Int, step: Int) {
   if @left() == 0 or @proposed() == some(day) { return }
-  @is_live = day > @agreed
-  if not @is_live { return }
+  @latest_is_live = day > @accepted
+  if not @latest_is_live { return }
 
   is_first = @notices.all(notice => notice.sent is none and notice.accepted_by is none)
-  is_silent = is_first and @agreed == @promised and day - @promised <= short_delay
+  is_silent = is_first and @accepted == @promised and day - @promised <= short_delay
   @notices.push(Notice { day, issued: today, step, needs_yes: not is_silent })
 }
 
@@ -145,7 +145,7 @@ fn refused_if(is_refused: Bool, code: Str) -> List<Text> {
 
 pub data Order { shopper: Shopper, lines: List<ModelLine> }
 
-fn Order.is_held(self, at: Int) -> Bool {
+fn Order.waits_for_gift(self, at: Int) -> Bool {
   @lines[at].gift is some(gift) and @lines[gift].shipped == 0
 }
 
@@ -159,7 +159,7 @@ pub fn Order.refusals(self, at: Int, action: Action, today: Int) -> List<Text> {
   @lines[at].why_closed() + match action {
     :cancel(_) | :mark(_) | :untie => List<Text>()
     :accept(is_stale) | :accept_order(is_stale) => refused_if(is_stale, "notice_replaced")
-    :ship(units) => refused_if(@is_held(at), "waits_for_gift")
+    :ship(units) => refused_if(@waits_for_gift(at), "waits_for_gift")
       + refused_if(@lines[at].shipped + units > quantity, "too_many_units")
     :tie(gift) => {
       is_a_gift = @lines.any(line => line.left() > 0 and line.gift == some(at))
@@ -181,13 +181,13 @@ fn Order.act(edit self, at: Int, action: Action, today: Int) {
     :accept_order(_) => for each in @taking_yes(at) { @accept(each, "yes") }
     :tie(gift) => {
       if @lines[at].gift == some(gift) { return }
-      (day, time) = (@lines[gift].agreed, @lines[gift].kept_open)
-      @lines[at].leave_gift(today)
+      (day, time) = (@lines[gift].accepted, @lines[gift].answer_through)
+      @lines[at].untie(today)
       @lines[at].gift = gift
-      @lines[at].agree(day, "tie")
-      @lines[at].kept_open = max(@lines[at].kept_open, time)
+      @lines[at].wait_through(day, "tie")
+      @lines[at].answer_through = max(@lines[at].answer_through, time)
     }
-    :untie => @lines[at].leave_gift(today)
+    :untie => @lines[at].untie(today)
   }
 }
 
@@ -196,7 +196,7 @@ fn Order.ship(edit self, at: Int, units: Int, today: Int) {
   if @lines[at].shipped < quantity { return }
   for edit line in @lines {
     has_answer_by = line.proposed() is not none and line.notices.last()?.sent is not none
-    if line.gift == some(at) and line.left() > 0 and not has_answer_by { line.leave_gift(today) }
+    if line.gift == some(at) and line.left() > 0 and not has_answer_by { line.untie(today) }
   }
 }
 
@@ -206,18 +206,18 @@ fn Order.mark(edit self, at: Int, today: Int) {
   notice.sent = today
   if not notice.needs_yes { return @accept(at, "silence") }
 
-  time = min(notice.day, min(today + 7, @lines[at].agreed + 7))
+  time = min(notice.day, min(today + 7, @lines[at].accepted + 7))
   for i, edit line in @lines {
-    if i == at or line.gift == some(at) { line.kept_open = max(line.kept_open, time) }
+    if i == at or line.gift == some(at) { line.answer_through = max(line.answer_through, time) }
   }
 }
 
 fn Order.accept(edit self, at: Int, by: Str) {
   day = @lines[at].proposed() else return
   @lines[at].notices[@lines[at].notices.size - 1].accepted_by = by
-  @lines[at].agree(day, by)
+  @lines[at].wait_through(day, by)
   for edit line in @lines {
-    if line.gift == some(at) { line.agree(day, "tie") }
+    if line.gift == some(at) { line.wait_through(day, "tie") }
   }
 }
 
@@ -235,7 +235,7 @@ pub fn Order.taking_yes(self, at: Int) -> List<Int> {
 
 fn Order.run_out(edit self, today: Int) {
   for edit line in @lines {
-    if line.agreed < today and line.kept_open < today {
+    if line.accepted < today and line.answer_through < today {
       line.cancel("consent_ran_out", today, has_run_out: true)
     }
   }
@@ -278,7 +278,7 @@ pub fn Model.take_step(edit self, step: Step) {
       var lines = List<ModelLine>()
       for at, (product, days) in basket(shopper) {
         (price, promised) = (price_of(@orders.size, at), @today + days)
-        lines.push(ModelLine { product, price, promised, agreed: promised })
+        lines.push(ModelLine { product, price, promised, accepted: promised })
       }
 
       @orders.push(Order { shopper, lines })
@@ -360,8 +360,8 @@ fn Order.shown_line(self, at: Int, today: Int) -> ShownLine {
     } else {
       "canceled"
     },
-    accepted_through: date_of(line.agreed),
-    accepted_by: line.agreed_by,
+    accepted_through: date_of(line.accepted),
+    accepted_by: line.accepted_by,
     deadline: @shown_deadline(at),
     asked_through: line.asked().map(day => date_of(day)),
     gift: line.gift.map(gift => gift + 1),
@@ -437,11 +437,11 @@ pub fn Model.to_send(self, product: Int?) -> List<ShownToSend> {
 
 pub fn Model.may_ship(self, product: Int?) -> List<ShownItem> {
   listed = @lines_where(product, (order, at) => {
-    not order.lines[at].is_on_hold(@today) and not order.is_held(at)
+    not order.lines[at].is_on_hold(@today) and not order.waits_for_gift(at)
   })
 
   listed
-    .map(((deadline, i, at)) => (min(deadline, @orders[i].lines[at].agreed), i, at))
+    .map(((deadline, i, at)) => (min(deadline, @orders[i].lines[at].accepted), i, at))
     .sorted()
     .map(((ship_by, i, at)) => ShownItem { ..@shown_item(i, at), ship_by: date_of(ship_by) })
 }

@@ -52,9 +52,9 @@ fn check_order(edit tx: Tx, staff: Staff<Text>, new: NewOrder) {
     """)
   error.check(customer is not none, "there's no such customer", code: "unknown_customer")
 
-  // Without the hold, a buyer's update and this order could each miss the other.
+  // Without the lock, a buyer's update and this order could each miss the other.
   wanted = new.lines.map(line => line.product_id)
-  known = access.hold_products(edit tx, wanted)
+  known = access.lock_products(edit tx, wanted)
   error.check(wanted.all(id => known.has(id)), "there's no such product", code: "unknown_product")
 
   today = shop.today()

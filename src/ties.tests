@@ -259,14 +259,14 @@ test "each accessory is untied as its customer would untie it, unless it has a l
     sale.slip(3, to: 150)
     sale.slip(4, to: 250)
     expect sale.notice(3).mark().text_at("answer_by") == date_of(200)
-    held = sale.show().json_at("lines.3")
+    before = sale.show().json_at("lines.3")
 
     begin_day(6)
     order = send_units(sale.id, gift, units: 3, key: "a")
     expect accepted_date(order, 2) == (date_of(50), "yes") and not is_tied(order, 2)
     expect accepted_date(order, 3) == (date_of(13), "tie") and not is_tied(order, 3)
     expect order.text_at("lines.2.asked_through") == date_of(150)
-    expect order.json_at("lines.3") == held and is_tied(order, 4)
+    expect order.json_at("lines.3") == before and is_tied(order, 4)
     expect sale.notice_statuses() == ["accepted", "accepted", "needs_answer", "needs_answer"]
     expect sale.customer.get("/notices").text_at("items.2.answer_by") == date_of(200)
   })

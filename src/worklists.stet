@@ -39,7 +39,7 @@ data NoticeToSend is Json, Row {
 // takes ten times as long as reading a page.
 fn to_send(staff: Staff<Text>, filter: Filter, paging: Paging) -> Page<NoticeToSend> {
   reach = access.as_staff(staff)
-  unsent = live_lines(staff, filter)
+  unsent = lines_in_time(staff, filter)
     .where("unsent_notices > 0 and coalesce(asked_through, pending_through) is not null")
   items: sql.Rows<NoticeToSend> = """
     select notice.id, line.order_id, line.number as line_number, notice.number, notice.expected_on,
@@ -87,7 +87,7 @@ fn may_ship(staff: Staff<Text>, filter: Filter, paging: Paging) -> Page<LineToSh
 }
 
 fn needs_answer(staff: Staff<Text>, filter: Filter, paging: Paging) -> Page<OpenLine> {
-  rows = live_lines(staff, filter).where("asked_through is not null")
+  rows = lines_in_time(staff, filter).where("asked_through is not null")
   items: sql.Rows<OpenLine> = "select line.*, {ledger.deadline} as deadline from {rows}"
   db.page<OpenLine>(items, "deadline, order_id, number", paging.page())
 }
@@ -99,7 +99,7 @@ fn refund_today(staff: Staff<Text>, paging: Paging) -> Page<Refund> {
 }
 
 // The open lines, apart from those that have run out and haven't been reviewed yet.
-fn live_lines(staff: Staff<Text>, filter: Filter) -> sql.Rows<Lines> {
+fn lines_in_time(staff: Staff<Text>, filter: Filter) -> sql.Rows<Lines> {
   open_lines(staff, filter).where("{ledger.deadline} >= {shop.today()}")
 }
 

@@ -85,7 +85,7 @@ fn after_asking(lines: Lines, number: Int, today: Date) -> Lines {
     and is_given_time(lines[number], asked, time_given(lines[number], date, today))
   changed = map_lines(lines, (n, line) => {
     if n == number { return asked }
-    if line.gift == some(number) { line.holding_through(asked.held_through) } else { line }
+    if line.gift == some(number) { line.with_time_to_answer(asked.answer_through) } else { line }
   })
 
   prove keeps_terms(lines, changed)
@@ -122,7 +122,8 @@ fn after_tie(lines: Lines, number: Int, gift_number: Int, today: Date) -> Lines 
   if lines[number].gift == some(gift_number) { return lines }
 
   gift = lines[gift_number]
-  accessory = lines[number].untied(today).tied_to(gift_number).holding_through(gift.held_through)
+  accessory =
+    lines[number].untied(today).tied_to(gift_number).with_time_to_answer(gift.answer_through)
   tied = accessory.waiting_through(gift.accepted_through)
   prove keeps_own_date(lines[number], accessory) and has_no_new_proposal(lines[number], accessory)
   prove has_right_basis(lines[number], tied, true, :tie(gift_number))
@@ -130,7 +131,7 @@ fn after_tie(lines: Lines, number: Int, gift_number: Int, today: Date) -> Lines 
   prove follows_tie(lines[number], tied, true, :tie(gift_number), false)
   changed = replacing(lines, number, tied)
   prove keeps_terms(lines, changed)
-  prove if ties_hold(lines) { ties_hold(changed) }
+  prove if ties_are_sound(lines) { ties_are_sound(changed) }
   prove if times_are_short(lines, today) { times_are_short(changed, today) }
   changed
 }

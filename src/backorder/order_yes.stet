@@ -19,7 +19,7 @@ pub fn after_order_yes(
 ) -> OrderYes {
   claim never panics except [no_such_row]
   claim succeeds
-    == (is_live_at(lines, named.line_number, today)
+    == (is_in_time_at(lines, named.line_number, today)
       and named.number == lines[named.line_number].notice_count)
 
   // Each line gets the date in its own notice, and then its gift's, and never another line's.
@@ -35,7 +35,7 @@ pub fn after_order_yes(
 
   claim if succeeds {
     keeps_terms(lines, result.covered)
-      and (if ties_hold(lines) { ties_hold(result.covered) })
+      and (if ties_are_sound(lines) { ties_are_sound(result.covered) })
       and (if times_are_short(lines, today) { times_are_short(result.covered, today) })
   }
 
@@ -64,7 +64,7 @@ pub fn after_order_yes(
   }
 
   proof longer_waits_keep_the_order(lines, covered, today)
-  prove if ties_hold(lines) { ties_hold(covered) } by {
+  prove if ties_are_sound(lines) { ties_are_sound(covered) } by {
     following_keeps_ties(lines, answered, covered)
   }
 

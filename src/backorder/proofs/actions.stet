@@ -20,8 +20,8 @@ spec fn time_given(line: Line, asked: Date, today: Date) -> Int {
 
 // Its time to answer ends on the day with this number, unless it already went on for longer.
 spec fn is_given_time(was: Line, now: Line, day: Int) -> Bool {
-  now.held_through is some(held)
-    and held.day_number() == max(day, was.held_through?.day_number() else day)
+  now.answer_through is some(last)
+    and last.day_number() == max(day, was.answer_through?.day_number() else day)
 }
 
 spec fn waits_for_gift(lines: Lines, line: Line) -> Bool {
@@ -32,7 +32,7 @@ spec fn waits_for_gift(lines: Lines, line: Line) -> Bool {
 spec fn may_tie(lines: Lines, number: Int, gift_number: Int, today: Date) -> Bool {
   gift_number != number
     and lines.get(gift_number) is some(gift)
-    and is_live(gift, today)
+    and is_in_time(gift, today)
     and gift.notice_count > 0
     and gift.gift is none
     and every _, other in lines { not (has_units_left(other) and other.gift == some(number)) }
@@ -46,13 +46,13 @@ spec fn last_day_if_untied(line: Line, today: Date) -> Int {
 }
 
 // The action ships the last unit of this open line's gift, and it has no live, sent notice.
-spec fn is_released(lines: Lines, line: Line, number: Int, action: Action) -> Bool {
+spec fn is_untied_by_gift(lines: Lines, line: Line, number: Int, action: Action) -> Bool {
   action is :ship(units)
     and line.gift == some(number)
     and lines.get(number) is some(gift)
     and gift.shipped + units == gift.quantity
     and has_units_left(line)
-    and not holds_sent_notice(line)
+    and not live_notice_was_sent(line)
 }
 
 // ## When an action is taken
@@ -61,7 +61,7 @@ spec fn is_released(lines: Lines, line: Line, number: Int, action: Action) -> Bo
 // this says.
 spec fn is_allowed(lines: Lines, number: Int, action: Action, today: Date) -> Bool {
   line = lines.get(number) else return false
-  is_live(line, today) and match action {
+  is_in_time(line, today) and match action {
     :ship(units) => today <= line.accepted_through
       and line.shipped + units <= line.quantity
       and not waits_for_gift(lines, line)
@@ -76,7 +76,7 @@ spec fn is_allowed(lines: Lines, number: Int, action: Action, today: Date) -> Bo
 // ## What each action does
 
 // Exactly those units are counted, on that line alone. The only other lines that change are the
-// accessories that it releases, which are untied.
+// accessories that a gift's last unit unties.
 spec fn ships_exactly(
   lines: Lines,
   number: Int,
@@ -87,7 +87,7 @@ spec fn ships_exactly(
   changed[number].shipped == lines[number].shipped + units and every n, was in lines {
     n == number
       or changed[n]
-        == if is_released(lines, was, number, :ship(units)) { was.untied(today) } else { was }
+        == if is_untied_by_gift(lines, was, number, :ship(units)) { was.untied(today) } else { was }
   }
 }
 
@@ -169,8 +169,10 @@ spec fn keeps_every_rule(
 ) -> Bool {
   opaque
   keeps_terms(lines, changed)
-    and (if ties_hold(lines) { ties_hold(changed) })
-    and (if ties_hold(lines) and times_are_short(lines, today) { times_are_short(changed, today) })
+    and (if ties_are_sound(lines) { ties_are_sound(changed) })
+    and (if ties_are_sound(lines) and times_are_short(lines, today) {
+      times_are_short(changed, today)
+    })
     and every n, was in lines {
       changed.get(n) is some(now)
         and lines.get(number) is some(named)
@@ -181,7 +183,7 @@ spec fn keeps_every_rule(
           now,
           n == number,
           action,
-          n != number and is_released(lines, was, number, action),
+          n != number and is_untied_by_gift(lines, was, number, action),
         )
         and has_right_basis(was, now, n == number, action)
         and has_right_time(lines, changed, number, n, action, today)
@@ -198,13 +200,13 @@ spec fn needs_its_action(was: Line, now: Line, named: Line, action: Action, toda
     and (now.canceled_for == was.canceled_for or action is :cancel(_))
 }
 
-// A tie is made as it was asked for, and lasts until that line is untied, tied again or released by
-// its gift's last unit. Only then does the line's date move back.
-spec fn follows_tie(was: Line, now: Line, is_named: Bool, action: Action, released: Bool) -> Bool {
+// A tie is made as it was asked for, and lasts until that line is tied again or is untied, by its
+// customer or by its gift's last unit. Only then does the line's date move back.
+spec fn follows_tie(was: Line, now: Line, is_named: Bool, action: Action, is_untied: Bool) -> Bool {
   gift: Int? = match action {
     :tie(number) if is_named => some(number)
     :untie if is_named => none
-    :ship(_) if released => none
+    :ship(_) if is_untied => none
     else => was.gift
   }
 
@@ -251,19 +253,19 @@ spec fn has_right_time(
     }
 
     if has_units_left(was) and was.gift == some(number) {
-      return changed[number].held_through is some(held)
-        and is_given_time(was, now, held.day_number())
+      return changed[number].answer_through is some(last)
+        and is_given_time(was, now, last.day_number())
     }
   }
 
   if action is :tie(gift)
       and n == number
       and was.gift != some(gift)
-      and lines[gift].held_through is some(held) {
-    return is_given_time(was, now, held.day_number())
+      and lines[gift].answer_through is some(last) {
+    return is_given_time(was, now, last.day_number())
   }
 
-  now.held_through == was.held_through
+  now.answer_through == was.answer_through
 }
 
 // ## Lemmas
@@ -299,12 +301,14 @@ proof fn giving_time_keeps_the_order(
           was.accepted_through,
         )
       and if n != number and has_units_left(was) and was.gift == some(number) {
-        asked.held_through is some(held) and is_given_time(was, now, held.day_number())
+        asked.answer_through is some(last) and is_given_time(was, now, last.day_number())
       } else {
-        n == number or now.held_through == was.held_through
+        n == number or now.answer_through == was.answer_through
       }
   }
 
-  claim if ties_hold(lines) { ties_hold(changed) }
-  claim if ties_hold(lines) and times_are_short(lines, today) { times_are_short(changed, today) }
+  claim if ties_are_sound(lines) { ties_are_sound(changed) }
+  claim if ties_are_sound(lines) and times_are_short(lines, today) {
+    times_are_short(changed, today)
+  }
 }

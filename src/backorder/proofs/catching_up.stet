@@ -3,9 +3,9 @@ part of backorder
 
 // Exactly the lines that have run out are canceled, with their accessories.
 spec fn cancels_what_ran_out(lines: Lines, was: Line, now: Line, today: Date) -> Bool {
-  if is_overdue(was, today) {
+  if has_run_out_alone(was, today) {
     now.canceled_for is some(:consent_ran_out)
-  } else if has_units_left(was) and gift_is_overdue(lines, was, today) {
+  } else if has_units_left(was) and gift_has_run_out(lines, was, today) {
     now.canceled_for is some(:gift_canceled)
   } else {
     now.canceled_for == was.canceled_for
@@ -20,7 +20,7 @@ spec fn does_nothing_else(was: Line, now: Line) -> Bool {
     and last_sent(now) == last_sent(was)
     and now.accepted_through == was.accepted_through
     and now.accepted_by == was.accepted_by
-    and now.held_through == was.held_through
+    and now.answer_through == was.answer_through
     and keeps_own_date(was, now)
 }
 

@@ -186,12 +186,12 @@ pub proof fn untying_keeps_the_line(
 ) {
   claim if after(lines, number, :untie, today) returns untied
       and caught_up(untied, expected, today, policy) returns now {
-    is_live(now[number], today) and now[number].accepted_through >= lines[number].own_date()
+    is_in_time(now[number], today) and now[number].accepted_through >= lines[number].own_date()
   }
 }
 
 // However my gift comes to be fully shipped, its accessory doesn't ship after both its own date and
-// a week from then, unless I consent again or was holding a live, sent notice for it.
+// a week from then, unless I consent again or had a live, sent notice for it.
 pub proof fn wait_ends_with_the_gift(
   lines: Lines,
   number: Int,
@@ -205,7 +205,7 @@ pub proof fn wait_ends_with_the_gift(
   today: Date,
 ) {
   claim if lines.get(number) is some(accessory)
-      and not holds_sent_notice(accessory)
+      and not live_notice_was_sent(accessory)
       and accessory.gift is some(n)
       and lines.get(n) is some(gift)
       and gift.shipped < gift.quantity
@@ -221,7 +221,7 @@ pub proof fn wait_ends_with_the_gift(
   }
 
   if lines.get(number) is some(accessory)
-      and not holds_sent_notice(accessory)
+      and not live_notice_was_sent(accessory)
       and accessory.gift is some(n)
       and lines.get(n) is some(gift)
       and gift.shipped < gift.quantity
@@ -272,7 +272,7 @@ pub proof fn running_out_is_the_reason_given(
       and if acted_on == number {
         action is not :mark_sent(_)
       } else {
-        action == :tie(number) and is_live_at(now, acted_on, today)
+        action == :tie(number) and is_in_time_at(now, acted_on, today)
       } {
     after(now, acted_on, action, today) fails Refusal.consent_ran_out
   }
@@ -299,7 +299,7 @@ pub proof fn hold_ends_within_a_week(
 
 // Nothing brings that deadline forward, unless I tie or untie that line myself, or its gift's last
 // unit ships while I have no live, sent notice for it.
-pub proof fn deadline_holds(
+pub proof fn deadline_never_comes_forward(
   lines: Lines,
   number: Int,
   expected: Map<Int, Date>,
@@ -308,7 +308,7 @@ pub proof fn deadline_holds(
   acted_on: Int,
   action: Action,
 ) {
-  require ties_hold(lines)
+  require ties_are_sound(lines)
 
   claim if lines.get(number) is some(seen)
       and deadline(lines, seen) is some(shown)
@@ -320,7 +320,7 @@ pub proof fn deadline_holds(
   claim if lines.get(number) is some(seen)
       and deadline(lines, seen) is some(shown)
       and not (acted_on == number and action is :tie(_) | :untie)
-      and not is_released(lines, seen, acted_on, action)
+      and not is_untied_by_gift(lines, seen, acted_on, action)
       and after(lines, acted_on, action, today) returns now
       and deadline(now, now[number]) is some(date) {
     date >= shown

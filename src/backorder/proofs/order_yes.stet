@@ -13,7 +13,7 @@ spec fn date_taken(
   opaque
   n = try number
   (line, notice) = (try lines.get(n), try latest.get(n))
-  if is_live(line, today)
+  if is_in_time(line, today)
       and notice.number == line.notice_count
       and notice.batch <= named.batch
       and (n == named.line_number or last_sent(line) == notice.number) {
@@ -55,8 +55,8 @@ spec fn only_waits_longer(was: Line, now: Line) -> Bool {
     and (has_units_left(was) or now == was)
     and (now.number, now.product_id, now.quantity, now.unit_cents, now.promised_on)
       == (was.number, was.product_id, was.quantity, was.unit_cents, was.promised_on)
-    and (now.shipped, now.canceled_for, now.gift, now.held_through)
-      == (was.shipped, was.canceled_for, was.gift, was.held_through)
+    and (now.shipped, now.canceled_for, now.gift, now.answer_through)
+      == (was.shipped, was.canceled_for, was.gift, was.answer_through)
     and keeps_notices(was, now, is_marked: false)
 }
 
@@ -75,7 +75,7 @@ proof fn longer_waits_keep_the_order(lines: Lines, covered: Lines, today: Date) 
 }
 
 proof fn following_keeps_ties(lines: Lines, answered: Lines, covered: Lines) {
-  require ties_hold(lines), every n, _ in covered { lines.has(n) }
+  require ties_are_sound(lines), every n, _ in covered { lines.has(n) }
   require every n, was in lines {
     answered.get(n) is some(half)
       and covered.get(n) is some(now)
@@ -84,5 +84,5 @@ proof fn following_keeps_ties(lines: Lines, answered: Lines, covered: Lines) {
       and has_followed(half, now, new_date(lines, answered, was.gift))
   }
 
-  claim ties_hold(covered)
+  claim ties_are_sound(covered)
 }

@@ -6,29 +6,29 @@ spec fn has_units_left(line: Line) -> Bool {
   line.canceled_for is none and line.shipped < line.quantity
 }
 
-spec fn is_held_through(line: Line, day: Date) -> Bool {
-  line.held_through is some(held) and day <= held
+spec fn has_time_to_answer(line: Line, day: Date) -> Bool {
+  line.answer_through is some(last) and day <= last
 }
 
 // It hasn't run out, though it may be on hold.
-spec fn is_live(line: Line, today: Date) -> Bool {
-  has_units_left(line) and (today <= line.accepted_through or is_held_through(line, today))
+spec fn is_in_time(line: Line, today: Date) -> Bool {
+  has_units_left(line) and (today <= line.accepted_through or has_time_to_answer(line, today))
 }
 
-spec fn is_live_at(lines: Lines, number: Int, today: Date) -> Bool {
-  lines.get(number) is some(line) and is_live(line, today)
+spec fn is_in_time_at(lines: Lines, number: Int, today: Date) -> Bool {
+  lines.get(number) is some(line) and is_in_time(line, today)
 }
 
-spec fn is_overdue(line: Line, today: Date) -> Bool {
-  has_units_left(line) and not is_live(line, today)
+spec fn has_run_out_alone(line: Line, today: Date) -> Bool {
+  has_units_left(line) and not is_in_time(line, today)
 }
 
-spec fn gift_is_overdue(lines: Lines, line: Line, today: Date) -> Bool {
-  line.gift is some(number) and lines.get(number) is some(gift) and is_overdue(gift, today)
+spec fn gift_has_run_out(lines: Lines, line: Line, today: Date) -> Bool {
+  line.gift is some(number) and lines.get(number) is some(gift) and has_run_out_alone(gift, today)
 }
 
 spec fn has_as_much_time(line: Line, other: Line) -> Bool {
-  if other.held_through is some(held) { is_held_through(line, held) } else { true }
+  if other.answer_through is some(last) { has_time_to_answer(line, last) } else { true }
 }
 
 // No line is lost or added, what was bought stays the same, no line's own date or time to answer
@@ -46,7 +46,7 @@ spec fn keeps_terms(before: Lines, after: Lines) -> Bool {
 
 // No accessory is left waiting for a gift that's canceled, or that's itself waiting for another
 // line. Nor does one run out while it waits.
-spec fn ties_hold(lines: Lines) -> Bool {
+spec fn ties_are_sound(lines: Lines) -> Bool {
   every _, line in lines {
     if has_units_left(line) and line.gift is some(number) {
       lines.get(number) is some(gift)
@@ -62,8 +62,8 @@ spec fn ties_hold(lines: Lines) -> Bool {
 // No time to answer ends more than a week after its line's accepted date, or after today.
 spec fn times_are_short(lines: Lines, today: Date) -> Bool {
   every _, line in lines {
-    if line.held_through is some(held) {
-      held.day_number() <= min(line.accepted_through.day_number(), today.day_number()) + 7
+    if line.answer_through is some(last) {
+      last.day_number() <= min(line.accepted_through.day_number(), today.day_number()) + 7
     }
   }
 }
@@ -71,7 +71,7 @@ spec fn times_are_short(lines: Lines, today: Date) -> Bool {
 // The number of the last notice that was sent for a line, or 0 if none was.
 spec fn last_sent(line: Line) -> Int { line.notice_count - line.unsent_notices }
 
-spec fn holds_sent_notice(line: Line) -> Bool {
+spec fn live_notice_was_sent(line: Line) -> Bool {
   line.proposed_date() is not none and last_sent(line) == line.notice_count
 }
 
