@@ -5,16 +5,10 @@ import time { Date }
 import server/db { Tx }
 import ./access { Product, Reach }
 import ./backorder { Action, Issued, Lines, Refusal }
-import ./consent { Line }
+import ./consent { Line, Reason }
 import ./shop
 
-// A line is saved with its gift's last day, so that an index can sort the lines by their deadlines.
-data SavedLine { line: Line, gift_deadline: Date? }
-SavedLine is Row { keyed_by = ["number"] }
-
-fn as_saved(lines: Lines, line: Line) -> SavedLine {
-  SavedLine { line, gift_deadline: backorder.gift_deadline(lines, line) }
-}
+part ledger/saving
 
 // An open line's deadline, and the earlier of that and its accepted date, for a statement. The
 // worklists' indexes have the same expressions. `held_through` is Line's `answer_through`.
@@ -147,8 +141,8 @@ pub fn accept_order(edit tx: Tx, reach: Reach, order_id: Int, notice_id: Int) ->
   yes.notice_ids
 }
 
-// A batch goes by the id of its first notice. An order's ids rise, since they're taken under its
-// lock.
+// `issue_notices` says how a batch is stored. An order's ids rise, since they're taken under its
+// lock, so its later batches are higher.
 fn issued(reach: Reach, order_id: Int) -> sql.Rows<Issued> {
   """
     select id, line_number, number, coalesce(issued_with, id) as batch
@@ -233,77 +227,5 @@ fn error_for(refusal: Refusal) -> error.Error {
     :gift_not_delayed => error.conflict("the gift hasn't been delayed", code: "gift_not_delayed")
     :chained_tie => error.conflict("a line can't be a gift and an accessory", code: "chained_tie")
     :nothing_to_send => error.conflict("the notice is accepted or closed", code: "nothing_to_send")
-  }
-}
-
-// Saves the lines that one step has changed, each with a record of what happened to it.
-fn save(
-  edit tx: Tx,
-  reach: Reach,
-  order_id: Int,
-  before: Lines,
-  after: Lines,
-  today: Date,
-  shipment_key: Str? = none,
-) {
-  var first_notice: Int? = none
-  for number, now in after {
-    was = before[number]
-    (old_row, new_row) = (as_saved(before, was), as_saved(after, now))
-    if new_row == old_row { continue }
-    tx.save(access.lines_to_write(reach, order_id), old_row, new_row)
-
-    if now.notice_count != was.notice_count {
-      notices = access.notices_to_write(edit tx, reach, order_id)
-      id = tx.execute_one<Int>("""
-        insert into {notices} (line_number, number, expected_on, needs_yes, issued_on, issued_with)
-        values ({number}, {now.notice_count}, {now.proposed_date()},
-          {now.asked_through is not none}, {today}, {first_notice})
-        returning id
-        """)
-      first_notice = first_notice else id
-    }
-
-    if now.unsent_notices < was.unsent_notices {
-      notices = access.notices_to_write(edit tx, reach, order_id)
-      tx.must_change("""
-        update {notices} set sent_on = {today}
-        where line_number = {number} and number = {now.notice_count}
-        """)
-    }
-
-    if now.accepted_through < was.accepted_through {
-      tx.execute("""
-        insert into {access.consents_to_write(reach, order_id)}
-          (line_number, accepted_through, accepted_by)
-        values ({number}, {now.accepted_through}, 'untie')
-        """)
-    }
-
-    if now.accepted_through > was.accepted_through {
-      notice_number = if now.accepted_by is :tie { none } else { some(now.notice_count) }
-      tx.execute("""
-        insert into {access.consents_to_write(reach, order_id)}
-          (line_number, accepted_through, accepted_by, notice_number)
-        values ({number}, {now.accepted_through}, {now.accepted_by}, {notice_number})
-        """)
-    }
-
-    if now.shipped != was.shipped {
-      tx.execute("""
-        insert into {access.shipments_to_write(reach, order_id)}
-          (line_number, units, shipped_on, key_hash)
-        values ({number}, {now.shipped - was.shipped}, {today},
-          sha256(convert_to({shipment_key}, 'UTF8')))
-        """)
-    }
-
-    if was.canceled_for is none and now.canceled_for is some(reason) {
-      tx.execute("""
-        insert into {access.refunds_to_write(reach, order_id)}
-          (line_number, units, cents, reason, due_on)
-        values ({number}, {now.refunded_units()}, {now.refunded_cents()}, {reason}, {today})
-        """)
-    }
   }
 }

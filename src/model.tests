@@ -47,7 +47,7 @@ pub type Step =
 data Notice {
   day: Int,
   issued: Int,
-  step: Int,  // the number of the step that caused it
+  batch: Int,  // the number of the step that caused it
   needs_yes: Bool,
   accepted_by: Text? = none,
   sent: Int? = none,
@@ -118,7 +118,7 @@ fn ModelLine.hear(edit self, day: Int, today: Int, step: Int) {
 
   is_first = @notices.all(notice => notice.sent is none and notice.accepted_by is none)
   is_silent = is_first and @accepted == @promised and day - @promised <= short_delay
-  @notices.push(Notice { day, issued: today, step, needs_yes: not is_silent })
+  @notices.push(Notice { day, issued: today, batch: step, needs_yes: not is_silent })
 }
 
 fn ModelLine.can_mark(self, is_stale: Bool) -> Bool {
@@ -229,7 +229,7 @@ pub fn Order.taking_yes(self, at: Int) -> List<Int> {
     .filled_by(@lines.size, i => i)
     .filter(i => @lines[i].proposed() is not none)
     .filter(i => i == at or @lines[i].notices.last()?.sent is not none)
-    .filter(i => @lines[i].notices.all(notice => notice.step <= named.step))
+    .filter(i => @lines[i].notices.all(notice => notice.batch <= named.batch))
     .sorted_by(i => @lines[i].gift is none)
 }
 

@@ -254,7 +254,7 @@ test "a gift whose notice is too new takes no date from its accessory's" {
   })
 }
 
-// ## Notices that are issued together
+// ## Batches
 
 test "any notice of one slip says yes for all the lines that it made late, and for no later slip" {
   nth = each(1, 2, 3)

@@ -165,7 +165,7 @@ test "an older notice counts as sent when it was issued, and gives no time" {
   })
 }
 
-test "older notices count as issued one at a time, and before any new one" {
+test "each older notice is a batch of its own, and comes before any new one" {
   with_old_notices(sale => {
     expect accepted_notices(sale.notice(1).accept_order()).is_empty()
     sale.slip(1, to: 21)

@@ -1,7 +1,7 @@
 // A yes for the whole order, which accepts several lines' notices at once.
 part of backorder
 
-// Notices that were issued together have the same batch, and an order's later ones have a higher.
+// A batch is the notices that one step issued for an order. Its later batches have higher numbers.
 pub data Issued { id: Int, line_number: Int, number: Int, batch: Int }
 pub Issued is Row
 
