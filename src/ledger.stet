@@ -5,10 +5,10 @@ import time { Date }
 import server/db { Tx }
 import ./access { Product, Reach }
 import ./backorder { Action, Issued, Lines, Refusal }
-import ./consent { Line, Reason }
+import ./consent { Line, Reason, Units }
 import ./shop
 
-part ledger/saving
+part ledger/saving, ledger/shipping
 
 // An open line's deadline, and the earlier of that and its accepted date, for a statement. The
 // worklists' indexes have the same expressions. `held_through` is Line's `answer_through`.
@@ -38,21 +38,15 @@ pub fn add_lines(edit tx: Tx, reach: Reach, order_id: Int, lines: [Line]) {
 pub fn review(edit tx: Tx, reach: Reach, order_id: Int) {
   claim if succeeds { lock_and_catch_up(_, _, order_id) returned _ }
 
-  (lines, _, _) = lock_and_catch_up(edit tx, reach, order_id)
-  set_next_review(edit tx, reach, order_id, lines)
+  order = lock_and_catch_up(edit tx, reach, order_id)
+  set_next_review(edit tx, reach, order_id, order.lines)
 }
 
 // Takes an action on one line. Fails with 404 if the order is out of reach, and 409 if it's
-// refused. A shipment's key tells it from the line's others.
-pub fn act(
-  edit tx: Tx,
-  reach: Reach,
-  order_id: Int,
-  number: Int,
-  action: Action,
-  shipment_key: Str? = none,
-) {
-  proved require (action is :ship(_)) == (shipment_key is not none)
+// refused.
+pub fn act(edit tx: Tx, reach: Reach, order_id: Int, number: Int, action: Action) {
+  // A shipment has to have a key, so it goes through `ship`.
+  proved require action is not :ship(_)
 
   // Only a customer gives consent, and only on their own orders.
   proved require if action is :accept(_) | :tie(_) | :untie { reach.is_one_customer() }
@@ -61,17 +55,28 @@ pub fn act(
   proved require if action is :mark_sent(_) { not reach.is_one_customer() }
 
   // The action is judged on the order as it has to be today, so a late review lets nothing through.
-  claim before backorder.after(judged, n, asked, day) {
+  claim before judge_and_save(_, _, order, n, asked) {
     n == number and asked == action and any lock_and_catch_up(_, _, id) returned current {
-      id == order_id and identical(judged, current.0) and day == current.1
+      id == order_id and identical(order, current)
     }
+  }
+
+  claim if succeeds { judge_and_save returned _ }
+
+  order = lock_and_catch_up(edit tx, reach, order_id)
+  judge_and_save(edit tx, reach, order, number, action)
+}
+
+fn judge_and_save(edit tx: Tx, reach: Reach, order: LockedOrder, number: Int, action: Action) {
+  claim before backorder.after(judged, n, asked, day) {
+    n == number and asked == action and identical(judged, order.lines) and day == order.today
   }
 
   // What the rules gave is what's saved.
   claim if succeeds {
     any backorder.after(judged, _, _, day) returned changed {
-      any save(_, _, id, was, now, on, _) returned _ {
-        id == order_id and identical(was, judged) and identical(now, changed) and on == day
+      any save(_, _, id, was, now, on) returned _ {
+        id == order.id and identical(was, judged) and identical(now, changed) and on == day
       }
     }
   }
@@ -80,22 +85,23 @@ pub fn act(
   claim if succeeds {
     any backorder.after(_, _, _, day) returned changed {
       any backorder.caught_up(given, _, on, _) returned told {
-        identical(given, changed) and on == day and any save(_, _, id, was, now, _, _) returned _ {
-          id == order_id and identical(was, changed) and identical(now, told)
+        identical(given, changed) and on == day and any save(_, _, id, was, now, _) returned _ {
+          id == order.id and identical(was, changed) and identical(now, told)
         }
       }
     }
   }
 
-  (lines, today, expected) = lock_and_catch_up(edit tx, reach, order_id)
-  if shipment_key is some(key) { check_is_new_shipment(edit tx, reach, order_id, number, key) }
-  changed = backorder.after(lines, number, action, today) catch refusal { fail error_for(refusal) }
-  save(edit tx, reach, order_id, lines, changed, today, shipment_key)
+  changed = backorder.after(order.lines, number, action, order.today) catch refusal {
+    fail error_for(refusal)
+  }
+
+  save(edit tx, reach, order.id, order.lines, changed, order.today)
 
   // Ending or moving a tie can make a line late, and its customer has to be told at once.
-  told = backorder.caught_up(changed, expected, today, shop.policy())
-  save(edit tx, reach, order_id, changed, told, today)
-  set_next_review(edit tx, reach, order_id, told)
+  told = backorder.caught_up(changed, order.expected, order.today, shop.policy())
+  save(edit tx, reach, order.id, changed, told, order.today)
+  set_next_review(edit tx, reach, order.id, told)
 }
 
 // Says yes to one of an order's notices, and to its sent ones that are no newer. Returns the ids of
@@ -111,7 +117,7 @@ pub fn accept_order(edit tx: Tx, reach: Reach, order_id: Int, notice_id: Int) ->
   claim before backorder.after_order_yes(judged, _, given, day) {
     (any latest_notices(_, _, _) returned loaded { identical(given, loaded) })
       and any lock_and_catch_up(_, _, id) returned current {
-        id == order_id and identical(judged, current.0) and day == current.1
+        id == order_id and identical(judged, current.lines) and day == current.today
       }
   }
 
@@ -119,16 +125,16 @@ pub fn accept_order(edit tx: Tx, reach: Reach, order_id: Int, notice_id: Int) ->
   claim if succeeds {
     any backorder.after_order_yes(judged, _, _, _) returned yes {
       result == yes.notice_ids
-        and (any save(_, _, id, was, now, _, _) returned _ {
+        and (any save(_, _, id, was, now, _) returned _ {
           id == order_id and identical(was, judged) and identical(now, yes.answered)
         })
-        and any save(_, _, id, was, now, _, _) returned _ {
+        and any save(_, _, id, was, now, _) returned _ {
           id == order_id and identical(was, yes.answered) and identical(now, yes.covered)
         }
     }
   }
 
-  (lines, today, _) = lock_and_catch_up(edit tx, reach, order_id)
+  LockedOrder { lines, today, .. } = lock_and_catch_up(edit tx, reach, order_id)
   named = error.found(tx.find<Issued>(issued(reach, order_id), notice_id))
   latest = latest_notices(edit tx, reach, order_id)
   yes = backorder.after_order_yes(lines, named, latest, today) catch refusal {
@@ -159,8 +165,13 @@ fn latest_notices(edit tx: Tx, reach: Reach, order_id: Int) -> Map<Int, Issued> 
   Map.of(notices, notice => (notice.line_number, notice))
 }
 
-// Returns the lines, today's date and each product's expected date.
-fn lock_and_catch_up(edit tx: Tx, reach: Reach, order_id: Int) -> (Lines, Date, Map<Int, Date>) {
+// An order that's up to date, and stays locked until the commit. `expected` has the date of each
+// line's product, by the product's id.
+data LockedOrder { id: Int, lines: Lines, today: Date, expected: Map<Int, Date> }
+
+fn lock_and_catch_up(edit tx: Tx, reach: Reach, order_id: Int) -> LockedOrder {
+  claim if succeeds { result.id == order_id }
+
   // The lines and the date are read after the lock, since the wait for that may run past midnight.
   claim before lines_of(_, _, id) { id == order_id and lock_order(_, _, order_id) returned _ }
   claim before shop.today() { lock_order(_, _, order_id) returned _ }
@@ -172,9 +183,9 @@ fn lock_and_catch_up(edit tx: Tx, reach: Reach, order_id: Int) -> (Lines, Date, 
   // What the rules gave is what's saved and returned.
   claim if succeeds {
     any backorder.caught_up(stored, _, day, _) returned changed {
-      identical(result.0, changed)
-        and result.1 == day
-        and any save(_, _, id, was, now, on, _) returned _ {
+      identical(result.lines, changed)
+        and result.today == day
+        and any save(_, _, id, was, now, on) returned _ {
           id == order_id and identical(was, stored) and identical(now, changed) and on == day
         }
     }
@@ -187,25 +198,13 @@ fn lock_and_catch_up(edit tx: Tx, reach: Reach, order_id: Int) -> (Lines, Date, 
   today = shop.today()
   lines = backorder.caught_up(stored, expected, today, shop.policy())
   save(edit tx, reach, order_id, stored, lines, today)
-  (lines, today, expected)
+  LockedOrder { id: order_id, lines, today, expected }
 }
 
 data OrderKey is Row { id: Int }
 
 pub fn lock_order(edit tx: Tx, reach: Reach, order_id: Int) {
   _ = error.found(tx.find_for_update<OrderKey>(access.orders_to_write(reach), order_id))
-}
-
-// This comes before the rules, since their refusal would suggest that it had never been recorded.
-fn check_is_new_shipment(edit tx: Tx, reach: Reach, order_id: Int, number: Int, key: Str) {
-  earlier = tx.one<Int>("""
-    select id from {access.shipments(reach)}
-    where order_id = {order_id} and line_number = {number}
-      and key_hash = sha256(convert_to({key}, 'UTF8'))
-    """)
-  if earlier is not none {
-    fail error.conflict("that shipment has been recorded", code: "already_done")
-  }
 }
 
 fn set_next_review(edit tx: Tx, reach: Reach, order_id: Int, lines: Lines) {

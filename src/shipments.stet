@@ -1,4 +1,5 @@
 // Staff record a shipment before it leaves, and only send it if that succeeds.
+import error
 import json { Json }
 import server/db { Tx }
 import server/http { Created, Reply, Staff }
@@ -16,8 +17,6 @@ pub fn add_routes(edit router: http.Router<Text>) {
 
 data NewShipment is Json { units: Units }
 
-// Without a key, a retry would look like a second shipment of the same size. Its reply is only kept
-// for a day, and for one caller, so the ledger keeps the key too.
 fn ship(
   staff: Staff<Text>,
   edit tx: Tx,
@@ -27,12 +26,29 @@ fn ship(
   request: http.Request,
   body: http.Body,
 ) -> http.Response {
-  repeats.require_key(request)
-  parcel = request.header("idempotency-key") else panic("it has a key")
+  (reach, parcel) = (access.as_staff(staff), parcel_key(request))
   whose = "{staff.id} on line {number} of order {id}"
-  match tx.claim_key(
-    repeats.key(request, whose, parcel, compared: (request.target(), body.bytes))
-  ) {
+  key = repeats.key(request, whose, parcel, compared: (request.target(), body.bytes))
+  replying_once(edit tx, key, same => {
+    ledger.ship(edit same, reach, id, number, new.units, parcel)
+    Created(views.order(edit same, reach, id)).respond()
+  })
+}
+
+// Without a key, a retry would look like a second shipment of the same size.
+fn parcel_key(request: http.Request) -> Text {
+  repeats.require_key(request)
+  request.header("idempotency-key") else panic("it has a key")
+}
+
+// Does the work and keeps its reply, or else returns the one that's kept for this key. That only
+// lasts for a day, and for one caller, so the ledger keeps a parcel's key too.
+fn replying_once(
+  edit tx: Tx,
+  key: repeats.Key,
+  work: fn(edit Tx) -> http.Response fails error.Error,
+) -> http.Response {
+  match tx.claim_key(key) {
     :first | :lapsed => {}
     :same(kept) => return json.decode<SavedResponse>(kept.text()).replay()
     :different(refusal) => fail refusal
@@ -40,9 +56,7 @@ fn ship(
     :unsettled => fail repeats.unsettled()
   }
 
-  reach = access.as_staff(staff)
-  ledger.act(edit tx, reach, id, number, :ship(new.units), parcel)
-  reply = Created(views.order(edit tx, reach, id)).respond()
+  reply = work(edit tx)
   tx.remember(json.encode(SavedResponse.of(reply)))
   reply
 }

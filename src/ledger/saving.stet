@@ -9,15 +9,8 @@ fn as_saved(lines: Lines, line: Line) -> SavedLine {
   SavedLine { line, gift_deadline: backorder.gift_deadline(lines, line) }
 }
 
-fn save(
-  edit tx: Tx,
-  reach: Reach,
-  order_id: Int,
-  before: Lines,
-  after: Lines,
-  today: Date,
-  shipment_key: Str? = none,
-) {
+// A shipment's record is left to `ship`, which has its key.
+fn save(edit tx: Tx, reach: Reach, order_id: Int, before: Lines, after: Lines, today: Date) {
   for number, now in after {
     was = before[number]
     (old_row, new_row) = (as_saved(before, was), as_saved(after, now))
@@ -29,15 +22,6 @@ fn save(
     if now.accepted_through < was.accepted_through { record_untying(edit tx, reach, order_id, now) }
     if was.canceled_for is none and now.canceled_for is some(reason) {
       record_refund(edit tx, reach, order_id, now, reason, today)
-    }
-
-    if now.shipped != was.shipped {
-      tx.execute("""
-        insert into {access.shipments_to_write(reach, order_id)}
-          (line_number, units, shipped_on, key_hash)
-        values ({number}, {now.shipped - was.shipped}, {today},
-          sha256(convert_to({shipment_key}, 'UTF8')))
-        """)
     }
   }
 
