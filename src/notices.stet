@@ -38,16 +38,23 @@ pub data Notice is Json, Row {
   answer_by: Date?,
 }
 
+// A statement works out a notice's `status` and `answer_by` from `line`, which is its line if it's
+// that line's latest notice, and otherwise null. A notice that has a consent is accepted instead.
+pub const status_unless_accepted: Sql = """
+  case
+    when line.pending_through is not null then 'pending'
+    when line.asked_through is not null then 'needs_answer'
+    else 'closed'
+  end
+  """
+
+pub const answer_by: Sql = "case when line.asked_through is not null then {ledger.deadline} end"
+
 fn notices(reach: Reach) -> sql.Rows<Notice> {
   """
     select notice.*,
-      case
-        when consent.id is not null then 'accepted'
-        when line.pending_through is not null then 'pending'
-        when line.asked_through is not null then 'needs_answer'
-        else 'closed'
-      end as status,
-      case when line.asked_through is not null then {ledger.deadline} end as answer_by
+      case when consent.id is null then {status_unless_accepted} else 'accepted' end as status,
+      {answer_by} as answer_by
     from {access.notices(reach)}
     left join {access.consents(reach)}
       on consent.order_id = notice.order_id and consent.line_number = notice.line_number

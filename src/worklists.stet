@@ -44,8 +44,7 @@ fn to_send(staff: Staff<Text>, filter: Filter, paging: Paging) -> Page<NoticeToS
   items: sql.Rows<NoticeToSend> = """
     select notice.id, line.order_id, line.number as line_number, notice.number, notice.expected_on,
       notice.needs_yes, notice.issued_on, notice.sent_on,
-      case when notice.needs_yes then 'needs_answer' else 'pending' end as status,
-      case when notice.needs_yes then {ledger.deadline} end as answer_by,
+      {notices.status_unless_accepted} as status, {notices.answer_by} as answer_by,
       sale.customer_id, sale.name as customer_name, sale.reference, item.sku,
       line.quantity - line.shipped as units, {ledger.deadline} as deadline
     from {unsent},
