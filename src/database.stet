@@ -1,8 +1,21 @@
-// The tables, and the rules that the database itself keeps about them.
+// The steps that make the tables, in the order that they were written. For what the database checks
+// today, read database/rules.stet instead.
+//
+// A step that has run can't change, so some stored names are older than the words used elsewhere:
+// - `line.held_through` is the end of a line's time to answer, which is Line's `answer_through`.
+//   The indexes and statistics with "held" in their names are on the deadline, which counts that
+//   time.
+// - `open_by_deadline` and `line_deadlines` are on what's now a line's `ship_by`.
+// - `line.gift_deadline` is its gift's last day.
+// - `notice.issued_with` is a notice's batch. It's the id of the batch's first notice, and is null
+//   in that one.
+// - `consent` also has a row for each untying that moved a date back.
 import server/db
 import server/db_rules
 import server/idempotency_sql
 import server/jobs_sql
+import ./database/dropped_rules
+import ./database/rules
 
 pub type Migrations {}
 
@@ -72,24 +85,9 @@ pub Migrations is db.Schema {
         create index on shipment (order_id, line_number)
         """,
     ),
-    db_rules.on_insert(
-      "ships_with_consent",
-      "shipment",
-      """
-        exists (select 1 from line
-          where line.order_id = new.order_id and line.number = new.line_number
-            and line.accepted_through >= new.shipped_on)
-        """,
-    ),
-    db_rules.always(
-      "shipments_add_up",
-      "line",
-      """
-        shipped = (select coalesce(sum(units), 0) from shipment
-          where shipment.order_id = line.order_id and shipment.line_number = line.number)
-        """,
-    ),
-    db_rules.on_update("closed_line_is_final", "line", "old.is_open"),
+    rules.ships_with_consent,
+    rules.shipments_add_up,
+    rules.closed_line_is_final,
     db.step(
       "create_refund",
       """
@@ -106,26 +104,9 @@ pub Migrations is db.Schema {
           foreign key (order_id, line_number) references line)
         """,
     ),
-    db_rules.always(
-      "refund_is_exact",
-      "line",
-      """
-        (select coalesce(sum(units), 0) from refund
-          where refund.order_id = line.order_id and refund.line_number = line.number
-            and refund.cents = refund.units * line.unit_cents)
-        = case when canceled_for is null then 0 else quantity - shipped end
-        """,
-    ),
-    db_rules.on_insert(
-      "refund_follows_cancel",
-      "refund",
-      """
-        exists (select 1 from line
-          where line.order_id = new.order_id and line.number = new.line_number
-            and line.canceled_for = new.reason)
-        """,
-    ),
-    db_rules.on_update("paid_refund_is_final", "refund", "old.payment_reference is null"),
+    rules.refund_is_exact,
+    rules.refund_follows_cancel,
+    rules.paid_refund_is_final,
     db.step(
       "add_review_time",
       """
@@ -159,24 +140,8 @@ pub Migrations is db.Schema {
           foreign key (order_id, line_number) references line)
         """,
     ),
-    db_rules.always(
-      "accepted_date_has_consent",
-      "line",
-      """
-        accepted_through = greatest(promised_on, (select max(consent.accepted_through) from consent
-          where consent.order_id = line.order_id and consent.line_number = line.number))
-        """,
-    ),
-    db_rules.on_insert(
-      "consent_matches_notice",
-      "consent",
-      """
-        new.notice_number is null or exists (select 1 from notice
-          where notice.order_id = new.order_id and notice.line_number = new.line_number
-            and notice.number = new.notice_number and notice.expected_on = new.accepted_through
-            and notice.needs_yes = (new.accepted_by = 'yes'))
-        """,
-    ),
+    dropped_rules.accepted_date_has_consent,
+    dropped_rules.consent_matches_notice,
     db.step(
       "add_gift",
       """
@@ -186,15 +151,7 @@ pub Migrations is db.Schema {
         alter table consent add check ((accepted_by = 'tie') = (notice_number is null))
         """,
     ),
-    db_rules.always(
-      "accessory_goes_with_gift",
-      "line",
-      """
-        not is_open or not exists (select 1 from line present
-          where present.order_id = line.order_id and present.number = line.gift
-            and present.canceled_for is not null)
-        """,
-    ),
+    rules.accessory_goes_with_gift,
     db.step(
       "index_worklists",
       """
@@ -203,49 +160,14 @@ pub Migrations is db.Schema {
         create index on refund (id) where payment_reference is null
         """,
     ),
-    db_rules.on_insert(
-      "consent_matches_latest_notice",
-      "consent",
-      """
-        new.notice_number is null or (
-          select notice.number = new.notice_number and notice.expected_on = new.accepted_through
-            and notice.needs_yes = (new.accepted_by = 'yes')
-          from notice where notice.order_id = new.order_id and notice.line_number = new.line_number
-          order by notice.number desc limit 1)
-        """,
-    ),
+    dropped_rules.consent_matches_latest_notice,
     db_rules.drop("consent_matches_notice"),
-    db_rules.on_update(
-      "yes_answers_open_question",
-      "line",
-      """
-        new.accepted_by <> 'yes' or new.accepted_through in (old.accepted_through, old.asked_through)
-        """,
-    ),
-    // A gift isn't an accessory, so its own date can't rest on this one.
-    db_rules.on_insert(
-      "tie_follows_gift",
-      "consent",
-      """
-        new.accepted_by <> 'tie' or exists (select 1 from line
-          join line present on present.order_id = line.order_id and present.number = line.gift
-          where line.order_id = new.order_id and line.number = new.line_number
-            and present.gift is null and present.accepted_through = new.accepted_through)
-        """,
-    ),
-    // The rules above could otherwise be met by rewriting what they compare with.
-    db_rules.on_update(
-      "line_keeps_terms",
-      "line",
-      """
-        new.product_id = old.product_id and new.quantity = old.quantity
-        and new.unit_cents = old.unit_cents and new.promised_on = old.promised_on
-        and new.accepted_through >= old.accepted_through and new.shipped >= old.shipped
-        """,
-    ),
-    db_rules.on_update("notice_is_final", "notice", "false"),
-    db_rules.on_update("consent_is_final", "consent", "false"),
-    db_rules.on_update("shipment_is_final", "shipment", "false"),
+    dropped_rules.yes_answers_open_question,
+    rules.tie_follows_gift,
+    dropped_rules.line_keeps_terms,
+    dropped_rules.notice_is_final,
+    rules.consent_is_final,
+    rules.shipment_is_final,
     // Earlier shipments have no key. It's hashed because a long one wouldn't fit in the index.
     db.step("add_shipment_key", "alter table shipment add column key_hash bytea"),
     db.step(
@@ -297,61 +219,13 @@ pub Migrations is db.Schema {
             check ((accepted_by in ('tie', 'untie')) = (notice_number is null))
         """,
     ),
-    db_rules.on_insert(
-      "untying_only_shortens",
-      "consent",
-      """
-        new.accepted_by <> 'untie' or new.accepted_through < (
-          select earlier.accepted_through from consent earlier
-          where earlier.order_id = new.order_id and earlier.line_number = new.line_number
-            and earlier.id < new.id
-          order by earlier.id desc limit 1)
-        """,
-    ),
-    db_rules.always(
-      "dates_match_consents",
-      "line",
-      """
-        accepted_through = coalesce((select consent.accepted_through from consent
-          where consent.order_id = line.order_id and consent.line_number = line.number
-          order by consent.id desc limit 1), promised_on)
-        and (not is_open or coalesce(own_through, accepted_through) = greatest(promised_on, (
-          select max(consent.accepted_through) from consent
-          where consent.order_id = line.order_id and consent.line_number = line.number
-            and consent.notice_number is not null)))
-        """,
-    ),
+    rules.untying_only_shortens,
+    rules.dates_match_consents,
     db_rules.drop("accepted_date_has_consent"),
-    db_rules.on_update(
-      "yes_was_asked_for",
-      "line",
-      """
-        new.accepted_by <> 'yes' or new.accepted_through in (old.accepted_through, old.asked_through)
-        or (old.own_by = 'yes' and new.accepted_through = old.own_through)
-        """,
-    ),
+    dropped_rules.yes_was_asked_for,
     db_rules.drop("yes_answers_open_question"),
-    db_rules.on_update(
-      "only_untying_moves_date_back",
-      "line",
-      """
-        new.accepted_through >= old.accepted_through or (
-          old.gift is not null and new.gift is distinct from old.gift
-          and new.accepted_through >= old.own_through
-          and not exists (select 1 from shipment
-            where shipment.order_id = new.order_id and shipment.line_number = new.number
-              and shipment.shipped_on > new.accepted_through))
-        """,
-    ),
-    db_rules.on_update(
-      "line_keeps_sale",
-      "line",
-      """
-        new.product_id = old.product_id and new.quantity = old.quantity
-        and new.unit_cents = old.unit_cents and new.promised_on = old.promised_on
-        and new.shipped >= old.shipped
-        """,
-    ),
+    rules.only_untying_moves_date_back,
+    rules.line_keeps_sale,
     db_rules.drop("line_keeps_terms"),
     db.step(
       "add_gift_deadline",
@@ -362,21 +236,7 @@ pub Migrations is db.Schema {
           and present.is_open and line.is_open
         """,
     ).block_rollback(),
-    // A line is added with no gift. So this can leave out inserts, which `always` would slow down.
-    db_rules.on_update(
-      "deadline_follows_gift",
-      "line",
-      """
-        (new.gift, new.gift_deadline, new.accepted_through, new.is_open)
-          is not distinct from (old.gift, old.gift_deadline, old.accepted_through, old.is_open)
-        or not exists (select 1 from line
-          where line.order_id = new.order_id and new.number in (line.number, line.gift)
-            and line.gift_deadline is distinct from (
-              select present.accepted_through from line present
-              where present.order_id = line.order_id and present.number = line.gift
-                and present.is_open and line.is_open))
-        """,
-    ),
+    dropped_rules.deadline_follows_gift,
     db.step(
       "index_open_by_deadline",
       """
@@ -425,17 +285,7 @@ pub Migrations is db.Schema {
         update notice set sent_on = issued_on
         """,
     ),
-    db_rules.on_update(
-      "notice_is_only_marked",
-      "notice",
-      """
-        old.sent_on is null
-        and (new.id, new.order_id, new.line_number, new.number)
-          = (old.id, old.order_id, old.line_number, old.number)
-        and (new.expected_on, new.needs_yes, new.issued_on)
-          = (old.expected_on, old.needs_yes, old.issued_on)
-        """,
-    ),
+    rules.notice_is_only_marked,
     // A short first delay may follow notices that were never sent. An older build would take a
     // pending notice for a closed one.
     db.step(
@@ -448,63 +298,18 @@ pub Migrations is db.Schema {
         """,
     ).block_rollback(),
     db.step("allow_later_first_delay", "alter table notice drop constraint notice_check"),
-    db_rules.on_insert(
-      "consent_follows_latest_notice",
-      "consent",
-      """
-        new.notice_number is null or (
-          select notice.number = new.notice_number and notice.expected_on = new.accepted_through
-            and (new.accepted_by = 'yes' or not notice.needs_yes)
-          from notice where notice.order_id = new.order_id and notice.line_number = new.line_number
-          order by notice.number desc limit 1)
-        """,
-    ),
-    db_rules.on_insert(
-      "silence_follows_first_sending",
-      "consent",
-      """
-        new.notice_number is null or new.accepted_by = 'yes' or new.notice_number = (
-          select min(notice.number) from notice
-          where notice.order_id = new.order_id and notice.line_number = new.line_number
-            and notice.sent_on is not null)
-        """,
-    ),
+    rules.consent_follows_latest_notice,
+    rules.silence_follows_first_sending,
     db_rules.drop("consent_matches_latest_notice"),
-    db_rules.on_update(
-      "accepted_notice_was_live",
-      "line",
-      """
-        new.accepted_by not in ('yes', 'silence')
-        or new.accepted_through in (old.accepted_through, old.asked_through, old.pending_through)
-        or (old.own_by = new.accepted_by and new.accepted_through = old.own_through)
-        """,
-    ),
+    rules.accepted_notice_was_live,
     db_rules.drop("yes_was_asked_for"),
     // An older build would cancel a line that's on hold.
     db.step(
       "add_held_through",
       "alter table line add column held_through date check (held_through <= accepted_through + 7)",
     ).block_rollback(),
-    db_rules.on_update(
-      "time_to_answer_is_kept",
-      "line",
-      "old.held_through is null or new.held_through >= old.held_through",
-    ),
-    db_rules.on_update(
-      "deadline_follows_gifts_last_day",
-      "line",
-      """
-        (new.gift, new.gift_deadline, new.accepted_through, new.held_through, new.is_open)
-          is not distinct from
-          (old.gift, old.gift_deadline, old.accepted_through, old.held_through, old.is_open)
-        or not exists (select 1 from line
-          where line.order_id = new.order_id and new.number in (line.number, line.gift)
-            and line.gift_deadline is distinct from (
-              select greatest(present.accepted_through, present.held_through) from line present
-              where present.order_id = line.order_id and present.number = line.gift
-                and present.is_open and line.is_open))
-        """,
-    ),
+    rules.time_to_answer_is_kept,
+    rules.deadline_follows_gifts_last_day,
     db_rules.drop("deadline_follows_gift"),
     // open_by_deadline and its statistics stay, since their expression is now a line's ship_by.
     db.step(
@@ -532,12 +337,7 @@ pub Migrations is db.Schema {
           where unsent_notices > 0 and coalesce(asked_through, pending_through) is not null
         """,
     ),
-    // Of the notices that one step issues for an order, all but the first have the first one's id.
     db.step("add_issued_with", "alter table notice add column issued_with bigint"),
-    db_rules.on_update(
-      "notice_keeps_its_batch",
-      "notice",
-      "new.issued_with is not distinct from old.issued_with",
-    ),
+    rules.notice_keeps_its_batch,
   ]
 }
