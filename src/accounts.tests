@@ -1,9 +1,5 @@
 import keys
-import server/db { Schema }
 import server/scenarios { TestClient, anonymous }
-import server/test_db
-import ./database
-import ./main
 import ./scene { add_person, staff, test_keys, with_server, with_token }
 
 with scenarios
@@ -28,27 +24,6 @@ test "the first account's only token is ADMIN_TOKEN, so it can't be given anothe
     expect reply.status() == 409 and reply.text_at("code") == "token_is_setting"
     expect staff().get("/orders").status() == 200
   })
-}
-
-test "an upgrade ends a token that an older build stored for the first account" {
-  older = database.Migrations.steps[..4]  // up to create_account
-  stored: Sql = "update account set token_hash = sha256(convert_to('old ' || id, 'UTF8'))"
-  added: Sql = "insert into account (name, role) values ('sam', 'staff')"
-  test_db.run(
-    main.main,
-    older,
-    autostart: false,
-    settings: ["PORT=8090"],
-    inserts: [added, stored],
-    () => {
-      // So many migrations take over 10 s of simulated time, which is all that a scene's own start
-      // allows.
-      _server = scenarios.start_command("")
-      expect scenarios.becomes_true(1m, () => staff().get("/orders").end is :status(200))
-      expect with_token("admin", "old 1").get("/orders").status() == 401
-      expect with_token("sam", "old 2").get("/orders").status() == 200
-    },
-  )
 }
 
 type AccountId = Int where 1 <= it <= 5

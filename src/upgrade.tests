@@ -1,7 +1,6 @@
-// Starts the server on orders that older versions saved.
+// Starts the server on data that older versions saved.
 import keys
 import sql
-import server/db { Schema }
 import server/scenarios
 import server/test_db
 import ./database
@@ -14,6 +13,28 @@ import ./scene {
 
 with scenarios
 with Keys, keys.KeyChecks = test_keys()
+
+// ## Accounts
+
+test "an upgrade ends a token that an older build stored for the first account" {
+  stored: Sql = "update account set token_hash = sha256(convert_to('old ' || id, 'UTF8'))"
+  added: Sql = "insert into account (name, role) values ('sam', 'staff')"
+  test_db.run(
+    main.main,
+    database.before_orders,
+    autostart: false,
+    settings: ["PORT=8090"],
+    inserts: [added, stored],
+    () => {
+      // So many migrations take over 10 s of simulated time, which is all that a scene's own start
+      // allows.
+      _server = scenarios.start_command("")
+      expect scenarios.becomes_true(1m, () => staff().get("/orders").end is :status(200))
+      expect with_token("admin", "old 1").get("/orders").status() == 401
+      expect with_token("sam", "old 2").get("/orders").status() == 200
+    },
+  )
+}
 
 // ## Ties from before lines kept own dates and deadlines
 
@@ -64,8 +85,7 @@ const tied: Sql = """
   """
 
 fn with_old_order(then: [Sql] = [], scene: fn(Sale)) {
-  older = database.Migrations.steps[..32]  // up to admin_has_no_stored_token
-  test_db.run(main.main, older, inserts: [delayed, tied] + then, () => {
+  test_db.run(main.main, database.before_untying, inserts: [delayed, tied] + then, () => {
     scene(Sale { id: 1, customer: with_token("ann", "ann"), product_ids: [1, 2, 2, 2, 2, 2] })
   })
 }
@@ -139,8 +159,7 @@ const noticed: Sql = """
   """
 
 fn with_old_notices(scene: fn(Sale)) {
-  older = database.Migrations.steps[..50]  // up to analyze_deadlines
-  test_db.run(main.main, older, inserts: [noticed], () => {
+  test_db.run(main.main, database.before_marking, inserts: [noticed], () => {
     scene(Sale { id: 1, customer: with_token("ann", "ann"), product_ids: [1, 2] })
   })
 }
