@@ -9,7 +9,8 @@ pub type Action =
   | tie(gift: Int)
   | untie
 
-// Returns the lines after an action on the one with this number, or fails with a Refusal.
+// Returns the lines after an action on the one with this number, or fails with a Refusal. The
+// caller has to bring them up to date first.
 pub fn after(lines: Lines, number: Int, action: Action, today: Date) -> Lines {
   claim never panics except [no_such_row]
   claim succeeds == is_allowed(lines, number, action, today)

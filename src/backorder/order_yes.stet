@@ -22,30 +22,18 @@ pub fn after_order_yes(
     == (is_in_time_at(lines, named.line_number, today)
       and named.number == lines[named.line_number].notice_count)
 
-  // Each line gets the date in its own notice, and then its gift's, and never another line's.
   claim if succeeds {
-    every n, was in lines {
-      result.answered.get(n) is some(answered)
-        and result.covered.get(n) is some(now)
-        and has_taken(was, answered, date_taken(lines, n, named, latest, today))
-        and has_followed(answered, now, date_taken(lines, was.gift, named, latest, today))
-        and only_waits_longer(was, now)
-    }
+    gives_each_line_its_date(lines, named, latest, today, result)
+  }
+
+  claim if succeeds {
+    lists_what_it_accepted(lines, named, latest, today, result.notice_ids)
   }
 
   claim if succeeds {
     keeps_terms(lines, result.covered)
       and (if ties_are_sound(lines) { ties_are_sound(result.covered) })
       and (if times_are_short(lines, today) { times_are_short(result.covered, today) })
-  }
-
-  // Exactly the notices that were accepted are listed, lowest first.
-  claim if succeeds {
-    result.notice_ids.is_sorted() and every id: Int {
-      result.notice_ids.has(id) == any n, notice in latest {
-        notice.id == id and date_taken(lines, n, named, latest, today) is not none
-      }
-    }
   }
 
   check_action(lines, named.line_number, :accept(named.number), today)

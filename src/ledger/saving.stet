@@ -28,9 +28,8 @@ fn save(edit tx: Tx, reach: Reach, order_id: Int, before: Lines, after: Lines, t
   issue_notices(edit tx, reach, order_id, before, after, today)
 }
 
-// The notices that one step issues for an order are a batch, which goes by the id of the first of
-// them. The column for that is `issued_with`. It's null in the first, which has no id until it's
-// in.
+// The notices that one step issues for an order are a batch, which goes by its first notice's id.
+// That's stored in `issued_with`, except in the first, whose id isn't known until it's added.
 fn issue_notices(
   edit tx: Tx,
   reach: Reach,

@@ -38,11 +38,11 @@ spec fn may_tie(lines: Lines, number: Int, gift_number: Int, today: Date) -> Boo
     and every _, other in lines { not (has_units_left(other) and other.gift == some(number)) }
 }
 
-// The number of the last day that a line is accepted through, if it's untied today.
-spec fn last_day_if_untied(line: Line, today: Date) -> Int {
-  last_day = line.accepted_through.day_number()
-  if line.gift is none { return last_day }
-  min(last_day, max(line.own_date().day_number(), today.day_number() + 7))
+// The number of the day that a line is accepted through, if it's untied today.
+spec fn accepted_day_if_untied(line: Line, today: Date) -> Int {
+  accepted = line.accepted_through.day_number()
+  if line.gift is none { return accepted }
+  min(accepted, max(line.own_date().day_number(), today.day_number() + 7))
 }
 
 // The action ships the last unit of this open line's gift, and it has no live, sent notice.
@@ -138,12 +138,12 @@ spec fn ties_as_asked(
     // Untying takes back the wait, apart from a week.
     and (if action is :untie {
       now == was.untied(today)
-        and now.accepted_through.day_number() == last_day_if_untied(was, today)
+        and now.accepted_through.day_number() == accepted_day_if_untied(was, today)
     })
     // A new tie takes back the last one's wait, and accepts what's been accepted for its own gift.
     and if action is :tie(gift) and was.gift != some(gift) {
       now.accepted_through.day_number()
-        == max(last_day_if_untied(was, today), lines[gift].accepted_through.day_number())
+        == max(accepted_day_if_untied(was, today), lines[gift].accepted_through.day_number())
     }
 }
 

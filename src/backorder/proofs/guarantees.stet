@@ -20,6 +20,20 @@ pub proof fn silence_accepts_no_second_notice(
       and after(later, number, :mark_sent(second), today) returns now {
     now[number].accepted_through == sent[number].accepted_through
   }
+
+  // Only a line that's never been sent a notice can have a pending one.
+  if after(lines, number, :mark_sent(first), sent_on) returns sent {
+    prove sent.has(number) and last_sent(sent[number]) > 0
+    if caught_up(sent, expected, today, policy) returns later {
+      prove later.has(number) and does_nothing_else(sent[number], later[number])
+      prove later[number].pending_through is none
+      if after(later, number, :mark_sent(second), today) returns now {
+        prove now.has(number) and now[number].gift == later[number].gift
+        prove now[number].accepted_through >= later[number].accepted_through
+        prove now[number].accepted_through <= later[number].accepted_through
+      }
+    }
+  }
 }
 
 // My yes never makes me wait past the date that its notice showed, whatever the dates did since.
@@ -188,6 +202,13 @@ pub proof fn untying_keeps_the_line(
       and caught_up(untied, expected, today, policy) returns now {
     is_in_time(now[number], today) and now[number].accepted_through >= lines[number].own_date()
   }
+
+  // It's still in time once it's untied, and has no gift left to run out with.
+  if after(lines, number, :untie, today) returns untied {
+    prove is_in_time_at(lines, number, today)
+    prove untied.has(number) and untied[number] == lines[number].untied(today)
+    prove is_in_time(untied[number], today) and untied[number].gift is none
+  }
 }
 
 // However my gift comes to be fully shipped, its accessory doesn't ship after both its own date and
@@ -232,7 +253,7 @@ pub proof fn wait_ends_with_the_gift(
       prove acted_on == n
       prove not has_units_left(arrived[number])
         or arrived[number].accepted_through.day_number()
-          == last_day_if_untied(accessory, arrived_on)
+          == accepted_day_if_untied(accessory, arrived_on)
     }
   }
 }
@@ -324,6 +345,21 @@ pub proof fn deadline_never_comes_forward(
       and after(lines, acted_on, action, today) returns now
       and deadline(now, now[number]) is some(date) {
     date >= shown
+  }
+
+  // The line keeps its tie and its gift has none, so neither's last day can come forward.
+  if lines.get(number) is some(seen)
+      and has_units_left(seen)
+      and not (acted_on == number and action is :tie(_) | :untie)
+      and not is_untied_by_gift(lines, seen, acted_on, action)
+      and after(lines, acted_on, action, today) returns now {
+    prove now.has(number) and now[number].gift == seen.gift
+    prove now[number].last_day() >= seen.last_day()
+    if seen.gift is some(n) {
+      prove lines.has(n) and now.has(n) and lines[n].gift is none
+      prove now[n].last_day() >= lines[n].last_day()
+      prove if has_units_left(now[n]) { has_units_left(lines[n]) }
+    }
   }
 }
 

@@ -1,6 +1,40 @@
 // What a yes for the whole order has to do, for the claims in ../order_yes.stet.
 part of backorder
 
+// Each line gets the date in its own notice, and then its gift's, and never another line's.
+spec fn gives_each_line_its_date(
+  lines: Lines,
+  named: Issued,
+  latest: Map<Int, Issued>,
+  today: Date,
+  yes: OrderYes,
+) -> Bool {
+  every n, was in lines {
+    yes.answered.get(n) is some(answered)
+      and yes.covered.get(n) is some(now)
+      and has_taken(was, answered, date_taken(lines, n, named, latest, today))
+      and has_followed(answered, now, date_taken(lines, was.gift, named, latest, today))
+      and only_waits_longer(was, now)
+  }
+}
+
+// Exactly the notices that were accepted are listed, lowest first.
+spec fn lists_what_it_accepted(
+  lines: Lines,
+  named: Issued,
+  latest: Map<Int, Issued>,
+  today: Date,
+  ids: [Int],
+) -> Bool {
+  ids.is_sorted() and every id: Int {
+    ids.has(id) == any n, notice in latest {
+      notice.id == id and date_taken(lines, n, named, latest, today) is not none
+    }
+  }
+}
+
+// ## Terms
+
 // The date that a yes for the order accepts from a line's own notice. That has to be live, no newer
 // than the named one, and either sent or on the named line.
 spec fn date_taken(

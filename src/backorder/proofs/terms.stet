@@ -10,7 +10,7 @@ spec fn has_time_to_answer(line: Line, day: Date) -> Bool {
   line.answer_through is some(last) and day <= last
 }
 
-// It hasn't run out, though it may be on hold.
+// It's open and within its own last day, though it may be on hold.
 spec fn is_in_time(line: Line, today: Date) -> Bool {
   has_units_left(line) and (today <= line.accepted_through or has_time_to_answer(line, today))
 }
