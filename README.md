@@ -1,31 +1,62 @@
 # Consent to Late Orders
 
-A retailer's backorder service, as an HTTP API on Postgres. When a buyer moves a product's expected
-date, each order line that it makes late gets a notice. Silence accepts a short first delay once staff
-mark its notice as sent. Any other needs a yes, and marking it gives the customer up to a week to answer.
-A line that runs out is canceled, and its refund falls due. The service sends no mail and moves no
-money: it keeps the notices and the refunds for the shop to act on.
-NOTES.md has the open questions, the rules and the known limits.
+This is a backorder service for a shop whose shipping dates slip. It keeps track of how long each customer
+has agreed to wait, refuses to ship anything later than that, and cancels and refunds what they haven't
+agreed to wait for. It's an HTTP API that keeps its data in Postgres. It sends no mail and moves no money,
+so it gives staff lists of the messages to send, the goods to ship and the refunds to pay.
+
+## How it works
+An order is made of **lines**. Each is for some units of one product, and is **open** until they've all
+shipped or it's canceled. A line's **accepted date** is the last day on which it may ship. At first that's
+the date that the shop promised.
+
+The shop's **buyers** keep the date on which each product is expected. When that slips past an open line's
+accepted date, the line gets a **notice** of the new date. Staff **mark** the notice as sent, and then
+write to the customer. A notice is **live** until it's accepted or closed, and it can be accepted in two ways:
+- **Silence** accepts a line's first delay if that's short, which is up to 30 days after the promised date
+  unless the shop sets another number. Such a notice is *pending* until it's marked, and marking accepts it.
+- Any other delay needs the customer's **yes**. Marking its notice gives them up to a week of **time to
+  answer**. A customer can also say yes for a whole order at once.
+
+An open line that's past its accepted date is **on hold**, and can't ship. Once any time to answer has
+passed too, it **runs out**. A background **review** then cancels it, and its refund falls due. The last day
+before it runs out is its **deadline**.
+
+A customer can **tie** a line to a delayed one in the same order, such as a track to a train. The first is
+then an **accessory**, and the second is its **gift**. The accessory doesn't ship before the gift's first
+unit, may wait as long as the gift may, and is canceled or runs out with it. Untying it takes that wait back,
+to the later of a week from then and its **own date**, which is the latest that was promised or accepted for
+that line itself. Shipping a gift's last unit unties its accessories too, unless they have a live, sent notice.
+
+NOTES.md has the rules that must always hold, the finer rules and the known limits.
 
 ## Running it
-`stet build` writes tmp/main. It needs Postgres 14 or later, and makes its own tables. Several copies
-can share one database, but stop the older ones before an upgrade.
+The program needs Postgres 14 or later, and makes its own tables. Several copies can share one database,
+but stop the older ones before an upgrade. This builds it, and starts it on a development database unless
+`DATABASE_URL` is set:
 
+    stet build
     export ADMIN_TOKEN=$(openssl rand -hex 16)
-    kit/bin/with-database tmp/main &    # on a development database, unless DATABASE_URL is set
+    kit/bin/with-database tmp/main &
 
 | Setting | Meaning |
 |-|-|
 | `DATABASE_URL` | The Postgres database |
 | `ADMIN_TOKEN` | The first staff account's token, of at least 16 bytes. To replace it, change this and restart |
 | `SHOP_ZONE` | The time zone in which days end, such as America/Chicago. The default is UTC |
-| `SHORT_DELAY_DAYS` | The longest first delay that silence accepts. The default is 30 |
+| `SHORT_DELAY_DAYS` | The longest first delay that silence accepts, from 0 up. The default is 30 |
 | `HOST`, `PORT`, `HOSTS` | Where it listens (127.0.0.1:8080), and the names that it answers to |
 
-Once it's up, this takes an order through a long delay, its notice, a yes, a shipment and a refund:
+If a setting is wrong, the program names it and exits with status 2.
+
+### An example
+This takes one order through a long delay, and needs a new database. It first defines two helpers, and
+waits for the server. Staff then add a customer called Ann, give her a token, and enter her order for three
+trains at $25 each, which are promised in five days.
 
     api() { curl -s -X "$2" "127.0.0.1:8080$3" -H "Authorization: Bearer $1" "${@:4}"; echo; }
     day() { date -u -d "+$1 days" +%F; }
+    until curl -sfo /dev/null 127.0.0.1:8080/healthz; do sleep 1; done
 
     api $ADMIN_TOKEN POST /accounts --json '{"name": "Ann", "role": "customer"}'
     ANN=$(api $ADMIN_TOKEN POST /accounts/2/token | cut -d '"' -f 4)
@@ -33,11 +64,17 @@ Once it's up, this takes an order through a long delay, its notice, a yes, a shi
     api $ADMIN_TOKEN POST /orders --json '{"customer_id": 2, "reference": "A-1", "lines": [
       {"product_id": 1, "quantity": 3, "unit_cents": 2500, "promised_on": "'$(day 5)'"}]}'
 
+The trains slip to 60 days from now, which is too long for silence. The notice turns up on the list to
+send, and staff mark it. Ann reads it and says yes, so her line may now ship until that day.
+
     api $ADMIN_TOKEN PUT /products/1/expected-date --json '{"expected_on": "'$(day 60)'"}'
     sleep 2; api $ADMIN_TOKEN GET /worklists/to-send
     api $ADMIN_TOKEN PUT /notices/1/sent
     api $ANN GET /notices
     api $ANN POST /notices/1/accept
+
+Staff ship one train, and Ann cancels the other two. The last reply lists her refund of 5,000 cents.
+
     api $ADMIN_TOKEN POST /orders/1/lines/1/shipments --json '{"units": 1}' -H 'Idempotency-Key: box-1'
     api $ANN POST /orders/1/lines/1/cancel
     api $ADMIN_TOKEN GET /worklists/refund-today
@@ -55,15 +92,16 @@ notice's link gets 404. All else since the backup is lost too, so record its shi
 and replace any token that had been replaced.
 
 ## Routes
-Staff may do all that a buyer does. A customer only reaches their own orders, notices and refunds.
+Each caller sends their token as a bearer token. Staff may do all that a buyer does, and a customer only
+reaches their own orders, notices and refunds.
 
 | Route | Who | What it takes or does |
 |-|-|-|
 | `POST /accounts` | staff | `name`, and a `role` of `customer`, `buyer` or `staff` |
-| `POST /accounts/:id/token` | staff | Returns a new token, and ends the last. Account 1 gets 409, since its token is `ADMIN_TOKEN` |
+| `POST /accounts/:id/token` | staff | Returns a new token, and ends the last. Account 1's can't be replaced here |
 | `GET /products`, `POST /products` | buyer | `sku`, `expected_on` |
 | `PUT /products/:id/expected-date` | buyer | `expected_on`. The notices follow in the background |
-| `POST /orders` | staff | `customer_id`, a unique `reference`, and `lines` as above |
+| `POST /orders` | staff | `customer_id`, a unique `reference`, and `lines` as in the example |
 | `GET /orders?reference=`, `GET /orders/:id` | customer, staff | |
 | `GET /notices?order_id=` | customer, staff | Each is `pending`, `needs_answer` (with `answer_by`), `accepted` or `closed` |
 | `PUT /notices/:id/sent` | staff | Sets its `sent_on`, once. Mark it first, and write to the customer only on a 200 |
@@ -71,7 +109,7 @@ Staff may do all that a buyer does. A customer only reaches their own orders, no
 | `POST /notices/:id/accept-order` | customer | Says yes to that notice, and to the order's other live ones that are sent and no newer. Returns the order, with their ids in `accepted_notices`, lowest first |
 | `PUT /orders/:id/lines/:n/gift` | customer | Ties line n to the gift in `line`. `DELETE` unties it, and takes back the wait |
 | `POST /orders/:id/lines/:n/cancel` | customer, staff | Cancels the line and its accessories |
-| `POST /orders/:id/lines/:n/shipments` | staff | `units`. Record it first, and send the parcel only on a 201. A gift's last unit unties its accessories (NOTES.md) |
+| `POST /orders/:id/lines/:n/shipments` | staff | `units`. Record it first, and send the parcel only on a 201. |
 | `GET /refunds?order_id=` | customer, staff | |
 | `PUT /refunds/:id/payment` | staff | The payment's `reference` |
 | `GET /worklists/to-send?product_id=` | staff | The live notices that aren't marked, earliest deadline first |
@@ -80,27 +118,24 @@ Staff may do all that a buyer does. A customer only reaches their own orders, no
 | `GET /worklists/refund-today` | staff | Every unpaid refund, oldest first |
 | `GET /healthz` | anyone | |
 
-Each open line of an order, and each item of to-send, may-ship and needs-answer, has a `deadline`, after
-which it runs out. That's the later of its `accepted_through` and its time to answer (NOTES.md), or its
-open gift's deadline if that's earlier. A notice's `answer_by` is its line's deadline. Once a line is past
-its `accepted_through`, it's `on_hold` and can't ship, so may-ship has a `ship_by`, which is the earlier
-of the two. Equal dates are listed by order, and then by line.
+Each open line of an order has its `deadline`, and so does each item of to-send, may-ship and needs-answer.
+That's the later of its `accepted_through` and its time to answer, or its open gift's deadline if that's
+earlier. A notice's `answer_by` is its line's deadline. An item of may-ship also has a `ship_by`, which is
+the earlier of its deadline and its accepted date. Equal dates are listed by order, and then by line.
 
 An item of to-send is a notice, with `customer_id`, `customer_name`, the order's `reference`, `sku`, the
 unshipped `units` and `deadline`. Marking can move `answer_by`, so send the one in the mark's reply.
 
 A "Wait for everything" button should call accept-order on the notice that its message is about. That
-also covers the notices that are marked as sent, and were issued before that one or together with it. It
-leaves out any unsent notice and any newer delay. So before you tell the customer that everything will
-wait, check the reply for an open line whose product's `expected_on` is after its `accepted_through`.
+leaves out any other notice that's unsent, and any newer delay. So before you tell the customer that
+everything will wait, check the reply for an open line whose product's `expected_on` is after its
+`accepted_through`.
 
 A list has up to 100 `items`. Pass its `next` as `?after=` for more. Staff who read on through
 `/notices` from their last `next` miss none, though they may see one twice. Other lists, including
 to-send, can gain an item behind a `next`, so start those from the top each time.
 
-A write gets 400 and changes nothing if its body has a field that it doesn't take. So one that takes no
-body, such as a cancel or a yes, needs that to be empty or `{}`.
-
+### Repeating a request
 A write that its caller repeats within a day, with the same `Idempotency-Key` header, is done once and
 gets the first reply. A different request under that key gets 409 `key_reused`.
 
@@ -115,111 +150,82 @@ These repeats don't get the first reply:
 - A request that was refused is judged afresh, and may now succeed.
 - `POST /accounts/:id/token` makes a new token each time, and ends the last.
 
-A refusal has an `error`, and an action on a line or a notice gets 409 with one of these as its `code`:
-`line_closed`, `consent_ran_out`, `on_hold`, `notice_replaced`, `nothing_to_send`, `too_many_units`,
-`waits_for_gift`, `gift_not_delayed`, `chained_tie`, `already_done` or `key_reused`.
+### Refusals
+A write gets 400 and changes nothing if its body has a field that it doesn't take. So one that takes no
+body, such as a cancel or a yes, needs that to be empty or `{}`. A refusal has an `error` in words, and
+these have a `code` too:
+
+| Status | Code | Meaning |
+|-|-|-|
+| 400 | `unknown_customer` | The order's `customer_id` isn't a customer's account |
+| 400 | `unknown_product` | One of the order's products doesn't exist |
+| 400 | `date_passed` | A promised or an expected date is before today |
+| 400 | `key_required` | The shipment has no `Idempotency-Key` |
+| 400 | `odd_key` | The `Idempotency-Key` can't be used, as when it's blank |
+| 409 | `reference_taken` | Another order has that reference |
+| 409 | `sku_taken` | Another product has that SKU |
+| 409 | `token_is_setting` | Account 1's token can only be replaced by changing `ADMIN_TOKEN` |
+| 409 | `already_paid` | The refund's payment was recorded with another reference |
+| 409 | `key_reused` | The key was used for a different request |
+| 409 | `already_done` | That shipment has been recorded |
+| 409 | `consent_ran_out` | The line, or the gift that's named, has run out |
+| 409 | `line_closed` | It has fully shipped, or was canceled for another reason |
+| 409 | `on_hold` | The line can't ship, since it's past its accepted date |
+| 409 | `waits_for_gift` | None of its gift has shipped yet |
+| 409 | `too_many_units` | It has fewer units left to ship |
+| 409 | `notice_replaced` | The yes is to a notice that isn't its line's latest |
+| 409 | `nothing_to_send` | The notice can't be marked, since it's accepted or closed, or its line has run out |
+| 409 | `chained_tie` | The tie would make a line both a gift and an accessory |
+| 409 | `gift_not_delayed` | The gift has never had a notice |
 
 ## What's proved, and what's tested
-**Proved,** of the functions that work out each change to an order (src/consent.stet and
-src/backorder.stet). They're given its lines, its products' dates, today's date and the shop's limit on a
-short delay. Finding those and saving the result are only tested.
+`stet prove` checks the proofs, and `stet test --scripts` runs the tests.
 
-A notice is *live* until it's accepted or closed. A line *runs out* once its accepted date and any time to
-answer have both passed. An accessory also runs out with its gift, whatever date or time it has itself.
-
-- **Shipping.** Nothing ships after its accepted date, beyond its quantity, or before its gift's first
-  unit. Any other shipment of an open line is taken, and counted on that line alone.
-- **Notices.** Bringing an order up to date gives a line one notice if it has a new delay, and otherwise
-  none. A short first delay's notice is pending, and any other needs a yes. Issuing it moves no date, and
-  the date that it asks for never changes.
-- **Silence.** A notice can be marked as sent exactly while it's live and unsent. Marking a pending one
-  accepts it, for the line and its open accessories. Silence only accepts a line's first notice to be sent.
-- **Time to answer.** Marking a notice that needs a yes gives the line and its open accessories exactly the
-  time that NOTES.md says. An accessory that's tied later gets its gift's. Nothing shortens that time.
-- **A yes** is taken exactly when its line is open and hasn't run out, and it names that line's latest
-  notice. If the notice is live, its date is accepted for the line and its open accessories. No date moves
-  past that one.
-- **A yes for the whole order** is taken exactly when a yes to the notice that it names would be. Of
-  the live notices, it accepts exactly that one and those that are sent and no newer, and lists their ids,
-  lowest first. Each of those lines gets the date in its own notice. An open accessory then gets its gift's
-  new date if that's later. No line gets any other date. Working out which notices are newer is only tested.
-- **A tie** is made exactly when NOTES.md allows it, and lasts until that line is untied or tied again. It
-  extends the accessory's accepted date to its gift's, and no further.
-- **A gift's last unit** unties exactly those of its open accessories that have no live, sent notice, just
-  as their customer would have. A shipment changes no other line.
-- **Untying** a line, or moving its tie, gives exactly the date and `accepted_by` that NOTES.md says.
-  Nothing else moves an accepted date back. The line keeps its *own date*, which is the latest that was
-  promised or that was accepted from a notice of its own. Untying never makes it run out that day. Without
-  a new consent, it doesn't ship after the later of its own date and a week from the untying.
-- **Canceling.** An open line that hasn't run out can be canceled. That refunds the price of exactly its
-  unshipped units and those of its accessories, and changes no other line.
-- **Running out.** Bringing an order up to date cancels exactly the lines that have run out. After that, no
-  open line is over 7 days past its accepted date, however often it has slipped. This assumes that today's
-  date never goes back.
-- **A line's deadline** is exactly its last day before it runs out. Only tying or untying that line can make
-  it earlier, which includes the untying by its gift's last unit.
-- **A late review.** A line that isn't yet shipped or canceled has the status `open` while it's within both
-  its accepted date and its deadline, and otherwise `on_hold`. Past its deadline, any action on it but a
-  mark is refused for having run out, whether that was alone or with its gift. That it's refused in the
-  same way after the review is only tested.
+**These rules are proved** of the functions that work out each change to an order, in src/consent.stet and
+src/backorder.stet with its parts. They're given the order's lines, its products' dates, today's date and
+the shop's limit on a short delay.
+- Nothing ships after its accepted date, beyond its quantity or before its gift's first unit.
+- Each new delay gets exactly one notice, whose date never changes. Silence only accepts a short first
+  delay, and only when its notice is the line's first to be marked.
+- A yes has to name its line's latest notice, and moves no date past the one in that notice. A yes for the
+  whole order accepts exactly the live notices that NOTES.md says, and gives each line only its own
+  notice's date or its gift's.
+- Marking, tying, untying and a gift's last unit give exactly the dates and the time to answer that
+  NOTES.md says. Only tying or untying a line can bring its accepted date or its deadline forward.
+- Canceling refunds the price of exactly the unshipped units of the line and its accessories.
+- A review cancels exactly the lines that are past their deadline, and leaves none open over 7 days past its
+  accepted date, so long as today's date never goes back. A line that's waiting for a late review already
+  shows as on hold, and any action on it but a mark is refused for having run out.
+- Until an open line runs out, it can be canceled or untied, and a yes to its latest notice is taken. A shipment,
+  a mark or a tie is taken exactly when the rules here and in NOTES.md allow it.
 - What was bought never changes, and nor does a line that's canceled or fully shipped.
 
-These rules are about calls that don't panic. A call can only panic if a line's gift or product isn't
-found, which foreign keys rule out, or if a line has 2^63 notices.
+These are about calls that don't panic. A call can only panic if a line's gift or product isn't found, which
+foreign keys rule out, or if a line has 2^63 notices.
 
-**Proved,** of the steps that src/ledger.stet takes around those functions:
-- An action or a review asks for the order's lock before it reads the lines and today's date.
-- An action is judged once the order is up to date, and the result is passed on to be saved. The order is
-  then brought up to date again, which gives an untied line its notice. A yes for the whole order is
-  handled in the same way, without that last step.
-- A yes, a tie or an untie is only made with access to one customer's orders, and a mark only with access
-  to all of them. Whether the caller should have that access is only tested.
-- Every shipment comes with a key. Refusing a key that's been used on that line is only tested, and
-  checked by the database.
+It's also proved that src/ledger.stet asks for an order's lock before it reads the lines, judges each action
+on the order once that's up to date, and passes the result on to be saved, with a key for each shipment. It
+only makes a yes, a tie or an untie with access to one customer's orders, and a mark with access to them all.
+The proofs stop there, so they don't cover what any SQL statement reads or writes.
 
-These proofs stop where saving begins, so they don't cover the notices, marks, consents, shipments and
-refunds that are written for a change.
+**The database checks** at each commit that no shipment is late or counted twice, that each accepted date
+has a matching consent, and that each canceled line has one exact refund. src/database/rules.stet lists all
+that it checks. It takes the server's word for today's date and for which delays are short, and it doesn't
+stop another program from deleting a record and adding a new one.
 
-**Checked by the database at each commit,** and not proved:
-- No shipment is dated after its line's accepted date, and a line's shipments add up. No two of them
-  have the same key.
-- An accepted date is the promised one, or else matches the line's latest record of consent or of
-  untying. A yes or silence has to match the line's latest notice while that's live, and a tie has to
-  match the gift's accepted date. Silence also needs a notice that needs no yes, and is the line's first
-  to be marked.
-- A time to answer never moves back, or ends over 7 days after its line's accepted date.
-- An open line's own date matches its records too. An accepted date only moves back when its tie ends or
-  moves, and never past that own date.
-- No update leaves an accessory's copy of its gift's last day out of step.
-- A canceled line has one exact refund, and no accessory stays open once its gift is canceled.
-- No update changes a line's terms, a closed line, a consent, a shipment or a paid refund. None changes
-  a notice, except to set its `sent_on` once.
+**All the rest is only tested.** That includes:
+- Who may see and do what, reading each request, and which code a refusal is sent with.
+- Loading, locking and saving an order, and finding the dates, the limit and the notices that the proved
+  functions are given, including which notices are newer.
+- What the replies and worklists show. Notices and worklists work out their deadlines in SQL, so the proofs
+  don't cover the `answer_by` that's sent.
+- Repeated requests, paging, payments, running the review on time, upgrades, and the statement for a restore.
 
-The database doesn't know the shop's settings, so it takes the server's word for today's date and for
-which delays are short. Nor does it stop another program from deleting a record and adding a new one.
+The tests compare the server with a plain model of several orders that share products. They check that
+outsiders get the same replies with and without a customer's order, apart from the gaps in ids. They also try
+generated requests, races, crashes and two real copies.
 
-**Only tested:**
-- That a route passes on the line, units, prices and dates that its caller sent, and refuses a body that
-  it doesn't take.
-- Loading, locking and saving an order, including that a notice shows the date that its yes accepts.
-- Finding today's date, the products' dates, the shop's limit and the notice that a yes or a mark names.
-- Finding each line's latest notice and which notices were issued together, and that a yes for the whole
-  order leaves the customer's other orders alone.
-- That marking a notice again gets 200, and which code a refusal is sent with.
-- Finding the own dates and the deadlines of lines that were tied before an upgrade, and counting older
-  notices as sent.
-- That the statement for a restored backup moves the notices' ids on.
-- Running the background review on time, and that a rush of orders doesn't keep other writes out.
-- Who may see and do what, and that a replaced token stops working.
-- What the replies and worklists show, that paging misses no notice, and
-  recording payments. Notices and worklists work out their deadlines in SQL, so the proof about deadlines
-  doesn't cover them. That includes the `answer_by` that's sent.
-
-The tests compare the server with a plain model of several orders that share products, down to each
-notice's dates and status. They check that outsiders get the same replies with and without a customer's
-order, apart from the gaps in ids (NOTES.md). They also try generated requests, races, crashes and two
-real copies.
-
+## Speed
 On four cores, a slip that touched 100,000 orders was answered in about a second, and had all its
 notices in 40 to 65 seconds. That has taken up to about 200 on a larger database or a busy machine. One
 product or customer takes about 280 new orders a second. A yes for a whole order of 200 late lines, with
