@@ -92,10 +92,6 @@ pub proof fn order_yes_is_to_the_dates_shown(
       }
     }
 
-    prove every n, was in seen {
-      lines[n].accepted_through == was.accepted_through and lines[n].gift == was.gift
-    }
-
     prove every n, was in lines {
       yes.covered.get(n) is some(now)
         and (now.accepted_through == was.accepted_through
