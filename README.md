@@ -196,8 +196,8 @@ the shop's limit on a short delay.
 - A review cancels exactly the lines that are past their deadline, and leaves none open over 7 days past its
   accepted date, so long as today's date never goes back. A line that's waiting for a late review already
   shows as on hold, and any action on it but a mark is refused for having run out.
-- Until an open line runs out, it can be canceled or untied, and a yes to its latest notice is taken. A shipment,
-  a mark or a tie is taken exactly when the rules here and in NOTES.md allow it.
+- Until an open line runs out, it can be canceled or untied, and a yes to its latest notice is taken.
+  A shipment, a mark or a tie is taken exactly when the rules here and in NOTES.md allow it.
 - What was bought never changes, and nor does a line that's canceled or fully shipped.
 
 These are about calls that don't panic. A call can only panic if a line's gift or product isn't found, which

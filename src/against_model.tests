@@ -1,5 +1,4 @@
-// Has the server and the plain model in model.tests take the same steps, and compares all they
-// show.
+// The server and the plain model in model.tests take the same steps, and have to show the same.
 import json { Json }
 import keys
 import server/scenarios { Reply, TestClient, wait }

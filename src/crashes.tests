@@ -1,4 +1,4 @@
-// The server is killed, and loses its calls to the database, partway through each of these.
+// Each of these has a change interrupted by simulated faults, such as a crash or a lost reply.
 import keys
 import server/scenarios { becomes_true, wait }
 import ./days { date_of }

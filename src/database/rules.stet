@@ -1,5 +1,5 @@
 // Every rule that the database checks at a commit today, by subject. Each section begins with the
-// plain constraints that its tables have too. A rule is a step in database.stet that has run, so it
+// main constraints that its tables have too. A rule is a step in database.stet that has run, so it
 // can't be edited. To change one, move it to dropped_rules.stet, and add steps that make its
 // successor and drop it.
 //

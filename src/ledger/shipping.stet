@@ -1,4 +1,4 @@
-// A shipment is the one action with a key, which is kept for good so that it's never counted twice.
+// A shipment is the one action that needs a key. That's kept for good, so it's never counted twice.
 part of ledger
 
 // Fails as `act` does, or with 409 if this line has already had a shipment with this key.
